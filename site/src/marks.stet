@@ -1,0 +1,42 @@
+// The five marks of the notation, and the pen that keeps track of which are open.
+
+pub table Mark | opener: Char | closer: Char {
+  crossed      | '~'          | '~'
+  added        | '^'          | '^'
+  doubtful     | '{'          | '}'
+  supplied     | '['          | ']'
+  meaning      | '<'          | '>'
+}
+
+pub fn is_mark(char: Char) -> Bool { char is '~' | '^' | '{' | '}' | '[' | ']' | '<' | '>' }
+
+// The marks that are open at some point of a transcription.
+pub data Pen {
+  is_crossed: Bool = false,
+  is_added: Bool = false,
+  is_doubtful: Bool = false,
+  is_supplied: Bool = false,
+  is_meaning: Bool = false,
+}
+
+// The pen once `sign` has been read.
+pub fn Pen.after(self, sign: Char) -> Pen {
+  match sign {
+    '~' => Pen { ..self, is_crossed: not @is_crossed }
+    '^' => Pen { ..self, is_added: not @is_added }
+    '{' | '}' => Pen { ..self, is_doubtful: sign == '{' }
+    '[' | ']' => Pen { ..self, is_supplied: sign == '[' }
+    '<' | '>' => Pen { ..self, is_meaning: sign == '<' }
+    else => self
+  }
+}
+
+pub fn Pen.has(self, mark: Mark) -> Bool {
+  match mark {
+    :crossed => @is_crossed
+    :added => @is_added
+    :doubtful => @is_doubtful
+    :supplied => @is_supplied
+    :meaning => @is_meaning
+  }
+}

@@ -1,0 +1,94 @@
+// The notation that a transcription is typed in, and how it's read into glyphs.
+//
+//     ~crossed out~   ^added above^   {doubtful}   [supplied]   recd<received>   unr..d
+//
+// Marks are independent of each other, so they may nest or overlap, and run over a line's end. A
+// backslash makes the next sign stand for itself.
+import ./dots
+import ./marks { Pen, is_mark }
+
+// One character of a transcription, less any backslash. `at` is the byte where it starts.
+pub data Token { char: Char, at: Int, is_escaped: Bool = false }
+
+// The byte after the token.
+pub fn Token.end(self) -> Int {
+  @at + @char.utf8_size() + if @is_escaped { 1 } else { 0 }
+}
+
+pub fn Token.is_mark(self) -> Bool { not @is_escaped and is_mark(@char) }
+
+// How far a glyph can be trusted.
+pub type Role =
+  | certain
+  | doubtful
+  | unread    // A dot that stands for a letter which is there but can't be read.
+  | supplied  // A guess, or a part of what an abbreviation stands for.
+
+// One character of the letter, with the marks that it stands inside.
+pub data Glyph { token: Token, pen: Pen = Pen {}, is_unread: Bool = false }
+
+pub fn Glyph.char(self) -> Char {
+  if @is_unread { dots.unread } else { @token.char }
+}
+
+pub fn Glyph.is_line_break(self) -> Bool { @token.char == '\n' and not @is_unread }
+
+pub fn Glyph.role(self) -> Role {
+  claim if result is :certain and not @is_line_break() {
+    not (@is_unread or @pen.is_doubtful or @pen.is_supplied or @pen.is_meaning)
+  }
+
+  if @is_line_break() { return :certain }
+  if @is_unread { return :unread }
+  if @pen.is_supplied or @pen.is_meaning { return :supplied }
+  if @pen.is_doubtful { :doubtful } else { :certain }
+}
+
+// Whether a backslash before this character is an escape, and not a part of the letter.
+pub fn can_be_escaped(char: Char) -> Bool { is_mark(char) or char is '\\' | '.' | '·' | '-' }
+
+// Letters, digits, spaces, line breaks and all punctuation but the signs of the notation.
+pub fn is_ordinary(char: Char) -> Bool { not is_mark(char) and char != '\\' }
+
+pub fn tokens(chars: [Char]) -> List<Token> {
+  claim result.map(token => token.char).filter(is_ordinary) == chars.filter(is_ordinary)
+
+  var found = List<Token>(), at = 0, is_escaped = false
+  for i, char in chars {
+    if char == '\\' and not is_escaped and i + 1 < chars.size and can_be_escaped(chars[i + 1]) {
+      is_escaped = true
+      continue
+    }
+
+    token = Token { char, at, is_escaped }
+    at = token.end()
+    is_escaped = false
+    found.push(token)
+  }
+
+  found
+}
+
+pub fn glyphs_of(tokens: [Token]) -> List<Glyph> {
+  claim result.map(glyph => glyph.token) == tokens.filter(token => not token.is_mark())
+
+  var glyphs = List<Glyph>(), pen = Pen {}
+  for i, token in tokens {
+    if token.is_mark() {
+      pen = pen.after(token.char)
+    } else {
+      is_unread = not pen.is_meaning and dots.is_unread(tokens, i)
+      glyphs.push(Glyph { token, pen, is_unread })
+    }
+  }
+
+  glyphs
+}
+
+pub fn parse(source: Str) -> List<Glyph> { glyphs_of(tokens(source.chars.list())) }
+
+pub fn text_of(chars: [Char]) -> Text {
+  var text = ""
+  for char in chars { text.push_char(char) }
+  text
+}
