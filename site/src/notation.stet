@@ -69,11 +69,38 @@ pub fn tokens(chars: [Char]) -> List<Token> {
   found
 }
 
+// Whether the nearest `opener` or `closer` before token `at` is an `opener`.
+spec fn is_inside(tokens: [Token], at: Int, opener: Char, closer: Char) -> Bool {
+  decreases at
+
+  token = tokens.get(at - 1) else return false
+  if not token.is_escaped and token.char == opener { return true }
+  if not token.is_escaped and token.char == closer { return false }
+  is_inside(tokens, at - 1, opener, closer)
+}
+
+spec fn is_pen_at(pen: Pen, tokens: [Token], at: Int) -> Bool {
+  pen.is_supplied == is_inside(tokens, at, '[', ']')
+    and pen.is_meaning == is_inside(tokens, at, '<', '>')
+    and pen.is_doubtful == is_inside(tokens, at, '{', '}')
+}
+
 pub fn glyphs_of(tokens: [Token]) -> List<Glyph> {
   claim result.map(glyph => glyph.token) == tokens.filter(token => not token.is_mark())
+  claim every glyph in result {
+    any at in 0..tokens.size {
+      glyph.token == tokens[at] and is_pen_at(glyph.pen, tokens, at)
+    }
+  }
+
+  claim every glyph in result {
+    if glyph.is_unread { glyph.token.char is '.' | '·' }
+  }
 
   var glyphs = List<Glyph>(), pen = Pen {}
   for i, token in tokens {
+    invariant is_pen_at(pen, tokens, i)
+
     if token.is_mark() {
       pen = pen.after(token.char)
     } else {
@@ -85,7 +112,25 @@ pub fn glyphs_of(tokens: [Token]) -> List<Glyph> {
   glyphs
 }
 
-pub fn parse(source: Str) -> List<Glyph> { glyphs_of(tokens(source.chars.list())) }
+pub fn parse(source: Str) -> List<Glyph> {
+  // Nothing that was typed is lost, changed or moved, but for the signs of the notation.
+  claim result.map(glyph => glyph.token.char).filter(is_ordinary)
+    == source.chars.list().filter(is_ordinary)
+
+  typed = tokens(source.chars.list())
+  glyphs = glyphs_of(typed)
+  proof marks_are_not_ordinary(typed)
+  prove glyphs.map(glyph => glyph.token.char)
+    == glyphs.map(glyph => glyph.token).map(token => token.char)
+  glyphs
+}
+
+proof fn marks_are_not_ordinary(typed: [Token]) {
+  claim typed.filter(token => not token.is_mark()).map(token => token.char).filter(is_ordinary)
+    == typed.map(token => token.char).filter(is_ordinary)
+
+  if typed.size > 0 { marks_are_not_ordinary(typed[..typed.size - 1]) }
+}
 
 pub fn text_of(chars: [Char]) -> Text {
   var text = ""

@@ -1,0 +1,33 @@
+import ./plain_text { plain_text }
+
+fn copy_of(source: Str) -> Text { plain_text(faithful_copy(notation.parse(source))) }
+
+test "spelling, spacing and line breaks are left alone" {
+  text = "  My deare Frend,\n\nI shal   come to-\nmorrow & ſtay.\n"
+  expect copy_of(text) == text
+  expect copy_of("") == ""
+}
+
+test "crossings-out, additions, doubts and gaps all show" {
+  expect copy_of(`I ~shall~ ^may^ {co}me ho..e`) == "I ⟦shall⟧ \\may/ c\u{323}o\u{323}me ho··e"
+  expect copy_of("^not ~ever~^ ~a\nb~") == "\\not ⟦ever⟧/ ⟦a⟧\n⟦b⟧"
+}
+
+test "an abbreviation stays as it was written" {
+  expect copy_of("recd<received> yr<your\nown> letter") == "recd yr\n letter"
+}
+
+test "supplied letters are bracketed, on each line that they reach" {
+  expect copy_of("ho[u][s]e [my\ndear] ~h[a]d~ [never closed")
+    == "ho[us]e [my]\n[dear] ⟦h[a]d⟧ [never closed]"
+}
+
+test "the writer's own brackets can't be taken for an editor's" {
+  expect copy_of(`\[aside\]`) == "［aside］"
+}
+
+test "any text without notation comes back as it was" (text: Text) {
+  plain =
+    notation.text_of(text.chars.list().filter(char => notation.is_ordinary(char) and char != '.'))
+  expect copy_of(plain) == plain
+}
