@@ -4,6 +4,7 @@
 //
 // Marks are independent of each other, so they may nest or overlap, and run over a line's end. A
 // backslash makes the next sign stand for itself.
+import unicode
 import ./dots
 import ./marks { Pen, is_mark }
 
@@ -32,6 +33,8 @@ pub fn Glyph.char(self) -> Char {
 }
 
 pub fn Glyph.is_line_break(self) -> Bool { @token.char == '\n' and not @is_unread }
+
+pub fn Glyph.is_in_word(self) -> Bool { @is_unread or unicode.is_word_char(@token.char) }
 
 pub fn Glyph.role(self) -> Role {
   claim if result is :certain and not @is_line_break() {
@@ -137,3 +140,11 @@ pub fn text_of(chars: [Char]) -> Text {
   for char in chars { text.push_char(char) }
   text
 }
+
+// The form in which letters are compared. It ignores case, the long s and the curl of an
+// apostrophe.
+pub fn folded(char: Char) -> Char {
+  if char == '’' { '\'' } else { unicode.fold_char(char) }
+}
+
+pub fn is_same_letter(a: Char, b: Char) -> Bool { folded(a) == folded(b) }

@@ -1,0 +1,40 @@
+import ./plain_text { plain_text }
+
+fn read_out(source: Str) -> Text { plain_text(reading_version(notation.parse(source))) }
+
+test "lines run together, until an empty or an indented one" {
+  expect read_out("  Dear Tom,\n\nAll is  \nwell.\n  Write\nsoon.\n\n\n")
+    == "Dear Tom,\n\nAll is well.\n\nWrite soon."
+  expect read_out("") == "" and read_out(" \n ~all gone~") == ""
+}
+
+test "crossings-out go without leaving a hole, and additions come into the line" {
+  expect read_out("I ~shall~ ^may^ come ~today~, wal~l~king") == "I may come, walking"
+  expect read_out("I ~shall~^may^ come") == "I may come"
+  expect read_out("one\n~a whole line~\ntwo") == "one two"
+}
+
+test "a word that's split over two lines is mended" {
+  expect read_out("to-\nmorrow, hus-\n  band, ho..-\n.e") == "tomorrow, husband, ho···e"
+  expect read_out("well\\-\nknown") == "well-known"
+}
+
+test "a dash at the end of a line isn't taken for a split word" {
+  expect read_out("Sir-\nI write -\nin haste-\n\nand so") == "Sir- I write - in haste-\n\nand so"
+}
+
+test "an abbreviation is spelled out, with the letters that aren't on the page in brackets" {
+  expect read_out("recd<received> Yr<your> w^ch^<which>") == "rec[eive]d Y[ou]r w[hi]ch"
+  expect read_out("(Mr.<Mister> &<and> Xmas<Christmas>)") == "(M[iste]r [and] [Christ]mas)"
+  expect read_out("&c.<et cetera>") == "[et ]c[etera]"
+}
+
+test "guesses keep their brackets, doubts their dots, and gaps stay gaps" {
+  expect read_out(`ho[us]e [my dear] {a}nd l.tter`) == "ho[us]e [my dear] a\u{323}nd l·tter"
+  expect read_out("to[mo]-\n[r]row r[e]cd<received>") == "to[mor]row r[e]c[eive]d"
+}
+
+test "anything that can be typed can be read" (source: Text) {
+  version = reading_version(notation.parse(source))
+  expect version.lines().all(line => line.all(run => not run.is_crossed and not run.is_added))
+}
