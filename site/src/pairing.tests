@@ -1,0 +1,14 @@
+fn messages(source: Str) -> List<Text> { strays(source).map(stray => stray.message()) }
+
+test "marks that pair up are fine, even where they overlap or are escaped" {
+  expect messages(`~a ^b~ c^ {d[e]} f<g> \[ \~`) == []
+  expect messages("[a\nb]") == []
+}
+
+test "each stray mark is reported with its line, in order" {
+  expect messages("one ~two~ ~three\nhous]e\n[a [b] c") == [
+    "The ~ on line 1 is never closed.",
+    "The ] on line 2 closes nothing.",
+    "The [ on line 3 is never closed.",
+  ]
+}
