@@ -1,0 +1,42 @@
+// One letter in the collection.
+import json { Json }
+import unicode
+
+// `text` is the transcription as it was typed. `started` only puts a writer's letters in order.
+pub data Letter {
+  key id: Text,
+  writer: Text = "",
+  title: Text = "",
+  text: Text = "",
+  started: Int = 0,
+}
+
+pub Letter is Json
+
+pub fn Letter.name(self) -> Text {
+  if @title.is_blank() { "Untitled letter" } else { unicode.trim(@title) }
+}
+
+// Names that differ only in case or spacing have the same key. It's empty if no writer is named.
+pub fn Letter.writer_key(self) -> Text {
+  unicode.name_key(unicode.words(@writer).map(word => Text(word)).join(" "))
+}
+
+// Two letters with no writer's name may well be by different people.
+pub fn other_letters_by_writer(letter: Letter, collection: [Letter]) -> List<Letter> {
+  claim every other in result {
+    other.id != letter.id and other.writer_key() == letter.writer_key()
+  }
+
+  claim if letter.writer_key().is_empty() { result.is_empty() }
+  claim every other in collection {
+    result.has(other)
+      or other.id == letter.id
+      or other.writer_key() != letter.writer_key()
+      or letter.writer_key().is_empty()
+  }
+
+  writer = letter.writer_key()
+  if writer.is_empty() { return [] }
+  collection.filter(other => other.id != letter.id and other.writer_key() == writer)
+}
