@@ -1,0 +1,82 @@
+// Ranks a writer's words by how well they fit one that couldn't be read.
+import ./dots
+import ./evidence { Entry, is_attested, vocabulary }
+import ./fit { Reason, Step, best_fit, cost_of, fits }
+import ./letter { Letter, other_letters_by_writer }
+import ./notation
+import ./traces { Seen }
+
+pub const most_shown = 6
+
+// The search is slow on long runs of dots, and no word is this long.
+pub const longest_word = 40
+
+// `follows_alike` says that the writer has used it after the same word before.
+pub data Suggestion { entry: Entry, steps: List<Step>, follows_alike: Bool }
+
+// The best words for `seen`, which comes after the word whose key is `follows`.
+pub fn suggest(seen: [Seen], follows: Text?, known: [Entry]) -> List<Suggestion> {
+  claim every suggestion in result {
+    fits(seen, suggestion.entry.key) and known.has(suggestion.entry)
+  }
+
+  if seen.size > longest_word { return [] }
+  var found = List<Suggestion>()
+  for entry in known {
+    steps = best_fit(seen, entry.key) else continue
+    follows_alike =
+      follows is not none and entry.sightings.any(sighting => sighting.follows == follows)
+    found.push(Suggestion { entry, steps, follows_alike })
+  }
+
+  found.sort_by(rank)
+  found.truncate(most_shown)
+  found
+}
+
+// The closest fit comes first, then a phrase that the writer has used, then the commonest word.
+fn rank(suggestion: Suggestion) -> (Int, Bool, Int) {
+  (cost_of(suggestion.steps), not suggestion.follows_alike, -suggestion.entry.sightings.size)
+}
+
+// The whole path from the collection to the list on the screen.
+pub proof fn suggestions_rest_on_evidence(
+  seen: [Seen],
+  follows: Text?,
+  open: Letter,
+  collection: [Letter],
+) {
+  spec others = other_letters_by_writer(open, collection)
+  claim every suggestion in suggest(seen, follows, vocabulary(others)) {
+    suggestion.entry.sightings.size > 0 and every sighting in suggestion.entry.sightings {
+      sighting.letter_id != open.id
+        and is_attested(sighting, others)
+        and fits(seen, evidence.key_of(sighting.word))
+    }
+  }
+}
+
+// Says what has to be allowed for the word to fit, as in "“rn” looks like “m”".
+pub fn Suggestion.allowances(self, seen: [Seen]) -> List<Text> {
+  var notes = List<Text>(), from = 0, to = 0
+  for step in @steps {
+    taken =
+      notation.text_of(seen[from..from + step.width].map(letter => letter.char() else dots.unread))
+    meant = notation.text_of(@entry.key[to..to + step.length])
+    if allowance(step.reason, taken, meant) is some(note) { notes.push(note) }
+    from += step.width
+    to += step.length
+  }
+
+  notes
+}
+
+fn allowance(reason: Reason, taken: Str, meant: Str) -> Text? {
+  is_dots = taken.chars.all(char => char == dots.unread)
+  match reason {
+    :as_read | :filled => none
+    :look_alike if not is_dots => "“{taken}” looks like “{meant}”"
+    :misread => "“{taken}” would be “{meant}”"
+    else => "{taken.char_count().with_noun("dot", "dots")} for “{meant}”"
+  }
+}
