@@ -40,3 +40,15 @@ pub fn Pen.has(self, mark: Mark) -> Bool {
     :meaning => @is_meaning
   }
 }
+
+pub fn Pen.having(self, mark: Mark, is_open: Bool) -> Pen {
+  claim every other: Mark {
+    result.has(other) == if other == mark { is_open } else { @has(other) }
+  }
+
+  if @has(mark) == is_open {
+    self
+  } else {
+    @after(if is_open { mark.opener } else { mark.closer })
+  }
+}

@@ -1,0 +1,93 @@
+// In these texts, one "|" is the caret and two are the ends of a selection.
+fn split(shown: Str) -> (Text, Selection) {
+  (start, end) = (shown.find('|') else 0, shown.find_last('|') else 0)
+  (shown.replace("|", ""), Selection { start, end: max(start, end - 1) })
+}
+
+fn with_caret(change: Edit) -> Text {
+  "{change.text[..change.caret]}|{change.text[change.caret..]}"
+}
+
+fn toggle(shown: Str, mark: Mark) -> Text {
+  (source, selection) = split(shown)
+  with_caret(toggled(source, selection, mark) else panic("refused"))
+}
+
+fn spell_out(shown: Str) -> Text {
+  (source, selection) = split(shown)
+  with_caret(spelling_out(source, selection.end))
+}
+
+test "a selection is marked, without the spaces at its ends" {
+  expect toggle("I| shall |go", :crossed) == "I ~shall~| go"
+  expect toggle("café |olé\nso|", :added) == "café ^olé\nso^|"
+}
+
+test "a marked selection is unmarked, and a partly marked one is joined up" {
+  expect toggle("I |~shall~| go", :crossed) == "I shall| go"
+  expect toggle("~a |b| c~", :crossed) == "~a ~b~| c~"
+  expect toggle(`|a {b|c} d`, :doubtful) == `{a b|c} d`
+}
+
+test "with no selection, a mark is begun, stepped out of, or dropped if it's empty" {
+  expect toggle("I |", :doubtful) == `I {|}`
+  expect toggle("I ~shall|~ go", :crossed) == "I ~shall~| go"
+  expect toggle("I ~|~ go", :crossed) == "I | go"
+}
+
+test "with the caret in the middle of a mark, that mark comes off" {
+  expect toggle("~a~ ~sh|all not~ ~b~", :crossed) == "~a~ shall not| ~b~"
+}
+
+test "a mark after a backslash isn't swallowed by it" {
+  expect toggle(`a\|b|`, :crossed) == `a\\~b~|`
+}
+
+test "an abbreviation gets room for its meaning after its last letter" {
+  expect spell_out("re|cd, and") == "recd<|>, and"
+  expect spell_out("Mr.| Hale") == "Mr.<|> Hale" and spell_out("|w^ch^") == "w^ch^<|>"
+  expect spell_out("re|cd<received>") == "recd<|received>"
+  expect spell_out("recd<rec|eived> it") == "recd<received>| it"
+  expect spell_out("recd<|>") == "recd|" and spell_out("yr<your|") == "yr<your>|"
+}
+
+test "an unread letter replaces the selection" {
+  (source, selection) = split("hous|x|.")
+  expect with_caret(with_unread_letter(source, selection)) == "hous·|."
+}
+
+const pieces: List<Text> = [
+  "a",
+  "B",
+  ".",
+  "·",
+  " ",
+  "\n",
+  "-",
+  "\\",
+  "~",
+  "^",
+  "\{",
+  "}",
+  "[",
+  "]",
+  "<",
+  ">",
+]
+
+test "marking any stretch of any text changes that mark and nothing else" (
+  picks: List<u8>,
+  a: u8,
+  b: u8,
+) {
+  source = picks.map(pick => pieces[pick % pieces.size]).join("")
+  glyphs = parse(source)
+  if glyphs.is_empty() { return }
+  (start, end) = (glyphs[a % glyphs.size].token.at, glyphs[b % glyphs.size].token.end())
+  if glyph_range(glyphs, Selection { start, end }) is none { return }
+
+  mark = each(Mark.crossed, Mark.added, Mark.doubtful)
+  after = parse((toggled(source, Selection { start, end }, mark) else panic("refused")).text)
+  expect after.map(glyph => (glyph.char(), glyph.pen.having(mark, false)))
+    == glyphs.map(glyph => (glyph.char(), glyph.pen.having(mark, false)))
+}
