@@ -13,10 +13,15 @@ pub table Reason | cost: Size {
   miscounted     | 2
   // A doubtful letter is some other one, which looks nothing like it.
   misread        | 2
+  // The transcriber's own reading of a whole stretch, which the search never proposes.
+  insisted       | 5
 }
 
 // A word that costs more than this isn't offered.
 pub const greatest_cost = 4
+
+// The search is slow on long runs of dots, and no word is this long.
+pub const longest_word = 40
 
 // Takes the next `width` letters that were seen to be the next `length` letters of the word.
 // Neither is ever 0, or a dot could vanish and leave a guessed word looking certain.
@@ -64,6 +69,39 @@ pub fn best_fit(seen: [Seen], word: [Char], budget: Int = greatest_cost) -> List
   }
 
   best
+}
+
+// Any way at all to read `seen` as `word`, for a word that the transcriber has thought of.
+pub fn any_fit(seen: [Seen], word: [Char]) -> List<Step>? {
+  claim if result is not none { fits(seen, word) }
+
+  if seen.is_empty() or word.is_empty() {
+    return if seen.size == word.size { [] } else { none }
+  }
+
+  if seen[0] is :certain(char) {
+    if folded(char) != word[0] { return none }
+    return [one_for_one(:as_read)].list() + (try any_fit(seen[1..], word[1..]))
+  }
+
+  width = seen.find_where(letter => letter is :certain(_)) else seen.size
+  length = try stretch_length(seen[width..], word)
+  [Step { width, length, reason: :insisted }].list() + (try any_fit(seen[width..], word[length..]))
+}
+
+// How many of the word's letters go to an uncertain stretch that has `after` following it. The last
+// stretch takes all that's left over, and any other as few as it can, which leaves the most choice.
+fn stretch_length(after: [Seen], word: [Char]) -> Int? {
+  claim if result is some(length) { 1 <= length <= word.size }
+
+  certain = after.find_where(letter => letter is not :certain(_))
+    else return if word.size > after.size { word.size - after.size } else { none }
+  anchor = after[..certain].filter_map(letter => letter.char()).map(folded)
+  for length in 1..=word.size {
+    if word[length..].starts_with(anchor) { return length }
+  }
+
+  none
 }
 
 pub fn cost_of(steps: [Step]) -> Int { steps.sum(step => step.reason.cost) }

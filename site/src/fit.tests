@@ -84,4 +84,5 @@ test "the search finds the cheapest fit whenever there is one" (
   word = strokes.first_items(5).map(char_of)
   expected = if slow_cost(seen, word) is some(cost) and cost <= 4 { some(cost) } else { none }
   expect best_fit(seen, word).map(steps => cost_of(steps)) == expected
+  expect expected is none or any_fit(seen, word) is not none
 }

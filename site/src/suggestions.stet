@@ -8,9 +8,6 @@ import ./traces { Seen }
 
 pub const most_shown = 6
 
-// The search is slow on long runs of dots, and no word is this long.
-pub const longest_word = 40
-
 // `follows_alike` says that the writer has used it after the same word before.
 pub data Suggestion { entry: Entry, steps: List<Step>, follows_alike: Bool }
 
@@ -20,7 +17,7 @@ pub fn suggest(seen: [Seen], follows: Text?, known: [Entry]) -> List<Suggestion>
     fits(seen, suggestion.entry.key) and known.has(suggestion.entry)
   }
 
-  if seen.size > longest_word { return [] }
+  if seen.size > fit.longest_word { return [] }
   var found = List<Suggestion>()
   for entry in known {
     steps = best_fit(seen, entry.key) else continue
