@@ -1,0 +1,20 @@
+import test_tabs { BrowserTab, css, open_tab, wait }
+
+// A first visit, once the sample letters have been put in.
+pub fn first_visit() -> BrowserTab {
+  tab = open_tab("/")
+  wait(1s)
+  tab
+}
+
+pub fn editor() -> Text { css("textarea") }
+
+pub fn faithful_lines(tab: BrowserTab) -> List<Text> {
+  tab.click("Line for line")
+  tab.texts(css(".faithful li")).filter(line => not line.is_empty())
+}
+
+pub fn paragraphs(tab: BrowserTab) -> List<Text> {
+  tab.click("Reading version")
+  tab.texts(css(".reading p"))
+}

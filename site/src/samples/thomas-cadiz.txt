@@ -1,0 +1,11 @@
+Cadiz, 3 July 1851
+
+Honoured Father,
+  We lost an a.ch.r in the bay, and the
+C.pt..n is ~very angry~ ^much vexed^. If the
+wind holds we shall be ho{rn}e by harvest.
+I have lea{m}ed a little Spanish on the
+v.{g}age, and am bringing Mother some or..ges.
+
+Your obedt<obedient> son,
+  Thos<Thomas> Rundle
