@@ -82,3 +82,10 @@ del.is-doubtful {
   border-radius: 2px;
   background: var(--unread-wash);
 }
+
+.workbench {
+  display: flex;
+  flex-direction: column;
+  height: 100%;
+  background: var(--paper);
+}

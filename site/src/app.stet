@@ -1,7 +1,9 @@
 import icons { Icon }
 import extra/panes { Pane, Panes }
+import widgets/toasts
+import widgets/tooltips
 import ./collection
-import ./desk
+import ./editor { Editor, Toolbar }
 import ./versions_pane { VersionsPane }
 
 const layout = [
@@ -22,11 +24,7 @@ view Page() {
         <Panes panes={layout}>
           view pane(index) {
             if index == 0 {
-              <textarea
-                aria-label="Transcription"
-                value={desk.text}
-                on.input={desk.type(value)}
-              ></textarea>
+              <section class="workbench" aria-label="Desk"><Toolbar/><Editor/></section>
             } else {
               <VersionsPane/>
             }
@@ -34,5 +32,7 @@ view Page() {
         </Panes>
       }
     </main>
+    <toasts.ToastList/>
+    <tooltips.Tooltips/>
   </div>
 }

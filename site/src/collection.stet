@@ -7,7 +7,10 @@ import ./samples { samples }
 data Bookmark { open_id: Text = "", has_had_samples: Bool = false }
 Bookmark is Json
 
-live saved = storage.records<Letter>("letters")
+// Counts the times that another tab has changed the collection.
+pub var outside_changes = 0
+
+live saved = storage.records<Letter>("letters", on.outside_change: @outside_changes += 1)
 live bookmark = storage.slot("bookmark", Bookmark {})
 
 // Each tab has its own, so that two letters can be open side by side.

@@ -18,3 +18,10 @@ pub fn paragraphs(tab: BrowserTab) -> List<Text> {
   tab.click("Reading version")
   tab.texts(css(".reading p"))
 }
+
+// Types at the caret, where `type` would replace the whole text.
+pub fn keep_typing(tab: BrowserTab, text: Str) {
+  for char in text.chars {
+    tab.press(if char == ' ' { "space" } else { "{char}" })
+  }
+}
