@@ -1,5 +1,6 @@
 // Finds the words of a letter.
 import unicode
+import ./notation { Glyph }
 import ./traces { Seen, Trace }
 
 // One letter of a word, and the index of the glyph that it is.
@@ -9,6 +10,16 @@ pub data Place { index: Int, seen: Seen }
 pub data Word { places: List<Place>, line: Int, is_crossed: Bool }
 
 pub fn Word.seen(self) -> List<Seen> { @places.map(place => place.seen) }
+
+pub fn Word.indexes(self) -> List<Int> { @places.map(place => place.index) }
+
+// The word's own letters, out of all the glyphs that it was found in.
+pub fn Word.glyphs(self, all: [Glyph]) -> List<Glyph> { @places.map(place => all[place.index]) }
+
+// The same word, as it would be found among its own glyphs alone.
+pub fn Word.by_itself(self) -> Word {
+  Word { ..self, places: List.filled_by(@places.size, index => Place { index, seen: @places[index].seen }) }
+}
 
 pub fn Word.is_certain(self) -> Bool { @places.all(place => place.seen is :certain(_)) }
 

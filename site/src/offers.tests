@@ -1,0 +1,28 @@
+import ./traces
+
+fn offers_for(typed: Str, other_text: Str) -> List<Offer> {
+  glyphs = notation.parse(typed)
+  all_words = words.words_of(traces.traces_of(glyphs))
+  word = all_words[all_words.size - 1]
+  follows = evidence.word_before(word, all_words)
+  others = [Letter { id: "other", title: "To Tom", text: other_text }]
+  found = suggestions.suggest(word.seen(), follows, evidence.vocabulary(others))
+  found.map(suggestion => offer_of(suggestion, word, glyphs, follows, others))
+}
+
+fn said(parts: [Run]) -> Text { parts.map(run => run.text).join("") }
+
+test "an offer shows the word as it would be written, and quotes the use that's most alike" {
+  offer = offers_for("my ~Ho..e~", "a house\nand [so] my house, yr<your>\nend")[0]
+  expect said(offer.word) == "Ho[us]e" and not offer.is_in_place
+  expect offer.notes == ["Used 2 times", "also after “my”"]
+  quote = offer.quote else panic("no quote")
+  expect [said(quote.before), said(quote.word), said(quote.after)]
+    == ["and [so] my ", "house", ", yr"]
+  expect quote.source == "To Tom, line 2"
+}
+
+test "an offer that would change nothing is in place" {
+  expect offers_for("ho[us]e", "house horse").map(offer => offer.is_in_place) == [true, false]
+  expect offers_for(`ho{m}e`, "home")[0].is_in_place
+}
