@@ -4,6 +4,7 @@ import widgets/toasts
 import widgets/tooltips
 import ./collection
 import ./editor { Editor, Toolbar }
+import ./tray { Tray }
 import ./versions_pane { VersionsPane }
 
 const layout = [
@@ -24,7 +25,7 @@ view Page() {
         <Panes panes={layout}>
           view pane(index) {
             if index == 0 {
-              <section class="workbench" aria-label="Desk"><Toolbar/><Editor/></section>
+              <section class="workbench" aria-label="Desk"><Toolbar/><Editor/><Tray/></section>
             } else {
               <VersionsPane/>
             }

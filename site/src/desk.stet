@@ -9,6 +9,7 @@ import ./pairing
 import ./rewrite { Edit }
 
 pub const editor_id = "editor"
+pub const caret_line_id = "caret-line"
 
 // Typing is one step for Undo until a word ends, or there's a pause this long.
 const typing_pause = 1s
@@ -26,6 +27,9 @@ pub live selection = Selection {
   start: @text.first_bytes(@selected.start).size,
   end: @text.first_bytes(@selected.end).size,
 }
+
+// Counted from 0.
+pub live caret_line = @text[..@selection.end].bytes.count(byte => byte == '\n')
 
 pub live can_undo = @history.can_undo()
 pub live can_redo = @history.can_redo()
@@ -71,12 +75,18 @@ pub fn redo_step() {
 }
 
 pub fn move_caret(at: Int) {
-  @selected = Selection { start: at, end: at }
   Window.focus(editor_id)
-  Window.place_caret(editor_id, @text.first_bytes(at))
+  rest_caret(at)
 }
 
-fn apply(take proposed: Edit?) {
+// Puts the caret somewhere, without taking the focus.
+pub fn rest_caret(at: Int) {
+  @selected = Selection { start: at, end: at }
+  Window.place_caret(editor_id, @text.first_bytes(at))
+  Window.scroll_into_view(caret_line_id)
+}
+
+pub fn apply(take proposed: Edit?) {
   change = proposed else {
     toasts.show("That would have changed the letters round it, so it wasn't done.", kind: :warning)
     return

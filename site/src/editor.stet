@@ -3,6 +3,7 @@ import icons { Icon }
 import ./commands { Command }
 import ./desk
 import ./highlight { Span, highlighted }
+import ./puzzling
 
 pub view Toolbar() {
   <div class="toolbar" role="group" aria-label="Marks">
@@ -23,7 +24,7 @@ pub view Toolbar() {
 }
 
 // A press leaves the focus in the editor, so that a phone's keyboard stays up.
-view Tool(command: Command, is_disabled: Bool = false, children: view()) {
+pub view Tool(command: Command, is_disabled: Bool = false, children: view()) {
   <button
     class="ghost small"
     aria-label={command.label}
@@ -39,13 +40,13 @@ view Tool(command: Command, is_disabled: Bool = false, children: view()) {
 
 // The textarea's text is clear, and lies exactly over a colored copy of it.
 pub view Editor() {
-  live lines = highlighted(desk.text, desk.glyphs, [])
+  live lines = highlighted(desk.text, desk.glyphs, puzzling.current?.word.indexes() else [])
 
   <div class="editor">
     <div class="layers">
       <div class="colored" aria-hidden="true">
         for i, line in @lines key i {
-          <div class="line">
+          <div class="line" id={if i == desk.caret_line { desk.caret_line_id } else { none }}>
             for j, span in line key j { <Colored span={span}/> }
           </div>
         }

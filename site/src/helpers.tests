@@ -25,3 +25,5 @@ pub fn keep_typing(tab: BrowserTab, text: Str) {
     tab.press(if char == ' ' { "space" } else { "{char}" })
   }
 }
+
+pub fn offered(tab: BrowserTab) -> List<Text> { tab.texts(css(".offer .word")) }

@@ -3,6 +3,7 @@ import ./dots
 import ./marks { Mark, Pen }
 import ./notation { Glyph, parse }
 import ./rewrite { Edit, rewritten }
+import ./words { Word }
 
 // In bytes. It's a plain caret if the two are equal.
 pub data Selection { start: Int = 0, end: Int = 0 }
@@ -95,3 +96,19 @@ pub fn with_unread_letter(source: Str, selection: Selection) -> Edit {
   before = "{source[..selection.start]}{dots.unread}"
   Edit { text: "{before}{source[selection.end..]}", caret: before.size }
 }
+
+// For an ellipsis or the like, which was taken for unread letters.
+pub fn with_full_stops(glyphs: [Glyph], word: Word) -> List<Glyph> {
+  var changed = glyphs.list()
+  for index in word.indexes() {
+    edit glyph = changed[index]
+    if could_be_full_stop(glyph) {
+      glyph.is_unread = false
+      glyph.token.is_escaped = true
+    }
+  }
+
+  changed
+}
+
+pub fn could_be_full_stop(glyph: Glyph) -> Bool { glyph.is_unread and glyph.token.char == '.' }

@@ -1,5 +1,6 @@
 // The words of a letter that aren't certain, and which of them the caret is at.
 import ./notation { Glyph }
+import ./rewrite { Edit, rewritten }
 import ./words { Word }
 
 pub type State = unread | doubtful | guessed
@@ -44,6 +45,19 @@ pub fn next_after(queries: [Query], at: Int) -> Query? {
 pub fn previous_before(queries: [Query], at: Int) -> Query? {
   open = queries.filter(query => query.state is not :guessed)
   open.last_where(query => query.start < at) else open.last()
+}
+
+// Rewrites the query's word, and leaves the caret after it. If the typing has already gone on past
+// the word, the caret keeps its place there.
+pub fn with_word_changed(source: Str, query: Query, wanted: [Glyph], caret: Int) -> Edit? {
+  following = notation.parse(source).filter(glyph => glyph.token.at >= query.end)
+  change = try rewritten(source, wanted, wanted.size - following.size)
+  has_moved_on = following.first() is some(next) and caret > next.token.at
+  if has_moved_on {
+    Edit { ..change, caret: change.text.size - (source.size - caret) }
+  } else {
+    change
+  }
 }
 
 // As in "2 unread · 1 guessed", counting words.

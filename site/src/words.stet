@@ -18,7 +18,10 @@ pub fn Word.glyphs(self, all: [Glyph]) -> List<Glyph> { @places.map(place => all
 
 // The same word, as it would be found among its own glyphs alone.
 pub fn Word.by_itself(self) -> Word {
-  Word { ..self, places: List.filled_by(@places.size, index => Place { index, seen: @places[index].seen }) }
+  Word {
+    ..self,
+    places: List.filled_by(@places.size, index => Place { index, seen: @places[index].seen }),
+  }
 }
 
 pub fn Word.is_certain(self) -> Bool { @places.all(place => place.seen is :certain(_)) }

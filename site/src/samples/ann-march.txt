@@ -11,7 +11,7 @@ men are all at ho{rn}e with nothing to do.
   Little Jenny is much b[ett]er of her cough
 & asks every mo{m}ing when you will
 come to us. ~Do not tell Mother that~
-She has a new ..rr.c. Pray write soone.
+She has a new b.nn.t. Pray write soone.
 
 Yr<Your> affecte<affectionate> sister,
   Ann Pethick
