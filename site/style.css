@@ -89,3 +89,8 @@ del.is-doubtful {
   height: 100%;
   background: var(--paper);
 }
+
+.app > main > .empty {
+  max-width: 30rem;
+  margin: 15dvh auto;
+}

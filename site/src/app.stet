@@ -1,39 +1,66 @@
 import icons { Icon }
 import extra/panes { Pane, Panes }
+import widgets/dialog
 import widgets/toasts
 import widgets/tooltips
 import ./collection
 import ./editor { Editor, Toolbar }
+import ./heading { Heading }
+import ./shelf { Shelf }
 import ./tray { Tray }
 import ./versions_pane { VersionsPane }
 
+// A transcription may be hours of someone's work.
+claim before collection.remove(_) { dialog.confirm returned true }
+
 const layout = [
-  Pane { label: "Transcription", least: 420 },
+  Pane { label: "Letters", size: 240, least: 160, collapses: true },
+  Pane { label: "Desk", least: 440 },
   Pane { label: "Versions", size: 440, least: 320 },
 ]
 
 view Page() {
   <div class="app">
-    <header class="masthead">
-      <h1><Icon name={icons.feather}/>"Old Letter Transcriber"</h1>
-    </header>
+    <header class="masthead"><h1><Icon name={icons.feather}/>"Old Letter Transcriber"</h1></header>
     if collection.cannot_save {
       <p class="alert danger" role="alert">"This browser isn't saving your work."</p>
     }
     <main>
-      if not collection.is_loading {
+      if collection.open is not none {
         <Panes panes={layout}>
           view pane(index) {
-            if index == 0 {
-              <section class="workbench" aria-label="Desk"><Toolbar/><Editor/><Tray/></section>
-            } else {
-              <VersionsPane/>
+            match index {
+              0 => <Shelf/>
+              1 => <Workbench/>
+              else => <VersionsPane/>
             }
           }
         </Panes>
+      } else if not collection.is_loading {
+        <NoLetters/>
       }
     </main>
+    <dialog.ConfirmDialog/>
     <toasts.ToastList/>
     <tooltips.Tooltips/>
+  </div>
+}
+
+view Workbench() {
+  open = collection.open else return
+
+  <section class="workbench" aria-label="Desk" key={open.id}>
+    <Heading open={open}/>
+    <Toolbar/>
+    <Editor/>
+    <Tray/>
+  </section>
+}
+
+view NoLetters() {
+  <div class="empty">
+    <h2>"The desk is clear"</h2>
+    <p>"Lay an original beside you, and type it up line for line."</p>
+    <button class="primary" on.click={heading.start_letter()}>"New letter"</button>
   </div>
 }

@@ -1,5 +1,6 @@
 // The letters that this browser keeps, and which of them is open.
 import json { Json }
+import page
 import storage
 import ./letter { Letter }
 import ./samples { samples }
@@ -19,8 +20,9 @@ var open_id = @bookmark.value.open_id
 pub live is_loading = @saved.is_loading
 pub live cannot_save = @saved.is_unavailable or @saved.has_failed
 
-pub live letters = @saved.all.values().sorted_by(letter => (letter.started, letter.id[..]))
-pub live open: Letter? = @letters.first_where(letter => letter.id == @open_id) else @letters.first()
+pub live letters = @saved.all.values().sorted_by(it => (it.started, it.id[..]))
+pub live open: Letter? = @letters.first_where(it => it.id == @open_id) else @letters.first()
+pub live bundles = letter.bundles(@letters)
 
 task add_samples_once {
   await until not @saved.is_loading
@@ -32,4 +34,21 @@ task add_samples_once {
   @bookmark.change(it => it.has_had_samples = true)
 }
 
-pub fn set_text(id: Str, text: Str) { @saved.change(id, letter => letter.text = text) }
+pub fn set_text(id: Str, text: Str) { @saved.change(id, it => it.text = text) }
+
+pub fn set_title(id: Str, title: Str) { @saved.change(id, it => it.title = title) }
+
+pub fn set_writer(id: Str, writer: Str) { @saved.change(id, it => it.writer = writer) }
+
+pub fn turn_to(take id: Text) {
+  @bookmark.change(it => it.open_id = copy id)
+  @open_id = id
+}
+
+pub fn start_letter() {
+  id = page.uuid()
+  @saved.set(id, Letter { id, started: Clock.now().ms() })
+  turn_to(id)
+}
+
+pub fn remove(id: Str) { @saved.remove(id) }

@@ -18,6 +18,9 @@ var selected = Selection {}
 var history = undo.History<Edit>.new()
 var typed_at: Moment? = none
 
+// The text as this tab last left it.
+var own_text = ""
+
 pub live text = collection.open?.text else ""
 pub live glyphs = notation.parse(@text)
 pub live strays = pairing.strays(@text)
@@ -34,12 +37,24 @@ pub live caret_line = @text[..@selection.end].bytes.count(byte => byte == '\n')
 pub live can_undo = @history.can_undo()
 pub live can_redo = @history.can_redo()
 
-// Undo must never put one letter's text in another, or erase another tab's work.
+// Undo must never put one letter's text in another.
 task start_afresh {
-  restart on collection.open?.id, collection.outside_changes
+  restart on collection.open?.id
 
+  forget_steps()
+}
+
+// Nor may it erase what another tab has typed in this one.
+task notice_other_tabs {
+  restart on collection.outside_changes
+
+  if @text != @own_text { forget_steps() }
+}
+
+fn forget_steps() {
   @history.clear()
   @typed_at = none
+  @own_text = @text
 }
 
 pub fn select(range: (Int, Int)?) {
@@ -107,4 +122,5 @@ fn show(state: Edit) {
 fn save(changed: Str) {
   id = copy (collection.open?.id else return)
   collection.set_text(id, changed)
+  @own_text = changed
 }

@@ -1,4 +1,4 @@
-import test_tabs { BrowserTab, css, open_tab, wait }
+import test_tabs { BrowserTab, css, open_tab, role, wait }
 
 // A first visit, once the sample letters have been put in.
 pub fn first_visit() -> BrowserTab {
@@ -27,3 +27,7 @@ pub fn keep_typing(tab: BrowserTab, text: Str) {
 }
 
 pub fn offered(tab: BrowserTab) -> List<Text> { tab.texts(css(".offer .word")) }
+
+pub fn shelf_rows(tab: BrowserTab) -> List<Text> { tab.texts(role(:treeitem)) }
+
+pub fn turn_to(tab: BrowserTab, title: Str) { tab.click(role(:treeitem, title)) }

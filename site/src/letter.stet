@@ -40,3 +40,18 @@ pub fn other_letters_by_writer(letter: Letter, collection: [Letter]) -> List<Let
   if writer.is_empty() { return [] }
   collection.filter(other => other.id != letter.id and other.writer_key() == writer)
 }
+
+// One writer's letters, under the name that's on the first of them.
+pub data Bundle { writer_key: Text, writer: Text, letters: List<Letter> }
+
+// In alphabetical order, with any letters that name no writer last.
+pub fn bundles(collection: [Letter]) -> List<Bundle> {
+  collection
+    .group_by(letter => letter.writer_key())
+    .map((key, letters) => Bundle {
+      writer_key: key,
+      writer: unicode.trim(letters[0].writer),
+      letters,
+    })
+    .sorted_by(bundle => (bundle.writer_key.is_empty(), bundle.writer_key[..]))
+}

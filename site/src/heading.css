@@ -1,0 +1,42 @@
+.heading {
+  display: flex;
+  align-items: end;
+  gap: 0.75rem;
+  padding: 0.5rem 0.5rem 0.4rem 1rem;
+}
+
+label {
+  gap: 0;
+  min-width: 0;
+  color: var(--muted-foreground);
+  font-size: 0.72rem;
+}
+
+.writer {
+  flex: 2;
+}
+
+.title {
+  flex: 3;
+}
+
+label :global(input) {
+  width: calc(100% + 0.4rem);
+  min-height: 0;
+  margin-left: -0.4rem;
+  padding: 0.15rem 0.35rem;
+  border-color: transparent;
+  background: none;
+  box-shadow: none;
+  color: var(--ink);
+  font: 1.15rem var(--font-letter);
+  text-overflow: ellipsis;
+}
+
+label :global(input:is(:hover, :focus, :placeholder-shown)) {
+  border-color: var(--input);
+}
+
+button {
+  color: var(--muted-foreground);
+}
