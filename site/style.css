@@ -74,10 +74,6 @@ del {
   text-underline-offset: 0.2em;
 }
 
-del.is-doubtful {
-  text-decoration-line: underline line-through;
-}
-
 .is-unread {
   border-radius: 2px;
   background: var(--unread-wash);
@@ -93,4 +89,16 @@ del.is-doubtful {
 .app > main > .empty {
   max-width: 30rem;
   margin: 15dvh auto;
+}
+
+@media print {
+  .app {
+    display: block;
+    height: auto;
+    background: none;
+  }
+
+  .app > :not(.printout) {
+    display: none;
+  }
 }

@@ -8,7 +8,7 @@ import ./editor { Editor, Toolbar }
 import ./heading { Heading }
 import ./shelf { Shelf }
 import ./tray { Tray }
-import ./versions_pane { VersionsPane }
+import ./versions_pane { Printout, VersionsPane }
 
 // A transcription may be hours of someone's work.
 claim before collection.remove(_) { dialog.confirm returned true }
@@ -40,6 +40,7 @@ view Page() {
         <NoLetters/>
       }
     </main>
+    <Printout/>
     <dialog.ConfirmDialog/>
     <toasts.ToastList/>
     <tooltips.Tooltips/>

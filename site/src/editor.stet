@@ -72,7 +72,9 @@ pub view Editor() {
   if desk.strays.first() is some(stray) {
     <p class="stray" role="status">
       <Icon name={icons.triangle_alert}/>
-      <span>"{stray.message()} Until that's mended, both versions may be wrong."</span>
+      <span>
+        "{stray.message()} Until that's mended, this letter can't be exported, and its words aren't suggested elsewhere."
+      </span>
       <button class="link" on.click={desk.move_caret(stray.at + 1)}>"Show me"</button>
     </p>
   }

@@ -8,7 +8,7 @@ import ./marking
 import ./offers { Offer, Quote }
 import ./puzzling
 import ./queries
-import ./versions_pane { Runs }
+import ./runs { Runs }
 
 pub view Tray() {
   <section class="tray" aria-label="Suggestions">

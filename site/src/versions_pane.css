@@ -76,10 +76,27 @@ header {
   font-style: italic;
 }
 
-ins {
-  position: relative;
-  top: -0.55em;
-  color: var(--added);
-  font-size: 0.8em;
-  text-decoration: none;
+.sheet :global(:is(.is-unread, .is-doubtful, .is-supplied)) {
+  cursor: pointer;
+}
+
+.outputs {
+  display: flex;
+}
+
+.printout {
+  color: #000;
+  font: 12pt/1.8 var(--font-letter);
+}
+
+.printout h1 {
+  margin: 0 0 1.5rem 2rem;
+  font-size: 15pt;
+}
+
+.printout footer {
+  margin: 2rem 0 0 2rem;
+  padding-top: 0.5rem;
+  border-top: 1px solid #999;
+  font-size: 9pt;
 }
