@@ -38,28 +38,6 @@
   border-radius: 0;
 }
 
-.masthead {
-  display: flex;
-  align-items: center;
-  gap: 0.25rem;
-  min-height: 3.25rem;
-  padding: 0 0.75rem 0 1rem;
-  background: #3b2119;
-  color: #f7eedc;
-}
-
-.masthead h1 {
-  display: flex;
-  align-items: center;
-  gap: 0.6rem;
-  margin: 0 auto 0 0;
-  color: inherit;
-  font-size: 1.25rem;
-  font-weight: 500;
-  letter-spacing: 0.01em;
-  white-space: nowrap;
-}
-
 del {
   color: var(--crossed);
 }

@@ -1,4 +1,3 @@
-import icons { Icon }
 import extra/panes { Pane, Panes }
 import widgets/dialog
 import widgets/toasts
@@ -6,6 +5,7 @@ import widgets/tooltips
 import ./collection
 import ./editor { Editor, Toolbar }
 import ./heading { Heading }
+import ./masthead { Masthead }
 import ./shelf { Shelf }
 import ./tray { Tray }
 import ./versions_pane { Printout, VersionsPane }
@@ -21,9 +21,11 @@ const layout = [
 
 view Page() {
   <div class="app">
-    <header class="masthead"><h1><Icon name={icons.feather}/>"Old Letter Transcriber"</h1></header>
+    <Masthead/>
     if collection.cannot_save {
-      <p class="alert danger" role="alert">"This browser isn't saving your work."</p>
+      <p class="alert danger" role="alert">
+        "This browser isn't saving your work. Use Back up before you close the page."
+      </p>
     }
     <main>
       if collection.open is not none {

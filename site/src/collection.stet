@@ -2,6 +2,7 @@
 import json { Json }
 import page
 import storage
+import ./backup
 import ./letter { Letter }
 import ./samples { samples }
 
@@ -52,3 +53,10 @@ pub fn start_letter() {
 }
 
 pub fn remove(id: Str) { @saved.remove(id) }
+
+// Returns how many letters were added.
+pub fn restore(from_backup: [Letter]) -> Int {
+  added = backup.missing_from(@letters, from_backup)
+  for it in added { @saved.set(it.id, it) }
+  added.size
+}

@@ -12,8 +12,14 @@ pub view Runs(runs: [Run], on.pick: Int) {
   }
 }
 
+// The click is only a short cut. The keyboard reaches the same words by the arrows under the
+// editor.
 view Letters(run: Run, on.pick) {
-  <span class="is-{run.role.name}" on.click={if run.role is not :certain { on.pick() }}>
+  <span
+    class="is-{run.role.name}"
+    role="presentation"
+    on.click={if run.role is not :certain { on.pick() }}
+  >
     if run.is_crossed { <del>{run.text}</del> } else { {run.text} }
   </span>
 }

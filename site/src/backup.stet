@@ -1,0 +1,71 @@
+// The whole collection as one file, to keep safe or to pass to another volunteer.
+import json { Json }
+import ./letter { Letter }
+
+data Backup { transcribed_letters: List<Letter> }
+Backup is Json { is_saved = true }
+
+pub fn encode(collection: [Letter]) -> Text {
+  json.encode(Backup { transcribed_letters: collection.list() })
+}
+
+// The editor would silently drop a carriage return, and then disagree about where the caret is.
+pub fn decode(file: Str) -> List<Letter>? {
+  (try json.try_decode<Backup>(file)).transcribed_letters.map(it => {
+    Letter { ..it, text: it.text.replace("\r\n", "\n").replace("\r", "\n") }
+  })
+}
+
+// The letters to add, so that the collection has every transcription in the backup. One that has
+// been changed on either side is added beside the one that's here.
+pub fn missing_from(collection: [Letter], backup: [Letter]) -> List<Letter> {
+  // Restoring never overwrites a letter.
+  claim every added in result {
+    every kept in collection { added.id != kept.id }
+  }
+
+  claim every wanted in backup {
+    (collection.list() + result).any(it => is_same_work(it, wanted))
+  }
+
+  var added = List<Letter>()
+  for wanted in backup {
+    if collection.any(it => is_same_work(it, wanted)) or added.any(it => is_same_work(it, wanted)) {
+      continue
+    }
+
+    var restored = wanted
+    while collection.any(it => it.id == restored.id) or added.any(it => it.id == restored.id) {
+      invariant is_same_work(restored, wanted)
+
+      restored.id.add("+")
+      restored.title = "{wanted.name()} (from a backup)"
+    }
+
+    added.push(restored)
+  }
+
+  added
+}
+
+fn is_same_work(a: Letter, b: Letter) -> Bool { a.writer == b.writer and a.text == b.text }
+
+test "a backup reads back" (collection: List<Letter>) {
+  if collection.any(it => it.text.has('\r')) { return }
+  expect decode(encode(collection)) == collection
+}
+
+test "other files aren't taken for backups, and line ends are made plain" {
+  expect decode(each("", "\{}", "[]", `{"letters":[]}`)) is none
+  expect decode(`{"transcribed_letters":[{"id":"a","text":"x\r\ny\rz"}]}`)
+    == [Letter { id: "a", text: "x\ny\nz" }]
+}
+
+test "restoring twice adds nothing more, and no two letters share an id" (
+  here: List<Letter>,
+  backup: List<Letter>,
+) {
+  added = missing_from(here, backup)
+  expect missing_from(here + added, backup) == []
+  expect Set.of(added.map(it => it.id)).size == added.size
+}
