@@ -80,3 +80,11 @@ del {
     display: none;
   }
 }
+
+.app dialog :is(h2, h3) {
+  font-family: var(--font-letter);
+}
+
+.app dialog h2 {
+  font-size: 1.45rem;
+}

@@ -6,6 +6,8 @@ import uploads
 import widgets/toasts
 import ./backup
 import ./collection
+import ./help { Help }
+import ./word_list { WordList }
 
 fn back_up() {
   today = time.date(Clock.now() + 1m * Window.utc_offset_minutes())
@@ -29,9 +31,17 @@ action restore(file: File) {
   }
 }
 
+type Overlay = words | help
+
 pub view Masthead() {
+  var overlay: Overlay? = none
+
   <header class="masthead">
     <h1><Icon name={icons.feather}/>"Old Letter Transcriber"</h1>
+    <button class="ghost" disabled={collection.open is none} on.click={@overlay = :words}>
+      <Icon name={icons.book_open}/>
+      <span>"Writer's words"</span>
+    </button>
     <button
       class="ghost"
       data-tip="Download every letter as one file"
@@ -48,5 +58,13 @@ pub view Masthead() {
     >
       <Icon name={icons.archive_restore}/><span>"Restore"</span>
     </uploads.FileButton>
+    <button class="ghost" on.click={@overlay = :help}>
+      <Icon name={icons.circle_help}/><span>"Help"</span>
+    </button>
   </header>
+  match @overlay {
+    some(:words) => <WordList on.close={@overlay = none}/>
+    some(:help) => <Help on.close={@overlay = none}/>
+    none => {}
+  }
 }

@@ -35,3 +35,27 @@ test "any other file is refused" {
   restore_from(tab, "Dear Sir")
   expect tab.is_visible("backup.json isn't a backup from this page.") and shelf_rows(tab).size == 7
 }
+
+test "the writer's words are counted from their other letters, and leave guesses out" {
+  tab = first_visit()
+  turn_to(tab, "From Lisbon, May 1851")
+  tab.type(editor(), "Salt & salt, [pepper] or ~mace~ wine")
+  tab.click("New letter")
+  tab.type("Writer", "Thomas Rundle")
+  tab.type(editor(), "salt")
+  turn_to(tab, "From Cadiz, July 1851")
+  tab.click("Writer's words")
+  expect tab.has_text(
+    css("dialog"),
+    "3 words read with certainty in 2 other letters by Thomas Rundle.",
+  )
+  expect tab.texts(css("tbody tr")) == ["or 1 1", "salt 3 2", "wine 1 1"]
+}
+
+test "the help shows what each mark becomes" {
+  tab = first_visit()
+  tab.click("Help")
+  expect tab.texts(css(".result")).chunks(2).list()[4] == ["yr", "y[ou]r"]
+  tab.press("escape")
+  expect tab.count(css("dialog[open]")) == 0
+}

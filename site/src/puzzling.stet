@@ -18,7 +18,7 @@ pub live other_letters = if collection.open is some(open) {
   []
 }
 
-live vocabulary = evidence.vocabulary(@other_letters)
+pub live vocabulary = evidence.vocabulary(@other_letters)
 
 live all_words = words_of(traces_of(desk.glyphs))
 pub live all_queries = queries.queries_in(desk.glyphs, @all_words)

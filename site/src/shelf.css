@@ -20,3 +20,7 @@
 .tree :global([aria-level="1"]) {
   font-weight: 600;
 }
+
+.tree :global([aria-selected="true"]) {
+  background: var(--desk);
+}

@@ -3,6 +3,7 @@ import icons { Icon }
 import extra/tree_view
 import ./collection
 import ./heading
+import ./help { Key }
 import ./letter { Bundle }
 
 pub view Shelf(on.choose) {
@@ -27,6 +28,7 @@ pub view Shelf(on.choose) {
         on.choose()
       }
     />
+    <Key/>
   </nav>
 }
 

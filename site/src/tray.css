@@ -2,7 +2,7 @@
   display: flex;
   flex: none;
   flex-direction: column;
-  height: clamp(13rem, 36dvh, 24rem);
+  height: clamp(13rem, 38dvh, 24rem);
   border-top: 1px solid var(--border);
   background: var(--shelf);
 }
@@ -11,15 +11,14 @@ header {
   display: flex;
   align-items: center;
   gap: 0.25rem;
-  padding: 0.5rem 0.5rem 0.25rem 1rem;
+  padding: 0.4rem 0.5rem 0 1rem;
 }
 
 h2 {
   min-width: 0;
   margin: 0 auto 0 0;
   overflow: hidden;
-  font-size: 1.3rem;
-  font-weight: 500;
+  font: 1.35rem var(--font-letter);
   text-overflow: ellipsis;
   white-space: nowrap;
 }
@@ -29,6 +28,12 @@ h2 small,
   margin-inline: 0.4rem;
   color: var(--muted-foreground);
   font: 0.8rem var(--font-sans);
+}
+
+.lead {
+  margin: 0 1rem 0.15rem;
+  color: var(--muted-foreground);
+  font-size: 0.8rem;
 }
 
 .hint {
@@ -132,9 +137,12 @@ form input {
   padding-block: 0.25rem;
 }
 
+form button {
+  align-self: stretch;
+}
+
 form .end {
   margin-left: auto;
-  color: var(--muted-foreground);
 }
 
 form p {

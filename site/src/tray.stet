@@ -51,6 +51,7 @@ view Offers() {
   if puzzling.offered.is_empty() {
     <p class="hint">{why_none()}</p>
   } else {
+    <p class="lead">"Words that fit, from {writer()}'s other letters"</p>
     <ol class="offers">
       for i, offer in puzzling.offered key i {
         <li><OfferButton offer={offer} number={i + 1}/></li>
@@ -59,18 +60,19 @@ view Offers() {
   }
 }
 
+fn writer() -> Text { collection.open?.writer.trim() else "" }
+
 fn why_none() -> Text {
-  writer = collection.open?.writer.trim() else ""
   others = puzzling.other_letters.size
-  if writer.is_empty() {
+  if writer().is_empty() {
     return "Name the writer above, and their other letters will be searched."
   }
 
   if others == 0 {
-    return "There are no other letters by {writer} to search yet."
+    return "There are no other letters by {writer()} to search yet."
   }
 
-  "No word that's certain in {others.with_noun("other letter", "other letters")} by {writer} fits this one."
+  "No word that's certain in {others.with_noun("other letter", "other letters")} by {writer()} fits this one."
 }
 
 view OfferButton(offer: Offer, number: Int) {
@@ -118,12 +120,12 @@ view OwnReading() {
     />
     <button class="small" disabled={@typed.is_blank()}>"Supply"</button>
     if puzzling.current_glyphs.any(glyph => glyph.role() is :supplied) {
-      <button type="button" class="ghost small end" on.click={puzzling.take_back()}>
+      <button type="button" class="small end" on.click={puzzling.take_back()}>
         "Take back the guess"
       </button>
     } else if puzzling.current_glyphs.any(marking.could_be_full_stop) {
-      <button type="button" class="ghost small end" on.click={puzzling.treat_dots_as_stops()}>
-        "The writer made these dots"
+      <button type="button" class="small end" on.click={puzzling.treat_dots_as_stops()}>
+        "Treat as full stops"
       </button>
     }
     if @is_refused {

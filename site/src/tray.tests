@@ -100,7 +100,7 @@ test "a half-typed guess doesn't follow the caret to another word" {
 test "the writer's own dots can be kept" {
   tab = first_visit()
   tab.type(editor(), "I wonder...")
-  tab.click("The writer made these dots")
+  tab.click("Treat as full stops")
   expect faithful_lines(tab) == ["I wonder..."]
   expect tab.is_disabled("Next uncertain word") and tab.has_text(css(".hint"), "Nothing is waiting")
 }
