@@ -69,6 +69,42 @@ del {
   margin: 15dvh auto;
 }
 
+.compact {
+  display: grid;
+  grid-template: auto minmax(0, 1fr) / minmax(0, 4fr) minmax(0, 3fr);
+  height: 100%;
+}
+
+.drawer-handle {
+  grid-column: 1 / -1;
+  justify-content: start;
+  border-bottom: 1px solid var(--border);
+  border-radius: 0;
+}
+
+.drawer {
+  width: min(20rem, 85vw);
+  padding: 0;
+  background: var(--shelf);
+}
+
+@media screen and (max-width: 799px) {
+  .app,
+  .compact {
+    display: block;
+    height: auto;
+  }
+
+  .drawer-handle {
+    width: 100%;
+  }
+
+  /* The top of the versions shows below the desk, so that they aren't missed. */
+  .workbench {
+    height: max(36rem, 100dvh - 9.5rem);
+  }
+}
+
 @media print {
   .app {
     display: block;

@@ -1,3 +1,4 @@
+import icons { Icon }
 import extra/panes { Pane, Panes }
 import widgets/dialog
 import widgets/toasts
@@ -19,6 +20,17 @@ const layout = [
   Pane { label: "Versions", size: 440, least: 320 },
 ]
 
+const wide_window = "(min-width: 1100px)"
+
+var is_wide = Window.matches_media(wide_window)
+
+task follow_window {
+  loop {
+    await Window.wait_for(["resize"])
+    @is_wide = Window.matches_media(wide_window)
+  }
+}
+
 view Page() {
   <div class="app">
     <Masthead/>
@@ -28,18 +40,12 @@ view Page() {
       </p>
     }
     <main>
-      if collection.open is not none {
-        <Panes panes={layout}>
-          view pane(index) {
-            match index {
-              0 => <Shelf/>
-              1 => <Workbench/>
-              else => <VersionsPane/>
-            }
-          }
-        </Panes>
-      } else if not collection.is_loading {
-        <NoLetters/>
+      if collection.open is none {
+        if not collection.is_loading { <NoLetters/> }
+      } else if @is_wide {
+        <ThreePanes/>
+      } else {
+        <Compact/>
       }
     </main>
     <Printout/>
@@ -47,6 +53,41 @@ view Page() {
     <toasts.ToastList/>
     <tooltips.Tooltips/>
   </div>
+}
+
+view ThreePanes() {
+  <Panes panes={layout}>
+    view pane(index) {
+      match index {
+        0 => <Shelf/>
+        1 => <Workbench/>
+        else => <VersionsPane/>
+      }
+    }
+  </Panes>
+}
+
+// With less room, the shelf goes in a drawer.
+view Compact() {
+  var shows_shelf = false
+
+  <div class="compact">
+    <button class="ghost drawer-handle" on.click={@shows_shelf = true}>
+      <Icon name={icons.library}/>"All letters"
+    </button>
+    <Workbench/>
+    <VersionsPane/>
+  </div>
+  if @shows_shelf {
+    <dialog.Sheet
+      side={:left}
+      class="drawer"
+      aria-label="All letters"
+      on.close={@shows_shelf = false}
+    >
+      <Shelf on.choose={@shows_shelf = false}/>
+    </dialog.Sheet>
+  }
 }
 
 view Workbench() {

@@ -1,5 +1,5 @@
 import test_tabs { css, role, wait }
-import ./helpers { editor, faithful_lines, first_visit, paragraphs }
+import ./helpers { editor, faithful_lines, first_visit, offered, paragraphs, turn_to }
 
 with test_tabs
 
@@ -43,4 +43,37 @@ test "the page says so when it can't save" {
   tab.type(editor(), "Dear Sir")
   wait(1s)
   expect tab.has_text(css(".app > .alert"), "isn't saving your work")
+}
+
+test "on a phone it all fits, and the letters are in a drawer" {
+  tab = first_visit()
+  tab.resize(360, 740)
+  wait(1s)
+  expect not tab.overflows_horizontally(css("html"))
+  tab.click("All letters")
+  turn_to(tab, "From Cadiz, July 1851")
+  expect tab.count(css("dialog[open]")) == 0 and offered(tab) == ["a[n]ch[o]r"]
+  tab.click("All letters")
+  tab.click("New letter")
+  expect tab.is_focused("Writer")
+}
+
+test "the caret keeps its place when the layout changes" {
+  tab = first_visit()
+  tab.resize(900, 700)
+  wait(1s)
+  tab.focus(editor())
+  tab.press("ctrl+1")
+  expect tab.value(editor()).contains("old ho[rs]e")
+}
+
+test "the colored text stays under the typed text when long lines wrap" {
+  tab = first_visit()
+  tab.paste(editor(), "a ~long~ line of wo..ds that wraps ".repeat(40) + "\n".repeat(20))
+  expect tab.bounding_box(editor()) == tab.bounding_box(css(".colored"))
+}
+
+test "nothing that a person clicks or types makes the page fail" {
+  set_time_limit(2m)
+  first_visit().run_random_steps(80)
 }

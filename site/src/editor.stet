@@ -42,6 +42,9 @@ pub view Tool(command: Command, is_disabled: Bool = false, children: view()) {
 pub view Editor() {
   live lines = highlighted(desk.text, desk.glyphs, puzzling.current?.word.indexes() else [])
 
+  // The field is made anew when the layout changes, and would forget its caret.
+  task restore_caret { desk.rest_caret(desk.selection.end) }
+
   <div class="editor">
     <div class="layers">
       <div class="colored" aria-hidden="true">

@@ -35,3 +35,27 @@ h1 {
 .masthead :global(button svg) {
   color: inherit;
 }
+
+/* On a phone the buttons keep only their icons, and their names for a screen reader. */
+@media (max-width: 799px) {
+  .masthead {
+    gap: 0;
+    padding-inline: 0.75rem 0.25rem;
+  }
+
+  h1 {
+    gap: 0.4rem;
+    font-size: 1.05rem;
+  }
+
+  .masthead :global(button) {
+    padding-inline: 0.5rem;
+  }
+
+  span {
+    position: absolute;
+    width: 1px;
+    overflow: hidden;
+    clip-path: inset(50%);
+  }
+}

@@ -5,6 +5,7 @@
   height: clamp(13rem, 38dvh, 24rem);
   border-top: 1px solid var(--border);
   background: var(--shelf);
+  container-type: inline-size;
 }
 
 header {
@@ -131,7 +132,9 @@ form {
 }
 
 form input {
-  flex: 0 1 13.5rem;
+  flex: 1 1 6rem;
+  width: 0;
+  max-width: 13.5rem;
   min-width: 0;
   min-height: 0;
   padding-block: 0.25rem;
@@ -154,5 +157,16 @@ form p {
 @media (hover: none) {
   .keys {
     display: none;
+  }
+}
+
+@container (max-width: 28rem) {
+  .keys,
+  .tally {
+    display: none;
+  }
+
+  .offer .word {
+    min-width: 0;
   }
 }

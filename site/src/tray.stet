@@ -111,7 +111,7 @@ view OwnReading() {
   <form on.submit={submit()}>
     <input
       aria-label="Your own guess"
-      placeholder="Your own guess at the word"
+      placeholder="Your own guess"
       autocomplete="off"
       autocapitalize="off"
       aria-invalid={@is_refused}
