@@ -71,7 +71,7 @@ pub fn best_fit(seen: [Seen], word: [Char], budget: Int = greatest_cost) -> List
   best
 }
 
-// Any way at all to read `seen` as `word`, for a word that the transcriber has thought of.
+// Any way at all to read `seen` as `word`, whatever it costs.
 pub fn any_fit(seen: [Seen], word: [Char]) -> List<Step>? {
   claim if result is not none { fits(seen, word) }
 

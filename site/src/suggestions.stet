@@ -18,16 +18,34 @@ pub fn suggest(seen: [Seen], follows: Text?, known: [Entry]) -> List<Suggestion>
   }
 
   if seen.size > fit.longest_word { return [] }
+
+  // A loose search is slow, and can't improve on a list that closer fits have already filled.
+  var found = List<Suggestion>()
+  for budget in 0..=fit.greatest_cost {
+    found = within(budget, seen, follows, known)
+    if found.size >= most_shown { break }
+  }
+
+  found.sort_by(rank)
+  found.truncate(most_shown)
+  found
+}
+
+fn within(budget: Int, seen: [Seen], follows: Text?, known: [Entry]) -> List<Suggestion> {
+  claim every suggestion in result {
+    fits(seen, suggestion.entry.key) and known.has(suggestion.entry)
+  }
+
   var found = List<Suggestion>()
   for entry in known {
-    steps = best_fit(seen, entry.key) else continue
+    // Most words lack the certain letters, which is far quicker to find out than what they'd cost.
+    if fit.any_fit(seen, entry.key) is none { continue }
+    steps = best_fit(seen, entry.key, budget) else continue
     follows_alike =
       follows is not none and entry.sightings.any(sighting => sighting.follows == follows)
     found.push(Suggestion { entry, steps, follows_alike })
   }
 
-  found.sort_by(rank)
-  found.truncate(most_shown)
   found
 }
 

@@ -53,3 +53,9 @@ test "a suggestion says what it had to allow for" {
   expect notes(`ho{rn}e`, "home") == ["“rn” looks like “m”"]
   expect notes(`{x}e.er`, "letter") == ["“x” would be “l”", "1 dot for “tt”"]
 }
+
+test "a word that's mostly dots is looked up quickly among thousands" {
+  other = List.filled_by(4096, n => "mmnn{n.hex(3)}rnm").join(" ")
+  expect offered("......fff..m", other) == ["mmnnfffrnm"]
+  expect offered("..........", other).size == 6
+}
