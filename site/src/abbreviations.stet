@@ -19,6 +19,29 @@ pub fn spelled_out(glyphs: [Glyph]) -> List<Glyph> {
   text
 }
 
+// A meaning goes with its abbreviation, even if it was typed outside the crossing-out.
+pub fn without_orphaned_meanings(glyphs: [Glyph]) -> List<Glyph> {
+  claim every glyph in result { glyphs.has(glyph) }
+  claim if glyphs.all(glyph => not glyph.pen.is_meaning) { result == glyphs }
+
+  var kept = List<Glyph>(), has_crossed = false, has_standing = false
+  for glyph in glyphs {
+    if glyph.pen.is_meaning {
+      if has_crossed and not has_standing { continue }
+    } else if comes_before_word(glyph) {
+      (has_crossed, has_standing) = (false, false)
+    } else if glyph.pen.is_crossed {
+      has_crossed = true
+    } else {
+      has_standing = true
+    }
+
+    kept.push(glyph)
+  }
+
+  kept
+}
+
 // An abbreviation may have signs in it, as "&c." does, so only these mark its start.
 fn comes_before_word(glyph: Glyph) -> Bool {
   glyph.char().is_space() or glyph.char() is '(' | '"' | '“' | '‘' | ',' | ';' | '-' | '–' | '—'

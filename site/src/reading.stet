@@ -16,7 +16,8 @@ pub fn reading_version(glyphs: [Glyph]) -> Version {
     result.glyphs().filter(stands) == glyphs.map(in_line).filter(stands)
   }
 
-  Version(abbreviations.spelled_out(flowed(glyphs.map(in_line))))
+  lowered = abbreviations.without_orphaned_meanings(glyphs.map(in_line))
+  Version(abbreviations.spelled_out(flowed(lowered)))
 }
 
 // An addition comes down into the line.

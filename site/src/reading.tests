@@ -29,6 +29,11 @@ test "an abbreviation is spelled out, with the letters that aren't on the page i
   expect read_out("&c.<et cetera>") == "[et ]c[etera]"
 }
 
+test "a crossed-out abbreviation takes its meaning with it" {
+  expect read_out("I ~recd~<received> ~yr<your>~ got it") == "I got it"
+  expect read_out("rec~t~d<received> yr~s~<your>") == "rec[eive]d y[ou]r"
+}
+
 test "guesses keep their brackets, doubts their dots, and gaps stay gaps" {
   expect read_out(`ho[us]e [my dear] {a}nd l.tter`) == "ho[us]e [my dear] a\u{323}nd l·tter"
   expect read_out("to[mo]-\n[r]row r[e]cd<received>") == "to[mor]row r[e]c[eive]d"
