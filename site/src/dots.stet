@@ -1,8 +1,8 @@
 // Tells a dot that stands for an unread letter from a full stop.
 //
-// A dot is an unread letter if it's next to another dot, or if the word goes on after it, as in
-// "ho..e" and "l.tter". Any other is a full stop, as in "Mr. Hale" and "P.S.". Where that gets it
-// wrong, "·" is always an unread letter and "\." is always a full stop.
+// A dot is an unread letter if it's next to another dot, if it begins a word, or if the word goes
+// on after it, as in "ho..e", ".847" and "l.tter". Any other is a full stop, as in "Mr. Hale" and
+// "P.S.". Where that gets it wrong, "·" is always an unread letter and "\." is always a full stop.
 import unicode
 import ./notation { Token }
 
@@ -20,9 +20,9 @@ pub fn is_unread(tokens: [Token], at: Size) -> Bool {
   if token.char == unread { return true }
   if is_in_initialism(tokens, at) { return false }
 
-  before = tokens[..at].last_where(other => not is_looked_past(other))
-  after = tokens[at + 1..].first_where(other => not is_looked_past(other))
-  (before is some(previous) and is_plain_dot(previous)) or (after is some(next) and goes_on(next))
+  before = tokens[..at].last_where(other => not is_looked_past(other)) else return true
+  if before.char.is_space() or is_plain_dot(before) { return true }
+  tokens[at + 1..].first_where(other => not is_looked_past(other)) is some(next) and goes_on(next)
 }
 
 // Crossing a letter out or doubting it doesn't change what the dot beside it means.

@@ -29,8 +29,12 @@ test "a dot inside a word or beside another dot is an unread letter" {
   expect shown(`h.{r}e h.~e~ h.[s]e h.[S] h.·e`) == "h·re h·e h·se h·S h··e"
 }
 
+test "so is a dot that begins a word, or is one" {
+  expect shown(".") == "·" and shown("in .847, as . wrote") == "in ·847, as · wrote"
+}
+
 test "any other dot is a full stop" {
-  text = each("Mr. Hale.", "P.S. Write", "at 5.30", "6 a.m., i.e. early", "end.\nand", ".")
+  text = each("Mr. Hale.", "P.S. Write", "at 5.30", "6 a.m., i.e. early", "end.\nand")
   expect shown(text) == text
 }
 
