@@ -25,6 +25,13 @@ pub live letters = @saved.all.values().sorted_by(it => (it.started, it.id[..]))
 pub live open: Letter? = @letters.first_where(it => it.id == @open_id) else @letters.first()
 pub live bundles = letter.bundles(@letters)
 
+// A letter that's open only because it came first stays open when an earlier one arrives.
+task hold_place {
+  restart on @open?.id
+
+  if @open is some(first) { @open_id = first.id }
+}
+
 task add_samples_once {
   await until not @saved.is_loading
   if @bookmark.value.has_had_samples { return }

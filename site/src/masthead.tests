@@ -59,3 +59,12 @@ test "the help shows what each mark becomes" {
   tab.press("escape")
   expect tab.count(css("dialog[open]")) == 0
 }
+
+test "restoring older letters doesn't change which one is open" {
+  tab = first_visit()
+  restore_from(
+    tab,
+    `{"transcribed_letters":[{"id":"old","writer":"Abel","text":"Sir","started":0}]}`,
+  )
+  expect shelf_rows(tab)[0] == "Abel 1" and tab.value("Writer") == "Ann Pethick"
+}
