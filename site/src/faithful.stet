@@ -4,7 +4,7 @@ import ./version { Version }
 
 // What an abbreviation stands for is the only thing in a transcription that has no place on the
 // page.
-pub fn is_on_the_page(glyph: Glyph) -> Bool { not glyph.pen.is_meaning or glyph.is_line_break() }
+fn is_on_the_page(glyph: Glyph) -> Bool { not glyph.pen.is_meaning or glyph.is_line_break() }
 
 pub fn faithful_copy(glyphs: [Glyph]) -> Version {
   claim result.glyphs() == glyphs.filter(glyph => not glyph.pen.is_meaning or glyph.is_line_break())

@@ -37,6 +37,8 @@ pub fn Glyph.is_line_break(self) -> Bool { @token.char == '\n' and not @is_unrea
 pub fn Glyph.is_in_word(self) -> Bool { @is_unread or unicode.is_word_char(@token.char) }
 
 pub fn Glyph.role(self) -> Role {
+  claim (result is :supplied)
+    == ((@pen.is_supplied or @pen.is_meaning) and not @is_unread and @token.char != '\n')
   claim if result is :certain and not @is_line_break() {
     not (@is_unread or @pen.is_doubtful or @pen.is_supplied or @pen.is_meaning)
   }
@@ -55,6 +57,8 @@ pub fn is_ordinary(char: Char) -> Bool { not is_mark(char) and char != '\\' }
 
 pub fn tokens(chars: [Char]) -> List<Token> {
   claim result.map(token => token.char).filter(is_ordinary) == chars.filter(is_ordinary)
+  claim chars.has('\\')
+    or (result.map(token => token.char) == chars and result.all(token => not token.is_escaped))
 
   var found = List<Token>(), at = 0, is_escaped = false
   for i, char in chars {

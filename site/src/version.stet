@@ -8,6 +8,7 @@ pub fn Sign.char(self) -> Char {
   // A square bracket always means that letters were supplied.
   claim (result == '[') == (self is :opening(_))
   claim (result == ']') == (self is :closing(_))
+  claim if self is :glyph(glyph) { result == glyph.char() or glyph.char() is '[' | ']' }
 
   match self {
     :opening(_) => '['
