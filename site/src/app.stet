@@ -3,13 +3,13 @@ import extra/panes { Pane, Panes }
 import widgets/dialog
 import widgets/toasts
 import widgets/tooltips
-import ./collection
-import ./editor { Editor, Toolbar }
-import ./heading { Heading }
-import ./masthead { Masthead }
-import ./shelf { Shelf }
-import ./tray { Tray }
-import ./versions_pane { Printout, VersionsPane }
+import ./state/collection
+import ./views/editor { Editor, Toolbar }
+import ./views/heading { Heading }
+import ./views/masthead { Masthead }
+import ./views/shelf { Shelf }
+import ./views/tray { Tray }
+import ./views/versions_pane { Printout, VersionsPane }
 
 // A transcription may be hours of someone's work.
 claim before collection.remove(_) { dialog.confirm returned true }

@@ -1,75 +1,0 @@
-import test_tabs { BrowserTab, css, open_tab, wait }
-import ./helpers { editor, first_visit, keep_typing }
-
-with test_tabs
-
-test "marks are begun and ended from the keyboard, as the letter is typed" {
-  tab = first_visit()
-  tab.type(editor(), "I ")
-  for (key, word) in [("ctrl+d", "shall"), ("ctrl+i", "may"), ("ctrl+u", "go")] {
-    tab.press(key)
-    keep_typing(tab, word)
-    tab.press(key)
-  }
-
-  keep_typing(tab, " yr")
-  tab.press("ctrl+e")
-  keep_typing(tab, "your")
-  tab.press("ctrl+e")
-  keep_typing(tab, " wa")
-  tab.press("ctrl+.")
-  expect tab.value(editor()) == `I ~shall~^may^{go} yr<your> wa·`
-}
-
-test "a button marks the selection, and leaves the focus in the editor" {
-  tab = first_visit()
-  tab.type(editor(), "café olé")
-  for _ in 0..3 { tab.press("shift+left") }
-  tab.click("Crossed out")
-  expect tab.value(editor()) == "café ~olé~" and tab.is_focused(editor())
-  keep_typing(tab, "!")
-  expect tab.value(editor()) == "café ~olé~!"
-}
-
-test "a button that's pressed twice leaves nothing behind" {
-  tab = first_visit()
-  tab.type(editor(), "a")
-  tab.click("Added above")
-  expect tab.value(editor()) == "a^^"
-  tab.click("Added above")
-  expect tab.value(editor()) == "a"
-}
-
-test "undo takes back a word or a mark at a time, and redo puts it back" {
-  tab = first_visit()
-  expect tab.is_disabled("Undo") and tab.is_disabled("Redo")
-  tab.type(editor(), "one two")
-  tab.click("Unread letter")
-  tab.press("ctrl+z")
-  expect tab.value(editor()) == "one two"
-  tab.click("Undo")
-  expect tab.value(editor()) == "one "
-  tab.press("ctrl+shift+z")
-  tab.press("ctrl+y")
-  expect tab.value(editor()) == "one two·" and tab.is_disabled("Redo")
-}
-
-test "undo can't erase what another tab has typed" {
-  tab = first_visit()
-  tab.type(editor(), "a long first draft")
-  wait(1s)
-  other = open_tab("/")
-  wait(1s)
-  other.type(editor(), "é")
-  wait(1s)
-  expect tab.value(editor()) == "é" and tab.is_disabled("Undo")
-}
-
-test "a stray mark is pointed out until it's mended" {
-  tab = first_visit()
-  tab.type(editor(), "one\n~two three")
-  expect tab.has_text(css(".stray"), "The ~ on line 2 is never closed.")
-  tab.click("Show me")
-  tab.press("backspace")
-  expect tab.value(editor()) == "one\ntwo three" and tab.count(css(".stray")) == 0
-}

@@ -1,87 +1,0 @@
-// Explains the notation. Every example is run through the real code, so none can be out of date.
-import widgets/dialog
-import widgets/shortcuts
-import ./commands { Command }
-import ./exports { Kind }
-import ./notation
-import ./runs { Runs }
-
-table Example  | label: Str     | typed: Str {
-  crossed      | "Crossed out"  | "~glad~"
-  added        | "Added above"  | "^never^"
-  doubtful     | "Doubtful"     | `ho{rn}e`
-  unread       | "Unread"       | "ho..e"
-  abbreviation | "Abbreviation" | "yr<your>"
-  supplied     | "Your guess"   | "ho[us]e"
-}
-
-// A reminder that stays in view.
-pub view Key() {
-  <dl class="key" aria-label="What to type">
-    for example in Example.all {
-      <div><dt>{example.label}</dt><dd><code>{example.typed}</code></dd></div>
-    }
-  </dl>
-}
-
-pub view Help(on.close) {
-  <dialog.Dialog class="help" aria-label="How to transcribe" on.close={on.close()}>
-    <header>
-      <h2>"How to transcribe"</h2>
-      <button on.click={on.close()}>"Close"</button>
-    </header>
-    <p>
-      "Type what you see, line for line, in the writer's own spelling. Mark the rest as you go, with the toolbar or by typing the signs."
-    </p>
-    <div class="examples">
-      for example in Example.all { <Worked example={example}/> }
-    </div>
-    <Notes/>
-    <h3>"Keys in the editor"</h3>
-    <shortcuts.Sheet
-      commands={Command.all.map(it => shortcuts.Command {
-        id: it,
-        label: it.label,
-        keys: it.shortcut(),
-      })}
-    />
-  </dialog.Dialog>
-}
-
-view Worked(example: Example) {
-  <figure>
-    <figcaption>{example.label}<code>{example.typed}</code></figcaption>
-    for kind in Kind.all {
-      runs = kind.of_letter(notation.parse(example.typed)).lines().flatten()
-      <p>
-        <small>{kind.label}</small>
-        <span class="result">
-          if runs.is_empty() { <small>"left out"</small> } else { <Runs runs={runs}/> }
-        </span>
-      </p>
-    }
-  </figure>
-}
-
-view Notes() {
-  <h3>"Suggestions"</h3>
-  <p>
-    "They come from words that were read with certainty in the same writer's other letters. Only your dots and doubtful letters are ever changed, so put braces round any strokes that might be something else. A word with a guess in it is never suggested in its turn."
-  </p>
-  <h3>"Dots and full stops"</h3>
-  <p>
-    "A single dot at the end of a word is a full stop. If it's the last letter that you can't read, use the Unread button, which types "
-    <code>"·"</code>
-    ". To have any sign taken as the writer's own, put a backslash before it, as in "
-    <code>`\.`</code>" or "<code>`\[`</code>"."
-  </p>
-  <h3>"Lines and paragraphs"</h3>
-  <p>
-    "The reading version starts a paragraph at an empty or an indented line, and mends a word that's split by a hyphen at the end of one. To keep that hyphen, type "
-    <code>`\-`</code>"."
-  </p>
-  <h3>"Where your work is"</h3>
-  <p>
-    "It's saved as you type, in this browser alone. Use Back up to keep a copy or to pass it on. The letters of Ann Pethick and Thomas Rundle are invented, for practice."
-  </p>
-}

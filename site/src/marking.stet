@@ -1,114 +1,0 @@
-// What the toolbar's buttons do to the text at the caret.
-import ./dots
-import ./marks { Mark, Pen }
-import ./notation { Glyph, parse }
-import ./rewrite { Edit, rewritten }
-import ./words { Word }
-
-// In bytes. It's a plain caret if the two are equal.
-pub data Selection { start: Int = 0, end: Int = 0 }
-
-// Works as Bold does in a word processor. It marks or unmarks a selection, and with none it begins
-// a mark to type into, or steps out of the one that's being typed.
-pub fn toggled(source: Str, selection: Selection, mark: Mark) -> Edit? {
-  glyphs = parse(source)
-  selected = glyph_range(glyphs, selection)
-  if selected is some((from, to)) {
-    is_marked = glyphs[from..to].all(glyph => glyph.pen.has(mark) or glyph.char().is_space())
-    return rewritten(source, marked(glyphs, from, to, mark, not is_marked), to)
-  }
-
-  caret = selection.end
-  if not pen_at(source, caret).has(mark) { return opened(source, caret, mark) }
-  if source[caret..].starts_with("{mark.closer}") { return stepped_out(source, caret, mark) }
-
-  // The caret is in the middle of a mark, so that comes off.
-  next = glyphs.partition_point(glyph => glyph.token.at < caret)
-  from = (glyphs[..next].find_last_where(glyph => not glyph.pen.has(mark)) else -1) + 1
-  to = next
-    + (glyphs[next..].find_where(glyph => not glyph.pen.has(mark)) else (glyphs.size - next))
-  rewritten(source, marked(glyphs, from, to, mark, false), to)
-}
-
-// The selected glyphs, less any spaces at either end, which a double click often takes in.
-fn glyph_range(glyphs: [Glyph], selection: Selection) -> (Int, Int)? {
-  first = try glyphs.find_where(glyph => is_picked(glyph, selection))
-  last = try glyphs.find_last_where(glyph => is_picked(glyph, selection))
-  (first, last + 1)
-}
-
-fn is_picked(glyph: Glyph, selection: Selection) -> Bool {
-  selection.start <= glyph.token.at < selection.end and not glyph.char().is_space()
-}
-
-fn marked(glyphs: [Glyph], from: Int, to: Int, mark: Mark, is_marked: Bool) -> List<Glyph> {
-  var changed = glyphs.list()
-  for edit glyph in changed[from..to] { glyph.pen = glyph.pen.having(mark, is_marked) }
-  changed
-}
-
-fn pen_at(source: Str, caret: Int) -> Pen {
-  var pen = Pen {}
-  for token in notation.tokens(source[..caret].chars.list()) {
-    if token.is_mark() { pen = pen.after(token.char) }
-  }
-
-  pen
-}
-
-fn opened(source: Str, caret: Int, mark: Mark) -> Edit {
-  Edit { text: "{source[..caret]}{mark.opener}{mark.closer}{source[caret..]}", caret: caret + 1 }
-}
-
-// A mark that nothing was typed into is taken away again.
-fn stepped_out(source: Str, caret: Int, mark: Mark) -> Edit {
-  last = notation.tokens(source[..caret].chars.list()).last()
-  if last is some(token) and token.is_mark() and token.char == mark.opener {
-    return Edit { text: "{source[..token.at]}{source[caret + 1..]}", caret: token.at }
-  }
-
-  Edit { text: source, caret: caret + 1 }
-}
-
-// Makes room after the word at the caret for what it stands for, or steps out once that's typed.
-pub fn spelling_out(source: Str, caret: Int) -> Edit {
-  if pen_at(source, caret).is_meaning {
-    closer = source[caret..].find('>')
-      else return Edit { text: "{source[..caret]}>{source[caret..]}", caret: caret + 1 }
-    return stepped_out(source, caret + closer, :meaning)
-  }
-
-  rest = notation.tokens(source[caret..].chars.list())
-  end = caret + (rest.first_where(ends_abbreviation)?.at else (source.size - caret))
-  if source[end..].starts_with("<") {
-    Edit { text: source, caret: end + 1 }
-  } else {
-    opened(source, end, :meaning)
-  }
-}
-
-fn ends_abbreviation(token: notation.Token) -> Bool {
-  token.char.is_space() or token.char is '<' | '.' | ',' | ';' | ':' | '!' | '?' | ')' | '"' | '”'
-}
-
-// Types a dot that's an unread letter wherever it stands.
-pub fn with_unread_letter(source: Str, selection: Selection) -> Edit {
-  before = "{source[..selection.start]}{dots.unread}"
-  Edit { text: "{before}{source[selection.end..]}", caret: before.size }
-}
-
-// For an ellipsis or the like, which was taken for unread letters.
-pub fn with_full_stops(glyphs: [Glyph], word: Word) -> List<Glyph> {
-  var changed = glyphs.list()
-  for index in word.indexes() {
-    edit glyph = changed[index]
-    if could_be_full_stop(glyph) {
-      glyph.is_unread = false
-      glyph.token.is_escaped = true
-    }
-  }
-
-  changed
-}
-
-pub fn could_be_full_stop(glyph: Glyph) -> Bool { glyph.is_unread and glyph.token.char == '.' }

@@ -1,70 +1,0 @@
-import test_tabs { BrowserTab, css, open_tab, wait }
-import ./helpers { editor, first_visit, shelf_rows, turn_to }
-
-with test_tabs
-
-fn restore_from(tab: BrowserTab, contents: [u8]) {
-  tab.add_file("backup.json", "application/json", contents)
-  tab.type(css("input[type=file]"), "backup.json")
-  wait(1s)
-}
-
-test "a backup carries work to another browser, beside what's there" {
-  tab = first_visit()
-  tab.type(editor(), "My ho[us]e")
-  tab.click("Back up")
-  wait(1s)
-  file = tab.downloads()[0]
-  expect file.name == "letters-2027-03-01.json"
-
-  other = open_tab("/", browser: "museum")
-  wait(1s)
-  restore_from(other, file.body)
-  expect other.is_visible("Added 1 letter from the backup.")
-    and shelf_rows(other)[0] == "Ann Pethick 4"
-  expect other.value(editor()).starts_with("Polwenna")
-  turn_to(other, "To her sister, March 1847 (from a backup)")
-  expect other.value(editor()) == "My ho[us]e"
-
-  restore_from(other, file.body)
-  expect other.is_visible("Every letter in that backup is already here.")
-}
-
-test "any other file is refused" {
-  tab = first_visit()
-  restore_from(tab, "Dear Sir")
-  expect tab.is_visible("backup.json isn't a backup from this page.") and shelf_rows(tab).size == 7
-}
-
-test "the writer's words are counted from their other letters, and leave guesses out" {
-  tab = first_visit()
-  turn_to(tab, "From Lisbon, May 1851")
-  tab.type(editor(), "Salt & salt, [pepper] or ~mace~ wine")
-  tab.click("New letter")
-  tab.type("Writer", "Thomas Rundle")
-  tab.type(editor(), "salt")
-  turn_to(tab, "From Cadiz, July 1851")
-  tab.click("Writer's words")
-  expect tab.has_text(
-    css("dialog"),
-    "3 words read with certainty in 2 other letters by Thomas Rundle.",
-  )
-  expect tab.texts(css("tbody tr")) == ["or 1 1", "salt 3 2", "wine 1 1"]
-}
-
-test "the help shows what each mark becomes" {
-  tab = first_visit()
-  tab.click("Help")
-  expect tab.texts(css(".result")).chunks(2).list()[4] == ["yr", "y[ou]r"]
-  tab.press("escape")
-  expect tab.count(css("dialog[open]")) == 0
-}
-
-test "restoring older letters doesn't change which one is open" {
-  tab = first_visit()
-  restore_from(
-    tab,
-    `{"transcribed_letters":[{"id":"old","writer":"Abel","text":"Sir","started":0}]}`,
-  )
-  expect shelf_rows(tab)[0] == "Abel 1" and tab.value("Writer") == "Ann Pethick"
-}

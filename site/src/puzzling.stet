@@ -1,88 +1,0 @@
-// The uncertain word at the caret, and what can be done about it.
-import ./collection
-import ./desk
-import ./evidence
-import ./guesses { Guess }
-import ./letter
-import ./marking
-import ./notation { Glyph }
-import ./offers { Offer, offer_of }
-import ./queries { Query }
-import ./suggestions { suggest }
-import ./traces { traces_of }
-import ./words { words_of }
-
-pub live other_letters = if collection.open is some(open) {
-  letter.other_letters_by_writer(open, collection.letters)
-} else {
-  []
-}
-
-pub live vocabulary = evidence.vocabulary(@other_letters)
-
-live all_words = words_of(traces_of(desk.glyphs))
-pub live all_queries = queries.queries_in(desk.glyphs, @all_words)
-pub live has_open_words = @all_queries.any(query => query.state is not :guessed)
-
-pub live current: Query? = queries.at_caret(@all_queries, desk.text, desk.selection.end)
-pub live current_glyphs: List<Glyph> = @current?.word.glyphs(desk.glyphs) else []
-live follows = evidence.word_before(try @current?.word, @all_words)
-live seen = @current?.word.seen() else []
-live suggested = suggest(@seen, @follows, @vocabulary)
-
-pub live offered: List<Offer> = if @current is some(query) {
-  @suggested.map(
-    suggestion => offer_of(suggestion, query.word, desk.glyphs, @follows, @other_letters)
-  )
-} else {
-  []
-}
-
-task open_at_first_puzzle {
-  restart on collection.open?.id
-
-  desk.rest_caret(queries.next_after(@all_queries, -1)?.start else desk.text.size)
-}
-
-pub fn go_to_next() { go_to(queries.next_after(@all_queries, position())) }
-
-pub fn go_to_previous() { go_to(queries.previous_before(@all_queries, position())) }
-
-// The current word may be some way from the caret, and is the one to step from.
-fn position() -> Int { @current?.start else desk.selection.end }
-
-fn go_to(take query: Query?) {
-  if query is some(found) { desk.move_caret(found.start) }
-}
-
-pub fn accept(number: Int) {
-  guess = copy (@offered.get(number - 1)?.guess else return)
-  write(guess)
-}
-
-// Returns false if the word doesn't keep the certain letters.
-pub fn accept_own(typed: Str) -> Bool {
-  word = copy (@current?.word else return false)
-  write(guesses.own_guess(word, typed) else return false)
-  true
-}
-
-fn write(guess: Guess) {
-  word = copy (@current?.word else return)
-  change_word(guesses.with_guess(desk.glyphs, word, guess))
-}
-
-pub fn take_back() {
-  word = copy (@current?.word else return)
-  change_word(guesses.without_guess(desk.glyphs, word))
-}
-
-pub fn treat_dots_as_stops() {
-  word = copy (@current?.word else return)
-  change_word(marking.with_full_stops(desk.glyphs, word))
-}
-
-fn change_word(wanted: [Glyph]) {
-  query = copy (@current else return)
-  desk.apply(queries.with_word_changed(desk.text, query, wanted, desk.selection.end))
-}

@@ -1,0 +1,119 @@
+// The words that a writer is known to have used.
+import unicode
+import ../letters/letter { Letter }
+import ../text/notation { Glyph, folded, text_of }
+import ../text/pairing
+import ./traces { Trace, traces_of }
+import ./words { Place, Word, words_of }
+
+// The words that may count as evidence. A crossed-out word doesn't, since it's often a false start.
+pub fn sure_words(glyphs: [Glyph]) -> List<Word> {
+  claim every word in result { is_sure(word, glyphs) }
+
+  words_of(traces_of(glyphs)).filter(word => word.is_certain() and not word.is_crossed)
+}
+
+// Every letter of the word is on the page, and none is guessed, doubted or unread.
+spec fn is_sure(word: Word, glyphs: [Glyph]) -> Bool {
+  every place in word.places {
+    glyphs.get(place.index) is some(glyph)
+      and glyph.role() is :certain
+      and place.seen == :certain(glyph.char())
+  }
+}
+
+// Whichever letters were guessed, the same words are found, and the same ones count as evidence.
+pub proof fn guesses_change_nothing(one: [Glyph], other: [Glyph]) {
+  require one.size == other.size
+  require every i in 0..one.size {
+    one[i] == other[i]
+      or (one[i].role() is :supplied
+        and other[i].role() is :supplied
+        and one[i].pen == other[i].pen)
+  }
+
+  claim words_of(traces_of(one)) == words_of(traces_of(other))
+  claim sure_words(one) == sure_words(other)
+
+  prove traces_of(one) == traces_of(other)
+}
+
+// One use of a word. `follows` is the key of the word before it, if that one is certain too.
+pub data Sighting { letter_id: Text, word: Word, follows: Text? }
+
+pub fn sightings_in(letter: Letter) -> List<Sighting> {
+  claim every sighting in result {
+    sighting.letter_id == letter.id and is_sure(sighting.word, notation.parse(letter.text))
+  }
+
+  // With a bracket missing, there's no telling which letters were guesses.
+  if not pairing.strays(letter.text).is_empty() { return [] }
+
+  glyphs = notation.parse(letter.text)
+  all_words = words_of(traces_of(glyphs))
+  sure_words(glyphs)
+    .map(word => Sighting { letter_id: letter.id, word, follows: word_before(word, all_words) })
+}
+
+// The key of the word that stands before this one, if it's certain.
+pub fn word_before(word: Word, all_words: [Word]) -> Text? {
+  start = try word.places.first()
+  earlier = all_words[..all_words.partition_point(other => other.places[0].index < start.index)]
+  before = try earlier.last_where(other => not other.is_crossed)
+  if before.is_certain() { text_of(key_of(before)) } else { none }
+}
+
+pub fn spelling_of(word: Word) -> List<Char> { word.places.filter_map(place => place.seen.char()) }
+
+// Words that differ only in case have the same key.
+pub fn key_of(word: Word) -> List<Char> { spelling_of(word).map(folded) }
+
+// A word of the writer's, with every use of it.
+pub type Entry { pub readonly key: List<Char>, pub readonly sightings: List<Sighting> }
+  claim @sightings.size > 0
+  claim every sighting in @sightings { key_of(sighting.word) == @key }
+
+pub fn vocabulary(letters: [Letter]) -> List<Entry> {
+  claim every entry in result {
+    every sighting in entry.sightings { is_attested(sighting, letters) }
+  }
+
+  sightings = letters.flat_map(sightings_in)
+  prove every sighting in sightings { is_attested(sighting, letters) }
+  grouped(sightings)
+}
+
+fn grouped(sightings: [Sighting]) -> List<Entry> {
+  claim every entry in result {
+    every sighting in entry.sightings { sightings.has(sighting) }
+  }
+
+  var entries = Map<List<Char>, Entry>()
+  for sighting in sightings {
+    invariant every key, entry in entries {
+      entry.key == key and every use in entry.sightings { sightings.has(use) }
+    }
+
+    key = key_of(sighting.word)
+    if edit entries.get(key) is some(entry) {
+      entry.sightings.push(sighting)
+    } else {
+      entries[key] = Entry { key, sightings: [sighting] }
+    }
+  }
+
+  entries.values()
+}
+
+// One of these letters has the word, with every letter of it certain.
+pub spec fn is_attested(sighting: Sighting, letters: [Letter]) -> Bool {
+  any letter in letters {
+    sighting.letter_id == letter.id and is_sure(sighting.word, notation.parse(letter.text))
+  }
+}
+
+// A capital may only mean that a sentence began, so a spelling without one is preferred.
+pub fn Entry.spelling(self) -> List<Char> {
+  spellings = @sightings.map(sighting => spelling_of(sighting.word))
+  spellings.min_by(spelling => spelling.count(unicode.is_upper)) else @key
+}

@@ -1,0 +1,83 @@
+// Puts suggestions in the form that they're shown in.
+import ../letters/letter { Letter }
+import ../text/marks { Pen }
+import ../text/notation { Glyph }
+import ../versions/faithful { faithful_copy }
+import ../versions/version { Run }
+import ./evidence { Sighting }
+import ./guesses { Guess }
+import ./suggestions { Suggestion }
+import ./words { Word }
+
+// A line of another letter, cut at the word that it's quoted for.
+pub data Quote { before: List<Run>, word: List<Run>, after: List<Run>, source: Text }
+
+// `word` is how the word would be written. It `is_in_place` if that's how it's written already.
+pub data Offer {
+  guess: Guess,
+  word: List<Run>,
+  is_in_place: Bool,
+  notes: List<Text>,
+  quote: Quote?,
+}
+
+pub fn offer_of(
+  suggestion: Suggestion,
+  word: Word,
+  glyphs: [Glyph],
+  follows: Text?,
+  others: [Letter],
+) -> Offer {
+  guess = Guess {
+    spelling: guesses.cased_like(word, suggestion.entry.spelling()),
+    steps: suggestion.steps,
+  }
+
+  alone = word.glyphs(glyphs)
+  shown = word_runs(guesses.with_guess(alone, word.by_itself(), guess))
+
+  uses = suggestion.entry.sightings
+  quoted = uses.first_where(use => suggestion.follows_alike and use.follows == follows) else uses[0]
+  phrase: List<Text> = if suggestion.follows_alike {
+    ["also after “{follows else ""}”"]
+  } else {
+    []
+  }
+
+  Offer {
+    guess,
+    word: shown,
+    is_in_place: shown.map(run => run.text) == word_runs(alone).map(run => run.text),
+    notes: [times(uses.size)].list() + phrase + suggestion.allowances(word.seen()),
+    quote: quote_of(quoted, others),
+  }
+}
+
+fn times(count: Int) -> Text {
+  if count == 1 { "Used once" } else { "Used {count} times" }
+}
+
+// A word out of its line has no use for a strike or a raised position.
+pub fn word_runs(letters: [Glyph]) -> List<Run> {
+  runs(letters.map(glyph => Glyph {
+    ..glyph,
+    pen: Pen { ..glyph.pen, is_crossed: false, is_added: false },
+  }))
+}
+
+fn runs(glyphs: [Glyph]) -> List<Run> { faithful_copy(glyphs).lines().flatten() }
+
+fn quote_of(sighting: Sighting, others: [Letter]) -> Quote? {
+  letter = try others.first_where(other => other.id == sighting.letter_id)
+  glyphs = notation.parse(letter.text)
+  indexes = sighting.word.indexes()
+  (start, end) = (try indexes.first(), (try indexes.last()) + 1)
+  before = try glyphs[..start].split_where(glyph => glyph.is_line_break()).last()
+  after = try glyphs[end..].split_where(glyph => glyph.is_line_break()).first()
+  Quote {
+    before: runs(before),
+    word: runs(glyphs[start..end]),
+    after: runs(after),
+    source: "{letter.name()}, line {sighting.word.line}",
+  }
+}

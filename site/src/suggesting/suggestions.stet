@@ -1,0 +1,97 @@
+// Ranks a writer's words by how well they fit one that couldn't be read.
+import ../letters/letter { Letter, other_letters_by_writer }
+import ../text/dots
+import ../text/notation
+import ./evidence { Entry, is_attested, vocabulary }
+import ./fit { Reason, Step, best_fit, cost_of, fits }
+import ./traces { Seen }
+
+pub const most_shown = 6
+
+// `follows_alike` says that the writer has used it after the same word before.
+pub data Suggestion { entry: Entry, steps: List<Step>, follows_alike: Bool }
+
+// The best words for `seen`, which comes after the word whose key is `follows`.
+pub fn suggest(seen: [Seen], follows: Text?, known: [Entry]) -> List<Suggestion> {
+  claim every suggestion in result {
+    fits(seen, suggestion.entry.key) and known.has(suggestion.entry)
+  }
+
+  if seen.size > fit.longest_word { return [] }
+
+  // A loose search is slow, and can't improve on a list that closer fits have already filled.
+  var found = List<Suggestion>()
+  for budget in 0..=fit.greatest_cost {
+    found = within(budget, seen, follows, known)
+    if found.size >= most_shown { break }
+  }
+
+  found.sort_by(rank)
+  found.truncate(most_shown)
+  found
+}
+
+fn within(budget: Int, seen: [Seen], follows: Text?, known: [Entry]) -> List<Suggestion> {
+  claim every suggestion in result {
+    fits(seen, suggestion.entry.key) and known.has(suggestion.entry)
+  }
+
+  var found = List<Suggestion>()
+  for entry in known {
+    // Most words lack the certain letters, which is far quicker to find out than what they'd cost.
+    if fit.any_fit(seen, entry.key) is none { continue }
+    steps = best_fit(seen, entry.key, budget) else continue
+    follows_alike =
+      follows is not none and entry.sightings.any(sighting => sighting.follows == follows)
+    found.push(Suggestion { entry, steps, follows_alike })
+  }
+
+  found
+}
+
+// The closest fit comes first, then a phrase that the writer has used, then the commonest word.
+fn rank(suggestion: Suggestion) -> (Int, Bool, Int) {
+  (cost_of(suggestion.steps), not suggestion.follows_alike, -suggestion.entry.sightings.size)
+}
+
+// The whole path from the collection to the list on the screen.
+pub proof fn suggestions_rest_on_evidence(
+  seen: [Seen],
+  follows: Text?,
+  open: Letter,
+  collection: [Letter],
+) {
+  spec others = other_letters_by_writer(open, collection)
+  claim every suggestion in suggest(seen, follows, vocabulary(others)) {
+    suggestion.entry.sightings.size > 0 and every sighting in suggestion.entry.sightings {
+      sighting.letter_id != open.id
+        and is_attested(sighting, others)
+        and fits(seen, evidence.key_of(sighting.word))
+    }
+  }
+}
+
+// Says what has to be allowed for the word to fit, as in "“rn” looks like “m”".
+pub fn Suggestion.allowances(self, seen: [Seen]) -> List<Text> {
+  var notes = List<Text>(), from = 0, to = 0
+  for step in @steps {
+    taken =
+      notation.text_of(seen[from..from + step.width].map(letter => letter.char() else dots.unread))
+    meant = notation.text_of(@entry.key[to..to + step.length])
+    if allowance(step.reason, taken, meant) is some(note) { notes.push(note) }
+    from += step.width
+    to += step.length
+  }
+
+  notes
+}
+
+fn allowance(reason: Reason, taken: Str, meant: Str) -> Text? {
+  is_dots = taken.chars.all(char => char == dots.unread)
+  match reason {
+    :as_read | :filled => none
+    :look_alike if not is_dots => "“{taken}” looks like “{meant}”"
+    :misread => "“{taken}” would be “{meant}”"
+    else => "{taken.char_count().with_noun("dot", "dots")} for “{meant}”"
+  }
+}

@@ -1,51 +1,0 @@
-// What the transcriber saw on the page, with every guess rubbed out.
-//
-// Words are found, counted and matched from traces alone. A trace has nowhere to keep a supplied
-// letter, which is why no guess can ever count as evidence.
-import ./notation { Glyph }
-
-// One letter of a word, as far as it could be made out.
-pub type Seen = certain(Char) | doubtful(Char) | unread
-
-pub type Ink =
-  | letter(Seen)
-  | apostrophe(Seen)
-  | hyphen
-  | line_break
-  | space
-  | punctuation
-  | nothing  // A part of what an abbreviation stands for.
-
-pub data Trace { ink: Ink, is_crossed: Bool }
-
-pub fn traces_of(glyphs: [Glyph]) -> List<Trace> {
-  glyphs.map(glyph => Trace { ink: ink_of(glyph), is_crossed: glyph.pen.is_crossed })
-}
-
-fn ink_of(glyph: Glyph) -> Ink {
-  if glyph.is_line_break() { return :line_break }
-  if glyph.pen.is_meaning { return :nothing }
-  if glyph.is_unread or glyph.pen.is_supplied { return :letter(:unread) }
-
-  char = glyph.char()
-  seen: Seen = if glyph.pen.is_doubtful { :doubtful(char) } else { :certain(char) }
-  if glyph.is_in_word() { return :letter(seen) }
-  if char is '\'' | '’' { return :apostrophe(seen) }
-  if char == '-' and not glyph.token.is_escaped { return :hyphen }
-  if char.is_space() { :space } else { :punctuation }
-}
-
-pub fn Trace.seen(self) -> Seen? {
-  match @ink {
-    :letter(seen) | :apostrophe(seen) => seen
-    else => none
-  }
-}
-
-// The letter that was read, with or without confidence.
-pub fn Seen.char(self) -> Char? {
-  match self {
-    :certain(char) | :doubtful(char) => char
-    :unread => none
-  }
-}

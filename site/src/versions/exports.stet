@@ -1,0 +1,33 @@
+// A version of a letter as a text file that explains itself.
+import ../letters/letter { Letter }
+import ../text/notation { Glyph }
+import ./faithful { faithful_copy }
+import ./plain_text { plain_text }
+import ./reading { reading_version }
+import ./version { Version }
+
+pub table Kind | label: Str        | key: Str {
+  faithful     | "Line for line"   | "[ab] supplied; a\u{323}b\u{323} doubtful; ·· unread; ⟦ab⟧ crossed out; \\ab/ added above the line"
+  reading      | "Reading version" | "[ab] supplied; a\u{323}b\u{323} doubtful; ·· unread"
+}
+
+pub fn Kind.of_letter(self, glyphs: [Glyph]) -> Version {
+  match self {
+    :faithful => faithful_copy(glyphs)
+    :reading => reading_version(glyphs)
+  }
+}
+
+// As in "Ann Pethick: To her sister".
+pub fn caption(letter: Letter) -> Text {
+  if letter.writer.is_blank() { letter.name() } else { "{letter.writer.trim()}: {letter.name()}" }
+}
+
+pub fn file_name(letter: Letter, kind: Kind) -> Text {
+  "{caption(letter).replace(": ", " - ")} ({kind.label.lower_ascii()}).txt"
+}
+
+pub fn file_text(letter: Letter, kind: Kind) -> Text {
+  body = plain_text(kind.of_letter(notation.parse(letter.text)))
+  "{caption(letter)}\n{kind.label}. {kind.key}.\n\n{body}\n"
+}

@@ -1,0 +1,91 @@
+// A version of a letter that's ready to be read, with its supplied letters in brackets.
+import ../text/notation { Glyph, Role }
+
+// A bracket has the glyph that it stands beside, whose look it shares.
+pub type Sign = glyph(Glyph) | opening(Glyph) | closing(Glyph)
+
+pub fn Sign.char(self) -> Char {
+  // A square bracket always means that letters were supplied.
+  claim (result == '[') == (self is :opening(_))
+  claim (result == ']') == (self is :closing(_))
+  claim if self is :glyph(glyph) { result == glyph.char() or glyph.char() is '[' | ']' }
+
+  match self {
+    :opening(_) => '['
+    :closing(_) => ']'
+    :glyph(glyph) => match glyph.char() {
+      '[' => '［'
+      ']' => '］'
+      else => glyph.char()
+    }
+  }
+}
+
+pub fn Sign.nearest_glyph(self) -> Glyph {
+  match self {
+    :glyph(glyph) | :opening(glyph) | :closing(glyph) => glyph
+  }
+}
+
+fn Sign.is_glyph(self) -> Bool { self is :glyph(_) }
+
+fn Sign.is_supplied(self) -> Bool { self is :glyph(glyph) and glyph.role() is :supplied }
+
+// Whether a bracket is open just after this sign, and whether one has to be just before it.
+fn Sign.leaves_open(self) -> Bool { self is :opening(_) or @is_supplied() }
+fn Sign.needs_open(self) -> Bool { self is :closing(_) or @is_supplied() }
+
+// Both versions are of this type, so neither can be made with a supplied letter outside brackets,
+// or with any other letter inside them.
+pub type Version { pub readonly signs: List<Sign> }
+  claim every i in 1..@signs.size { @signs[i - 1].leaves_open() == @signs[i].needs_open() }
+  claim @signs.is_empty() or not (@signs[0].needs_open() or @signs[@signs.size - 1].leaves_open())
+
+// What the version says, without its brackets.
+pub spec fn Version.glyphs(self) -> [Glyph] { without_brackets(@signs) }
+
+spec fn without_brackets(signs: [Sign]) -> [Glyph] {
+  signs.filter(sign => sign.is_glyph()).map(sign => sign.nearest_glyph())
+}
+
+pub fn Version.new(glyphs: [Glyph]) -> Version {
+  claim result.glyphs() == glyphs
+
+  var signs = List<Sign>()
+  for i, glyph in glyphs {
+    invariant without_brackets(signs) == glyphs[..i]
+    invariant (signs.last() is some(last) and last.leaves_open())
+      == (is_supplied_at(glyphs, i - 1) and is_supplied_at(glyphs, i))
+
+    is_supplied = is_supplied_at(glyphs, i)
+    if is_supplied and not is_supplied_at(glyphs, i - 1) { signs.push(:opening(glyph)) }
+    signs.push(:glyph(glyph))
+    if is_supplied and not is_supplied_at(glyphs, i + 1) { signs.push(:closing(glyph)) }
+  }
+
+  Version { signs }
+}
+
+fn is_supplied_at(glyphs: [Glyph], at: Int) -> Bool {
+  glyphs.get(at) is some(glyph) and glyph.role() is :supplied
+}
+
+// A stretch of a line that all looks the same. `at` is where it starts in the transcription.
+pub data Run { text: Text, role: Role, is_crossed: Bool, is_added: Bool, at: Int }
+
+pub fn Version.lines(self) -> List<List<Run>> {
+  @signs
+    .split_where(sign => sign is :glyph(glyph) and glyph.is_line_break())
+    .map(line => line.chunks_by(look_of).map(run_of))
+}
+
+fn look_of(sign: Sign) -> (Role, Bool, Bool) {
+  glyph = sign.nearest_glyph()
+  (glyph.role(), glyph.pen.is_crossed, glyph.pen.is_added)
+}
+
+fn run_of(signs: [Sign]) -> Run {
+  (role, is_crossed, is_added) = look_of(signs[0])
+  text = notation.text_of(signs.map(sign => sign.char()))
+  Run { text, role, is_crossed, is_added, at: signs[0].nearest_glyph().token.at }
+}

@@ -1,36 +1,0 @@
-import ./notation
-
-// Writes a doubtful letter as "?", and an unread one as "_".
-fn found_in(source: Str) -> List<Text> {
-  words_of(traces.traces_of(notation.parse(source))).map(word => {
-    notation.text_of(word.seen().map(seen => match seen {
-      :certain(char) => char
-      :doubtful(_) => '?'
-      :unread => '_'
-    }))
-  })
-}
-
-test "words end at spaces and punctuation, but not at an apostrophe inside them" {
-  expect found_in("'Tis six o'clock, sea-side café.")
-    == ["Tis", "six", "o'clock", "sea", "side", "café"]
-}
-
-test "a guess looks just as it did before it was made" {
-  expect found_in(`ho[us]e ho..e ho{rn}e`) == ["ho__e", "ho__e", "ho??e"]
-  expect found_in("some[ ]thing recd<received>") == ["some_thing", "recd"]
-}
-
-test "a word goes on over a hyphen at the end of a line" {
-  expect found_in("to- \n  morrow Sir-\nI well\\-\nknown")
-    == ["tomorrow", "Sir", "I", "well", "known"]
-}
-
-test "a corrected word is two words" {
-  expect found_in("~cold~^warm^ wal~l~k") == ["cold", "warm", "walk", "l"]
-}
-
-test "a word is on the line where it starts" {
-  words = words_of(traces.traces_of(notation.parse("a\n\nto-\nmorrow b\nc")))
-  expect words.map(word => word.line) == [1, 3, 4, 5]
-}
