@@ -4,6 +4,7 @@ import widgets/dialog
 import widgets/toasts
 import widgets/tooltips
 import ./state/collection
+import ./state/commands
 import ./views/editor { Editor, Toolbar }
 import ./views/heading { Heading }
 import ./views/masthead { Masthead }
@@ -32,7 +33,8 @@ task follow_window {
 }
 
 view Page() {
-  <div class="app">
+  // The editor hears the same keys for itself, and other fields keep theirs.
+  <div class="app" on.keydown={if not event.in_text_field { commands.press(event) }}>
     <Masthead/>
     if collection.cannot_save {
       <p class="alert danger" role="alert">

@@ -44,8 +44,8 @@ pub fn run(command: Command) {
   }
 }
 
-// The editor hears its own keys. A shortcuts.Listener would leave Undo to the browser, whose
-// history has none of the buttons' changes.
+// In the editor a shortcuts.Listener would leave Undo to the browser, whose history
+// has none of the buttons' changes.
 pub fn press(key: KeyEvent) {
   pressed = shortcuts.keys_of(key) else return
   command = if pressed == "mod+y" and key.ctrl {

@@ -37,7 +37,7 @@ pub view Help(on.close) {
       for example in Example.all { <Worked example={example}/> }
     </div>
     <Notes/>
-    <h3>"Keys in the editor"</h3>
+    <h3>"Keys"</h3>
     <shortcuts.Sheet
       commands={Command.all.map(it => shortcuts.Command {
         id: it,

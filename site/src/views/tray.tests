@@ -104,3 +104,13 @@ test "the writer's own dots can be kept" {
   expect faithful_lines(tab) == ["I wonder..."]
   expect tab.is_disabled("Next uncertain word") and tab.has_text(css(".hint"), "Nothing is waiting")
 }
+
+test "the keys that the tray shows work before the editor has the focus, but not in another field" {
+  tab = first_visit()
+  tab.press("ctrl+2")
+  expect tab.value(editor()).contains("old ho[us]e to")
+  tab.press_in("Title", "ctrl+3")
+  expect tab.value(editor()).contains("old ho[us]e to")
+  tab.press_in(editor(), "ctrl+3")
+  expect tab.value(editor()).contains("old ho[m]e to")
+}
