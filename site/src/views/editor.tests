@@ -73,3 +73,10 @@ test "a stray mark is pointed out until it's mended" {
   tab.press("backspace")
   expect tab.value(editor()) == "one\ntwo three" and tab.count(css(".stray")) == 0
 }
+
+test "the editor underlines the word that suggestions are shown for" {
+  tab = first_visit()
+  expect tab.texts(css(".colored .current")).join("") == "ho..e"
+  tab.click("Next uncertain word")
+  expect tab.texts(css(".colored .current")).join("") == `Tre{v}e..n`
+}

@@ -52,3 +52,12 @@ test "a click on doubtful letters in a version brings up their suggestions" {
   tab.click(css(".sheet .is-doubtful", text: "rn"))
   expect offered(tab)[0] == "ho[m]e" and tab.is_focused(editor())
 }
+
+test "the line-for-line copy downloads with its line breaks" {
+  tab = first_visit()
+  tab.type(editor(), typed)
+  tab.click("Download")
+  wait(1s)
+  expect tab.downloads()[0].text().lines()[3..]
+    == ["Yr ⟦old⟧ \\new/ ho[us]e is hand-", "some, l·ke mine."]
+}
