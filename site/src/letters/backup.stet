@@ -36,8 +36,6 @@ pub fn missing_from(collection: [Letter], backup: [Letter]) -> List<Letter> {
 
     var restored = wanted
     while collection.any(it => it.id == restored.id) or added.any(it => it.id == restored.id) {
-      invariant is_same_work(restored, wanted)
-
       restored.id.add("+")
       restored.title = "{wanted.name()} (from a backup)"
     }

@@ -35,6 +35,7 @@ pub proof fn guesses_change_nothing(one: [Glyph], other: [Glyph]) {
   claim words_of(traces_of(one)) == words_of(traces_of(other))
   claim sure_words(one) == sure_words(other)
 
+  // Words are found from traces alone, and every guess leaves the same trace.
   prove traces_of(one) == traces_of(other)
 }
 
@@ -78,9 +79,7 @@ pub fn vocabulary(letters: [Letter]) -> List<Entry> {
     every sighting in entry.sightings { is_attested(sighting, letters) }
   }
 
-  sightings = letters.flat_map(sightings_in)
-  prove every sighting in sightings { is_attested(sighting, letters) }
-  grouped(sightings)
+  grouped(letters.flat_map(sightings_in))
 }
 
 fn grouped(sightings: [Sighting]) -> List<Entry> {

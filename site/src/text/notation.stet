@@ -125,11 +125,8 @@ pub fn parse(source: Str) -> List<Glyph> {
     == source.chars.list().filter(is_ordinary)
 
   typed = tokens(source.chars.list())
-  glyphs = glyphs_of(typed)
   proof marks_are_not_ordinary(typed)
-  prove glyphs.map(glyph => glyph.token.char)
-    == glyphs.map(glyph => glyph.token).map(token => token.char)
-  glyphs
+  glyphs_of(typed)
 }
 
 proof fn marks_are_not_ordinary(typed: [Token]) {
