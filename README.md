@@ -38,7 +38,7 @@ With the caret at an uncertain word, the tray under the editor offers up to six 
 **A suggestion always fits the letters marked as certain.**
 - Proved: each certain letter is matched by the same letter in its place, and each uncertain stretch by at least one letter. So "rn" may be taken for "m" only where it's doubtful or unread. The same goes for a guess of your own that's entered in the tray. Case, the long s and the curl of an apostrophe are ignored.
 - Proved: taking a guess changes no certain letter, and all that it adds counts as supplied. That the text which is written back says just that is checked on every call.
-- Only tested: that no word which fits is missed, against a slow model, and the order of the list.
+- Only tested: that no word which fits is missed, against a slow model, the order of the list, and that the letters written in are those of the word that was chosen.
 
 **Earlier guesses never count as evidence.**
 - Proved: every suggested word is in another letter by the same writer, with none of its letters supplied, doubtful or unread, and the same is true of each use that's counted. Swapping a letter's guessed characters for any others changes neither the words found in it nor which of them count.
