@@ -31,3 +31,11 @@ pub fn offered(tab: BrowserTab) -> List<Text> { tab.texts(css(".offer .word")) }
 pub fn shelf_rows(tab: BrowserTab) -> List<Text> { tab.texts(role(:treeitem)) }
 
 pub fn turn_to(tab: BrowserTab, title: Str) { tab.click(role(:treeitem, title)) }
+
+pub fn take_offer(tab: BrowserTab, word: Str) { tab.click(css(".offer .word", text: word)) }
+
+pub fn restore_from(tab: BrowserTab, contents: [u8]) {
+  tab.add_file("backup.json", "application/json", contents)
+  tab.type(css("input[type=file]"), "backup.json")
+  wait(1s)
+}

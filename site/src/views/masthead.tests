@@ -1,13 +1,7 @@
-import test_tabs { BrowserTab, css, open_tab, wait }
-import ../helpers { editor, first_visit, shelf_rows, turn_to }
+import test_tabs { css, open_tab, wait }
+import ../helpers { editor, first_visit, restore_from, shelf_rows, turn_to }
 
 with test_tabs
-
-fn restore_from(tab: BrowserTab, contents: [u8]) {
-  tab.add_file("backup.json", "application/json", contents)
-  tab.type(css("input[type=file]"), "backup.json")
-  wait(1s)
-}
 
 test "a backup carries work to another browser, beside what's there" {
   tab = first_visit()

@@ -1,11 +1,9 @@
 import test_tabs { BrowserTab, css }
-import ../helpers { editor, faithful_lines, first_visit, keep_typing, offered, paragraphs }
+import ../helpers { editor, faithful_lines, first_visit, keep_typing, offered, paragraphs, take_offer }
 
 with test_tabs
 
 fn heading(tab: BrowserTab) -> Text { tab.texts(css(".tray h2")).join("") }
-
-fn take_offer(tab: BrowserTab, word: Str) { tab.click(css(".offer .word", text: word)) }
 
 test "a letter opens at its first puzzle, with the evidence for each suggestion" {
   tab = first_visit()

@@ -1,0 +1,136 @@
+// What was seen has to outlast any guess that's made in the tray.
+import test_tabs { BrowserTab, css, open_tab, wait }
+import ./helpers {
+  editor, faithful_lines, first_visit, keep_typing, offered, paragraphs, restore_from, take_offer,
+  turn_to,
+}
+
+with test_tabs
+
+const for_two_dots: List<Text> = ["ho[rs]e", "ho[us]e", "ho[m]e", "ho[p]e", "ho[s]e"]
+
+fn supply(tab: BrowserTab, word: Str) {
+  tab.type("Your own guess", word)
+  tab.click("Supply")
+}
+
+fn line(tab: BrowserTab, number: Int) -> Text {
+  tab.texts(css(".faithful li:nth-child({number})")).join("")
+}
+
+fn doubted_on(tab: BrowserTab, number: Int) -> List<Text> {
+  tab.texts(css(".faithful li:nth-child({number}) .is-doubtful"))
+}
+
+// Puts the caret at the uncertain word on a line that has only one.
+fn go_to_line(tab: BrowserTab, number: Int) {
+  tab.click(css(".faithful li:nth-child({number}) span:not(.is-certain)"))
+}
+
+test "a shorter guess leaves the suggestions as they were, and both dots come back" {
+  tab = first_visit()
+  notes = tab.texts(css(".notes"))
+  take_offer(tab, "ho[m]e")
+  expect paragraphs(tab)[2].contains("the old ho[m]e to Mr.")
+  expect faithful_lines(tab)[4] == "Father has sold the old ho[m]e to Mr."
+  expect offered(tab) == for_two_dots and tab.texts(css(".notes")) == notes
+  expect tab.texts(css(".offer[aria-pressed=true] .word")) == ["ho[m]e"]
+  expect tab.texts(css(".offer[aria-pressed=true] .notes")) == ["Used 2 times · 2 dots for “m”"]
+
+  tab.click("Take back the guess")
+  expect line(tab, 6) == "Father has sold the old ho··e to Mr."
+}
+
+test "so does a longer guess of one's own, which can be changed for another" {
+  tab = first_visit()
+  supply(tab, "hospice")
+  expect line(tab, 6) == "Father has sold the old ho[spic]e to Mr."
+  tab.click("Download")
+  wait(1s)
+  expect tab.downloads()[0].text().lines()[8] == "Father has sold the old ho[spic]e to Mr."
+  tab.click("Copy")
+  expect (tab.copied() else "").lines()[5] == "Father has sold the old ho[spic]e to Mr."
+  expect offered(tab) == for_two_dots
+
+  take_offer(tab, "ho[us]e")
+  expect line(tab, 6) == "Father has sold the old ho[us]e to Mr."
+  tab.click("Take back the guess")
+  expect line(tab, 6) == "Father has sold the old ho··e to Mr."
+}
+
+test "doubtful letters outlast one guess after another" {
+  tab = first_visit()
+  go_to_line(tab, 10)
+  expect offered(tab) == ["ho[m]e", "hor[s]e", "ho[us]e"]
+  take_offer(tab, "ho[m]e")
+  expect offered(tab) == ["ho[m]e", "hor[s]e", "ho[us]e"]
+
+  take_offer(tab, "hor[s]e")
+  expect line(tab, 10) == "men are all at hor[s]e with nothing to do."
+  expect doubted_on(tab, 10) == ["r"]
+  tab.click("Take back the guess")
+  expect line(tab, 10) == "men are all at horne with nothing to do."
+  expect doubted_on(tab, 10) == ["rn"]
+}
+
+test "what was seen outlasts typing elsewhere, and a reload" {
+  tab = first_visit()
+  go_to_line(tab, 12)
+  take_offer(tab, "mo[rn]ing")
+  tab.press("ctrl+home")
+  keep_typing(tab, "copy")
+  tab.press("enter")
+  wait(1s)
+  tab.reload()
+  wait(1s)
+  expect line(tab, 1) == "copy" and line(tab, 13) == "& asks every mo[rn]ing when you will"
+
+  go_to_line(tab, 13)
+  tab.click("Take back the guess")
+  expect line(tab, 13) == "& asks every moming when you will" and doubted_on(tab, 13) == ["m"]
+}
+
+test "what was seen goes to another browser in a backup" {
+  tab = first_visit()
+  take_offer(tab, "ho[m]e")
+  tab.click("Back up")
+  wait(1s)
+
+  other = open_tab("/", browser: "museum")
+  wait(1s)
+  restore_from(other, tab.downloads()[0].body)
+  turn_to(other, "To her sister, March 1847 (from a backup)")
+  go_to_line(other, 6)
+  other.click("Take back the guess")
+  expect line(other, 6) == "Father has sold the old ho··e to Mr."
+}
+
+test "neither a guess nor the doubtful word that it replaced is evidence" {
+  tab = first_visit()
+  tab.type(editor(), `a {zebra}`)
+  supply(tab, "cobra")
+  expect line(tab, 1) == "a [co]bra"
+  tab.click("New letter")
+  tab.type("Writer", "Ann Pethick")
+  for typed in ["z.bra", "c.bra"] {
+    tab.type(editor(), typed)
+    expect offered(tab) == [] and tab.has_text(css(".hint"), "No word that's certain in 3 other")
+  }
+
+  tab.click("Writer's words")
+  expect tab.has_text(css("dialog"), "in 3 other letters")
+  for (sought, is_listed) in [("horse", true), ("zebra", false), ("cobra", false)] {
+    tab.type(css("dialog input[type=search]"), sought)
+    wait(1s)
+    expect tab.texts(css("tbody tr")).any(row => row.starts_with("{sought} ")) == is_listed
+  }
+}
+
+test "in brackets that were typed by hand, each letter stands for one that's unread" {
+  tab = first_visit()
+  expect paragraphs(tab)[3].contains("much b[ett]er of")
+  expect faithful_lines(tab)[9] == "Little Jenny is much b[ett]er of her cough"
+  go_to_line(tab, 11)
+  tab.click("Take back the guess")
+  expect line(tab, 11) == "Little Jenny is much b···er of her cough"
+}
