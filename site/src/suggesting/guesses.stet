@@ -4,6 +4,7 @@ import ../text/dots
 import ../text/marks { Pen }
 import ../text/notation { Glyph, Token, folded }
 import ./fit { Step }
+import ./traces { traces_of }
 import ./words { Word }
 
 // A word, and how its letters are shared among the ones that were seen.
@@ -28,6 +29,9 @@ fn can_be_guessed(char: Char) -> Bool {
 pub fn with_guess(glyphs: [Glyph], word: Word, guess: Guess) -> List<Glyph> {
   claim result.filter(is_certain) == glyphs.filter(is_certain)
   claim every glyph in result { glyphs.has(glyph) or glyph.role() is :supplied }
+
+  // Words, evidence and suggestions all come from the traces.
+  claim traces_of(result) == traces_of(glyphs)
 
   supplied = supplied_letters(word, guess)
   var changed = List<Glyph>()
@@ -96,6 +100,8 @@ pub fn without_guess(glyphs: [Glyph], word: Word) -> List<Glyph> {
   claim every i in 0..glyphs.size {
     result[i] == glyphs[i] or (not is_certain(glyphs[i]) and result[i].role() is :unread)
   }
+
+  claim traces_of(result) == traces_of(glyphs)
 
   var changed = glyphs.list()
   for place in word.places {

@@ -1,10 +1,12 @@
 import ../text/notation { parse }
 import ../text/rewrite { rewritten }
+import ../versions/exports { Kind }
+import ../versions/plain_text { plain_text }
 import ./evidence
-import ./traces
+import ./queries
 
 fn first_open_word(source: Str) -> Word? {
-  words.words_of(traces.traces_of(parse(source))).first_where(word => not word.is_certain())
+  words.words_of(traces_of(parse(source))).first_where(word => not word.is_certain())
 }
 
 fn guessed(source: Str, typed: Str) -> Text? {
@@ -76,4 +78,81 @@ test "whatever is guessed, the letter offers no more evidence than before" (
   after = guessed(source, typed) else return
   expect evidence.sure_words(parse(after)).map(evidence.spelling_of)
     == evidence.sure_words(parse(source)).map(evidence.spelling_of)
+}
+
+const scraps: List<Text> = [
+  "o",
+  "M",
+  "..",
+  "·",
+  ".",
+  `{rn}`,
+  `{M}`,
+  `{'}`,
+  `{a.}`,
+  "[e]",
+  "[a.]",
+  "~·~",
+  "~[e]~",
+  `~{n}~`,
+  "^·^",
+  "<a>",
+  "-\n",
+  "'",
+  " ",
+  "\\",
+]
+
+const fillings: List<Text> = ["m", "", "rn", "M", "n", "a b-c", "'", "andsom"]
+
+fn words_in(source: Str) -> List<Word> { words.words_of(traces_of(parse(source))) }
+
+fn versions(source: Str) -> List<Text> {
+  Kind.all.map(kind => plain_text(kind.of_letter(parse(source))))
+}
+
+// A spelling that keeps the certain letters, with anything or nothing for each of the others.
+fn spelled(word: Word, picks: [u8; 4]) -> Text {
+  var spelling = ""
+  for i, seen in word.seen() {
+    match seen {
+      :certain(char) => spelling.push_char(char)
+      else => spelling.add(fillings[picks[i % 4] % fillings.size])
+    }
+  }
+
+  spelling
+}
+
+// What the tray does to the uncertain word of that number. With no guess, it takes one back.
+fn in_tray(source: Str, number: Int, guess: Guess?) -> Text {
+  glyphs = parse(source)
+  query = queries.queries_in(glyphs, words_in(source))[number]
+  wanted = if guess is some(made) {
+    with_guess(glyphs, query.word, made)
+  } else {
+    without_guess(glyphs, query.word)
+  }
+
+  (queries.with_word_changed(source, query, wanted, 0) else panic("refused")).text
+}
+
+test "no guess changes what was seen, and each can be changed or taken back without a trace" (
+  picks: List<u8>,
+  first: [u8; 4],
+  second: [u8; 4],
+) {
+  source = picks.first_items(10).map(pick => scraps[pick % scraps.size]).join("")
+  for number, word in words_in(source).filter(word => not word.is_certain()) {
+    once = in_tray(source, number, own_guess(word, spelled(word, first)) else continue)
+    expect words_in(once) == words_in(source)
+
+    // A guess that was typed by hand goes too.
+    is_untouched = not source.has('[')
+    before = if is_untouched { source } else { in_tray(source, number, none) }
+    expect versions(in_tray(once, number, none)) == versions(before)
+
+    other = own_guess(word, spelled(word, second)) else continue
+    expect versions(in_tray(once, number, other)) == versions(in_tray(source, number, other))
+  }
 }
