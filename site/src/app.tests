@@ -36,6 +36,20 @@ test "what's typed outlasts a reload" {
   expect tab.value(editor()) == "Dear ~Sir~"
 }
 
+test "a letter that was saved before ⟪ and ⟫ were signs reads as it did, even once it's changed" {
+  tab = first_visit()
+  tab.store_file("letters/old", `{"id":"old","text":"ho[m]⟪..⟫e","started":0}`)
+  tab.reload()
+  wait(1s)
+  turn_to(tab, "Untitled letter")
+  expect faithful_lines(tab) == ["ho[m]⟪··⟫e"]
+  tab.type("Title", "To Tom")
+  wait(1s)
+  tab.reload()
+  wait(1s)
+  expect tab.value("Title") == "To Tom" and faithful_lines(tab) == ["ho[m]⟪··⟫e"]
+}
+
 test "the page says so when it can't save" {
   tab = first_visit()
   expect tab.count(css(".app > .alert")) == 0

@@ -59,6 +59,13 @@ test "other files aren't taken for backups, and line ends are made plain" {
     == [Letter { id: "a", text: "x\ny\nz" }]
 }
 
+test "⟪ and ⟫ are the writer's own in a backup from before they were signs, and only there" {
+  expect decode(`{"transcribed_letters":[{"id":"a","text":"[m]⟪x⟫"}]}`)
+    == [Letter { id: "a", text: `[m]\⟪x\⟫` }]
+  letters = [Letter { id: "a", text: "[m]⟪x⟫" }]
+  expect decode(encode(letters)) == letters
+}
+
 test "restoring twice adds nothing more, and no two letters share an id" (
   here: List<Letter>,
   backup: List<Letter>,

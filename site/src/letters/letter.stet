@@ -1,6 +1,7 @@
 // One letter in the collection.
 import json { Json }
 import unicode
+import ../text/notation
 
 // `text` is the transcription as it was typed. `started` only puts a writer's letters in order.
 pub data Letter {
@@ -11,7 +12,30 @@ pub data Letter {
   started: Int = 0,
 }
 
-pub Letter is Json
+pub Letter is Json {
+  is_saved = true
+  version = 2
+  fn upgrade(take old: LetterV1) -> Letter {
+    Letter {
+      id: old.id,
+      writer: old.writer,
+      title: old.title,
+      text: notation.with_seen_signs_escaped(old.text),
+      started: old.started,
+    }
+  }
+}
+
+// A letter as it was saved before ⟪ and ⟫ were signs of the notation.
+data LetterV1 {
+  key id: Text,
+  writer: Text = "",
+  title: Text = "",
+  text: Text = "",
+  started: Int = 0,
+}
+
+pub LetterV1 is Json
 
 pub fn Letter.name(self) -> Text {
   if @title.is_blank() { "Untitled letter" } else { unicode.trim(@title) }

@@ -28,7 +28,7 @@ fn ink_of(glyph: Glyph) -> Ink {
   if glyph.is_unread or glyph.pen.is_supplied { return :letter(:unread) }
 
   char = glyph.char()
-  seen: Seen = if glyph.pen.is_doubtful { :doubtful(char) } else { :certain(char) }
+  seen: Seen = if glyph.role() is :doubtful { :doubtful(char) } else { :certain(char) }
   if glyph.is_in_word() { return :letter(seen) }
   if char is '\'' | '’' { return :apostrophe(seen) }
   if char == '-' and not glyph.token.is_escaped { return :hyphen }

@@ -30,11 +30,13 @@ pub fn toggled(source: Str, selection: Selection, mark: Mark) -> Edit? {
   rewritten(source, marked(glyphs, from, to, mark, false), to)
 }
 
-// The selected glyphs, less any spaces at either end, which a double click often takes in.
+// The selected glyphs, less any spaces at either end, which a double click often takes in. What
+// was seen goes with the guess that replaces it.
 fn glyph_range(glyphs: [Glyph], selection: Selection) -> (Int, Int)? {
   first = try glyphs.find_where(glyph => is_picked(glyph, selection))
   last = try glyphs.find_last_where(glyph => is_picked(glyph, selection))
-  (first, last + 1)
+  rest = glyphs[last + 1..]
+  (first, last + 1 + (rest.find_where(glyph => not glyph.is_replaced()) else rest.size))
 }
 
 fn is_picked(glyph: Glyph, selection: Selection) -> Bool {

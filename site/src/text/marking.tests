@@ -39,6 +39,11 @@ test "with the caret in the middle of a mark, that mark comes off" {
   expect toggle("~a~ ~sh|all not~ ~b~", :crossed) == "~a~ shall not| ~b~"
 }
 
+test "a guess that's marked takes what was seen along with it" {
+  expect toggle("ho[|m|]⟪··⟫e", :crossed) == "ho~[m]⟪··⟫~|e"
+  expect toggle("|a ho[m]⟪··⟫e too|", :crossed) == "~a ho[m]⟪··⟫e too~|"
+}
+
 test "a mark after a backslash isn't swallowed by it" {
   expect toggle(`a\|b|`, :crossed) == `a\\~b~|`
 }
@@ -73,6 +78,8 @@ const pieces: List<Text> = [
   "]",
   "<",
   ">",
+  "⟪",
+  "⟫",
 ]
 
 test "marking any stretch of any text changes that mark and nothing else" (

@@ -1,4 +1,4 @@
-// The five marks of the notation, and the pen that keeps track of which are open.
+// The six marks of the notation, and the pen that keeps track of which are open.
 
 pub table Mark | opener: Char | closer: Char {
   crossed      | '~'          | '~'
@@ -6,9 +6,12 @@ pub table Mark | opener: Char | closer: Char {
   doubtful     | '{'          | '}'
   supplied     | '['          | ']'
   meaning      | '<'          | '>'
+  seen         | '⟪'          | '⟫'
 }
 
-pub fn is_mark(char: Char) -> Bool { char is '~' | '^' | '{' | '}' | '[' | ']' | '<' | '>' }
+pub fn is_mark(char: Char) -> Bool {
+  char is '~' | '^' | '{' | '}' | '[' | ']' | '<' | '>' | '⟪' | '⟫'
+}
 
 // The marks that are open at some point of a transcription.
 pub data Pen {
@@ -17,6 +20,7 @@ pub data Pen {
   is_doubtful: Bool = false,
   is_supplied: Bool = false,
   is_meaning: Bool = false,
+  is_seen: Bool = false,
 }
 
 // The pen once `sign` has been read.
@@ -27,6 +31,7 @@ pub fn Pen.after(self, sign: Char) -> Pen {
     '{' | '}' => Pen { ..self, is_doubtful: sign == '{' }
     '[' | ']' => Pen { ..self, is_supplied: sign == '[' }
     '<' | '>' => Pen { ..self, is_meaning: sign == '<' }
+    '⟪' | '⟫' => Pen { ..self, is_seen: sign == '⟪' }
     else => self
   }
 }
@@ -38,6 +43,7 @@ pub fn Pen.has(self, mark: Mark) -> Bool {
     :doubtful => @is_doubtful
     :supplied => @is_supplied
     :meaning => @is_meaning
+    :seen => @is_seen
   }
 }
 

@@ -2,11 +2,14 @@
 //
 //     ~crossed out~   ^added above^   {doubtful}   [supplied]   recd<received>   unr..d
 //
+// A guess may be followed by the unread and doubtful letters that it replaces, as in ho[m]⟪rn⟫e.
+//
 // Marks are independent of each other, so they may nest or overlap, and run over a line's end. A
 // backslash makes the next sign stand for itself.
 import unicode
 import ./dots
 import ./marks { Pen, is_mark }
+import ./replacements
 
 // One character of a transcription, less any backslash. `at` is the byte where it starts.
 pub data Token { char: Char, at: Int, is_escaped: Bool = false }
@@ -25,8 +28,9 @@ pub type Role =
   | unread    // A dot that stands for a letter which is there but can't be read.
   | supplied  // A guess, or a part of what an abbreviation stands for.
 
-// One character of the letter, with the marks that it stands inside.
-pub data Glyph { token: Token, pen: Pen = Pen {}, is_unread: Bool = false }
+// One character of the letter, with the marks that it stands inside. A guess and the letters that
+// it replaces are `paired`.
+pub data Glyph { token: Token, pen: Pen = Pen {}, is_unread: Bool = false, is_paired: Bool = false }
 
 pub fn Glyph.char(self) -> Char {
   if @is_unread { dots.unread } else { @token.char }
@@ -40,14 +44,26 @@ pub fn Glyph.role(self) -> Role {
   claim (result is :supplied)
     == ((@pen.is_supplied or @pen.is_meaning) and not @is_unread and @token.char != '\n')
   claim if result is :certain and not @is_line_break() {
-    not (@is_unread or @pen.is_doubtful or @pen.is_supplied or @pen.is_meaning)
+    not (@is_unread or @pen.is_doubtful or @pen.is_seen or @pen.is_supplied or @pen.is_meaning)
   }
 
   if @is_line_break() { return :certain }
   if @is_unread { return :unread }
   if @pen.is_supplied or @pen.is_meaning { return :supplied }
-  if @pen.is_doubtful { :doubtful } else { :certain }
+  if @pen.is_doubtful or @pen.is_seen { :doubtful } else { :certain }
 }
+
+// A letter that was seen, and that the versions show a guess in place of.
+pub fn Glyph.is_replaced(self) -> Bool {
+  claim if result {
+    @pen.is_seen and @role() is :unread | :doubtful and not @is_line_break()
+  }
+
+  @is_paired and @pen.is_seen and @role() is :unread | :doubtful
+}
+
+// A letter of that guess.
+pub fn Glyph.is_replacement(self) -> Bool { @is_paired and @role() is :supplied }
 
 // Whether a backslash before this character is an escape, and not a part of the letter.
 pub fn can_be_escaped(char: Char) -> Bool { is_mark(char) or char is '\\' | '.' | '·' | '-' }
@@ -90,6 +106,7 @@ spec fn is_pen_at(pen: Pen, tokens: [Token], at: Int) -> Bool {
   pen.is_supplied == is_inside(tokens, at, '[', ']')
     and pen.is_meaning == is_inside(tokens, at, '<', '>')
     and pen.is_doubtful == is_inside(tokens, at, '{', '}')
+    and pen.is_seen == is_inside(tokens, at, '⟪', '⟫')
 }
 
 pub fn glyphs_of(tokens: [Token]) -> List<Glyph> {
@@ -126,7 +143,7 @@ pub fn parse(source: Str) -> List<Glyph> {
 
   typed = tokens(source.chars.list())
   proof marks_are_not_ordinary(typed)
-  glyphs_of(typed)
+  replacements.paired(glyphs_of(typed))
 }
 
 proof fn marks_are_not_ordinary(typed: [Token]) {
@@ -134,6 +151,23 @@ proof fn marks_are_not_ordinary(typed: [Token]) {
     == typed.map(token => token.char).filter(is_ordinary)
 
   if typed.size > 0 { marks_are_not_ordinary(typed[..typed.size - 1]) }
+}
+
+// Makes ⟪ and ⟫ stand for themselves, in a transcription from before they were signs.
+pub fn with_seen_signs_escaped(source: Str) -> Text {
+  var text = ""
+  for token in tokens(source.chars.list()) {
+    if token.char is '⟪' | '⟫' {
+      // A backslash before one was the writer's own too.
+      text.add(if token.is_escaped { `\\\` } else { `\` })
+    } else if token.is_escaped {
+      text.add(`\`)
+    }
+
+    text.push_char(token.char)
+  }
+
+  text
 }
 
 pub fn text_of(chars: [Char]) -> Text {

@@ -50,3 +50,15 @@ test "each glyph knows where it was typed" (source: Text) {
     expect source[token.at..token.end()] == "{if token.is_escaped { "\\" } else { "" }}{token.char}"
   }
 }
+
+test "a transcription from before ⟪ and ⟫ were signs reads as it did" (picks: List<u8>) {
+  pieces = ["a", ".", " ", "\\", "[", "]", "⟪", "⟫"]
+  source = picks.map(pick => pieces[pick % pieces.size]).join("")
+  upgraded = with_seen_signs_escaped(source)
+
+  // They were read as « and » still are.
+  alike = source.replace("⟪", "«").replace("⟫", "»")
+  expect shown(upgraded).replace("⟪", "«").replace("⟫", "»") == shown(alike)
+  expect roles(upgraded) == roles(alike)
+  expect with_seen_signs_escaped(alike) == alike
+}

@@ -12,3 +12,7 @@ test "each stray mark is reported with its line, in order" {
     "The [ on line 3 is never closed.",
   ]
 }
+
+test "the signs round what was seen pair up too" {
+  expect messages("[m]⟪··⟫ [m]⟪·") == ["The ⟪ on line 1 is never closed."]
+}

@@ -22,6 +22,11 @@ test "supplied letters are bracketed, on each line that they reach" {
     == "ho[us]e [my]\n[dear] ⟦h[a]d⟧ [never closed]"
 }
 
+test "a guess shows in place of what was seen, which comes back if the guess is deleted" {
+  expect copy_of("ho[m]⟪··⟫e ho[m]-\n⟪·⟫e") == "ho[m]e ho[m]-\ne"
+  expect copy_of("h[]⟪·n⟫e") == "h·n\u{323}e"
+}
+
 test "the writer's own brackets can't be taken for an editor's" {
   expect copy_of(`\[aside\]`) == "［aside］"
 }

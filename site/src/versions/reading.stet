@@ -6,17 +6,21 @@ import ./abbreviations
 import ./version { Version }
 
 pub fn reading_version(glyphs: [Glyph]) -> Version {
+  // A guess takes the place of the letters that it replaces.
+  spec meant = glyphs.filter(glyph => not glyph.is_replaced()).map(in_line)
+
   // Apart from spacing, it only has what the writer let stand, and no letter is surer than it was.
   claim every glyph in result.glyphs() {
-    is_space(glyph) or (not glyph.pen.is_crossed and glyphs.map(in_line).has(glyph))
+    is_space(glyph) or (not glyph.pen.is_crossed and meant.has(glyph))
   }
 
   // Unless an abbreviation is spelled out, it has all of that, in order.
   claim if glyphs.all(glyph => not glyph.pen.is_meaning) {
-    result.glyphs().filter(stands) == glyphs.map(in_line).filter(stands)
+    result.glyphs().filter(stands) == meant.filter(stands)
   }
 
-  lowered = abbreviations.without_orphaned_meanings(glyphs.map(in_line))
+  shown = glyphs.filter(glyph => not glyph.is_replaced())
+  lowered = abbreviations.without_orphaned_meanings(shown.map(in_line))
   Version(abbreviations.spelled_out(flowed(lowered)))
 }
 

@@ -14,6 +14,10 @@ test "crossings-out go without leaving a hole, and additions come into the line"
   expect read_out("one\n~a whole line~\ntwo") == "one two"
 }
 
+test "a guess reads as if what it replaces weren't there" {
+  expect read_out("ho[m]⟪rn⟫e, ho[m]-\n⟪·⟫e") == "ho[m]e, ho[m]e"
+}
+
 test "a word that's split over two lines is mended" {
   expect read_out("to-\nmorrow, hus-\n  band, ho..-\n.e") == "tomorrow, husband, ho···e"
   expect read_out("well\\-\nknown") == "well-known"

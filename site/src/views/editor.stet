@@ -78,7 +78,9 @@ pub view Editor() {
       <span>
         "{stray.message()} Until that's mended, this letter can't be exported, and its words aren't suggested elsewhere."
       </span>
-      <button class="link" on.click={desk.move_caret(stray.at + 1)}>"Show me"</button>
+      <button class="link" on.click={desk.move_caret(stray.at + stray.sign.utf8_size())}>
+        "Show me"
+      </button>
     </p>
   }
 }

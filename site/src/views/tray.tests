@@ -1,5 +1,7 @@
 import test_tabs { BrowserTab, css }
-import ../helpers { editor, faithful_lines, first_visit, keep_typing, offered, paragraphs, take_offer }
+import ../helpers {
+  editor, faithful_lines, first_visit, keep_typing, offered, paragraphs, take_offer,
+}
 
 with test_tabs
 
