@@ -78,8 +78,8 @@ pub fn take_back() {
 }
 
 pub fn treat_dots_as_stops() {
-  word = copy (@current?.word else return)
-  change_word(marking.with_full_stops(desk.glyphs, word))
+  indexes = copy (@current?.indexes else return)
+  change_word(marking.with_full_stops(desk.glyphs, indexes))
 }
 
 fn change_word(wanted: [Glyph]) {

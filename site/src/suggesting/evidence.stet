@@ -16,7 +16,7 @@ pub fn sure_words(glyphs: [Glyph]) -> List<Word> {
 // Every letter of the word is on the page, and none is guessed, doubted or unread.
 spec fn is_sure(word: Word, glyphs: [Glyph]) -> Bool {
   every place in word.places {
-    glyphs.get(place.index) is some(glyph)
+    glyphs.filter(glyph => not glyph.is_replacement()).get(place.index) is some(glyph)
       and glyph.role() is :certain
       and place.seen == :certain(glyph.char())
   }
@@ -29,7 +29,8 @@ pub proof fn guesses_change_nothing(one: [Glyph], other: [Glyph]) {
     one[i] == other[i]
       or (one[i].role() is :supplied
         and other[i].role() is :supplied
-        and one[i].pen == other[i].pen)
+        and one[i].pen == other[i].pen
+        and one[i].is_paired == other[i].is_paired)
   }
 
   claim words_of(traces_of(one)) == words_of(traces_of(other))

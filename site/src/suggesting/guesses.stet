@@ -25,25 +25,53 @@ fn can_be_guessed(char: Char) -> Bool {
   unicode.is_word_char(char) or char is ' ' | '-' | '\'' | '’'
 }
 
-// A letter that the guess agrees with is left as it is, so a doubtful one stays doubtful.
+// It takes the place of any earlier guess. A letter that it agrees with is left as it was seen, so
+// a doubtful one stays doubtful.
 pub fn with_guess(glyphs: [Glyph], word: Word, guess: Guess) -> List<Glyph> {
   claim result.filter(is_certain) == glyphs.filter(is_certain)
-  claim every glyph in result { glyphs.has(glyph) or glyph.role() is :supplied }
+
+  // All that it adds is supplied, or else isn't shown, or was under an earlier guess.
+  claim every glyph in result {
+    glyph.role() is :supplied or glyph.is_replaced() or without_guess(glyphs, word).has(glyph)
+  }
 
   // Words, evidence and suggestions all come from the traces.
   claim traces_of(result) == traces_of(glyphs)
 
   supplied = supplied_letters(word, guess)
-  var changed = List<Glyph>()
-  for index, glyph in glyphs {
-    if not is_certain(glyph) and supplied.get(index) is some(letters) {
-      changed.extend(supplied_in_place_of(glyph, letters))
+  var changed = List<Glyph>(), stretch = List<Swap>(), index = 0
+  for glyph in without_guess(glyphs, word) {
+    if glyph.role() is :unread | :doubtful and supplied.get(index) is some(letters) {
+      stretch.push(Swap { seen: glyph, letters: supplied_in_place_of(glyph, letters) })
     } else {
+      changed.extend(written_over(replace(edit stretch, [])))
       changed.push(glyph)
     }
+
+    if not glyph.is_replacement() { index += 1 }
   }
 
-  changed
+  changed + written_over(stretch)
+}
+
+// An unread or doubtful letter, and those of a guess that take its place.
+data Swap { seen: Glyph, letters: List<Glyph> }
+
+// The guess, and then what it replaces. That goes without saying if it's one dot for each letter.
+fn written_over(stretch: [Swap]) -> List<Glyph> {
+  letters = stretch.flat_map(swap => swap.letters)
+  if stretch.all(swap => swap.seen.is_unread and swap.letters.size == 1) { return letters }
+  letters.map(letter => Glyph { ..letter, is_paired: true })
+    + stretch.map(swap => replaced(swap.seen))
+}
+
+fn replaced(glyph: Glyph) -> Glyph {
+  Glyph {
+    token: Token { ..glyph.token, char: glyph.char() },
+    pen: Pen { ..glyph.pen, is_doubtful: false, is_supplied: false, is_seen: true },
+    is_unread: glyph.is_unread,
+    is_paired: true,
+  }
 }
 
 fn is_certain(glyph: Glyph) -> Bool { glyph.role() is :certain }
@@ -57,7 +85,7 @@ fn supplied_in_place_of(glyph: Glyph, letters: [Char]) -> List<Glyph> {
     .map(char => Glyph { token: Token { char, at: glyph.token.at }, pen })
 }
 
-// The letters that take each glyph's place, by its index.
+// The letters that take the place of each that was seen, by the index of its trace.
 fn supplied_letters(word: Word, guess: Guess) -> Map<Int, List<Char>> {
   var supplied = Map<Int, List<Char>>(), from = 0, to = 0
   for step in guess.steps {
@@ -94,26 +122,37 @@ pub fn cased_like(word: Word, spelling: [Char]) -> List<Char> {
   cased
 }
 
-// Each supplied letter of the word becomes a dot again.
+// The word as it was seen. A supplied letter that replaces nothing becomes a dot.
 pub fn without_guess(glyphs: [Glyph], word: Word) -> List<Glyph> {
-  claim result.size == glyphs.size
-  claim every i in 0..glyphs.size {
-    result[i] == glyphs[i] or (not is_certain(glyphs[i]) and result[i].role() is :unread)
-  }
-
+  claim result.filter(is_certain) == glyphs.filter(is_certain)
+  claim every glyph in result { glyphs.has(glyph) or glyph.role() is :unread | :doubtful }
   claim traces_of(result) == traces_of(glyphs)
 
-  var changed = glyphs.list()
-  for place in word.places {
-    glyph = glyphs[place.index]
-    if glyph.role() is :supplied {
-      changed[place.index] = Glyph {
-        token: Token { char: dots.unread, at: glyph.token.at },
-        pen: Pen { ..glyph.pen, is_supplied: false },
-        is_unread: true,
-      }
+  own = Set.of(word.places.map(place => place.index))
+  var changed = List<Glyph>(), index = 0
+  for glyph in glyphs {
+    if not own.has(index) {
+      changed.push(glyph)
+    } else if not glyph.is_replacement() {
+      changed.push(as_seen(glyph))
     }
+
+    if not glyph.is_replacement() { index += 1 }
   }
 
   changed
+}
+
+fn as_seen(glyph: Glyph) -> Glyph {
+  pen = Pen { ..glyph.pen, is_supplied: false, is_seen: false }
+  match glyph.role() {
+    :certain => glyph
+    :doubtful => Glyph { token: glyph.token, pen: Pen { ..pen, is_doubtful: true } }
+    :unread => Glyph { token: glyph.token, pen, is_unread: true }
+    :supplied => Glyph {
+      token: Token { char: dots.unread, at: glyph.token.at },
+      pen,
+      is_unread: true,
+    }
+  }
 }

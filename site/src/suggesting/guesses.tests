@@ -26,12 +26,12 @@ fn cased(source: Str, spelling: Str) -> Text {
 test "only the letters that were missing are bracketed" {
   expect guessed("Our ho..e, and", "house") == "Our ho[us]e, and"
   expect guessed("Our .o..e.", "house") == "Our [h]o[us]e."
-  expect guessed(`ho{rn}e`, "home") == "ho[m]e"
+  expect guessed(`ho{rn}e`, "home") == "ho[m]⟪rn⟫e"
 }
 
 test "a doubtful letter that the guess agrees with stays doubtful" {
   expect guessed(`h{o}.{se}`, "house") == `h{o}[u]{se}`
-  expect guessed(`{horne}`, "home") == `{ho}[m]{e}`
+  expect guessed(`{horne}`, "home") == `{ho}[m]⟪rn⟫{e}`
 }
 
 test "a guess keeps the line break, the crossing-out and the spelling round it" {
@@ -40,14 +40,14 @@ test "a guess keeps the line break, the crossing-out and the spelling round it" 
 }
 
 test "a full stop before a guess stays a full stop" {
-  expect guessed(`Mr.{B}ale`, "Hale") == `Mr\.[H]ale`
+  expect guessed(`Mr.{B}ale`, "Hale") == `Mr\.[H]⟪B⟫ale`
 }
 
 test "one guess takes the place of another" { expect guessed("ho[rs]e", "house") == "ho[us]e" }
 
 test "the transcriber's own word may be any length, but has to keep the certain letters" {
-  expect guessed("h.e", "handsome") == "h[andsom]e"
-    and guessed("....", " my dear one ") == "[my dear one]"
+  expect guessed("h.e", "handsome") == "h[andsom]⟪·⟫e"
+    and guessed("....", " my dear one ") == "[my dear one]⟪····⟫"
   expect guessed("ho..e", "mouse") is none and guessed("ho..e", "hoe") is none
   expect guessed("ho..e", "ho]se") is none and guessed("...", "") is none
 }
@@ -59,6 +59,17 @@ test "a word that can't fit is refused at once, however many gaps there are" {
 test "a guess that's taken back leaves dots" {
   expect taken_back("ho[us]e ho[m]e") == "ho··e ho[m]e"
   expect taken_back("hous[e].") == "hous·."
+}
+
+test "a guess that's edited by hand still stands for what follows it" {
+  expect taken_back("ho[nest]⟪·n⟫e") == `ho·{n}e` and taken_back("ho[]⟪·n⟫e") == `ho·{n}e`
+  expect guessed("ho[nest]⟪··⟫e", "house") == "ho[us]e"
+}
+
+test "letters that one guessed letter replaces each go back to their own place" {
+  expect guessed("ho·-\n·e", "home") == "ho[m]-\n⟪·⟫e"
+  expect taken_back("ho[m]-\n⟪·⟫e") == "ho·-\n·e"
+  expect guessed("ho·^·^e", "home") == "ho[m]⟪·^·⟫^e"
 }
 
 test "a suggestion takes its capitals from the page where it can" {

@@ -7,6 +7,7 @@ import ../versions/version { Run }
 import ./evidence { Sighting }
 import ./guesses { Guess }
 import ./suggestions { Suggestion }
+import ./traces
 import ./words { Word }
 
 // A line of another letter, cut at the word that it's quoted for.
@@ -70,7 +71,7 @@ fn runs(glyphs: [Glyph]) -> List<Run> { faithful_copy(glyphs).lines().flatten() 
 fn quote_of(sighting: Sighting, others: [Letter]) -> Quote? {
   letter = try others.first_where(other => other.id == sighting.letter_id)
   glyphs = notation.parse(letter.text)
-  indexes = sighting.word.indexes()
+  indexes = sighting.word.indexes(traces.origins_in(glyphs))
   (start, end) = (try indexes.first(), (try indexes.last()) + 1)
   before = try glyphs[..start].split_where(glyph => glyph.is_line_break()).last()
   after = try glyphs[end..].split_where(glyph => glyph.is_line_break()).first()

@@ -1,5 +1,3 @@
-import ./traces
-
 fn offers_for(typed: Str, other_text: Str) -> List<Offer> {
   glyphs = notation.parse(typed)
   all_words = words.words_of(traces.traces_of(glyphs))
@@ -20,6 +18,12 @@ test "an offer shows the word as it would be written, and quotes the use that's 
   expect [said(quote.before), said(quote.word), said(quote.after)]
     == ["and [so] my ", "house", ", yr"]
   expect quote.source == "To Tom, line 2"
+}
+
+test "a quote finds its word after guesses of any length" {
+  quote = offers_for("ho..e", "[abc]⟪·⟫ [d]⟪···⟫ house [e]⟪x⟫")[0].quote else panic("no quote")
+  expect [said(quote.before), said(quote.word), said(quote.after)]
+    == ["[abc] [d] ", "house", " [e]"]
 }
 
 test "an offer that would change nothing is in place" {

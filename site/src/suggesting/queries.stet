@@ -1,18 +1,22 @@
 // The words of a letter that aren't certain, and which of them the caret is at.
 import ../text/notation { Glyph }
 import ../text/rewrite { Edit, rewritten }
+import ./traces
 import ./words { Word }
 
 pub type State = unread | doubtful | guessed
 
-// `start` and `end` are bytes of the transcription.
-pub data Query { word: Word, state: State, start: Int, end: Int }
+// `indexes` are those of the word's glyphs, and `start` and `end` are bytes of the transcription.
+pub data Query { word: Word, indexes: List<Int>, state: State, start: Int, end: Int }
 
 pub fn queries_in(glyphs: [Glyph], all_words: [Word]) -> List<Query> {
+  origins = traces.origins_in(glyphs)
   all_words.filter(word => not word.is_certain()).map(word => {
-    letters = word.glyphs(glyphs)
+    indexes = word.indexes(origins)
+    letters = indexes.map(index => glyphs[index])
     Query {
       word,
+      indexes,
       state: state_of(letters),
       start: letters[0].token.at,
       end: letters[letters.size - 1].token.end(),
@@ -21,7 +25,7 @@ pub fn queries_in(glyphs: [Glyph], all_words: [Word]) -> List<Query> {
 }
 
 fn state_of(letters: [Glyph]) -> State {
-  if letters.any(glyph => glyph.role() is :unread) { return :unread }
+  if letters.any(glyph => glyph.role() is :unread and not glyph.is_replaced()) { return :unread }
   if letters.any(glyph => glyph.role() is :supplied) { :guessed } else { :doubtful }
 }
 

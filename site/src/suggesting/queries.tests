@@ -1,5 +1,3 @@
-import ./traces
-
 fn found_in(source: Str) -> List<Query> {
   glyphs = notation.parse(source)
   queries_in(glyphs, words.words_of(traces.traces_of(glyphs)))
@@ -15,6 +13,7 @@ fn current(shown: Str) -> Text? {
 test "a word counts once, by the most pressing thing about it" {
   expect tally(found_in(`sure yr<your> {a}..b c..d {e}f [g]{h} [i].j`))
     == "3 unread · 1 doubtful · 1 guessed"
+  expect tally(found_in("ho[m]⟪··⟫e ho⟪··⟫e")) == "1 unread · 1 guessed"
   expect tally(found_in("all sure")) == ""
 }
 

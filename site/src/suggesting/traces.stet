@@ -18,8 +18,23 @@ pub type Ink =
 
 pub data Trace { ink: Ink, is_crossed: Bool }
 
+// A guess leaves no trace of its own if the letters that it replaces are there to leave theirs.
 pub fn traces_of(glyphs: [Glyph]) -> List<Trace> {
-  glyphs.map(glyph => Trace { ink: ink_of(glyph), is_crossed: glyph.pen.is_crossed })
+  glyphs.filter(glyph => not glyph.is_replacement()).map(trace_of)
+}
+
+// For each trace, the index of the glyph that left it.
+pub fn origins_in(glyphs: [Glyph]) -> List<Int> {
+  var origins = List<Int>()
+  for index, glyph in glyphs {
+    if not glyph.is_replacement() { origins.push(index) }
+  }
+
+  origins
+}
+
+pub fn trace_of(glyph: Glyph) -> Trace {
+  Trace { ink: ink_of(glyph), is_crossed: glyph.pen.is_crossed }
 }
 
 fn ink_of(glyph: Glyph) -> Ink {

@@ -1,9 +1,9 @@
 // Finds the words of a letter.
 import unicode
 import ../text/notation { Glyph }
-import ./traces { Seen, Trace }
+import ./traces { Seen, Trace, origins_in }
 
-// One letter of a word, and the index of the glyph that it is.
+// One letter of a word, and the index of its trace.
 pub data Place { index: Int, seen: Seen }
 
 // Lines count from 1.
@@ -11,10 +11,22 @@ pub data Word { places: List<Place>, line: Int, is_crossed: Bool }
 
 pub fn Word.seen(self) -> List<Seen> { @places.map(place => place.seen) }
 
-pub fn Word.indexes(self) -> List<Int> { @places.map(place => place.index) }
+// The indexes of the word's glyphs, given the origin of each trace. The letters of a guess come
+// just before those that they replace.
+pub fn Word.indexes(self, origins: [Int]) -> List<Int> {
+  var indexes = List<Int>()
+  for place in @places {
+    first = if place.index == 0 { 0 } else { origins[place.index - 1] + 1 }
+    for index in first..=origins[place.index] { indexes.push(index) }
+  }
+
+  indexes
+}
 
 // The word's own letters, out of all the glyphs that it was found in.
-pub fn Word.glyphs(self, all: [Glyph]) -> List<Glyph> { @places.map(place => all[place.index]) }
+pub fn Word.glyphs(self, all: [Glyph]) -> List<Glyph> {
+  @indexes(origins_in(all)).map(index => all[index])
+}
 
 // The same word, as it would be found among its own glyphs alone.
 pub fn Word.by_itself(self) -> Word {

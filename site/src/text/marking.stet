@@ -1,5 +1,4 @@
 // What the toolbar's buttons do to the text at the caret.
-import ../suggesting/words { Word }
 import ./dots
 import ./marks { Mark, Pen }
 import ./notation { Glyph, parse }
@@ -100,9 +99,9 @@ pub fn with_unread_letter(source: Str, selection: Selection) -> Edit {
 }
 
 // For an ellipsis or the like, which was taken for unread letters.
-pub fn with_full_stops(glyphs: [Glyph], word: Word) -> List<Glyph> {
+pub fn with_full_stops(glyphs: [Glyph], indexes: [Int]) -> List<Glyph> {
   var changed = glyphs.list()
-  for index in word.indexes() {
+  for index in indexes {
     edit glyph = changed[index]
     if could_be_full_stop(glyph) {
       glyph.is_unread = false

@@ -40,7 +40,7 @@ pub view Tool(command: Command, is_disabled: Bool = false, children: view()) {
 
 // The textarea's text is clear, and lies exactly over a colored copy of it.
 pub view Editor() {
-  live lines = highlighted(desk.text, desk.glyphs, puzzling.current?.word.indexes() else [])
+  live lines = highlighted(desk.text, desk.glyphs, puzzling.current?.indexes else [])
 
   // The field is made anew when the layout changes, and would forget its caret.
   task restore_caret { desk.rest_caret(desk.selection.end) }

@@ -86,7 +86,7 @@ test "one's own guess has to keep the certain letters" {
     and tab.value(editor()).contains("ho..e")
   tab.type("Your own guess", "hovelle")
   tab.press("enter")
-  expect tab.value(editor()).contains("old ho[vell]e to")
+  expect tab.value(editor()).contains("old ho[vell]⟪··⟫e to")
     and tab.count(css(".tray [role=alert]")) == 0
 }
 
@@ -112,5 +112,5 @@ test "the keys that the tray shows work before the editor has the focus, but not
   tab.press_in("Title", "ctrl+3")
   expect tab.value(editor()).contains("old ho[us]e to")
   tab.press_in(editor(), "ctrl+3")
-  expect tab.value(editor()).contains("old ho[m]e to")
+  expect tab.value(editor()).contains("old ho[m]⟪··⟫e to")
 }
