@@ -134,3 +134,13 @@ test "in brackets that were typed by hand, each letter stands for one that's unr
   tab.click("Take back the guess")
   expect line(tab, 11) == "Little Jenny is much b···er of her cough"
 }
+
+test "a guess doesn't turn a letter with a stray mark into evidence" {
+  tab = first_visit()
+  tab.type(editor(), `a zebra at ho{rn`)
+  supply(tab, "home")
+  tab.click("New letter")
+  tab.type("Writer", "Ann Pethick")
+  tab.type(editor(), "z.bra")
+  expect offered(tab) == []
+}
