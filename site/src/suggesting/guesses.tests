@@ -1,8 +1,9 @@
+import ../letters/letter { Letter }
 import ../text/notation { parse }
 import ../text/rewrite { rewritten }
 import ../versions/exports { Kind }
 import ../versions/plain_text { plain_text }
-import ./evidence
+import ./evidence { Sighting }
 import ./queries
 
 fn first_open_word(source: Str) -> Word? {
@@ -136,7 +137,7 @@ fn spelled(word: Word, picks: [u8; 4]) -> Text {
 }
 
 // What the tray does to the uncertain word of that number. With no guess, it takes one back.
-fn in_tray(source: Str, number: Int, guess: Guess?) -> Text {
+fn tried_in_tray(source: Str, number: Int, guess: Guess?) -> Text? {
   glyphs = parse(source)
   query = queries.queries_in(glyphs, words_in(source))[number]
   wanted = if guess is some(made) {
@@ -145,7 +146,11 @@ fn in_tray(source: Str, number: Int, guess: Guess?) -> Text {
     without_guess(glyphs, query.word)
   }
 
-  (queries.with_word_changed(source, query, wanted, 0) else panic("refused")).text
+  queries.with_word_changed(source, query, wanted, 0)?.text
+}
+
+fn in_tray(source: Str, number: Int, guess: Guess?) -> Text {
+  tried_in_tray(source, number, guess) else panic("refused")
 }
 
 test "no guess changes what was seen, and each can be changed or taken back without a trace" (
@@ -165,5 +170,24 @@ test "no guess changes what was seen, and each can be changed or taken back with
 
     other = own_guess(word, spelled(word, second)) else continue
     expect versions(in_tray(once, number, other)) == versions(in_tray(source, number, other))
+  }
+}
+
+const loose_signs: List<Text> = ["~", "^", "\{", "}", "[", "]", "<", ">", "⟪", "⟫"]
+
+fn evidence_in(text: Str) -> List<Sighting> { evidence.sightings_in(Letter { id: "a", text }) }
+
+test "however badly a letter is typed, the tray changes none of its words or its evidence" (
+  picks: List<u8>,
+  letters: [u8; 4],
+) {
+  kinds = scraps + loose_signs
+  source = "a " + picks.first_items(8).map(pick => kinds[pick % kinds.size]).join("")
+  for number, word in words_in(source).filter(word => not word.is_certain()) {
+    for guess in [none, own_guess(word, spelled(word, letters))] {
+      after = tried_in_tray(source, number, guess) else continue
+      expect evidence_in(after) == evidence_in(source)
+      expect words_in(after) == words_in(source)
+    }
   }
 }
