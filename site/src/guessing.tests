@@ -139,6 +139,7 @@ test "a guess doesn't turn a letter with a stray mark into evidence" {
   tab = first_visit()
   tab.type(editor(), `a zebra at ho{rn`)
   supply(tab, "home")
+  expect tab.has_text(css("body"), "The \{ on line 1 is never closed. Mend that first.")
   tab.click("New letter")
   tab.type("Writer", "Ann Pethick")
   tab.type(editor(), "z.bra")

@@ -1,4 +1,5 @@
 // The uncertain word at the caret, and what can be done about it.
+import widgets/toasts
 import ../letters/letter
 import ../suggesting/evidence
 import ../suggesting/guesses { Guess }
@@ -69,20 +70,26 @@ pub fn accept_own(typed: Str) -> Bool {
 
 fn write(guess: Guess) {
   word = copy (@current?.word else return)
-  change_word(guesses.with_guess(desk.glyphs, word, guess))
+  change_guess(guesses.with_guess(desk.glyphs, word, guess))
 }
 
 pub fn take_back() {
   word = copy (@current?.word else return)
-  change_word(guesses.without_guess(desk.glyphs, word))
+  change_guess(guesses.without_guess(desk.glyphs, word))
+}
+
+fn change_guess(wanted: [Glyph]) {
+  query = copy (@current else return)
+  change = queries.with_guess_changed(desk.text, query, wanted, desk.selection.end)
+  if change is none and desk.strays.first() is some(stray) {
+    toasts.show("{stray.message()} Mend that first.", kind: :warning)
+  } else {
+    desk.apply(change)
+  }
 }
 
 pub fn treat_dots_as_stops() {
-  indexes = copy (@current?.indexes else return)
-  change_word(marking.with_full_stops(desk.glyphs, indexes))
-}
-
-fn change_word(wanted: [Glyph]) {
   query = copy (@current else return)
+  wanted = marking.with_full_stops(desk.glyphs, query.indexes)
   desk.apply(queries.with_word_changed(desk.text, query, wanted, desk.selection.end))
 }

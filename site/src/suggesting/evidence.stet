@@ -57,6 +57,20 @@ pub fn sightings_in(letter: Letter) -> List<Sighting> {
     .map(word => Sighting { letter_id: letter.id, word, follows: word_before(word, all_words) })
 }
 
+// Whether two transcriptions differ in nothing that a suggestion goes by.
+pub fn are_seen_alike(one: Str, other: Str) -> Bool {
+  traces_of(notation.parse(one)) == traces_of(notation.parse(other))
+    and pairing.strays(one).is_empty() == pairing.strays(other).is_empty()
+}
+
+pub proof fn only_what_was_seen_counts(letter: Letter, text: Text) {
+  require are_seen_alike(text, letter.text)
+
+  claim words_of(traces_of(notation.parse(text)))
+    == words_of(traces_of(notation.parse(letter.text)))
+  claim sightings_in(Letter { ..letter, text }) == sightings_in(letter)
+}
+
 // The key of the word that stands before this one, if it's certain.
 pub fn word_before(word: Word, all_words: [Word]) -> Text? {
   start = try word.places.first()

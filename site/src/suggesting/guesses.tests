@@ -1,5 +1,6 @@
 import ../letters/letter { Letter }
 import ../text/notation { parse }
+import ../text/pairing
 import ../text/rewrite { rewritten }
 import ../versions/exports { Kind }
 import ../versions/plain_text { plain_text }
@@ -146,11 +147,14 @@ fn tried_in_tray(source: Str, number: Int, guess: Guess?) -> Text? {
     without_guess(glyphs, query.word)
   }
 
-  queries.with_word_changed(source, query, wanted, 0)?.text
+  queries.with_guess_changed(source, query, wanted, 0)?.text
 }
 
-fn in_tray(source: Str, number: Int, guess: Guess?) -> Text {
-  tried_in_tray(source, number, guess) else panic("refused")
+// The same, where nothing but a stray mark is a reason to refuse.
+fn in_tray(source: Str, number: Int, guess: Guess?) -> Text? {
+  after = tried_in_tray(source, number, guess)
+  if after is none and pairing.strays(source).is_empty() { panic("refused") }
+  after
 }
 
 test "no guess changes what was seen, and each can be changed or taken back without a trace" (
@@ -160,16 +164,18 @@ test "no guess changes what was seen, and each can be changed or taken back with
 ) {
   source = picks.first_items(10).map(pick => scraps[pick % scraps.size]).join("")
   for number, word in words_in(source).filter(word => not word.is_certain()) {
-    once = in_tray(source, number, own_guess(word, spelled(word, first)) else continue)
+    once =
+      in_tray(source, number, own_guess(word, spelled(word, first)) else continue) else continue
     expect words_in(once) == words_in(source)
 
     // A guess that was typed by hand goes too.
     is_untouched = not source.has('[')
-    before = if is_untouched { source } else { in_tray(source, number, none) }
-    expect versions(in_tray(once, number, none)) == versions(before)
+    before = if is_untouched { source } else { in_tray(source, number, none) else continue }
+    expect versions(in_tray(once, number, none) else continue) == versions(before)
 
     other = own_guess(word, spelled(word, second)) else continue
-    expect versions(in_tray(once, number, other)) == versions(in_tray(source, number, other))
+    changed = in_tray(once, number, other) else continue
+    expect versions(changed) == versions(in_tray(source, number, other) else continue)
   }
 }
 
@@ -190,4 +196,10 @@ test "however badly a letter is typed, the tray changes none of its words or its
       expect words_in(after) == words_in(source)
     }
   }
+}
+
+test "a guess is refused if it would mend the only stray mark, but not for one that it leaves" {
+  guess = own_guess(first_open_word("ho..") else panic("no word"), "home")
+  expect tried_in_tray("~a ho..", 0, guess) is none
+  expect tried_in_tray("~a ho.. b", 0, guess) == "~a ho[me] b"
 }

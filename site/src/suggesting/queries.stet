@@ -1,6 +1,7 @@
 // The words of a letter that aren't certain, and which of them the caret is at.
 import ../text/notation { Glyph }
 import ../text/rewrite { Edit, rewritten }
+import ./evidence
 import ./traces
 import ./words { Word }
 
@@ -62,6 +63,15 @@ pub fn with_word_changed(source: Str, query: Query, wanted: [Glyph], caret: Int)
   } else {
     change
   }
+}
+
+// The same, for a guess that's made or taken back. It's none if that could change a suggestion, as
+// it would by writing over the letter's only stray mark.
+pub fn with_guess_changed(source: Str, query: Query, wanted: [Glyph], caret: Int) -> Edit? {
+  claim if result is some(change) { evidence.are_seen_alike(change.text, source) }
+
+  change = try with_word_changed(source, query, wanted, caret)
+  if evidence.are_seen_alike(change.text, source) { change } else { none }
 }
 
 // As in "2 unread · 1 guessed", counting words.
