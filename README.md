@@ -21,8 +21,13 @@ A first visit opens some invented letters to practice on. Press **New letter**, 
 | Unread letters | `ho..e` | ho··e | ho··e |
 | An abbreviation | `recd<received>` | recd | rec[eive]d |
 | Your guess | `ho[us]e` | ho[us]e | ho[us]e |
+| A guess, and what was seen in its place | `ho[m]⟪rn⟫e` | ho[m]e | ho[m]e |
 
 With the caret at an uncertain word, the tray under the editor offers up to six that fit. The closest comes first, then one that the writer has used after the same word, then the commonest. Take one, supply your own, or take a guess back. Either version can be copied, downloaded or printed.
+
+The tray writes the unread and doubtful letters that a guess replaces between `⟪` and `⟫`, unless they were one dot for each letter of the guess. Suggestions go by those letters, and taking the guess back restores them. There are two limits:
+- Brackets with no `⟪ ⟫` after them, such as those typed by hand or in a letter that was saved earlier, don't say what was seen. Each supplied letter stands for one unread letter, so taking back `b[ett]er` gives `b···er`.
+- A guess that's edited by hand is read as it then stands. If `⟪ ⟫` still follow its brackets, it stands for what's in them, and deleting the guess shows those letters again. If not, it's as if it had been typed by hand.
 
 ## The rules that it keeps
 
@@ -55,8 +60,9 @@ No proof covers what's drawn, exported or printed, or that the page hands the ru
 - A single dot that ends a word is a full stop, as are those in "P.S.", "5.30" and "a.m.". `·` is always an unread letter, and a backslash makes any sign the writer's own, as in `\.` or `\[`. The writer's own square brackets show as ［ ］.
 - What an abbreviation stands for isn't on the page, so the line-for-line copy leaves it out. It's never evidence, though the abbreviation itself is.
 - Crossed-out words aren't evidence, since they're often false starts. A letter that names no writer neither gives nor gets suggestions.
-- Doubtful letters that a suggestion agrees with stay doubtful. Those that it replaces become supplied, and taking the guess back leaves dots. Undo brings back the doubtful reading.
-- A letter with a mark that's never closed, or never opened, gives no evidence, and its Copy, Download and Print are off until that's mended.
+- Doubtful letters that a suggestion agrees with stay doubtful. Those that it replaces become supplied.
+- Any `⟪` or `⟫` in a letter or a backup from before they were signs is the writer's own, and is given a backslash when that's opened.
+- A letter with a mark that's never closed, or never opened, gives no evidence, and its Copy, Download and Print are off until that's mended. The tray refuses a guess that would write over a letter's only such mark, since the letter would then start to give evidence.
 - The reading version starts a paragraph at an empty or indented line. It drops a hyphen that splits a word over two lines, unless that's typed as `\-`.
 - A letter that differs from its backup is restored beside the one that's there. Both count as evidence until one is deleted.
 - If two tabs change one letter at the same moment, the later save wins.

@@ -58,6 +58,14 @@ test "so does a longer guess of one's own, which can be changed for another" {
   expect line(tab, 6) == "Father has sold the old ho··e to Mr."
 }
 
+test "a guess is printed without the letters that it replaces" {
+  tab = first_visit()
+  tab.type(editor(), `at ho{rn}e`)
+  take_offer(tab, "ho[m]e")
+  tab.set_printing(true)
+  expect tab.texts(css("li")) == ["at ho[m]e"]
+}
+
 test "doubtful letters outlast one guess after another" {
   tab = first_visit()
   go_to_line(tab, 10)

@@ -68,6 +68,12 @@ view Notes() {
   <p>
     "They come from words that were read with certainty in the same writer's other letters. Only your dots and doubtful letters are ever changed, so put braces round any strokes that might be something else. A word with a guess in it is never suggested in its turn."
   </p>
+  <h3>"What was seen"</h3>
+  <p>
+    "A guess from the tray is followed by the letters that it replaces, as in "
+    <code>"ho[m]⟪rn⟫e"</code>
+    ", unless those were one dot for each of its own. Neither version shows them. Suggestions go by them, and taking the guess back, or deleting it, brings them back."
+  </p>
   <h3>"Dots and full stops"</h3>
   <p>
     "A single dot at the end of a word is a full stop. If it's the last letter that you can't read, use the Unread button, which types "
