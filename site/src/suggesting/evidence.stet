@@ -37,6 +37,7 @@ pub proof fn guesses_change_nothing(one: [Glyph], other: [Glyph]) {
   claim sure_words(one) == sure_words(other)
 
   // Words are found from traces alone, and every guess leaves the same trace.
+  prove every n in 0..=one.size { traces_of(one[..n]) == traces_of(other[..n]) }
   prove traces_of(one) == traces_of(other)
 }
 

@@ -4,7 +4,7 @@ import ../text/dots
 import ../text/marks { Pen }
 import ../text/notation { Glyph, Token, folded }
 import ./fit { Step }
-import ./traces { traces_of }
+import ./traces { Trace, trace_of, traces_of }
 import ./words { Word }
 
 // A word, and how its letters are shared among the ones that were seen.
@@ -39,8 +39,16 @@ pub fn with_guess(glyphs: [Glyph], word: Word, guess: Guess) -> List<Glyph> {
   claim traces_of(result) == traces_of(glyphs)
 
   supplied = supplied_letters(word, guess)
+  bare = without_guess(glyphs, word)
   var changed = List<Glyph>(), stretch = List<Swap>(), index = 0
-  for glyph in without_guess(glyphs, word) {
+  for at, glyph in bare {
+    invariant changed.filter(is_certain) == bare[..at].filter(is_certain)
+    invariant every done in changed {
+      done.role() is :supplied or done.is_replaced() or bare.has(done)
+    }
+
+    invariant traces_of(changed) + stretch.map(trace_under) == traces_of(bare[..at])
+
     if glyph.role() is :unread | :doubtful and supplied.get(index) is some(letters) {
       stretch.push(Swap { seen: glyph, letters: supplied_in_place_of(glyph, letters) })
     } else {
@@ -55,17 +63,42 @@ pub fn with_guess(glyphs: [Glyph], word: Word, guess: Guess) -> List<Glyph> {
 }
 
 // An unread or doubtful letter, and those of a guess that take its place.
-data Swap { seen: Glyph, letters: List<Glyph> }
+type Swap { seen: Glyph, letters: List<Glyph> }
+  claim @seen.role() is :unread | :doubtful
+  claim every letter in @letters { is_guess_at(letter, @seen) }
+
+spec fn is_guess_at(letter: Glyph, seen: Glyph) -> Bool {
+  letter.role() is :supplied
+    and not letter.is_paired
+    and (not seen.is_unread or trace_of(letter) == trace_of(seen))
+}
+
+spec fn trace_under(swap: Swap) -> Trace { trace_of(swap.seen) }
 
 // The guess, and then what it replaces. That goes without saying if it's one dot for each letter.
 fn written_over(stretch: [Swap]) -> List<Glyph> {
+  claim every glyph in result { glyph.role() is :supplied or glyph.is_replaced() }
+  claim result.filter(is_certain).is_empty()
+  claim traces_of(result) == stretch.map(trace_under)
+
   letters = stretch.flat_map(swap => swap.letters)
   if stretch.all(swap => swap.seen.is_unread and swap.letters.size == 1) { return letters }
-  letters.map(letter => Glyph { ..letter, is_paired: true })
-    + stretch.map(swap => replaced(swap.seen))
+
+  guess = letters.map(letter => Glyph { ..letter, is_paired: true })
+  under = stretch.map(swap => replaced(swap.seen))
+  prove every letter in guess { letter.is_replacement() }
+  prove traces_of(guess).is_empty()
+  prove every glyph in under { not glyph.is_replacement() }
+  prove traces_of(under) == under.map(trace_of)
+  prove under.map(trace_of) == stretch.map(trace_under)
+  guess + under
 }
 
 fn replaced(glyph: Glyph) -> Glyph {
+  claim if glyph.role() is :unread | :doubtful {
+    result.is_replaced() and trace_of(result) == trace_of(glyph)
+  }
+
   Glyph {
     token: Token { ..glyph.token, char: glyph.char() },
     pen: Pen { ..glyph.pen, is_doubtful: false, is_supplied: false, is_seen: true },
@@ -77,7 +110,7 @@ fn replaced(glyph: Glyph) -> Glyph {
 fn is_certain(glyph: Glyph) -> Bool { glyph.role() is :certain }
 
 fn supplied_in_place_of(glyph: Glyph, letters: [Char]) -> List<Glyph> {
-  claim every letter in result { letter.role() is :supplied }
+  claim every letter in result { is_guess_at(letter, glyph) }
 
   pen = Pen { ..glyph.pen, is_doubtful: false, is_supplied: true }
   letters
@@ -130,7 +163,9 @@ pub fn without_guess(glyphs: [Glyph], word: Word) -> List<Glyph> {
 
   own = Set.of(word.places.map(place => place.index))
   var changed = List<Glyph>(), index = 0
-  for glyph in glyphs {
+  for at, glyph in glyphs {
+    invariant traces_of(changed) == traces_of(glyphs[..at])
+
     if not own.has(index) {
       changed.push(glyph)
     } else if not glyph.is_replacement() {
@@ -144,6 +179,9 @@ pub fn without_guess(glyphs: [Glyph], word: Word) -> List<Glyph> {
 }
 
 fn as_seen(glyph: Glyph) -> Glyph {
+  claim trace_of(result) == trace_of(glyph) and not result.is_replacement()
+  claim if is_certain(glyph) { result == glyph } else { result.role() is :unread | :doubtful }
+
   pen = Pen { ..glyph.pen, is_supplied: false, is_seen: false }
   match glyph.role() {
     :certain => glyph
