@@ -32,26 +32,30 @@ The tray writes the unread and doubtful letters that a guess replaces between `�
 ## The rules that it keeps
 
 **The line-for-line copy keeps every spelling and line break.**
-- Proved: reading the notation loses, changes and moves no character, apart from the notation's own signs. The copy has all of those characters but the ones between `<` and `>`, and every line break.
-- Only tested: backslash escapes, and telling an unread letter from a full stop.
+- Proved: reading the notation loses, changes and moves no character, apart from the notation's own signs. The copy has all of those characters but the ones between `<` and `>`, and the unread or doubtful ones between `⟪` and `⟫` that a guess replaces. It has every line break.
+- Only tested: backslash escapes, telling an unread letter from a full stop, and which guess goes with which `⟪ ⟫`.
 
 **Supplied letters are bracketed in both versions.**
 - Proved: a character typed between `[` and `]`, or `<` and `>`, counts as supplied, unless it's an unread dot or a line break. In any version, every supplied letter is inside square brackets, and nothing else is.
-- Proved: apart from spacing, the reading version has only what the writer let stand and what was supplied, with no letter surer than it was typed. If no abbreviation is spelled out, it has all of that in order, apart from hyphens.
+- Proved: apart from spacing, the reading version has only what the writer let stand and what was supplied, with no letter surer than it was typed. If no abbreviation is spelled out, it has all of that in order, apart from hyphens and the letters that a guess replaces.
 - Only tested: spelling out abbreviations, mending split words, and where paragraphs begin.
 
 **A suggestion always fits the letters marked as certain.**
 - Proved: each certain letter is matched by the same letter in its place, and each uncertain stretch by at least one letter. So "rn" may be taken for "m" only where it's doubtful or unread. The same goes for a guess of your own that's entered in the tray. Case, the long s and the curl of an apostrophe are ignored.
-- Proved: taking a guess changes no certain letter, and all that it adds counts as supplied. That the text which is written back says just that is checked on every call.
+- Proved: taking a guess changes no certain letter, and all that it adds to a version counts as supplied, apart from letters that an earlier guess had replaced. That the text which is written back says just that is checked on every call.
 - Only tested: that no word which fits is missed, against a slow model, the order of the list, and that the letters written in are those of the word that was chosen.
 
 **Earlier guesses never count as evidence.**
 - Proved: every suggested word is in another letter by the same writer, with none of its letters supplied, doubtful or unread, and the same is true of each use that's counted. Swapping a letter's guessed characters for any others changes neither the words found in it nor which of them count.
 - Only tested: where words begin and end, that a guess at the word before breaks no tie, and which spellings of a name are the same writer.
 
+**No guess changes what was seen, or what's suggested.**
+- Proved: making, changing or taking back a guess of any length leaves the same certain, doubtful and unread letters in the same places, to find words and suggestions from. Two texts that agree on those, and on whether a mark is stray, have the same words and give the same evidence. That the text which is written back agrees with the old one is checked on every call.
+- Only tested: that the tray's list, order and notes then stay the same, that changing a guess gives what choosing the second would have, that taking one back leaves both versions as they were, and that all this outlasts a reload and a backup.
+
 **Work isn't thrown away.**
 - Proved: restoring a backup adds every transcription that's missing, and none under the id of a letter that's there. A letter is only deleted after a yes to a question.
-- Only tested: saving, undo, and work in two tabs.
+- Only tested: saving, undo, work in two tabs, and that older letters and backups read as they did.
 
 No proof covers what's drawn, exported or printed, or that the page hands the rules the right letter. Page tests read those back.
 
