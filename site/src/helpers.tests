@@ -39,3 +39,8 @@ pub fn restore_from(tab: BrowserTab, contents: [u8]) {
   tab.type(css("input[type=file]"), "backup.json")
   wait(1s)
 }
+
+// A transcription that's made of the picked pieces, since random text seldom has any notation.
+pub fn typed_from(pieces: [Text], picks: [u8]) -> Text {
+  picks.map(pick => pieces[pick % pieces.size]).join("")
+}

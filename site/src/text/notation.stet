@@ -171,6 +171,8 @@ pub fn with_seen_signs_escaped(source: Str) -> Text {
 }
 
 pub fn text_of(chars: [Char]) -> Text {
+  claim result.chars.list() == chars
+
   var text = ""
   for char in chars { text.push_char(char) }
   text

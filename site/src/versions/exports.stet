@@ -28,6 +28,9 @@ pub fn file_name(letter: Letter, kind: Kind) -> Text {
 }
 
 pub fn file_text(letter: Letter, kind: Kind) -> Text {
+  // Below its heading, the file is just what Copy gives.
+  claim result.ends_with("\n\n{plain_text(kind.of_letter(notation.parse(letter.text)))}\n")
+
   body = plain_text(kind.of_letter(notation.parse(letter.text)))
   "{caption(letter)}\n{kind.label}. {kind.key}.\n\n{body}\n"
 }

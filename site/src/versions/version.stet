@@ -73,10 +73,81 @@ fn is_supplied_at(glyphs: [Glyph], at: Int) -> Bool {
 // A stretch of a line that all looks the same. `at` is where it starts in the transcription.
 pub data Run { text: Text, role: Role, is_crossed: Bool, is_added: Bool, at: Int }
 
+// A character as it's shown: with its role, and whether it's crossed out or added.
+data Shown { char: Char, role: Role, is_crossed: Bool, is_added: Bool }
+
+spec fn Sign.shown(self) -> Shown {
+  glyph = @nearest_glyph()
+  Shown {
+    char: @char(),
+    role: glyph.role(),
+    is_crossed: glyph.pen.is_crossed,
+    is_added: glyph.pen.is_added,
+  }
+}
+
+spec fn Run.shown(self) -> [Shown] {
+  @text.chars.list()
+    .map(char => Shown { char, role: @role, is_crossed: @is_crossed, is_added: @is_added })
+}
+
+// All that the version says, with its brackets and its line breaks.
+pub spec fn Version.chars(self) -> [Char] { @signs.map(sign => sign.char()) }
+
+pub spec fn chars_in(runs: [Run]) -> [Char] { runs.flat_map(run => run.text.chars.list()) }
+
 pub fn Version.lines(self) -> List<List<Run>> {
-  @signs
-    .split_where(sign => sign is :glyph(glyph) and glyph.is_line_break())
-    .map(line => line.chunks_by(look_of).map(run_of))
+  // Each line has the characters and brackets between two line breaks, each with its own look.
+  spec parts = @signs.split_where(sign => sign.char() == '\n')
+  claim result.size == parts.size
+  claim every i, line in result {
+    line.flat_map(run => run.shown()) == parts[i].map(sign => sign.shown())
+  }
+
+  claim result.flat_map(line => chars_in(line) + ['\n']) == @chars() + ['\n']
+
+  lines = @signs.split_where(sign => sign.char() == '\n').map(runs_of)
+  proof lines_rejoin(@signs, lines)
+  lines
+}
+
+proof fn lines_rejoin(signs: [Sign], lines: [List<Run>]) {
+  spec parts = signs.split_where(sign => sign.char() == '\n')
+
+  require lines.size == parts.size
+  require every i, line in lines { chars_in(line) == parts[i].map(sign => sign.char()) }
+
+  claim lines.flat_map(line => chars_in(line) + ['\n']) == signs.map(sign => sign.char()) + ['\n']
+
+  if signs.find_where(sign => sign.char() == '\n') is some(end) {
+    lines_rejoin(signs[end + 1..], lines[1..])
+    prove signs == signs[..end] + [signs[end]] + signs[end + 1..]
+    prove lines == [lines[0]] + lines[1..]
+  }
+}
+
+fn runs_of(line: [Sign]) -> List<Run> {
+  claim result.flat_map(run => run.shown()) == line.map(sign => sign.shown())
+  claim chars_in(result) == line.map(sign => sign.char())
+
+  proof chunks_rejoin(line, look_of)
+  var runs = List<Run>()
+  chunks = line.chunks_by(look_of)
+  for i, chunk in chunks {
+    invariant runs.flat_map(run => run.shown())
+      == chunks[..i].flat_map(it => it).map(sign => sign.shown())
+    invariant chars_in(runs) == chunks[..i].flat_map(it => it).map(sign => sign.char())
+
+    runs.push(run_of(chunk))
+  }
+
+  runs
+}
+
+pub proof fn chunks_rejoin<T: Exact, K: Equal + Exact>(items: [T], key: fn(T) -> K) {
+  claim identical(items.chunks_by(key).flat_map(chunk => chunk), items)
+
+  if items.size > 0 { chunks_rejoin(items[items.chunks_by(key)[0].size..], key) }
 }
 
 fn look_of(sign: Sign) -> (Role, Bool, Bool) {
@@ -85,6 +156,11 @@ fn look_of(sign: Sign) -> (Role, Bool, Bool) {
 }
 
 fn run_of(signs: [Sign]) -> Run {
+  claim result.text.chars.list() == signs.map(sign => sign.char())
+  claim if signs.all(sign => look_of(sign) == look_of(signs[0])) {
+    result.shown() == signs.map(sign => sign.shown())
+  }
+
   (role, is_crossed, is_added) = look_of(signs[0])
   text = notation.text_of(signs.map(sign => sign.char()))
   Run { text, role, is_crossed, is_added, at: signs[0].nearest_glyph().token.at }
