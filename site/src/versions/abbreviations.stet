@@ -44,7 +44,9 @@ pub fn without_orphaned_meanings(glyphs: [Glyph]) -> List<Glyph> {
 
 // An abbreviation may have signs in it, as "&c." does, so only these mark its start.
 fn comes_before_word(glyph: Glyph) -> Bool {
-  glyph.char().is_space() or glyph.char() is '(' | '"' | '“' | '‘' | ',' | ';' | '-' | '–' | '—'
+  glyph.char().is_space()
+    or glyph.char() is '(' | ')' | '[' | ']' | '"' | '“' | '”' | '‘'
+    or glyph.char() is ',' | ';' | '!' | '?' | '-' | '–' | '—'
 }
 
 // The meaning, with as many of its letters as possible taken from what's on the page.

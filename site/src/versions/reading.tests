@@ -33,6 +33,16 @@ test "an abbreviation is spelled out, with the letters that aren't on the page i
   expect read_out("&c.<et cetera>") == "[et ]c[etera]"
 }
 
+test "an abbreviation doesn't swallow what comes before a sign that can't be a part of it" {
+  expect read_out("Why?Yr<Your> Oh!yr<your> (so)yr<your>") == "Why?Y[ou]r Oh!y[ou]r (so)y[ou]r"
+  expect read_out(`\[yr<your>\]yr<your> “so”yr<your>`) == "［y[ou]r］y[ou]r “so”y[ou]r"
+}
+
+test "a meaning stands for the whole of its word, with any stops, slashes and figures" {
+  expect read_out("P.S.<postscript> a/c<account> w:ch<which>") == "P[o]S[tscript] ac[count] w[hi]ch"
+  expect read_out("2nd<second> 5s<5 shillings>") == "[seco]nd 5[ ]s[hillings]"
+}
+
 test "a crossed-out abbreviation takes its meaning with it" {
   expect read_out("I ~recd~<received> ~yr<your>~ got it") == "I got it"
   expect read_out("rec~t~d<received> yr~s~<your>") == "rec[eive]d y[ou]r"
