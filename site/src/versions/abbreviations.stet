@@ -1,31 +1,111 @@
 // Spells out abbreviations, so that "recd<received>" reads as "rec[eive]d".
-import ../text/notation { Glyph, is_same_letter }
+import ../text/notation { Glyph, folded, is_same_letter }
+
+part proofs/abbreviations
+
+pub spec fn spelling(glyphs: [Glyph]) -> [Char] { glyphs.map(glyph => folded(glyph.char())) }
+
+// The word at the end of a text, which is an abbreviation if a meaning comes next.
+pub spec fn last_word(glyphs: [Glyph]) -> [Glyph] {
+  last = glyphs.last() else return []
+  if last.pen.is_meaning or comes_before_word(last) { return [] }
+  last_word(glyphs[..glyphs.size - 1]) + [last]
+}
+
+pub spec fn abbreviated(glyphs: [Glyph]) -> [Glyph] {
+  last = glyphs.last() else return []
+  before = glyphs[..glyphs.size - 1]
+  abbreviated(before) + if last.pen.is_meaning { last_word(before) } else { [] }
+}
+
+// The text with each meaning in place of the word before it.
+pub spec fn with_meanings(glyphs: [Glyph]) -> [Glyph] {
+  claim result.size >= last_word(glyphs).size
+
+  last = glyphs.last() else return []
+  before = glyphs[..glyphs.size - 1]
+  text = with_meanings(before)
+  text[..text.size - if last.pen.is_meaning { last_word(before).size } else { 0 }] + [last]
+}
+
+// The glyphs that are neither in a meaning nor among those that are `excused`.
+pub spec fn outside(excused: [Glyph], glyphs: [Glyph]) -> [Glyph] {
+  glyphs.filter(glyph => not glyph.pen.is_meaning and not excused.has(glyph))
+}
 
 pub fn spelled_out(glyphs: [Glyph]) -> List<Glyph> {
+  spec short = abbreviated(glyphs)
+  claim spelling(result) == spelling(with_meanings(glyphs))
+  claim outside(short, result) == outside(short, glyphs)
   claim every glyph in result { glyphs.has(glyph) }
   claim if glyphs.all(glyph => not glyph.pen.is_meaning) { result == glyphs }
 
   var text = List<Glyph>(), rest = glyphs
   while rest.find_where(glyph => glyph.pen.is_meaning) is some(opens) {
+    spec done = glyphs[..glyphs.size - rest.size]
+
+    invariant rest.size <= glyphs.size and glyphs == done + rest and last_word(done).is_empty()
+    invariant spelling(text) == spelling(with_meanings(done))
+    invariant outside(short, text) == outside(short, done)
+
     closes =
       opens + (rest[opens..].find_where(glyph => not glyph.pen.is_meaning) else (rest.size - opens))
     start = (rest[..opens].find_last_where(comes_before_word) else -1) + 1
+    proof spelling_out_one(
+      done,
+      rest[..start],
+      rest[start..opens],
+      rest[opens..closes],
+      rest[closes..],
+    )
+    prove glyphs[..glyphs.size - rest[closes..].size]
+      == done + rest[..start] + rest[start..opens] + rest[opens..closes]
+    prove glyphs == done + rest[..start] + rest[start..opens] + rest[opens..closes] + rest[closes..]
+    word = merged(rest[start..opens], rest[opens..closes])
+    prove outside(short, word).is_empty()
+    prove outside(short, rest[start..opens]).is_empty()
+    prove outside(short, rest[opens..closes]).is_empty()
     text.extend(rest[..start])
-    text.extend(merged(rest[start..opens], rest[opens..closes]))
+    text.extend(word)
     rest = rest[closes..]
   }
 
+  proof adding_plain_text(glyphs[..glyphs.size - rest.size], rest)
   text.extend(rest)
   text
 }
 
+// The word at the end of a text as it's on the page, without any meaning.
+spec fn written_word(glyphs: [Glyph]) -> [Glyph] {
+  last = glyphs.last() else return []
+  before = written_word(glyphs[..glyphs.size - 1])
+  if last.pen.is_meaning { return before }
+  if comes_before_word(last) { [] } else { before + [last] }
+}
+
+// The text without the meaning of any word that's wholly crossed out.
+pub spec fn without_orphans(glyphs: [Glyph]) -> [Glyph] {
+  last = glyphs.last() else return []
+  before = glyphs[..glyphs.size - 1]
+  word = written_word(before)
+  is_orphan = last.pen.is_meaning and word.size > 0 and word.all(glyph => glyph.pen.is_crossed)
+  without_orphans(before) + if is_orphan { [] } else { [last] }
+}
+
 // A meaning goes with its abbreviation, even if it was typed outside the crossing-out.
 pub fn without_orphaned_meanings(glyphs: [Glyph]) -> List<Glyph> {
+  claim result == without_orphans(glyphs)
+  claim result.filter(glyph => not glyph.pen.is_meaning)
+    == glyphs.filter(glyph => not glyph.pen.is_meaning)
   claim every glyph in result { glyphs.has(glyph) }
   claim if glyphs.all(glyph => not glyph.pen.is_meaning) { result == glyphs }
 
   var kept = List<Glyph>(), has_crossed = false, has_standing = false
-  for glyph in glyphs {
+  for i, glyph in glyphs {
+    invariant kept == without_orphans(glyphs[..i])
+    invariant has_crossed == written_word(glyphs[..i]).any(it => it.pen.is_crossed)
+    invariant has_standing == written_word(glyphs[..i]).any(it => not it.pen.is_crossed)
+
     if glyph.pen.is_meaning {
       if has_crossed and not has_standing { continue }
     } else if comes_before_word(glyph) {
@@ -51,6 +131,7 @@ fn comes_before_word(glyph: Glyph) -> Bool {
 
 // The meaning, with as many of its letters as possible taken from what's on the page.
 fn merged(written: [Glyph], meaning: [Glyph]) -> List<Glyph> {
+  claim spelling(result) == spelling(meaning)
   claim every glyph in result { written.has(glyph) or meaning.has(glyph) }
 
   var word = meaning.list(), from = 0

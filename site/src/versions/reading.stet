@@ -2,8 +2,10 @@
 import unicode
 import ../text/marks { Pen }
 import ../text/notation { Glyph, Token }
-import ./abbreviations
+import ./abbreviations { abbreviated, last_word, outside, spelling, with_meanings, without_orphans }
 import ./version { Version }
+
+part proofs/reading
 
 pub fn reading_version(glyphs: [Glyph]) -> Version {
   // A guess takes the place of the letters that it replaces.
@@ -14,14 +16,49 @@ pub fn reading_version(glyphs: [Glyph]) -> Version {
     is_space(glyph) or (not glyph.pen.is_crossed and meant.has(glyph))
   }
 
-  // Unless an abbreviation is spelled out, it has all of that, in order.
+  // It has all of that, in order, outside the words that are spelled out.
+  spec excused = spelled_words(without_orphans(meant))
+  claim outside(excused, result.glyphs()).filter(stands) == outside(excused, meant).filter(stands)
   claim if glyphs.all(glyph => not glyph.pen.is_meaning) {
     result.glyphs().filter(stands) == meant.filter(stands)
   }
 
+  // Each of those has the whole of its meaning in its place.
+  claim spelling(result.glyphs()) == spelling(with_meanings(flowed(without_orphans(meant))))
+
   shown = glyphs.filter(glyph => not glyph.is_replaced())
   lowered = abbreviations.without_orphaned_meanings(shown.map(in_line))
-  Version(abbreviations.spelled_out(flowed(lowered)))
+  running = flowed(lowered)
+  text = abbreviations.spelled_out(running)
+  proof excusing_more(abbreviated(running), excused, text, running)
+  proof excusing_later(excused, running, lowered)
+  proof excusing_meanings(excused, lowered, meant)
+  Version(text)
+}
+
+// The words of a transcription that have a meaning in them or straight after them.
+spec fn spelled_words(glyphs: [Glyph]) -> [Glyph] {
+  last = glyphs.last() else return []
+  is_spelled = last.pen.is_meaning and not last.pen.is_crossed
+  spelled_words(glyphs[..glyphs.size - 1]) + if is_spelled { word_so_far(glyphs) } else { [] }
+}
+
+spec fn word_so_far(glyphs: [Glyph]) -> [Glyph] {
+  last = glyphs.last() else return []
+  before = glyphs[..glyphs.size - 1]
+  if is_blank(last) { return word_so_far(before) }
+  if begins_word(before, last) { [last] } else { word_so_far(before) + [last] }
+}
+
+// A word begins after a space or most punctuation, but not after a hyphen that ends a line.
+spec fn begins_word(before: [Glyph], next: Glyph) -> Bool {
+  last = before.find_last_where(glyph => not is_blank(glyph)) else return true
+  blank = before[last + 1..]
+  match before[last].char() {
+    '-' => blank.count(glyph => glyph.is_line_break()) != 1
+    '(' | ')' | '[' | ']' | '"' | '“' | '”' | '‘' | ',' | ';' | '!' | '?' | '–' | '—' => true
+    else => blank.any(is_space) and next.char() is not ',' | '.' | ';' | ':' | '!' | '?' | ')'
+  }
 }
 
 // An addition comes down into the line.
@@ -47,20 +84,37 @@ fn flowed(glyphs: [Glyph]) -> List<Glyph> {
     glyphs.has(glyph) or (is_space(glyph) and not glyph.pen.is_meaning)
   }
 
+  // No word is run into an abbreviation, to be lost with it.
+  claim is_among(abbreviated(result), spelled_words(glyphs))
+
   var text = List<Glyph>(), blank_from = 0
   for i, glyph in glyphs {
     invariant text.filter(stands) == glyphs[..i].filter(stands)
+    invariant 0 <= blank_from <= i
+      and has_reached(text, glyphs[..blank_from], glyphs[blank_from..i])
 
-    if is_blank(glyph) { continue }
+    if is_blank(glyph) {
+      proof passing_blank(text, glyphs[..blank_from], glyphs[blank_from..i], glyph)
+      prove glyphs[blank_from..i + 1] == glyphs[blank_from..i] + [glyph]
+      continue
+    }
+
+    spec before = text
+    spec done = glyphs[..blank_from]
     blank = glyphs[blank_from..i]
     blank_from = i + 1
 
     if is_split_word(text, blank, glyph) {
       if not text[text.size - 1].token.is_escaped { _ = text.pop() }
-    } else if not text.is_empty() {
-      text.extend(spacing(blank, glyph))
+      proof mending_word(before, done, blank, glyph)
+    } else {
+      if not text.is_empty() { text.extend(spacing(blank, glyph)) }
+      proof adding_spaced(before, done, blank, text[before.size..], glyph)
+      prove text == before + text[before.size..]
     }
 
+    prove text.filter(stands) == before.filter(stands)
+    prove glyphs[..i + 1] == done + blank + [glyph]
     text.push(glyph)
   }
 
@@ -70,6 +124,7 @@ fn flowed(glyphs: [Glyph]) -> List<Glyph> {
 // Whether a hyphen at the end of `before` carries its word on to the next line.
 fn is_split_word(before: [Glyph], blank: [Glyph], next: Glyph) -> Bool {
   claim if result { before.size > 0 and before[before.size - 1].char() == '-' }
+  claim if result { blank.count(glyph => glyph.is_line_break()) == 1 }
 
   [.., letter, hyphen] = before else return false
   hyphen.char() == '-'
@@ -83,6 +138,10 @@ fn is_split_word(before: [Glyph], blank: [Glyph], next: Glyph) -> Bool {
 fn spacing(blank: [Glyph], next: Glyph) -> List<Glyph> {
   claim every glyph in result { is_space(glyph) and not glyph.pen.is_crossed }
   claim every glyph in result { blank.has(glyph) or not glyph.pen.is_meaning }
+  claim result == blank or result.all(glyph => not glyph.pen.is_meaning)
+  claim if blank.any(is_space) and next.char() is not ',' | '.' | ';' | ':' | '!' | '?' | ')' {
+    result.size > 0
+  }
 
   if blank is [only] and only.char() == ' ' and not only.pen.is_crossed { return [only] }
   if begins_paragraph(blank) { return [made_up('\n', next), made_up('\n', next)] }

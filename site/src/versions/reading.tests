@@ -57,3 +57,33 @@ test "anything that can be typed can be read" (source: Text) {
   version = reading_version(notation.parse(source))
   expect version.lines().all(line => line.all(run => not run.is_crossed and not run.is_added))
 }
+
+// What's typed, and how it reads.
+const phrases: List<(Text, Text)> = [
+  ("dear", "dear"),
+  ("Mr.", "Mr."),
+  ("5/-,", "5/-,"),
+  ("recd<received>", "rec[eive]d"),
+  ("w^ch^<which>,", "w[hi]ch,"),
+  ("(yr<your>)", "(y[ou]r)"),
+  ("well-recd<received>", "well-rec[eive]d"),
+  ("re-\ncd<received>", "rec[eive]d"),
+  ("oth<of the>", "o[f ]th[e]"),
+  ("~old~^new^", "new"),
+  ("ho[m]⟪rn⟫e", "ho[m]e"),
+  ("so ~yr~<your>", "so"),
+  ("so ~a b~", "so"),
+]
+
+const gaps: List<Text> = [" ", "  ", "\n", " ~x~ ", "~ x ~"]
+
+test "each word reads as it would alone, whatever is abbreviated round it" (picks: List<(u8, u8)>) {
+  var source = "", expected = List<Text>()
+  for (pick, gap) in picks {
+    (typed, reading) = phrases[pick % phrases.size]
+    source.add(typed + gaps[gap % gaps.size])
+    expected.push(reading)
+  }
+
+  expect read_out(source) == expected.join(" ")
+}
