@@ -6,7 +6,7 @@ import ../suggesting/guesses { Guess }
 import ../suggesting/offers { Offer, offer_of }
 import ../suggesting/queries { Query }
 import ../suggesting/suggestions { suggest }
-import ../suggesting/traces { traces_of }
+import ../text/traces { traces_of }
 import ../suggesting/words { words_of }
 import ../text/marking
 import ../text/notation { Glyph }

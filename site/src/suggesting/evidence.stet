@@ -3,7 +3,7 @@ import unicode
 import ../letters/letter { Letter }
 import ../text/notation { Glyph, folded, text_of }
 import ../text/pairing
-import ./traces { Trace, traces_of }
+import ../text/traces { Trace, traces_of }
 import ./words { Place, Word, words_of }
 
 // The words that may count as evidence. A crossed-out word doesn't, since it's often a false start.

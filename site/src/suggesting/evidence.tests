@@ -1,3 +1,6 @@
+import ../helpers { typed_from }
+import ../versions/reading { reading_version }
+
 fn counted(texts: [Str]) -> List<Text> {
   letters = texts.map(text => Letter { id: text, text })
   vocabulary(letters).map(entry => "{text_of(entry.spelling())} {entry.sightings.size}")
@@ -10,6 +13,11 @@ test "words are counted over all the letters, whatever their case" {
 
 test "a word with a guess, a doubt or a gap in it isn't evidence, and nor are its parts" {
   expect counted([`ho[us]e [horse] {h}ome ho..e some[ ]thing [to]-` + "\nmorrow"]) == []
+}
+
+test "nor are the parts of a word that a crossing-out divides" {
+  expect counted(["ho~,~[us]e", "hus-\n~bend~ [band]", "[hus]-~x~\nband"]) == []
+  expect counted(["hus-\n~bend~ band"]) == ["husband 1"]
 }
 
 test "an abbreviation counts as it was written, and not as it was spelled out" {
@@ -39,4 +47,44 @@ test "only the same writer's other letters are consulted" {
   ]
   expect letter.other_letters_by_writer(letters[0], letters).map(other => other.id) == ["b"]
   expect letter.other_letters_by_writer(letters[3], letters) == []
+}
+
+const pieces: List<Text> = [
+  "a",
+  "b",
+  "M",
+  "[x]",
+  `{y}`,
+  "·",
+  " ",
+  "\n",
+  "-\n",
+  "-",
+  ",",
+  "~c~",
+  "~,~",
+  "~c d~",
+  "~-~,",
+  "^",
+]
+
+// The words of the reading version that have only certain letters.
+fn certain_as_read(source: Str) -> List<Text> {
+  shown = reading_version(notation.parse(source)).signs.map(sign => sign.nearest_glyph())
+  shown
+    .split_where(glyph => not glyph.is_in_word())
+    .filter(word => word.size > 0 and word.all(glyph => glyph.role() is :certain))
+    .map(word => text_of(word.map(glyph => glyph.char())))
+}
+
+test "the evidence is just the whole, certain words that a reader would see" (picks: List<u8>) {
+  source = typed_from(pieces, picks)
+
+  // A word goes on through a line that has only crossed-out letters and a hyphen, but the reading
+  // version doesn't mend it.
+  lines = source.replace("^", "").lines().map(line => Text(line))
+  if lines.any(line => line.contains("~c~") and line.replace("~c~", "").trim() == "-") { return }
+
+  expect sure_words(notation.parse(source)).map(word => text_of(spelling_of(word)))
+    == certain_as_read(source)
 }

@@ -1,7 +1,7 @@
 // Whether a word could be the one on the page, and how much of a stretch that would be.
 import ../text/notation { folded }
 import ./strokes
-import ./traces { Seen }
+import ../text/traces { Seen }
 
 // The ways to account for some of a word's letters.
 pub table Reason | cost: Size {

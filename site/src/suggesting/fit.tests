@@ -1,4 +1,4 @@
-import ./traces
+import ../text/traces
 import ./words
 
 fn cost(typed: Str, word: Str) -> Int? {

@@ -4,7 +4,7 @@ import ../text/dots
 import ../text/marks { Pen }
 import ../text/notation { Glyph, Token, folded }
 import ./fit { Step }
-import ./traces { Trace, trace_of, traces_of }
+import ../text/traces { Trace, trace_of, traces_of }
 import ./words { Word }
 
 // A word, and how its letters are shared among the ones that were seen.

@@ -7,7 +7,7 @@ import ../versions/version { Run }
 import ./evidence { Sighting }
 import ./guesses { Guess }
 import ./suggestions { Suggestion }
-import ./traces
+import ../text/traces
 import ./words { Word }
 
 // A line of another letter, cut at the word that it's quoted for.

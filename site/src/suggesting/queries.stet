@@ -2,7 +2,7 @@
 import ../text/notation { Glyph }
 import ../text/rewrite { Edit, rewritten }
 import ./evidence
-import ./traces
+import ../text/traces
 import ./words { Word }
 
 pub type State = unread | doubtful | guessed

@@ -4,7 +4,7 @@ import ../text/dots
 import ../text/notation
 import ./evidence { Entry, is_attested, vocabulary }
 import ./fit { Reason, Step, best_fit, cost_of, fits }
-import ./traces { Seen }
+import ../text/traces { Seen }
 
 pub const most_shown = 6
 

@@ -1,7 +1,7 @@
 // Finds the words of a letter.
-import unicode
+import ../text/joins { is_same_word }
 import ../text/notation { Glyph }
-import ./traces { Seen, Trace, origins_in }
+import ../text/traces { Seen, Trace, origins_in }
 
 // One letter of a word, and the index of its trace.
 pub data Place { index: Int, seen: Seen }
@@ -49,21 +49,32 @@ pub spec fn is_read_from(word: Word, traces: [Trace]) -> Bool {
 pub fn words_of(traces: [Trace]) -> List<Word> {
   claim every word in result { is_read_from(word, traces) }
 
-  var words = List<Word>(), start = 0, line = 1
-  while start < traces.size {
-    end = if traces[start].ink is :letter(_) { word_end(traces, start) } else { start + 1 }
-    if traces[start].ink is :letter(_) {
-      for is_crossed in [traces[start].is_crossed, not traces[start].is_crossed] {
-        places = places_in(traces, start, end, is_crossed)
-        if not places.is_empty() { words.push(Word { places, line, is_crossed }) }
-      }
-    }
+  spans = spans_in(traces, false) + spans_in(traces, true)
+  spans.sorted_by(span => span.first).map(span => Word {
+    places: places_in(traces, span.first, span.last + 1, span.is_crossed),
+    line: span.line,
+    is_crossed: span.is_crossed,
+  })
+}
 
-    line += traces[start..end].count(trace => trace.ink is :line_break)
-    start = end
+// Where a word's first and last letters are.
+data Span { first: Int, last: Int, line: Int, is_crossed: Bool }
+
+// The words that are crossed out, or else those that stand.
+fn spans_in(traces: [Trace], is_crossed: Bool) -> List<Span> {
+  var spans = List<Span>(), line = 1
+  for index, trace in traces {
+    if trace.ink is :line_break { line += 1 }
+    if trace.ink is not :letter(_) or trace.is_crossed != is_crossed { continue }
+
+    if edit spans.last() is some(span) and is_same_word(traces[span.last + 1..index], trace) {
+      span.last = index
+    } else {
+      spans.push(Span { first: index, last: index, line, is_crossed })
+    }
   }
 
-  words
+  spans
 }
 
 fn places_in(traces: [Trace], start: Int, end: Int, is_crossed: Bool) -> List<Place> {
@@ -78,29 +89,4 @@ fn places_in(traces: [Trace], start: Int, end: Int, is_crossed: Bool) -> List<Pl
   }
 
   places
-}
-
-fn word_end(traces: [Trace], start: Int) -> Int {
-  var end = start + 1
-  while next_letter(traces[end..]) is some(skipped) { end += skipped + 1 }
-  end
-}
-
-// How much of `rest` comes before the word's next letter, or none if the word is over.
-fn next_letter(rest: [Trace]) -> Int? {
-  first = try rest.first()
-  match first.ink {
-    :letter(_) => 0
-    :apostrophe(_) if rest.get(1)?.ink is some(:letter(_)) => 1
-    :hyphen => try after_line_break(rest[1..]) + 1
-    else => none
-  }
-}
-
-// A word goes on after a hyphen if that ends the line, and the next one starts without a capital.
-fn after_line_break(rest: [Trace]) -> Int? {
-  blank = try rest.find_where(trace => trace.ink is not :space | :line_break)
-  if rest[..blank].count(trace => trace.ink is :line_break) != 1 { return none }
-  :letter(seen) = rest[blank].ink else return none
-  if seen.char() is some(char) and unicode.is_upper(char) { none } else { blank }
 }

@@ -30,6 +30,21 @@ test "a corrected word is two words" {
   expect found_in("~cold~^warm^ wal~l~k") == ["cold", "warm", "walk", "l"]
 }
 
+test "a word goes on past whatever is crossed out, as it does in the reading version" {
+  expect found_in("ho~,~..e hus-\n~bend~ b..d o~,~'er") == ["ho__e", "husb__d", "bend", "o'er"]
+  expect found_in("rec~ie-\nv~eived") == ["received", "iev"]
+  expect found_in("hus-\n~b~-\n[band]") == ["hus____", "b"]
+  expect found_in("a~ ~b one ~two-\nthree~ four") == ["a", "b", "one", "twothree", "four"]
+}
+
+test "a capital begins a new word after a hyphen, even behind a false start" {
+  expect found_in("Sir-\n~w~We") == ["Sir", "w", "We"]
+}
+
+test "a crossing-out leaves no apostrophe at the end of a word, or by itself" {
+  expect found_in("John'~s~ ~a~'~b~") == ["John", "s", "ab"]
+}
+
 test "a word is on the line where it starts" {
   words = words_of(traces.traces_of(notation.parse("a\n\nto-\nmorrow b\nc")))
   expect words.map(word => word.line) == [1, 3, 4, 5]

@@ -2,7 +2,7 @@
 //
 // Words are found, counted and matched from traces alone. A trace has nowhere to keep a supplied
 // letter, which is why no guess can ever count as evidence.
-import ../text/notation { Glyph }
+import ./notation { Glyph }
 
 // One letter of a word, as far as it could be made out.
 pub type Seen = certain(Char) | doubtful(Char) | unread

@@ -1,0 +1,46 @@
+// Whether two letters are in the same word.
+//
+// What's crossed out makes one word, and what stands makes another, so the letters of either may
+// lie between those of the other.
+import unicode
+import ./traces { Trace }
+
+// Whether the letter `next` carries on the word of the letter that's just before `between`.
+pub fn is_same_word(between: [Trace], next: Trace) -> Bool {
+  if between.any(trace => trace.ink is :line_break) and is_capital(next) { return false }
+  is_unbroken(between, next) or (not next.is_crossed and is_link(between.filter(stands), next))
+}
+
+// The reading version closes up whatever is crossed out, unless there's a space in it.
+fn stands(trace: Trace) -> Bool { not trace.is_crossed or is_blank(trace) }
+
+fn is_blank(trace: Trace) -> Bool { trace.ink is :space | :line_break }
+
+// Whether it was all written as one word, before anything was crossed out.
+fn is_unbroken(between: [Trace], next: Trace) -> Bool {
+  var from = 0
+  for at, trace in between {
+    if trace.ink is not :letter(_) { continue }
+    if not is_link(between[from..at], trace) { return false }
+    from = at + 1
+  }
+
+  is_link(between[from..], next)
+}
+
+// A word goes on over an apostrophe. It goes on after a hyphen if that ends the line, and the next
+// one starts without a capital.
+fn is_link(gap: [Trace], next: Trace) -> Bool {
+  first = gap.first() else return true
+  match first.ink {
+    :apostrophe(_) => gap.size == 1
+    :hyphen => gap[1..].all(is_blank)
+      and gap.count(trace => trace.ink is :line_break) == 1
+      and not is_capital(next)
+    else => false
+  }
+}
+
+fn is_capital(trace: Trace) -> Bool {
+  trace.seen() is some(seen) and seen.char() is some(char) and unicode.is_upper(char)
+}
