@@ -3,22 +3,49 @@ import unicode
 import ../letters/letter { Letter }
 import ../text/notation { Glyph, folded, text_of }
 import ../text/pairing
-import ../text/traces { Trace, traces_of }
-import ./words { Place, Word, words_of }
+import ../text/traces { Trace, trace_of, traces_of }
+import ./words { Place, Word, is_whole, words_of }
 
 // The words that may count as evidence. A crossed-out word doesn't, since it's often a false start.
 pub fn sure_words(glyphs: [Glyph]) -> List<Word> {
   claim every word in result { is_sure(word, glyphs) }
 
+  // Any other word is crossed out, or has a letter that isn't certain.
+  claim every word in words_of(traces_of(glyphs)) {
+    result.has(word) or word.is_crossed or not is_sure(word, glyphs)
+  }
+
   words_of(traces_of(glyphs)).filter(word => word.is_certain() and not word.is_crossed)
 }
 
-// Every letter of the word is on the page, and none is guessed, doubted or unread.
+// It's a whole word that stands on the page, and none of it is guessed, doubted or unread.
 spec fn is_sure(word: Word, glyphs: [Glyph]) -> Bool {
-  every place in word.places {
+  is_whole(word, traces_of(glyphs)) and not word.is_crossed and every place in word.places {
     glyphs.filter(glyph => not glyph.is_replacement()).get(place.index) is some(glyph)
       and glyph.role() is :certain
       and place.seen == :certain(glyph.char())
+  }
+}
+
+// A word that touches a guess or a gap is never evidence, as "ho" isn't in "ho[us]e".
+pub proof fn no_fragment_counts(glyphs: [Glyph], word: Word, at: Int) {
+  spec seen = glyphs.filter(glyph => not glyph.is_replacement())
+
+  require sure_words(glyphs).has(word) and 0 <= at < seen.size
+  require any place in word.places { (place.index - at).abs() <= 1 }
+  require not (seen[at].pen.is_crossed or seen[at].pen.is_meaning or seen[at].is_line_break())
+
+  claim not seen[at].pen.is_supplied and not seen[at].is_unread
+
+  spec traces = traces_of(glyphs)
+  spec first = word.places[0].index
+  spec last = word.places[word.places.size - 1].index
+  prove traces[at] == trace_of(seen[at])
+  prove first - 1 <= at <= last + 1
+  if traces[at].is_letter(false) {
+    prove at != first - 1 by { prove not words.are_joined(traces, first - 1, first) }
+    prove at != last + 1 by { prove not words.are_joined(traces, last, last + 1) }
+    prove word.places.map(place => place.index).has(at)
   }
 }
 
@@ -48,6 +75,13 @@ pub fn sightings_in(letter: Letter) -> List<Sighting> {
   claim every sighting in result {
     sighting.letter_id == letter.id and is_sure(sighting.word, notation.parse(letter.text))
   }
+
+  claim result.map(sighting => sighting.word)
+    == if pairing.strays(letter.text).is_empty() {
+      sure_words(notation.parse(letter.text))
+    } else {
+      []
+    }
 
   // With a bracket missing, there's no telling which letters were guesses.
   if not pairing.strays(letter.text).is_empty() { return [] }

@@ -7,8 +7,21 @@ import ./traces { Trace }
 
 // Whether the letter `next` carries on the word of the letter that's just before `between`.
 pub fn is_same_word(between: [Trace], next: Trace) -> Bool {
+  claim if not next.is_crossed and reads_on(between, next) { result }
+
   if between.any(trace => trace.ink is :line_break) and is_capital(next) { return false }
   is_unbroken(between, next) or (not next.is_crossed and is_link(between.filter(stands), next))
+}
+
+// Whether a reader, who passes over what's crossed out, would go straight on to the letter `next`.
+pub spec fn reads_on(between: [Trace], next: Trace) -> Bool {
+  left = between.filter(trace => not trace.is_crossed or trace.ink is :space | :line_break)
+  is_split = left.size > 0
+    and left[0].ink is :hyphen
+    and left[1..].all(trace => trace.ink is :space | :line_break)
+    and left.count(trace => trace.ink is :line_break) == 1
+    and not (next.ink is :letter(:certain(char) | :doubtful(char)) and unicode.is_upper(char))
+  left.is_empty() or (left.size == 1 and left[0].ink is :apostrophe(_)) or is_split
 }
 
 // The reading version closes up whatever is crossed out, unless there's a space in it.
@@ -42,5 +55,5 @@ fn is_link(gap: [Trace], next: Trace) -> Bool {
 }
 
 fn is_capital(trace: Trace) -> Bool {
-  trace.seen() is some(seen) and seen.char() is some(char) and unicode.is_upper(char)
+  trace.ink is :letter(seen) and seen.char() is some(char) and unicode.is_upper(char)
 }

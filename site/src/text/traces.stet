@@ -34,6 +34,20 @@ pub fn origins_in(glyphs: [Glyph]) -> List<Int> {
 }
 
 pub fn trace_of(glyph: Glyph) -> Trace {
+  claim result.is_crossed == glyph.pen.is_crossed
+  claim (result.ink is :line_break) == glyph.is_line_break()
+
+  // A guess is a part of its word, whatever was guessed.
+  spec is_on_page = not glyph.is_line_break() and not glyph.pen.is_meaning
+  claim (result.ink is :letter(_)) == (is_on_page and (glyph.is_in_word() or glyph.pen.is_supplied))
+  claim if is_on_page and result.ink is not :letter(_) {
+    match glyph.char() {
+      '\'' | '’' => result.ink is :apostrophe(_)
+      '-' => result.ink == if glyph.token.is_escaped { Ink.punctuation } else { Ink.hyphen }
+      else => result.ink == if glyph.char().is_space() { Ink.space } else { Ink.punctuation }
+    }
+  }
+
   Trace { ink: ink_of(glyph), is_crossed: glyph.pen.is_crossed }
 }
 
@@ -48,6 +62,10 @@ fn ink_of(glyph: Glyph) -> Ink {
   if char is '\'' | '’' { return :apostrophe(seen) }
   if char == '-' and not glyph.token.is_escaped { return :hyphen }
   if char.is_space() { :space } else { :punctuation }
+}
+
+pub fn Trace.is_letter(self, is_crossed: Bool) -> Bool {
+  @ink is :letter(_) and @is_crossed == is_crossed
 }
 
 pub fn Trace.seen(self) -> Seen? {
