@@ -107,6 +107,10 @@ const scraps: List<Text> = [
   "[a.]",
   "~·~",
   "~[e]~",
+  "~,~",
+  "~ ~",
+  "⟪·⟫",
+  "-",
   `~{n}~`,
   "^·^",
   "<a>",

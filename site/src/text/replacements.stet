@@ -3,7 +3,9 @@
 // The versions show the guess, and suggestions go by what was seen. Letters between ⟪ and ⟫ that
 // have lost their guess aren't paired, and show again as the unread and doubtful ones that they
 // are.
+import ./joins { is_same_word }
 import ./notation { Glyph }
+import ./traces { trace_of }
 
 pub fn paired(take glyphs: List<Glyph>) -> List<Glyph> {
   claim result.map(glyph => glyph.token) == (old glyphs).map(glyph => glyph.token)
@@ -37,12 +39,11 @@ fn are_alike(a: Glyph, b: Glyph) -> Bool { a.pen.is_crossed == b.pen.is_crossed 
 // One guessed letter may replace two that a hyphen or a crossing-out divides: "ho[m]-\n⟪·⟫e".
 fn follows_guess(before: [Glyph], glyph: Glyph) -> Bool {
   last = before.find_last_where(other => {
-    are_alike(other, glyph) and (other.is_in_word() or other.is_paired or is_guessed(other))
+    are_alike(other, glyph) and (other.is_paired or trace_of(other).seen() is not none)
   }) else return false
 
-  between = before[last + 1..].filter(other => not is_guessed(other)).map(other => other.char())
-  is_same_word = between.has('-') or not between.any(char => char.is_space())
-  is_same_word and (before[last].is_paired or is_guessed(before[last]))
+  (before[last].is_paired or is_guessed(before[last]))
+    and is_same_word(before[last + 1..].map(trace_of), trace_of(glyph))
 }
 
 // Writes a letter of a guess as "+", one that it replaces as "-", and any other as "=".

@@ -27,6 +27,11 @@ test "a guess shows in place of what was seen, which comes back if the guess is 
   expect copy_of("h[]⟪·n⟫e") == "h·n\u{323}e"
 }
 
+test "a guess in one word doesn't hide the letters of another" {
+  expect copy_of("ho⟪·⟫e [well]-⟪·⟫own [a],⟪·⟫e [a]'⟪·⟫") == "ho·e [well]-·own [a],·e [a]'·"
+  expect copy_of("~[a]~ long-lost ~⟪·⟫e~ [a]-\n\n⟪·⟫") == "⟦[a]⟧ long-lost ⟦·e⟧ [a]-\n\n·"
+}
+
 test "the writer's own brackets can't be taken for an editor's" {
   expect copy_of(`\[aside\]`) == "［aside］"
 }
