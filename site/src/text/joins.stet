@@ -8,6 +8,7 @@ import ./traces { Trace }
 // Whether the letter `next` carries on the word of the letter that's just before `between`.
 pub fn is_same_word(between: [Trace], next: Trace) -> Bool {
   claim if not next.is_crossed and reads_on(between, next) { result }
+  claim if result { could_be_inside_word(between, next.is_crossed) }
 
   if between.any(trace => trace.ink is :line_break) and is_capital(next) { return false }
   is_unbroken(between, next) or (not next.is_crossed and is_link(between.filter(stands), next))
@@ -24,6 +25,20 @@ pub spec fn reads_on(between: [Trace], next: Trace) -> Bool {
   left.is_empty() or (left.size == 1 and left[0].ink is :apostrophe(_)) or is_split
 }
 
+// A word has no punctuation of its own, and no space or hyphen unless it's split over two lines.
+pub spec fn could_be_inside_word(between: [Trace], is_crossed: Bool) -> Bool {
+  is_split =
+    between.any(trace => trace.ink is :hyphen) and between.any(trace => trace.ink is :line_break)
+  every trace in between {
+    match trace.ink {
+      :letter(_) | :apostrophe(_) => true
+      :space | :line_break => is_split
+      :hyphen => is_split or trace.is_crossed != is_crossed
+      :punctuation | :nothing => trace.is_crossed != is_crossed
+    }
+  }
+}
+
 // The reading version closes up whatever is crossed out, unless there's a space in it.
 fn stands(trace: Trace) -> Bool { not trace.is_crossed or is_blank(trace) }
 
@@ -31,8 +46,12 @@ fn is_blank(trace: Trace) -> Bool { trace.ink is :space | :line_break }
 
 // Whether it was all written as one word, before anything was crossed out.
 fn is_unbroken(between: [Trace], next: Trace) -> Bool {
+  claim if result { could_be_inside_word(between, next.is_crossed) }
+
   var from = 0
   for at, trace in between {
+    invariant 0 <= from <= at and could_be_inside_word(between[..from], next.is_crossed)
+
     if trace.ink is not :letter(_) { continue }
     if not is_link(between[from..at], trace) { return false }
     from = at + 1
@@ -44,6 +63,8 @@ fn is_unbroken(between: [Trace], next: Trace) -> Bool {
 // A word goes on over an apostrophe. It goes on after a hyphen if that ends the line, and the next
 // one starts without a capital.
 fn is_link(gap: [Trace], next: Trace) -> Bool {
+  claim if result { could_be_inside_word(gap, next.is_crossed) }
+
   first = gap.first() else return true
   match first.ink {
     :apostrophe(_) => gap.size == 1

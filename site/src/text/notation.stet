@@ -118,7 +118,7 @@ pub fn glyphs_of(tokens: [Token]) -> List<Glyph> {
   }
 
   claim every glyph in result {
-    if glyph.is_unread { glyph.token.char is '.' | '·' }
+    not glyph.is_paired and if glyph.is_unread { glyph.token.char is '.' | '·' }
   }
 
   var glyphs = List<Glyph>(), pen = Pen {}
@@ -140,6 +140,7 @@ pub fn parse(source: Str) -> List<Glyph> {
   // Nothing that was typed is lost, changed or moved, but for the signs of the notation.
   claim result.map(glyph => glyph.token.char).filter(is_ordinary)
     == source.chars.list().filter(is_ordinary)
+  claim replacements.is_well_paired(result)
 
   typed = tokens(source.chars.list())
   proof marks_are_not_ordinary(typed)

@@ -1,5 +1,6 @@
 // The line-for-line copy, which shows the page as its writer left it.
 import ../text/notation { Glyph }
+import ../text/replacements { is_guess_for }
 import ./version { Version }
 
 // What an abbreviation stands for has no place on the page, and a guess takes the place of the
@@ -18,4 +19,15 @@ pub fn faithful_copy(glyphs: [Glyph]) -> Version {
     == glyphs.count(glyph => glyph.is_line_break())
 
   Version(glyphs.filter(is_shown))
+}
+
+// A letter on the page is only left out for a guess that's shown, so "ho⟪rn⟫e" is never "hoe".
+pub proof fn hides_nothing_without_a_guess(source: Str) {
+  spec glyphs = notation.parse(source)
+  spec shown = faithful_copy(glyphs).glyphs()
+  claim every at, glyph in glyphs {
+    shown.has(glyph)
+      or glyph.pen.is_meaning
+      or any guess in 0..at { is_guess_for(glyphs, guess, at) and shown.has(glyphs[guess]) }
+  }
 }

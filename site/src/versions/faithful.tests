@@ -1,3 +1,6 @@
+import ../helpers { typed_from }
+import ../suggesting/words
+import ../text/traces
 import ./plain_text { plain_text }
 
 fn copy_of(source: Str) -> Text { plain_text(faithful_copy(notation.parse(source))) }
@@ -40,4 +43,14 @@ test "any text without notation comes back as it was" (text: Text) {
   plain =
     notation.text_of(text.chars.list().filter(char => notation.is_ordinary(char) and char != '.'))
   expect copy_of(plain) == plain
+}
+
+const pieces: List<Text> = ["a", "[m]", "⟪r⟫", "⟪·⟫", " ", "-", "\n", "-\n", ",", "'", "~"]
+
+test "a word that has letters hidden always shows a guess" (picks: List<u8>) {
+  glyphs = notation.parse(typed_from(pieces, picks))
+  for word in words.words_of(traces.traces_of(glyphs)) {
+    own = word.glyphs(glyphs)
+    if own.any(glyph => glyph.is_replaced()) { expect own.any(glyph => glyph.role() is :supplied) }
+  }
 }
