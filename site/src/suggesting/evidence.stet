@@ -163,6 +163,8 @@ pub spec fn is_attested(sighting: Sighting, letters: [Letter]) -> Bool {
 
 // A capital may only mean that a sentence began, so a spelling without one is preferred.
 pub fn Entry.spelling(self) -> List<Char> {
+  claim result.map(folded) == @key
+
   spellings = @sightings.map(sighting => spelling_of(sighting.word))
   spellings.min_by(spelling => spelling.count(unicode.is_upper)) else @key
 }

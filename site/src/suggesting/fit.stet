@@ -46,9 +46,25 @@ spec fn is_open(seen: [Seen]) -> Bool {
   every letter in seen { letter is not :certain(_) }
 }
 
+// The steps share out all of the word among all that was seen. One that's `as_read` keeps its
+// letter, and any other only covers letters that aren't certain.
+pub spec fn is_aligned(seen: [Seen], word: [Char], steps: [Step]) -> Bool {
+  decreases steps.size
+
+  step = steps.first() else return seen.is_empty() and word.is_empty()
+  can_start(seen, word, step) and is_aligned(seen[step.width..], word[step.length..], steps[1..])
+}
+
+pub spec fn can_start(seen: [Seen], word: [Char], step: Step) -> Bool {
+  if step.width > seen.size or step.length > word.size { return false }
+  if step.reason is not :as_read { return is_open(seen[..step.width]) }
+  step.width == 1 and step.length == 1 and seen[0].char() is some(char) and folded(char) == word[0]
+}
+
 // The cheapest way to read `seen` as `word`, unless that would cost more than `budget`.
 pub fn best_fit(seen: [Seen], word: [Char], budget: Int = greatest_cost) -> List<Step>? {
   claim if result is not none { fits(seen, word) }
+  claim if result is some(steps) { is_aligned(seen, word, steps) }
   claim if result is some(steps) {
     steps.sum(step => step.width) == seen.size and steps.sum(step => step.length) == word.size
   }
@@ -74,6 +90,7 @@ pub fn best_fit(seen: [Seen], word: [Char], budget: Int = greatest_cost) -> List
 // Any way at all to read `seen` as `word`, whatever it costs.
 pub fn any_fit(seen: [Seen], word: [Char]) -> List<Step>? {
   claim if result is not none { fits(seen, word) }
+  claim if result is some(steps) { is_aligned(seen, word, steps) }
 
   if seen.is_empty() or word.is_empty() {
     return if seen.size == word.size { [] } else { none }
@@ -109,7 +126,7 @@ pub fn cost_of(steps: [Step]) -> Int { steps.sum(step => step.reason.cost) }
 // Every way to account for the start of the word.
 fn first_steps(seen: [Seen], word: [Char]) -> List<Step> {
   require seen.size > 0 and word.size > 0
-  claim every step in result { step.width <= seen.size and step.length <= word.size }
+  claim every step in result { can_start(seen, word, step) }
   claim every step in result {
     match seen[0] {
       :certain(char) => step.width == 1 and step.length == 1 and folded(char) == word[0]
@@ -129,9 +146,7 @@ fn first_steps(seen: [Seen], word: [Char]) -> List<Step> {
 fn one_for_one(reason: Reason) -> Step { Step { width: 1, length: 1, reason } }
 
 fn look_alikes(seen: [Seen], word: [Char]) -> List<Step> {
-  claim every step in result {
-    step.width <= seen.size and step.length <= word.size and is_open(seen[..step.width])
-  }
+  claim every step in result { step.reason is :look_alike and can_start(seen, word, step) }
 
   var steps = List<Step>()
   for confusion in strokes.confusions_at(word) {

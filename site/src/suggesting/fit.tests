@@ -11,6 +11,10 @@ test "a dot is any one letter, and certain letters have to match but for their c
   expect cost("ho..e", "mouse") is none and cost("ho..e", "houses") is none
 }
 
+test "the long s and the curl of an apostrophe make no difference" {
+  expect cost("ho.ſe", "house") == 0 and cost("o’cl.ck", "o'clock") == 0
+}
+
 test "doubtful strokes may be their look-alikes, either way round" {
   expect cost(`ho{rn}e`, "home") == 1 and cost(`mo{m}ing`, "morning") == 1
   expect cost(`{cl}ear`, "clear") == 0 and cost(`{cl}ear`, "dear") == 1
@@ -36,6 +40,14 @@ type Stroke = m | r | n | x
 type Mark = sure(Stroke) | unsure(Stroke) | dot
 
 fn char_of(stroke: Stroke) -> Char { stroke.name.chars.list()[0] }
+
+fn seen_as(mark: Mark) -> Seen {
+  match mark {
+    :sure(stroke) => :certain(char_of(stroke))
+    :unsure(stroke) => :doubtful(char_of(stroke))
+    :dot => :unread
+  }
+}
 
 // Tries every way of cutting the two into pieces, with no pruning, and prices each piece by itself.
 fn slow_cost(seen: [Seen], word: [Char]) -> Int? {
@@ -75,14 +87,32 @@ test "the search finds the cheapest fit whenever there is one" (
   marks: List<Mark>,
   strokes: List<Stroke>,
 ) {
-  seen: List<Seen> = marks.first_items(5).map(mark => match mark {
-    :sure(stroke) => Seen.certain(char_of(stroke))
-    :unsure(stroke) => Seen.doubtful(char_of(stroke))
-    :dot => Seen.unread
-  })
-
+  seen = marks.first_items(5).map(seen_as)
   word = strokes.first_items(5).map(char_of)
   expected = if slow_cost(seen, word) is some(cost) and cost <= 4 { some(cost) } else { none }
   expect best_fit(seen, word).map(steps => cost_of(steps)) == expected
   expect expected is none or any_fit(seen, word) is not none
+}
+
+// Tries every length for each stretch of uncertain letters.
+fn slow_fits(seen: [Seen], word: [Char]) -> Bool {
+  first = seen.first() else return word.is_empty()
+  if first is :certain(char) {
+    return word.first() == char and slow_fits(seen[1..], word[1..])
+  }
+
+  rest = seen[seen.find_where(letter => letter is :certain(_)) else seen.size..]
+  for length in 1..=word.size {
+    if slow_fits(rest, word[length..]) { return true }
+  }
+
+  false
+}
+
+test "a word is only refused if it can't keep the certain letters" (
+  marks: List<Mark>,
+  strokes: List<Stroke>,
+) {
+  (seen, word) = (marks.first_items(6).map(seen_as), strokes.first_items(9).map(char_of))
+  expect (any_fit(seen, word) is not none) == slow_fits(seen, word)
 }

@@ -10,9 +10,16 @@ import ./words { Word }
 // A word, and how its letters are shared among the ones that were seen.
 pub data Guess { spelling: List<Char>, steps: List<Step> }
 
+pub spec fn Guess.is_for(self, word: Word) -> Bool {
+  fit.is_aligned(word.seen(), @spelling.map(folded), @steps)
+}
+
 // The transcriber's own reading of a word. It's none unless that keeps the certain letters.
 pub fn own_guess(word: Word, typed: Str) -> Guess? {
   claim if result is some(guess) { fit.fits(word.seen(), guess.spelling.map(folded)) }
+  claim if result is some(guess) {
+    guess.is_for(word) and guess.spelling == unicode.trim(typed).chars.list()
+  }
 
   spelling = unicode.trim(typed).chars.list()
   if spelling.size > fit.longest_word or not spelling.all(can_be_guessed) { return none }
@@ -141,18 +148,29 @@ fn supplied_letters(word: Word, guess: Guess) -> Map<Int, List<Char>> {
 
 // Gives a word from another letter the capitals that this one was written with.
 pub fn cased_like(word: Word, spelling: [Char]) -> List<Char> {
-  letters = word.seen().filter_map(seen => seen.char()).filter(unicode.is_letter)
-  if letters.size >= 2 and letters.all(unicode.is_upper) { return spelling.map(unicode.upper_char) }
+  claim result.map(folded) == spelling.map(folded)
 
-  var cased = spelling.map(unicode.lower_char)
+  letters = word.seen().filter_map(seen => seen.char()).filter(unicode.is_letter)
+  if letters.size >= 2 and letters.all(unicode.is_upper) { return spelling.map(upper) }
+
+  var cased = spelling.map(lower)
   if cased.is_empty() { return cased }
   cased[0] = match word.places[0].seen.char() {
-    some(first) if unicode.is_upper(first) => unicode.upper_char(spelling[0])
+    some(first) if unicode.is_upper(first) => upper(spelling[0])
     some(_) => cased[0]
     none => spelling[0]
   }
 
   cased
+}
+
+fn upper(char: Char) -> Char { recased(char, unicode.upper_char(char)) }
+
+fn lower(char: Char) -> Char { recased(char, unicode.lower_char(char)) }
+
+// Changing the case of "ı" or "İ" would make it another letter.
+fn recased(char: Char, other: Char) -> Char {
+  if notation.is_same_letter(char, other) { other } else { char }
 }
 
 // The word as it was seen. A supplied letter that replaces nothing becomes a dot.

@@ -80,6 +80,10 @@ test "a suggestion takes its capitals from the page where it can" {
   expect cased(`{n}ouse`, "House") == "house"
 }
 
+test "a change of case never makes a letter into another" {
+  expect cased("K·RK", "kırk") == "KıRK" and cased("k.rk", "KİRK") == "kİrk"
+}
+
 const pieces: List<Text> = ["m", "r", "n", "M", ".", "·", " ", "-\n", "~", "\{", "}", "[", "]"]
 
 test "whatever is guessed, the letter offers no more evidence than before" (

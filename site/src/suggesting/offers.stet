@@ -5,6 +5,7 @@ import ../text/notation { Glyph }
 import ../versions/faithful { faithful_copy }
 import ../versions/version { Run }
 import ./evidence { Sighting }
+import ./fit
 import ./guesses { Guess }
 import ./suggestions { Suggestion }
 import ../text/traces
@@ -29,6 +30,12 @@ pub fn offer_of(
   follows: Text?,
   others: [Letter],
 ) -> Offer {
+  // What's taken is the word that was suggested.
+  claim result.guess.spelling.map(notation.folded) == suggestion.entry.key
+  claim if fit.is_aligned(word.seen(), suggestion.entry.key, suggestion.steps) {
+    result.guess.is_for(word)
+  }
+
   guess = Guess {
     spelling: guesses.cased_like(word, suggestion.entry.spelling()),
     steps: suggestion.steps,

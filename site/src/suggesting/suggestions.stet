@@ -3,7 +3,7 @@ import ../letters/letter { Letter, other_letters_by_writer }
 import ../text/dots
 import ../text/notation
 import ./evidence { Entry, is_attested, vocabulary }
-import ./fit { Reason, Step, best_fit, cost_of, fits }
+import ./fit { Reason, Step, best_fit, cost_of, fits, is_aligned }
 import ../text/traces { Seen }
 
 pub const most_shown = 6
@@ -14,7 +14,9 @@ pub data Suggestion { entry: Entry, steps: List<Step>, follows_alike: Bool }
 // The best words for `seen`, which comes after the word whose key is `follows`.
 pub fn suggest(seen: [Seen], follows: Text?, known: [Entry]) -> List<Suggestion> {
   claim every suggestion in result {
-    fits(seen, suggestion.entry.key) and known.has(suggestion.entry)
+    fits(seen, suggestion.entry.key)
+      and is_aligned(seen, suggestion.entry.key, suggestion.steps)
+      and known.has(suggestion.entry)
   }
 
   if seen.size > fit.longest_word { return [] }
@@ -33,7 +35,9 @@ pub fn suggest(seen: [Seen], follows: Text?, known: [Entry]) -> List<Suggestion>
 
 fn within(budget: Int, seen: [Seen], follows: Text?, known: [Entry]) -> List<Suggestion> {
   claim every suggestion in result {
-    fits(seen, suggestion.entry.key) and known.has(suggestion.entry)
+    fits(seen, suggestion.entry.key)
+      and is_aligned(seen, suggestion.entry.key, suggestion.steps)
+      and known.has(suggestion.entry)
   }
 
   var found = List<Suggestion>()
