@@ -5,7 +5,9 @@ import ../text/marks { Pen }
 import ../text/notation { Glyph, Token, folded }
 import ./fit { Step }
 import ../text/traces { Trace, trace_of, traces_of }
-import ./words { Word }
+import ./words { Place, Word, is_read_from }
+
+part proofs/guesses
 
 // A word, and how its letters are shared among the ones that were seen.
 pub data Guess { spelling: List<Char>, steps: List<Step> }
@@ -32,6 +34,34 @@ fn can_be_guessed(char: Char) -> Bool {
   unicode.is_word_char(char) or char is ' ' | '-' | '\'' | '’'
 }
 
+// Whether the glyph that comes next after these belongs to the word. A guess's letters belong with
+// the first letter that they replace.
+spec fn is_next_in(word: Word, before: [Glyph]) -> Bool { has_place(word, trace_count(before)) }
+
+spec fn trace_count(glyphs: [Glyph]) -> Int { glyphs.count(glyph => not glyph.is_replacement()) }
+
+spec fn has_place(word: Word, index: Int) -> Bool {
+  any place in word.places { place.index == index }
+}
+
+// All the glyphs but the word's.
+pub spec fn around(word: Word, glyphs: [Glyph]) -> [Glyph] {
+  last = glyphs.last() else return []
+  before = glyphs[..glyphs.size - 1]
+  around(word, before) + if is_next_in(word, before) { [] } else { [last] }
+}
+
+// The word's letters, as both versions show them.
+pub spec fn shown_as(word: Word, glyphs: [Glyph]) -> [Char] {
+  last = glyphs.last() else return []
+  before = glyphs[..glyphs.size - 1]
+  is_shown = is_next_in(word, before) and not last.is_replaced()
+  shown_as(word, before) + if is_shown { [last.char()] } else { [] }
+}
+
+// The form in which two spellings are compared. A word has no line breaks of its own.
+pub spec fn key(spelling: [Char]) -> [Char] { spelling.map(folded).filter(char => char != '\n') }
+
 // It takes the place of any earlier guess. A letter that it agrees with is left as it was seen, so
 // a doubtful one stays doubtful.
 pub fn with_guess(glyphs: [Glyph], word: Word, guess: Guess) -> List<Glyph> {
@@ -45,9 +75,14 @@ pub fn with_guess(glyphs: [Glyph], word: Word, guess: Guess) -> List<Glyph> {
   // Words, evidence and suggestions all come from the traces.
   claim traces_of(result) == traces_of(glyphs)
 
-  supplied = supplied_letters(word, guess)
+  // The word then reads as the guess, and nothing else has changed.
+  spec is_apt = is_read_from(word, traces_of(glyphs)) and guess.is_for(word)
+  claim if is_apt { key(shown_as(word, result)) == key(guess.spelling) }
+  claim if is_apt { around(word, result) == around(word, glyphs) }
+
+  fillings = shared_out(word.places, guess.spelling, guess.steps)
   bare = without_guess(glyphs, word)
-  var changed = List<Glyph>(), stretch = List<Swap>(), index = 0
+  var changed = List<Glyph>(), stretch = List<Swap>(), index = 0, filled = 0
   for at, glyph in bare {
     invariant changed.filter(is_certain) == bare[..at].filter(is_certain)
     invariant every done in changed {
@@ -55,18 +90,51 @@ pub fn with_guess(glyphs: [Glyph], word: Word, guess: Guess) -> List<Glyph> {
     }
 
     invariant traces_of(changed) + stretch.map(trace_under) == traces_of(bare[..at])
-
-    if glyph.role() is :unread | :doubtful and supplied.get(index) is some(letters) {
-      stretch.push(Swap { seen: glyph, letters: supplied_in_place_of(glyph, letters) })
-    } else {
-      changed.extend(written_over(replace(edit stretch, [])))
-      changed.push(glyph)
+    invariant index == trace_count(bare[..at]) and 0 <= filled <= fillings.size
+    invariant if is_apt { has_passed(word, filled, index) }
+    invariant if is_apt {
+      has_written(word, changed, stretch, bare[..at], fillings[..filled])
     }
 
+    is_own = fillings.get(filled)?.place.index == index
+    spec own = if is_own { fillings[filled..filled + 1] } else { [] }
+    proof if is_apt { finding_place(word, bare, fillings, at, filled) }
+    prove bare[..at + 1] == bare[..at] + [glyph]
+      and fillings[..filled + own.size] == fillings[..filled] + own
+
+    if is_own
+        and glyph.role() is :unread | :doubtful
+        and fillings[filled].letters is some(letters) {
+      swap = Swap { seen: glyph, letters: supplied_in_place_of(glyph, letters) }
+      proof if is_apt {
+        swapping(word, changed, stretch, bare[..at], fillings[..filled], own, swap)
+      }
+
+      stretch.push(swap)
+    } else {
+      over = written_over(stretch)
+      proof if is_apt {
+        writing_over(word, changed, stretch, bare[..at], fillings[..filled], over)
+        copying(word, changed + over, bare[..at], fillings[..filled], own, glyph)
+      }
+
+      changed.extend(over)
+      changed.push(glyph)
+      stretch.clear()
+    }
+
+    if is_own { filled += 1 }
     if not glyph.is_replacement() { index += 1 }
   }
 
-  changed + written_over(stretch)
+  over = written_over(stretch)
+  proof if is_apt {
+    ending_word(word, bare, filled)
+    prove fillings[..filled] == fillings
+    writing_over(word, changed, stretch, bare, fillings, over)
+  }
+
+  changed + over
 }
 
 // An unread or doubtful letter, and those of a guess that take its place.
@@ -82,13 +150,24 @@ spec fn is_guess_at(letter: Glyph, seen: Glyph) -> Bool {
 
 spec fn trace_under(swap: Swap) -> Trace { trace_of(swap.seen) }
 
+spec fn chars_over(swap: Swap) -> [Char] { swap.letters.map(letter => letter.char()) }
+
+spec fn shown_chars(glyphs: [Glyph]) -> [Char] {
+  glyphs.filter(glyph => not glyph.is_replaced()).map(glyph => glyph.char())
+}
+
 // The guess, and then what it replaces. That goes without saying if it's one dot for each letter.
 fn written_over(stretch: [Swap]) -> List<Glyph> {
   claim every glyph in result { glyph.role() is :supplied or glyph.is_replaced() }
   claim result.filter(is_certain).is_empty()
-  claim traces_of(result) == stretch.map(trace_under)
+  claim traces_of(result) == stretch.map(trace_under) and trace_count(result) == stretch.size
+  claim shown_chars(result) == stretch.flat_map(chars_over)
+  claim if result.last() is some(last) { not last.is_replacement() }
 
   letters = stretch.flat_map(swap => swap.letters)
+  prove every letter in letters { letter.role() is :supplied and not letter.is_paired }
+  prove letters.map(letter => letter.char()) == stretch.flat_map(chars_over)
+  prove shown_chars(letters) == letters.map(letter => letter.char())
   if stretch.all(swap => swap.seen.is_unread and swap.letters.size == 1) { return letters }
 
   guess = letters.map(letter => Glyph { ..letter, is_paired: true })
@@ -98,6 +177,10 @@ fn written_over(stretch: [Swap]) -> List<Glyph> {
   prove every glyph in under { not glyph.is_replacement() }
   prove traces_of(under) == under.map(trace_of)
   prove under.map(trace_of) == stretch.map(trace_under)
+  prove every glyph in under { glyph.is_replaced() }
+  prove under.filter(glyph => not glyph.is_replaced()).is_empty()
+  prove shown_chars(guess) == guess.map(letter => letter.char())
+  prove guess.map(letter => letter.char()) == letters.map(letter => letter.char())
   guess + under
 }
 
@@ -118,6 +201,7 @@ fn is_certain(glyph: Glyph) -> Bool { glyph.role() is :certain }
 
 fn supplied_in_place_of(glyph: Glyph, letters: [Char]) -> List<Glyph> {
   claim every letter in result { is_guess_at(letter, glyph) }
+  claim result.map(letter => letter.char()) == letters.filter(char => char != '\n')
 
   pen = Pen { ..glyph.pen, is_doubtful: false, is_supplied: true }
   letters
@@ -125,25 +209,34 @@ fn supplied_in_place_of(glyph: Glyph, letters: [Char]) -> List<Glyph> {
     .map(char => Glyph { token: Token { char, at: glyph.token.at }, pen })
 }
 
-// The letters that take the place of each that was seen, by the index of its trace.
-fn supplied_letters(word: Word, guess: Guess) -> Map<Int, List<Char>> {
-  var supplied = Map<Int, List<Char>>(), from = 0, to = 0
-  for step in guess.steps {
-    if step.reason is not :as_read {
-      for i, place in word.places[from..from + step.width] {
-        supplied[place.index] = if i == 0 {
-          guess.spelling[to..to + step.length].list()
-        } else {
-          []
-        }
-      }
-    }
+// The letters that take the place of one that was seen, or none if it's left as it was read.
+data Filling { place: Place, letters: List<Char>? }
 
-    from += step.width
-    to += step.length
+spec fn Filling.chars(self) -> [Char] {
+  if @letters is some(letters) { return letters }
+  if @place.seen.char() is some(char) { [char] } else { [] }
+}
+
+spec fn Filling.keeps_certain_letter(self) -> Bool {
+  if @letters is none { @place.seen is not :unread } else { @place.seen is not :certain(_) }
+}
+
+// Where a step covers several places, its letters all go to the first.
+fn shared_out(places: [Place], spelling: [Char], steps: [Step]) -> List<Filling> {
+  claim if fit.is_aligned(places.map(place => place.seen), spelling.map(folded), steps) {
+    result.map(filling => filling.place) == places
+      and result.all(filling => filling.keeps_certain_letter())
+      and result.flat_map(filling => filling.chars()).map(folded) == spelling.map(folded)
   }
 
-  supplied
+  step = steps.first() else return []
+  letters = if step.reason is :as_read { none } else { some(spelling[..step.length].list()) }
+  first = [Filling { place: places[0], letters }].list()
+  others = places[1..step.width].map(place => Filling { place, letters: [] })
+  prove others.flat_map(filling => filling.chars()).is_empty()
+  prove places[step.width..].map(place => place.seen)
+    == places.map(place => place.seen)[step.width..]
+  first + others + shared_out(places[step.width..], spelling[step.length..], steps[1..])
 }
 
 // Gives a word from another letter the capitals that this one was written with.
@@ -179,11 +272,26 @@ pub fn without_guess(glyphs: [Glyph], word: Word) -> List<Glyph> {
   claim every glyph in result { glyphs.has(glyph) or glyph.role() is :unread | :doubtful }
   claim traces_of(result) == traces_of(glyphs)
 
+  // All of this word's guess goes, and no other's.
+  claim every at, glyph in result {
+    if is_next_in(word, result[..at]) { is_bare(glyph) }
+  }
+
+  claim around(word, result) == around(word, glyphs)
+
   own = Set.of(word.places.map(place => place.index))
   var changed = List<Glyph>(), index = 0
   for at, glyph in glyphs {
     invariant traces_of(changed) == traces_of(glyphs[..at])
+    invariant index == trace_count(changed) and index == trace_count(glyphs[..at])
+    invariant every i, done in changed {
+      if is_next_in(word, changed[..i]) { is_bare(done) }
+    }
 
+    invariant around(word, changed) == around(word, glyphs[..at])
+
+    prove own.has(index) == is_next_in(word, changed)
+    prove own.has(index) == is_next_in(word, glyphs[..at])
     if not own.has(index) {
       changed.push(glyph)
     } else if not glyph.is_replacement() {
@@ -196,7 +304,10 @@ pub fn without_guess(glyphs: [Glyph], word: Word) -> List<Glyph> {
   changed
 }
 
+spec fn is_bare(glyph: Glyph) -> Bool { glyph.role() is not :supplied and not glyph.is_replaced() }
+
 fn as_seen(glyph: Glyph) -> Glyph {
+  claim is_bare(result)
   claim trace_of(result) == trace_of(glyph) and not result.is_replacement()
   claim if is_certain(glyph) { result == glyph } else { result.role() is :unread | :doubtful }
 

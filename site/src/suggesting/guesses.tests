@@ -1,3 +1,4 @@
+import ../helpers { typed_from }
 import ../letters/letter { Letter }
 import ../text/notation { parse }
 import ../text/pairing
@@ -184,6 +185,36 @@ test "no guess changes what was seen, and each can be changed or taken back with
     other = own_guess(word, spelled(word, second)) else continue
     changed = in_tray(once, number, other) else continue
     expect versions(changed) == versions(in_tray(source, number, other) else continue)
+  }
+}
+
+// Each word as the line-for-line copy shows it, in small letters and without brackets.
+fn shown_words(source: Str) -> List<Text> {
+  glyphs = parse(source)
+  words_in(source).map(word => {
+    shown = word.glyphs(glyphs).filter(glyph => not glyph.is_replaced())
+    notation.text_of(shown.map(glyph => folded(glyph.char())))
+  })
+}
+
+test "the text that's written back shows the chosen word, and every other as it was" (
+  picks: List<u8>,
+  letters: [u8; 4],
+) {
+  source = typed_from(scraps + ["[m]⟪rn⟫"], picks.first_items(10))
+  var number = -1
+  for at, word in words_in(source) {
+    if word.is_certain() { continue }
+    number += 1
+    guess = own_guess(word, spelled(word, letters)) else continue
+    after = in_tray(source, number, guess) else continue
+
+    var expected = shown_words(source)
+    expected[at] = notation.text_of(guess.spelling.map(folded))
+    expect shown_words(after) == expected
+
+    expected[at] = notation.text_of(word.seen().map(seen => folded(seen.char() else '·')))
+    expect shown_words(in_tray(after, number, none) else continue) == expected
   }
 }
 

@@ -1,6 +1,6 @@
 // The words of a letter that aren't certain, and which of them the caret is at.
 import ../text/notation { Glyph }
-import ../text/rewrite { Edit, rewritten }
+import ../text/rewrite { Edit, rewritten, sense }
 import ./evidence
 import ../text/traces
 import ./words { Word }
@@ -55,6 +55,8 @@ pub fn previous_before(queries: [Query], at: Int) -> Query? {
 // Rewrites the query's word, and leaves the caret after it. If the typing has already gone on past
 // the word, the caret keeps its place there.
 pub fn with_word_changed(source: Str, query: Query, wanted: [Glyph], caret: Int) -> Edit? {
+  claim if result is some(change) { notation.parse(change.text).map(sense) == wanted.map(sense) }
+
   following = notation.parse(source).filter(glyph => glyph.token.at >= query.end)
   change = try rewritten(source, wanted, wanted.size - following.size)
   has_moved_on = following.first() is some(next) and caret > next.token.at
@@ -69,6 +71,7 @@ pub fn with_word_changed(source: Str, query: Query, wanted: [Glyph], caret: Int)
 // it would by writing over the letter's only stray mark.
 pub fn with_guess_changed(source: Str, query: Query, wanted: [Glyph], caret: Int) -> Edit? {
   claim if result is some(change) { evidence.are_seen_alike(change.text, source) }
+  claim if result is some(change) { notation.parse(change.text).map(sense) == wanted.map(sense) }
 
   change = try with_word_changed(source, query, wanted, caret)
   if evidence.are_seen_alike(change.text, source) { change } else { none }

@@ -39,8 +39,14 @@ pub fn Word.by_itself(self) -> Word {
 pub fn Word.is_certain(self) -> Bool { @places.all(place => place.seen is :certain(_)) }
 
 pub spec fn is_read_from(word: Word, traces: [Trace]) -> Bool {
-  word.places.size > 0 and every place in word.places {
+  word.places.size > 0 and are_in_order(word.places) and every place in word.places {
     traces.get(place.index) is some(trace) and trace.seen() == place.seen
+  }
+}
+
+spec fn are_in_order(places: [Place]) -> Bool {
+  every later in 0..places.size {
+    every earlier in 0..later { places[earlier].index < places[later].index }
   }
 }
 
@@ -171,6 +177,7 @@ fn spans_in(traces: [Trace], is_crossed: Bool) -> List<Span> {
 }
 
 fn places_in(traces: [Trace], start: Int, end: Int, is_crossed: Bool) -> List<Place> {
+  claim are_in_order(result)
   claim result.map(place => place.index) == indexes_in(traces, start, end, is_crossed)
   claim every place in result {
     traces.get(place.index) is some(trace) and trace.seen() == place.seen
