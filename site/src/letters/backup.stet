@@ -19,13 +19,17 @@ pub fn decode(file: Str) -> List<Letter>? {
 // The letters to add, so that the collection has every transcription in the backup. One that has
 // been changed on either side is added beside the one that's here.
 pub fn missing_from(collection: [Letter], backup: [Letter]) -> List<Letter> {
-  // Restoring never overwrites a letter.
+  // Restoring never overwrites a letter, even one that it has just added.
   claim every added in result {
     every kept in collection { added.id != kept.id }
   }
 
+  claim every later in 0..result.size {
+    every earlier in 0..later { result[earlier].id != result[later].id }
+  }
+
   claim every wanted in backup {
-    (collection.list() + result).any(it => is_same_work(it, wanted))
+    (collection.list() + result).any(it => it.writer == wanted.writer and it.text == wanted.text)
   }
 
   var added = List<Letter>()

@@ -13,7 +13,8 @@ const initialisms: List<Text> = ["a.m.", "p.m.", "i.e.", "e.g."]
 
 pub fn is_unread(tokens: [Token], at: Size) -> Bool {
   require at < tokens.size
-  claim if result { tokens[at].char is '.' | '·' }
+  claim if result { tokens[at].char is '.' | '·' and not tokens[at].is_escaped }
+  claim if tokens[at].char == '·' and not tokens[at].is_escaped { result }
 
   token = tokens[at]
   if token.is_escaped or token.char is not '.' | '·' { return false }

@@ -71,13 +71,24 @@ pub fn can_be_escaped(char: Char) -> Bool { is_mark(char) or char is '\\' | '.' 
 // Letters, digits, spaces, line breaks and all punctuation but the signs of the notation.
 pub fn is_ordinary(char: Char) -> Bool { not is_mark(char) and char != '\\' }
 
+spec fn as_typed(token: Token) -> [Char] {
+  if token.is_escaped { ['\\', token.char] } else { [token.char] }
+}
+
 pub fn tokens(chars: [Char]) -> List<Token> {
   claim result.map(token => token.char).filter(is_ordinary) == chars.filter(is_ordinary)
   claim chars.has('\\')
     or (result.map(token => token.char) == chars and result.all(token => not token.is_escaped))
 
+  // A backslash only goes where it escapes a sign, and no sign is escaped without one.
+  claim result.flat_map(as_typed) == chars
+  claim every token in result { not token.is_escaped or can_be_escaped(token.char) }
+
   var found = List<Token>(), at = 0, is_escaped = false
   for i, char in chars {
+    invariant found.flat_map(as_typed) + (if is_escaped { ['\\'] } else { [] }) == chars[..i]
+    invariant not is_escaped or (i < chars.size and can_be_escaped(chars[i]))
+
     if char == '\\' and not is_escaped and i + 1 < chars.size and can_be_escaped(chars[i + 1]) {
       is_escaped = true
       continue
@@ -102,8 +113,16 @@ spec fn is_inside(tokens: [Token], at: Int, opener: Char, closer: Char) -> Bool 
   is_inside(tokens, at - 1, opener, closer)
 }
 
+// The same, for a mark that opens and closes with one sign.
+spec fn is_between(tokens: [Token], at: Int, sign: Char) -> Bool {
+  before = tokens.slice(0, at) else return false
+  before.count(token => not token.is_escaped and token.char == sign) % 2 == 1
+}
+
 spec fn is_pen_at(pen: Pen, tokens: [Token], at: Int) -> Bool {
-  pen.is_supplied == is_inside(tokens, at, '[', ']')
+  pen.is_crossed == is_between(tokens, at, '~')
+    and pen.is_added == is_between(tokens, at, '^')
+    and pen.is_supplied == is_inside(tokens, at, '[', ']')
     and pen.is_meaning == is_inside(tokens, at, '<', '>')
     and pen.is_doubtful == is_inside(tokens, at, '{', '}')
     and pen.is_seen == is_inside(tokens, at, '⟪', '⟫')
@@ -140,6 +159,11 @@ pub fn parse(source: Str) -> List<Glyph> {
   // Nothing that was typed is lost, changed or moved, but for the signs of the notation.
   claim result.map(glyph => glyph.token.char).filter(is_ordinary)
     == source.chars.list().filter(is_ordinary)
+
+  // Each letter has just the marks that were typed round it.
+  claim result.map(glyph => (glyph.token, glyph.pen, glyph.is_unread))
+    == glyphs_of(tokens(source.chars.list()))
+      .map(glyph => (glyph.token, glyph.pen, glyph.is_unread))
   claim replacements.is_well_paired(result)
 
   typed = tokens(source.chars.list())

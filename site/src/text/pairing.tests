@@ -16,3 +16,29 @@ test "each stray mark is reported with its line, in order" {
 test "the signs round what was seen pair up too" {
   expect messages("[m]⟪··⟫ [m]⟪·") == ["The ⟪ on line 1 is never closed."]
 }
+
+const pieces: List<Text> = [
+  "a",
+  "\n",
+  "~",
+  "^",
+  "\{",
+  "}",
+  "[",
+  "]",
+  "<",
+  ">",
+  "⟪",
+  "⟫",
+  `\[`,
+  `\~`,
+]
+
+test "no mark is stray only if each is opened and closed by turns" (picks: List<u8>) {
+  typed = picks.first_items(8).map(pick => pieces[pick % pieces.size])
+  are_paired = ["~~", "^^", `{}`, "[]", "<>", "⟪⟫"].all(pair => {
+    typed.filter(piece => pair.contains(piece)).join("").replace(pair, "").is_empty()
+  })
+
+  expect strays(typed.join("")).is_empty() == are_paired
+}

@@ -48,6 +48,15 @@ pub fn trace_of(glyph: Glyph) -> Trace {
     }
   }
 
+  // Suggestions are held to just the letters that were typed as certain.
+  claim if result.seen() is some(seen) {
+    seen == match glyph.role() {
+      :certain => Seen.certain(glyph.char())
+      :doubtful => Seen.doubtful(glyph.char())
+      :unread | :supplied => Seen.unread
+    }
+  }
+
   Trace { ink: ink_of(glyph), is_crossed: glyph.pen.is_crossed }
 }
 
