@@ -41,7 +41,6 @@ pub proof fn no_fragment_counts(glyphs: [Glyph], word: Word, at: Int) {
   spec first = word.places[0].index
   spec last = word.places[word.places.size - 1].index
   prove traces[at] == trace_of(seen[at])
-  prove first - 1 <= at <= last + 1
   if traces[at].is_letter(false) {
     prove at != first - 1 by { prove not words.are_joined(traces, first - 1, first) }
     prove at != last + 1 by { prove not words.are_joined(traces, last, last + 1) }

@@ -114,6 +114,7 @@ pub fn with_guess(glyphs: [Glyph], word: Word, guess: Guess) -> List<Glyph> {
     } else {
       over = written_over(stretch)
       proof if is_apt {
+        counting_traces(over)
         writing_over(word, changed, stretch, bare[..at], fillings[..filled], over)
         copying(word, changed + over, bare[..at], fillings[..filled], own, glyph)
       }
@@ -129,6 +130,7 @@ pub fn with_guess(glyphs: [Glyph], word: Word, guess: Guess) -> List<Glyph> {
 
   over = written_over(stretch)
   proof if is_apt {
+    counting_traces(over)
     ending_word(word, bare, filled)
     prove fillings[..filled] == fillings
     writing_over(word, changed, stretch, bare, fillings, over)
@@ -160,7 +162,7 @@ spec fn shown_chars(glyphs: [Glyph]) -> [Char] {
 fn written_over(stretch: [Swap]) -> List<Glyph> {
   claim every glyph in result { glyph.role() is :supplied or glyph.is_replaced() }
   claim result.filter(is_certain).is_empty()
-  claim traces_of(result) == stretch.map(trace_under) and trace_count(result) == stretch.size
+  claim traces_of(result) == stretch.map(trace_under)
   claim shown_chars(result) == stretch.flat_map(chars_over)
   claim if result.last() is some(last) { not last.is_replacement() }
 

@@ -120,10 +120,8 @@ fn word_at(span: Span, traces: [Trace]) -> Word {
   }
 
   places = places_in(traces, span.first, span.last + 1, span.is_crossed)
-  spec indexes = indexes_in(traces, span.first, span.last + 1, span.is_crossed)
   prove range_list(span.first, span.last + 1)
     == [span.first] + range_list(span.first + 1, span.last + 1)
-  prove indexes[0] == span.first and indexes[indexes.size - 1] == span.last
   Word { places, line: span.line, is_crossed: span.is_crossed }
 }
 
@@ -144,23 +142,9 @@ fn spans_in(traces: [Trace], is_crossed: Bool) -> List<Span> {
 
   var spans = List<Span>(), line = 1
   for index, trace in traces {
-    invariant every span in spans {
-      span.is_crossed == is_crossed
-        and 0 <= span.first <= span.last < index
-        and traces[span.first].is_letter(is_crossed)
-        and traces[span.last].is_letter(is_crossed)
-        and (is_crossed or begins_word(traces, span.first))
-    }
-
     invariant every i in 0..spans.size - 1 { is_crossed or ends_word(traces, spans[i].last) }
     invariant every at in (spans.last()?.last else -1) + 1..index {
       not traces[at].is_letter(is_crossed)
-    }
-
-    invariant every at in 0..index {
-      if traces[at].is_letter(is_crossed) {
-        any i in 0..spans.size { spans[i].first <= at <= spans[i].last }
-      }
     }
 
     if trace.ink is :line_break { line += 1 }
@@ -185,8 +169,6 @@ fn places_in(traces: [Trace], start: Int, end: Int, is_crossed: Bool) -> List<Pl
 
   var places = List<Place>()
   for index in start..end {
-    invariant places.map(place => place.index) == indexes_in(traces, start, index, is_crossed)
-
     seen = traces[index].seen() else continue
     if traces[index].is_crossed == is_crossed { places.push(Place { index, seen }) }
   }

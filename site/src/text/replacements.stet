@@ -139,14 +139,6 @@ fn with_guesses_paired(take glyphs: List<Glyph>) -> List<Glyph> {
     }
   }
 
-  prove every at, glyph in glyphs {
-    if glyph.is_replacement() {
-      any seen in at + 1..glyphs.size { leads_to(glyphs, at, seen) }
-    }
-  } by {
-    leads_on(glyphs, at)
-  }
-
   glyphs
 }
 

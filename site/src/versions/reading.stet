@@ -23,7 +23,7 @@ pub fn reading_version(glyphs: [Glyph]) -> Version {
     result.glyphs().filter(stands) == meant.filter(stands)
   }
 
-  // Each of those has the whole of its meaning in its place.
+  // Each of those words has the whole of its meaning in its place.
   claim spelling(result.glyphs()) == spelling(with_meanings(flowed(without_orphans(meant))))
 
   shown = glyphs.filter(glyph => not glyph.is_replaced())
@@ -89,13 +89,11 @@ fn flowed(glyphs: [Glyph]) -> List<Glyph> {
 
   var text = List<Glyph>(), blank_from = 0
   for i, glyph in glyphs {
-    invariant text.filter(stands) == glyphs[..i].filter(stands)
     invariant 0 <= blank_from <= i
       and has_reached(text, glyphs[..blank_from], glyphs[blank_from..i])
 
     if is_blank(glyph) {
       proof passing_blank(text, glyphs[..blank_from], glyphs[blank_from..i], glyph)
-      prove glyphs[blank_from..i + 1] == glyphs[blank_from..i] + [glyph]
       continue
     }
 
@@ -110,11 +108,9 @@ fn flowed(glyphs: [Glyph]) -> List<Glyph> {
     } else {
       if not text.is_empty() { text.extend(spacing(blank, glyph)) }
       proof adding_spaced(before, done, blank, text[before.size..], glyph)
-      prove text == before + text[before.size..]
     }
 
     prove text.filter(stands) == before.filter(stands)
-    prove glyphs[..i + 1] == done + blank + [glyph]
     text.push(glyph)
   }
 

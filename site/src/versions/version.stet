@@ -121,7 +121,6 @@ proof fn lines_rejoin(signs: [Sign], lines: [List<Run>]) {
 
   if signs.find_where(sign => sign.char() == '\n') is some(end) {
     lines_rejoin(signs[end + 1..], lines[1..])
-    prove signs == signs[..end] + [signs[end]] + signs[end + 1..]
     prove lines == [lines[0]] + lines[1..]
   }
 }
@@ -130,7 +129,6 @@ fn runs_of(line: [Sign]) -> List<Run> {
   claim result.flat_map(run => run.shown()) == line.map(sign => sign.shown())
   claim chars_in(result) == line.map(sign => sign.char())
 
-  proof chunks_rejoin(line, look_of)
   var runs = List<Run>()
   chunks = line.chunks_by(look_of)
   for i, chunk in chunks {

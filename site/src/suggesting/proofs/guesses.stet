@@ -73,8 +73,6 @@ proof fn swapping(
 proof fn key_has_no_line_breaks(chars: [Char]) {
   claim key(chars.filter(char => char != '\n')) == key(chars)
 
-  prove folded('\n') == '\n'
-
   if chars.size > 0 { key_has_no_line_breaks(chars[..chars.size - 1]) }
 }
 
@@ -93,7 +91,6 @@ proof fn writing_over(
 
   prove every at in 0..over.size { is_next_in(word, text + over[..at]) } by {
     prove over == over[..at] + over[at..over.size - 1] + [over[over.size - 1]]
-    prove trace_count(text) <= trace_count(text + over[..at]) < trace_count(bare)
   }
 
   adding_to_word(word, text, over)
@@ -106,10 +103,7 @@ proof fn adding_to_word(word: Word, text: [Glyph], more: [Glyph]) {
 
   if more.size > 0 {
     spec most = more[..more.size - 1]
-    prove every at in 0..most.size { most[..at] == more[..at] }
     adding_to_word(word, text, most)
-    prove (text + more)[..text.size + most.size] == text + most
-    prove more == most + [more[most.size]]
   }
 }
 
@@ -140,6 +134,10 @@ proof fn ending_word(word: Word, bare: [Glyph], filled: Int) {
   require filled <= word.places.size and has_passed(word, filled, trace_count(bare))
   claim filled == word.places.size
 
-  prove traces_of(bare).size == trace_count(bare)
   prove word.places[word.places.size - 1].index < trace_count(bare)
+}
+
+proof fn counting_traces(glyphs: [Glyph]) {
+  require glyphs.size <= Size.max_items()
+  claim traces_of(glyphs).size == trace_count(glyphs)
 }

@@ -19,37 +19,6 @@ proof fn has_guess_too(glyphs: [Glyph], last: Int, at: Int) {
   }
 
   claim any guess in 0..at { is_guess_for(glyphs, guess, at) }
-
-  prove not is_guessed(glyphs[last]) or is_guess_for(glyphs, last, at)
-
-  if not is_guessed(glyphs[last]) {
-    prove every guess in 0..last {
-      if is_guess_for(glyphs, guess, last) { is_guess_for(glyphs, guess, at) }
-    }
-  }
-}
-
-proof fn leads_on(glyphs: [Glyph], guess: Int) {
-  decreases glyphs.size - guess
-  require 0 <= guess < glyphs.size and glyphs[guess].is_replacement()
-  require every at, glyph in glyphs {
-    if glyph.is_replacement() {
-      glyphs.get(at + 1) is some(next)
-        and are_alike(glyph, next)
-        and (next.is_replacement() or next.is_replaced())
-    }
-  }
-
-  claim any seen in guess + 1..glyphs.size { leads_to(glyphs, guess, seen) }
-
-  if glyphs[guess + 1].is_replacement() {
-    leads_on(glyphs, guess + 1)
-    prove every seen in guess + 2..glyphs.size {
-      if leads_to(glyphs, guess + 1, seen) { leads_to(glyphs, guess, seen) }
-    }
-  } else {
-    prove leads_to(glyphs, guess, guess + 1)
-  }
 }
 
 proof fn pairing_moves_no_guess(typed: [Glyph], marked: [Glyph]) {

@@ -8,10 +8,7 @@ proof fn adding_plain_text(text: [Glyph], plain: [Glyph]) {
     last_word(text + plain) == last_word(text) + plain
   }
 
-  if plain.size > 0 {
-    adding_plain_text(text, plain[..plain.size - 1])
-    prove (text + plain)[..text.size + plain.size - 1] == text + plain[..plain.size - 1]
-  }
+  if plain.size > 0 { adding_plain_text(text, plain[..plain.size - 1]) }
 }
 
 proof fn adding_meaning(text: [Glyph], meaning: [Glyph]) {
@@ -22,17 +19,13 @@ proof fn adding_meaning(text: [Glyph], meaning: [Glyph]) {
   claim abbreviated(text + meaning) == abbreviated(text) + last_word(text)
   claim last_word(text + meaning).is_empty()
 
-  prove (text + meaning)[..text.size + meaning.size - 1] == text + meaning[..meaning.size - 1]
   if meaning.size > 1 { adding_meaning(text, meaning[..meaning.size - 1]) }
 }
 
 proof fn abbreviated_only_grows(text: [Glyph], more: [Glyph]) {
   claim every glyph in abbreviated(text) { abbreviated(text + more).has(glyph) }
 
-  if more.size > 0 {
-    abbreviated_only_grows(text, more[..more.size - 1])
-    prove (text + more)[..text.size + more.size - 1] == text + more[..more.size - 1]
-  }
+  if more.size > 0 { abbreviated_only_grows(text, more[..more.size - 1]) }
 }
 
 proof fn spelling_out_one(
@@ -52,7 +45,6 @@ proof fn spelling_out_one(
   claim every glyph in word { abbreviated(done + plain + word + meaning + rest).has(glyph) }
 
   adding_plain_text(done, plain)
-  prove last_word(done + plain).is_empty()
   adding_plain_text(done + plain, word)
   adding_meaning(done + plain + word, meaning)
   abbreviated_only_grows(done + plain + word + meaning, rest)

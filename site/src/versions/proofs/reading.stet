@@ -41,12 +41,7 @@ proof fn mending_word(text: [Glyph], done: [Glyph], blank: [Glyph], next: Glyph)
   claim keeps_words_apart(text + [next], done + blank + [next])
   claim keeps_words_apart(text[..text.size - 1] + [next], done + blank + [next])
 
-  prove (done + blank).find_last_where(glyph => not is_blank(glyph)) == done.size - 1
-  prove (done + blank)[done.size..] == blank
-  prove not begins_word(done + blank, next)
-
   adding_glyph(text, done + blank, next)
-  adding_glyph(text[..text.size - 1], done + blank, next)
 }
 
 proof fn adding_spaced(text: [Glyph], done: [Glyph], blank: [Glyph], gap: [Glyph], next: Glyph) {
@@ -62,12 +57,7 @@ proof fn adding_spaced(text: [Glyph], done: [Glyph], blank: [Glyph], gap: [Glyph
   if gap.size > 0 {
     adding_spaces(text, gap)
     if gap.any(glyph => glyph.pen.is_meaning) { meaning_in_blank(done, blank) }
-    prove is_among(abbreviated(text + gap), spelled_words(done + blank))
-  } else if text.size > 0 {
-    prove (done + blank).find_last_where(glyph => not is_blank(glyph)) == done.size - 1
-    prove (done + blank)[done.size..] == blank
-    prove last_word(text).is_empty() or not begins_word(done + blank, next)
-  }
+  } else if text.size > 0 {}
 
   adding_glyph(text + gap, done + blank, next)
 }
@@ -78,8 +68,6 @@ proof fn adding_spaces(text: [Glyph], gap: [Glyph]) {
   claim abbreviated(text + gap)
     == abbreviated(text) + if gap[0].pen.is_meaning { last_word(text) } else { [] }
 
-  prove (text + gap)[..text.size + gap.size - 1] == text + gap[..gap.size - 1]
-
   if gap.size > 1 { adding_spaces(text, gap[..gap.size - 1]) }
 }
 
@@ -89,10 +77,7 @@ proof fn meaning_in_blank(done: [Glyph], blank: [Glyph]) {
     is_among(word_so_far(done + blank), spelled_words(done + blank))
   }
 
-  if blank.size > 0 {
-    prove (done + blank)[..done.size + blank.size - 1] == done + blank[..blank.size - 1]
-    meaning_in_blank(done, blank[..blank.size - 1])
-  }
+  if blank.size > 0 { meaning_in_blank(done, blank[..blank.size - 1]) }
 }
 
 proof fn excusing_more(few: [Glyph], more: [Glyph], one: [Glyph], other: [Glyph]) {
