@@ -32,37 +32,47 @@ The tray writes the unread and doubtful letters that a guess replaces between `�
 ## The rules that it keeps
 
 **The line-for-line copy keeps every spelling and line break.**
-- Proved: reading the notation loses, changes and moves no character, apart from the notation's own signs. The copy has all of those characters but the ones between `<` and `>`, and the unread or doubtful ones between `⟪` and `⟫` that a guess replaces. It has every line break.
-- Only tested: backslash escapes, telling an unread letter from a full stop, and which guess goes with which `⟪ ⟫`.
+- Proved: reading the notation loses, changes and moves no character, apart from the notation's own signs, and each has just the marks that were typed round it. The copy has all of those characters but the ones between `<` and `>`, and the unread or doubtful ones between `⟪` and `⟫` that a guess replaces. It has every line break.
+- Proved: a letter between `⟪` and `⟫` is only left out if a guess shows before it, with none of the word's other letters or punctuation showing between them, and no space unless there's also a hyphen and a line break. So `ho⟪rn⟫e` is never copied as "hoe".
+- Proved, for both versions: the lines that the page is given to draw have every character, bracket and line break in order, each with its own look. So does the text that's copied or downloaded, which adds nothing to the letter but the editor's signs: `\`, `/`, `⟦`, `⟧` and the dot below. If the writer used those signs too, it's only proved that there are no fewer of them.
+- Only tested: where those signs go in the text, which backslashes are escapes, telling an unread letter from a full stop, and that a guess goes on replacing letters past the first.
 
 **Supplied letters are bracketed in both versions.**
 - Proved: a character typed between `[` and `]`, or `<` and `>`, counts as supplied, unless it's an unread dot or a line break. In any version, every supplied letter is inside square brackets, and nothing else is.
-- Proved: apart from spacing, the reading version has only what the writer let stand and what was supplied, with no letter surer than it was typed. If no abbreviation is spelled out, it has all of that in order, apart from hyphens and the letters that a guess replaces.
-- Only tested: spelling out abbreviations, mending split words, and where paragraphs begin.
+- Only tested: which letters of a spelled-out word are taken from the page, and so go without brackets. It's proved that each of those is on the page.
+
+**The reading version loses nothing that the writer let stand.**
+- Proved: apart from spacing, it has only what the writer let stand and what was supplied, with no letter surer than it was typed. It has all of that in order, apart from hyphens, the letters that a guess replaces, and the words that are spelled out.
+- Proved: each of those words has the whole of its meaning in its place, apart from case, spacing and hyphens. A meaning is only left out if it's crossed out, or all of its word is. The word never reaches back past a space, except over a hyphen that ends a line, or where punctuation follows the space.
+- Only tested: which spaces and hyphens are kept, mending split words, and where paragraphs begin.
 
 **A suggestion always fits the letters marked as certain.**
 - Proved: each certain letter is matched by the same letter in its place, and each uncertain stretch by at least one letter. So "rn" may be taken for "m" only where it's doubtful or unread. The same goes for a guess of your own that's entered in the tray. Case, the long s and the curl of an apostrophe are ignored.
-- Proved: taking a guess changes no certain letter, and all that it adds to a version counts as supplied, apart from letters that an earlier guess had replaced. That the text which is written back says just that is checked on every call.
-- Only tested: that no word which fits is missed, against a slow model, the order of the list, and that the letters written in are those of the word that was chosen.
+- Proved: taking a guess changes no certain letter, and all that it adds to a version counts as supplied, apart from letters that an earlier guess had replaced. The word then reads as the one that was chosen, apart from case, and nothing outside it changes. That the text which is written back has just those letters and marks is checked on every call.
+- Only tested: that no word which fits is missed or refused, against slow models, the order of the list, a guess's capitals, and that the text which is written back hides just the letters that the guess replaces.
 
 **Earlier guesses never count as evidence.**
 - Proved: every suggested word is in another letter by the same writer, with none of its letters supplied, doubtful or unread, and the same is true of each use that's counted. Swapping a letter's guessed characters for any others changes neither the words found in it nor which of them count.
-- Only tested: where words begin and end, that a guess at the word before breaks no tie, and which spellings of a name are the same writer.
+- Proved: only whole words count, so "ho" from `ho[us]e` doesn't. A word has all of its letters, and takes in any that run on from it: directly, over an apostrophe, past a crossing-out with no space in it, or after a hyphen that ends a line, unless the next is a capital. No letter is left out of the words, and a transcription's evidence is all of its words that stand and are certain, or none if it has a stray mark.
+- Only tested: that two words aren't taken for one, against the reading version, finding stray marks, counting a word's uses, that a guess at the word before breaks no tie, and which spellings of a name are the same writer.
 
 **No guess changes what was seen, or what's suggested.**
 - Proved: making, changing or taking back a guess of any length leaves the same certain, doubtful and unread letters in the same places, to find words and suggestions from. Two texts that agree on those, and on whether a mark is stray, have the same words and give the same evidence. That the text which is written back agrees with the old one is checked on every call.
+- Proved: taking a guess back removes all of that word's guess, and changes nothing outside the word.
 - Only tested: that the tray's list, order and notes then stay the same, that changing a guess gives what choosing the second would have, that taking one back leaves both versions as they were, and that all this outlasts a reload and a backup.
 
 **Work isn't thrown away.**
-- Proved: restoring a backup adds every transcription that's missing, and none under the id of a letter that's there. A letter is only deleted after a yes to a question.
+- Proved: restoring a backup adds every transcription that's missing, each under an id that no other letter has. A letter is only deleted after a yes to a question.
 - Only tested: saving, undo, work in two tabs, and that older letters and backups read as they did.
 
-No proof covers what's drawn, exported or printed, or that the page hands the rules the right letter. Page tests read those back.
+The proofs stop where the page begins. None covers how the lines are drawn or printed, a download's heading, or that the page hands the rules the right letter, word and version. Page tests read those back.
 
 ## Where the brief was silent
 
 - A single dot that ends a word is a full stop, as are those in "P.S.", "5.30" and "a.m.". `·` is always an unread letter, and a backslash makes any sign the writer's own, as in `\.` or `\[`. The writer's own square brackets show as ［ ］.
 - What an abbreviation stands for isn't on the page, so the line-for-line copy leaves it out. It's never evidence, though the abbreviation itself is.
+- A meaning stands for the whole word before it, with any figures, stops, colons, slashes and apostrophes in it, as in `2nd<second>`, `P.S.<postscript>` and `a/c<account>`. So the reading version of `5s<shillings>` has no 5, and it should be typed `5s<5 shillings>`.
+- A word goes on past a crossing-out, as it does in the reading version. So `hus-` at the end of a line and `~bend~ band` on the next are "husband".
 - Crossed-out words aren't evidence, since they're often false starts. A letter that names no writer neither gives nor gets suggestions.
 - Doubtful letters that a suggestion agrees with stay doubtful. Those that it replaces become supplied.
 - Any `⟪` or `⟫` in a letter or a backup from before they were signs is the writer's own, and is given a backslash when that's opened.
@@ -73,7 +83,7 @@ No proof covers what's drawn, exported or printed, or that the page hands the ru
 
 ## The code
 
-In site/src, `text/` reads and rewrites the notation, `versions/` makes the two versions, `suggesting/` finds evidence and fits words, and `letters/` has the saved type, backups and samples. None of those has a var or a view. `state/` and `views/` are the page.
+In site/src, `text/` reads and rewrites the notation and says which letters join up, `versions/` makes the two versions, `suggesting/` finds evidence and fits words, and `letters/` has the saved type, backups and samples. None of those has a var or a view, and the longer proofs are in a `proofs/` beside their code. `state/` and `views/` are the page.
 
 It uses Stet's look, panes, tree view, data table, tabs, combobox, dialogs, toasts, tooltips, file button, undo and icons. Three parts that might have fitted are left out:
 - code_view's `CodeField` colors only programming languages, and doesn't wrap lines. The editor is a textarea over a colored copy of its text instead.
