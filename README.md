@@ -34,7 +34,7 @@ The tray writes the unread and doubtful letters that a guess replaces between `�
 **The line-for-line copy keeps every spelling and line break.**
 - Proved: reading the notation loses, changes and moves no character, apart from the notation's own signs, and each has just the marks that were typed round it. The copy has all of those characters but the ones between `<` and `>`, and the unread or doubtful ones between `⟪` and `⟫` that a guess replaces. It has every line break.
 - Proved: a letter between `⟪` and `⟫` is only left out if a guess shows before it, with none of the word's other letters or punctuation showing between them, and no space unless there's also a hyphen and a line break. So `ho⟪rn⟫e` is never copied as "hoe".
-- Proved, for both versions: the lines that the page is given to draw have every character, bracket and line break in order, each with its own look. So does the text that's copied or downloaded, which adds nothing to the letter but the editor's signs: `\`, `/`, `⟦`, `⟧` and the dot below. If the writer used those signs too, it's only proved that there are no fewer of them.
+- Proved, for both versions: the lines that the page is given to draw have every character, bracket and line break in order, each with its own look. The text that's copied or downloaded has them all in order too, and adds nothing to the letter but the editor's signs: `\`, `/`, `⟦`, `⟧` and the dot below. If the writer used those signs too, it's only proved that there are no fewer of them.
 - Only tested: where those signs go in the text, which backslashes are escapes, telling an unread letter from a full stop, and that a guess goes on replacing letters past the first.
 
 **Supplied letters are bracketed in both versions.**
