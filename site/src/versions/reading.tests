@@ -38,9 +38,37 @@ test "an abbreviation doesn't swallow what comes before a sign that can't be a p
   expect read_out(`\[yr<your>\]yr<your> “so”yr<your>`) == "［y[ou]r］y[ou]r “so”y[ou]r"
 }
 
-test "a meaning stands for the whole of its word, with any stops, slashes and figures" {
+test "a meaning stands for the whole of its word, with any stops, slashes and colons" {
   expect read_out("P.S.<postscript> a/c<account> w:ch<which>") == "P[o]S[tscript] ac[count] w[hi]ch"
-  expect read_out("2nd<second> 5s<5 shillings>") == "[seco]nd 5[ ]s[hillings]"
+}
+
+test "an amount is kept, and the meaning stands for the rest of the abbreviation" {
+  expect read_out("I paid 5s<shillings> 6d<pence> for 10lbs<pounds> of tea")
+    == "I paid 5 s[hillings] 6 [pence] for 10 [pound]s of tea"
+  expect read_out("2½d<pence> 1,000lbs<pounds> 3yds<yards> 2oz.<ounces>")
+    == "2½ [pence] 1,000 [pound]s 3 y[ar]ds 2 o[unces]"
+  expect read_out("£5<five pounds> on the 2d<second>") == "£5 [five pounds] on the 2 [secon]d"
+  expect read_out("~4~^5^s<shillings> ~3d~<pence> only") == "5 s[hillings] only"
+}
+
+test "an amount keeps its doubts, dots and brackets" {
+  expect read_out(`{5}s<shillings> 1·s<shillings> 1[5]s<shillings>`)
+    == "5\u{323} s[hillings] 1· s[hillings] 1[5] s[hillings]"
+  expect read_out("1[0]d<pence> 1..d<pence>") == "1[0] [pence] 1·· [pence]"
+}
+
+test "a space parts an amount from a meaning that ends straight before it" {
+  expect read_out("5s<shillings>6d<pence>") == "5 s[hillings] 6 [pence]"
+  expect read_out("5s<shillings>[6]d<pence>") == "5 s[hillings] [6] [pence]"
+  expect read_out("abt<about>£1,000<pounds>") == "ab[ou]t £1,000 [pounds]"
+  expect read_out("5s<shillings>,6d<pence>") == "5 s[hillings],6 [pence]"
+}
+
+test "there's no amount if the meaning has the figures, or ends with the letters after them" {
+  expect read_out("2nd<second> 21st.<twenty-first> 7ber<September> 5s<5 shillings>")
+    == "[seco]nd [twenty-fir]st [Septem]ber 5[ ]s[hillings]"
+  expect read_out("2ND<second> 2nd<second.> '47<1847>") == "[seco]ND [seco]nd[.] [18]47"
+  expect read_out("ye<the>2nd<second>") == "[th]e[seco]nd"
 }
 
 test "a crossed-out abbreviation takes its meaning with it" {

@@ -1,5 +1,5 @@
 import test_tabs { css, wait }
-import ../helpers { editor, first_visit, offered }
+import ../helpers { editor, faithful_lines, first_visit, offered, paragraphs, turn_to }
 
 with test_tabs
 
@@ -60,4 +60,31 @@ test "the line-for-line copy downloads with its line breaks" {
   wait(1s)
   expect tab.downloads()[0].text().lines()[3..]
     == ["Yr ⟦old⟧ \\new/ ho[us]e is hand-", "some, l·ke mine."]
+}
+
+test "a saved letter's amounts are on the screen, copied, downloaded and printed" {
+  source = "I paid 5s<shillings> 6d<pence> for 10lbs<pounds> of tea"
+  reading = "I paid 5 s[hillings] 6 [pence] for 10 [pound]s of tea"
+  tab = first_visit()
+  tab.store_file("letters/old", `{"id":"old","text":"` + source + `","started":0}`)
+  tab.reload()
+  wait(1s)
+  turn_to(tab, "Untitled letter")
+  expect faithful_lines(tab) == ["I paid 5s 6d for 10lbs of tea"]
+  expect paragraphs(tab) == [reading]
+  tab.click("Copy")
+  expect tab.copied() == reading
+  tab.click("Download")
+  wait(1s)
+  expect tab.downloads()[0].text().lines()[3..] == [reading]
+  tab.set_printing(true)
+  expect tab.texts(css(".printout p")) == [reading]
+}
+
+test "a doubtful amount shows as doubtful, and only the reading version spaces it" {
+  tab = first_visit()
+  tab.type(editor(), `{5}s<shillings>6d<pence>`)
+  expect faithful_lines(tab) == ["5s6d"]
+  expect paragraphs(tab) == ["5 s[hillings] 6 [pence]"]
+  expect tab.texts(css(".sheet .is-doubtful")) == ["5"]
 }
