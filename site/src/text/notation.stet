@@ -40,6 +40,11 @@ pub fn Glyph.is_line_break(self) -> Bool { @token.char == '\n' and not @is_unrea
 
 pub fn Glyph.is_in_word(self) -> Bool { @is_unread or unicode.is_word_char(@token.char) }
 
+// A digit, a fraction such as ½, or any other character that stands for a number.
+pub fn Glyph.is_figure(self) -> Bool {
+  unicode.category(@char()) is :decimal_number | :letter_number | :other_number
+}
+
 pub fn Glyph.role(self) -> Role {
   claim (result is :supplied)
     == ((@pen.is_supplied or @pen.is_meaning) and not @is_unread and @token.char != '\n')

@@ -3,6 +3,7 @@ import unicode
 import ../text/marks { Pen }
 import ../text/notation { Glyph, Token }
 import ./abbreviations { abbreviated, last_word, outside, spelling, with_meanings, without_orphans }
+import ./amounts { has_in_order, ordinals }
 import ./version { Version }
 
 part proofs/reading
@@ -25,6 +26,10 @@ pub fn reading_version(glyphs: [Glyph]) -> Version {
 
   // Each of those words has the whole of its meaning in its place.
   claim spelling(result.glyphs()) == spelling(with_meanings(flowed(without_orphans(meant))))
+
+  // Even in those words, every figure is there in order, but for one such as in "2nd<second>".
+  spec standing = outside(ordinals(flowed(without_orphans(meant))), meant).filter(stands)
+  claim has_in_order(spelling(result.glyphs()), spelling(standing.filter(it => it.is_figure())))
 
   shown = glyphs.filter(glyph => not glyph.is_replaced())
   lowered = abbreviations.without_orphaned_meanings(shown.map(in_line))

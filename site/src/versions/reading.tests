@@ -1,3 +1,4 @@
+import ../helpers { typed_from }
 import ./plain_text { plain_text }
 
 fn read_out(source: Str) -> Text { plain_text(reading_version(notation.parse(source))) }
@@ -114,4 +115,37 @@ test "each word reads as it would alone, whatever is abbreviated round it" (pick
   }
 
   expect read_out(source) == expected.join(" ")
+}
+
+// No meaning here ends with two letters that could follow a figure, and only a 9 is ever crossed
+// out or replaced.
+const sums: List<Text> = [
+  "1",
+  "2",
+  "½",
+  `{3}`,
+  "[4]",
+  "^5^",
+  "[6]⟪9⟫",
+  "~9~",
+  "·",
+  "s",
+  "lb",
+  "£",
+  ".",
+  ",",
+  "/",
+  " ",
+  "\n",
+  "-\n",
+  "<pence>",
+  "<pounds>",
+  "<old\npence>",
+]
+
+fn figures_in(text: Str) -> List<Char> { text.chars.list().filter(char => char is '0'..='9' | '½') }
+
+test "the figures that stand are all read, in order, wherever the meanings are" (picks: List<u8>) {
+  source = typed_from(sums, picks)
+  expect figures_in(read_out(source)) == figures_in(source.replace("9", ""))
 }
