@@ -20,6 +20,7 @@ A first visit opens some invented letters to practice on. Press **New letter**, 
 | Doubtful letters | `ho{rn}e` | hoṛṇe | hoṛṇe |
 | Unread letters | `ho..e` | ho··e | ho··e |
 | An abbreviation | `recd<received>` | recd | rec[eive]d |
+| An abbreviation with an amount | `5s<shillings>` | 5s | 5 s[hillings] |
 | Your guess | `ho[us]e` | ho[us]e | ho[us]e |
 | A guess, and what was seen in its place | `ho[m]⟪rn⟫e` | ho[m]e | ho[m]e |
 
@@ -28,6 +29,20 @@ With the caret at an uncertain word, the tray under the editor offers up to six 
 The tray writes the unread and doubtful letters that a guess replaces between `⟪` and `⟫`, unless they were one dot for each letter of the guess. Suggestions go by those letters, and taking the guess back restores them. There are two limits:
 - Brackets with no `⟪ ⟫` after them, such as those typed by hand or in a letter that was saved earlier, don't say what was seen. Each supplied letter stands for one unread letter, so taking back `b[ett]er` gives `b···er`.
 - A guess that's edited by hand is read as it then stands. If `⟪ ⟫` still follow its brackets, it stands for what's in them, and deleting the guess shows those letters again. If not, it's as if it had been typed by hand.
+
+### Amounts
+
+What's typed can't always tell an amount from part of a word, so there's one rule:
+- If an abbreviation has a figure, all of it up to its last figure is an amount, along with any unread dots straight after that. Fractions such as ½ are figures, and so are doubtful and supplied ones.
+- The reading version keeps the amount, with its doubts, dots and brackets. Then comes one space, and then the meaning, which stands only for the rest of the abbreviation. If another meaning ends straight before the amount, a space goes there too. Neither is bracketed, so `5s<shillings>6d<pence>` reads "5 s[hillings] 6 [pence]".
+- There are two exceptions, where the meaning stands for the figures too. One is a meaning that has the same figures itself, in order, with or without others, as in `5s<5 shillings>` and `'47<1847>`. The other is an ending: two or more letters, and nothing else, follow the last figure, and the meaning ends with them, as in `2nd<second>`. Case and a final full stop are ignored.
+
+The rule has limits:
+- A number that the meaning puts in words is read twice. `£5<five pounds>` reads "£5 [five pounds]", and `2d<second>` reads "2 [secon]d".
+- A unit whose meaning ends with all of its letters is taken for an ending, and loses its figures. `5weight<hundredweight>` has no 5 in the reading version. Type `5weight<5 hundredweight>` to keep it.
+- Roman numerals that are typed as letters aren't figures, so `xijd<pence>` reads "[pence]".
+- A meaning doesn't reach back past a comma or a hyphen. `1,000lbs<pounds>` reads "1,000 [pound]s", but in either exception the "1," stays in front, so `1,000lbs<1,000 pounds>` reads "1,[1,]000[ pound]s".
+- If a meaning has a line break or several spaces between two of its words, the exceptions go by the part before that.
 
 ## The rules that it keeps
 
@@ -43,7 +58,9 @@ The tray writes the unread and doubtful letters that a guess replaces between `�
 
 **The reading version loses nothing that the writer let stand.**
 - Proved: apart from spacing, it has only what the writer let stand and what was supplied, with no letter surer than it was typed. It has all of that in order, apart from hyphens, the letters that a guess replaces, and the words that are spelled out.
-- Proved: each of those words has the whole of its meaning in its place, apart from case, spacing and hyphens. A meaning is only left out if it's crossed out, or all of its word is. The word never reaches back past a space, except over a hyphen that ends a line, or where punctuation follows the space.
+- Proved: each of those words has the whole of its meaning in its place, after any amount, apart from case, spacing and hyphens. A meaning is only left out if it's crossed out, or all of its word is. The word never reaches back past a space, except over a hyphen that ends a line, or where punctuation follows the space.
+- Proved: every figure that the writer let stand is there, in order, unless a guess replaces it or it's in an ending such as `2nd<second>`. The same figure in a meaning counts. Setting an amount apart only adds spaces, and none of those is bracketed.
+- Only tested: which characters are figures, that an amount keeps its other signs, doubts, dots and brackets, where its spaces go, and that the two exceptions under "Amounts" get no amount.
 - Only tested: which spaces and hyphens are kept, mending split words, and where paragraphs begin.
 
 **A suggestion always fits the letters marked as certain.**
@@ -71,13 +88,13 @@ The proofs stop where the page begins. None covers how the lines are drawn or pr
 
 - A single dot that ends a word is a full stop, as are those in "P.S.", "5.30" and "a.m.". `·` is always an unread letter, and a backslash makes any sign the writer's own, as in `\.` or `\[`. The writer's own square brackets show as ［ ］.
 - What an abbreviation stands for isn't on the page, so the line-for-line copy leaves it out. It's never evidence, though the abbreviation itself is.
-- A meaning stands for the whole word before it, with any figures, stops, colons, slashes and apostrophes in it, as in `2nd<second>`, `P.S.<postscript>` and `a/c<account>`. So the reading version of `5s<shillings>` has no 5, and it should be typed `5s<5 shillings>`.
+- A meaning stands for the whole word before it, apart from an amount. That takes in any stops, colons, slashes and apostrophes, as in `P.S.<postscript>` and `a/c<account>`. So `end.Yr<Your>` is one abbreviation, and reads without "end." unless a space is typed after the stop.
 - A word goes on past a crossing-out, as it does in the reading version. So `hus-` at the end of a line and `~bend~ band` on the next are "husband".
 - Crossed-out words aren't evidence, since they're often false starts. A letter that names no writer neither gives nor gets suggestions.
 - Doubtful letters that a suggestion agrees with stay doubtful. Those that it replaces become supplied.
 - Any `⟪` or `⟫` in a letter or a backup from before they were signs is the writer's own, and is given a backslash when that's opened.
 - A letter with a mark that's never closed, or never opened, gives no evidence, and its Copy, Download and Print are off until that's mended. The tray refuses a guess that would write over a letter's only such mark, since the letter would then start to give evidence.
-- The reading version starts a paragraph at an empty or indented line. It drops a hyphen that splits a word over two lines, unless that's typed as `\-`.
+- The reading version starts a paragraph at an empty or indented line. It drops a hyphen that splits a word over two lines, unless that's typed as `\-`. A word isn't mended over a line that has only crossed-out letters and a hyphen.
 - A letter that differs from its backup is restored beside the one that's there. Both count as evidence until one is deleted.
 - If two tabs change one letter at the same moment, the later save wins.
 

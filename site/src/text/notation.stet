@@ -32,6 +32,11 @@ pub type Role =
 // it replaces are `paired`.
 pub data Glyph { token: Token, pen: Pen = Pen {}, is_unread: Bool = false, is_paired: Bool = false }
 
+// Spacing that nobody typed, to go before `next`.
+pub fn made_up(char: Char, next: Glyph) -> Glyph {
+  Glyph { token: Token { char, at: next.token.at } }
+}
+
 pub fn Glyph.char(self) -> Char {
   if @is_unread { dots.unread } else { @token.char }
 }
@@ -42,6 +47,8 @@ pub fn Glyph.is_in_word(self) -> Bool { @is_unread or unicode.is_word_char(@toke
 
 // A digit, a fraction such as ½, or any other character that stands for a number.
 pub fn Glyph.is_figure(self) -> Bool {
+  claim if result { not @char().is_space() and @char() != '-' }
+
   unicode.category(@char()) is :decimal_number | :letter_number | :other_number
 }
 

@@ -41,16 +41,13 @@ pub fn spelled_out(glyphs: [Glyph]) -> List<Glyph> {
   claim if glyphs.all(glyph => not glyph.pen.is_meaning) { result == glyphs }
 
   var text = List<Glyph>(), rest = glyphs
-  while rest.find_where(glyph => glyph.pen.is_meaning) is some(opens) {
+  while first_abbreviation(rest) is some((start, opens, closes)) {
     spec done = glyphs[..glyphs.size - rest.size]
 
     invariant rest.size <= glyphs.size and glyphs == done + rest and last_word(done).is_empty()
     invariant spelling(text) == spelling(with_meanings(done))
     invariant outside(short, text) == outside(short, done)
 
-    closes =
-      opens + (rest[opens..].find_where(glyph => not glyph.pen.is_meaning) else (rest.size - opens))
-    start = (rest[..opens].find_last_where(comes_before_word) else -1) + 1
     proof spelling_out_one(
       done,
       rest[..start],
@@ -73,6 +70,14 @@ pub fn spelled_out(glyphs: [Glyph]) -> List<Glyph> {
   proof adding_plain_text(glyphs[..glyphs.size - rest.size], rest)
   text.extend(rest)
   text
+}
+
+// Where the first abbreviation starts, and where its meaning opens and closes.
+pub fn first_abbreviation(glyphs: [Glyph]) -> (Int, Int, Int)? {
+  opens = try glyphs.find_where(glyph => glyph.pen.is_meaning)
+  size = glyphs[opens..].find_where(glyph => not glyph.pen.is_meaning) else (glyphs.size - opens)
+  start = (glyphs[..opens].find_last_where(comes_before_word) else -1) + 1
+  (start, opens, opens + size)
 }
 
 // The word at the end of a text as it's on the page, without any meaning.
@@ -123,7 +128,7 @@ pub fn without_orphaned_meanings(glyphs: [Glyph]) -> List<Glyph> {
 }
 
 // An abbreviation may have signs in it, as "&c." does, so only these mark its start.
-fn comes_before_word(glyph: Glyph) -> Bool {
+pub fn comes_before_word(glyph: Glyph) -> Bool {
   glyph.char().is_space()
     or glyph.char() is '(' | ')' | '[' | ']' | '"' | '“' | '”' | '‘'
     or glyph.char() is ',' | ';' | '!' | '?' | '-' | '–' | '—'

@@ -1,7 +1,11 @@
-// The figures in an abbreviation, such as the 5 of "5s<shillings>".
+// Keeps the amount in an abbreviation, so that "5s<shillings>" reads as "5 s[hillings]".
 import unicode
-import ../text/notation { Glyph }
-import ./abbreviations { last_word, spelling }
+import ../text/notation { Glyph, folded, made_up }
+import ./abbreviations {
+  abbreviated, comes_before_word, first_abbreviation, last_word, outside, spelling, with_meanings,
+}
+
+part proofs/amounts
 
 // Whether `text` has all of `wanted`, in order, with or without anything between.
 pub spec fn has_in_order(text: [Char], wanted: [Char]) -> Bool {
@@ -10,6 +14,14 @@ pub spec fn has_in_order(text: [Char], wanted: [Char]) -> Bool {
   before = text[..text.size - 1]
   has_in_order(before, wanted)
     or (text.last() == last and has_in_order(before, wanted[..wanted.size - 1]))
+}
+
+pub spec fn figures(glyphs: [Glyph]) -> [Char] {
+  spelling(glyphs.filter(glyph => glyph.is_figure()))
+}
+
+pub spec fn without_spaces(glyphs: [Glyph]) -> [Glyph] {
+  glyphs.filter(glyph => not glyph.char().is_space())
 }
 
 // The abbreviations, such as "2nd<second>", whose meanings stand for their figures too.
@@ -23,10 +35,126 @@ pub spec fn ordinals(glyphs: [Glyph]) -> [Glyph] {
 
 spec fn is_ordinal(word: [Glyph], meaning: [Glyph]) -> Bool {
   figure = word.find_last_where(glyph => glyph.is_figure()) else return false
-  after = spelling(word[figure + 1..])
-  letters = after.strip_suffix(['.']) else after
-  meant = spelling(meaning)
+  letters = without_stop(spelling(word[figure + 1..]))
+  meant = without_stop(spelling(meaning))
+  2 <= letters.size <= meant.size
+    and letters.all(unicode.is_letter)
+    and meant[meant.size - letters.size..] == letters
+}
+
+spec fn without_stop(chars: [Char]) -> [Char] {
+  if chars.last() == '.' { chars[..chars.size - 1] } else { chars }
+}
+
+// Makes each amount a word of its own, so that the meaning stands only for what comes after it.
+pub fn set_apart(glyphs: [Glyph]) -> List<Glyph> {
+  // It only adds spaces, and none of them is bracketed.
+  claim without_spaces(result) == without_spaces(glyphs)
+  claim every glyph in result {
+    glyphs.has(glyph) or (glyph.char() == ' ' and glyph.role() is :certain)
+  }
+
+  // A meaning then stands for no more than it did, and costs no figure but an ordinal's.
+  claim every glyph in abbreviated(result) { abbreviated(glyphs).has(glyph) }
+  spec excused = ordinals(glyphs)
+  claim has_in_order(spelling(with_meanings(result)), figures(outside(excused, glyphs)))
+
+  var text = List<Glyph>(), rest = glyphs
+  while first_abbreviation(rest) is some((start, opens, closes)) {
+    spec done = glyphs[..glyphs.size - rest.size]
+
+    invariant rest.size <= glyphs.size and glyphs == done + rest
+    invariant every glyph in ordinals(rest) { excused.has(glyph) }
+    invariant without_spaces(text) == without_spaces(done) and has_kept(text, done, excused)
+
+    spec before = text
+    proof finding_first(rest, start, opens, closes)
+    if amount_size(rest[start..opens], rest[opens..closes]) is some(size) {
+      end = start + size
+
+      // Any text so far ends with a meaning, which the amount mustn't run on from.
+      if text.size > 0 and is_one_word(rest[..end]) { text.push(made_up(' ', rest[0])) }
+      spec gap = text[before.size..]
+      text.extend(rest[..end])
+      text.push(made_up(' ', rest[end]))
+      text.extend(rest[end..closes])
+      proof keeping_amount(before, done, excused, gap, rest, start, end, opens, closes)
+      prove text == before + gap + rest[..end] + [made_up(' ', rest[end])] + rest[end..closes]
+      prove without_spaces(text) == without_spaces(done + rest[..end] + rest[end..closes])
+      prove done + rest[..closes] == done + rest[..end] + rest[end..closes]
+    } else {
+      text.extend(rest[..closes])
+      proof keeping_whole(before, done, excused, rest, start, opens, closes)
+    }
+
+    prove has_kept(text, done + rest[..closes], excused)
+    prove without_spaces(text) == without_spaces(done + rest[..closes])
+    prove glyphs[..glyphs.size - rest[closes..].size] == done + rest[..closes]
+    rest = rest[closes..]
+  }
+
+  spec done = glyphs[..glyphs.size - rest.size]
+  proof abbreviations.adding_plain_text(text, rest)
+  proof abbreviations.adding_plain_text(done, rest)
+  proof adding_figures(with_meanings(text), done, excused, rest)
+  text.extend(rest)
+  text
+}
+
+// An amount is all of an abbreviation up to its last figure, with any unread dots after that.
+fn amount_size(word: [Glyph], meaning: [Glyph]) -> Int? {
+  claim if result is some(size) { 0 < size <= word.size and figures(word[size..]).is_empty() }
+  claim if result is none {
+    has_in_order(spelling(meaning), figures(word)) or is_ordinal(word, meaning)
+  }
+
+  end = (try word.find_last_where(glyph => glyph.is_figure())) + 1
+  after = word[end..]
+  if has_figures_of(meaning, word) or is_ending_of(after, meaning) { return none }
+  end + (after.find_where(glyph => not glyph.is_unread) else after.size)
+}
+
+// As in "5s<5 shillings>". The meaning may have other figures too, as in "'47<1847>".
+fn has_figures_of(meaning: [Glyph], word: [Glyph]) -> Bool {
+  claim if result { has_in_order(spelling(meaning), figures(word)) }
+
+  wanted = word.filter(glyph => glyph.is_figure())
+  var found = 0
+  for i, glyph in meaning {
+    invariant 0 <= found <= wanted.size
+      and has_in_order(spelling(meaning[..i]), spelling(wanted[..found]))
+
+    if wanted.get(found) is some(next) and notation.is_same_letter(next.char(), glyph.char()) {
+      found += 1
+    }
+  }
+
+  found == wanted.size
+}
+
+// As in "2nd<second>". One letter isn't enough, since "5s<shillings>" has that.
+fn is_ending_of(after_figures: [Glyph], meaning: [Glyph]) -> Bool {
+  letters = folded_without_stop(after_figures)
   letters.size >= 2
     and letters.all(unicode.is_letter)
-    and (meant.ends_with(letters) or meant.ends_with(letters + ['.']))
+    and folded_without_stop(meaning).ends_with(letters)
+}
+
+fn folded_without_stop(glyphs: [Glyph]) -> List<Char> {
+  var chars = glyphs.map(glyph => folded(glyph.char()))
+  if chars.last() == '.' { _ = chars.pop() }
+  chars
+}
+
+// A comma between two figures, as in "£1,000", doesn't end the word.
+fn is_one_word(glyphs: [Glyph]) -> Bool {
+  for at, glyph in glyphs {
+    is_in_number = glyph.char() == ','
+      and glyphs.slice(at - 1, at + 2) is some([before, _, after])
+      and before.is_figure()
+      and after.is_figure()
+    if comes_before_word(glyph) and not is_in_number { return false }
+  }
+
+  true
 }

@@ -1,9 +1,9 @@
 // The reading version, which says what the writer meant to say, in running paragraphs.
 import unicode
 import ../text/marks { Pen }
-import ../text/notation { Glyph, Token }
+import ../text/notation { Glyph, made_up }
 import ./abbreviations { abbreviated, last_word, outside, spelling, with_meanings, without_orphans }
-import ./amounts { has_in_order, ordinals }
+import ./amounts { figures, has_in_order, ordinals }
 import ./version { Version }
 
 part proofs/reading
@@ -24,19 +24,26 @@ pub fn reading_version(glyphs: [Glyph]) -> Version {
     result.glyphs().filter(stands) == meant.filter(stands)
   }
 
-  // Each of those words has the whole of its meaning in its place.
-  claim spelling(result.glyphs()) == spelling(with_meanings(flowed(without_orphans(meant))))
+  // Each of those words has the whole of its meaning in its place, after any amount.
+  claim spelling(result.glyphs())
+    == spelling(with_meanings(amounts.set_apart(flowed(without_orphans(meant)))))
 
   // Even in those words, every figure is there in order, but for one such as in "2nd<second>".
   spec standing = outside(ordinals(flowed(without_orphans(meant))), meant).filter(stands)
-  claim has_in_order(spelling(result.glyphs()), spelling(standing.filter(it => it.is_figure())))
+  claim has_in_order(spelling(result.glyphs()), figures(standing))
 
   shown = glyphs.filter(glyph => not glyph.is_replaced())
   lowered = abbreviations.without_orphaned_meanings(shown.map(in_line))
   running = flowed(lowered)
-  text = abbreviations.spelled_out(running)
-  proof excusing_more(abbreviated(running), excused, text, running)
-  proof excusing_later(excused, running, lowered)
+  spaced = amounts.set_apart(running)
+  text = abbreviations.spelled_out(spaced)
+  proof spaces_never_stand(spaced)
+  proof spaces_never_stand(running)
+  proof excusing_more(abbreviated(spaced), excused, text, spaced)
+  proof excusing_later(excused, spaced, lowered)
+  proof excusing_later(ordinals(running), running, lowered)
+  proof excusing_meanings(ordinals(running), lowered, meant)
+  proof figures_stand(outside(ordinals(running), running))
   proof excusing_meanings(excused, lowered, meant)
   Version(text)
 }
@@ -162,5 +169,3 @@ fn begins_paragraph(blank: [Glyph]) -> Bool {
 
   false
 }
-
-fn made_up(char: Char, next: Glyph) -> Glyph { Glyph { token: Token { char, at: next.token.at } } }

@@ -72,6 +72,20 @@ test "there's no amount if the meaning has the figures, or ends with the letters
   expect read_out("ye<the>2nd<second>") == "[th]e[seco]nd"
 }
 
+test "an amount that comes near to either exception is kept" {
+  expect read_out("12s<21 shillings> 11d<1 penny>") == "12 [21 ]s[hillings] 11 [1 penny]"
+  expect read_out("5s.<shillings.> 5sh<shillings>") == "5 s[hillings]. 5 sh[illings]"
+  expect read_out("1·th<tenth> 2's<two's>") == "1· t[ent]h 2 [two]'s"
+}
+
+test "the limits of the rules are as the README gives them" {
+  expect read_out("5weight<hundredweight> 5weight<5 hundredweight>")
+    == "[hundred]weight 5[ hundred]weight"
+  expect read_out("xijd<pence> 1,000lbs<1,000 pounds>") == "[pence] 1,[1,]000[ pound]s"
+  expect read_out("21st<twenty\nfirst>") == "21 t[wenty] [first]"
+  expect read_out("end.Yr<Your> end. Yr<Your>") == "Y[ou]r end. Y[ou]r"
+}
+
 test "a crossed-out abbreviation takes its meaning with it" {
   expect read_out("I ~recd~<received> ~yr<your>~ got it") == "I got it"
   expect read_out("rec~t~d<received> yr~s~<your>") == "rec[eive]d y[ou]r"
@@ -98,6 +112,10 @@ const phrases: List<(Text, Text)> = [
   ("well-recd<received>", "well-rec[eive]d"),
   ("re-\ncd<received>", "rec[eive]d"),
   ("oth<of the>", "o[f ]th[e]"),
+  ("5s<shillings>6d<pence>", "5 s[hillings] 6 [pence]"),
+  ("£2.10s<shillings>", "£2.10 s[hillings]"),
+  ("10-\nlbs<pounds>", "10 [pound]s"),
+  ("2^nd^<second>", "[seco]nd"),
   ("~old~^new^", "new"),
   ("ho[m]⟪rn⟫e", "ho[m]e"),
   ("so ~yr~<your>", "so"),
@@ -148,4 +166,28 @@ fn figures_in(text: Str) -> List<Char> { text.chars.list().filter(char => char i
 test "the figures that stand are all read, in order, wherever the meanings are" (picks: List<u8>) {
   source = typed_from(sums, picks)
   expect figures_in(read_out(source)) == figures_in(source.replace("9", ""))
+}
+
+const amount_pieces: List<Text> = [
+  "1",
+  "¾",
+  "⅛",
+  `{3}`,
+  "[4]",
+  "^5^",
+  "[6]⟪·⟫",
+  "7·",
+  "£2",
+  "/8",
+  "l:1",
+]
+
+const units: List<Text> = ["s<shillings>", "^d^<pence>", "oz.<ounces>", `{lb}s<pounds>`, "<yards>"]
+
+test "an amount and its unit read as each would alone" (first: u8, more: List<u8>, pick: u8) {
+  amount = typed_from(amount_pieces, [first]) + typed_from(amount_pieces, more)
+  unit = typed_from(units, [pick])
+  reading = "{read_out(amount)} {read_out(unit)}"
+  expect read_out(amount + unit) == reading
+  expect read_out("abt<about>" + amount + unit) == "ab[ou]t " + reading
 }

@@ -1,9 +1,10 @@
 // How the spec functions of abbreviations.stet change as a text grows by a stretch at a time.
 part of abbreviations
 
-proof fn adding_plain_text(text: [Glyph], plain: [Glyph]) {
+pub proof fn adding_plain_text(text: [Glyph], plain: [Glyph]) {
   require plain.all(glyph => not glyph.pen.is_meaning)
   claim with_meanings(text + plain) == with_meanings(text) + plain
+  claim abbreviated(text + plain) == abbreviated(text)
   claim if plain.all(glyph => not comes_before_word(glyph)) {
     last_word(text + plain) == last_word(text) + plain
   }
@@ -11,7 +12,7 @@ proof fn adding_plain_text(text: [Glyph], plain: [Glyph]) {
   if plain.size > 0 { adding_plain_text(text, plain[..plain.size - 1]) }
 }
 
-proof fn adding_meaning(text: [Glyph], meaning: [Glyph]) {
+pub proof fn adding_meaning(text: [Glyph], meaning: [Glyph]) {
   require meaning.size > 0 and meaning.all(glyph => glyph.pen.is_meaning)
 
   spec before = with_meanings(text)

@@ -95,3 +95,16 @@ proof fn excusing_meanings(excused: [Glyph], one: [Glyph], other: [Glyph]) {
     == other.filter(glyph => not glyph.pen.is_meaning)
   claim outside(excused, one) == outside(excused, other)
 }
+
+proof fn figures_stand(glyphs: [Glyph]) {
+  require glyphs.all(glyph => not glyph.pen.is_crossed)
+  claim figures(glyphs.filter(stands)) == figures(glyphs)
+
+  if glyphs.size > 0 { figures_stand(glyphs[..glyphs.size - 1]) }
+}
+
+proof fn spaces_never_stand(glyphs: [Glyph]) {
+  claim amounts.without_spaces(glyphs).filter(stands) == glyphs.filter(stands)
+
+  if glyphs.size > 0 { spaces_never_stand(glyphs[..glyphs.size - 1]) }
+}
