@@ -91,6 +91,12 @@ test "a crossed-out abbreviation takes its meaning with it" {
   expect read_out("rec~t~d<received> yr~s~<your>") == "rec[eive]d y[ou]r"
 }
 
+test "so does a crossed-out sum, even straight after another meaning" {
+  expect read_out("5s<shillings>~6d~<pence> only") == "5 s[hillings] only"
+  expect read_out("abt<about>~£6~<pounds>^£7^<pounds>") == "ab[ou]t £7 [pounds]"
+  expect read_out("5s<shillings>1~6d~<penny>") == "5 s[hillings] 1 [penny]"
+}
+
 test "guesses keep their brackets, doubts their dots, and gaps stay gaps" {
   expect read_out(`ho[us]e [my dear] {a}nd l.tter`) == "ho[us]e [my dear] a\u{323}nd l·tter"
   expect read_out("to[mo]-\n[r]row r[e]cd<received>") == "to[mor]row r[e]c[eive]d"
