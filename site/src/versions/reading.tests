@@ -197,3 +197,16 @@ test "an amount and its unit read as each would alone" (first: u8, more: List<u8
   expect read_out(amount + unit) == reading
   expect read_out("abt<about>" + amount + unit) == "ab[ou]t " + reading
 }
+
+test "sums that run together read as if the crossed-out ones weren't there" (
+  picks: List<(u8, u8, Bool)>,
+) {
+  var source = "", standing = ""
+  for (amount, unit, is_crossed) in picks {
+    sum = typed_from(amount_pieces, [amount]) + typed_from(units, [unit])
+    source.add(if is_crossed { "~" + sum.replace("<", "~<") } else { sum })
+    if not is_crossed { standing.add(sum) }
+  }
+
+  expect read_out(source) == read_out(standing)
+}
