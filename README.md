@@ -89,6 +89,7 @@ The proofs stop where the page begins. None covers how the lines are drawn or pr
 - A single dot that ends a word is a full stop, as are those in "P.S.", "5.30" and "a.m.". `·` is always an unread letter, and a backslash makes any sign the writer's own, as in `\.` or `\[`. The writer's own square brackets show as ［ ］.
 - What an abbreviation stands for isn't on the page, so the line-for-line copy leaves it out. It's never evidence, though the abbreviation itself is.
 - A meaning stands for the whole word before it, apart from an amount. That takes in any stops, colons, slashes and apostrophes, as in `P.S.<postscript>` and `a/c<account>`. So `end.Yr<Your>` is one abbreviation, and reads without "end." unless a space is typed after the stop.
+- A crossed-out abbreviation takes its meaning with it. Straight after another abbreviation that stands, that's only so if it has a figure, as in `5s<shillings>~6d~<pence>`. Otherwise cross the meaning out too.
 - A word goes on past a crossing-out, as it does in the reading version. So `hus-` at the end of a line and `~bend~ band` on the next are "husband".
 - Crossed-out words aren't evidence, since they're often false starts. A letter that names no writer neither gives nor gets suggestions.
 - Doubtful letters that a suggestion agrees with stay doubtful. Those that it replaces become supplied.

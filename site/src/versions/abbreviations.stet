@@ -80,11 +80,13 @@ pub fn first_abbreviation(glyphs: [Glyph]) -> (Int, Int, Int)? {
   (start, opens, opens + size)
 }
 
-// The word at the end of a text as it's on the page, without any meaning.
+// The word at the end of a text as it's on the page, without any meaning. One with a figure doesn't
+// reach back past an earlier meaning, so "5s<shillings>6d" is two words.
 spec fn written_word(glyphs: [Glyph]) -> [Glyph] {
   last = glyphs.last() else return []
   before = written_word(glyphs[..glyphs.size - 1])
   if last.pen.is_meaning { return before }
+  if last.is_figure() { return last_word(glyphs) }
   if comes_before_word(last) { [] } else { before + [last] }
 }
 
@@ -105,20 +107,23 @@ pub fn without_orphaned_meanings(glyphs: [Glyph]) -> List<Glyph> {
   claim every glyph in result { glyphs.has(glyph) }
   claim if glyphs.all(glyph => not glyph.pen.is_meaning) { result == glyphs }
 
-  var kept = List<Glyph>(), has_crossed = false, has_standing = false
+  var kept = List<Glyph>(), has_word = false, has_standing = false, stands_since_meaning = false
   for i, glyph in glyphs {
     invariant kept == without_orphans(glyphs[..i])
-    invariant has_crossed == written_word(glyphs[..i]).any(it => it.pen.is_crossed)
+    invariant has_word == (written_word(glyphs[..i]).size > 0)
     invariant has_standing == written_word(glyphs[..i]).any(it => not it.pen.is_crossed)
+    invariant stands_since_meaning == last_word(glyphs[..i]).any(it => not it.pen.is_crossed)
 
     if glyph.pen.is_meaning {
-      if has_crossed and not has_standing { continue }
+      stands_since_meaning = false
+      if has_word and not has_standing { continue }
     } else if comes_before_word(glyph) {
-      (has_crossed, has_standing) = (false, false)
+      (has_word, has_standing, stands_since_meaning) = (false, false, false)
     } else if glyph.pen.is_crossed {
-      has_crossed = true
+      has_word = true
+      if glyph.is_figure() { has_standing = stands_since_meaning }
     } else {
-      has_standing = true
+      (has_word, has_standing, stands_since_meaning) = (true, true, true)
     }
 
     kept.push(glyph)
