@@ -109,6 +109,7 @@ pub fn without_orphaned_meanings(glyphs: [Glyph]) -> List<Glyph> {
 
   var kept = List<Glyph>(), has_word = false, has_standing = false, stands_since_meaning = false
   for i, glyph in glyphs {
+    // What is kept so far is right, and the flags describe the word that the text has reached.
     invariant kept == without_orphans(glyphs[..i])
     invariant has_word == (written_word(glyphs[..i]).size > 0)
     invariant has_standing == written_word(glyphs[..i]).any(it => not it.pen.is_crossed)

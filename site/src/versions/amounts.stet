@@ -79,16 +79,12 @@ pub fn set_apart(glyphs: [Glyph]) -> List<Glyph> {
       text.push(made_up(' ', rest[end]))
       text.extend(rest[end..closes])
       proof keeping_amount(before, done, excused, gap, rest, start, end, opens, closes)
-      prove text == before + gap + rest[..end] + [made_up(' ', rest[end])] + rest[end..closes]
       prove without_spaces(text) == without_spaces(done + rest[..end] + rest[end..closes])
-      prove done + rest[..closes] == done + rest[..end] + rest[end..closes]
     } else {
       text.extend(rest[..closes])
       proof keeping_whole(before, done, excused, rest, start, opens, closes)
     }
 
-    prove has_kept(text, done + rest[..closes], excused)
-    prove without_spaces(text) == without_spaces(done + rest[..closes])
     prove glyphs[..glyphs.size - rest[closes..].size] == done + rest[..closes]
     rest = rest[closes..]
   }

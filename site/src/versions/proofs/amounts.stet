@@ -123,11 +123,8 @@ proof fn keeping_amount(
   )
   prove outside(excused, meaning).is_empty()
   prove figures(outside(excused, unit)).is_empty()
-  prove spelling(with_meanings(grown))
-    == spelling(with_meanings(text) + gap + plain + amount) + spelling([space] + meaning)
   prove figures(outside(excused, done + plain + amount + unit + meaning))
     == figures(outside(excused, done + plain + amount))
-  prove has_kept(grown, done + plain + amount + unit + meaning, excused)
 }
 
 proof fn adding_figures(text: [Glyph], done: [Glyph], excused: [Glyph], more: [Glyph]) {
