@@ -59,7 +59,7 @@ The rule has limits:
 **The reading version loses nothing that the writer let stand.**
 - Proved: apart from spacing, it has only what the writer let stand and what was supplied, with no letter surer than it was typed. It has all of that in order, apart from hyphens, the letters that a guess replaces, and the words that are spelled out.
 - Proved: each of those words has the whole of its meaning in its place, after any amount, apart from case, spacing and hyphens. A meaning is only left out if it's crossed out, or all of its word is. The word never reaches back past a space, except over a hyphen that ends a line, or where punctuation follows the space.
-- Proved: every figure that the writer let stand is there, in order, unless a guess replaces it or it's in an ending such as `2nd<second>`. The same figure in a meaning counts. Setting an amount apart only adds spaces, and none of those is bracketed.
+- Proved: every figure that the writer let stand is there, in order, unless a guess replaces it or it's in an ending such as `2nd<second>`. The same figure in a meaning counts. Setting an amount apart only adds spaces, none of them bracketed, and adds none to a letter that has no figure.
 - Only tested: which characters are figures, that an amount keeps its other signs, doubts, dots and brackets, where its spaces go, and that the two exceptions under "Amounts" get no amount.
 - Only tested: which spaces and hyphens are kept, mending split words, and where paragraphs begin.
 

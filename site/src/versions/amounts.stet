@@ -54,6 +54,8 @@ pub fn set_apart(glyphs: [Glyph]) -> List<Glyph> {
     glyphs.has(glyph) or (glyph.char() == ' ' and glyph.role() is :certain)
   }
 
+  claim if glyphs.all(glyph => not glyph.is_figure()) { result == glyphs }
+
   // A meaning then stands for no more than it did, and costs no figure but an ordinal's.
   claim every glyph in abbreviated(result) { abbreviated(glyphs).has(glyph) }
   spec excused = ordinals(glyphs)
@@ -66,6 +68,7 @@ pub fn set_apart(glyphs: [Glyph]) -> List<Glyph> {
     invariant rest.size <= glyphs.size and glyphs == done + rest
     invariant every glyph in ordinals(rest) { excused.has(glyph) }
     invariant without_spaces(text) == without_spaces(done) and has_kept(text, done, excused)
+    invariant text == done or glyphs.any(glyph => glyph.is_figure())
 
     spec before = text
     proof finding_first(rest, start, opens, closes)
