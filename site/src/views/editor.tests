@@ -74,6 +74,23 @@ test "a stray mark is pointed out until it's mended" {
   expect tab.value(editor()) == "one\ntwo three" and tab.count(css(".stray")) == 0
 }
 
+test "a button doesn't rub out a stray bracket, which would make a guess certain" {
+  tab = first_visit()
+  tab.type(editor(), "my zebr]a")
+  for _ in 0..6 { tab.press("shift+left") }
+  tab.click("Added above")
+  expect tab.value(editor()) == "my zebr]a"
+  expect tab.has_text(css("body"), "The ] on line 1 closes nothing. Mend that first.")
+}
+
+test "nor does it close a stray mark at the end of the letter, which would hide all the rest" {
+  tab = first_visit()
+  tab.type(editor(), "yr<your letter came")
+  for _ in 0..4 { tab.press("shift+left") }
+  tab.click("Doubtful")
+  expect tab.value(editor()) == "yr<your letter came" and tab.is_disabled("Download")
+}
+
 test "the editor underlines the word that suggestions are shown for" {
   tab = first_visit()
   expect tab.texts(css(".colored .current")).join("") == "ho..e"

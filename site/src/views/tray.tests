@@ -105,6 +105,16 @@ test "the writer's own dots can be kept" {
   expect tab.is_disabled("Next uncertain word") and tab.has_text(css(".hint"), "Nothing is waiting")
 }
 
+test "the tray doesn't write over a stray mark, even if there's another" {
+  tab = first_visit()
+  tab.type(editor(), "~my hou].e")
+  tab.click("Treat as full stops")
+  expect tab.value(editor()) == "~my hou].e"
+  tab.type(editor(), "^my hou].e now")
+  take_offer(tab, "hou[s]e")
+  expect tab.value(editor()) == "^my hou].e now"
+}
+
 test "the keys that the tray shows work before the editor has the focus, but not in another field" {
   tab = first_visit()
   tab.press("ctrl+2")
