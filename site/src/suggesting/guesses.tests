@@ -222,7 +222,9 @@ const loose_signs: List<Text> = ["~", "^", "\{", "}", "[", "]", "<", ">", "⟪",
 
 fn evidence_in(text: Str) -> List<Sighting> { evidence.sightings_in(Letter { id: "a", text }) }
 
-test "however badly a letter is typed, the tray changes none of its words or its evidence" (
+fn stray_signs(text: Str) -> List<Char> { pairing.strays(text).map(stray => stray.sign) }
+
+test "however badly a letter is typed, the tray changes none of its words, evidence or strays" (
   picks: List<u8>,
   letters: [u8; 4],
 ) {
@@ -233,6 +235,7 @@ test "however badly a letter is typed, the tray changes none of its words or its
       after = tried_in_tray(source, number, guess) else continue
       expect evidence_in(after) == evidence_in(source)
       expect words_in(after) == words_in(source)
+      expect stray_signs(after) == stray_signs(source)
     }
   }
 }

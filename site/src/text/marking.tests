@@ -1,3 +1,5 @@
+import ./pairing
+
 // In these texts, one "|" is the caret and two are the ends of a selection.
 fn split(shown: Str) -> (Text, Selection) {
   (start, end) = (shown.find('|') else 0, shown.find_last('|') else 0)
@@ -97,4 +99,24 @@ test "marking any stretch of any text changes that mark and nothing else" (
   after = parse((toggled(source, Selection { start, end }, mark) else panic("refused")).text)
   expect after.map(glyph => (glyph.char(), glyph.pen.having(mark, false)))
     == glyphs.map(glyph => (glyph.char(), glyph.pen.having(mark, false)))
+}
+
+fn other_strays(source: Str, mark: Mark) -> List<Char> {
+  pairing.strays(source).filter(stray => stray.mark != mark).map(stray => stray.sign)
+}
+
+test "marking any stretch of any text leaves every other stray mark for a person to mend" (
+  picks: List<u8>,
+  a: u8,
+  b: u8,
+) {
+  source = picks.map(pick => pieces[pick % pieces.size]).join("")
+  glyphs = parse(source)
+  if glyphs.is_empty() { return }
+  (start, end) = (glyphs[a % glyphs.size].token.at, glyphs[b % glyphs.size].token.end())
+  if glyph_range(glyphs, Selection { start, end }) is none { return }
+
+  mark = each(Mark.crossed, Mark.added, Mark.doubtful)
+  after = toggled(source, Selection { start, end }, mark)?.text else source
+  expect other_strays(after, mark) == other_strays(source, mark)
 }
