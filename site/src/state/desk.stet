@@ -103,12 +103,17 @@ pub fn rest_caret(at: Int) {
 
 pub fn apply(take proposed: Edit?) {
   change = proposed else {
-    toasts.show("That would have changed the letters round it, so it wasn't done.", kind: :warning)
+    toasts.show(why_refused(), kind: :warning)
     return
   }
 
   if change.text != @text { @history.record(snapshot()) }
   show(change)
+}
+
+fn why_refused() -> Text {
+  if @strays.first() is some(stray) { return "{stray.message()} Mend that first." }
+  "That would have changed the letters round it, so it wasn't done."
 }
 
 fn snapshot() -> Edit { Edit { text: @text, caret: @selection.end } }

@@ -1,5 +1,4 @@
 // The uncertain word at the caret, and what can be done about it.
-import widgets/toasts
 import ../letters/letter
 import ../suggesting/evidence
 import ../suggesting/guesses { Guess }
@@ -80,12 +79,7 @@ pub fn take_back() {
 
 fn change_guess(wanted: [Glyph]) {
   query = copy (@current else return)
-  change = queries.with_guess_changed(desk.text, query, wanted, desk.selection.end)
-  if change is none and desk.strays.first() is some(stray) {
-    toasts.show("{stray.message()} Mend that first.", kind: :warning)
-  } else {
-    desk.apply(change)
-  }
+  desk.apply(queries.with_guess_changed(desk.text, query, wanted, desk.selection.end))
 }
 
 pub fn treat_dots_as_stops() {

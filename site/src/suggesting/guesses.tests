@@ -1,7 +1,7 @@
 import ../helpers { typed_from }
 import ../letters/letter { Letter }
 import ../text/notation { parse }
-import ../text/pairing
+import ../text/pairing { stray_signs }
 import ../text/rewrite { rewritten }
 import ../versions/exports { Kind }
 import ../versions/plain_text { plain_text }
@@ -15,7 +15,9 @@ fn first_open_word(source: Str) -> Word? {
 fn guessed(source: Str, typed: Str) -> Text? {
   word = try first_open_word(source)
   wanted = with_guess(parse(source), word, try own_guess(word, typed))
-  (rewritten(source, wanted, 0) else panic("refused")).text
+  after = rewritten(source, wanted, 0)?.text
+  if after is none and pairing.strays(source).is_empty() { panic("refused") }
+  after
 }
 
 fn taken_back(source: Str) -> Text? {
@@ -222,8 +224,6 @@ const loose_signs: List<Text> = ["~", "^", "\{", "}", "[", "]", "<", ">", "⟪",
 
 fn evidence_in(text: Str) -> List<Sighting> { evidence.sightings_in(Letter { id: "a", text }) }
 
-fn stray_signs(text: Str) -> List<Char> { pairing.strays(text).map(stray => stray.sign) }
-
 test "however badly a letter is typed, the tray changes none of its words, evidence or strays" (
   picks: List<u8>,
   letters: [u8; 4],
@@ -240,7 +240,7 @@ test "however badly a letter is typed, the tray changes none of its words, evide
   }
 }
 
-test "a guess is refused if it would mend the only stray mark, but not for one that it leaves" {
+test "a guess is refused if it would mend a stray mark, but not for one that it leaves" {
   guess = own_guess(first_open_word("ho..") else panic("no word"), "home")
   expect tried_in_tray("~a ho..", 0, guess) is none
   expect tried_in_tray("~a ho.. b", 0, guess) == "~a ho[me] b"

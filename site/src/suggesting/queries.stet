@@ -67,8 +67,7 @@ pub fn with_word_changed(source: Str, query: Query, wanted: [Glyph], caret: Int)
   }
 }
 
-// The same, for a guess that's made or taken back. It's none if that could change a suggestion, as
-// it would by writing over the letter's only stray mark.
+// The same, for a guess that's made or taken back. It's none if that could change a suggestion.
 pub fn with_guess_changed(source: Str, query: Query, wanted: [Glyph], caret: Int) -> Edit? {
   claim if result is some(change) { evidence.are_seen_alike(change.text, source) }
   claim if result is some(change) { notation.parse(change.text).map(sense) == wanted.map(sense) }

@@ -14,7 +14,7 @@ pub fn toggled(source: Str, selection: Selection, mark: Mark) -> Edit? {
   selected = glyph_range(glyphs, selection)
   if selected is some((from, to)) {
     is_marked = glyphs[from..to].all(glyph => glyph.pen.has(mark) or glyph.char().is_space())
-    return rewritten(source, marked(glyphs, from, to, mark, not is_marked), to)
+    return rewritten(source, marked(glyphs, from, to, mark, not is_marked), to, marking: mark)
   }
 
   caret = selection.end
@@ -26,7 +26,7 @@ pub fn toggled(source: Str, selection: Selection, mark: Mark) -> Edit? {
   from = (glyphs[..next].find_last_where(glyph => not glyph.pen.has(mark)) else -1) + 1
   to = next
     + (glyphs[next..].find_where(glyph => not glyph.pen.has(mark)) else (glyphs.size - next))
-  rewritten(source, marked(glyphs, from, to, mark, false), to)
+  rewritten(source, marked(glyphs, from, to, mark, false), to, marking: mark)
 }
 
 // The selected glyphs, less any spaces at either end, which a double click often takes in. What

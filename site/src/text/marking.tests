@@ -1,4 +1,4 @@
-import ./pairing
+import ./pairing { stray_signs }
 
 // In these texts, one "|" is the caret and two are the ends of a selection.
 fn split(shown: Str) -> (Text, Selection) {
@@ -44,6 +44,12 @@ test "with the caret in the middle of a mark, that mark comes off" {
 test "a guess that's marked takes what was seen along with it" {
   expect toggle("ho[|m|]⟪··⟫e", :crossed) == "ho~[m]⟪··⟫~|e"
   expect toggle("|a ho[m]⟪··⟫e too|", :crossed) == "~a ho[m]⟪··⟫e too~|"
+}
+
+test "a stray mark stops no marking that leaves it alone, and can itself be taken off" {
+  expect toggle("a] |b| <c", :crossed) == "a] ~b~| <c"
+  expect toggle("~a |b| c", :doubtful) == `~a {b}| c`
+  expect toggle("a ~b| c", :crossed) == "a b c|"
 }
 
 test "a mark after a backslash isn't swallowed by it" {
@@ -96,27 +102,13 @@ test "marking any stretch of any text changes that mark and nothing else" (
   if glyph_range(glyphs, Selection { start, end }) is none { return }
 
   mark = each(Mark.crossed, Mark.added, Mark.doubtful)
-  after = parse((toggled(source, Selection { start, end }, mark) else panic("refused")).text)
-  expect after.map(glyph => (glyph.char(), glyph.pen.having(mark, false)))
+  strays = stray_signs(source, except: mark)
+  change = toggled(source, Selection { start, end }, mark) else {
+    expect not strays.is_empty()
+    return
+  }
+
+  expect stray_signs(change.text, except: mark) == strays
+  expect parse(change.text).map(glyph => (glyph.char(), glyph.pen.having(mark, false)))
     == glyphs.map(glyph => (glyph.char(), glyph.pen.having(mark, false)))
-}
-
-fn other_strays(source: Str, mark: Mark) -> List<Char> {
-  pairing.strays(source).filter(stray => stray.mark != mark).map(stray => stray.sign)
-}
-
-test "marking any stretch of any text leaves every other stray mark for a person to mend" (
-  picks: List<u8>,
-  a: u8,
-  b: u8,
-) {
-  source = picks.map(pick => pieces[pick % pieces.size]).join("")
-  glyphs = parse(source)
-  if glyphs.is_empty() { return }
-  (start, end) = (glyphs[a % glyphs.size].token.at, glyphs[b % glyphs.size].token.end())
-  if glyph_range(glyphs, Selection { start, end }) is none { return }
-
-  mark = each(Mark.crossed, Mark.added, Mark.doubtful)
-  after = toggled(source, Selection { start, end }, mark)?.text else source
-  expect other_strays(after, mark) == other_strays(source, mark)
 }

@@ -18,6 +18,11 @@ pub fn strays(source: Str) -> List<Stray> {
   found.sorted_by(stray => stray.at)
 }
 
+// The signs of the stray marks in order, less any that belong to `except`.
+pub fn stray_signs(source: Str, except: Mark? = none) -> List<Char> {
+  strays(source).filter(stray => except != stray.mark).map(stray => stray.sign)
+}
+
 fn unpaired(signs: [Token], mark: Mark) -> List<Token> {
   var found = List<Token>()
   var open: Token? = none

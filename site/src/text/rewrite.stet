@@ -5,6 +5,7 @@
 import ./dots
 import ./marks { Mark, Pen }
 import ./notation { Glyph, parse }
+import ./pairing { stray_signs }
 
 // A new transcription, and the byte where the caret belongs in it.
 pub data Edit { text: Text, caret: Int }
@@ -14,8 +15,14 @@ pub fn sense(glyph: Glyph) -> (Char, Bool, Pen) { (glyph.char(), glyph.is_unread
 
 // The caret goes before the glyph whose index is `caret_before`. The answer is read back before
 // it's given, and is none if it would say anything else.
-pub fn rewritten(source: Str, wanted: [Glyph], caret_before: Int) -> Edit? {
+pub fn rewritten(source: Str, wanted: [Glyph], caret_before: Int, marking: Mark? = none) -> Edit? {
   claim if result is some(change) { parse(change.text).map(sense) == wanted.map(sense) }
+
+  // Only a person knows where a stray mark's other half belongs, so no stray is mended or made, but
+  // for one of the mark that they're putting on or taking off.
+  claim if result is some(change) {
+    stray_signs(change.text, except: marking) == stray_signs(source, except: marking)
+  }
 
   glyphs = parse(source)
   head = glyphs.common_prefix(wanted).size
@@ -34,7 +41,8 @@ pub fn rewritten(source: Str, wanted: [Glyph], caret_before: Int) -> Edit? {
       is_explicit,
     )
     read_back = parse(text)
-    if read_back.map(sense) == wanted.map(sense) {
+    keeps_strays = stray_signs(text, except: marking) == stray_signs(source, except: marking)
+    if keeps_strays and read_back.map(sense) == wanted.map(sense) {
       caret = read_back.get(caret_before)?.token.at else text.size
       return Edit { text, caret }
     }
