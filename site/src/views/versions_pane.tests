@@ -39,6 +39,14 @@ test "a letter with a stray mark can't be exported" {
   expect tab.is_enabled("Copy")
 }
 
+test "nor can it be printed from the browser's own menu" {
+  tab = first_visit()
+  tab.type(editor(), "Dear Sir, yr<your letter came")
+  tab.set_printing(true)
+  expect tab.texts(css(".printout li")) == []
+  expect tab.has_text(css(".printout"), "The < on line 1 is never closed.")
+}
+
 test "only the letter is printed" {
   tab = first_visit()
   tab.type(editor(), typed)
