@@ -1,5 +1,6 @@
 import test_tabs { css, wait }
 import ../helpers { editor, faithful_lines, first_visit, offered, paragraphs, turn_to }
+import ../text/marks { Mark }
 
 with test_tabs
 
@@ -45,6 +46,22 @@ test "nor can it be printed from the browser's own menu" {
   tab.set_printing(true)
   expect tab.texts(css(".printout li")) == []
   expect tab.has_text(css(".printout"), "The < on line 1 is never closed.")
+}
+
+test "with any stray mark, neither version leaves the page in any way until it's mended" {
+  set_time_limit(2m)
+  tab = first_visit()
+  for kind in Kind.all {
+    tab.click(kind.label)
+    for sign in Mark.all.flat_map(mark => [mark.opener, mark.closer].list()) + [' '] {
+      is_whole = sign == ' '
+      tab.type(editor(), "zebra{sign}")
+      expect ["Copy", "Download", "Print"].all(way => tab.is_enabled(way) == is_whole)
+      tab.set_printing(true)
+      expect tab.has_text(css(".printout"), "zebra") == is_whole
+      tab.set_printing(false)
+    }
+  }
 }
 
 test "only the letter is printed" {
