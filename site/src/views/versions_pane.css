@@ -94,6 +94,10 @@ header {
   font-size: 15pt;
 }
 
+.printout > p {
+  margin-left: 2rem;
+}
+
 .printout footer {
   margin: 2rem 0 0 2rem;
   padding-top: 0.5rem;

@@ -89,10 +89,15 @@ pub view Printout() {
   if @is_printing and collection.open is some(open) {
     <article class="printout">
       <h1>{exports.caption(open)}</h1>
-      <ShownVersion/>
-      <footer>
-        "{@kind.label}. Letters in square brackets are supplied, those with dots beneath are doubtful, and each raised dot is a letter that couldn't be read."
-      </footer>
+      // The browser's own Print gets here even while the button is off.
+      if desk.strays.first() is some(stray) {
+        <p>"{stray.message()} This letter can't be printed until that's mended."</p>
+      } else {
+        <ShownVersion/>
+        <footer>
+          "{@kind.label}. Letters in square brackets are supplied, those with dots beneath are doubtful, and each raised dot is a letter that couldn't be read."
+        </footer>
+      }
     </article>
   }
 }
