@@ -24,6 +24,24 @@ test "a backup carries work to another browser, beside what's there" {
   expect other.is_visible("Every letter in that backup is already here.")
 }
 
+test "two letters that differ only in their titles are both restored" {
+  tab = first_visit()
+  for title in ["To Tom, 1848", "To Jane, 1849"] {
+    tab.click("New letter")
+    tab.type("Writer", "Abel")
+    tab.type("Title", title)
+    tab.type(editor(), "A merry Christmas")
+    wait(1s)
+  }
+
+  tab.click("Back up")
+  wait(1s)
+  other = open_tab("/", browser: "museum")
+  wait(1s)
+  restore_from(other, tab.downloads()[0].body)
+  expect shelf_rows(other)[..3] == ["Abel 2", "To Tom, 1848", "To Jane, 1849"]
+}
+
 test "any other file is refused" {
   tab = first_visit()
   restore_from(tab, "Dear Sir")
