@@ -16,8 +16,13 @@ pub fn decode(file: Str) -> List<Letter>? {
   })
 }
 
-// The letters to add, so that the collection has every transcription in the backup. One that has
-// been changed on either side is added beside the one that's here.
+const restored_note = " (from a backup)"
+
+// The title, less the note that a letter gets when it's restored beside another.
+fn given_title(letter: Letter) -> Text { letter.name().replace(restored_note, "") }
+
+// The letters to add, so that the collection has every letter in the backup. One that has been
+// changed on either side is added beside the one that's here.
 pub fn missing_from(collection: [Letter], backup: [Letter]) -> List<Letter> {
   // Restoring never overwrites a letter, even one that it has just added.
   claim every added in result {
@@ -28,8 +33,13 @@ pub fn missing_from(collection: [Letter], backup: [Letter]) -> List<Letter> {
     every earlier in 0..later { result[earlier].id != result[later].id }
   }
 
+  // Nothing that was typed for a letter is lost.
   claim every wanted in backup {
-    (collection.list() + result).any(it => it.writer == wanted.writer and it.text == wanted.text)
+    any it in collection.list() + result {
+      it.writer == wanted.writer
+        and it.text == wanted.text
+        and (given_title(it) == given_title(wanted) or it.title == wanted.name() + restored_note)
+    }
   }
 
   var added = List<Letter>()
