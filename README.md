@@ -80,7 +80,7 @@ The rule has limits:
 - Only tested: that the tray's list, order and notes then stay the same, that changing a guess gives what choosing the second would have, that taking one back leaves both versions as they were, and that all this outlasts a reload and a backup.
 
 **Work isn't thrown away.**
-- Proved: restoring a backup adds every transcription that's missing, each under an id that no other letter has. A letter is only deleted after a yes to a question.
+- Proved: restoring a backup adds every letter that's missing, going by its writer, title and text, each under an id that no other letter has. A letter is only deleted after a yes to a question.
 - Only tested: saving, undo, work in two tabs, and that older letters and backups read as they did.
 
 The proofs stop where the page begins. None covers how the lines are drawn or printed, a download's heading, or that the page hands the rules the right letter, word and version. Page tests read those back.
@@ -97,7 +97,7 @@ The proofs stop where the page begins. None covers how the lines are drawn or pr
 - Any `⟪` or `⟫` in a letter or a backup from before they were signs is the writer's own, and is given a backslash when that's opened.
 - A letter with a mark that's never closed, or never opened, gives no evidence, and its Copy, Download and Print are off until that's mended. The browser's own Print gives only a line that says which mark it is. Marking a stretch or changing a word in the tray is refused if it would write over such a mark or close it, unless that's the mark that is being put on or taken off.
 - The reading version starts a paragraph at an empty or indented line. It drops a hyphen that splits a word over two lines, unless that's typed as `\-`. A word isn't mended over a line that has only crossed-out letters and a hyphen.
-- A letter that differs from its backup is restored beside the one that's there. Both count as evidence until one is deleted.
+- A letter that differs from its backup, even in its title, is restored beside the one that's there. Both count as evidence until one is deleted.
 - If two tabs change one letter at the same moment, the later save wins.
 
 ## The code

@@ -51,7 +51,7 @@ pub fn missing_from(collection: [Letter], backup: [Letter]) -> List<Letter> {
     var restored = wanted
     while collection.any(it => it.id == restored.id) or added.any(it => it.id == restored.id) {
       restored.id.add("+")
-      restored.title = "{wanted.name()} (from a backup)"
+      restored.title = wanted.name() + restored_note
     }
 
     added.push(restored)
@@ -60,7 +60,9 @@ pub fn missing_from(collection: [Letter], backup: [Letter]) -> List<Letter> {
   added
 }
 
-fn is_same_work(a: Letter, b: Letter) -> Bool { a.writer == b.writer and a.text == b.text }
+fn is_same_work(a: Letter, b: Letter) -> Bool {
+  a.writer == b.writer and a.text == b.text and given_title(a) == given_title(b)
+}
 
 test "a backup reads back" (collection: List<Letter>) {
   if collection.any(it => it.text.has('\r')) { return }
@@ -87,4 +89,20 @@ test "restoring twice adds nothing more, and no two letters share an id" (
   added = missing_from(here, backup)
   expect missing_from(here + added, backup) == []
   expect Set.of(added.map(it => it.id)).size == added.size
+}
+
+test "letters that go back and forth between two volunteers don't multiply" {
+  title = each("To Tom", " To Tom ", "")
+  hers = [Letter { id: "a", title, text: "home" }].list()
+  var his = [Letter { id: "a", title, text: "house" }].list()
+  his.extend(missing_from(his, hers))
+  returned = missing_from(hers, his)
+  expect his.size == 2 and returned.map(it => it.text) == ["house"]
+  expect missing_from(his, hers + returned) == []
+}
+
+test "a title that was corrected in the backup is restored beside the old one" {
+  here = Letter { id: "a", title: "1847", text: "Sir" }
+  expect missing_from([here], [Letter { ..here, title: "1841" }])
+    == [Letter { id: "a+", title: "1841 (from a backup)", text: "Sir" }]
 }
