@@ -1,5 +1,5 @@
 import test_tabs { css, role, wait }
-import ./helpers { editor, faithful_lines, first_visit, offered, paragraphs, turn_to }
+import ./helpers { editor, faithful_lines, first_visit, offered, paragraphs, restore_from, turn_to }
 
 with test_tabs
 
@@ -57,6 +57,18 @@ test "the page says so when it can't save" {
   tab.type(editor(), "Dear Sir")
   wait(1s)
   expect tab.has_text(css(".app > .alert"), "isn't saving your work")
+}
+
+test "the page says so when a saved letter can't be read, and Restore doesn't write over it" {
+  damaged = `{"id":"old","text":"Hours of wor`
+  tab = first_visit()
+  tab.store_file("letters/old", damaged)
+  tab.reload()
+  wait(1s)
+  is_said = tab.has_text(css("body"), "1 saved letter can't be read")
+  restore_from(tab, `{"transcribed_letters":[{"id":"old","text":"Hours"}]}`)
+  expect tab.is_visible("Added 1 letter from the backup.")
+  expect (is_said, tab.stored_file("letters/old")?.text()) == (true, some(Text(damaged)))
 }
 
 test "on a phone it all fits, and the letters are in a drawer" {
