@@ -71,6 +71,22 @@ test "the page says so when a saved letter can't be read, and Restore doesn't wr
   expect (is_said, tab.stored_file("letters/old")?.text()) == (true, some(Text(damaged)))
 }
 
+test "nothing that adds letters writes over one that can't be read" {
+  saved = each(`{"stet_version":99,"id":"sample-1","text":"Sir"}`, `{"id":"sample-1","te`)
+  tab = first_visit()
+
+  // The page then has no letter that it can read, and has forgotten that it put the samples in.
+  for number in 1..=5 { tab.store_file("letters/sample-{number}", saved) }
+  tab.store(:local, "bookmark", `{}`)
+  tab.reload()
+  wait(1s)
+  expect tab.stored_file("letters/sample-1")?.text() == saved
+  restore_from(tab, `{"transcribed_letters":[{"id":"sample-1","text":"Madam"}]}`)
+  tab.click("New letter")
+  wait(1s)
+  expect tab.stored_file("letters/sample-1")?.text() == saved
+}
+
 test "on a phone it all fits, and the letters are in a drawer" {
   tab = first_visit()
   tab.resize(360, 740)
