@@ -98,6 +98,7 @@ The proofs stop where the page begins. None covers how the lines are drawn or pr
 - A letter with a mark that's never closed, or never opened, gives no evidence, and its Copy, Download and Print are off until that's mended. The browser's own Print gives only a line that says which mark it is. Marking a stretch or changing a word in the tray is refused if it would write over such a mark or close it, unless that's the mark that is being put on or taken off.
 - The reading version starts a paragraph at an empty or indented line. It drops a hyphen that splits a word over two lines, unless that's typed as `\-`. A word isn't mended over a line that has only crossed-out letters and a hyphen.
 - A letter that differs from its backup, even in its title, is restored beside the one that's there. Both count as evidence until one is deleted.
+- A saved letter that can't be read, because it's damaged or comes from a newer version of the page, isn't shown or backed up. The page says so, and never writes over it.
 - If two tabs change one letter at the same moment, the later save wins.
 
 ## The code

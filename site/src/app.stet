@@ -32,6 +32,19 @@ task follow_window {
   }
 }
 
+// The warning can be dismissed, since nothing in the page can mend such a letter.
+task warn_of_unreadable_letters {
+  restart on collection.unreadable_count
+
+  if collection.unreadable_count == 0 { return }
+  letters = collection.unreadable_count.with_noun("saved letter", "saved letters")
+  toasts.show(
+    "{letters} can't be read by this version of the page, and won't be on the shelf or in a backup.",
+    kind: :warning,
+    duration: 0s,
+  )
+}
+
 view Page() {
   // The editor hears the same keys for itself, and other fields keep theirs.
   <div class="app" on.keydown={if not event.in_text_field { commands.press(event) }}>

@@ -22,11 +22,12 @@ const restored_note = " (from a backup)"
 fn given_title(letter: Letter) -> Text { letter.name().replace(restored_note, "") }
 
 // The letters to add, so that the collection has every letter in the backup. One that has been
-// changed on either side is added beside the one that's here.
-pub fn missing_from(collection: [Letter], backup: [Letter]) -> List<Letter> {
+// changed on either side is added beside the one that's here. So is one whose id belongs to a saved
+// letter that's `unreadable`.
+pub fn missing_from(collection: [Letter], backup: [Letter], unreadable: [Text] = []) -> List<Letter> {
   // Restoring never overwrites a letter, even one that it has just added.
   claim every added in result {
-    every kept in collection { added.id != kept.id }
+    not unreadable.has(added.id) and every kept in collection { added.id != kept.id }
   }
 
   claim every later in 0..result.size {
@@ -49,7 +50,7 @@ pub fn missing_from(collection: [Letter], backup: [Letter]) -> List<Letter> {
     }
 
     var restored = wanted
-    while collection.any(it => it.id == restored.id) or added.any(it => it.id == restored.id) {
+    while unreadable.has(restored.id) or collection.any(it => it.id == restored.id) or added.any(it => it.id == restored.id) {
       restored.id.add("+")
       restored.title = wanted.name() + restored_note
     }

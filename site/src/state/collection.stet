@@ -21,6 +21,9 @@ var open_id = @bookmark.value.open_id
 pub live is_loading = @saved.is_loading
 pub live cannot_save = @saved.is_unavailable or @saved.has_failed
 
+// Saved letters that are damaged, or come from a newer version of the page.
+pub live unreadable_count = @saved.unreadable.size
+
 pub live letters = @saved.all.values().sorted_by(it => (it.started, it.id[..]))
 pub live open: Letter? = @letters.first_where(it => it.id == @open_id) else @letters.first()
 pub live bundles = letter.bundles(@letters)
@@ -35,7 +38,7 @@ task hold_place {
 task add_samples_once {
   await until not @saved.is_loading
   if @bookmark.value.has_had_samples { return }
-  if @saved.all.is_empty() {
+  if @saved.all.is_empty() and @unreadable_count == 0 {
     for sample in samples { @saved.set(sample.id, sample) }
   }
 
@@ -63,7 +66,7 @@ pub fn remove(id: Str) { @saved.remove(id) }
 
 // Returns how many letters were added.
 pub fn restore(from_backup: [Letter]) -> Int {
-  added = backup.missing_from(@letters, from_backup)
+  added = backup.missing_from(@letters, from_backup, unreadable: @saved.unreadable)
   for it in added { @saved.set(it.id, it) }
   added.size
 }
