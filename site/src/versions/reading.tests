@@ -97,6 +97,11 @@ test "so does a crossed-out sum, even straight after another meaning" {
   expect read_out("5s<shillings>1~6d~<penny>") == "5 s[hillings] 1 [penny]"
 }
 
+test "so does any other abbreviation there, and one whose full stop wasn't crossed out" {
+  expect [read_out("yr<your>~recd~<received> kind"), read_out("I wrote ~inst~.<instant> Then")]
+    == ["y[ou]r kind", "I wrote. Then"]
+}
+
 test "guesses keep their brackets, doubts their dots, and gaps stay gaps" {
   expect read_out(`ho[us]e [my dear] {a}nd l.tter`) == "ho[us]e [my dear] a\u{323}nd l·tter"
   expect read_out("to[mo]-\n[r]row r[e]cd<received>") == "to[mor]row r[e]c[eive]d"
