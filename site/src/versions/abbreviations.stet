@@ -80,22 +80,20 @@ pub fn first_abbreviation(glyphs: [Glyph]) -> (Int, Int, Int)? {
   (start, opens, opens + size)
 }
 
-// The word at the end of a text as it's on the page, without any meaning. One with a figure doesn't
-// reach back past an earlier meaning, so "5s<shillings>6d" is two words.
+// The word that a meaning at the end of this text belongs to, or would if one came next.
 spec fn written_word(glyphs: [Glyph]) -> [Glyph] {
   last = glyphs.last() else return []
-  before = written_word(glyphs[..glyphs.size - 1])
-  if last.pen.is_meaning { return before }
-  if last.is_figure() { return last_word(glyphs) }
-  if comes_before_word(last) { [] } else { before + [last] }
+  if last.pen.is_meaning { written_word(glyphs[..glyphs.size - 1]) } else { last_word(glyphs) }
 }
 
-// The text without the meaning of any word that's wholly crossed out.
+// The text without the meaning of any word that's crossed out, apart from its stops and colons.
 pub spec fn without_orphans(glyphs: [Glyph]) -> [Glyph] {
   last = glyphs.last() else return []
   before = glyphs[..glyphs.size - 1]
   word = written_word(before)
-  is_orphan = last.pen.is_meaning and word.size > 0 and word.all(glyph => glyph.pen.is_crossed)
+  is_orphan = last.pen.is_meaning
+    and word.any(glyph => glyph.pen.is_crossed)
+    and word.all(glyph => glyph.pen.is_crossed or glyph.char() is '.' | ':')
   without_orphans(before) + if is_orphan { [] } else { [last] }
 }
 

@@ -215,3 +215,29 @@ test "sums that run together read as if the crossed-out ones weren't there" (
 
   expect read_out(source) == read_out(standing)
 }
+
+const short_words: List<(Text, Text)> = [
+  ("Yr", "<Your>"),
+  ("W^ch^", "<Which>"),
+  ("&", "<and>"),
+  (`R·{c}[d]`, "<Received>"),
+  ("Mr", ".<Mister>"),
+  ("No", ":<Number>"),
+  ("5s", "<shillings>"),
+]
+
+test "a meaning changes nothing once its abbreviation is crossed out, wherever that is" (
+  picks: List<(u8, u8, Bool)>,
+) {
+  var source = "", unexplained = ""
+  for (pick, gap, is_crossed) in picks {
+    (word, rest) = short_words[pick % short_words.size]
+    before = typed_from(["", " ", "\n", ", ", " so "], [gap])
+    source.add(if is_crossed { "{before}~{word}~{rest}" } else { before + word + rest })
+    unexplained.add(
+      if is_crossed { "{before}~{word}~{rest.cut('<').0}" } else { before + word + rest }
+    )
+  }
+
+  expect read_out(source) == read_out(unexplained)
+}
