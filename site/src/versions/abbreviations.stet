@@ -105,24 +105,21 @@ pub fn without_orphaned_meanings(glyphs: [Glyph]) -> List<Glyph> {
   claim every glyph in result { glyphs.has(glyph) }
   claim if glyphs.all(glyph => not glyph.pen.is_meaning) { result == glyphs }
 
-  var kept = List<Glyph>(), has_word = false, has_standing = false, stands_since_meaning = false
+  var kept = List<Glyph>(), has_crossed = false, has_standing = false
   for i, glyph in glyphs {
     // What is kept so far is right, and the flags describe the word that the text has reached.
     invariant kept == without_orphans(glyphs[..i])
-    invariant has_word == (written_word(glyphs[..i]).size > 0)
-    invariant has_standing == written_word(glyphs[..i]).any(it => not it.pen.is_crossed)
-    invariant stands_since_meaning == last_word(glyphs[..i]).any(it => not it.pen.is_crossed)
+    invariant has_crossed == written_word(glyphs[..i]).any(it => it.pen.is_crossed)
+    invariant has_standing == written_word(glyphs[..i]).any(keeps_meaning)
 
     if glyph.pen.is_meaning {
-      stands_since_meaning = false
-      if has_word and not has_standing { continue }
+      if has_crossed and not has_standing { continue }
     } else if comes_before_word(glyph) {
-      (has_word, has_standing, stands_since_meaning) = (false, false, false)
-    } else if glyph.pen.is_crossed {
-      has_word = true
-      if glyph.is_figure() { has_standing = stands_since_meaning }
+      (has_crossed, has_standing) = (false, false)
     } else {
-      (has_word, has_standing, stands_since_meaning) = (true, true, true)
+      goes_on = i > 0 and not glyphs[i - 1].pen.is_meaning
+      has_crossed = glyph.pen.is_crossed or (goes_on and has_crossed)
+      has_standing = keeps_meaning(glyph) or (goes_on and has_standing)
     }
 
     kept.push(glyph)
@@ -130,6 +127,9 @@ pub fn without_orphaned_meanings(glyphs: [Glyph]) -> List<Glyph> {
 
   kept
 }
+
+// A double click on "Mr." selects only its letters, so that's all that gets crossed out.
+fn keeps_meaning(glyph: Glyph) -> Bool { not glyph.pen.is_crossed and glyph.char() is not '.' | ':' }
 
 // An abbreviation may have signs in it, as "&c." does, so only these mark its start.
 pub fn comes_before_word(glyph: Glyph) -> Bool {
