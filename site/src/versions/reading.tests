@@ -39,6 +39,17 @@ test "an abbreviation doesn't swallow what comes before a sign that can't be a p
   expect read_out(`\[yr<your>\]yr<your> “so”yr<your>`) == "［y[ou]r］y[ou]r “so”y[ou]r"
 }
 
+test "nor what comes before an ellipsis, or any other kind of dash, bracket or quotation mark" {
+  expect read_out("I wait…yr<your> Sir―yr<your> «yr<your>» „yr<your>“ ¿Ud<usted>?")
+    == "I wait…y[ou]r Sir―y[ou]r «y[ou]r» „y[ou]r“ ¿U[ste]d?"
+}
+
+test "nor the word before a space, when a crossing-out leaves it starting with a stop" {
+  expect read_out("my friend ~M~.D.<Doctor> Hale") == "my friend D[octor] Hale"
+  expect read_out("the letter ~w~:ch<which> came") == "the letter [whi]ch came"
+  expect read_out("it came ~today~. Yr<Your> ~son~:") == "it came. Y[ou]r:"
+}
+
 test "a meaning stands for the whole of its word, with any stops, slashes and colons" {
   expect read_out("P.S.<postscript> a/c<account> w:ch<which>") == "P[o]S[tscript] ac[count] w[hi]ch"
 }
