@@ -68,9 +68,18 @@ spec fn begins_word(before: [Glyph], next: Glyph) -> Bool {
   blank = before[last + 1..]
   match before[last].char() {
     '-' => blank.count(glyph => glyph.is_line_break()) != 1
-    '(' | ')' | '[' | ']' | '"' | '“' | '”' | '‘' | ',' | ';' | '!' | '?' | '–' | '—' => true
+    '"' | ',' | ';' | '!' | '?' | '¡' | '¿' | '…' => true
+    char if is_dash_bracket_or_quote(char) => true
     else => blank.any(is_space) and next.char() is not ',' | '.' | ';' | ':' | '!' | '?' | ')'
   }
+}
+
+// A curly apostrophe is the same character as a closing quotation mark, so it doesn't count.
+spec fn is_dash_bracket_or_quote(char: Char) -> Bool {
+  kind = unicode.category(char)
+  kind is :dash_punctuation
+    or kind is :open_punctuation | :close_punctuation
+    or (kind is :initial_punctuation | :final_punctuation and char != '’')
 }
 
 // An addition comes down into the line.

@@ -142,6 +142,11 @@ const phrases: List<(Text, Text)> = [
   ("ho[m]⟪rn⟫e", "ho[m]e"),
   ("so ~yr~<your>", "so"),
   ("so ~a b~", "so"),
+  ("so…yr<your>", "so…y[ou]r"),
+  ("~w~:ch<which>", "[whi]ch"),
+  ("~M~.~S~D.<Doctor>", "D[octor]"),
+  ("~4~.30m<minutes>", ".30 m[inutes]"),
+  ("<, and>", "[, and]"),
 ]
 
 const gaps: List<Text> = [" ", "  ", "\n", " ~x~ ", "~ x ~"]
