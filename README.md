@@ -58,7 +58,7 @@ The rule has limits:
 
 **The reading version loses nothing that the writer let stand.**
 - Proved: apart from spacing, it has only what the writer let stand and what was supplied, with no letter surer than it was typed. It has all of that in order, apart from hyphens, the letters that a guess replaces, and the words that are spelled out.
-- Proved: each of those words has the whole of its meaning in its place, after any amount, apart from case, spacing and hyphens. A meaning is left out just when it's crossed out, or its word is, with or without the word's stops and colons. The word never reaches back past a space, except over a hyphen that ends a line, or where punctuation follows the space.
+- Proved: each of those words has the whole of its meaning in its place, after any amount, apart from case, spacing and hyphens. A meaning is left out just when it's crossed out, or its word is, with or without the word's stops and colons. The word never reaches back past a space, a dash, a bracket, a quotation mark other than `'` and `’`, a comma or a "…". The proof leaves out a hyphen that ends a line, and a space with punctuation after it. That the second is safe too is only tested.
 - Proved: every figure that the writer let stand is there, in order, unless a guess replaces it or it's in an ending such as `2nd<second>`. The same figure in a meaning counts. Setting an amount apart only adds spaces, none of them bracketed, and adds none to a letter that has no figure.
 - Only tested: which characters are figures, that an amount keeps its other signs, doubts, dots and brackets, where its spaces go, and that the two exceptions under "Amounts" get no amount.
 - Only tested: which spaces and hyphens are kept, mending split words, and where paragraphs begin.
@@ -89,7 +89,7 @@ The proofs stop where the page begins. None covers how the lines are drawn or pr
 
 - A single dot that ends a word is a full stop, as are those in "P.S.", "5.30" and "a.m.". `·` is always an unread letter, and a backslash makes any sign the writer's own, as in `\.` or `\[`. The writer's own square brackets show as ［ ］.
 - What an abbreviation stands for isn't on the page, so the line-for-line copy leaves it out. It's never evidence, though the abbreviation itself is.
-- A meaning stands for the whole word before it, apart from an amount. That takes in any stops, colons, slashes and apostrophes, as in `P.S.<postscript>` and `a/c<account>`. So `end.Yr<Your>` is one abbreviation, and reads without "end." unless a space is typed after the stop.
+- A meaning stands for the whole word before it, apart from an amount. That takes in any stops, colons, slashes, apostrophes and signs such as & or *, as in `P.S.<postscript>` and `a/c<account>`. So `end.Yr<Your>` is one abbreviation, and reads without "end." unless a space is typed after the stop.
 - A crossed-out abbreviation takes its meaning with it. Its stops and colons needn't be crossed out for that, but any that aren't stay, so `~Mr~.<Mister>` leaves a full stop.
 - A word goes on past a crossing-out, as it does in the reading version. So `hus-` at the end of a line and `~bend~ band` on the next are "husband".
 - Crossed-out words aren't evidence, since they're often false starts. A letter that names no writer neither gives nor gets suggestions.

@@ -1,4 +1,5 @@
 // Spells out abbreviations, so that "recd<received>" reads as "rec[eive]d".
+import unicode
 import ../text/notation { Glyph, folded, is_same_letter }
 
 part proofs/abbreviations
@@ -133,9 +134,12 @@ fn keeps_meaning(glyph: Glyph) -> Bool { not glyph.pen.is_crossed and glyph.char
 
 // An abbreviation may have signs in it, as "&c." does, so only these mark its start.
 pub fn comes_before_word(glyph: Glyph) -> Bool {
-  glyph.char().is_space()
-    or glyph.char() is '(' | ')' | '[' | ']' | '"' | '“' | '”' | '‘'
-    or glyph.char() is ',' | ';' | '!' | '?' | '-' | '–' | '—'
+  char = glyph.char()
+  match unicode.category(char) {
+    :dash_punctuation | :open_punctuation | :close_punctuation | :initial_punctuation => true
+    :final_punctuation => char != '’'
+    else => char.is_space() or char is '"' | ',' | ';' | '!' | '?' | '¡' | '¿' | '…'
+  }
 }
 
 // The meaning, with as many of its letters as possible taken from what's on the page.

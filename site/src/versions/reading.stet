@@ -127,7 +127,7 @@ fn flowed(glyphs: [Glyph]) -> List<Glyph> {
       if not text[text.size - 1].token.is_escaped { _ = text.pop() }
       proof mending_word(before, done, blank, glyph)
     } else {
-      if not text.is_empty() { text.extend(spacing(blank, glyph)) }
+      if not text.is_empty() { text.extend(spacing(blank, glyph, glyphs[i + 1..])) }
       proof adding_spaced(before, done, blank, text[before.size..], glyph)
     }
 
@@ -152,7 +152,7 @@ fn is_split_word(before: [Glyph], blank: [Glyph], next: Glyph) -> Bool {
 }
 
 // What takes the place of the spaces, line breaks and crossings-out that come before `next`.
-fn spacing(blank: [Glyph], next: Glyph) -> List<Glyph> {
+fn spacing(blank: [Glyph], next: Glyph, rest: [Glyph]) -> List<Glyph> {
   claim every glyph in result { is_space(glyph) and not glyph.pen.is_crossed }
   claim every glyph in result { blank.has(glyph) or not glyph.pen.is_meaning }
   claim result == blank or result.all(glyph => not glyph.pen.is_meaning)
@@ -163,11 +163,24 @@ fn spacing(blank: [Glyph], next: Glyph) -> List<Glyph> {
   if blank is [only] and only.char() == ' ' and not only.pen.is_crossed { return [only] }
   if begins_paragraph(blank) { return [made_up('\n', next), made_up('\n', next)] }
 
+  if not blank.any(is_space) { return [] }
+
   // A comma that followed a crossed-out word moves up to the word before.
   closes_up = blank.any(glyph => glyph.pen.is_crossed)
     and next.char() is ',' | '.' | ';' | ':' | '!' | '?' | ')'
-  if closes_up or not blank.any(is_space) { return [] }
-  [made_up(' ', next)]
+    and not begins_abbreviation(next, rest)
+  if closes_up { [] } else { [made_up(' ', next)] }
+}
+
+// As the colon does in "~w~:ch<which>". Any word that it joined would be lost to the meaning.
+fn begins_abbreviation(first: Glyph, rest: [Glyph]) -> Bool {
+  end = if ends_word(first) { first } else { rest.first_where(ends_word) else return false }
+  end.pen.is_meaning
+}
+
+fn ends_word(glyph: Glyph) -> Bool {
+  if glyph.pen.is_crossed { return is_space(glyph) }
+  glyph.pen.is_meaning or abbreviations.comes_before_word(glyph)
 }
 
 // A paragraph begins after an empty line, or with an indented one.

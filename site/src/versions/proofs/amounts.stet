@@ -80,6 +80,10 @@ proof fn keeping_whole(
     figures(outside(excused, word)),
   )
   prove outside(excused, meaning).is_empty()
+  prove figures(outside(excused, done + plain + word + meaning))
+    == figures(outside(excused, done + plain)) + figures(outside(excused, word))
+  prove spelling(with_meanings(text + plain + word + meaning))
+    == spelling(with_meanings(text) + plain) + spelling(meaning)
   prove has_kept(text + plain + word + meaning, done + plain + word + meaning, excused)
 }
 
