@@ -83,6 +83,11 @@ test "there's no amount if the meaning has the figures, or ends with the letters
   expect read_out("ye<the>2nd<second>") == "[th]e[seco]nd"
 }
 
+test "the exceptions go by the whole meaning, even if it has a line break or two spaces" {
+  expect read_out("21st<twenty\nfirst> 21st<twenty  first>") == "[twenty fir]st [twenty fir]st"
+  expect read_out("5s<just\n5 shillings>") == "[just ]5[ ]s[hillings]"
+}
+
 test "an amount that comes near to either exception is kept" {
   expect read_out("12s<21 shillings> 11d<1 penny>") == "12 [21 ]s[hillings] 11 [1 penny]"
   expect read_out("5s.<shillings.> 5sh<shillings>") == "5 s[hillings]. 5 sh[illings]"
@@ -93,7 +98,6 @@ test "the limits of the rules are as the README gives them" {
   expect read_out("5weight<hundredweight> 5weight<5 hundredweight>")
     == "[hundred]weight 5[ hundred]weight"
   expect read_out("xijd<pence> 1,000lbs<1,000 pounds>") == "[pence] 1,[1,]000[ pound]s"
-  expect read_out("21st<twenty\nfirst>") == "21 t[wenty] [first]"
   expect read_out("end.Yr<Your> end. Yr<Your>") == "Y[ou]r end. Y[ou]r"
 }
 
