@@ -261,3 +261,19 @@ test "a meaning changes nothing once its abbreviation is crossed out, wherever t
 
   expect read_out(source) == read_out(unexplained)
 }
+
+test "a meaning reads the same, however its words are spaced" (
+  pick: u8,
+  first: u8,
+  more: List<(u8, u8)>,
+) {
+  words: List<Text> = ["twenty", "first", "21", "of", "the", "shillings,"]
+  var spaced = typed_from(words, [first]), plain = copy spaced
+  for (gap, word) in more {
+    spaced.add(typed_from(gaps, [gap]) + typed_from(words, [word]))
+    plain.add(" " + typed_from(words, [word]))
+  }
+
+  short = typed_from(["21st", "21s", "oth", "&"], [pick])
+  expect read_out("a {short}<{spaced}> b") == read_out("a {short}<{plain}> b")
+}
