@@ -42,7 +42,7 @@ The rule has limits:
 - A unit whose meaning ends with all of its letters is taken for an ending, and loses its figures. `5weight<hundredweight>` has no 5 in the reading version. Type `5weight<5 hundredweight>` to keep it.
 - Roman numerals that are typed as letters aren't figures, so `xijd<pence>` reads "[pence]".
 - A meaning doesn't reach back past a comma or a hyphen. `1,000lbs<pounds>` reads "1,000 [pound]s", but in either exception the "1," stays in front, so `1,000lbs<1,000 pounds>` reads "1,[1,]000[ pound]s".
-- If a meaning has a line break or several spaces between two of its words, the exceptions go by the part before that.
+- If a new paragraph begins inside a meaning, the exceptions go by the part before that.
 
 ## The rules that it keeps
 

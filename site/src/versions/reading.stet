@@ -101,8 +101,10 @@ fn stands(glyph: Glyph) -> Bool { not is_blank(glyph) and glyph.char() != '-' }
 fn flowed(glyphs: [Glyph]) -> List<Glyph> {
   claim result.filter(stands) == glyphs.filter(stands)
   claim every glyph in result { not glyph.pen.is_crossed }
-  claim every glyph in result {
-    glyphs.has(glyph) or (is_space(glyph) and not glyph.pen.is_meaning)
+  claim every glyph in result { glyphs.has(glyph) or is_space(glyph) }
+
+  claim if glyphs.all(glyph => not glyph.pen.is_meaning) {
+    result.all(glyph => not glyph.pen.is_meaning)
   }
 
   // No word is run into an abbreviation, to be lost with it.
@@ -126,6 +128,9 @@ fn flowed(glyphs: [Glyph]) -> List<Glyph> {
     if is_split_word(text, blank, glyph) {
       if not text[text.size - 1].token.is_escaped { _ = text.pop() }
       proof mending_word(before, done, blank, glyph)
+    } else if is_space_in_meaning(text, blank, glyph) {
+      text.push(Glyph { ..made_up(' ', glyph), pen: Pen { is_meaning: true } })
+      proof adding_spaced(before, done, blank, text[before.size..], glyph)
     } else {
       if not text.is_empty() { text.extend(spacing(blank, glyph, glyphs[i + 1..])) }
       proof adding_spaced(before, done, blank, text[before.size..], glyph)
@@ -149,6 +154,16 @@ fn is_split_word(before: [Glyph], blank: [Glyph], next: Glyph) -> Bool {
     and letter.is_in_word()
     and next.is_in_word()
     and not (next.role() is not :supplied and unicode.is_upper(next.char()))
+}
+
+// A plain space would cut the meaning in two, and leave the abbreviation only its first part.
+fn is_space_in_meaning(before: [Glyph], blank: [Glyph], next: Glyph) -> Bool {
+  before.last() is some(last)
+    and last.pen.is_meaning
+    and next.pen.is_meaning
+    and blank.all(glyph => glyph.pen.is_meaning)
+    and blank.any(is_space)
+    and not begins_paragraph(blank)
 }
 
 // What takes the place of the spaces, line breaks and crossings-out that come before `next`.

@@ -47,7 +47,7 @@ proof fn mending_word(text: [Glyph], done: [Glyph], blank: [Glyph], next: Glyph)
 proof fn adding_spaced(text: [Glyph], done: [Glyph], blank: [Glyph], gap: [Glyph], next: Glyph) {
   require has_reached(text, done, blank) and not is_blank(next)
   require gap.all(glyph => is_space(glyph) and not glyph.pen.is_crossed)
-  require gap == blank or gap.all(glyph => not glyph.pen.is_meaning)
+  require gap == blank or gap.all(glyph => not glyph.pen.is_meaning) or last_word(text).is_empty()
   require text.is_empty()
     or gap.size > 0
     or not blank.any(is_space)
@@ -56,7 +56,7 @@ proof fn adding_spaced(text: [Glyph], done: [Glyph], blank: [Glyph], gap: [Glyph
 
   if gap.size > 0 {
     adding_spaces(text, gap)
-    if gap.any(glyph => glyph.pen.is_meaning) { meaning_in_blank(done, blank) }
+    if gap == blank { meaning_in_blank(done, blank) }
   } else if text.size > 0 {}
 
   adding_glyph(text + gap, done + blank, next)
