@@ -64,6 +64,11 @@ test "an abbreviation gets room for its meaning after its last letter" {
   expect spell_out("recd<|>") == "recd|" and spell_out("yr<your|") == "yr<your>|"
 }
 
+test "that room is at the end of the word, even one with gaps, and not past a dash" {
+  expect [spell_out("re|c..d it"), spell_out("r|e-\ncd it"), spell_out("y|r—and")]
+    == ["rec..d<|> it", "re-\ncd<|> it", "yr<|>—and"]
+}
+
 test "an unread letter replaces the selection" {
   (source, selection) = split("hous|x|.")
   expect with_caret(with_unread_letter(source, selection)) == "hous·|."
