@@ -1,3 +1,4 @@
+import ../helpers { typed_from }
 import ./pairing { stray_signs }
 
 // In these texts, one "|" is the caret and two are the ends of a selection.
@@ -116,4 +117,30 @@ test "marking any stretch of any text changes that mark and nothing else" (
   expect stray_signs(change.text, except: mark) == strays
   expect parse(change.text).map(glyph => (glyph.char(), glyph.pen.having(mark, false)))
     == glyphs.map(glyph => (glyph.char(), glyph.pen.having(mark, false)))
+}
+
+const word_parts: List<Text> = [
+  "a",
+  "..b",
+  "·",
+  `{c}`,
+  "[d e]",
+  "[m]⟪rn⟫",
+  "^f^",
+  "'g",
+  "-\n h",
+  "~,~i",
+]
+
+const word_ends: List<Text> = ["", " a", "\na", ". A", ", a", "-a", "—a", "…a", "»", ": a"]
+
+test "wherever the caret is in a word, its meaning goes straight after it" (
+  picks: List<u8>,
+  stop: u8,
+  ending: u8,
+) {
+  start = "so a" + typed_from(word_parts, picks.first_items(stop % 4))
+  rest = typed_from(word_parts, picks[min(stop % 4, picks.size)..])
+  after = typed_from(word_ends, [ending])
+  expect spell_out("{start}|{rest}{after}") == "{start}{rest}<|>{after}"
 }
