@@ -3,6 +3,7 @@
 // What's crossed out makes one word, and what stands makes another, so the letters of either may
 // lie between those of the other.
 import unicode
+import ./notation { Glyph }
 import ./traces { Trace }
 
 // Whether the letter `next` carries on the word of the letter that's just before `between`.
@@ -77,4 +78,14 @@ fn is_link(gap: [Trace], next: Trace) -> Bool {
 
 fn is_capital(trace: Trace) -> Bool {
   trace.ink is :letter(seen) and seen.char() is some(char) and unicode.is_upper(char)
+}
+
+// An abbreviation may have signs in it, as "&c." does, so only these mark its start.
+pub fn comes_before_word(glyph: Glyph) -> Bool {
+  char = glyph.char()
+  match unicode.category(char) {
+    :dash_punctuation | :open_punctuation | :close_punctuation | :initial_punctuation => true
+    :final_punctuation => char != '’'
+    else => char.is_space() or char is '"' | ',' | ';' | '!' | '?' | '¡' | '¿' | '…'
+  }
 }

@@ -1,8 +1,10 @@
 // What the toolbar's buttons do to the text at the caret.
 import ./dots
+import ./joins { comes_before_word, is_same_word }
 import ./marks { Mark, Pen }
 import ./notation { Glyph, parse }
 import ./rewrite { Edit, rewritten }
+import ./traces { Trace, trace_of }
 
 // In bytes. It's a plain caret if the two are equal.
 pub data Selection { start: Int = 0, end: Int = 0 }
@@ -79,17 +81,35 @@ pub fn spelling_out(source: Str, caret: Int) -> Edit {
     return stepped_out(source, caret + closer, :meaning)
   }
 
-  rest = notation.tokens(source[caret..].chars.list())
-  end = caret + (rest.first_where(ends_abbreviation)?.at else (source.size - caret))
-  if source[end..].starts_with("<") {
-    Edit { text: source, caret: end + 1 }
+  end = word_end(parse(source), caret) else source.size
+  typed = notation.tokens(source.chars.list()).filter(token => caret <= token.at < end)
+  if typed.first_where(token => token.is_mark() and token.char == '<') is some(opener) {
+    Edit { text: source, caret: opener.end() }
   } else {
     opened(source, end, :meaning)
   }
 }
 
-fn ends_abbreviation(token: notation.Token) -> Bool {
-  token.char.is_space() or token.char is '<' | '.' | ',' | ';' | ':' | '!' | '?' | ')' | '"' | '”'
+// The byte of the space or the punctuation that ends the word at the caret.
+fn word_end(glyphs: [Glyph], caret: Int) -> Int? {
+  traces = glyphs.map(trace_of)
+  for at, glyph in glyphs {
+    if glyph.token.at < caret or traces[at].ink is :letter(_) { continue }
+    could_end = comes_before_word(glyph) or glyph.char() is '.' | ':'
+    if could_end and not (runs_past(traces, at, false) or runs_past(traces, at, true)) {
+      return glyph.token.at
+    }
+  }
+
+  none
+}
+
+// Whether a word that's crossed out, or else one that stands, has letters on both sides of `at`.
+fn runs_past(traces: [Trace], at: Int, is_crossed: Bool) -> Bool {
+  last = traces[..at].find_last_where(trace => trace.is_letter(is_crossed)) else return false
+  rest = traces[last + 1..]
+  next = rest.find_where(trace => trace.is_letter(is_crossed)) else return false
+  is_same_word(rest[..next], rest[next])
 }
 
 // Types a dot that's an unread letter wherever it stands.

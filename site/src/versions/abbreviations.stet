@@ -1,5 +1,5 @@
 // Spells out abbreviations, so that "recd<received>" reads as "rec[eive]d".
-import unicode
+import ../text/joins { comes_before_word }
 import ../text/notation { Glyph, folded, is_same_letter }
 
 part proofs/abbreviations
@@ -131,16 +131,6 @@ pub fn without_orphaned_meanings(glyphs: [Glyph]) -> List<Glyph> {
 
 // A double click on "Mr." selects only its letters, so that's all that gets crossed out.
 fn keeps_meaning(glyph: Glyph) -> Bool { not glyph.pen.is_crossed and glyph.char() is not '.' | ':' }
-
-// An abbreviation may have signs in it, as "&c." does, so only these mark its start.
-pub fn comes_before_word(glyph: Glyph) -> Bool {
-  char = glyph.char()
-  match unicode.category(char) {
-    :dash_punctuation | :open_punctuation | :close_punctuation | :initial_punctuation => true
-    :final_punctuation => char != '’'
-    else => char.is_space() or char is '"' | ',' | ';' | '!' | '?' | '¡' | '¿' | '…'
-  }
-}
 
 // The meaning, with as many of its letters as possible taken from what's on the page.
 fn merged(written: [Glyph], meaning: [Glyph]) -> List<Glyph> {

@@ -1,8 +1,9 @@
 // Keeps the amount in an abbreviation, so that "5s<shillings>" reads as "5 s[hillings]".
 import unicode
+import ../text/joins { comes_before_word }
 import ../text/notation { Glyph, folded, made_up }
 import ./abbreviations {
-  abbreviated, comes_before_word, first_abbreviation, last_word, outside, spelling, with_meanings,
+  abbreviated, first_abbreviation, last_word, outside, spelling, with_meanings,
 }
 
 part proofs/amounts

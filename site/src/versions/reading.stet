@@ -1,5 +1,6 @@
 // The reading version, which says what the writer meant to say, in running paragraphs.
 import unicode
+import ../text/joins { comes_before_word }
 import ../text/marks { Pen }
 import ../text/notation { Glyph, made_up }
 import ./abbreviations { abbreviated, last_word, outside, spelling, with_meanings, without_orphans }
@@ -195,7 +196,7 @@ fn begins_abbreviation(first: Glyph, rest: [Glyph]) -> Bool {
 
 fn ends_word(glyph: Glyph) -> Bool {
   if glyph.pen.is_crossed { return is_space(glyph) }
-  glyph.pen.is_meaning or abbreviations.comes_before_word(glyph)
+  glyph.pen.is_meaning or comes_before_word(glyph)
 }
 
 // A paragraph begins after an empty line, or with an indented one.
