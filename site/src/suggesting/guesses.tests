@@ -57,6 +57,10 @@ test "the transcriber's own word may be any length, but has to keep the certain 
   expect guessed("ho..e", "ho]se") is none and guessed("...", "") is none
 }
 
+test "a fraction can be guessed, as any other figure can" {
+  expect guessed("2·d<pence>", "2½d") == "2[½]d<pence>" and guessed("2·d", "27d") == "2[7]d"
+}
+
 test "a word that can't fit is refused at once, however many gaps there are" {
   expect guessed(".a".repeat(15) + "b", "a".repeat(40)) is none
 }
