@@ -41,6 +41,10 @@ test "a capital begins a new word after a hyphen, even behind a false start" {
   expect found_in("Sir-\n~w~We") == ["Sir", "w", "We"]
 }
 
+test "so does a figure" {
+  expect found_in("5-\n6 Sir-\n7 8-\nth") == ["5", "6", "Sir", "7", "8th"]
+}
+
 test "a crossing-out leaves no apostrophe at the end of a word, or by itself" {
   expect found_in("John'~s~ ~a~'~b~") == ["John", "s", "ab"]
 }

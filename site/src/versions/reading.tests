@@ -24,6 +24,11 @@ test "a word that's split over two lines is mended" {
   expect read_out("well\\-\nknown") == "well-known"
 }
 
+test "two numbers aren't run into one" {
+  expect read_out("in 5-\n6 days, 1846-\n47, 10\\-\n12lbs<pounds>")
+    == "in 5-6 days, 1846-47, 10-12 [pound]s"
+}
+
 test "a dash at the end of a line isn't taken for a split word" {
   expect read_out("Sir-\nI write -\nin haste-\n\nand so") == "Sir- I write - in haste-\n\nand so"
 }
