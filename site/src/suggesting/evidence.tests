@@ -53,6 +53,7 @@ const pieces: List<Text> = [
   "a",
   "b",
   "M",
+  "5",
   "[x]",
   `{y}`,
   "·",

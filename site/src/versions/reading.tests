@@ -204,6 +204,19 @@ test "the figures that stand are all read, in order, wherever the meanings are" 
   expect figures_in(read_out(source)) == figures_in(source.replace("9", ""))
 }
 
+fn numbers_in(text: Str) -> List<Text> {
+  unicode
+    .split_where(text, char => char is not '0'..='9' | '½')
+    .filter(it => not it.is_empty())
+    .map(it => Text(it))
+}
+
+test "each number is read as it was written, however the lines fall" (picks: List<u8>) {
+  pieces: List<Text> = ["1", "2", "½", "a", " ", "\n", "-", "-\n", "- \n ", `\-`, ",", "/"]
+  source = typed_from(pieces, picks)
+  expect numbers_in(read_out(source)) == numbers_in(source)
+}
+
 const amount_pieces: List<Text> = [
   "1",
   "¾",
