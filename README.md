@@ -70,7 +70,7 @@ The rule has limits:
 
 **Earlier guesses never count as evidence.**
 - Proved: every suggested word is in another letter by the same writer, with none of its letters supplied, doubtful or unread, and the same is true of each use that's counted. Swapping a letter's guessed characters for any others changes neither the words found in it nor which of them count.
-- Proved: only whole words count, so "ho" from `ho[us]e` doesn't. A word has all of its letters, and takes in any that run on from it: directly, over an apostrophe, past a crossing-out with no space in it, or after a hyphen that ends a line, unless the next is a capital. No letter is left out of the words, and a transcription's evidence is all of its words that stand and are certain, or none if it has a stray mark.
+- Proved: only whole words count, so "ho" from `ho[us]e` doesn't. A word has all of its letters, and takes in any that run on from it: directly, over an apostrophe, past a crossing-out with no space in it, or after a hyphen that ends a line, unless the next is a capital or a figure. No letter is left out of the words, and a transcription's evidence is all of its words that stand and are certain, or none if it has a stray mark.
 - Checked on every call: marking a stretch or changing a word in the tray leaves every other stray mark stray, so `hous]e` doesn't turn into a certain "house".
 - Only tested: that two words aren't taken for one, against the reading version, finding stray marks, counting a word's uses, that a guess at the word before breaks no tie, and which spellings of a name are the same writer.
 
@@ -96,7 +96,7 @@ The proofs stop where the page begins. None covers how the lines are drawn or pr
 - Doubtful letters that a suggestion agrees with stay doubtful. Those that it replaces become supplied.
 - Any `⟪` or `⟫` in a letter or a backup from before they were signs is the writer's own, and is given a backslash when that's opened.
 - A letter with a mark that's never closed, or never opened, gives no evidence, and its Copy, Download and Print are off until that's mended. The browser's own Print gives only a line that says which mark it is. Marking a stretch or changing a word in the tray is refused if it would write over such a mark or close it, unless that's the mark that is being put on or taken off.
-- The reading version starts a paragraph at an empty or indented line. It drops a hyphen that splits a word over two lines, unless that's typed as `\-`. A word isn't mended over a line that has only crossed-out letters and a hyphen.
+- The reading version starts a paragraph at an empty or indented line. It drops a hyphen that splits a word over two lines, unless that's typed as `\-` or the next line starts with a figure, as in "5-6". A word isn't mended over a line that has only crossed-out letters and a hyphen.
 - A letter that differs from its backup, even in its title, is restored beside the one that's there. Both count as evidence until one is deleted.
 - A saved letter that can't be read, because it's damaged or comes from a newer version of the page, isn't shown or backed up. The page says so, and never writes over it.
 - If two tabs change one letter at the same moment, the later save wins.

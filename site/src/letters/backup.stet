@@ -24,7 +24,11 @@ fn given_title(letter: Letter) -> Text { letter.name().replace(restored_note, ""
 // The letters to add, so that the collection has every letter in the backup. One that has been
 // changed on either side is added beside the one that's here. So is one whose id belongs to a saved
 // letter that's `unreadable`.
-pub fn missing_from(collection: [Letter], backup: [Letter], unreadable: [Text] = []) -> List<Letter> {
+pub fn missing_from(
+  collection: [Letter],
+  backup: [Letter],
+  unreadable: [Text] = [],
+) -> List<Letter> {
   // Restoring never overwrites a letter, even one that it has just added.
   claim every added in result {
     not unreadable.has(added.id) and every kept in collection { added.id != kept.id }
@@ -50,7 +54,9 @@ pub fn missing_from(collection: [Letter], backup: [Letter], unreadable: [Text] =
     }
 
     var restored = wanted
-    while unreadable.has(restored.id) or collection.any(it => it.id == restored.id) or added.any(it => it.id == restored.id) {
+    while unreadable.has(restored.id)
+        or collection.any(it => it.id == restored.id)
+        or added.any(it => it.id == restored.id) {
       restored.id.add("+")
       restored.title = wanted.name() + restored_note
     }

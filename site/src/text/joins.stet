@@ -3,7 +3,7 @@
 // What's crossed out makes one word, and what stands makes another, so the letters of either may
 // lie between those of the other.
 import unicode
-import ./notation { Glyph }
+import ./notation { Glyph, is_numeral }
 import ./traces { Trace }
 
 // Whether the letter `next` carries on the word of the letter that's just before `between`.
@@ -11,7 +11,7 @@ pub fn is_same_word(between: [Trace], next: Trace) -> Bool {
   claim if not next.is_crossed and reads_on(between, next) { result }
   claim if result { could_be_inside_word(between, next.is_crossed) }
 
-  if between.any(trace => trace.ink is :line_break) and is_capital(next) { return false }
+  if between.any(trace => trace.ink is :line_break) and starts_afresh(next) { return false }
   is_unbroken(between, next) or (not next.is_crossed and is_link(between.filter(stands), next))
 }
 
@@ -22,7 +22,8 @@ pub spec fn reads_on(between: [Trace], next: Trace) -> Bool {
     and left[0].ink is :hyphen
     and left[1..].all(trace => trace.ink is :space | :line_break)
     and left.count(trace => trace.ink is :line_break) == 1
-    and not (next.ink is :letter(:certain(char) | :doubtful(char)) and unicode.is_upper(char))
+    and not (next.ink is :letter(:certain(char) | :doubtful(char))
+      and (unicode.is_upper(char) or is_numeral(char)))
   left.is_empty() or (left.size == 1 and left[0].ink is :apostrophe(_)) or is_split
 }
 
@@ -62,7 +63,7 @@ fn is_unbroken(between: [Trace], next: Trace) -> Bool {
 }
 
 // A word goes on over an apostrophe. It goes on after a hyphen if that ends the line, and the next
-// one starts without a capital.
+// one starts with neither a capital nor a figure.
 fn is_link(gap: [Trace], next: Trace) -> Bool {
   claim if result { could_be_inside_word(gap, next.is_crossed) }
 
@@ -71,13 +72,15 @@ fn is_link(gap: [Trace], next: Trace) -> Bool {
     :apostrophe(_) => gap.size == 1
     :hyphen => gap[1..].all(is_blank)
       and gap.count(trace => trace.ink is :line_break) == 1
-      and not is_capital(next)
+      and not starts_afresh(next)
     else => false
   }
 }
 
-fn is_capital(trace: Trace) -> Bool {
-  trace.ink is :letter(seen) and seen.char() is some(char) and unicode.is_upper(char)
+fn starts_afresh(trace: Trace) -> Bool {
+  trace.ink is :letter(seen)
+    and seen.char() is some(char)
+    and (unicode.is_upper(char) or is_numeral(char))
 }
 
 // An abbreviation may have signs in it, as "&c." does, so only these mark its start.

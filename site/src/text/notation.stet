@@ -46,10 +46,14 @@ pub fn Glyph.is_line_break(self) -> Bool { @token.char == '\n' and not @is_unrea
 pub fn Glyph.is_in_word(self) -> Bool { @is_unread or unicode.is_word_char(@token.char) }
 
 // A digit, a fraction such as ½, or any other character that stands for a number.
+pub fn is_numeral(char: Char) -> Bool {
+  unicode.category(char) is :decimal_number | :letter_number | :other_number
+}
+
 pub fn Glyph.is_figure(self) -> Bool {
   claim if result { not @char().is_space() and @char() != '-' }
 
-  unicode.category(@char()) is :decimal_number | :letter_number | :other_number
+  is_numeral(@char())
 }
 
 pub fn Glyph.role(self) -> Role {

@@ -130,7 +130,9 @@ pub fn without_orphaned_meanings(glyphs: [Glyph]) -> List<Glyph> {
 }
 
 // A double click on "Mr." selects only its letters, so that's all that gets crossed out.
-fn keeps_meaning(glyph: Glyph) -> Bool { not glyph.pen.is_crossed and glyph.char() is not '.' | ':' }
+fn keeps_meaning(glyph: Glyph) -> Bool {
+  not glyph.pen.is_crossed and glyph.char() is not '.' | ':'
+}
 
 // The meaning, with as many of its letters as possible taken from what's on the page.
 fn merged(written: [Glyph], meaning: [Glyph]) -> List<Glyph> {

@@ -127,7 +127,8 @@ fn flowed(glyphs: [Glyph]) -> List<Glyph> {
     blank_from = i + 1
 
     if is_split_word(text, blank, glyph) {
-      if not text[text.size - 1].token.is_escaped { _ = text.pop() }
+      // Without its hyphen, "5-6" would be a number that the writer never wrote.
+      if not (text[text.size - 1].token.is_escaped or glyph.is_figure()) { _ = text.pop() }
       proof mending_word(before, done, blank, glyph)
     } else if is_space_in_meaning(text, blank, glyph) {
       text.push(Glyph { ..made_up(' ', glyph), pen: Pen { is_meaning: true } })
