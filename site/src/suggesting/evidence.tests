@@ -20,6 +20,8 @@ test "nor are the parts of a word that a crossing-out divides" {
   expect counted(["hus-\n~bend~ band"]) == ["husband 1"]
 }
 
+test "a fraction is a part of its word" { expect counted([`2½d [3]½d 4{½}d`]) == ["2½d 1"] }
+
 test "an abbreviation counts as it was written, and not as it was spelled out" {
   expect counted(["recd<received>"]) == ["recd 1"]
 }

@@ -59,6 +59,7 @@ test "the transcriber's own word may be any length, but has to keep the certain 
 
 test "a fraction can be guessed, as any other figure can" {
   expect guessed("2·d<pence>", "2½d") == "2[½]d<pence>" and guessed("2·d", "27d") == "2[7]d"
+  expect guessed("1·½d", "12½d") == "1[2]½d" and guessed(`2{½}d`, "2¼d") == "2[¼]⟪½⟫d"
 }
 
 test "a word that can't fit is refused at once, however many gaps there are" {
