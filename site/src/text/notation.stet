@@ -43,7 +43,11 @@ pub fn Glyph.char(self) -> Char {
 
 pub fn Glyph.is_line_break(self) -> Bool { @token.char == '\n' and not @is_unread }
 
-pub fn Glyph.is_in_word(self) -> Bool { @is_unread or unicode.is_word_char(@token.char) }
+pub fn Glyph.is_in_word(self) -> Bool {
+  claim if @is_figure() { result }
+
+  @is_unread or unicode.is_word_char(@token.char)
+}
 
 // A digit, a fraction such as ½, or any other character that stands for a number.
 pub fn is_numeral(char: Char) -> Bool {
