@@ -31,9 +31,7 @@ pub fn own_guess(word: Word, typed: Str) -> Guess? {
 }
 
 fn can_be_guessed(char: Char) -> Bool {
-  unicode.is_word_char(char)
-    or unicode.category(char) is :other_number
-    or char is ' ' | '-' | '\'' | '’'
+  notation.can_be_in_word(char) or char is ' ' | '-' | '\'' | '’'
 }
 
 // Whether the glyph that comes next after these belongs to the word. A guess's letters belong with

@@ -43,10 +43,12 @@ pub fn Glyph.char(self) -> Char {
 
 pub fn Glyph.is_line_break(self) -> Bool { @token.char == '\n' and not @is_unread }
 
+pub fn can_be_in_word(char: Char) -> Bool { unicode.is_word_char(char) or is_numeral(char) }
+
 pub fn Glyph.is_in_word(self) -> Bool {
   claim if @is_figure() { result }
 
-  @is_unread or unicode.is_word_char(@token.char)
+  @is_unread or can_be_in_word(@token.char)
 }
 
 // A digit, a fraction such as ½, or any other character that stands for a number.
