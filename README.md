@@ -9,6 +9,15 @@ It has no server. Letters are saved in the browser, and **Back up** and **Restor
     stet prove
     stet release        # writes the site to site/dist
 
+## Questions for the owner
+
+Each of these follows a rule that's given below, and can mislead a reader with no warning.
+- **Should an amount that has no legible figure be kept?** `··s<shillings>` reads "s[hillings]", `£··<pounds>` reads "[pounds]", and `xijd<pence>` reads "[pence]". Dots at the start could be kept as an amount, but then `·r<your>` would read "· [you]r". A space after the amount keeps it today.
+- **Should the two exceptions under "Amounts" be narrower?** `1,000lbs<1,000 pounds>` reads "1,[1,]000[ pound]s", `1·s<1 shilling>` loses its unread figure, and `5weight<hundredweight>` loses its 5. A meaning could reach back over a comma between figures, and endings could be a fixed list.
+- **Should the page warn when a meaning takes the place of letters that it doesn't have?** `Sir-` at a line's end and then `yr<your>` reads "[you]r", without "Sir", and `'yr<your>` loses its quotation mark. No rule can tell these from `re-` and `cd<received>`, or from `'tis<it is>`.
+- **Should a letter's restored copy count as another letter?** It does, so their words are counted twice and each is offered the other's. A copy could be left out of the evidence until it's renamed.
+- **Should a single dot before a capital or a figure be an unread letter?** It's a full stop, so `HO.SE` gives "HO" and "SE" as certain words. Otherwise "P.S." and "5.30" would need a backslash.
+
 ## Using it
 
 A first visit opens some invented letters to practice on. Press **New letter**, name the writer, and type line for line. The toolbar and its keys put these signs in, or you can type them.
@@ -58,10 +67,10 @@ The rule has limits:
 
 **The reading version loses nothing that the writer let stand.**
 - Proved: apart from spacing, it has only what the writer let stand and what was supplied, with no letter surer than it was typed. It has all of that in order, apart from hyphens, the letters that a guess replaces, and the words that are spelled out.
-- Proved: each of those words has the whole of its meaning in its place, after any amount, apart from case, spacing and hyphens. A meaning is left out just when it's crossed out, or its word is, with or without the word's stops and colons. The word never reaches back past a space, a dash, a bracket, a quotation mark other than `'` and `’`, a comma or a "…". The proof leaves out a hyphen that ends a line, and a space with punctuation after it. That the second is safe too is only tested.
+- Proved: each of those words has the whole of its meaning in its place, after any amount, apart from case, spacing and hyphens. A meaning is left out just when it's crossed out, or its word is, with or without the word's stops and colons. The word never reaches back past a space, or past a dash, bracket, comma, "…" or quotation mark that stands, apart from `'`, `’` and a hyphen that ends a line. Where punctuation follows the space, that's only tested.
 - Proved: every figure that the writer let stand is there, in order, unless a guess replaces it or it's in an ending such as `2nd<second>`. The same figure in a meaning counts. Setting an amount apart only adds spaces, none of them bracketed, and adds none to a letter that has no figure.
 - Only tested: which characters are figures, that an amount keeps its other signs, doubts, dots and brackets, where its spaces go, and that the two exceptions under "Amounts" get no amount.
-- Only tested: which spaces and hyphens are kept, mending split words, and where paragraphs begin.
+- Only tested: which spaces and hyphens are kept, that two numbers aren't run into one, mending split words, and where paragraphs begin.
 
 **A suggestion always fits the letters marked as certain.**
 - Proved: each certain letter is matched by the same letter in its place, and each uncertain stretch by at least one letter. So "rn" may be taken for "m" only where it's doubtful or unread. The same goes for a guess of your own that's entered in the tray. Case, the long s and the curl of an apostrophe are ignored.
@@ -81,7 +90,7 @@ The rule has limits:
 
 **Work isn't thrown away.**
 - Proved: restoring a backup adds every letter that's missing, going by its writer, title and text, each under an id that no other letter has. A letter is only deleted after a yes to a question.
-- Only tested: saving, undo, work in two tabs, and that older letters and backups read as they did.
+- Only tested: saving, undo, work in two tabs, that a saved letter which can't be read is left alone, and that older letters and backups read as they did.
 
 The proofs stop where the page begins. None covers how the lines are drawn or printed, a download's heading, or that the page hands the rules the right letter, word and version. Page tests read those back.
 
@@ -99,6 +108,7 @@ The proofs stop where the page begins. None covers how the lines are drawn or pr
 - The reading version starts a paragraph at an empty or indented line. It drops a hyphen that splits a word over two lines, unless that's typed as `\-` or the next line starts with a figure, as in "5-6". A word isn't mended over a line that has only crossed-out letters and a hyphen.
 - A letter that differs from its backup, even in its title, is restored beside the one that's there. Both count as evidence until one is deleted.
 - A saved letter that can't be read, because it's damaged or comes from a newer version of the page, isn't shown or backed up. The page says so, and never writes over it.
+- Undo goes back only as far as when the letter was opened, or last changed in another tab.
 - If two tabs change one letter at the same moment, the later save wins.
 
 ## The code
