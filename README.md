@@ -15,7 +15,6 @@ Each of these follows a rule that's given below, and can mislead a reader with n
 - **Should an amount that has no legible figure be kept?** `··s<shillings>` reads "s[hillings]", `£··<pounds>` reads "[pounds]", and `xijd<pence>` reads "[pence]". Dots at the start could be kept as an amount, but then `·r<your>` would read "· [you]r". A space after the amount keeps it today.
 - **Should the two exceptions under "Amounts" be narrower?** `1,000lbs<1,000 pounds>` reads "1,[1,]000[ pound]s", `1·s<1 shilling>` loses its unread figure, and `5weight<hundredweight>` loses its 5. A meaning could reach back over a comma between figures, and endings could be a fixed list.
 - **Should the page warn when a meaning takes the place of letters that it doesn't have?** `Sir-` at a line's end and then `yr<your>` reads "[you]r", without "Sir", and `'yr<your>` loses its quotation mark. No rule can tell these from `re-` and `cd<received>`, or from `'tis<it is>`.
-- **Should a letter's restored copy count as another letter?** It does, so their words are counted twice and each is offered the other's. A copy could be left out of the evidence until it's renamed.
 - **Should a single dot before a capital or a figure be an unread letter?** It's a full stop, so `HO.SE` gives "HO" and "SE" as certain words. Otherwise "P.S." and "5.30" would need a backslash.
 
 ## Using it
@@ -38,6 +37,14 @@ With the caret at an uncertain word, the tray under the editor offers up to six 
 The tray writes the unread and doubtful letters that a guess replaces between `⟪` and `⟫`, unless they were one dot for each letter of the guess. Suggestions go by those letters, and taking the guess back restores them. There are two limits:
 - Brackets with no `⟪ ⟫` after them, such as those typed by hand or in a letter that was saved earlier, don't say what was seen. Each supplied letter stands for one unread letter, so taking back `b[ett]er` gives `b···er`.
 - A guess that's edited by hand is read as it then stands. If `⟪ ⟫` still follow its brackets, it stands for what's in them, and deleting the guess shows those letters again. If not, it's as if it had been typed by hand.
+
+### Restored copies
+
+A letter that differs from its backup, even in its title, is restored beside the one that's there, with "(from a backup)" in its title. It's a copy for as long as that note is there, whatever else is changed in either letter.
+- A letter and its copies get no suggestions from one another.
+- For the writer's other letters, and in **Writer's words**, only the original counts. If that's deleted or can't be read, the copy that was restored first counts in its place.
+- An open copy that doesn't count says so. Taking the note out of its title makes it a letter of its own. Typing the note in the title of a letter that was never restored does nothing.
+- Older versions of the page didn't record which letter a copy was restored beside. If another copy of the same letter has since become a letter of its own, their titles decide which of the two it belongs to, and failing that it goes with the first.
 
 ### Amounts
 
@@ -83,6 +90,10 @@ The rule has limits:
 - Checked on every call: marking a stretch or changing a word in the tray leaves every other stray mark stray, so `hous]e` doesn't turn into a certain "house".
 - Only tested: that two words aren't taken for one, against the reading version, finding stray marks, counting a word's uses, that a guess at the word before breaks no tie, and which spellings of a name are the same writer.
 
+**A letter and its copies count as one.**
+- Proved: the letters that are searched for a word never include the open letter's original or any of its copies, nor two letters with the same original. A copy is searched only if its original and every earlier copy have gone. None of the writer's other letters is left out.
+- Only tested: telling which letter is a copy of which, and which copy is the earliest, through any run of backups, restores, new titles and deletions.
+
 **No guess changes what was seen, or what's suggested.**
 - Proved: making, changing or taking back a guess of any length leaves the same certain, doubtful and unread letters in the same places, to find words and suggestions from. Two texts that agree on those, and on whether a mark is stray, have the same words and give the same evidence. That the text which is written back agrees with the old one is checked on every call.
 - Proved: taking a guess back removes all of that word's guess, and changes nothing outside the word.
@@ -106,14 +117,13 @@ The proofs stop where the page begins. None covers how the lines are drawn or pr
 - Any `⟪` or `⟫` in a letter or a backup from before they were signs is the writer's own, and is given a backslash when that's opened.
 - A letter with a mark that's never closed, or never opened, gives no evidence, and its Copy, Download and Print are off until that's mended. The browser's own Print gives only a line that says which mark it is. Marking a stretch or changing a word in the tray is refused if it would write over such a mark or close it, unless that's the mark that is being put on or taken off.
 - The reading version starts a paragraph at an empty or indented line. It drops a hyphen that splits a word over two lines, unless that's typed as `\-` or the next line starts with a figure, as in "5-6". A word isn't mended over a line that has only crossed-out letters and a hyphen.
-- A letter that differs from its backup, even in its title, is restored beside the one that's there. Both count as evidence until one is deleted.
 - A saved letter that can't be read, because it's damaged or comes from a newer version of the page, isn't shown or backed up. The page says so, and never writes over it.
 - Undo goes back only as far as when the letter was opened, or last changed in another tab.
 - If two tabs change one letter at the same moment, the later save wins.
 
 ## The code
 
-In site/src, `text/` reads and rewrites the notation and says which letters join up, `versions/` makes the two versions, `suggesting/` finds evidence and fits words, and `letters/` has the saved type, backups and samples. None of those has a var or a view, and the longer proofs are in a `proofs/` beside their code. `state/` and `views/` are the page.
+In site/src, `text/` reads and rewrites the notation and says which letters join up, `versions/` makes the two versions, `suggesting/` finds evidence and fits words, and `letters/` has the saved type, backups, copies and samples. None of those has a var or a view, and the longer proofs are in a `proofs/` beside their code. `state/` and `views/` are the page.
 
 It uses Stet's look, panes, tree view, data table, tabs, combobox, dialogs, toasts, tooltips, file button, undo and icons. Three parts that might have fitted are left out:
 - code_view's `CodeField` colors only programming languages, and doesn't wrap lines. The editor is a textarea over a colored copy of its text instead.

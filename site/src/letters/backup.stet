@@ -1,5 +1,6 @@
 // The whole collection as one file, to keep safe or to pass to another volunteer.
 import json { Json }
+import ./copies { given_title, note }
 import ./letter { Letter }
 
 data Backup { transcribed_letters: List<Letter> }
@@ -15,11 +16,6 @@ pub fn decode(file: Str) -> List<Letter>? {
     Letter { ..it, text: it.text.replace("\r\n", "\n").replace("\r", "\n") }
   })
 }
-
-const restored_note = " (from a backup)"
-
-// The title, less the note that a letter gets when it's restored beside another.
-fn given_title(letter: Letter) -> Text { letter.name().replace(restored_note, "") }
 
 // The letters to add, so that the collection has every letter in the backup. One that has been
 // changed on either side is added beside the one that's here. So is one whose id belongs to a saved
@@ -43,7 +39,7 @@ pub fn missing_from(
     any it in collection.list() + result {
       it.writer == wanted.writer
         and it.text == wanted.text
-        and (given_title(it) == given_title(wanted) or it.title == wanted.name() + restored_note)
+        and (given_title(it) == given_title(wanted) or it.title == "{wanted.name()} {note}")
     }
   }
 
@@ -53,18 +49,24 @@ pub fn missing_from(
       continue
     }
 
-    var restored = wanted
-    while unreadable.has(restored.id)
-        or collection.any(it => it.id == restored.id)
-        or added.any(it => it.id == restored.id) {
-      restored.id.add("+")
-      restored.title = wanted.name() + restored_note
-    }
-
-    added.push(restored)
+    taken = unreadable.list() + collection.map(it => it.id) + added.map(it => it.id)
+    added.push(if taken.has(wanted.id) { as_copy(wanted, backup, taken) } else { wanted })
   }
 
   added
+}
+
+// Its id comes after that of any earlier copy, and isn't one that the backup still needs.
+fn as_copy(wanted: Letter, backup: [Letter], taken: [Text]) -> Letter {
+  ids = taken.list() + backup.map(it => it.id)
+  var id = "{wanted.id}+"
+  while ids.any(other => other.starts_with(id)) { id.add("+") }
+  Letter {
+    ..wanted,
+    id,
+    title: "{wanted.name()} {note}",
+    copy_of: copies.original_id(wanted, backup),
+  }
 }
 
 fn is_same_work(a: Letter, b: Letter) -> Bool {
@@ -111,5 +113,12 @@ test "letters that go back and forth between two volunteers don't multiply" {
 test "a title that was corrected in the backup is restored beside the old one" {
   here = Letter { id: "a", title: "1847", text: "Sir" }
   expect missing_from([here], [Letter { ..here, title: "1841" }])
-    == [Letter { id: "a+", title: "1841 (from a backup)", text: "Sir" }]
+    == [Letter { id: "a+", title: "1841 (from a backup)", text: "Sir", copy_of: "a" }]
+}
+
+test "a letter of its own in the backup isn't made a copy by one that's restored before it" {
+  here = Letter { id: "a", title: "To Tom", text: "house" }
+  own = Letter { id: "a+", title: "To Jane", text: "home", copy_of: "a" }
+  expect missing_from([here], [Letter { ..here, text: "horse" }, own]).map(it => it.title)
+    == ["To Tom (from a backup)", "To Jane"]
 }

@@ -2,14 +2,17 @@
 import json { Json }
 import unicode
 import ../text/notation
+import ./copies { counts, original_id }
 
 // `text` is the transcription as it was typed. `started` only puts a writer's letters in order.
+// `copy_of` is the id of the original, for a letter that was restored beside another.
 pub data Letter {
   key id: Text,
   writer: Text = "",
   title: Text = "",
   text: Text = "",
   started: Int = 0,
+  copy_of: Text? = none,
 }
 
 pub Letter is Json {
@@ -52,17 +55,38 @@ pub fn other_letters_by_writer(letter: Letter, collection: [Letter]) -> List<Let
     other.id != letter.id and other.writer_key() == letter.writer_key()
   }
 
+  // A letter and its copies are no evidence for one another.
+  claim every other in result {
+    original_id(other, collection) != original_id(letter, collection)
+  }
+
+  // No letter is counted twice, as itself and a copy or as two copies.
+  claim every one in result {
+    every other in result {
+      one.id == other.id or original_id(one, collection) != original_id(other, collection)
+    }
+  }
+
+  claim every other in result { collection.has(other) and counts(other, collection) }
   claim if letter.writer_key().is_empty() { result.is_empty() }
   claim every other in collection {
     result.has(other)
       or other.id == letter.id
+      or original_id(other, collection) == original_id(letter, collection)
+      or not counts(other, collection)
       or other.writer_key() != letter.writer_key()
       or letter.writer_key().is_empty()
   }
 
   writer = letter.writer_key()
   if writer.is_empty() { return [] }
-  collection.filter(other => other.id != letter.id and other.writer_key() == writer)
+  original = original_id(letter, collection)
+  collection.filter(other => {
+    other.id != letter.id
+      and other.writer_key() == writer
+      and original_id(other, collection) != original
+      and counts(other, collection)
+  })
 }
 
 // One writer's letters, under the name that's on the first of them.

@@ -3,6 +3,7 @@ import json { Json }
 import page
 import storage
 import ../letters/backup
+import ../letters/copies
 import ../letters/letter { Letter }
 import ../letters/samples { samples }
 
@@ -47,7 +48,10 @@ task add_samples_once {
 
 pub fn set_text(id: Str, text: Str) { @saved.change(id, it => it.text = text) }
 
-pub fn set_title(id: Str, title: Str) { @saved.change(id, it => it.title = title) }
+pub fn set_title(id: Str, title: Str) {
+  note_originals()
+  @saved.change(id, it => it.title = title)
+}
 
 pub fn set_writer(id: Str, writer: Str) { @saved.change(id, it => it.writer = writer) }
 
@@ -62,7 +66,19 @@ pub fn start_letter() {
   turn_to(id)
 }
 
-pub fn remove(id: Str) { @saved.remove(id) }
+pub fn remove(id: Str) {
+  note_originals()
+  @saved.remove(id)
+}
+
+// An older page's copy is traced by its title, so that's settled before a title changes or goes.
+fn note_originals() {
+  all = copy @letters
+  for older in all.filter(it => copies.is_copy(it) and it.copy_of is none) {
+    original = copies.original_id(older, all)
+    @saved.change(older.id, it => it.copy_of = copy original)
+  }
+}
 
 // Returns how many letters were added.
 pub fn restore(from_backup: [Letter]) -> Int {

@@ -40,3 +40,14 @@ label :global(input:is(:hover, :focus, :placeholder-shown)) {
 button {
   color: var(--muted-foreground);
 }
+
+.uncounted {
+  display: flex;
+  align-items: center;
+  gap: 0.5rem;
+  margin: 0;
+  padding: 0.4rem 1rem;
+  border-top: 1px solid var(--border);
+  background: var(--shelf);
+  font-size: 0.85rem;
+}

@@ -3,6 +3,7 @@ import icons { Icon }
 import unicode
 import widgets/combobox
 import widgets/dialog
+import ../letters/copies
 import ../letters/letter { Letter }
 import ../state/collection
 
@@ -69,4 +70,12 @@ pub view Heading(open: Letter) {
       <Icon name={icons.trash_2}/>
     </button>
   </header>
+  if not copies.counts(open, collection.letters) {
+    <p class="uncounted" role="status">
+      <Icon name={icons.info}/>
+      <span>
+        "This is a copy, and doesn't count as evidence. Taking “{copies.note}” out of its title makes it a letter of its own."
+      </span>
+    </p>
+  }
 }
