@@ -55,6 +55,27 @@ test "nor the word before a space, when a crossing-out leaves it starting with a
   expect read_out("it came ~today~. Yr<Your> ~son~:") == "it came. Y[ou]r:"
 }
 
+test "nor a word that ends the line before with a dash" {
+  expect read_out("I am well-\nyr<your> son") == "I am well- y[ou]r son"
+  expect read_out("I-\nwch<which> ····-\nyr<your>") == "I- w[hi]ch ····- y[ou]r"
+  expect read_out("well-\n<your> well-\n  yr<your>") == "well- [your] well-\n\ny[ou]r"
+  expect read_out("hus-\nband-\nyr<your> well-\nre-\ncd<received>")
+    == "husband- y[ou]r well- rec[eive]d"
+  expect read_out("10l-\nbs<pounds> R·-\ncd<received>") == "10l- [pound]s R·- [re]c[eive]d"
+
+  // This is the rule's limit.
+  expect read_out("X-\nmas<Christmas> X<Christ>-\nmas") == "X- [Christ]mas [Christ]mas"
+}
+
+test "a split word is still mended if its meaning begins with it, or takes none of its letters" {
+  expect read_out("Re-\ncd<received> Gov-\nt<Government> well\\-\nyr<your>")
+    == "Rec[eive]d Gov[ernmen]t well-y[ou]r"
+  expect read_out("\{R}[e]-\ncd<received> Gov-\nern-\nt<Government> 'Re-\ncd<received>")
+    == "R\u{323}[e]c[eive]d Govern[men]t Rec[eive]d"
+  expect read_out("5sh-\ngs<shillings> 1·-\ns<shillings> 2-\nnd<second> yr<your>-\nsn<son>")
+    == "5 sh[illin]gs 1· s[hillings] [seco]nd y[ou]rs[o]n"
+}
+
 test "a meaning stands for the whole of its word, with any stops, slashes and colons" {
   expect read_out("P.S.<postscript> a/c<account> w:ch<which>") == "P[o]S[tscript] ac[count] w[hi]ch"
 }
