@@ -316,3 +316,38 @@ test "a meaning reads the same, however its words are spaced" (
   short = typed_from(["21st", "21s", "oth", "&"], [pick])
   expect read_out("a {short}<{spaced}> b") == read_out("a {short}<{plain}> b")
 }
+
+// What may end a line before a hyphen, and the letters that it stands for.
+const line_ends: List<(Text, Text)> = [
+  ("re", "re"),
+  ("c", "c"),
+  (`{r}[e]`, "re"),
+  ("[R]⟪·⟫^e^", "re"),
+  ("r~x~e", "re"),
+  ("r·", "r?"),
+  ("··", "??"),
+  ("well", "well"),
+  ("we'll", "we'll"),
+  ("rc", "rc"),
+]
+
+test "a meaning takes in just the earlier lines that it begins with" (
+  first: u8,
+  more: List<u8>,
+  gap: u8,
+  pick: u8,
+) {
+  lines = ([first].list() + more).map(it => line_ends[it % line_ends.size])
+  hyphen = typed_from(["-\n", "- \n", "-\n  ", "-\n~x~ ", "~x~-\n"], [gap])
+  meaning = typed_from(["Received", "rerecord", "welled", "r·d", "the record"], [pick])
+  short = "d<{meaning}>"
+
+  var kept = 0
+  while not meaning.lower_ascii().starts_with(lines[kept..].map(it => it.1).join("")) { kept += 1 }
+
+  // The rest reads as it would before a capital.
+  before = lines[..kept].map(it => it.0 + hyphen).join("")
+  expect read_out("so " + lines.map(it => it.0 + hyphen).join("") + short)
+    == read_out("so {before}Z").trim_suffix("Z")
+      + read_out(lines[kept..].map(it => it.0).join("") + short)
+}
