@@ -14,7 +14,6 @@ It has no server. Letters are saved in the browser, and **Back up** and **Restor
 Each of these follows a rule that's given below, and can mislead a reader with no warning.
 - **Should an amount that has no legible figure be kept?** `··s<shillings>` reads "s[hillings]", `£··<pounds>` reads "[pounds]", and `xijd<pence>` reads "[pence]". Dots at the start could be kept as an amount, but then `·r<your>` would read "· [you]r". A space after the amount keeps it today.
 - **Should the two exceptions under "Amounts" be narrower?** `1,000lbs<1,000 pounds>` reads "1,[1,]000[ pound]s", `1·s<1 shilling>` loses its unread figure, and `5weight<hundredweight>` loses its 5. A meaning could reach back over a comma between figures, and endings could be a fixed list.
-- **Should the page warn when a meaning takes the place of letters that it doesn't have?** `Sir-` at a line's end and then `yr<your>` reads "[you]r", without "Sir", and `'yr<your>` loses its quotation mark. No rule can tell these from `re-` and `cd<received>`, or from `'tis<it is>`.
 - **Should a single dot before a capital or a figure be an unread letter?** It's a full stop, so `HO.SE` gives "HO" and "SE" as certain words. Otherwise "P.S." and "5.30" would need a backslash.
 
 ## Using it
@@ -45,6 +44,15 @@ A letter that differs from its backup, even in its title, is restored beside the
 - For the writer's other letters, and in **Writer's words**, only the original counts. If that's deleted or can't be read, the copy that was restored first counts in its place.
 - An open copy that doesn't count says so. Taking the note out of its title makes it a letter of its own. Typing the note in the title of a letter that was never restored does nothing.
 - Older versions of the page didn't record which letter a copy was restored beside. If another copy of the same letter has since become a letter of its own, their titles decide which of the two it belongs to, and failing that it goes with the first.
+
+### A hyphen at the end of the line before an abbreviation
+
+What's typed can't tell a dash from a split word, so there's one rule:
+- A meaning takes in the part before a line-end hyphen only if it begins with that part, ignoring case and any sign in front of either. Doubtful and supplied letters count as letters, and an unread one matches nothing. So `Re-` and then `cd<received>` read "Rec[eive]d".
+- Otherwise the part stays, with its hyphen and spacing, as it does before a capital. So `well-` and then `yr<your>` read "well- y[ou]r". Over several lines, the meaning takes in as many as it begins with.
+- Numbers go by the rule for amounts. So `10-` and then `lbs<pounds>` read "10 [pound]s", and `2-` and then `nd<second>` read "[seco]nd".
+
+Its limit is a split abbreviation whose meaning doesn't begin with the first part. `X-` and then `mas<Christmas>` read "X- [Christ]mas". Type `X<Christ>-` and then `mas` instead. A dash after a word that the meaning does begin with is taken for a hyphen, so `you-` and then `yr<your>` lose the "you". Type `you\-` to keep it.
 
 ### Amounts
 
@@ -77,6 +85,7 @@ The rule has limits:
 - Proved: each of those words has the whole of its meaning in its place, after any amount, apart from case, spacing and hyphens. A meaning is left out just when it's crossed out, or its word is, with or without the word's stops and colons. The word never reaches back past a space, or past a dash, bracket, comma, "…" or quotation mark that stands, apart from `'`, `’` and a hyphen that ends a line. Where punctuation follows the space, that's only tested.
 - Proved: every figure that the writer let stand is there, in order, unless a guess replaces it or it's in an ending such as `2nd<second>`. The same figure in a meaning counts. Setting an amount apart only adds spaces, none of them bracketed, and adds none to a letter that has no figure.
 - Only tested: which characters are figures, that an amount keeps its other signs, doubts, dots and brackets, where its spaces go, and that the two exceptions under "Amounts" get no amount.
+- Only tested: that a meaning never swallows letters from the line before, unless it begins with them.
 - Only tested: which spaces and hyphens are kept, that two numbers aren't run into one, mending split words, and where paragraphs begin.
 
 **A suggestion always fits the letters marked as certain.**
@@ -116,7 +125,7 @@ The proofs stop where the page begins. None covers how the lines are drawn or pr
 - Doubtful letters that a suggestion agrees with stay doubtful. Those that it replaces become supplied.
 - Any `⟪` or `⟫` in a letter or a backup from before they were signs is the writer's own, and is given a backslash when that's opened.
 - A letter with a mark that's never closed, or never opened, gives no evidence, and its Copy, Download and Print are off until that's mended. The browser's own Print gives only a line that says which mark it is. Marking a stretch or changing a word in the tray is refused if it would write over such a mark or close it, unless that's the mark that is being put on or taken off.
-- The reading version starts a paragraph at an empty or indented line. It drops a hyphen that splits a word over two lines, unless that's typed as `\-` or the next line starts with a figure, as in "5-6". A word isn't mended over a line that has only crossed-out letters and a hyphen.
+- The reading version starts a paragraph at an empty or indented line. It drops a hyphen that splits a word over two lines, unless that's typed as `\-` or the next line starts with a figure, as in "5-6". Before a capital, it's a dash, and keeps its spacing too. A word isn't mended over a line that has only crossed-out letters and a hyphen.
 - A saved letter that can't be read, because it's damaged or comes from a newer version of the page, isn't shown or backed up. The page says so, and never writes over it.
 - Undo goes back only as far as when the letter was opened, or last changed in another tab.
 - If two tabs change one letter at the same moment, the later save wins.

@@ -102,7 +102,7 @@ pub fn set_apart(glyphs: [Glyph]) -> List<Glyph> {
 }
 
 // An amount is all of an abbreviation up to its last figure, with any unread dots after that.
-fn amount_size(word: [Glyph], meaning: [Glyph]) -> Int? {
+pub fn amount_size(word: [Glyph], meaning: [Glyph]) -> Int? {
   claim if result is some(size) { 0 < size <= word.size and figures(word[size..]).is_empty() }
   claim if result is none {
     has_in_order(spelling(meaning), figures(word)) or is_ordinal(word, meaning)

@@ -5,6 +5,7 @@ import ../text/marks { Pen }
 import ../text/notation { Glyph, made_up }
 import ./abbreviations { abbreviated, last_word, outside, spelling, with_meanings, without_orphans }
 import ./amounts { figures, has_in_order, ordinals }
+import ./dashes { starts_after_dashes }
 import ./version { Version }
 
 part proofs/reading
@@ -38,6 +39,9 @@ pub fn reading_version(glyphs: [Glyph]) -> Version {
   running = flowed(lowered)
   spaced = amounts.set_apart(running)
   text = abbreviations.spelled_out(spaced)
+  prove spaced.all(glyph => is_space(glyph) or (not glyph.pen.is_crossed and meant.has(glyph)))
+  prove meant.all(glyph => not glyph.pen.is_meaning) == shown.all(glyph => not glyph.pen.is_meaning)
+  prove if meant.all(glyph => not glyph.pen.is_meaning) { text == spaced and lowered == meant }
   proof spaces_never_stand(spaced)
   proof spaces_never_stand(running)
   proof excusing_more(abbreviated(spaced), excused, text, spaced)
@@ -100,6 +104,14 @@ fn stands(glyph: Glyph) -> Bool { not is_blank(glyph) and glyph.char() != '-' }
 
 // Leaves out what's crossed out, and runs the lines together.
 fn flowed(glyphs: [Glyph]) -> List<Glyph> {
+  // A meaning is only known whole once its own lines have been run together.
+  mended = run_together(glyphs, Set())
+  after_dashes = starts_after_dashes(glyphs, mended)
+  if after_dashes.is_empty() { mended } else { run_together(glyphs, after_dashes) }
+}
+
+// A word that starts at one of the bytes in `after_dashes` isn't joined to the line before.
+fn run_together(glyphs: [Glyph], after_dashes: Set<Int>) -> List<Glyph> {
   claim result.filter(stands) == glyphs.filter(stands)
   claim every glyph in result { not glyph.pen.is_crossed }
   claim every glyph in result { glyphs.has(glyph) or is_space(glyph) }
@@ -126,7 +138,7 @@ fn flowed(glyphs: [Glyph]) -> List<Glyph> {
     blank = glyphs[blank_from..i]
     blank_from = i + 1
 
-    if is_split_word(text, blank, glyph) {
+    if is_split_word(text, blank, glyph) and not after_dashes.has(glyph.token.at) {
       // Without its hyphen, "5-6" would be a number that the writer never wrote.
       if not (text[text.size - 1].token.is_escaped or glyph.is_figure()) { _ = text.pop() }
       proof mending_word(before, done, blank, glyph)

@@ -63,7 +63,8 @@ test "nor a word that ends the line before with a dash" {
     == "husband- y[ou]r well- rec[eive]d"
   expect read_out("10l-\nbs<pounds> R·-\ncd<received>") == "10l- [pound]s R·- [re]c[eive]d"
 
-  // This is the rule's limit.
+  // These are the rule's limits, and what the README says to type instead.
+  expect read_out("you-\nyr<your> you\\-\nyr<your>") == "your you-y[ou]r"
   expect read_out("X-\nmas<Christmas> X<Christ>-\nmas") == "X- [Christ]mas [Christ]mas"
 }
 
