@@ -70,6 +70,11 @@ test "that room is at the end of the word, even one with gaps, and not past a da
     == ["rec..d<|> it", "re-\ncd<|> it", "yr<|>—and"]
 }
 
+test "nor is it in the middle of a number" {
+  expect [spell_out("|1,000lbs, so"), spell_out("May |1,2nd")]
+    == ["1,000lbs<|>, so", "May 1<|>,2nd"]
+}
+
 test "an unread letter replaces the selection" {
   (source, selection) = split("hous|x|.")
   expect with_caret(with_unread_letter(source, selection)) == "hous·|."

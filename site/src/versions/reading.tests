@@ -121,10 +121,19 @@ test "an amount that comes near to either exception is kept" {
   expect read_out("1·th<tenth> 2's<two's>") == "1· t[ent]h 2 [two]'s"
 }
 
+test "a comma with a figure before it and exactly three after it is a part of its number" {
+  expect read_out("1,000lbs<1,000 pounds> £1,000,000<1,000,000 pounds>")
+    == "1,000[ pound]s 1,000,000[ pounds]"
+  expect read_out("1,000lbs<pounds> May 1,2nd<second>") == "1,000 [pound]s May 1,[seco]nd"
+  expect read_out("2,000lbs<1,000 pounds> 1,000th<thousandth>")
+    == "2,000 [1,000 pound]s [thousand]th"
+  expect read_out("1,1847th<1847th> May,100th<hundredth>") == "1,1847th May,[hundred]th"
+}
+
 test "the limits of the rules are as the README gives them" {
   expect read_out("5weight<hundredweight> 5weight<5 hundredweight>")
     == "[hundred]weight 5[ hundred]weight"
-  expect read_out("xijd<pence> 1,000lbs<1,000 pounds>") == "[pence] 1,[1,]000[ pound]s"
+  expect read_out("xijd<pence>") == "[pence]"
   expect read_out("end.Yr<Your> end. Yr<Your>") == "Y[ou]r end. Y[ou]r"
 }
 
