@@ -272,6 +272,24 @@ test "an amount and its unit read as each would alone" (first: u8, more: List<u8
   expect read_out("abt<about>" + amount + unit) == "ab[ou]t " + reading
 }
 
+const marked_figures: List<Text> = ["1", "0", `{3}`, "[4]", "^5^", "[6]⟪·⟫", "~9~7"]
+
+test "a number that its meaning repeats is read once, however it's grouped" (
+  groups: List<(u8, u8)>,
+) {
+  // `number` is the last of the numbers that the commas leave.
+  var typed = "2", number = "2"
+  for (size, pick) in groups {
+    picks = List.filled_by([3, 3, 3, 1, 2, 4][size % 6], i => u8.wrap(pick + i))
+    group = typed_from(marked_figures, picks)
+    figures = notation.text_of(figures_in(group.replace("9", "")))
+    typed.add(",{group}")
+    number = if picks.size == 3 { "{number},{figures}" } else { figures }
+  }
+
+  expect read_out("{typed}lbs<{number} pounds>") == read_out("{typed}[ pound]s")
+}
+
 test "sums that run together read as if the crossed-out ones weren't there" (
   picks: List<(u8, u8, Bool)>,
 ) {
