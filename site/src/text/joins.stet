@@ -89,6 +89,35 @@ pub fn comes_before_word(glyph: Glyph) -> Bool {
   match unicode.category(char) {
     :dash_punctuation | :open_punctuation | :close_punctuation | :initial_punctuation => true
     :final_punctuation => char != '’'
-    else => char.is_space() or char is '"' | ',' | ';' | '!' | '?' | '¡' | '¿' | '…'
+    else => char.is_space()
+      or char is '"' | ';' | '!' | '?' | '¡' | '¿' | '…'
+      or (char == ',' and not glyph.is_in_number)
   }
 }
+
+// Makes each comma such as the one in "1,000" a part of its number.
+pub fn with_numbers_joined(glyphs: [Glyph]) -> List<Glyph> {
+  claim result.size == glyphs.size
+  claim every at, glyph in glyphs {
+    result[at] == Glyph { ..glyph, is_in_number: result[at].is_in_number }
+  }
+
+  claim every at, glyph in result { glyph.is_in_number == parts_thousands(glyphs, at) }
+
+  List.filled_by(glyphs.size, at => Glyph { ..glyphs[at], is_in_number: parts_thousands(glyphs, at) })
+}
+
+// Whether a reader finds a comma at `at`, with a figure before it and exactly three after it.
+fn parts_thousands(glyphs: [Glyph], at: Int) -> Bool {
+  if glyphs[at].char() != ',' or not is_read(glyphs[at]) { return false }
+  before = glyphs[..at].last_where(is_read) else return false
+  after = glyphs[at + 1..]
+  end = after.find_where(glyph => is_read(glyph) and not is_own_figure(glyph)) else after.size
+  is_own_figure(before) and after[..end].count(is_read) == 3
+}
+
+fn is_read(glyph: Glyph) -> Bool {
+  not glyph.is_replaced() and (not glyph.pen.is_crossed or glyph.char().is_space())
+}
+
+fn is_own_figure(glyph: Glyph) -> Bool { glyph.is_figure() and not glyph.pen.is_meaning }

@@ -1,6 +1,6 @@
 // What the toolbar's buttons do to the text at the caret.
 import ./dots
-import ./joins { comes_before_word, is_same_word }
+import ./joins { comes_before_word, is_same_word, with_numbers_joined }
 import ./marks { Mark, Pen }
 import ./notation { Glyph, parse }
 import ./rewrite { Edit, rewritten }
@@ -81,7 +81,7 @@ pub fn spelling_out(source: Str, caret: Int) -> Edit {
     return stepped_out(source, caret + closer, :meaning)
   }
 
-  end = word_end(parse(source), caret) else source.size
+  end = word_end(with_numbers_joined(parse(source)), caret) else source.size
   typed = notation.tokens(source.chars.list()).filter(token => caret <= token.at < end)
   if typed.first_where(token => token.is_mark() and token.char == '<') is some(opener) {
     Edit { text: source, caret: opener.end() }

@@ -29,8 +29,14 @@ pub type Role =
   | supplied  // A guess, or a part of what an abbreviation stands for.
 
 // One character of the letter, with the marks that it stands inside. A guess and the letters that
-// it replaces are `paired`.
-pub data Glyph { token: Token, pen: Pen = Pen {}, is_unread: Bool = false, is_paired: Bool = false }
+// it replaces are `paired`. A comma is `in_number` once joins.with_numbers_joined finds it to be.
+pub data Glyph {
+  token: Token,
+  pen: Pen = Pen {},
+  is_unread: Bool = false,
+  is_paired: Bool = false,
+  is_in_number: Bool = false,
+}
 
 // Spacing that nobody typed, to go before `next`.
 pub fn made_up(char: Char, next: Glyph) -> Glyph {

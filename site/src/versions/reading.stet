@@ -1,6 +1,6 @@
 // The reading version, which says what the writer meant to say, in running paragraphs.
 import unicode
-import ../text/joins { comes_before_word }
+import ../text/joins { comes_before_word, with_numbers_joined }
 import ../text/marks { Pen }
 import ../text/notation { Glyph, made_up }
 import ./abbreviations { abbreviated, last_word, outside, spelling, with_meanings, without_orphans }
@@ -12,7 +12,7 @@ part proofs/reading
 
 pub fn reading_version(glyphs: [Glyph]) -> Version {
   // A guess takes the place of the letters that it replaces.
-  spec meant = glyphs.filter(glyph => not glyph.is_replaced()).map(in_line)
+  spec meant = with_numbers_joined(glyphs).filter(glyph => not glyph.is_replaced()).map(in_line)
 
   // Apart from spacing, it only has what the writer let stand, and no letter is surer than it was.
   claim every glyph in result.glyphs() {
@@ -34,11 +34,13 @@ pub fn reading_version(glyphs: [Glyph]) -> Version {
   spec standing = outside(ordinals(flowed(without_orphans(meant))), meant).filter(stands)
   claim has_in_order(spelling(result.glyphs()), figures(standing))
 
-  shown = glyphs.filter(glyph => not glyph.is_replaced())
+  shown = with_numbers_joined(glyphs).filter(glyph => not glyph.is_replaced())
   lowered = abbreviations.without_orphaned_meanings(shown.map(in_line))
   running = flowed(lowered)
   spaced = amounts.set_apart(running)
   text = abbreviations.spelled_out(spaced)
+  prove lowered.all(glyph => meant.has(glyph))
+  prove running.all(glyph => is_space(glyph) or (not glyph.pen.is_crossed and meant.has(glyph)))
   prove spaced.all(glyph => is_space(glyph) or (not glyph.pen.is_crossed and meant.has(glyph)))
   prove meant.all(glyph => not glyph.pen.is_meaning) == shown.all(glyph => not glyph.pen.is_meaning)
   prove if meant.all(glyph => not glyph.pen.is_meaning) { text == spaced and lowered == meant }
@@ -67,13 +69,15 @@ spec fn word_so_far(glyphs: [Glyph]) -> [Glyph] {
   if begins_word(before, last) { [last] } else { word_so_far(before) + [last] }
 }
 
-// A word begins after a space or most punctuation, but not after a hyphen that ends a line.
+// A word begins after a space or most punctuation, but not after a hyphen that ends a line, or a
+// comma in a number.
 spec fn begins_word(before: [Glyph], next: Glyph) -> Bool {
   last = before.find_last_where(glyph => not is_blank(glyph)) else return true
   blank = before[last + 1..]
   match before[last].char() {
     '-' => blank.count(glyph => glyph.is_line_break()) != 1
-    '"' | ',' | ';' | '!' | '?' | '¡' | '¿' | '…' => true
+    ',' if not before[last].is_in_number => true
+    '"' | ';' | '!' | '?' | '¡' | '¿' | '…' => true
     char if is_dash_bracket_or_quote(char) => true
     else => blank.any(is_space) and next.char() is not ',' | '.' | ';' | ':' | '!' | '?' | ')'
   }

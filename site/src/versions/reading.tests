@@ -126,7 +126,7 @@ test "a comma with a figure before it and exactly three after it is a part of it
     == "1,000[ pound]s 1,000,000[ pounds]"
   expect read_out("1,000lbs<pounds> May 1,2nd<second>") == "1,000 [pound]s May 1,[seco]nd"
   expect read_out("2,000lbs<1,000 pounds> 1,000th<thousandth>")
-    == "2,000 [1,000 pound]s [thousand]th"
+    == "2,000 [1,000 pound]s th[ousandth]"
   expect read_out("1,1847th<1847th> May,100th<hundredth>") == "1,1847th May,[hundred]th"
 }
 
