@@ -130,6 +130,13 @@ test "a comma with a figure before it and exactly three after it is a part of it
   expect read_out("1,1847th<1847th> May,100th<hundredth>") == "1,1847th May,[hundred]th"
 }
 
+test "unread dots straight after a currency sign are an amount, whatever the meaning is" {
+  expect read_out("I paid £··<pounds> 5s<shillings>") == "I paid £·· [pounds] 5 s[hillings]"
+  expect read_out("$·<dollars> €..<euros> £·5<15 pounds>")
+    == "$· [dollars] €·· [euros] £·5 [15 pounds]"
+  expect read_out("£<pounds> ·r<your> £l·<pounds>") == "[pounds] [you]r [pounds]"
+}
+
 test "the limits of the rules are as the README gives them" {
   expect read_out("5weight<hundredweight> 5weight<5 hundredweight>")
     == "[hundred]weight 5[ hundred]weight"
