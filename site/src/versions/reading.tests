@@ -279,6 +279,21 @@ test "an amount and its unit read as each would alone" (first: u8, more: List<u8
   expect read_out("abt<about>" + amount + unit) == "ab[ou]t " + reading
 }
 
+test "an unread sum and its unit read as each would alone, whatever the meaning" (
+  sign: u8,
+  dots: u8,
+  more: List<u8>,
+  pick: u8,
+) {
+  amount = typed_from(["£", "$", "€", "¥", "₹", `{£}`, "[£]", "abt£", "5s£"], [sign])
+    + typed_from(["·", "···", "..", "^·^", "~5~·", "·-\n·"], [dots])
+    + typed_from(amount_pieces, more.first_items(2))
+  unit = typed_from(units.list() + ["<£1 5s>", "s<¾ 1 shillings>", "th<tenth>"], [pick])
+  reading = "{read_out(amount)} {read_out(unit)}"
+  expect read_out(amount + unit) == reading
+  expect read_out("abt<about>" + amount + unit) == "ab[ou]t " + reading
+}
+
 const marked_figures: List<Text> = ["1", "0", `{3}`, "[4]", "^5^", "[6]⟪·⟫", "~9~7"]
 
 test "a number that its meaning repeats is read once, however it's grouped" (
