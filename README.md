@@ -12,7 +12,7 @@ It has no server. Letters are saved in the browser, and **Back up** and **Restor
 ## Questions for the owner
 
 Each of these follows a rule that's given below, and can mislead a reader with no warning.
-- **Should an amount that has no legible figure be kept?** `··s<shillings>` reads "s[hillings]", `£··<pounds>` reads "[pounds]", and `xijd<pence>` reads "[pence]". Dots at the start could be kept as an amount, but then `·r<your>` would read "· [you]r". A space after the amount keeps it today.
+- **Should an amount that has no legible figure be kept?** `··s<shillings>` reads "s[hillings]", and `xijd<pence>` reads "[pence]". Dots at the start could be kept as an amount, but then `·r<your>` would read "· [you]r". A space after the amount keeps it today.
 - **Should the two exceptions under "Amounts" be narrower?** `1·s<1 shilling>` loses its unread figure, and `5weight<hundredweight>` loses its 5. Endings could be a fixed list.
 - **Should a single dot before a capital or a figure be an unread letter?** It's a full stop, so `HO.SE` gives "HO" and "SE" as certain words. Otherwise "P.S." and "5.30" would need a backslash.
 
@@ -58,6 +58,7 @@ Its limit is a split abbreviation whose meaning doesn't begin with the first par
 
 What's typed can't always tell an amount from part of a word, so there's one rule:
 - If an abbreviation has a figure, all of it up to its last figure is an amount, along with any unread dots straight after that. Fractions such as ½ are figures, and so are doubtful and supplied ones.
+- Unread dots straight after a currency sign are an amount too, along with the sign, whatever the meaning is. So `£··<pounds>` reads "£·· [pounds]", and neither exception below applies to it.
 - A comma with a figure before it and exactly three after it is part of its number. So `1,000lbs<1,000 pounds>` reads "1,000[ pound]s", and `May 1,2nd<second>` reads "May 1,[seco]nd".
 - The reading version keeps the amount, with its doubts, dots and brackets. Then comes one space, and then the meaning, which stands only for the rest of the abbreviation. If another meaning ends straight before the amount, a space goes there too. Neither is bracketed, so `5s<shillings>6d<pence>` reads "5 s[hillings] 6 [pence]".
 - There are two exceptions, where the meaning stands for the figures too. One is a meaning that has the same figures itself, in order, with or without others, as in `5s<5 shillings>` and `'47<1847>`. The other is an ending: two or more letters, and nothing else, follow the last figure, and the meaning ends with them, as in `2nd<second>`. Case and a final full stop are ignored.
@@ -84,7 +85,7 @@ The rule has limits:
 **The reading version loses nothing that the writer let stand.**
 - Proved: apart from spacing, it has only what the writer let stand and what was supplied, with no letter surer than it was typed. It has all of that in order, apart from hyphens, the letters that a guess replaces, and the words that are spelled out.
 - Proved: each of those words has the whole of its meaning in its place, after any amount, apart from case, spacing and hyphens. A meaning is left out just when it's crossed out, or its word is, with or without the word's stops and colons. The word never reaches back past a space, or past a dash, bracket, comma, "…" or quotation mark that stands, apart from `'`, `’`, a comma in a number and a hyphen that ends a line. Where punctuation follows the space, that's only tested.
-- Proved: every figure that the writer let stand is there, in order, unless a guess replaces it or it's in an ending such as `2nd<second>`. The same figure in a meaning counts. Setting an amount apart only adds spaces, none of them bracketed, and adds none to a letter that has no figure.
+- Proved: every figure that the writer let stand is there, in order, unless a guess replaces it or it's in an ending such as `2nd<second>`. The same figure in a meaning counts. Setting an amount apart only adds spaces, none of them bracketed, and adds none to a letter that has no figure and no unread dot after a currency sign. The amount that's found in a word takes in every such dot.
 - Only tested: which characters are figures, which commas are in numbers, that no figure is read twice when a meaning repeats its number, that an amount keeps its other signs, doubts, dots and brackets, where its spaces go, and that the two exceptions under "Amounts" get no amount.
 - Only tested: that a meaning never swallows letters from the line before, unless it begins with them.
 - Only tested: which spaces and hyphens are kept, that two numbers aren't run into one, mending split words, and where paragraphs begin.

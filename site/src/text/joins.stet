@@ -104,7 +104,10 @@ pub fn with_numbers_joined(glyphs: [Glyph]) -> List<Glyph> {
 
   claim every at, glyph in result { glyph.is_in_number == parts_thousands(glyphs, at) }
 
-  List.filled_by(glyphs.size, at => Glyph { ..glyphs[at], is_in_number: parts_thousands(glyphs, at) })
+  List.filled_by(glyphs.size, at => Glyph {
+    ..glyphs[at],
+    is_in_number: parts_thousands(glyphs, at),
+  })
 }
 
 // Whether a reader finds a comma at `at`, with a figure before it and exactly three after it.

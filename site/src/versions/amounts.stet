@@ -55,7 +55,9 @@ pub fn set_apart(glyphs: [Glyph]) -> List<Glyph> {
     glyphs.has(glyph) or (glyph.char() == ' ' and glyph.role() is :certain)
   }
 
-  claim if glyphs.all(glyph => not glyph.is_figure()) { result == glyphs }
+  spec has_sum = glyphs.any(glyph => glyph.is_figure())
+    or any at in 0..glyphs.size { is_unread_sum(glyphs, at) }
+  claim has_sum or result == glyphs
 
   // A meaning then stands for no more than it did, and costs no figure but an ordinal's.
   claim every glyph in abbreviated(result) { abbreviated(glyphs).has(glyph) }
@@ -69,12 +71,15 @@ pub fn set_apart(glyphs: [Glyph]) -> List<Glyph> {
     invariant rest.size <= glyphs.size and glyphs == done + rest
     invariant every glyph in ordinals(rest) { excused.has(glyph) }
     invariant without_spaces(text) == without_spaces(done) and has_kept(text, done, excused)
-    invariant text == done or glyphs.any(glyph => glyph.is_figure())
+    invariant text == done or has_sum
 
     spec before = text
     proof finding_first(rest, start, opens, closes)
     if amount_size(rest[start..opens], rest[opens..closes]) is some(size) {
       end = start + size
+      prove if last_unread_sum(rest[start..opens]) is some(at) {
+        is_unread_sum(glyphs, done.size + start + at)
+      }
 
       // Any text so far ends with a meaning, which the amount mustn't run on from.
       if text.size > 0 and is_one_word(rest[..end]) { text.push(made_up(' ', rest[0])) }
@@ -83,7 +88,7 @@ pub fn set_apart(glyphs: [Glyph]) -> List<Glyph> {
       text.push(made_up(' ', rest[end]))
       text.extend(rest[end..closes])
       proof keeping_amount(before, done, excused, gap, rest, start, end, opens, closes)
-      prove without_spaces(text) == without_spaces(done + rest[..end] + rest[end..closes])
+      proof adding_only_spaces(before, done, gap, rest, end, closes)
     } else {
       text.extend(rest[..closes])
       proof keeping_whole(before, done, excused, rest, start, opens, closes)
@@ -101,17 +106,44 @@ pub fn set_apart(glyphs: [Glyph]) -> List<Glyph> {
   text
 }
 
-// An amount is all of an abbreviation up to its last figure, with any unread dots after that.
+// An amount is all of an abbreviation up to its last figure or unread sum, with any unread dots
+// after that.
 pub fn amount_size(word: [Glyph], meaning: [Glyph]) -> Int? {
   claim if result is some(size) { 0 < size <= word.size and figures(word[size..]).is_empty() }
   claim if result is none {
     has_in_order(spelling(meaning), figures(word)) or is_ordinal(word, meaning)
   }
 
-  end = (try word.find_last_where(glyph => glyph.is_figure())) + 1
+  // No meaning stands for an unread sum, or for any of the dots that it goes on with.
+  claim every at in 0..word.size {
+    if is_unread_sum(word, at) {
+      result is some(size) and at < size and not (word.get(size) is some(next) and next.is_unread)
+    }
+  }
+
+  figure = word.find_last_where(glyph => glyph.is_figure())
+  sum = last_unread_sum(word)
+  if sum is none {
+    ending = word[(try figure) + 1..]
+    if has_figures_of(meaning, word) or is_ending_of(ending, meaning) { return none }
+  }
+
+  end = max(figure else 0, sum else 0) + 1
   after = word[end..]
-  if has_figures_of(meaning, word) or is_ending_of(after, meaning) { return none }
   end + (after.find_where(glyph => not glyph.is_unread) else after.size)
+}
+
+fn last_unread_sum(word: [Glyph]) -> Int? {
+  for at in reverse 0..word.size {
+    if is_unread_sum(word, at) { return at }
+  }
+
+  none
+}
+
+// Whether the glyph at `at` is an unread dot that's straight after a currency sign, as in "£··".
+fn is_unread_sum(glyphs: [Glyph], at: Int) -> Bool {
+  at > 0 and glyphs[at].is_unread and unicode.category(glyphs[at - 1].char()) is :currency_symbol
 }
 
 // As in "5s<5 shillings>". The meaning may have other figures too, as in "'47<1847>".

@@ -131,6 +131,24 @@ proof fn keeping_amount(
     == figures(outside(excused, done + plain + amount))
 }
 
+proof fn adding_only_spaces(
+  text: [Glyph],
+  done: [Glyph],
+  gap: [Glyph],
+  rest: [Glyph],
+  end: Int,
+  closes: Int,
+) {
+  require 0 <= end < closes <= rest.size
+  require without_spaces(text) == without_spaces(done) and gap.all(glyph => glyph.char() == ' ')
+
+  claim without_spaces(text + gap + rest[..end] + [made_up(' ', rest[end])] + rest[end..closes])
+    == without_spaces(done + rest[..closes])
+
+  prove without_spaces(gap).is_empty()
+  prove done + rest[..closes] == done + rest[..end] + rest[end..closes]
+}
+
 proof fn adding_figures(text: [Glyph], done: [Glyph], excused: [Glyph], more: [Glyph]) {
   require has_in_order(spelling(text), figures(outside(excused, done)))
   claim has_in_order(spelling(text + more), figures(outside(excused, done + more)))
