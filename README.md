@@ -9,13 +9,6 @@ It has no server. Letters are saved in the browser, and **Back up** and **Restor
     stet prove
     stet release        # writes the site to site/dist
 
-## Questions for the owner
-
-Each of these follows a rule that's given below, and can mislead a reader with no warning.
-- **Should an amount that has no legible figure be kept?** `··s<shillings>` reads "s[hillings]", and `xijd<pence>` reads "[pence]". Dots at the start could be kept as an amount, but then `·r<your>` would read "· [you]r". A space after the amount keeps it today.
-- **Should the two exceptions under "Amounts" be narrower?** `1·s<1 shilling>` loses its unread figure, and `5weight<hundredweight>` loses its 5. Endings could be a fixed list.
-- **Should a single dot before a capital or a figure be an unread letter?** It's a full stop, so `HO.SE` gives "HO" and "SE" as certain words. Otherwise "P.S." and "5.30" would need a backslash.
-
 ## Using it
 
 A first visit opens some invented letters to practice on. Press **New letter**, name the writer, and type line for line. The toolbar and its keys put these signs in, or you can type them.
@@ -66,7 +59,9 @@ What's typed can't always tell an amount from part of a word, so there's one rul
 The rule has limits:
 - A number that the meaning puts in words is read twice. `£5<five pounds>` reads "£5 [five pounds]", and `2d<second>` reads "2 [secon]d".
 - A unit whose meaning ends with all of its letters is taken for an ending, and loses its figures. `5weight<hundredweight>` has no 5 in the reading version. Type `5weight<5 hundredweight>` to keep it.
-- Roman numerals that are typed as letters aren't figures, so `xijd<pence>` reads "[pence]".
+- Roman numerals that are typed as letters aren't figures, so `xijd<pence>` reads "[pence]". Type `xijd<xij pence>` to keep them.
+- Unread dots that follow neither a figure nor a currency sign aren't an amount, so `··s<shillings>` reads "s[hillings]". Type `··s<·· shillings>` to keep them.
+- A meaning that has the figures stands for any dots beside them too, so `1·s<1 shilling>` loses its unread figure. Type `1·s<shillings>` to keep it.
 - A meaning doesn't reach back past a hyphen, or any other comma. In either exception, what's before that stays in front, so `10-12lbs<10-12 pounds>` has its "10-" twice. Type `10-12lbs<pounds>` instead. A fraction is a figure and an unread dot isn't, so the same goes for `1,000½lbs` and `1,0·0lbs`.
 - If a new paragraph begins inside a meaning, the exceptions go by the part before that.
 
@@ -102,7 +97,7 @@ The rule has limits:
 - Only tested: that two words aren't taken for one, against the reading version, finding stray marks, counting a word's uses, that a guess at the word before breaks no tie, and which spellings of a name are the same writer.
 
 **A letter and its copies count as one.**
-- Proved: the letters that are searched for a word never include the open letter's original or any of its copies, nor two letters with the same original. A copy is searched only if its original and every earlier copy have gone. None of the writer's other letters is left out.
+- Proved: the letters that are searched for a word never include the open letter's original or any of its copies, nor two letters with the same original. A copy is searched only if its original and every earlier copy have gone. No other letter by the writer is left out.
 - Only tested: telling which letter is a copy of which, and which copy is the earliest, through any run of backups, restores, new titles and deletions.
 
 **No guess changes what was seen, or what's suggested.**
@@ -118,9 +113,9 @@ The proofs stop where the page begins. None covers how the lines are drawn or pr
 
 ## Where the brief was silent
 
-- A single dot that ends a word is a full stop, as are those in "P.S.", "5.30" and "a.m.". `·` is always an unread letter, and a backslash makes any sign the writer's own, as in `\.` or `\[`. The writer's own square brackets show as ［ ］.
+- A single dot that ends a word is a full stop, as are those in "P.S.", "5.30" and "a.m.". So is the one in `HO.SE`, which gives "HO" and "SE" as certain words. Type `HO·SE` instead: `·` is always an unread letter, and a backslash makes any sign the writer's own, as in `\.` or `\[`. The writer's own square brackets show as ［ ］.
 - What an abbreviation stands for isn't on the page, so the line-for-line copy leaves it out. It's never evidence, though the abbreviation itself is.
-- A meaning stands for the whole word before it, apart from an amount. That takes in any stops, colons, slashes, apostrophes and signs such as & or *, as in `P.S.<postscript>` and `a/c<account>`. So `end.Yr<Your>` is one abbreviation, and reads without "end." unless a space is typed after the stop.
+- A meaning stands for the whole word before it, apart from an amount. That takes in any stops, colons, slashes, apostrophes and signs such as & or *, as in `P.S.<postscript>` and `a/c<account>`. So `end.Yr<Your>` is one abbreviation, and reads without "end." unless a space is typed after the stop. Likewise `'yr<your>` loses its quotation mark. Type `'yr<'your>` to keep it.
 - A crossed-out abbreviation takes its meaning with it. Its stops and colons needn't be crossed out for that, but any that aren't stay, so `~Mr~.<Mister>` leaves a full stop.
 - A word goes on past a crossing-out, as it does in the reading version. So `hus-` at the end of a line and `~bend~ band` on the next are "husband".
 - Crossed-out words aren't evidence, since they're often false starts. A letter that names no writer neither gives nor gets suggestions.

@@ -21,6 +21,13 @@ test "one transcription gives both versions" {
   expect tab.texts(css(".sheet .is-supplied")) == ["[ou]", "[us]"]
 }
 
+test "a meaning keeps the word and the sum before it, and changes no line of the copy" {
+  tab = first_visit()
+  tab.type(editor(), "I am well-\nyr<your> 1,000lbs<1,000 pounds> cost £··<pounds>")
+  expect faithful_lines(tab) == ["I am well-", "yr 1,000lbs cost £··"]
+  expect paragraphs(tab) == ["I am well- y[ou]r 1,000[ pound]s cost £·· [pounds]"]
+}
+
 test "an empty letter says where its versions will be" {
   tab = first_visit()
   tab.type(editor(), "")

@@ -22,6 +22,14 @@ test "nor are the parts of a word that a crossing-out divides" {
 
 test "a fraction is a part of its word" { expect counted([`2½d [3]½d 4{½}d`]) == ["2½d 1"] }
 
+test "a dot before a capital is a full stop, unless it's typed as an unread letter" {
+  expect counted(["HO.SE"]) == ["HO 1", "SE 1"] and counted(["HO·SE"]) == []
+}
+
+test "a dash before an abbreviation changes no evidence, and nor does a comma in a number" {
+  expect counted(["well-\nyr<your> 1,000lbs<pounds>"]) == ["wellyr 1", "1 1", "000lbs 1"]
+}
+
 test "an abbreviation counts as it was written, and not as it was spelled out" {
   expect counted(["recd<received>"]) == ["recd 1"]
 }

@@ -140,7 +140,13 @@ test "unread dots straight after a currency sign are an amount, whatever the mea
 test "the limits of the rules are as the README gives them" {
   expect read_out("5weight<hundredweight> 5weight<5 hundredweight>")
     == "[hundred]weight 5[ hundred]weight"
-  expect read_out("xijd<pence>") == "[pence]"
+  expect read_out("xijd<pence> xijd<xij pence>") == "[pence] xij[ pence]"
+  expect read_out("··s<shillings> ··s<·· shillings>") == "s[hillings] ··[ ]s[hillings]"
+  expect read_out("1·s<1 shilling> 1·s<shillings>") == "1[ ]s[hilling] 1· s[hillings]"
+  expect read_out("10-12lbs<10-12 pounds> 10-12lbs<pounds>") == "10-1[0-1]2[ pound]s 10-12 [pound]s"
+  expect read_out("1,000½lbs<1,000½ pounds> 1,000½lbs<pounds>")
+    == "1,[1,]000½[ pound]s 1,000½ [pound]s"
+  expect read_out("'yr<your> 'yr<'your>") == "y[ou]r 'y[ou]r"
   expect read_out("end.Yr<Your> end. Yr<Your>") == "Y[ou]r end. Y[ou]r"
 }
 
