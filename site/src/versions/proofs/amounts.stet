@@ -62,7 +62,6 @@ proof fn keeping_whole(
 
   claim has_kept(text + rest[..closes], done + rest[..closes], excused)
 
-  prove text + rest[..closes] == text + plain + word + meaning
   prove done + rest[..closes] == done + plain + word + meaning
   adding_abbreviation(text, plain, word, meaning)
   adding_abbreviation(done, plain, word, meaning)
@@ -84,7 +83,6 @@ proof fn keeping_whole(
     == figures(outside(excused, done + plain)) + figures(outside(excused, word))
   prove spelling(with_meanings(text + plain + word + meaning))
     == spelling(with_meanings(text) + plain) + spelling(meaning)
-  prove has_kept(text + plain + word + meaning, done + plain + word + meaning, excused)
 }
 
 proof fn keeping_amount(
@@ -113,7 +111,6 @@ proof fn keeping_amount(
   claim has_kept(grown, done + rest[..closes], excused)
 
   prove rest[start..opens] == amount + unit
-  prove grown == text + gap + plain + amount + [space] + unit + meaning
   prove done + rest[..closes] == done + plain + amount + unit + meaning
   adding_abbreviation(text, gap + plain + amount + [space], unit, meaning)
   adding_abbreviation(done, plain, amount + unit, meaning)
@@ -146,7 +143,6 @@ proof fn adding_only_spaces(
     == without_spaces(done + rest[..closes])
 
   prove without_spaces(gap).is_empty()
-  prove done + rest[..closes] == done + rest[..end] + rest[end..closes]
 }
 
 proof fn adding_figures(text: [Glyph], done: [Glyph], excused: [Glyph], more: [Glyph]) {
