@@ -1,6 +1,6 @@
 # Old Letter Transcriber
 
-A page for typing up handwritten letters. You type a letter once, marking what's crossed out, added, doubtful or unreadable, and get both a line-for-line copy and a smooth reading version. For a word that you can't read, it suggests words from the same writer's other letters, and quotes the line that each comes from.
+A page for typing up handwritten letters. You type a letter once, marking what's crossed out, added, doubtful or unreadable, and get both a line-for-line copy and a smooth reading version. For a word that you can't read, it suggests words from the letter itself and the same writer's others, and quotes the line that each comes from.
 
 It has no server. Letters are saved in the browser, and **Back up** and **Restore** move them to another. It's written in Stet, whose pages are experimental, and has only been tried in Chromium.
 
@@ -23,6 +23,8 @@ A first visit opens some invented letters to practice on. Press **New letter**, 
 | An abbreviation with an amount | `5s<shillings>` | 5s | 5 s[hillings] |
 | Your guess | `ho[us]e` | ho[us]e | ho[us]e |
 | A guess, and what was seen in its place | `ho[m]⟪rn⟫e` | ho[m]e | ho[m]e |
+| A new page | `#` on a line of its own | ⟨page 2⟩ | left out |
+| Your note | `\|seal torn\|` | ⟨seal torn⟩ | ⟨seal torn⟩ |
 
 With the caret at an uncertain word, the tray under the editor offers up to six that fit. The closest comes first, then one that the writer has used after the same word, then the commonest. Take one, supply your own, or take a guess back. Either version can be copied, downloaded or printed.
 
@@ -30,12 +32,28 @@ The tray writes the unread and doubtful letters that a guess replaces between `�
 - Brackets with no `⟪ ⟫` after them, such as those typed by hand or in a letter that was saved earlier, don't say what was seen. Each supplied letter stands for one unread letter, so taking back `b[ett]er` gives `b···er`.
 - A guess that's edited by hand is read as it then stands. If `⟪ ⟫` still follow its brackets, it stands for what's in them, and deleting the guess shows those letters again. If not, it's as if it had been typed by hand.
 
+### Pages and notes
+
+Neither is the writer's text, which is read just as it would be without them.
+- A line with only `#` on it, spaces aside, turns the page, and two in a row leave a blank one. Any other `#` is the writer's, and so is `\#`.
+- If a letter has several pages, the line-for-line copy heads each one. Lines are numbered from 1 on each page, and named with it, as in "page 2, line 1". The reading version runs on over a page turn.
+- A note opens and closes on one line, or else its `|` is a stray mark. `\|` is a plain bar, in a note or out of one. No other sign means anything in a note, and its words are never evidence, unread or guessed. Its square brackets show as ［ ］, since they supply nothing.
+- The line-for-line copy has each note where it was typed. The reading version sets it off by spaces, after any word, meaning or punctuation that it would part, and leaves it out if it's inside a crossing-out.
+- A space after a note doesn't indent its line. In the reading version, a space before one doesn't keep punctuation from its word, so `he had |blot|, and` reads "he had, ⟨blot⟩ and".
+- A line with only notes on it has no number, and the text runs over it. Spaces, and signs such as `~`, don't make it the writer's.
+- The **Page** button never cuts a line in two: it turns the page after the caret's line, or before it if the caret is at its start. The **Note** button begins a note at the caret or after the selection, and steps out of one.
+- Any `#` or `|` in a letter or a backup from before they were signs is the writer's own, and is given a backslash when that's opened.
+
+### The open letter's own words
+
+They count by the same rules as another letter's, from any page, even if it names no writer or is a copy. So it gives none while it has a stray mark. They're counted in with the rest, in the tray and in **Writer's words**. The line that's quoted is one where the word follows the same word, if there is one, and for choice it's from "This letter".
+
 ### Restored copies
 
 A letter that differs from its backup, even in its title, is restored beside the one that's there, with "(from a backup)" in its title. It's a copy for as long as that note is there, whatever else is changed in either letter.
 - A letter and its copies get no suggestions from one another.
-- For the writer's other letters, and in **Writer's words**, only the original counts. If that's deleted or can't be read, the copy that was restored first counts in its place.
-- An open copy that doesn't count says so. Taking the note out of its title makes it a letter of its own. Typing the note in the title of a letter that was never restored does nothing.
+- For the writer's other letters, and in their **Writer's words**, only the original counts. If that's deleted or can't be read, the copy that was restored first counts in its place.
+- An open copy that doesn't count for other letters says so. Taking the note out of its title makes it a letter of its own. Typing the note in the title of a letter that was never restored does nothing.
 - Older versions of the page didn't record which letter a copy was restored beside. If another copy of the same letter has since become a letter of its own, their titles decide which of the two it belongs to, and failing that it goes with the first.
 
 ### A hyphen at the end of the line before an abbreviation
@@ -90,11 +108,15 @@ The rule has limits:
 - Proved: taking a guess changes no certain letter, and all that it adds to a version counts as supplied, apart from letters that an earlier guess had replaced. The word then reads as the one that was chosen, apart from case, and nothing outside it changes. That the text which is written back has just those letters and marks is checked on every call.
 - Only tested: that no word which fits is missed or refused, against slow models, the order of the list, a guess's capitals, and that the text which is written back hides just the letters that the guess replaces.
 
-**Earlier guesses never count as evidence.**
+**Earlier guesses never count as evidence, in the open letter or any other, and no use of a word is counted twice.**
 - Proved: every suggested word is in another letter by the same writer, with none of its letters supplied, doubtful or unread, and the same is true of each use that's counted. Swapping a letter's guessed characters for any others changes neither the words found in it nor which of them count.
 - Proved: only whole words count, so "ho" from `ho[us]e` doesn't. A word has all of its letters, and takes in any that run on from it: directly, over an apostrophe, past a crossing-out with no space in it, or after a hyphen that ends a line, unless the next is a capital or a figure. No letter is left out of the words, and a transcription's evidence is all of its words that stand and are certain, or none if it has a stray mark.
 - Checked on every call: marking a stretch or changing a word in the tray leaves every other stray mark stray, so `hous]e` doesn't turn into a certain "house".
 - Only tested: that two words aren't taken for one, against the reading version, finding stray marks, counting a word's uses, that a guess at the word before breaks no tie, and which spellings of a name are the same writer.
+
+**A page turn or a note is never taken for the writer's text.**
+- Putting one in, changing it or taking it out changes none of the writer's words in either version, nor which words are suggested, nor their order.
+- Making, changing or taking back a guess never loses or alters one.
 
 **A letter and its copies count as one.**
 - Proved: the letters that are searched for a word never include the open letter's original or any of its copies, nor two letters with the same original. A copy is searched only if its original and every earlier copy have gone. No other letter by the writer is left out.
@@ -118,7 +140,7 @@ The proofs stop where the page begins. None covers how the lines are drawn or pr
 - A meaning stands for the whole word before it, apart from an amount. That takes in any stops, colons, slashes, apostrophes and signs such as & or *, as in `P.S.<postscript>` and `a/c<account>`. So `end.Yr<Your>` is one abbreviation, and reads without "end." unless a space is typed after the stop. Likewise `'yr<your>` loses its quotation mark. Type `'yr<'your>` to keep it.
 - A crossed-out abbreviation takes its meaning with it. Its stops and colons needn't be crossed out for that, but any that aren't stay, so `~Mr~.<Mister>` leaves a full stop.
 - A word goes on past a crossing-out, as it does in the reading version. So `hus-` at the end of a line and `~bend~ band` on the next are "husband".
-- Crossed-out words aren't evidence, since they're often false starts. A letter that names no writer neither gives nor gets suggestions.
+- Crossed-out words aren't evidence, since they're often false starts. A letter that names no writer only gets suggestions from itself, and gives none to any other.
 - Doubtful letters that a suggestion agrees with stay doubtful. Those that it replaces become supplied.
 - Any `⟪` or `⟫` in a letter or a backup from before they were signs is the writer's own, and is given a backslash when that's opened.
 - A letter with a mark that's never closed, or never opened, gives no evidence, and its Copy, Download and Print are off until that's mended. The browser's own Print gives only a line that says which mark it is. Marking a stretch or changing a word in the tray is refused if it would write over such a mark or close it, unless that's the mark that is being put on or taken off.
