@@ -57,6 +57,26 @@ test "a letter that was saved before ⟪ and ⟫ were signs reads as it did, eve
   expect tab.value("Title") == "To Tom" and faithful_lines(tab) == ["ho[m]⟪··⟫e"]
 }
 
+test "nor has one from before # and | were signs any pages or notes, saved or backed up" {
+  old = `{"stet_version":2,"id":"old","text":"a |b| c\n#\nd\\|e"}`
+  tab = first_visit()
+  if each(false, true) {
+    restore_from(tab, `{"transcribed_letters":[` + old + "]}")
+  } else {
+    tab.store_file("letters/old", old)
+    tab.reload()
+    wait(1s)
+  }
+
+  turn_to(tab, "Untitled letter")
+  tab.type("Title", "To Tom")
+  wait(1s)
+  tab.reload()
+  wait(1s)
+  expect faithful_lines(tab) == ["a |b| c", "#", `d\|e`]
+  expect paragraphs(tab) == [`a |b| c # d\|e`] and tab.is_enabled("Copy")
+}
+
 test "the page says so when it can't save" {
   tab = first_visit()
   expect tab.count(css(".app > .alert")) == 0

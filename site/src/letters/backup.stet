@@ -91,6 +91,19 @@ test "⟪ and ⟫ are the writer's own in a backup from before they were signs, 
   expect decode(encode(letters)) == letters
 }
 
+test "so are # and |, in a backup of either earlier version" {
+  version = each("", `"stet_version":2,`)
+  expect decode(`{"transcribed_letters":[{` + version + `"id":"a","text":"|b|\n#\nd\\|e"}]}`)
+    == [Letter { id: "a", text: "\\|b\\|\n\\#\nd\\\\\\|e" }]
+  letters = [Letter { id: "a", text: "|b|\n#\nd\\|e" }]
+  expect decode(encode(letters)) == letters
+}
+
+test "a copy in a backup of the last version keeps its original, and what was seen" {
+  file = `{"transcribed_letters":[{"stet_version":2,"id":"a+","text":"[m]⟪x⟫","copy_of":"a"}]}`
+  expect decode(file) == [Letter { id: "a+", text: "[m]⟪x⟫", copy_of: "a" }]
+}
+
 test "restoring twice adds nothing more, and no two letters share an id" (
   here: List<Letter>,
   backup: List<Letter>,

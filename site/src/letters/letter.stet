@@ -17,9 +17,33 @@ pub data Letter {
 
 pub Letter is Json {
   is_saved = true
-  version = 2
-  fn upgrade(take old: LetterV1) -> Letter {
+  version = 3
+  fn upgrade(take old: LetterV2) -> Letter {
     Letter {
+      id: old.id,
+      writer: old.writer,
+      title: old.title,
+      text: notation.with_aside_signs_escaped(old.text),
+      started: old.started,
+      copy_of: old.copy_of,
+    }
+  }
+}
+
+// A letter as it was saved before # and | were signs of the notation.
+data LetterV2 {
+  key id: Text,
+  writer: Text = "",
+  title: Text = "",
+  text: Text = "",
+  started: Int = 0,
+  copy_of: Text? = none,
+}
+
+pub LetterV2 is Json {
+  version = 2
+  fn upgrade(take old: LetterV1) -> LetterV2 {
+    LetterV2 {
       id: old.id,
       writer: old.writer,
       title: old.title,
@@ -29,7 +53,7 @@ pub Letter is Json {
   }
 }
 
-// A letter as it was saved before ⟪ and ⟫ were signs of the notation.
+// And before ⟪ and ⟫ were.
 data LetterV1 {
   key id: Text,
   writer: Text = "",

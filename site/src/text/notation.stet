@@ -94,7 +94,9 @@ pub fn Glyph.is_replaced(self) -> Bool {
 pub fn Glyph.is_replacement(self) -> Bool { @is_paired and @role() is :supplied }
 
 // Whether a backslash before this character is an escape, and not a part of the letter.
-pub fn can_be_escaped(char: Char) -> Bool { is_mark(char) or char is '\\' | '.' | '·' | '-' }
+pub fn can_be_escaped(char: Char) -> Bool {
+  is_mark(char) or char is '\\' | '.' | '·' | '-' | '#' | '|'
+}
 
 // Letters, digits, spaces, line breaks and all punctuation but the signs of the notation.
 pub fn is_ordinary(char: Char) -> Bool { not is_mark(char) and char != '\\' }
@@ -207,17 +209,22 @@ proof fn marks_are_not_ordinary(typed: [Token]) {
 }
 
 // Makes ⟪ and ⟫ stand for themselves, in a transcription from before they were signs.
-pub fn with_seen_signs_escaped(source: Str) -> Text {
-  var text = ""
-  for token in tokens(source.chars.list()) {
-    if token.char is '⟪' | '⟫' {
-      // A backslash before one was the writer's own too.
-      text.add(if token.is_escaped { `\\\` } else { `\` })
-    } else if token.is_escaped {
-      text.add(`\`)
+pub fn with_seen_signs_escaped(source: Str) -> Text { with_escaped(source, ['⟪', '⟫']) }
+
+// The same, for # and |.
+pub fn with_aside_signs_escaped(source: Str) -> Text { with_escaped(source, ['#', '|']) }
+
+// Saved letters are upgraded by this, so it doesn't go by what the signs are today.
+fn with_escaped(source: Str, signs: [Char]) -> Text {
+  var text = "", follows_lone_backslash = false
+  for char in source.chars {
+    // A backslash before one was the writer's own too.
+    if signs.has(char) {
+      text.add(if follows_lone_backslash { `\\` } else { `\` })
     }
 
-    text.push_char(token.char)
+    text.push_char(char)
+    follows_lone_backslash = char == '\\' and not follows_lone_backslash
   }
 
   text

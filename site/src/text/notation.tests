@@ -62,3 +62,15 @@ test "a transcription from before ⟪ and ⟫ were signs reads as it did" (picks
   expect roles(upgraded) == roles(alike)
   expect with_seen_signs_escaped(alike) == alike
 }
+
+test "a transcription from before # and | were signs reads as it did" (picks: List<u8>) {
+  pieces = ["a", ".", " ", "\n", "\\", "[", "]", "⟪", "#", "|"]
+  source = picks.map(pick => pieces[pick % pieces.size]).join("")
+  upgraded = with_aside_signs_escaped(source)
+
+  // They were read as % and * still are.
+  alike = source.replace("#", "%").replace("|", "*")
+  expect shown(upgraded).replace("#", "%").replace("|", "*") == shown(alike)
+  expect roles(upgraded) == roles(alike)
+  expect with_aside_signs_escaped(alike) == alike
+}
