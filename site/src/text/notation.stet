@@ -5,21 +5,26 @@
 // A guess may be followed by the unread and doubtful letters that it replaces, as in ho[m]⟪rn⟫e.
 //
 // Marks are independent of each other, so they may nest or overlap, and run over a line's end. A
-// backslash makes the next sign stand for itself.
+// backslash makes the next sign stand for itself. Page turns and |notes| are in asides.stet.
 import unicode
+import ./asides { Part }
 import ./dots
 import ./marks { Pen, is_mark }
 import ./replacements
 
 // One character of a transcription, less any backslash. `at` is the byte where it starts.
-pub data Token { char: Char, at: Int, is_escaped: Bool = false }
+pub data Token { char: Char, at: Int, is_escaped: Bool = false, part: Part = :writers }
 
 // The byte after the token.
 pub fn Token.end(self) -> Int {
   @at + @char.utf8_size() + if @is_escaped { 1 } else { 0 }
 }
 
-pub fn Token.is_mark(self) -> Bool { not @is_escaped and is_mark(@char) }
+pub fn Token.is_writers(self) -> Bool { @part is :writers }
+
+pub fn Token.is_note(self) -> Bool { @part is :note_opener | :note | :note_closer }
+
+pub fn Token.is_mark(self) -> Bool { not @is_escaped and is_mark(@char) and @is_writers() }
 
 // How far a glyph can be trusted.
 pub type Role =
@@ -46,6 +51,8 @@ pub fn made_up(char: Char, next: Glyph) -> Glyph {
 pub fn Glyph.char(self) -> Char {
   if @is_unread { dots.unread } else { @token.char }
 }
+
+pub fn Glyph.is_writers(self) -> Bool { @token.is_writers() }
 
 pub fn Glyph.is_line_break(self) -> Bool { @token.char == '\n' and not @is_unread }
 
@@ -185,20 +192,46 @@ pub fn glyphs_of(tokens: [Token]) -> List<Glyph> {
   glyphs
 }
 
+// Every token of a transcription, each with the part that it belongs to.
+pub fn typed_in(source: Str) -> List<Token> { asides.sorted_out(tokens(source.chars.list())) }
+
+// The writer's text, which is all that words and evidence are found from.
 pub fn parse(source: Str) -> List<Glyph> {
-  // Nothing that was typed is lost, changed or moved, but for the signs of the notation.
+  spec own = typed_in(source).filter(token => token.is_writers())
+
+  // Nothing of the writer's is lost, changed or moved, but for the signs of the notation.
   claim result.map(glyph => glyph.token.char).filter(is_ordinary)
-    == source.chars.list().filter(is_ordinary)
+    == own.map(token => token.char).filter(is_ordinary)
 
   // Each letter has just the marks that were typed round it.
   claim result.map(glyph => (glyph.token, glyph.pen, glyph.is_unread))
-    == glyphs_of(tokens(source.chars.list()))
-      .map(glyph => (glyph.token, glyph.pen, glyph.is_unread))
+    == glyphs_of(own).map(glyph => (glyph.token, glyph.pen, glyph.is_unread))
   claim replacements.is_well_paired(result)
 
-  typed = tokens(source.chars.list())
+  typed = typed_in(source).filter(token => token.is_writers())
   proof marks_are_not_ordinary(typed)
   replacements.paired(glyphs_of(typed))
+}
+
+// The same, with the notes and page turns where they were typed. They can be inside a crossing-out
+// or an addition, and no other mark says anything about them.
+pub fn parse_with_asides(source: Str) -> List<Glyph> {
+  own = parse(source)
+  if not (source.has('#') or source.has('|')) { return own }
+
+  var glyphs = List<Glyph>(), pen = Pen {}, passed = 0
+  for token in typed_in(source) {
+    if token.is_mark() {
+      pen = pen.after(token.char)
+    } else if token.is_writers() {
+      glyphs.push(own[passed])
+      passed += 1
+    } else {
+      glyphs.push(Glyph { token, pen: Pen { is_crossed: pen.is_crossed, is_added: pen.is_added } })
+    }
+  }
+
+  glyphs
 }
 
 proof fn marks_are_not_ordinary(typed: [Token]) {

@@ -40,8 +40,9 @@ test "the writer's own brackets can't be taken for an editor's" {
 }
 
 test "any text without notation comes back as it was" (text: Text) {
-  plain =
-    notation.text_of(text.chars.list().filter(char => notation.is_ordinary(char) and char != '.'))
+  plain = notation.text_of(
+    text.chars.list().filter(char => notation.is_ordinary(char) and char is not '.' | '#' | '|')
+  )
   expect copy_of(plain) == plain
 }
 
