@@ -1,6 +1,7 @@
 // The open letter, as it's being worked on.
 import extra/undo
 import widgets/toasts
+import ../text/lines { lines_in }
 import ../text/marking { Selection }
 import ../text/marks { Mark }
 import ../text/notation
@@ -23,6 +24,7 @@ var own_text = ""
 
 pub live text = collection.open?.text else ""
 pub live glyphs = notation.parse(@text)
+pub live lines = lines_in(@text)
 pub live strays = pairing.strays(@text)
 
 // Another tab may have changed the text since the selection was made.

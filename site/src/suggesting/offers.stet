@@ -1,5 +1,6 @@
 // Puts suggestions in the form that they're shown in.
 import ../letters/letter { Letter }
+import ../text/lines { lines_in, writers_line }
 import ../text/marks { Pen }
 import ../text/notation { Glyph }
 import ../versions/faithful { faithful_copy }
@@ -86,6 +87,6 @@ fn quote_of(sighting: Sighting, others: [Letter]) -> Quote? {
     before: runs(before),
     word: runs(glyphs[start..end]),
     after: runs(after),
-    source: "{letter.name()}, line {sighting.word.line}",
+    source: "{letter.name()}, {writers_line(lines_in(letter.text), sighting.word.line).name()}",
   }
 }

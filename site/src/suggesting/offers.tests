@@ -26,6 +26,16 @@ test "a quote finds its word after guesses of any length" {
     == ["[abc] [d] ", "house", " [e]"]
 }
 
+test "a word that's split over a page turn is quoted whole, from where it starts, without notes" {
+  other = "|cover|\nsold the hus-\n#\nbandry|blot| tools"
+  quote = offers_for("hus....ry", other)[0].quote else panic("no quote")
+  expect [said(quote.before), said(quote.word), said(quote.after)]
+    == ["sold the ", "hus-bandry", " tools"]
+  expect quote.source == "To Tom, page 1, line 1"
+  expect offers_for("to..s", other)[0].quote?.source == "To Tom, page 2, line 1"
+  expect offers_for(each("b.ndry", "bl.t", "co.er"), other).is_empty()
+}
+
 test "an offer that would change nothing is in place" {
   expect offers_for("ho[us]e", "house horse").map(offer => offer.is_in_place) == [true, false]
   expect offers_for(`ho{m}e`, "home")[0].is_in_place

@@ -6,7 +6,7 @@ import ../text/traces { Seen, Trace, origins_in }
 // One letter of a word, and the index of its trace.
 pub data Place { index: Int, seen: Seen }
 
-// Lines count from 1.
+// `line` counts the writer's lines from 1, through all of the pages.
 pub data Word { places: List<Place>, line: Int, is_crossed: Bool }
 
 pub fn Word.seen(self) -> List<Seen> { @places.map(place => place.seen) }

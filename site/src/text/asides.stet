@@ -65,13 +65,14 @@ table part_of(is_at_bar: Bool, is_in_note: Bool, can_be_closed: Bool) -> Part {
   true  | false | false => :stray_bar
 }
 
-// A mark puts nothing on its line, and still opens or closes there.
-fn with_spacing_set_aside(take line: List<Token>) -> List<Token> {
-  has_only_notes = line.all(token => {
-    if token.is_writers() { token.char.is_space() or token.is_mark() } else { token.is_note() }
-  })
+// A mark puts nothing on its line, so it doesn't make that the writer's.
+pub fn has_only_notes(line: [Token]) -> Bool {
+  line.any(token => token.is_note())
+    and line.all(token => token.is_note() or token.char.is_space() or token.is_mark())
+}
 
-  if not has_only_notes { return line }
+fn with_spacing_set_aside(take line: List<Token>) -> List<Token> {
+  if not has_only_notes(line) { return line }
   line.map(token => {
     if token.is_writers() and token.char.is_space() {
       Token { ..token, part: :spacing }

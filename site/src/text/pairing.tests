@@ -17,6 +17,22 @@ test "the signs round what was seen pair up too" {
   expect messages("[m]⟪··⟫ [m]⟪·") == ["The ⟪ on line 1 is never closed."]
 }
 
+test "a bar is stray unless it's closed on its own line, and no sign in a note is" {
+  expect messages(`a |~[<| \| b`) == []
+  expect messages("a |b\nc| d")
+    == ["The | on line 1 isn't closed on that line.", "The | on line 2 isn't closed on that line."]
+  expect messages("~a |b~|") == ["The ~ on line 1 is never closed."]
+  expect stray_signs("|a ~b") == ['|', '~'] and stray_signs("|a ~b", except: :crossed) == ['|']
+}
+
+test "a stray mark's line is named with its page" {
+  expect messages("a]\n#\n|b|\nc ~d\n^|e|") == [
+    "The ] on page 1, line 1 closes nothing.",
+    "The ~ on page 2, line 1 is never closed.",
+    "The ^ on a line of notes on page 2 is never closed.",
+  ]
+}
+
 const pieces: List<Text> = [
   "a",
   "\n",

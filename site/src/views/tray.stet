@@ -3,9 +3,11 @@ import icons { Icon }
 import widgets/shortcuts
 import ../state/collection
 import ../state/commands
+import ../state/desk
 import ../state/puzzling
 import ../suggesting/offers { Offer, Quote }
 import ../suggesting/queries
+import ../text/lines { writers_line }
 import ../text/marking
 import ./editor { Tool }
 import ./runs { Runs }
@@ -17,7 +19,7 @@ pub view Tray() {
         <h2>
           <span class="word"><Runs runs={offers.word_runs(puzzling.current_glyphs)}/></span>
           " "
-          <small>"line {query.word.line}"</small>
+          <small>{writers_line(desk.lines, query.word.line).name()}</small>
         </h2>
       } else {
         <h2>"Suggestions"</h2>

@@ -18,6 +18,13 @@ test "a letter opens at its first puzzle, with the evidence for each suggestion"
   expect tab.texts(css(".source"))[0] == "To her brother, June 1846, line 9"
 }
 
+test "a word's line is named with its page" {
+  tab = first_visit()
+  tab.type(editor(), "one\n#\n#\nthr.e\n\\#\n# 5")
+  tab.click("Next uncertain word")
+  expect heading(tab) == "thr·e page 3, line 1"
+}
+
 test "a suggestion that's taken is bracketed in both versions, and can be changed or taken back" {
   tab = first_visit()
   take_offer(tab, "ho[rs]e")

@@ -34,7 +34,7 @@ test "a download names the letter and explains its signs" {
 
 test "a letter with a stray mark can't be exported" {
   tab = first_visit()
-  tab.type(editor(), "yr<your letter")
+  tab.type(editor(), each("yr<your letter", "a |b\nc| d"))
   expect tab.is_disabled("Copy") and tab.is_disabled("Download") and tab.is_disabled("Print")
   tab.type(editor(), "yr<your> letter")
   expect tab.is_enabled("Copy")
@@ -53,7 +53,7 @@ test "with any stray mark, neither version leaves the page in any way until it's
   tab = first_visit()
   for kind in Kind.all {
     tab.click(kind.label)
-    for sign in Mark.all.flat_map(mark => [mark.opener, mark.closer].list()) + [' '] {
+    for sign in Mark.all.flat_map(mark => [mark.opener, mark.closer].list()) + ['|', ' '] {
       is_whole = sign == ' '
       tab.type(editor(), "zebra{sign}")
       expect ["Copy", "Download", "Print"].all(way => tab.is_enabled(way) == is_whole)
