@@ -82,6 +82,21 @@ test "letters that one guessed letter replaces each go back to their own place" 
   expect guessed("ho·^·^e", "home") == "ho[m]⟪·^·⟫^e"
 }
 
+test "a note or a page turn stays between the letters that it was typed between" {
+  expect guessed("ho.|blot|.e", "horse") == "ho[r|blot|s]e"
+  expect guessed("ho.|blot|.e", "home") == "ho[m]⟪·|blot|·⟫e"
+  expect guessed("ho|a|..|b|e|c|", "home") == "ho|a|[m]⟪··⟫|b|e|c|"
+  expect guessed("ho·-\n # \n |a ..|\n.e", "horse") == "ho[r]-\n # \n |a ..|\n[s]e"
+  expect taken_back("ho[r|blot|s]e") == "ho·|blot|·e"
+  expect taken_back("ho[m|a|m]|b|⟪·|c|·⟫e") == "ho|a||b|·|c|·e"
+}
+
+test "a guess takes no note into a crossing-out, or out of one" {
+  expect guessed("ho.~|a|~.e", "horse") == "ho[r~|a|~s]e"
+  expect guessed("~ho..~|a| b", "home") == "~ho[me]~|a| b"
+  expect guessed("~ho..|a|~ b", "home") == "~ho[me]|a|~ b"
+}
+
 test "a suggestion takes its capitals from the page where it can" {
   expect cased("HO..E", "house") == "HOUSE" and cased("Lo..on", "LONDON") == "London"
   expect cased(".ondon", "London") == "London" and cased(`{N}ouse`, "house") == "House"
@@ -130,6 +145,11 @@ const scraps: List<Text> = [
   "'",
   " ",
   "\\",
+  "|n.|",
+  `~|\|[|~`,
+  "-\n#\n",
+  "\n|n|\n",
+  "\n#",
 ]
 
 const fillings: List<Text> = ["m", "", "rn", "M", "n", "a b-c", "'", "andsom"]
@@ -137,7 +157,7 @@ const fillings: List<Text> = ["m", "", "rn", "M", "n", "a b-c", "'", "andsom"]
 fn words_in(source: Str) -> List<Word> { words.words_of(traces_of(parse(source))) }
 
 fn versions(source: Str) -> List<Text> {
-  Kind.all.map(kind => plain_text(kind.of_letter(parse(source))))
+  Kind.all.map(kind => plain_text(kind.of_letter(notation.parse_with_asides(source))))
 }
 
 // A spelling that keeps the certain letters, with anything or nothing for each of the others.
@@ -225,7 +245,7 @@ test "the text that's written back shows the chosen word, and every other as it 
   }
 }
 
-const loose_signs: List<Text> = ["~", "^", "\{", "}", "[", "]", "<", ">", "⟪", "⟫"]
+const loose_signs: List<Text> = ["~", "^", "\{", "}", "[", "]", "<", ">", "⟪", "⟫", "|"]
 
 fn evidence_in(text: Str) -> List<Sighting> { evidence.sightings_in(Letter { id: "a", text }) }
 

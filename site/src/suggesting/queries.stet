@@ -1,6 +1,6 @@
 // The words of a letter that aren't certain, and which of them the caret is at.
 import ../text/notation { Glyph }
-import ../text/rewrite { Edit, rewritten, sense }
+import ../text/rewrite { Edit, asides_sense, rewritten, sense }
 import ./evidence
 import ../text/traces
 import ./words { Word }
@@ -56,9 +56,10 @@ pub fn previous_before(queries: [Query], at: Int) -> Query? {
 // the word, the caret keeps its place there.
 pub fn with_word_changed(source: Str, query: Query, wanted: [Glyph], caret: Int) -> Edit? {
   claim if result is some(change) { notation.parse(change.text).map(sense) == wanted.map(sense) }
+  claim if result is some(change) { asides_sense(change.text) == asides_sense(source) }
 
-  following = notation.parse(source).filter(glyph => glyph.token.at >= query.end)
-  change = try rewritten(source, wanted, wanted.size - following.size)
+  following = notation.parse_with_asides(source).filter(glyph => glyph.token.at >= query.end)
+  change = try rewritten(source, wanted, wanted.size - following.count(glyph => glyph.is_writers()))
   has_moved_on = following.first() is some(next) and caret > next.token.at
   if has_moved_on {
     Edit { ..change, caret: change.text.size - (source.size - caret) }
@@ -67,13 +68,28 @@ pub fn with_word_changed(source: Str, query: Query, wanted: [Glyph], caret: Int)
   }
 }
 
-// The same, for a guess that's made or taken back. It's none if that could change a suggestion.
+// The same, for a guess that's made or taken back. It's none if that could change a suggestion, or
+// move an aside.
 pub fn with_guess_changed(source: Str, query: Query, wanted: [Glyph], caret: Int) -> Edit? {
   claim if result is some(change) { evidence.are_seen_alike(change.text, source) }
   claim if result is some(change) { notation.parse(change.text).map(sense) == wanted.map(sense) }
 
+  // Every note and page turn says what it did, between the same letters of what was seen.
+  claim if result is some(change) {
+    asides_sense(change.text) == asides_sense(source) and voices(change.text) == voices(source)
+  }
+
   change = try with_word_changed(source, query, wanted, caret)
-  if evidence.are_seen_alike(change.text, source) { change } else { none }
+  is_harmless =
+    evidence.are_seen_alike(change.text, source) and voices(change.text) == voices(source)
+  if is_harmless { change } else { none }
+}
+
+// Whether each character is the writer's, passing over any guess that's followed by what was seen.
+fn voices(source: Str) -> List<Bool> {
+  notation.parse_with_asides(source)
+    .filter(glyph => not glyph.is_replacement())
+    .map(glyph => glyph.is_writers())
 }
 
 // As in "2 unread · 1 guessed", counting words.

@@ -1,14 +1,15 @@
 import ../helpers { typed_from }
 import ./pairing { stray_signs }
 
-// In these texts, one "|" is the caret and two are the ends of a selection.
+// In these texts, one "|" is the caret and two are the ends of a selection. A note's bars are "!".
 fn split(shown: Str) -> (Text, Selection) {
   (start, end) = (shown.find('|') else 0, shown.find_last('|') else 0)
-  (shown.replace("|", ""), Selection { start, end: max(start, end - 1) })
+  (shown.replace("|", "").replace("!", "|"), Selection { start, end: max(start, end - 1) })
 }
 
 fn with_caret(change: Edit) -> Text {
-  "{change.text[..change.caret]}|{change.text[change.caret..]}"
+  shown = change.text.replace("|", "!")
+  "{shown[..change.caret]}|{shown[change.caret..]}"
 }
 
 fn toggle(shown: Str, mark: Mark) -> Text {
@@ -51,6 +52,16 @@ test "a stray mark stops no marking that leaves it alone, and can itself be take
   expect toggle("a] |b| <c", :crossed) == "a] ~b~| <c"
   expect toggle("~a |b| c", :doubtful) == `~a {b}| c`
   expect toggle("a ~b| c", :crossed) == "a b c|"
+}
+
+test "a mark runs over the notes and page turns in a selection, and leaves them as they are" {
+  expect toggle("|a !b~.!\n#\n!c!\nd|!e!", :crossed) == "~a !b~.!\n#\n!c!\nd~!e!|"
+  expect toggle("|~a !b!\n#\nd~|", :crossed) == "a !b!\n#\nd|"
+  expect toggle("~a\n#\n|b|~", :crossed) == "~a\n#\n~b|"
+}
+
+test "the writer's # doesn't turn the page when a mark comes off it" {
+  expect toggle("a\n~|#|~\nb", :crossed) == "a\n\\#|\nb"
 }
 
 test "a mark after a backslash isn't swallowed by it" {
@@ -99,7 +110,17 @@ const pieces: List<Text> = [
   ">",
   "⟪",
   "⟫",
+  "|",
+  "|a~|",
+  "#",
+  "\n#\n",
 ]
+
+// Each aside's characters, with the writer's between them as blanks.
+fn asides_of(source: Str) -> List<Char?> {
+  notation.parse_with_asides(source)
+    .map(glyph => if glyph.is_writers() { none } else { some(glyph.char()) })
+}
 
 test "marking any stretch of any text changes that mark and nothing else" (
   picks: List<u8>,
@@ -120,6 +141,7 @@ test "marking any stretch of any text changes that mark and nothing else" (
   }
 
   expect stray_signs(change.text, except: mark) == strays
+  expect asides_of(change.text) == asides_of(source)
   expect parse(change.text).map(glyph => (glyph.char(), glyph.pen.having(mark, false)))
     == glyphs.map(glyph => (glyph.char(), glyph.pen.having(mark, false)))
 }

@@ -2,9 +2,10 @@
 //
 // The page's buttons say what they want in glyphs, and leave the notation to this module, which
 // only touches the stretch that differs.
+import ./asides { Part }
 import ./dots
 import ./marks { Mark, Pen }
-import ./notation { Glyph, parse }
+import ./notation { Glyph, parse, parse_with_asides }
 import ./pairing { stray_signs }
 
 // A new transcription, and the byte where the caret belongs in it.
@@ -12,6 +13,18 @@ pub data Edit { text: Text, caret: Int }
 
 // All that a glyph says, without where or how it was typed.
 pub fn sense(glyph: Glyph) -> (Char, Bool, Pen) { (glyph.char(), glyph.is_unread, glyph.pen) }
+
+// All that the notes and page turns say, but for whether they're inside the mark `except`.
+pub fn asides_sense(source: Str, except: Mark? = none) -> List<(Char, Bool, Part, Pen)> {
+  asides_in(source).map(aside => {
+    pen = if except is some(mark) { aside.pen.having(mark, false) } else { aside.pen }
+    (aside.token.char, aside.token.is_escaped, aside.token.part, pen)
+  })
+}
+
+fn asides_in(source: Str) -> List<Glyph> {
+  parse_with_asides(source).filter(glyph => not glyph.is_writers())
+}
 
 // The caret goes before the glyph whose index is `caret_before`. The answer is read back before
 // it's given, and is none if it would say anything else.
@@ -22,6 +35,11 @@ pub fn rewritten(source: Str, wanted: [Glyph], caret_before: Int, marking: Mark?
   // for one of the mark that they're putting on or taking off.
   claim if result is some(change) {
     stray_signs(change.text, except: marking) == stray_signs(source, except: marking)
+  }
+
+  // No note or page turn is lost or altered.
+  claim if result is some(change) {
+    asides_sense(change.text, except: marking) == asides_sense(source, except: marking)
   }
 
   glyphs = parse(source)
@@ -38,11 +56,13 @@ pub fn rewritten(source: Str, wanted: [Glyph], caret_before: Int, marking: Mark?
       glyphs[..kept_head].last(),
       middle,
       glyphs.last_items(kept_tail).first(),
+      marking,
       is_explicit,
     )
     read_back = parse(text)
     keeps_strays = stray_signs(text, except: marking) == stray_signs(source, except: marking)
-    if keeps_strays and read_back.map(sense) == wanted.map(sense) {
+    keeps_asides = asides_sense(text, except: marking) == asides_sense(source, except: marking)
+    if keeps_strays and keeps_asides and read_back.map(sense) == wanted.map(sense) {
       caret = read_back.get(caret_before)?.token.at else text.size
       return Edit { text, caret }
     }
@@ -53,25 +73,68 @@ pub fn rewritten(source: Str, wanted: [Glyph], caret_before: Int, marking: Mark?
 
 fn is_space(glyph: Glyph) -> Bool { glyph.char().is_space() }
 
-// Writes `middle` in place of whatever lies between two of the source's glyphs.
+// Writes `middle` in place of the writer's text between two of the source's glyphs.
 fn spliced(
   source: Str,
   before: read Glyph?,
   middle: [Glyph],
   after: read Glyph?,
+  marking: Mark?,
   is_explicit: Bool,
 ) -> Text {
-  var text = Text(source[..before?.token.end() else 0])
-  var pen = before?.pen else Pen {}
-  for glyph in middle {
-    text.add(marks_between(pen, glyph.pen))
-    text.add(if is_explicit { written_explicitly(glyph) } else { written(glyph) })
-    pen = glyph.pen
+  (start, end) = (before?.token.end() else 0, after?.token.at else source.size)
+  (first_pen, last_pen) = (before?.pen else Pen {}, after?.pen else Pen {})
+  between = asides_in(source).filter(aside => start <= aside.token.at < end)
+
+  var text = Text(source[..start]), pen = first_pen
+  for glyph in with_asides(middle, between, first_pen, last_pen, marking) {
+    // A mark on its line would make a # the writer's.
+    if glyph.token.part is not :turn(_) {
+      text.add(marks_between(pen, glyph.pen))
+      pen = glyph.pen
+    }
+
+    text.add(
+      if is_explicit and glyph.is_writers() { written_explicitly(glyph) } else { written(glyph) }
+    )
   }
 
-  text.add(marks_between(pen, after?.pen else Pen {}))
-  text.add(source[after?.token.at else source.size..])
+  text.add(marks_between(pen, last_pen))
+  text.add(source[end..])
   text
+}
+
+// Puts each aside back after the last glyph that was before it. The letters of a guess have the
+// places of those that they replace, so it's those that an aside stays between.
+fn with_asides(
+  middle: [Glyph],
+  between: [Glyph],
+  first_pen: Pen,
+  last_pen: Pen,
+  marking: Mark?,
+) -> List<Glyph> {
+  var backwards = List<Glyph>(), end = middle.size
+  for aside in reverse between {
+    start = (middle[..end].find_last_where(glyph => glyph.token.at < aside.token.at) else -1) + 1
+    backwards.extend(middle[start..end].reversed())
+    (left, right) =
+      (middle.get(start - 1)?.pen else first_pen, middle.get(start)?.pen else last_pen)
+    backwards.push(Glyph { ..aside, pen: pen_over(aside, left, right, marking) })
+    end = start
+  }
+
+  middle[..end].list() + backwards.reversed()
+}
+
+// A mark runs on over an aside if it's open on both sides. But an aside stays crossed out or added,
+// or not, unless that's the mark that is being put on or taken off.
+fn pen_over(aside: Glyph, left: Pen, right: Pen, marking: Mark?) -> Pen {
+  var pen = aside.pen
+  for mark in Mark.all.filter(mark => marking == mark or mark is not :crossed | :added) {
+    pen = pen.having(mark, left.has(mark) and right.has(mark))
+  }
+
+  pen
 }
 
 // Closes marks from the inside out, and then opens others from the outside in.
@@ -87,5 +150,5 @@ fn written(glyph: Glyph) -> Text {
 
 fn written_explicitly(glyph: Glyph) -> Text {
   if glyph.is_unread { return "{dots.unread}" }
-  if glyph.char() is '.' | '\\' { "\\{glyph.char()}" } else { written(glyph) }
+  if glyph.char() is '.' | '\\' | '#' { "\\{glyph.char()}" } else { written(glyph) }
 }
