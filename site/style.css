@@ -19,6 +19,7 @@
   --added: light-dark(#27693f, #8fd3a4);
   --doubtful: light-dark(#8f5a00, #f0c068);
   --supplied: light-dark(#27589f, #96bcf5);
+  --aside: light-dark(#6d4596, #cbb0ec);
   --unread-wash: light-dark(#f9e3a8, #5c4a1c);
 }
 
@@ -55,6 +56,11 @@ del {
 .is-unread {
   border-radius: 2px;
   background: var(--unread-wash);
+}
+
+.is-note,
+.is-page {
+  color: var(--aside);
 }
 
 .workbench {

@@ -44,3 +44,12 @@ pub fn restore_from(tab: BrowserTab, contents: [u8]) {
 pub fn typed_from(pieces: [Text], picks: [u8]) -> Text {
   picks.map(pick => pieces[pick % pieces.size]).join("")
 }
+
+// The number beside each of the lines that `selector` finds, or "-" if it has none.
+pub fn line_numbers(tab: BrowserTab, selector: Str) -> Text {
+  List
+    .filled_by(tab.count(css(selector)), i => {
+      tab.attribute(css("{selector}:nth-child({i + 1})"), "data-number") else "-"
+    })
+    .join(" ")
+}

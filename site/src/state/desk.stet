@@ -23,7 +23,8 @@ var typed_at: Moment? = none
 var own_text = ""
 
 pub live text = collection.open?.text else ""
-pub live glyphs = notation.parse(@text)
+pub live glyphs_and_asides = notation.parse_with_asides(@text)
+pub live glyphs = @glyphs_and_asides.filter(glyph => glyph.is_writers())
 pub live lines = lines_in(@text)
 pub live strays = pairing.strays(@text)
 

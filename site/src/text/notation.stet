@@ -54,6 +54,13 @@ pub fn Glyph.char(self) -> Char {
 
 pub fn Glyph.is_writers(self) -> Bool { @token.is_writers() }
 
+// Who is speaking, as far as it shows.
+pub type Voice = writer | note | page
+
+pub fn Glyph.voice(self) -> Voice {
+  if @token.is_note() { :note } else if @token.part is :turn(_) { :page } else { :writer }
+}
+
 pub fn Glyph.is_line_break(self) -> Bool { @token.char == '\n' and not @is_unread }
 
 pub fn can_be_in_word(char: Char) -> Bool { unicode.is_word_char(char) or is_numeral(char) }

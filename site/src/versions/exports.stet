@@ -1,6 +1,6 @@
 // A version of a letter as a text file that explains itself.
 import ../letters/letter { Letter }
-import ../text/notation { Glyph }
+import ../text/notation { Glyph, parse_with_asides }
 import ./faithful { faithful_copy }
 import ./plain_text { plain_text }
 import ./reading { reading_version }
@@ -11,10 +11,11 @@ pub table Kind | label: Str        | key: Str {
   reading      | "Reading version" | "[ab] supplied; a\u{323}b\u{323} doubtful; ·· unread"
 }
 
+// The glyphs may have asides among them.
 pub fn Kind.of_letter(self, glyphs: [Glyph]) -> Version {
   match self {
     :faithful => faithful_copy(glyphs)
-    :reading => reading_version(glyphs)
+    :reading => reading_version(glyphs.filter(glyph => glyph.is_writers()))
   }
 }
 
@@ -29,8 +30,8 @@ pub fn file_name(letter: Letter, kind: Kind) -> Text {
 
 pub fn file_text(letter: Letter, kind: Kind) -> Text {
   // Below its heading, the file is just what Copy gives.
-  claim result.ends_with("\n\n{plain_text(kind.of_letter(notation.parse(letter.text)))}\n")
+  claim result.ends_with("\n\n{plain_text(kind.of_letter(parse_with_asides(letter.text)))}\n")
 
-  body = plain_text(kind.of_letter(notation.parse(letter.text)))
+  body = plain_text(kind.of_letter(parse_with_asides(letter.text)))
   "{caption(letter)}\n{kind.label}. {kind.key}.\n\n{body}\n"
 }

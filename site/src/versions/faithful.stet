@@ -1,6 +1,8 @@
 // The line-for-line copy, which shows the page as its writer left it.
+import ../text/lines { Line }
 import ../text/notation { Glyph }
 import ../text/replacements { is_guess_for }
+import ./aside_text { first_heading, shown_for }
 import ./version { Version }
 
 // What an abbreviation stands for has no place on the page, and a guess takes the place of the
@@ -10,15 +12,31 @@ fn is_shown(glyph: Glyph) -> Bool {
 }
 
 pub fn faithful_copy(glyphs: [Glyph]) -> Version {
-  claim result.glyphs() == glyphs.filter(
-    glyph => not (glyph.pen.is_meaning or glyph.is_replaced()) or glyph.is_line_break()
-  )
+  claim result.glyphs().filter(glyph => glyph.is_writers()) == glyphs.filter(glyph => {
+    glyph.is_writers()
+      and (not (glyph.pen.is_meaning or glyph.is_replaced()) or glyph.is_line_break())
+  })
 
   // No mark, closed or not, can cost the copy a line.
   claim result.glyphs().count(glyph => glyph.is_line_break())
-    == glyphs.count(glyph => glyph.is_line_break())
+    == (first_heading(glyphs) + glyphs).count(glyph => glyph.is_line_break())
 
-  Version(glyphs.filter(is_shown))
+  var shown = first_heading(glyphs)
+  for glyph in glyphs {
+    if not glyph.is_writers() {
+      shown.extend(shown_for(glyph))
+    } else if is_shown(glyph) {
+      shown.push(glyph)
+    }
+  }
+
+  Version(shown)
+}
+
+// The number of each of the copy's lines. Only the first heading has no line of the transcription.
+pub fn line_numbers(typed: [Line]) -> List<Int?> {
+  heading: List<Int?> = if typed.any(line => line.page is not none) { [none] } else { [] }
+  heading + typed.map(line => line.number)
 }
 
 // A letter on the page is only left out for a guess that's shown, so "ho⟪rn⟫e" is never "hoe".

@@ -3,7 +3,9 @@ import ../suggesting/words
 import ../text/traces
 import ./plain_text { plain_text }
 
-fn copy_of(source: Str) -> Text { plain_text(faithful_copy(notation.parse(source))) }
+fn copy_of(source: Str) -> Text {
+  plain_text(faithful_copy(notation.parse_with_asides(source)))
+}
 
 test "spelling, spacing and line breaks are left alone" {
   text = "  My deare Frend,\n\nI shal   come to-\nmorrow & ſtay.\n"
@@ -37,6 +39,26 @@ test "a guess in one word doesn't hide the letters of another" {
 
 test "the writer's own brackets can't be taken for an editor's" {
   expect copy_of(`\[aside\]`) == "［aside］"
+}
+
+test "each page is headed, if there are several" {
+  expect copy_of("one\n#\n  # \nthr.e\n\\#\n# 5")
+    == "⟨page 1⟩\none\n⟨page 2⟩\n⟨page 3⟩\nthr·e\n#\n# 5"
+  expect copy_of("#") == "⟨page 1⟩\n⟨page 2⟩" and copy_of("a #") == "a #"
+  expect copy_of("~[a\n#\nb]~") == "⟨page 1⟩\n⟦[a]⟧\n⟨page 2⟩\n⟦[b]⟧"
+}
+
+test "every note is just where it was typed" {
+  expect copy_of("he had |seal torn... 2 words?| and\n|blot| will write.|faint| Adieu")
+    == "he had ⟨seal torn... 2 words?⟩ and\n⟨blot⟩ will write.⟨faint⟩ Adieu"
+  expect copy_of("my ho.|blot|.e, yr|r raised|<your> ~old |inked over| cart~ son")
+    == "my ho·⟨blot⟩·e, yr⟨r raised⟩ ⟦old ⟨inked over⟩ cart⟧ son"
+  expect copy_of("yr<yo|a|ur>\n  |b| |c|\n[m]⟪r|d|n⟫") == "yr⟨a⟩\n  ⟨b⟩ ⟨c⟩\n[m]⟨d⟩"
+}
+
+test "a note reads as it was typed, and nothing in it is supplied or doubtful" {
+  expect copy_of(`|~a~ {b} <c> ^d \. \| # e..|`) == `⟨~a~ {b} <c> ^d \. | # e..⟩`
+  expect copy_of(`[a|[sic]|b] {c|d|}`) == "[a]⟨［sic］⟩[b] c\u{323}⟨d⟩"
 }
 
 test "any text without notation comes back as it was" (text: Text) {

@@ -1,5 +1,5 @@
 // A version of a letter that's ready to be read, with its supplied letters in brackets.
-import ../text/notation { Glyph, Role }
+import ../text/notation { Glyph, Role, Voice }
 
 // A bracket has the glyph that it stands beside, whose look it shares.
 pub type Sign = glyph(Glyph) | opening(Glyph) | closing(Glyph)
@@ -71,10 +71,10 @@ fn is_supplied_at(glyphs: [Glyph], at: Int) -> Bool {
 }
 
 // A stretch of a line that all looks the same. `at` is where it starts in the transcription.
-pub data Run { text: Text, role: Role, is_crossed: Bool, is_added: Bool, at: Int }
+pub data Run { text: Text, role: Role, is_crossed: Bool, is_added: Bool, voice: Voice, at: Int }
 
-// A character as it's shown: with its role, and whether it's crossed out or added.
-data Shown { char: Char, role: Role, is_crossed: Bool, is_added: Bool }
+// A character as it's shown: with its role and its voice, and whether it's crossed out or added.
+data Shown { char: Char, role: Role, is_crossed: Bool, is_added: Bool, voice: Voice }
 
 spec fn Sign.shown(self) -> Shown {
   glyph = @nearest_glyph()
@@ -83,12 +83,18 @@ spec fn Sign.shown(self) -> Shown {
     role: glyph.role(),
     is_crossed: glyph.pen.is_crossed,
     is_added: glyph.pen.is_added,
+    voice: glyph.voice(),
   }
 }
 
 spec fn Run.shown(self) -> [Shown] {
-  @text.chars.list()
-    .map(char => Shown { char, role: @role, is_crossed: @is_crossed, is_added: @is_added })
+  @text.chars.list().map(char => Shown {
+    char,
+    role: @role,
+    is_crossed: @is_crossed,
+    is_added: @is_added,
+    voice: @voice,
+  })
 }
 
 // All that the version says, with its brackets and its line breaks.
@@ -148,9 +154,9 @@ pub proof fn chunks_rejoin<T: Exact, K: Equal + Exact>(items: [T], key: fn(T) ->
   if items.size > 0 { chunks_rejoin(items[items.chunks_by(key)[0].size..], key) }
 }
 
-fn look_of(sign: Sign) -> (Role, Bool, Bool) {
+fn look_of(sign: Sign) -> (Role, Bool, Bool, Voice) {
   glyph = sign.nearest_glyph()
-  (glyph.role(), glyph.pen.is_crossed, glyph.pen.is_added)
+  (glyph.role(), glyph.pen.is_crossed, glyph.pen.is_added, glyph.voice())
 }
 
 fn run_of(signs: [Sign]) -> Run {
@@ -159,7 +165,7 @@ fn run_of(signs: [Sign]) -> Run {
     result.shown() == signs.map(sign => sign.shown())
   }
 
-  (role, is_crossed, is_added) = look_of(signs[0])
+  (role, is_crossed, is_added, voice) = look_of(signs[0])
   text = notation.text_of(signs.map(sign => sign.char()))
-  Run { text, role, is_crossed, is_added, at: signs[0].nearest_glyph().token.at }
+  Run { text, role, is_crossed, is_added, voice, at: signs[0].nearest_glyph().token.at }
 }

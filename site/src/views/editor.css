@@ -57,7 +57,6 @@ textarea {
 
 .colored {
   color: var(--ink);
-  counter-reset: line;
 }
 
 textarea {
@@ -84,17 +83,21 @@ textarea::selection {
 .line {
   position: relative;
   min-height: 1lh;
-  counter-increment: line;
 }
 
 .line::before {
-  content: counter(line);
+  content: attr(data-number);
   position: absolute;
   left: -3rem;
   width: 2rem;
   color: var(--faint-ink);
   font: 0.68rem/1.7rem var(--font-sans);
   text-align: right;
+}
+
+/* A rule shows where the page turns, and moves no letter. */
+.line:has(.is-page) {
+  background: linear-gradient(var(--aside) 0 0) right center / calc(100% - 2ch) 1px no-repeat;
 }
 
 .is-sign {

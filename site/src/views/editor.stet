@@ -40,16 +40,22 @@ pub view Tool(command: Command, is_disabled: Bool = false, children: view()) {
 
 // The textarea's text is clear, and lies exactly over a colored copy of it.
 pub view Editor() {
-  live lines = highlighted(desk.text, desk.glyphs, puzzling.current?.indexes else [])
+  live lines = highlighted(desk.text, desk.glyphs_and_asides, puzzling.current?.indexes else [])
 
   // The field is made anew when the layout changes, and would forget its caret.
   task restore_caret { desk.rest_caret(desk.selection.end) }
+
+  numbered = desk.lines
 
   <div class="editor">
     <div class="layers">
       <div class="colored" aria-hidden="true">
         for i, line in @lines key i {
-          <div class="line" id={if i == desk.caret_line { desk.caret_line_id } else { none }}>
+          <div
+            class="line"
+            id={if i == desk.caret_line { desk.caret_line_id } else { none }}
+            data-number={numbered[i].number}
+          >
             for j, span in line key j { <Colored span={span}/> }
           </div>
         }
@@ -88,6 +94,8 @@ pub view Editor() {
 view Colored(span: Span) {
   <span
     class="is-{span.look.role?.name else "sign"}"
+    class.is-note={span.look.voice is :note}
+    class.is-page={span.look.voice is :page}
     class.crossed={span.look.is_crossed}
     class.added={span.look.is_added}
     class.current={span.look.is_current}

@@ -4,7 +4,10 @@ import ../versions/version { Run }
 // `on.pick` is given the place in the transcription of any uncertain letters that are clicked.
 pub view Runs(runs: [Run], on.pick: Int) {
   for i, run in runs key i {
-    if run.is_added {
+    // Nobody struck out or raised an aside, even if it's in the middle of what they did.
+    if run.voice is not :writer {
+      <span class="aside is-{run.voice.name}">{run.text}</span>
+    } else if run.is_added {
       <ins><Letters run={run} on.pick={on.pick(run.at)}/></ins>
     } else {
       <Letters run={run} on.pick={on.pick(run.at)}/>

@@ -37,7 +37,6 @@ header {
   margin: 0;
   padding: 0;
   list-style: none;
-  counter-reset: line;
 }
 
 .faithful li {
@@ -47,11 +46,10 @@ header {
   padding-left: 3.5rem;
   text-indent: -0.75rem;
   white-space: pre-wrap;
-  counter-increment: line;
 }
 
 .faithful li::before {
-  content: counter(line);
+  content: attr(data-number);
   position: absolute;
   left: 0;
   width: 2rem;
@@ -59,6 +57,14 @@ header {
   font: 0.68rem/1.9rem var(--font-sans);
   text-align: right;
   text-indent: 0;
+}
+
+.faithful .page-heading {
+  break-after: avoid;
+}
+
+.faithful .page-heading:not(:first-child) {
+  margin-top: 0.9em;
 }
 
 .reading,

@@ -6,13 +6,14 @@ import widgets/toasts
 import ../state/collection
 import ../state/desk
 import ../versions/exports { Kind }
+import ../versions/faithful { line_numbers }
 import ../versions/plain_text { plain_text }
 import ../versions/version { Version }
 import ./runs { Runs }
 
 var kind = Kind.faithful
 
-live shown = @kind.of_letter(desk.glyphs)
+live shown = @kind.of_letter(desk.glyphs_and_asides)
 
 // A stray mark can hide a part of the letter, or pass a guess off as certain.
 live is_fit_to_leave = not desk.text.is_blank() and desk.strays.is_empty()
@@ -104,15 +105,17 @@ pub view Printout() {
 
 view ShownVersion() {
   match @kind {
-    :faithful => <NumberedLines version={@shown}/>
+    :faithful => <NumberedLines version={@shown} numbers={line_numbers(desk.lines)}/>
     :reading => <Paragraphs version={@shown}/>
   }
 }
 
-view NumberedLines(version: Version) {
+view NumberedLines(version: Version, numbers: [Int?]) {
   <ol class="faithful">
     for i, line in version.lines() key i {
-      <li><Runs runs={line} on.pick={desk.move_caret(value)}/></li>
+      <li data-number={numbers[i]} class.page-heading={line.any(run => run.voice is :page)}>
+        <Runs runs={line} on.pick={desk.move_caret(value)}/>
+      </li>
     }
   </ol>
 }
