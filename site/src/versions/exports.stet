@@ -2,8 +2,8 @@
 import ../letters/letter { Letter }
 import ../text/notation { Glyph, parse_with_asides }
 import ./faithful { faithful_copy }
+import ./notes { reading_with_notes }
 import ./plain_text { plain_text }
-import ./reading { reading_version }
 import ./version { Version }
 
 pub table Kind | label: Str        | key: Str {
@@ -15,7 +15,7 @@ pub table Kind | label: Str        | key: Str {
 pub fn Kind.of_letter(self, glyphs: [Glyph]) -> Version {
   match self {
     :faithful => faithful_copy(glyphs)
-    :reading => reading_version(glyphs.filter(glyph => glyph.is_writers()))
+    :reading => reading_with_notes(glyphs)
   }
 }
 

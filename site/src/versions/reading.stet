@@ -55,6 +55,12 @@ pub fn reading_version(glyphs: [Glyph]) -> Version {
   Version(text)
 }
 
+// The reading version as far as it's still in the order that it was typed.
+pub fn running_text(glyphs: [Glyph]) -> List<Glyph> {
+  shown = with_numbers_joined(glyphs).filter(glyph => not glyph.is_replaced())
+  flowed(abbreviations.without_orphaned_meanings(shown))
+}
+
 // The words of a transcription that have a meaning in them or straight after them.
 spec fn spelled_words(glyphs: [Glyph]) -> [Glyph] {
   last = glyphs.last() else return []
@@ -206,7 +212,7 @@ fn spacing(blank: [Glyph], next: Glyph, rest: [Glyph]) -> List<Glyph> {
 }
 
 // As the colon does in "~w~:ch<which>". Any word that it joined would be lost to the meaning.
-fn begins_abbreviation(first: Glyph, rest: [Glyph]) -> Bool {
+pub fn begins_abbreviation(first: Glyph, rest: [Glyph]) -> Bool {
   end = if ends_word(first) { first } else { rest.first_where(ends_word) else return false }
   end.pen.is_meaning
 }
@@ -217,7 +223,7 @@ fn ends_word(glyph: Glyph) -> Bool {
 }
 
 // A paragraph begins after an empty line, or with an indented one.
-fn begins_paragraph(blank: [Glyph]) -> Bool {
+pub fn begins_paragraph(blank: [Glyph]) -> Bool {
   for i in 1..blank.size {
     if blank[i - 1].is_line_break() and is_space(blank[i]) { return true }
   }

@@ -42,7 +42,11 @@ pub type Version { pub readonly signs: List<Sign> }
   claim @signs.is_empty() or not (@signs[0].needs_open() or @signs[@signs.size - 1].leaves_open())
 
 // What the version says, without its brackets.
-pub spec fn Version.glyphs(self) -> [Glyph] { without_brackets(@signs) }
+pub fn Version.glyphs(self) -> List<Glyph> {
+  claim result == without_brackets(@signs)
+
+  @signs.filter(sign => sign.is_glyph()).map(sign => sign.nearest_glyph())
+}
 
 spec fn without_brackets(signs: [Sign]) -> [Glyph] {
   signs.filter(sign => sign.is_glyph()).map(sign => sign.nearest_glyph())

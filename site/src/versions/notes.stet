@@ -1,0 +1,151 @@
+// Puts the transcriber's notes in the reading version.
+//
+// The writer's text is read first, without them. Each note then goes in the first gap between two
+// words that's at or after where it was typed.
+import unicode
+import ../text/joins { comes_before_word }
+import ../text/notation { Glyph, made_up }
+import ./aside_text { shown_for }
+import ./reading { begins_abbreviation, begins_paragraph, reading_version, running_text }
+import ./version { Version }
+
+// The glyphs may have asides among them.
+pub fn reading_with_notes(glyphs: [Glyph]) -> Version {
+  text = writers_text(glyphs)
+  notes = notes_in(glyphs)
+  if notes.is_empty() { return reading_version(text) }
+  Version(woven(reading_version(text).glyphs(), placed(notes, text)))
+}
+
+// Leaves out the asides, and the spaces that were only typed to set a note off.
+fn writers_text(glyphs: [Glyph]) -> List<Glyph> {
+  var text = List<Glyph>(), follows_note = false
+  for i, glyph in glyphs {
+    if not glyph.is_writers() {
+      follows_note = glyph.token.part is :note_closer
+      continue
+    }
+
+    if follows_note {
+      end = (text.find_last_where(other => not is_space_in_line(other)) else -1) + 1
+      starts_line = end == 0 or text[end - 1].is_line_break()
+      if starts_line and is_space_in_line(glyph) { continue }
+      if not starts_line and is_loose_punctuation(glyphs[i..]) { text.truncate(end) }
+    }
+
+    follows_note = false
+    text.push(glyph)
+  }
+
+  text
+}
+
+fn is_space_in_line(glyph: Glyph) -> Bool { glyph.char().is_space() and not glyph.is_line_break() }
+
+// Whether there's only closing punctuation before the next space, as after the note in "a |b|, c".
+fn is_loose_punctuation(rest: [Glyph]) -> Bool {
+  next = rest.first_where(glyph => glyph.is_writers() and not is_closing(glyph))
+  is_closing(rest[0]) and (next?.char() else ' ').is_space()
+}
+
+fn is_closing(glyph: Glyph) -> Bool {
+  glyph.role() is not :supplied
+    and glyph.char() is ',' | '.' | ';' | ':' | '!' | '?' | '…' | ')' | ']' | '”' | '»'
+}
+
+// Each note that isn't crossed out, as it's shown.
+fn notes_in(glyphs: [Glyph]) -> List<List<Glyph>> {
+  var notes = List<List<Glyph>>(), note = List<Glyph>()
+  for glyph in glyphs.filter(glyph => glyph.token.is_note() and not glyph.pen.is_crossed) {
+    note.extend(shown_for(Glyph { token: glyph.token }))
+    if glyph.token.part is :note_closer { notes.push(replace(edit note, [])) }
+  }
+
+  notes
+}
+
+// A note goes before all that was typed from the byte `before` on, or at the end if that's none. If
+// a paragraph begins there, the note may be in it.
+data Placed { note: List<Glyph>, before: Int?, is_in_next_paragraph: Bool }
+
+// That's worked out before abbreviations are spelled out, which puts their letters out of order.
+fn placed(notes: [List<Glyph>], text: [Glyph]) -> List<Placed> {
+  running = running_text(text)
+  var found = List<Placed>(), gap = 0
+  for note in notes {
+    at = note[0].token.at
+    gap = max(gap, count_before(running, at))
+    while not is_gap(running, gap) { gap += 1 }
+
+    last = running.get(gap - 1)?.token.at else at
+    blank = text[count_before(text, min(last, at))..count_before(text, at)]
+    found.push(Placed {
+      note,
+      before: running.get(gap)?.token.at,
+      is_in_next_paragraph: begins_paragraph(blank),
+    })
+  }
+
+  found
+}
+
+fn count_before(glyphs: [Glyph], byte: Int) -> Int {
+  glyphs.partition_point(glyph => glyph.token.at < byte)
+}
+
+// Whether spaces before the glyph at `at` would part no word from its letters, its meaning or its
+// punctuation. A supplied space is inside a guess or a meaning.
+fn is_gap(running: [Glyph], at: Int) -> Bool {
+  around = running.slice(at - 1, at + 1) else return true
+  around.any(glyph => glyph.char().is_space() and glyph.role() is not :supplied)
+    or is_between_words(running[..at], running[at..])
+}
+
+// As it is after the comma in "one,two".
+fn is_between_words(before: [Glyph], after: [Glyph]) -> Bool {
+  [.., letter, sign] = before else return false
+  next = after[0]
+  ends_word = not letter.char().is_space() and (is_closing(sign) or is_dash(sign))
+  begins_word = not next.pen.is_meaning
+    and (next.is_in_word()
+      or unicode.category(next.char()) is :open_punctuation | :initial_punctuation)
+  if not (ends_word and begins_word) { return false }
+
+  // As in "1,000", "P.S." and "w:ch<which>".
+  is_in_number = letter.is_figure() and (next.is_figure() or next.is_unread)
+  is_in_initials = sign.char() == '.' and after.get(1)?.char() == '.'
+  is_in_abbreviation = not comes_before_word(sign) and begins_abbreviation(next, after[1..])
+  not (is_in_number or is_in_initials or is_in_abbreviation)
+}
+
+// A hyphen may as well join two parts of one word.
+fn is_dash(glyph: Glyph) -> Bool {
+  glyph.role() is not :supplied and glyph.char() is '–' | '—' | '―'
+}
+
+fn woven(text: [Glyph], notes: [Placed]) -> List<Glyph> {
+  var whole = List<Glyph>(), rest = text
+  for it in notes {
+    size = rest.find_where(glyph => comes_after(glyph, it)) else rest.size
+    add_apart(edit whole, rest[..size])
+    add_apart(edit whole, it.note)
+    rest = rest[size..]
+  }
+
+  add_apart(edit whole, rest)
+  whole
+}
+
+fn comes_after(glyph: Glyph, it: Placed) -> Bool {
+  it.before is some(byte)
+    and glyph.token.at >= byte
+    and not (it.is_in_next_paragraph and glyph.is_line_break())
+}
+
+// Adds a space first, unless there is one.
+fn add_apart(edit whole: List<Glyph>, more: [Glyph]) {
+  next = more.first() else return
+  is_apart = next.char().is_space() or (whole.last()?.char() else ' ').is_space()
+  if not is_apart { whole.push(made_up(' ', next)) }
+  whole.extend(more)
+}
