@@ -26,11 +26,10 @@ fn writers_text(glyphs: [Glyph]) -> List<Glyph> {
       continue
     }
 
-    if follows_note {
-      end = (text.find_last_where(other => not is_space_in_line(other)) else -1) + 1
-      starts_line = end == 0 or text[end - 1].is_line_break()
-      if starts_line and is_space_in_line(glyph) { continue }
-      if not starts_line and is_loose_punctuation(glyphs[i..]) { text.truncate(end) }
+    if follows_note and is_space_in_line(glyph) and is_line_start(text) { continue }
+    if follows_note and is_loose_punctuation(glyphs[i..]) {
+      end = (text.find_last_where(it => it.is_line_break() or not is_plain_space(it)) else -1) + 1
+      if not is_line_start(text[..end]) { text.truncate(end) }
     }
 
     follows_note = false
@@ -40,12 +39,19 @@ fn writers_text(glyphs: [Glyph]) -> List<Glyph> {
   text
 }
 
+fn is_line_start(before: [Glyph]) -> Bool { before.last()?.is_line_break() else true }
+
+// A supplied space is a part of a guess or a meaning.
+fn is_plain_space(glyph: Glyph) -> Bool {
+  glyph.char().is_space() and glyph.role() is not :supplied
+}
+
 fn is_space_in_line(glyph: Glyph) -> Bool { glyph.char().is_space() and not glyph.is_line_break() }
 
 // Whether there's only closing punctuation before the next space, as after the note in "a |b|, c".
 fn is_loose_punctuation(rest: [Glyph]) -> Bool {
-  next = rest.first_where(glyph => glyph.is_writers() and not is_closing(glyph))
-  is_closing(rest[0]) and (next?.char() else ' ').is_space()
+  if not is_closing(rest[0]) { return false }
+  is_plain_space(rest.first_where(it => it.is_writers() and not is_closing(it)) else return true)
 }
 
 fn is_closing(glyph: Glyph) -> Bool {
@@ -94,11 +100,10 @@ fn count_before(glyphs: [Glyph], byte: Int) -> Int {
 }
 
 // Whether spaces before the glyph at `at` would part no word from its letters, its meaning or its
-// punctuation. A supplied space is inside a guess or a meaning.
+// punctuation.
 fn is_gap(running: [Glyph], at: Int) -> Bool {
   around = running.slice(at - 1, at + 1) else return true
-  around.any(glyph => glyph.char().is_space() and glyph.role() is not :supplied)
-    or is_between_words(running[..at], running[at..])
+  around.any(is_plain_space) or is_between_words(running[..at], running[at..])
 }
 
 // As it is after the comma in "one,two".
@@ -145,7 +150,7 @@ fn comes_after(glyph: Glyph, it: Placed) -> Bool {
 // Adds a space first, unless there is one.
 fn add_apart(edit whole: List<Glyph>, more: [Glyph]) {
   next = more.first() else return
-  is_apart = next.char().is_space() or (whole.last()?.char() else ' ').is_space()
+  is_apart = is_plain_space(next) or (whole.last().map(is_plain_space) else true)
   if not is_apart { whole.push(made_up(' ', next)) }
   whole.extend(more)
 }

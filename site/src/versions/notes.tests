@@ -37,6 +37,7 @@ test "nor from its punctuation" {
     == "one, ⟨a⟩ (two) ⟨b⟩ “three!” ⟨c⟩ \"four\" ⟨d⟩ five— ⟨e⟩ six"
   expect read_out("he had |a|, and |b| |c|?) so |d|\\.") == "he had, ⟨a⟩ and?) ⟨b⟩ ⟨c⟩ so. ⟨d⟩"
   expect read_out("5 |a|,000 w |b|:ch<which>") == "5 ⟨a⟩ ,000 w ⟨b⟩ [whi]ch"
+  expect read_out("my |a|:< dear>") == "my ⟨a⟩ [ dear]"
 }
 
 test "a note inside a crossing-out is left out with it" {

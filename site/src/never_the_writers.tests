@@ -1,0 +1,140 @@
+// Notes and page turns are put in anywhere, and nothing of the writer's may change.
+import ./helpers { typed_from }
+import ./letters/letter { Letter }
+import ./suggesting/evidence { sightings_in }
+import ./suggesting/words { words_of }
+import ./text/marks
+import ./text/notation { Glyph, parse, parse_with_asides, text_of }
+import ./text/pairing { stray_signs }
+import ./text/traces { traces_of }
+import ./versions/exports { Kind }
+
+const pieces: List<Text> = [
+  "a",
+  "yr",
+  "M",
+  "5",
+  "000",
+  "£",
+  "&",
+  " ",
+  " ",
+  "\n",
+  "\n",
+  "-",
+  ".",
+  "·",
+  ",",
+  ":",
+  "'",
+  "(",
+  ")",
+  "—",
+  `\.`,
+  `\|`,
+  `\#`,
+  "~",
+  "^",
+  "\{",
+  "}",
+  "[",
+  "]",
+  "[m]",
+  "⟪r⟫",
+  "<",
+  ">",
+  "<your>",
+]
+
+const remarks: List<Text> = ["", "blot", "A", ".. a.", " ~[", "]>^", `\|#`, "5 -"]
+
+// A transcription without asides, and the same with some. `notes` has what those say.
+data Pair { plain: Text = "", annotated: Text = "", notes: List<Text> = [] }
+
+fn is_empty(line: Str) -> Bool {
+  line.chars.all(char => char.is_space() or marks.is_mark(char))
+}
+
+fn pair_from(picks: [(u8, u8, u8)]) -> Pair {
+  var pair = Pair {}
+  for i, (pick, aside, remark) in picks {
+    piece = typed_from(pieces, [pick])
+    note = typed_from(remarks, [remark])
+    line = pair.plain.split('\n').list().last() else ""
+    rest = typed_from(pieces, picks[i..].map(it => it.0)).cut('\n').0
+
+    // A note that's alone on a line takes the place of that line, so none goes on an empty one.
+    // Nor does one undo an indent inside a meaning, where a new paragraph cuts that meaning short.
+    is_in_meaning = (pair.plain.find_last('<') else -1) > (pair.plain.find_last('>') else -1)
+    if aside % 4 == 0 and not is_empty(if is_in_meaning { Text(line) } else { "{line}{rest}" }) {
+      pair.annotated.add("|{note}|")
+      pair.notes.push(note)
+    } else if aside % 4 == 1 and line.is_empty() {
+      pair.annotated.add(typed_from(["#\n", " # \n#\n"], [remark]))
+    } else if aside % 4 == 2 and line.is_empty() {
+      pair.annotated.add(" |{note}| \n")
+      pair.notes.push(note)
+    }
+
+    pair.plain.add(piece)
+    pair.annotated.add(piece)
+  }
+
+  pair
+}
+
+fn shown(kind: Kind, source: Str) -> List<Glyph> {
+  kind.of_letter(parse_with_asides(source)).glyphs()
+}
+
+fn unplaced(glyph: Glyph) -> Glyph {
+  Glyph { ..glyph, token: notation.Token { ..glyph.token, at: 0 } }
+}
+
+fn words_read(glyphs: [Glyph]) -> List<List<Glyph>> {
+  glyphs
+    .split_where(glyph => not (glyph.is_writers() and (glyph.is_in_word() or glyph.char() == '\'')))
+    .filter(word => not word.is_empty())
+    .map(word => word.map(unplaced))
+}
+
+fn ink(glyphs: [Glyph]) -> List<Glyph> {
+  glyphs.filter(glyph => glyph.is_writers() and not glyph.char().is_space()).map(unplaced)
+}
+
+fn notes_shown(glyphs: [Glyph]) -> Text {
+  text_of(glyphs.filter(glyph => glyph.voice() is :note).map(glyph => glyph.char()))
+}
+
+test "no aside changes the words that are found, the evidence or the stray marks" (
+  picks: List<(u8, u8, u8)>,
+) {
+  Pair { plain, annotated, .. } = pair_from(picks)
+  expect words_of(traces_of(parse(annotated))) == words_of(traces_of(parse(plain)))
+  expect sightings_in(Letter { id: "a", text: annotated })
+    == sightings_in(Letter { id: "a", text: plain })
+  expect stray_signs(annotated) == stray_signs(plain)
+}
+
+test "nor the writer's part of the copy, which has every note" (picks: List<(u8, u8, u8)>) {
+  Pair { plain, annotated, notes } = pair_from(picks)
+  copied = shown(:faithful, annotated)
+  expect copied.filter(glyph => glyph.is_writers()).map(unplaced)
+    == shown(:faithful, plain).map(unplaced)
+  expect notes_shown(copied) == notes.map(note => "⟨{note.replace(`\`, "")}⟩").join("")
+}
+
+test "nor the words of the reading version, which sets off each note that isn't crossed out" (
+  picks: List<(u8, u8, u8)>,
+) {
+  Pair { plain, annotated, .. } = pair_from(picks)
+  (reading, without) = (shown(:reading, annotated), shown(:reading, plain))
+  expect words_read(reading) == words_read(without) and ink(reading) == ink(without)
+  expect notes_shown(reading)
+    == notes_shown(shown(:faithful, annotated).filter(glyph => not glyph.pen.is_crossed))
+
+  text = " {text_of(reading.map(glyph => glyph.char()))} ".replace("\n", " ")
+  expect text.count("⟨") == text.count(" ⟨") and text.count("⟩") == text.count("⟩ ")
+  expect reading.count(glyph => glyph.is_line_break())
+    <= without.count(glyph => glyph.is_line_break())
+}
