@@ -119,6 +119,8 @@ test "on a phone it all fits, and the letters are in a drawer" {
   tab.resize(360, 740)
   wait(1s)
   expect not tab.overflows_horizontally(css("html"))
+  expect tab.bounding_boxes(css(".toolbar button"))
+    .all(box => box.x >= 0 and box.x + box.width <= 360)
   tab.click("All letters")
   turn_to(tab, "From Cadiz, July 1851")
   expect tab.count(css("dialog[open]")) == 0 and offered(tab) == ["a[n]ch[o]r"]

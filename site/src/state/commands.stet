@@ -9,6 +9,8 @@ pub table Command | label: Str                  | keys: Str {
   doubt           | "Doubtful"                  | "mod+u"
   unread          | "Unread letter"             | "mod+."
   spell_out       | "Abbreviation"              | "mod+e"
+  turn_page       | "Page"                      | "mod+g"
+  note            | "Note"                      | "mod+o"
   next_word       | "Next uncertain word"       | "mod+enter"
   previous_word   | "Previous uncertain word"   | "mod+shift+enter"
   accept_first    | "Take the first suggestion" | "mod+1"
@@ -34,6 +36,8 @@ pub fn run(command: Command) {
     :doubt => desk.toggle(:doubtful)
     :unread => desk.add_unread_letter()
     :spell_out => desk.spell_out()
+    :turn_page => desk.turn_page()
+    :note => desk.add_note()
     :next_word => puzzling.go_to_next()
     :previous_word => puzzling.go_to_previous()
     :accept_first => puzzling.accept(1)

@@ -82,6 +82,10 @@ pub fn spell_out() { apply(marking.spelling_out(@text, @selection.end)) }
 
 pub fn add_unread_letter() { apply(marking.with_unread_letter(@text, @selection)) }
 
+pub fn turn_page() { apply(marking.with_page_turn(@text, @selection.end)) }
+
+pub fn add_note() { apply(marking.noting(@text, @selection.end)) }
+
 pub fn undo_step() {
   var state = snapshot()
   if @history.undo(edit state) { show(state) }

@@ -2,7 +2,7 @@
 import ./dots
 import ./joins { comes_before_word, is_same_word, with_numbers_joined }
 import ./marks { Mark, Pen }
-import ./notation { Glyph, parse }
+import ./notation { Glyph, Token, parse, typed_in }
 import ./rewrite { Edit, rewritten }
 import ./traces { Trace, trace_of }
 
@@ -19,7 +19,7 @@ pub fn toggled(source: Str, selection: Selection, mark: Mark) -> Edit? {
     return rewritten(source, marked(glyphs, from, to, mark, not is_marked), to, marking: mark)
   }
 
-  caret = selection.end
+  caret = past_any_note(source, selection.end)
   if not pen_at(source, caret).has(mark) { return opened(source, caret, mark) }
   if source[caret..].starts_with("{mark.closer}") { return stepped_out(source, caret, mark) }
 
@@ -52,11 +52,24 @@ fn marked(glyphs: [Glyph], from: Int, to: Int, mark: Mark, is_marked: Bool) -> L
 
 fn pen_at(source: Str, caret: Int) -> Pen {
   var pen = Pen {}
-  for token in notation.tokens(source[..caret].chars.list()) {
-    if token.is_mark() { pen = pen.after(token.char) }
+  for token in typed_in(source) {
+    if token.is_mark() and token.at < caret { pen = pen.after(token.char) }
   }
 
   pen
+}
+
+// A sign would mean nothing inside a note.
+fn past_any_note(source: Str, caret: Int) -> Int {
+  closer_of_note_at(source, caret)?.end() else caret
+}
+
+fn closer_of_note_at(source: Str, caret: Int) -> Token? {
+  next_bar = typed_in(source).first_where(token => {
+    token.at >= caret and token.part is :note_opener | :note_closer
+  })
+
+  if next_bar is some(bar) and bar.part is :note_closer { bar } else { none }
 }
 
 fn opened(source: Str, caret: Int, mark: Mark) -> Edit {
@@ -74,16 +87,17 @@ fn stepped_out(source: Str, caret: Int, mark: Mark) -> Edit {
 }
 
 // Makes room after the word at the caret for what it stands for, or steps out once that's typed.
-pub fn spelling_out(source: Str, caret: Int) -> Edit {
+pub fn spelling_out(source: Str, at: Int) -> Edit {
+  caret = past_any_note(source, at)
+  signs = typed_in(source).filter(token => token.is_mark() and token.at >= caret)
   if pen_at(source, caret).is_meaning {
-    closer = source[caret..].find('>')
+    closer = signs.first_where(sign => sign.char == '>')
       else return Edit { text: "{source[..caret]}>{source[caret..]}", caret: caret + 1 }
-    return stepped_out(source, caret + closer, :meaning)
+    return stepped_out(source, closer.at, :meaning)
   }
 
   end = word_end(with_numbers_joined(parse(source)), caret) else source.size
-  typed = notation.tokens(source.chars.list()).filter(token => caret <= token.at < end)
-  if typed.first_where(token => token.is_mark() and token.char == '<') is some(opener) {
+  if signs.first_where(sign => sign.char == '<' and sign.at < end) is some(opener) {
     Edit { text: source, caret: opener.end() }
   } else {
     opened(source, end, :meaning)
@@ -110,6 +124,54 @@ fn runs_past(traces: [Trace], at: Int, is_crossed: Bool) -> Bool {
   rest = traces[last + 1..]
   next = rest.find_where(trace => trace.is_letter(is_crossed)) else return false
   is_same_word(rest[..next], rest[next])
+}
+
+// Begins a note at the caret, or else ends the one that's being typed. An empty one is taken away.
+pub fn noting(source: Str, caret: Int) -> Edit {
+  typed = typed_in(source)
+  if closer_of_note_at(source, caret) is some(closer) {
+    is_empty = typed.any(token => token.part is :note_opener and token.end() == closer.at)
+    if not is_empty { return Edit { text: source, caret: closer.end() } }
+    return Edit { text: "{source[..closer.at - 1]}{source[closer.end()..]}", caret: closer.at - 1 }
+  }
+
+  (start, end) = line_at(source, caret)
+  line = typed.filter(token => start <= token.at < end)
+
+  // Beside a note, a # would be the writer's.
+  if line.any(token => token.part is :turn(_)) { return inserted(source, end, "\n|", "|") }
+
+  // A backslash keeps the sign that it escapes, and mustn't escape the bar.
+  last = line.last_where(token => token.at < caret)
+  backslash = if last is some(token) and token.char == '\\' and not token.is_escaped {
+    `\`
+  } else {
+    ""
+  }
+
+  is_open = line.any(token => token.part is :stray_bar and token.at < caret)
+  inserted(source, last?.end() else caret, "{backslash}|", if is_open { "" } else { "|" })
+}
+
+// Turns the page after the caret's line, or before it if the caret is at its start. Cutting the
+// line in two could cut a word or a note.
+pub fn with_page_turn(source: Str, caret: Int) -> Edit {
+  (start, end) = line_at(source, caret)
+  if caret == start { return inserted(source, start, "#\n") }
+  if end == source.size { inserted(source, end, "\n#\n") } else { inserted(source, end + 1, "#\n") }
+}
+
+// Where the caret's line starts and ends, without its line break.
+fn line_at(source: Str, caret: Int) -> (Int, Int) {
+  start = (source[..caret].find_last('\n') else -1) + 1
+  (start, start + source[start..].cut('\n').0.size)
+}
+
+fn inserted(source: Str, at: Int, before_caret: Str, after_caret: Str = "") -> Edit {
+  Edit {
+    text: "{source[..at]}{before_caret}{after_caret}{source[at..]}",
+    caret: at + before_caret.size,
+  }
 }
 
 // Types a dot that's an unread letter wherever it stands.

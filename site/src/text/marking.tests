@@ -86,6 +86,40 @@ test "nor is it in the middle of a number" {
     == ["1,000lbs<|>, so", "May 1<|>,2nd"]
 }
 
+test "no sign is put in a note, or looked for in one" {
+  expect toggle("a !b|~! c", :crossed) == "a !b~!~|~ c" and toggle("!~! |", :crossed) == "!~! ~|~"
+  expect spell_out("yr!r| <raised>! son") == "yr!r <raised>!<|> son"
+  expect spell_out("y|r!<! son") == "yr!<!<|> son" and spell_out("yr<y|o!>!ur>") == "yr<yo!>!ur>|"
+  expect spell_out("r|e-\n#\ncd it") == "re-\n#\ncd<|> it"
+}
+
+fn note(shown: Str) -> Text {
+  (source, selection) = split(shown)
+  with_caret(noting(source, selection.end))
+}
+
+test "a note is begun, stepped out of, closed, or dropped if it's empty" {
+  expect note("ho|me") == "ho!|!me" and note("|") == "!|!" and note("!a!|!b!") == "!a!!|!!b!"
+  expect note("a !b|c! d") == "a !bc!| d" and note("a !bc|") == "a !bc!|"
+  expect note("a !|! d") == "a | d" and note(`!\!|!`) == `!\!!|`
+}
+
+test "it's begun clear of a page turn or a backslash" {
+  expect note(each("a\n|#\nb", "a\n#|\nb")) == "a\n#\n!|!\nb" and note("#\n|b") == "#\n!|!b"
+  expect note(`a\|.b`) == `a\.!|!b` and note(`a\|b`) == `a\\!|!b`
+}
+
+fn turn_page(shown: Str) -> Text {
+  (source, selection) = split(shown)
+  with_caret(with_page_turn(source, selection.end))
+}
+
+test "the page is turned between two lines" {
+  expect turn_page("one|") == "one\n#\n|" and turn_page("one\n|") == "one\n#\n|"
+  expect turn_page(each("o|ne\ntwo", "one|\ntwo", "one\n|two")) == "one\n#\n|two"
+  expect turn_page("|") == "#\n|" and turn_page("a\n#|") == "a\n#\n#\n|"
+}
+
 test "an unread letter replaces the selection" {
   (source, selection) = split("hous|x|.")
   expect with_caret(with_unread_letter(source, selection)) == "hous·|."
@@ -144,6 +178,28 @@ test "marking any stretch of any text changes that mark and nothing else" (
   expect asides_of(change.text) == asides_of(source)
   expect parse(change.text).map(glyph => (glyph.char(), glyph.pen.having(mark, false)))
     == glyphs.map(glyph => (glyph.char(), glyph.pen.having(mark, false)))
+}
+
+test "neither Page nor Note changes what the writer wrote, wherever the caret is" (
+  picks: List<u8>,
+  stop: u8,
+) {
+  before = typed_from(pieces, picks.first_items(stop % 8))
+  source = typed_from(pieces, picks)
+  if stray_signs(source).has('|') { return }
+
+  // A note on an empty line takes the place of that line.
+  (start, end) = line_at(source, before.size)
+  is_note = each(false, true)
+  if is_note and written_in(source[start..end]).is_empty() { return }
+
+  change = if is_note { noting(source, before.size) } else { with_page_turn(source, before.size) }
+  expect written_in(change.text) == written_in(source)
+  expect stray_signs(change.text) == stray_signs(source)
+}
+
+fn written_in(source: Str) -> List<(Char, Bool, Pen)> {
+  parse(source).filter(glyph => not glyph.char().is_space()).map(rewrite.sense)
 }
 
 const word_parts: List<Text> = [

@@ -7,8 +7,8 @@
 }
 
 .toolbar button {
-  gap: 0.35rem;
-  padding-inline: 0.45rem;
+  gap: 0.25rem;
+  padding-inline: 0.35rem;
 }
 
 .toolbar [aria-hidden]:not(svg) {

@@ -16,6 +16,8 @@ pub view Toolbar() {
     <Tool command={:spell_out}>
       <span class="is-supplied" aria-hidden="true">"‹›"</span>"Abbreviation"
     </Tool>
+    <Tool command={:turn_page}><span class="is-page" aria-hidden="true">"#"</span>"Page"</Tool>
+    <Tool command={:note}><span class="is-note" aria-hidden="true">"⟨⟩"</span>"Note"</Tool>
     <span class="history">
       <Tool command={:undo} is_disabled={not desk.can_undo}><Icon name={icons.undo_2}/></Tool>
       <Tool command={:redo} is_disabled={not desk.can_redo}><Icon name={icons.redo_2}/></Tool>

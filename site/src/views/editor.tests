@@ -21,6 +21,20 @@ test "marks are begun and ended from the keyboard, as the letter is typed" {
   expect tab.value(editor()) == `I ~shall~^may^{go} yr<your> wa·`
 }
 
+test "a page is turned and a note is made by a button or by its key, and can be undone" {
+  is_by_key = each(false, true)
+  tab = first_visit()
+  tab.type(editor(), "sold")
+  for (label, key, typed) in [("Note", "o", "blot"), ("Note", "o", " the"), ("Page", "g", "cart")] {
+    if is_by_key { tab.press("ctrl+{key}") } else { tab.click(label) }
+    keep_typing(tab, typed)
+  }
+
+  expect tab.value(editor()) == "sold|blot| the\n#\ncart"
+  for _ in 0..2 { tab.click("Undo") }
+  expect tab.value(editor()) == "sold|blot| the"
+}
+
 test "a button marks the selection, and leaves the focus in the editor" {
   tab = first_visit()
   tab.type(editor(), "café olé")
