@@ -1,18 +1,12 @@
 // A letter and the copies that were restored beside it count as one.
 import test_tabs { BrowserTab, css, open_tab, wait }
-import ./helpers { editor, first_visit, offered, restore_from, turn_to }
+import ./helpers { editor, first_visit, offered, restore_from, turn_to, write_letter }
 
 with test_tabs
 
 const copy_title = "To Tom (from a backup)"
 
-fn write_as_abel(tab: BrowserTab, title: Str, text: Str) {
-  tab.click("New letter")
-  tab.type("Writer", "Abel")
-  tab.type("Title", title)
-  tab.type(editor(), text)
-  wait(1s)
-}
+fn write_as_abel(tab: BrowserTab, title: Str, text: Str) { write_letter(tab, "Abel", title, text) }
 
 fn back_up(tab: BrowserTab) -> List<u8> {
   tab.click("Back up")
@@ -84,12 +78,23 @@ test "a letter and its copy get no suggestions from one another, in any browser"
   expect_kept_apart(other)
 }
 
+test "each gets suggestions from itself, and counts its own uses once" {
+  tab = restored_beside("the house is a ho..e")
+  expect offers_in(tab, "To Tom", 1) == ["ho[us]e Used once"]
+  turn_to(tab, copy_title)
+  tab.type(editor(), "the horse is a ho..e")
+  expect offers_in(tab, copy_title, 1) == ["ho[rs]e Used once"]
+}
+
 test "only the original counts for another letter, or the copy once that's deleted" {
   tab = restored_beside("the house is sold")
   write_as_abel(tab, "New", "s..d ho..e")
   expect offers_in(tab, "New", 2) == ["ho[us]e Used once", "s[ol]d Used once"]
   tab.click("Writer's words")
-  expect tab.has_text(css("dialog"), "4 words read with certainty in 1 other letter by Abel.")
+  expect tab.has_text(
+    css("dialog"),
+    "4 words read with certainty in this letter and 1 other letter by Abel.",
+  )
   expect tab.texts(css("tbody tr")) == ["house 1 1", "is 1 1", "sold 1 1", "the 1 1"]
   tab.click("Close")
 

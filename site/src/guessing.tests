@@ -122,11 +122,12 @@ test "neither a guess nor the doubtful word that it replaced is evidence" {
   tab.type("Writer", "Ann Pethick")
   for typed in ["z.bra", "c.bra"] {
     tab.type(editor(), typed)
-    expect offered(tab) == [] and tab.has_text(css(".hint"), "No word that's certain in 3 other")
+    expect offered(tab) == []
+      and tab.has_text(css(".hint"), "No word that's certain in this letter or 3 other")
   }
 
   tab.click("Writer's words")
-  expect tab.has_text(css("dialog"), "in 3 other letters")
+  expect tab.has_text(css("dialog"), "in this letter and 3 other letters")
   for (sought, is_listed) in [("horse", true), ("zebra", false), ("cobra", false)] {
     tab.type(css("dialog input[type=search]"), sought)
     wait(1s)

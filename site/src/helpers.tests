@@ -53,3 +53,11 @@ pub fn line_numbers(tab: BrowserTab, selector: Str) -> Text {
     })
     .join(" ")
 }
+
+pub fn write_letter(tab: BrowserTab, writer: Str, title: Str, text: Str) {
+  tab.click("New letter")
+  tab.type("Writer", writer)
+  tab.type("Title", title)
+  tab.type(editor(), text)
+  wait(1s)
+}

@@ -12,13 +12,29 @@ import ../text/notation { Glyph }
 import ./collection
 import ./desk
 
+pub live writer: Text = collection.open?.writer.trim() else ""
+
 pub live other_letters = if collection.open is some(open) {
   letter.other_letters_by_writer(open, collection.letters)
 } else {
   []
 }
 
-pub live vocabulary = evidence.vocabulary(@other_letters)
+// These are kept apart so that typing doesn't have every other letter read again.
+live other_words = evidence.vocabulary(@other_letters)
+live own_words = if collection.open is some(open) { evidence.vocabulary([open]) } else { [] }
+pub live vocabulary = evidence.joined(@other_words, @own_words)
+
+// Where those words come from, as in "this letter" and "2 other letters by Ann Pethick".
+pub fn sources() -> List<Text> {
+  var found = List<Text>()
+  if desk.strays.is_empty() { found.push("this letter") }
+  if not @other_letters.is_empty() {
+    found.push("{@other_letters.size.with_noun("other letter", "other letters")} by {@writer}")
+  }
+
+  found
+}
 
 live all_words = words_of(traces_of(desk.glyphs))
 pub live all_queries = queries.queries_in(desk.glyphs, @all_words)
@@ -30,9 +46,9 @@ live follows = evidence.word_before(try @current?.word, @all_words)
 live seen = @current?.word.seen() else []
 live suggested = suggest(@seen, @follows, @vocabulary)
 
-pub live offered: List<Offer> = if @current is some(query) {
+pub live offered: List<Offer> = if @current is some(query) and collection.open is some(open) {
   @suggested.map(
-    suggestion => offer_of(suggestion, query.word, desk.glyphs, @follows, @other_letters)
+    suggestion => offer_of(suggestion, query.word, desk.glyphs, @follows, open, @other_letters)
   )
 } else {
   []

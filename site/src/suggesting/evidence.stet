@@ -153,6 +153,20 @@ fn grouped(sightings: [Sighting]) -> List<Entry> {
   entries.values()
 }
 
+// The words of the writer's other letters, with the open letter's `own` uses counted in.
+pub fn joined(others: [Entry], own: [Entry]) -> List<Entry> {
+  var entries = Map<List<Char>, Entry>()
+  for entry in others.list() + own {
+    if edit entries.get(entry.key) is some(known) {
+      known.sightings.extend(entry.sightings)
+    } else {
+      entries[entry.key] = entry
+    }
+  }
+
+  entries.values()
+}
+
 // One of these letters has the word, with every letter of it certain.
 pub spec fn is_attested(sighting: Sighting, letters: [Letter]) -> Bool {
   any letter in letters {

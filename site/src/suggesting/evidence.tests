@@ -59,6 +59,16 @@ test "only the same writer's other letters are consulted" {
   expect letter.other_letters_by_writer(letters[3], letters) == []
 }
 
+test "joining the open letter's words to the others' is the same as counting them all at once" (
+  others: List<List<u8>>,
+  own: List<u8>,
+) {
+  scraps: List<Text> = ["a ", "A ", "b ", "ab ", "[a] ", "a· ", "|b| ", "\n#\n"]
+  letters = others.map(picks => Letter { id: "other", text: typed_from(scraps, picks) })
+  open = Letter { id: "open", text: typed_from(scraps, own) }
+  expect joined(vocabulary(letters), vocabulary([open])) == vocabulary(letters + [open])
+}
+
 const pieces: List<Text> = [
   "a",
   "b",

@@ -12,7 +12,7 @@ import ./suggestions { Suggestion }
 import ../text/traces
 import ./words { Word }
 
-// A line of another letter, cut at the word that it's quoted for.
+// A line of a letter, cut at the word that it's quoted for.
 pub data Quote { before: List<Run>, word: List<Run>, after: List<Run>, source: Text }
 
 // `word` is how the word would be written. It `is_in_place` if that's how it's written already.
@@ -24,11 +24,13 @@ pub data Offer {
   quote: Quote?,
 }
 
+// `glyphs` are those of the `open` letter.
 pub fn offer_of(
   suggestion: Suggestion,
   word: Word,
   glyphs: [Glyph],
   follows: Text?,
+  open: Letter,
   others: [Letter],
 ) -> Offer {
   // What's taken is the word that was suggested.
@@ -46,7 +48,10 @@ pub fn offer_of(
   shown = word_runs(guesses.with_guess(alone, word.by_itself(), guess))
 
   uses = suggestion.entry.sightings
-  quoted = uses.first_where(use => suggestion.follows_alike and use.follows == follows) else uses[0]
+  quoted = uses.min_by(use => {
+    (suggestion.follows_alike and use.follows != follows, use.letter_id != open.id)
+  }) else panic("an entry has a use")
+
   phrase: List<Text> = if suggestion.follows_alike {
     ["also after “{follows else ""}”"]
   } else {
@@ -58,7 +63,7 @@ pub fn offer_of(
     word: shown,
     is_in_place: shown.map(run => run.text) == word_runs(alone).map(run => run.text),
     notes: [times(uses.size)].list() + phrase + suggestion.allowances(word.seen()),
-    quote: quote_of(quoted, others),
+    quote: quote_of(quoted, open, glyphs, others),
   }
 }
 
@@ -76,10 +81,17 @@ pub fn word_runs(letters: [Glyph]) -> List<Run> {
 
 fn runs(glyphs: [Glyph]) -> List<Run> { faithful_copy(glyphs).lines().flatten() }
 
-fn quote_of(sighting: Sighting, others: [Letter]) -> Quote? {
+fn quote_of(sighting: Sighting, open: Letter, glyphs: [Glyph], others: [Letter]) -> Quote? {
+  if sighting.letter_id == open.id {
+    return quote_in("This letter", open.text, glyphs, sighting.word)
+  }
+
   letter = try others.first_where(other => other.id == sighting.letter_id)
-  glyphs = notation.parse(letter.text)
-  indexes = sighting.word.indexes(traces.origins_in(glyphs))
+  quote_in(letter.name(), letter.text, notation.parse(letter.text), sighting.word)
+}
+
+fn quote_in(name: Str, text: Str, glyphs: [Glyph], word: Word) -> Quote? {
+  indexes = word.indexes(traces.origins_in(glyphs))
   (start, end) = (try indexes.first(), (try indexes.last()) + 1)
   before = try glyphs[..start].split_where(glyph => glyph.is_line_break()).last()
   after = try glyphs[end..].split_where(glyph => glyph.is_line_break()).first()
@@ -87,6 +99,6 @@ fn quote_of(sighting: Sighting, others: [Letter]) -> Quote? {
     before: runs(before),
     word: runs(glyphs[start..end]),
     after: runs(after),
-    source: "{letter.name()}, {writers_line(lines_in(letter.text), sighting.word.line).name()}",
+    source: "{name}, {writers_line(lines_in(text), word.line).name()}",
   }
 }

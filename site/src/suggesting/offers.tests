@@ -4,8 +4,10 @@ fn offers_for(typed: Str, other_text: Str) -> List<Offer> {
   word = all_words[all_words.size - 1]
   follows = evidence.word_before(word, all_words)
   others = [Letter { id: "other", title: "To Tom", text: other_text }]
-  found = suggestions.suggest(word.seen(), follows, evidence.vocabulary(others))
-  found.map(suggestion => offer_of(suggestion, word, glyphs, follows, others))
+  open = Letter { id: "open", text: typed }
+  known = evidence.joined(evidence.vocabulary(others), evidence.vocabulary([open]))
+  found = suggestions.suggest(word.seen(), follows, known)
+  found.map(suggestion => offer_of(suggestion, word, glyphs, follows, open, others))
 }
 
 fn said(parts: [Run]) -> Text { parts.map(run => run.text).join("") }
@@ -34,6 +36,13 @@ test "a word that's split over a page turn is quoted whole, from where it starts
   expect quote.source == "To Tom, page 1, line 1"
   expect offers_for("to..s", other)[0].quote?.source == "To Tom, page 2, line 1"
   expect offers_for(each("b.ndry", "bl.t", "co.er"), other).is_empty()
+}
+
+test "the open letter is quoted, unless only another has the word after the same one" {
+  expect offers_for("a horse\nmy ho..e", "the horse")[0].quote?.source == "This letter, line 1"
+  expect offers_for("a horse\nmy ho..e", "my horse")[0].quote?.source == "To Tom, line 1"
+  expect offers_for("a horse\nmy horse\nmy ho..e", "my horse")[0].quote?.source
+    == "This letter, line 2"
 }
 
 test "an offer that would change nothing is in place" {

@@ -84,7 +84,7 @@ pub view Editor() {
     <p class="stray" role="status">
       <Icon name={icons.triangle_alert}/>
       <span>
-        "{stray.message()} Until that's mended, this letter can't be exported, and its words aren't suggested elsewhere."
+        "{stray.message()} Until that's mended, this letter can't be exported, and its words aren't suggested."
       </span>
       <button class="link" on.click={desk.move_caret(stray.at + stray.sign.utf8_size())}>
         "Show me"

@@ -74,7 +74,7 @@ pub view Heading(open: Letter) {
     <p class="uncounted" role="status">
       <Icon name={icons.info}/>
       <span>
-        "This is a copy, and doesn't count as evidence. Taking “{copies.note}” out of its title makes it a letter of its own."
+        "This is a copy, and doesn't count as evidence. Taking “{copies.note}” out of its title makes it a letter of its own. Until then, its words are only suggested within it."
       </span>
     </p>
   }

@@ -66,7 +66,7 @@ view Worked(example: Example) {
 view Notes() {
   <h3>"Suggestions"</h3>
   <p>
-    "They come from words that were read with certainty in the same writer's other letters. Only your dots and doubtful letters are ever changed, so put braces round any strokes that might be something else. A word with a guess in it is never suggested in its turn."
+    "They come from words that were read with certainty in this letter, on any of its pages, and in the same writer's other letters. Only your dots and doubtful letters are ever changed, so put braces round any strokes that might be something else. A word with a guess in it is never suggested in its turn."
   </p>
   <h3>"What was seen"</h3>
   <p>

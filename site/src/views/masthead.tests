@@ -48,7 +48,7 @@ test "any other file is refused" {
   expect tab.is_visible("backup.json isn't a backup from this page.") and shelf_rows(tab).size == 7
 }
 
-test "the writer's words are counted from their other letters, and leave guesses out" {
+test "the writer's words are counted from all their letters, and leave guesses out" {
   tab = first_visit()
   turn_to(tab, "From Lisbon, May 1851")
   tab.type(editor(), "Salt & salt, [pepper] or ~mace~ wine")
@@ -56,12 +56,13 @@ test "the writer's words are counted from their other letters, and leave guesses
   tab.type("Writer", "Thomas Rundle")
   tab.type(editor(), "salt")
   turn_to(tab, "From Cadiz, July 1851")
+  tab.type(editor(), "wine [or] water")
   tab.click("Writer's words")
   expect tab.has_text(
     css("dialog"),
-    "3 words read with certainty in 2 other letters by Thomas Rundle.",
+    "4 words read with certainty in this letter and 2 other letters by Thomas Rundle.",
   )
-  expect tab.texts(css("tbody tr")) == ["or 1 1", "salt 3 2", "wine 1 1"]
+  expect tab.texts(css("tbody tr")) == ["or 1 1", "salt 3 2", "water 1 1", "wine 2 2"]
 }
 
 test "the help shows what each mark becomes" {

@@ -39,7 +39,7 @@ test "a new letter gets suggestions once its writer is named" {
   expect tab.has_text(css(".hint"), "Name the writer")
 
   tab.type("Writer", "thom")
-  expect tab.is_visible("There are no other letters by thom to search yet.")
+  expect tab.has_text(css(".hint"), "There are no other letters by thom to search yet.")
   tab.click(role(:option, "Thomas Rundle"))
   tab.type("Title", "From Oporto")
   expect offered(tab) == ["a[n]ch[o]r"]

@@ -53,7 +53,7 @@ view Offers() {
   if puzzling.offered.is_empty() {
     <p class="hint">{why_none()}</p>
   } else {
-    <p class="lead">"Words that fit, from {writer()}'s other letters"</p>
+    <p class="lead">"Words that fit, from {puzzling.sources().join(" and ")}"</p>
     <ol class="offers">
       for i, offer in puzzling.offered key i {
         <li><OfferButton offer={offer} number={i + 1}/></li>
@@ -62,19 +62,24 @@ view Offers() {
   }
 }
 
-fn writer() -> Text { collection.open?.writer.trim() else "" }
-
 fn why_none() -> Text {
-  others = puzzling.other_letters.size
-  if writer().is_empty() {
-    return "Name the writer above, and their other letters will be searched."
+  var reasons = List<Text>()
+  searched = puzzling.sources().join(" or ")
+  if not searched.is_empty() {
+    reasons.push("No word that's certain in {searched} fits this one.")
   }
 
-  if others == 0 {
-    return "There are no other letters by {writer()} to search yet."
+  if not desk.strays.is_empty() {
+    reasons.push("This letter isn't searched while it has a stray mark.")
   }
 
-  "No word that's certain in {others.with_noun("other letter", "other letters")} by {writer()} fits this one."
+  if puzzling.writer.is_empty() {
+    reasons.push("Name the writer above, and their other letters will be searched.")
+  } else if puzzling.other_letters.is_empty() {
+    reasons.push("There are no other letters by {puzzling.writer} to search yet.")
+  }
+
+  reasons.join(" ")
 }
 
 view OfferButton(offer: Offer, number: Int) {

@@ -54,7 +54,9 @@ test "a whole letter can be worked through from the keyboard" {
   expect tab.texts(css(".sheet .is-supplied"))
     == ["[rs]", "[ne]", "[ar]", "[ou]", "[m]", "[ett]", "[rn]"]
   expect heading(tab) == "b·nn·t line 14"
-  expect tab.is_visible("No word that's certain in 2 other letters by Ann Pethick fits this one.")
+  expect tab.is_visible(
+    "No word that's certain in this letter or 2 other letters by Ann Pethick fits this one."
+  )
   before = tab.value(editor())
   tab.press("ctrl+1")
   expect tab.value(editor()) == before
@@ -77,9 +79,9 @@ test "a suggestion can be taken a few words later, without losing one's place" {
   expect tab.value(editor()) == "the g[ar]den is ~wet~"
 }
 
-test "a guess in another letter, another writer's word and this letter's own are never offered" {
+test "a guess in this letter or another, and another writer's word, are never offered" {
   tab = first_visit()
-  for typed in ["fl..r", "a.ch.r", "zebra z.bra"] {
+  for typed in ["fl..r", "a.ch.r", "z[e]bra z.bra"] {
     tab.type(editor(), typed)
     expect offered(tab) == [] and tab.has_text(css(".hint"), "No word that's certain")
   }

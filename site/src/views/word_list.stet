@@ -2,7 +2,7 @@
 import fields { Fields }
 import extra/data_table { DataTable }
 import widgets/dialog
-import ../state/collection
+import ../state/desk
 import ../state/puzzling
 import ../suggesting/evidence { Entry }
 import ../text/notation
@@ -27,21 +27,24 @@ pub view WordList(on.close) {
   ]
   live table = data_table.table(@rows, row => row.word, @columns, default_sort: "word")
 
-  writer = collection.open?.writer.trim() else ""
-  others = puzzling.other_letters.size.with_noun("other letter", "other letters")
+  searched = puzzling.sources().join(" and ")
 
   <dialog.Dialog class="word-list" aria-label="Writer's words" on.close={on.close()}>
     <header>
       <h2>"Writer's words"</h2>
       <button on.click={on.close()}>"Close"</button>
     </header>
-    if writer.is_empty() {
+    if not searched.is_empty() {
       <p>
-        "Name this letter's writer, and the words from their other letters will be listed here."
+        "{@rows.size.with_noun("word", "words")} read with certainty in {searched}. Every suggestion comes from this list."
       </p>
-    } else {
+    }
+    if not desk.strays.is_empty() {
+      <p>"This letter's own words are left out while it has a stray mark."</p>
+    }
+    if puzzling.writer.is_empty() {
       <p>
-        "{@rows.size.with_noun("word", "words")} read with certainty in {others} by {writer}. Every suggestion comes from this list."
+        "Name this letter's writer, and the words from their other letters will be listed here too."
       </p>
     }
     if not @rows.is_empty() { <DataTable table={@table} label="Words"/> }
