@@ -1,6 +1,8 @@
 // Pages and notes, as a volunteer meets them.
-import test_tabs { css }
-import ./helpers { editor, faithful_lines, first_visit, line_numbers, paragraphs, take_offer }
+import test_tabs { css, wait }
+import ./helpers {
+  editor, faithful_lines, first_visit, line_numbers, offered, paragraphs, take_offer, turn_to,
+}
 
 with test_tabs
 
@@ -63,4 +65,40 @@ test "a word with a note in it can be guessed, and the guess taken back" {
   if each(false, true) { take_offer(tab, "ho[m]e") }
   tab.click("Take back the guess")
   expect faithful_lines(tab) == copied and paragraphs(tab) == reading
+}
+
+test "headings and notes are copied, downloaded with a key to them, and printed" {
+  copied: List<Text> = ["⟨page 1⟩", "hus-", "⟨page 2⟩", "⟨in pencil⟩", "bandry"]
+  tab = first_visit()
+  tab.type(editor(), "hus-\n#\n|in pencil|\nbandry")
+  for kind in ["Line for line", "Reading version"] {
+    is_copy = kind == "Line for line"
+    lines: List<Text> = if is_copy { copied } else { ["husbandry ⟨in pencil⟩"] }
+    tab.click(kind)
+    tab.click("Copy")
+    expect tab.copied() == lines.join("\n")
+
+    tab.click("Download")
+    wait(1s)
+    file = tab.downloads().last()?.text() else ""
+    expect file.lines()[3..].join("\n") == lines.join("\n")
+    expect file.lines()[1].contains("; ⟨ab⟩ transcriber's note")
+    expect file.lines()[1].ends_with("; ⟨page 2⟩ start of a page.") == is_copy
+
+    tab.set_printing(true)
+    expect tab.texts(css(".printout :is(li, p)")) == lines
+    expect tab.has_text(css(".printout footer"), "Anything between ⟨ and ⟩ is the transcriber's")
+    tab.set_printing(false)
+  }
+}
+
+test "the list of signs and a practice letter show both" {
+  tab = first_visit()
+  expect tab.texts(css(".key code"))[6..] == ["#", "|seal torn|"]
+  turn_to(tab, "From Cadiz, July 1851")
+  expect tab.texts(css(".sheet .is-page")) == ["⟨page 1⟩", "⟨page 2⟩"]
+  expect tab.texts(css(".sheet .is-note")) == ["⟨seal torn away⟩", "⟨in the margin⟩"]
+  tab.click("Previous uncertain word")
+  expect offered(tab) == ["h[a]rv[es]t"]
+    and tab.texts(css(".source")) == ["This letter, page 1, line 6"]
 }

@@ -19,6 +19,15 @@ pub fn Kind.of_letter(self, glyphs: [Glyph]) -> Version {
   }
 }
 
+// What the key goes on to say if the letter has any asides. If not, a ⟨ could only be the writer's.
+pub fn Kind.asides_key(self, glyphs: [Glyph]) -> Text {
+  if glyphs.all(glyph => glyph.is_writers()) { return "" }
+  match self {
+    :faithful => "; ⟨ab⟩ transcriber's note; ⟨page 2⟩ start of a page"
+    :reading => "; ⟨ab⟩ transcriber's note"
+  }
+}
+
 // As in "Ann Pethick: To her sister".
 pub fn caption(letter: Letter) -> Text {
   if letter.writer.is_blank() { letter.name() } else { "{letter.writer.trim()}: {letter.name()}" }
@@ -32,6 +41,7 @@ pub fn file_text(letter: Letter, kind: Kind) -> Text {
   // Below its heading, the file is just what Copy gives.
   claim result.ends_with("\n\n{plain_text(kind.of_letter(parse_with_asides(letter.text)))}\n")
 
-  body = plain_text(kind.of_letter(parse_with_asides(letter.text)))
-  "{caption(letter)}\n{kind.label}. {kind.key}.\n\n{body}\n"
+  glyphs = parse_with_asides(letter.text)
+  body = plain_text(kind.of_letter(glyphs))
+  "{caption(letter)}\n{kind.label}. {kind.key}{kind.asides_key(glyphs)}.\n\n{body}\n"
 }

@@ -13,6 +13,8 @@ table Example  | label: Str     | typed: Str {
   unread       | "Unread"       | "ho..e"
   abbreviation | "Abbreviation" | "yr<your>"
   supplied     | "Your guess"   | "ho[us]e"
+  page         | "New page"     | "#"
+  note         | "Your note"    | "|seal torn|"
 }
 
 // A reminder that stays in view.
@@ -52,7 +54,8 @@ view Worked(example: Example) {
   <figure>
     <figcaption>{example.label}<code>{example.typed}</code></figcaption>
     for kind in Kind.all {
-      runs = kind.of_letter(notation.parse(example.typed)).lines().flatten()
+      // A page turn also gives the first page a heading, on the line before.
+      runs = kind.of_letter(notation.parse_with_asides(example.typed)).lines().last() else continue
       <p>
         <small>{kind.label}</small>
         <span class="result">
@@ -85,6 +88,14 @@ view Notes() {
   <p>
     "The reading version starts a paragraph at an empty or an indented line, and mends a word that's split by a hyphen at the end of one. To keep that hyphen, type "
     <code>`\-`</code>"."
+  </p>
+  <h3>"Pages and notes"</h3>
+  <p>
+    "A line with only "<code>"#"</code>
+    " on it turns the page. Put what you have to say about the paper between two bars on one line, as in "
+    <code>"|seal torn away|"</code>
+    ". Neither is taken for the writer's text, so a word can run on over them. For the writer's own, type "
+    <code>`\#`</code>" or "<code>`\|`</code>"."
   </p>
   <h3>"Where your work is"</h3>
   <p>

@@ -69,6 +69,7 @@ test "the help shows what each mark becomes" {
   tab = first_visit()
   tab.click("Help")
   expect tab.texts(css(".result")).chunks(2).list()[4] == ["yr", "y[ou]r"]
+  expect tab.texts(css(".result"))[12..] == ["⟨page 2⟩", "left out", "⟨seal torn⟩", "⟨seal torn⟩"]
   tab.press("escape")
   expect tab.count(css("dialog[open]")) == 0
 }

@@ -97,6 +97,9 @@ pub view Printout() {
         <ShownVersion/>
         <footer>
           "{@kind.label}. Letters in square brackets are supplied, those with dots beneath are doubtful, and each raised dot is a letter that couldn't be read."
+          if desk.glyphs_and_asides.any(glyph => not glyph.is_writers()) {
+            " Anything between ⟨ and ⟩ is the transcriber's, and not the writer's."
+          }
         </footer>
       }
     </article>
