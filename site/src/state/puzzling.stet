@@ -4,7 +4,7 @@ import ../suggesting/evidence
 import ../suggesting/guesses { Guess }
 import ../suggesting/offers { Offer, offer_of }
 import ../suggesting/queries { Query }
-import ../suggesting/suggestions { suggest }
+import ../suggesting/suggestions { candidates, suggest }
 import ../text/traces { traces_of }
 import ../suggesting/words { words_of }
 import ../text/marking
@@ -22,7 +22,7 @@ pub live other_letters = if collection.open is some(open) {
 
 // These are kept apart so that typing doesn't have every other letter read again.
 live other_words = evidence.vocabulary(@other_letters)
-live own_words = if collection.open is some(open) { evidence.vocabulary([open]) } else { [] }
+live own_words = evidence.own_vocabulary(collection.open?.id else "", @all_words, desk.strays)
 pub live vocabulary = evidence.joined(@other_words, @own_words)
 
 // Where those words come from, as in "this letter" and "2 other letters by Ann Pethick".
@@ -44,12 +44,14 @@ pub live current: Query? = queries.at_caret(@all_queries, desk.text, desk.select
 pub live current_glyphs: List<Glyph> = @current?.word.glyphs(desk.glyphs) else []
 live follows = evidence.word_before(try @current?.word, @all_words)
 live seen = @current?.word.seen() else []
-live suggested = suggest(@seen, @follows, @vocabulary)
+
+// Most typing changes none of these, and then there's no need to search again.
+live own_candidates = candidates(@seen, @own_words)
+live suggested = suggest(@seen, @follows, evidence.joined(@other_words, @own_candidates))
 
 pub live offered: List<Offer> = if @current is some(query) and collection.open is some(open) {
-  @suggested.map(
-    suggestion => offer_of(suggestion, query.word, desk.glyphs, @follows, open, @other_letters)
-  )
+  at_desk = offers.OpenLetter { id: open.id, glyphs: desk.glyphs, lines: desk.lines }
+  @suggested.map(suggestion => offer_of(suggestion, query.word, at_desk, @follows, @other_letters))
 } else {
   []
 }

@@ -2,7 +2,7 @@
 import unicode
 import ../letters/letter { Letter }
 import ../text/notation { Glyph, folded, text_of }
-import ../text/pairing
+import ../text/pairing { Stray }
 import ../text/traces { Trace, trace_of, traces_of }
 import ./words { Place, Word, is_whole, words_of }
 
@@ -15,8 +15,10 @@ pub fn sure_words(glyphs: [Glyph]) -> List<Word> {
     result.has(word) or word.is_crossed or not is_sure(word, glyphs)
   }
 
-  words_of(traces_of(glyphs)).filter(word => word.is_certain() and not word.is_crossed)
+  words_of(traces_of(glyphs)).filter(is_evidence)
 }
+
+fn is_evidence(word: Word) -> Bool { word.is_certain() and not word.is_crossed }
 
 // It's a whole word that stands on the page, and none of it is guessed, doubted or unread.
 spec fn is_sure(word: Word, glyphs: [Glyph]) -> Bool {
@@ -85,10 +87,12 @@ pub fn sightings_in(letter: Letter) -> List<Sighting> {
   // With a bracket missing, there's no telling which letters were guesses.
   if not pairing.strays(letter.text).is_empty() { return [] }
 
-  glyphs = notation.parse(letter.text)
-  all_words = words_of(traces_of(glyphs))
-  sure_words(glyphs)
-    .map(word => Sighting { letter_id: letter.id, word, follows: word_before(word, all_words) })
+  sightings_among(words_of(traces_of(notation.parse(letter.text))), letter.id)
+}
+
+fn sightings_among(all_words: [Word], letter_id: Str) -> List<Sighting> {
+  all_words.filter(is_evidence)
+    .map(word => Sighting { letter_id, word, follows: word_before(word, all_words) })
 }
 
 // Whether two transcriptions differ in nothing that a suggestion goes by.
@@ -129,6 +133,11 @@ pub fn vocabulary(letters: [Letter]) -> List<Entry> {
   }
 
   grouped(letters.flat_map(sightings_in))
+}
+
+// The same for the open letter, whose words and stray marks have been found already.
+pub fn own_vocabulary(letter_id: Str, all_words: [Word], strays: [Stray]) -> List<Entry> {
+  if strays.is_empty() { grouped(sightings_among(all_words, letter_id)) } else { [] }
 }
 
 fn grouped(sightings: [Sighting]) -> List<Entry> {

@@ -1,6 +1,6 @@
 // Puts suggestions in the form that they're shown in.
 import ../letters/letter { Letter }
-import ../text/lines { lines_in, writers_line }
+import ../text/lines { Line, lines_in, writers_line }
 import ../text/marks { Pen }
 import ../text/notation { Glyph }
 import ../versions/faithful { faithful_copy }
@@ -24,13 +24,14 @@ pub data Offer {
   quote: Quote?,
 }
 
-// `glyphs` are those of the `open` letter.
+// The letter that the word is in, as it has been read already.
+pub data OpenLetter { id: Str, glyphs: [Glyph], lines: [Line] }
+
 pub fn offer_of(
   suggestion: Suggestion,
   word: Word,
-  glyphs: [Glyph],
+  open: OpenLetter,
   follows: Text?,
-  open: Letter,
   others: [Letter],
 ) -> Offer {
   // What's taken is the word that was suggested.
@@ -44,7 +45,7 @@ pub fn offer_of(
     steps: suggestion.steps,
   }
 
-  alone = word.glyphs(glyphs)
+  alone = word.glyphs(open.glyphs)
   shown = word_runs(guesses.with_guess(alone, word.by_itself(), guess))
 
   uses = suggestion.entry.sightings
@@ -63,7 +64,7 @@ pub fn offer_of(
     word: shown,
     is_in_place: shown.map(run => run.text) == word_runs(alone).map(run => run.text),
     notes: [times(uses.size)].list() + phrase + suggestion.allowances(word.seen()),
-    quote: quote_of(quoted, open, glyphs, others),
+    quote: quote_of(quoted, open, others),
   }
 }
 
@@ -81,24 +82,25 @@ pub fn word_runs(letters: [Glyph]) -> List<Run> {
 
 fn runs(glyphs: [Glyph]) -> List<Run> { faithful_copy(glyphs).lines().flatten() }
 
-fn quote_of(sighting: Sighting, open: Letter, glyphs: [Glyph], others: [Letter]) -> Quote? {
+fn quote_of(sighting: Sighting, open: OpenLetter, others: [Letter]) -> Quote? {
   if sighting.letter_id == open.id {
-    return quote_in("This letter", open.text, glyphs, sighting.word)
+    return quote_in("This letter", open.lines, open.glyphs, sighting.word)
   }
 
   letter = try others.first_where(other => other.id == sighting.letter_id)
-  quote_in(letter.name(), letter.text, notation.parse(letter.text), sighting.word)
+  quote_in(letter.name(), lines_in(letter.text), notation.parse(letter.text), sighting.word)
 }
 
-fn quote_in(name: Str, text: Str, glyphs: [Glyph], word: Word) -> Quote? {
+fn quote_in(name: Str, lines: [Line], glyphs: [Glyph], word: Word) -> Quote? {
   indexes = word.indexes(traces.origins_in(glyphs))
   (start, end) = (try indexes.first(), (try indexes.last()) + 1)
-  before = try glyphs[..start].split_where(glyph => glyph.is_line_break()).last()
-  after = try glyphs[end..].split_where(glyph => glyph.is_line_break()).first()
+  (earlier, later) = (glyphs[..start], glyphs[end..])
+  before = earlier[(earlier.find_last_where(glyph => glyph.is_line_break()) else -1) + 1..]
+  after = later[..later.find_where(glyph => glyph.is_line_break()) else later.size]
   Quote {
     before: runs(before),
     word: runs(glyphs[start..end]),
     after: runs(after),
-    source: "{name}, {writers_line(lines_in(text), word.line).name()}",
+    source: "{name}, {writers_line(lines, word.line).name()}",
   }
 }

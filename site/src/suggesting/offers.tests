@@ -4,10 +4,12 @@ fn offers_for(typed: Str, other_text: Str) -> List<Offer> {
   word = all_words[all_words.size - 1]
   follows = evidence.word_before(word, all_words)
   others = [Letter { id: "other", title: "To Tom", text: other_text }]
-  open = Letter { id: "open", text: typed }
-  known = evidence.joined(evidence.vocabulary(others), evidence.vocabulary([open]))
+  typed_lines = lines_in(typed)
+  open = OpenLetter { id: "open", glyphs, lines: typed_lines }
+  own = evidence.own_vocabulary("open", all_words, [])
+  known = evidence.joined(evidence.vocabulary(others), suggestions.candidates(word.seen(), own))
   found = suggestions.suggest(word.seen(), follows, known)
-  found.map(suggestion => offer_of(suggestion, word, glyphs, follows, open, others))
+  found.map(suggestion => offer_of(suggestion, word, open, follows, others))
 }
 
 fn said(parts: [Run]) -> Text { parts.map(run => run.text).join("") }

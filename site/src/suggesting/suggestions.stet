@@ -33,6 +33,11 @@ pub fn suggest(seen: [Seen], follows: Text?, known: [Entry]) -> List<Suggestion>
   found
 }
 
+// The words that have the certain letters. No other is ever suggested.
+pub fn candidates(seen: [Seen], known: [Entry]) -> List<Entry> {
+  known.filter(entry => fit.any_fit(seen, entry.key) is not none)
+}
+
 fn within(budget: Int, seen: [Seen], follows: Text?, known: [Entry]) -> List<Suggestion> {
   claim every suggestion in result {
     fits(seen, suggestion.entry.key)

@@ -200,7 +200,12 @@ pub fn glyphs_of(tokens: [Token]) -> List<Glyph> {
 }
 
 // Every token of a transcription, each with the part that it belongs to.
-pub fn typed_in(source: Str) -> List<Token> { asides.sorted_out(tokens(source.chars.list())) }
+pub fn typed_in(source: Str) -> List<Token> {
+  typed = tokens(source.chars.list())
+  if could_have_asides(source) { asides.sorted_out(typed) } else { typed }
+}
+
+fn could_have_asides(source: Str) -> Bool { source.has('#') or source.has('|') }
 
 // The writer's text, which is all that words and evidence are found from.
 pub fn parse(source: Str) -> List<Glyph> {
@@ -224,7 +229,7 @@ pub fn parse(source: Str) -> List<Glyph> {
 // or an addition, and no other mark says anything about them.
 pub fn parse_with_asides(source: Str) -> List<Glyph> {
   own = parse(source)
-  if not (source.has('#') or source.has('|')) { return own }
+  if not could_have_asides(source) { return own }
 
   var glyphs = List<Glyph>(), pen = Pen {}, passed = 0
   for token in typed_in(source) {
