@@ -137,7 +137,24 @@ pub fn vocabulary(letters: [Letter]) -> List<Entry> {
 
 // The same for the open letter, whose words and stray marks have been found already.
 pub fn own_vocabulary(letter_id: Str, all_words: [Word], strays: [Stray]) -> List<Entry> {
-  if strays.is_empty() { grouped(sightings_among(all_words, letter_id)) } else { [] }
+  grouped(own_sightings(letter_id, all_words, strays))
+}
+
+fn own_sightings(letter_id: Str, all_words: [Word], strays: [Stray]) -> List<Sighting> {
+  if strays.is_empty() { sightings_among(all_words, letter_id) } else { [] }
+}
+
+pub proof fn the_open_letter_counts_as_any_other(open: Letter) {
+  spec all_words = words_of(traces_of(notation.parse(open.text)))
+  spec strays = pairing.strays(open.text)
+  claim if sightings_in(open) returns uses { own_sightings(open.id, all_words, strays) == uses }
+  claim every entry in own_vocabulary(open.id, all_words, strays) {
+    every sighting in entry.sightings { is_attested(sighting, [open]) }
+  }
+
+  prove every word in sure_words(notation.parse(open.text)) {
+    is_sure(word, notation.parse(open.text))
+  }
 }
 
 fn grouped(sightings: [Sighting]) -> List<Entry> {
@@ -145,8 +162,22 @@ fn grouped(sightings: [Sighting]) -> List<Entry> {
     every sighting in entry.sightings { sightings.has(sighting) }
   }
 
+  // Each use is counted once, under its own word.
+  claim every later in 0..result.size {
+    every earlier in 0..later { result[earlier].key != result[later].key }
+  }
+
+  claim every entry in result {
+    entry.sightings == sightings.filter(use => key_of(use.word) == entry.key)
+  }
+
   var entries = Map<List<Char>, Entry>()
-  for sighting in sightings {
+  for i, sighting in sightings {
+    invariant every key, entry in entries {
+      entry.sightings == sightings[..i].filter(use => key_of(use.word) == key)
+    }
+
+    invariant every done in sightings[..i] { entries.has(key_of(done.word)) }
     invariant every key, entry in entries {
       entry.key == key and every use in entry.sightings { sightings.has(use) }
     }
@@ -162,10 +193,29 @@ fn grouped(sightings: [Sighting]) -> List<Entry> {
   entries.values()
 }
 
+pub spec fn uses_of(key: [Char], entries: [Entry]) -> [Sighting] {
+  entries.filter(entry => entry.key == key).flat_map(entry => entry.sightings)
+}
+
 // The words of the writer's other letters, with the open letter's `own` uses counted in.
 pub fn joined(others: [Entry], own: [Entry]) -> List<Entry> {
+  // Each of a word's uses is taken over once.
+  claim every entry in result { entry.sightings == uses_of(entry.key, others + own) }
+  claim every entry in result {
+    every use in entry.sightings {
+      any known in others + own { known.sightings.has(use) }
+    }
+  }
+
   var entries = Map<List<Char>, Entry>()
-  for entry in others.list() + own {
+  both = others.list() + own
+  for i, entry in both {
+    invariant every key, known in entries {
+      known.key == key and known.sightings == uses_of(key, both[..i])
+    }
+
+    invariant every done in both[..i] { entries.has(done.key) }
+
     if edit entries.get(entry.key) is some(known) {
       known.sightings.extend(entry.sightings)
     } else {

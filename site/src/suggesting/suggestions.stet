@@ -2,9 +2,11 @@
 import ../letters/letter { Letter, other_letters_by_writer }
 import ../text/dots
 import ../text/notation
+import ../text/pairing
 import ./evidence { Entry, is_attested, vocabulary }
 import ./fit { Reason, Step, best_fit, cost_of, fits, is_aligned }
-import ../text/traces { Seen }
+import ../text/traces { Seen, traces_of }
+import ./words { words_of }
 
 pub const most_shown = 6
 
@@ -71,12 +73,26 @@ pub proof fn suggestions_rest_on_evidence(
   collection: [Letter],
 ) {
   spec others = other_letters_by_writer(open, collection)
-  claim every suggestion in suggest(seen, follows, vocabulary(others)) {
+  spec all_words = words_of(traces_of(notation.parse(open.text)))
+  spec own =
+    candidates(seen, evidence.own_vocabulary(open.id, all_words, pairing.strays(open.text)))
+  claim every suggestion in suggest(seen, follows, evidence.joined(vocabulary(others), own)) {
     suggestion.entry.sightings.size > 0 and every sighting in suggestion.entry.sightings {
-      sighting.letter_id != open.id
-        and is_attested(sighting, others)
-        and fits(seen, evidence.key_of(sighting.word))
+      (if sighting.letter_id == open.id {
+        is_attested(sighting, [open])
+      } else {
+        is_attested(sighting, others)
+      }) and fits(seen, evidence.key_of(sighting.word))
     }
+  }
+
+  evidence.the_open_letter_counts_as_any_other(open)
+  prove every entry in own {
+    every use in entry.sightings { use.letter_id == open.id and is_attested(use, [open]) }
+  }
+
+  prove every entry in vocabulary(others) {
+    every use in entry.sightings { use.letter_id != open.id and is_attested(use, others) }
   }
 }
 

@@ -127,6 +127,7 @@ pub fn tokens(chars: [Char]) -> List<Token> {
   // A backslash only goes where it escapes a sign, and no sign is escaped without one.
   claim result.flat_map(as_typed) == chars
   claim every token in result { not token.is_escaped or can_be_escaped(token.char) }
+  claim result.all(token => token.is_writers())
 
   var found = List<Token>(), at = 0, is_escaped = false
   for i, char in chars {
@@ -173,6 +174,7 @@ spec fn is_pen_at(pen: Pen, tokens: [Token], at: Int) -> Bool {
 }
 
 pub fn glyphs_of(tokens: [Token]) -> List<Glyph> {
+  proved require tokens.all(token => token.is_writers())
   claim result.map(glyph => glyph.token) == tokens.filter(token => not token.is_mark())
   claim every glyph in result {
     any at in 0..tokens.size {
@@ -201,6 +203,10 @@ pub fn glyphs_of(tokens: [Token]) -> List<Glyph> {
 
 // Every token of a transcription, each with the part that it belongs to.
 pub fn typed_in(source: Str) -> List<Token> {
+  claim result.map(asides.unsorted) == tokens(source.chars.list())
+  claim if not could_have_asides(source) { result.all(token => token.is_writers()) }
+  claim asides.has_reasons(result)
+
   typed = tokens(source.chars.list())
   if could_have_asides(source) { asides.sorted_out(typed) } else { typed }
 }
@@ -215,6 +221,10 @@ pub fn parse(source: Str) -> List<Glyph> {
   claim result.map(glyph => glyph.token.char).filter(is_ordinary)
     == own.map(token => token.char).filter(is_ordinary)
 
+  // No character of a note or a page turn is in it.
+  claim result.map(glyph => glyph.token) == own.filter(token => not token.is_mark())
+  claim result.all(glyph => glyph.is_writers())
+
   // Each letter has just the marks that were typed round it.
   claim result.map(glyph => (glyph.token, glyph.pen, glyph.is_unread))
     == glyphs_of(own).map(glyph => (glyph.token, glyph.pen, glyph.is_unread))
@@ -228,14 +238,32 @@ pub fn parse(source: Str) -> List<Glyph> {
 // The same, with the notes and page turns where they were typed. They can be inside a crossing-out
 // or an addition, and no other mark says anything about them.
 pub fn parse_with_asides(source: Str) -> List<Glyph> {
+  claim result.filter(glyph => glyph.is_writers()) == parse(source)
+  claim result.map(glyph => glyph.token) == typed_in(source).filter(token => not token.is_mark())
+  claim every glyph in result { glyph.is_writers() or glyph.role() is :certain }
+
+  // Nothing that was typed is lost, changed or moved, but for the signs of the notation.
+  claim result.map(glyph => glyph.token.char).filter(is_ordinary)
+    == source.chars.list().filter(is_ordinary)
+
+  prove typed_in(source).map(token => token.char)
+    == typed_in(source).map(asides.unsorted).map(token => token.char)
   own = parse(source)
   if not could_have_asides(source) { return own }
 
   var glyphs = List<Glyph>(), pen = Pen {}, passed = 0
-  for token in typed_in(source) {
+  typed = typed_in(source)
+  proof marks_are_not_ordinary(typed)
+  for i, token in typed {
+    invariant passed == typed[..i].filter(it => it.is_writers()).count(it => not it.is_mark())
+    invariant passed <= own.size and glyphs.filter(glyph => glyph.is_writers()) == own[..passed]
+    invariant glyphs.map(glyph => glyph.token) == typed[..i].filter(it => not it.is_mark())
+
     if token.is_mark() {
       pen = pen.after(token.char)
     } else if token.is_writers() {
+      proof finding_own(typed, i)
+      prove own[passed].token == token
       glyphs.push(own[passed])
       passed += 1
     } else {
@@ -244,6 +272,16 @@ pub fn parse_with_asides(source: Str) -> List<Glyph> {
   }
 
   glyphs
+}
+
+// The writer's next glyph is the one for their next token.
+proof fn finding_own(typed: [Token], at: Int) {
+  require 0 <= at < typed.size and typed[at].is_writers() and not typed[at].is_mark()
+
+  spec passed = typed[..at].filter(it => it.is_writers()).count(it => not it.is_mark())
+  claim typed.filter(it => it.is_writers()).filter(it => not it.is_mark()).get(passed) == typed[at]
+
+  prove typed == typed[..at] + [typed[at]] + typed[at + 1..]
 }
 
 proof fn marks_are_not_ordinary(typed: [Token]) {

@@ -3,6 +3,11 @@ import ../text/notation { Glyph, Token }
 
 // What's shown for one character of an aside.
 pub fn shown_for(aside: Glyph) -> List<Glyph> {
+  claim every glyph in result { glyph.token.part == aside.token.part }
+  claim result.count(glyph => glyph.is_line_break()) == if aside.is_line_break() { 1 } else { 0 }
+  claim if aside.token.part is :note { result.last()?.token.char == aside.token.char }
+
+  if aside.is_line_break() { return [aside] }
   char = aside.token.char
   match aside.token.part {
     :note_opener => spelled("⟨", aside)
@@ -10,8 +15,7 @@ pub fn shown_for(aside: Glyph) -> List<Glyph> {
     // Only a bar has any need of a backslash in a note, so any other is a part of what it says.
     :note if aside.token.is_escaped and char != '|' => spelled("\\{char}", aside)
     :turn(page) if char == '#' => heading(page, aside.token.at)
-    :turn(_) if char != '\n' => []
-    :stray_bar => []
+    :turn(_) | :stray_bar => []
     else => [aside]
   }
 }

@@ -11,18 +11,32 @@ fn is_shown(glyph: Glyph) -> Bool {
   not (glyph.pen.is_meaning or glyph.is_replaced()) or glyph.is_line_break()
 }
 
+spec fn as_copied(glyph: Glyph) -> [Glyph] {
+  if not glyph.is_writers() { return shown_for(glyph) }
+  if is_shown(glyph) { [glyph] } else { [] }
+}
+
 pub fn faithful_copy(glyphs: [Glyph]) -> Version {
   claim result.glyphs().filter(glyph => glyph.is_writers()) == glyphs.filter(glyph => {
     glyph.is_writers()
       and (not (glyph.pen.is_meaning or glyph.is_replaced()) or glyph.is_line_break())
   })
 
+  // Each aside is just where it was typed.
+  claim result.glyphs() == first_heading(glyphs) + glyphs.flat_map(as_copied)
+
   // No mark, closed or not, can cost the copy a line.
   claim result.glyphs().count(glyph => glyph.is_line_break())
     == (first_heading(glyphs) + glyphs).count(glyph => glyph.is_line_break())
 
   var shown = first_heading(glyphs)
-  for glyph in glyphs {
+  for i, glyph in glyphs {
+    invariant shown == first_heading(glyphs) + glyphs[..i].flat_map(as_copied)
+    invariant shown.filter(it => it.is_writers())
+      == glyphs[..i].filter(it => it.is_writers() and is_shown(it))
+    invariant shown.count(it => it.is_line_break())
+      == (first_heading(glyphs) + glyphs[..i]).count(it => it.is_line_break())
+
     if not glyph.is_writers() {
       shown.extend(shown_for(glyph))
     } else if is_shown(glyph) {

@@ -11,16 +11,36 @@ import ./version { Version }
 
 // The glyphs may have asides among them.
 pub fn reading_with_notes(glyphs: [Glyph]) -> Version {
+  // Apart from spacing, the writer's part is the reading version of the writer's text.
+  claim result.glyphs().filter(is_ink)
+    == reading_version(writers_text(glyphs)).glyphs().filter(is_ink)
+
+  // It has every note that isn't crossed out, in order, and no other aside.
+  claim result.glyphs().filter(is_remark)
+    == notes_in(glyphs).flat_map(note => note).filter(is_remark)
+
   text = writers_text(glyphs)
+  proof reading.makes_up_no_aside(text)
   notes = notes_in(glyphs)
-  if notes.is_empty() { return reading_version(text) }
-  Version(woven(reading_version(text).glyphs(), placed(notes, text)))
+  version = reading_version(text)
+  prove version.glyphs().all(glyph => not is_remark(glyph))
+  prove version.glyphs().filter(is_remark).is_empty()
+  if notes.is_empty() { version } else { Version(woven(version.glyphs(), placed(notes, text))) }
 }
+
+spec fn is_ink(glyph: Glyph) -> Bool { glyph.is_writers() and not glyph.char().is_space() }
+
+spec fn is_remark(glyph: Glyph) -> Bool { not glyph.is_writers() and not glyph.char().is_space() }
 
 // Leaves out the asides, and the spaces that were only typed to set a note off.
 fn writers_text(glyphs: [Glyph]) -> List<Glyph> {
+  claim result.all(glyph => glyph.is_writers())
+  claim result.filter(is_ink) == glyphs.filter(is_ink)
+
   var text = List<Glyph>(), follows_note = false
   for i, glyph in glyphs {
+    invariant text.all(it => it.is_writers()) and text.filter(is_ink) == glyphs[..i].filter(is_ink)
+
     if not glyph.is_writers() {
       follows_note = glyph.token.part is :note_closer
       continue
@@ -61,6 +81,8 @@ fn is_closing(glyph: Glyph) -> Bool {
 
 // Each note that isn't crossed out, as it's shown.
 fn notes_in(glyphs: [Glyph]) -> List<List<Glyph>> {
+  claim every note in result { note.all(glyph => not glyph.is_writers()) }
+
   var notes = List<List<Glyph>>(), note = List<Glyph>()
   for glyph in glyphs.filter(glyph => glyph.token.is_note() and not glyph.pen.is_crossed) {
     note.extend(shown_for(Glyph { token: glyph.token }))
@@ -76,6 +98,8 @@ data Placed { note: List<Glyph>, before: Int?, is_in_next_paragraph: Bool }
 
 // That's worked out before abbreviations are spelled out, which puts their letters out of order.
 fn placed(notes: [List<Glyph>], text: [Glyph]) -> List<Placed> {
+  claim result.map(it => it.note) == notes
+
   running = running_text(text)
   var found = List<Placed>(), gap = 0
   for note in notes {
@@ -129,9 +153,22 @@ fn is_dash(glyph: Glyph) -> Bool {
 }
 
 fn woven(text: [Glyph], notes: [Placed]) -> List<Glyph> {
+  proved require every it in notes { it.note.all(glyph => not glyph.is_writers()) }
+  proved require text.all(glyph => not is_remark(glyph))
+  claim result.filter(is_ink) == text.filter(is_ink)
+  claim result.filter(is_remark)
+    == notes.map(it => it.note).flat_map(note => note).filter(is_remark)
+
   var whole = List<Glyph>(), rest = text
-  for it in notes {
+  for i, it in notes {
+    invariant rest.all(glyph => not is_remark(glyph))
+    invariant whole.filter(is_remark)
+      == notes[..i].map(done => done.note).flat_map(note => note).filter(is_remark)
+    invariant whole.filter(is_ink) + rest.filter(is_ink) == text.filter(is_ink)
+
     size = rest.find_where(glyph => comes_after(glyph, it)) else rest.size
+    prove rest == rest[..size] + rest[size..]
+    prove rest[..size].filter(is_remark).is_empty() and it.note.filter(is_ink).is_empty()
     add_apart(edit whole, rest[..size])
     add_apart(edit whole, it.note)
     rest = rest[size..]
@@ -149,6 +186,9 @@ fn comes_after(glyph: Glyph, it: Placed) -> Bool {
 
 // Adds a space first, unless there is one.
 fn add_apart(edit whole: List<Glyph>, more: [Glyph]) {
+  claim whole.filter(is_ink) == (old whole).filter(is_ink) + more.filter(is_ink)
+  claim whole.filter(is_remark) == (old whole).filter(is_remark) + more.filter(is_remark)
+
   next = more.first() else return
   is_apart = is_plain_space(next) or (whole.last().map(is_plain_space) else true)
   if not is_apart { whole.push(made_up(' ', next)) }

@@ -55,6 +55,19 @@ pub fn reading_version(glyphs: [Glyph]) -> Version {
   Version(text)
 }
 
+pub proof fn makes_up_no_aside(glyphs: [Glyph]) {
+  require glyphs.all(glyph => glyph.is_writers())
+  claim if reading_version(glyphs) returns version {
+    version.glyphs().all(glyph => glyph.is_writers() or glyph.char().is_space())
+  }
+
+  prove with_numbers_joined(glyphs).all(glyph => glyph.is_writers())
+  prove with_numbers_joined(glyphs)
+    .filter(glyph => not glyph.is_replaced())
+    .map(in_line)
+    .all(glyph => glyph.is_writers())
+}
+
 // The reading version as far as it's still in the order that it was typed.
 pub fn running_text(glyphs: [Glyph]) -> List<Glyph> {
   shown = with_numbers_joined(glyphs).filter(glyph => not glyph.is_replaced())
