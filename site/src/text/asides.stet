@@ -70,20 +70,6 @@ pub fn sorted_out(tokens: [Token]) -> List<Token> {
 proof fn keeping_reasons(first: [Token], second: [Token]) {
   require has_reasons(first) and has_reasons(second)
   claim has_reasons(first + second)
-
-  prove every opens in 0..second.size {
-    every closes in 0..second.size {
-      if is_note(second, opens, closes) {
-        is_note(first + second, first.size + opens, first.size + closes)
-      }
-    }
-  }
-
-  prove every opens in 0..first.size {
-    every closes in 0..first.size {
-      if is_note(first, opens, closes) { is_note(first + second, opens, closes) }
-    }
-  }
 }
 
 proof fn finding_bars(line: [Token], sorted: [Token], at: Int) {
@@ -94,11 +80,6 @@ proof fn finding_bars(line: [Token], sorted: [Token], at: Int) {
     any opens in 0..at {
       any closes in at + 1..sorted.size { is_note(sorted, opens, closes) }
     }
-  }
-
-  if line[..at].find_where(is_bar) is some(opens)
-      and line[at..].find_where(is_bar) is some(skipped) {
-    prove is_note(sorted, opens, at + skipped)
   }
 }
 

@@ -61,7 +61,6 @@ pub proof fn makes_up_no_aside(glyphs: [Glyph]) {
     version.glyphs().all(glyph => glyph.is_writers() or glyph.char().is_space())
   }
 
-  prove with_numbers_joined(glyphs).all(glyph => glyph.is_writers())
   prove with_numbers_joined(glyphs)
     .filter(glyph => not glyph.is_replaced())
     .map(in_line)
