@@ -9,6 +9,11 @@ It has no server. Letters are saved in the browser, and **Back up** and **Restor
     stet prove
     stet release        # writes the site to site/dist
 
+## Questions for the owner
+
+1. **Is the dot in `come |torn|. Pray` a full stop?** Without the note, it stands alone after a space, and so is an unread letter. Since no note may change the writer's words, it stays one. Type `come|torn|. Pray`, or use **Treat as full stops**, and it reads "come. ⟨torn⟩ Pray".
+2. **Should `# |verso|` turn the page?** That line hasn't only `#` on it, so the `#` is the writer's, and a word no longer runs on over it. Put the note on the next line, as the **Note** button does.
+
 ## Using it
 
 A first visit opens some invented letters to practice on. Press **New letter**, name the writer, and type line for line. The toolbar and its keys put these signs in, or you can type them.
@@ -40,13 +45,14 @@ Neither is the writer's text, which is read just as it would be without them.
 - A note opens and closes on one line, or else its `|` is a stray mark. `\|` is a plain bar, in a note or out of one. No other sign means anything in a note, and its words are never evidence, unread or guessed. Its square brackets show as ［ ］, since they supply nothing.
 - The line-for-line copy has each note where it was typed. The reading version sets it off by spaces, after any word, meaning or punctuation that it would part, and leaves it out if it's inside a crossing-out.
 - A space after a note doesn't indent its line. In the reading version, a space before one doesn't keep punctuation from its word, so `he had |blot|, and` reads "he had, ⟨blot⟩ and".
-- A line with only notes on it has no number, and the text runs over it. Spaces, and signs such as `~`, don't make it the writer's.
+- A line with only notes on it has no number, and the text runs over it. Spaces, and signs such as `~`, don't make it the writer's. So a note that's typed on an empty line takes the place of that line, and one that's typed in front of an indent undoes it.
 - The **Page** button never cuts a line in two: it turns the page after the caret's line, or before it if the caret is at its start. The **Note** button begins a note at the caret or after the selection, and steps out of one.
 - Any `#` or `|` in a letter or a backup from before they were signs is the writer's own, and is given a backslash when that's opened.
+- A download's key and a printout's explain ⟨ ⟩ only if the letter has a note or a page turn. The lines that the tray quotes have neither.
 
 ### The open letter's own words
 
-They count by the same rules as another letter's, from any page, even if it names no writer or is a copy. So it gives none while it has a stray mark. They're counted in with the rest, in the tray and in **Writer's words**. The line that's quoted is one where the word follows the same word, if there is one, and for choice it's from "This letter".
+They count by the same rules as another letter's, from any page, even if it names no writer or is a copy. So it gives none while it has a stray mark. They're counted in with the rest, in the tray and in **Writer's words**. The line that's quoted is one where the word follows the same word, if there is one, and for choice it's from "This letter". Where two suggestions tie in every way, one that another letter has comes first.
 
 ### Restored copies
 
@@ -86,17 +92,17 @@ The rule has limits:
 ## The rules that it keeps
 
 **The line-for-line copy keeps every spelling and line break.**
-- Proved: reading the notation loses, changes and moves no character, apart from the notation's own signs, and each has just the marks that were typed round it. The copy has all of those characters but the ones between `<` and `>`, and the unread or doubtful ones between `⟪` and `⟫` that a guess replaces. It has every line break.
+- Proved: reading the notation loses, changes and moves no character, apart from the notation's own signs, and each of the writer's has just the marks that were typed round it. The copy has all of the writer's characters but the ones between `<` and `>`, and the unread or doubtful ones between `⟪` and `⟫` that a guess replaces. It has every line break, and one more after its first heading.
 - Proved: a letter between `⟪` and `⟫` is only left out if a guess shows before it, with none of the word's other letters or punctuation showing between them, and no space unless there's also a hyphen and a line break. So `ho⟪rn⟫e` is never copied as "hoe".
 - Proved, for both versions: the lines that the page is given to draw have every character, bracket and line break in order, each with its own look. The text that's copied or downloaded has them all in order too, and adds nothing to the letter but the editor's signs: `\`, `/`, `⟦`, `⟧` and the dot below. If the writer used those signs too, it's only proved that there are no fewer of them.
 - Only tested: where those signs go in the text, which backslashes are escapes, telling an unread letter from a full stop, and that a guess goes on replacing letters past the first.
 
 **Supplied letters are bracketed in both versions.**
-- Proved: a character typed between `[` and `]`, or `<` and `>`, counts as supplied, unless it's an unread dot or a line break. In any version, every supplied letter is inside square brackets, and nothing else is.
+- Proved: outside notes and page turns, a character typed between `[` and `]`, or `<` and `>`, counts as supplied, unless it's an unread dot or a line break. In any version, every supplied letter is inside square brackets, and nothing else is.
 - Only tested: which letters of a spelled-out word are taken from the page, and so go without brackets. It's proved that each of those is on the page.
 
 **The reading version loses nothing that the writer let stand.**
-- Proved: apart from spacing, it has only what the writer let stand and what was supplied, with no letter surer than it was typed. It has all of that in order, apart from hyphens, the letters that a guess replaces, and the words that are spelled out.
+- Proved: apart from spacing and notes, it has only what the writer let stand and what was supplied, with no letter surer than it was typed. It has all of that in order, apart from hyphens, the letters that a guess replaces, and the words that are spelled out.
 - Proved: each of those words has the whole of its meaning in its place, after any amount, apart from case, spacing and hyphens. A meaning is left out just when it's crossed out, or its word is, with or without the word's stops and colons. The word never reaches back past a space, or past a dash, bracket, comma, "…" or quotation mark that stands, apart from `'`, `’`, a comma in a number and a hyphen that ends a line. Where punctuation follows the space, that's only tested.
 - Proved: every figure that the writer let stand is there, in order, unless a guess replaces it or it's in an ending such as `2nd<second>`. The same figure in a meaning counts. Setting an amount apart only adds spaces, none of them bracketed, and adds none to a letter that has no figure and no unread dot after a currency sign. The amount that's found in a word takes in every such dot.
 - Only tested: which characters are figures, which commas are in numbers, that no figure is read twice when a meaning repeats its number, that an amount keeps its other signs, doubts, dots and brackets, where its spaces go, and that the two exceptions under "Amounts" get no amount.
@@ -109,17 +115,21 @@ The rule has limits:
 - Only tested: that no word which fits is missed or refused, against slow models, the order of the list, a guess's capitals, and that the text which is written back hides just the letters that the guess replaces.
 
 **Earlier guesses never count as evidence, in the open letter or any other, and no use of a word is counted twice.**
-- Proved: every suggested word is in another letter by the same writer, with none of its letters supplied, doubtful or unread, and the same is true of each use that's counted. Swapping a letter's guessed characters for any others changes neither the words found in it nor which of them count.
+- Proved: every suggested word is in the open letter or another by the same writer, with none of its letters supplied, doubtful or unread, and the same is true of each use that's counted. The open letter has just the uses that it would as another letter. Swapping a letter's guessed characters for any others changes neither the words found in it nor which of them count.
 - Proved: only whole words count, so "ho" from `ho[us]e` doesn't. A word has all of its letters, and takes in any that run on from it: directly, over an apostrophe, past a crossing-out with no space in it, or after a hyphen that ends a line, unless the next is a capital or a figure. No letter is left out of the words, and a transcription's evidence is all of its words that stand and are certain, or none if it has a stray mark.
+- Proved: a word's count has each use that was found for it just once, and joining the open letter's words to the rest repeats none. The open letter is never among the others.
 - Checked on every call: marking a stretch or changing a word in the tray leaves every other stray mark stray, so `hous]e` doesn't turn into a certain "house".
-- Only tested: that two words aren't taken for one, against the reading version, finding stray marks, counting a word's uses, that a guess at the word before breaks no tie, and which spellings of a name are the same writer.
+- Only tested: that two words aren't taken for one, against the reading version, finding stray marks, that no word is found twice in one place, that a guess at the word before breaks no tie, and which spellings of a name are the same writer.
 
 **A page turn or a note is never taken for the writer's text.**
-- Putting one in, changing it or taking it out changes none of the writer's words in either version, nor which words are suggested, nor their order.
-- Making, changing or taking back a guess never loses or alters one.
+- Proved: a character that's set aside is never in the text that words and evidence are found from. Apart from spaces, `#` and `|`, nothing is set aside unless it's between two bars on its line.
+- Proved: the copy shows each aside in its place among the writer's characters. The reading version has the notes that were found, in order, and putting them in changes nothing else in it but spacing.
+- Only tested: that putting a note or a page turn in, changing it or taking it out changes none of the writer's words in either version, nor the evidence that suggestions and their order come from. The exceptions are a note that takes the place of an empty line, one beside a `#`, and one that undoes an indent inside a meaning.
+- Checked on every call: making, changing or taking back a guess leaves every note and page turn saying what it did, crossed out or not as it was, and between the same letters of what was seen.
+- Only tested: which lines turn the page, which bars pair up, how notes and headings are spelled, where a note goes in the reading version, which ones it leaves out, and the numbers of the lines.
 
 **A letter and its copies count as one.**
-- Proved: the letters that are searched for a word never include the open letter's original or any of its copies, nor two letters with the same original. A copy is searched only if its original and every earlier copy have gone. No other letter by the writer is left out.
+- Proved: the other letters that are searched for a word never include the open letter's original or any of its copies, nor two letters with the same original. A copy is searched only if its original and every earlier copy have gone. No other letter by the writer is left out.
 - Only tested: telling which letter is a copy of which, and which copy is the earliest, through any run of backups, restores, new titles and deletions.
 
 **No guess changes what was seen, or what's suggested.**
@@ -151,7 +161,7 @@ The proofs stop where the page begins. None covers how the lines are drawn or pr
 
 ## The code
 
-In site/src, `text/` reads and rewrites the notation and says which letters join up, `versions/` makes the two versions, `suggesting/` finds evidence and fits words, and `letters/` has the saved type, backups, copies and samples. None of those has a var or a view, and the longer proofs are in a `proofs/` beside their code. `state/` and `views/` are the page.
+In site/src, `text/` reads and rewrites the notation, sets notes and page turns aside, and says which letters join up, `versions/` makes the two versions, `suggesting/` finds evidence and fits words, and `letters/` has the saved type, backups, copies and samples. None of those has a var or a view, and the longer proofs are in a `proofs/` beside their code. `state/` and `views/` are the page.
 
 It uses Stet's look, panes, tree view, data table, tabs, combobox, dialogs, toasts, tooltips, file button, undo and icons. Three parts that might have fitted are left out:
 - code_view's `CodeField` colors only programming languages, and doesn't wrap lines. The editor is a textarea over a colored copy of its text instead.

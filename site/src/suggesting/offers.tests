@@ -40,6 +40,11 @@ test "a word that's split over a page turn is quoted whole, from where it starts
   expect offers_for(each("b.ndry", "bl.t", "co.er"), other).is_empty()
 }
 
+test "of two words that tie, the one from another letter comes first" {
+  expect offers_for("horse, a ho..e", "house").map(offer => said(offer.word))
+    == ["ho[us]e", "ho[rs]e"]
+}
+
 test "the open letter is quoted, unless only another has the word after the same one" {
   expect offers_for("a horse\nmy ho..e", "the horse")[0].quote?.source == "This letter, line 1"
   expect offers_for("a horse\nmy ho..e", "my horse")[0].quote?.source == "To Tom, line 1"

@@ -59,3 +59,9 @@ test "it stays in the paragraph that it was typed in" {
     == "one\n\n⟨a⟩ two"
   expect read_out("hus-\n  |a|band|b|\n\n|c|two") == "husband ⟨a⟩ ⟨b⟩\n\n⟨c⟩ two"
 }
+
+test "the limits are as the README gives them" {
+  expect read_out("come |torn|. Pray") == "come ⟨torn⟩ · Pray"
+  expect read_out(each("come|torn|. Pray", `come |torn|\. Pray`)) == "come. ⟨torn⟩ Pray"
+  expect read_out("hus-\n# |verso|\nband") == "hus- # ⟨verso⟩ band"
+}
