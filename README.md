@@ -9,11 +9,6 @@ It has no server. Letters are saved in the browser, and **Back up** and **Restor
     stet prove
     stet release        # writes the site to site/dist
 
-## Questions for the owner
-
-1. **Is the dot in `come |torn|. Pray` a full stop?** Without the note, it stands alone after a space, and so is an unread letter. Since no note may change the writer's words, it stays one. Type `come|torn|. Pray`, or use **Treat as full stops**, and it reads "come. ⟨torn⟩ Pray".
-2. **Should `# |verso|` turn the page?** That line hasn't only `#` on it, so the `#` is the writer's, and a word no longer runs on over it. Put the note on the next line, as the **Note** button does.
-
 ## Using it
 
 A first visit opens some invented letters to practice on. Press **New letter**, name the writer, and type line for line. The toolbar and its keys put these signs in, or you can type them.
@@ -37,10 +32,19 @@ The tray writes the unread and doubtful letters that a guess replaces between `�
 - Brackets with no `⟪ ⟫` after them, such as those typed by hand or in a letter that was saved earlier, don't say what was seen. Each supplied letter stands for one unread letter, so taking back `b[ett]er` gives `b···er`.
 - A guess that's edited by hand is read as it then stands. If `⟪ ⟫` still follow its brackets, it stands for what's in them, and deleting the guess shows those letters again. If not, it's as if it had been typed by hand.
 
+### Remembered meanings
+
+When **Abbreviation** or its key makes room for a meaning, it fills in the one that the abbreviation has most often been given. If there's none, or the commonest are tied, it leaves `<>` empty. The caret ends after the meaning, so a second press steps out, and one Undo takes back the first. Typing `<` by hand fills in nothing.
+- Every use that has a meaning and isn't crossed out counts, in this letter and the writer's others. With no writer named, only this letter does.
+- Two abbreviations are the same if the line-for-line copy shows the same characters for both. Capitals, figures and stops matter. Your marks and notes don't, so `M^r^` is `Mr`.
+- The meaning is filled in as it was typed, but without any note or line break.
+- Filling one in changes nothing else in any letter, and leaves the line-for-line copy as it was. A meaning that's already there is never replaced.
+
 ### Pages and notes
 
-Neither is the writer's text, which is read just as it would be without them.
-- A line with only `#` on it, spaces aside, turns the page, and two in a row leave a blank one. Any other `#` is the writer's, and so is `\#`.
+Neither is the writer's text, which is read just as it would be without them, but for one dot.
+- A dot straight after a note is a full stop if a space or the line's end follows it, and no other dot comes straight before the note. So `come |torn|. Pray` reads "come. ⟨torn⟩ Pray", and taking that note out leaves an unread dot.
+- A line with one `#` on it, and otherwise only notes and spaces, turns the page, and two in a row leave a blank one. Its notes read as though they were on the next line, and the copy shows them after the heading. Any other `#` is the writer's, and so is `\#`.
 - If a letter has several pages, the line-for-line copy heads each one. Lines are numbered from 1 on each page, and named with it, as in "page 2, line 1". The reading version runs on over a page turn.
 - A note opens and closes on one line, or else its `|` is a stray mark. `\|` is a plain bar, in a note or out of one. No other sign means anything in a note, and its words are never evidence, unread or guessed. Its square brackets show as ［ ］, since they supply nothing.
 - The line-for-line copy has each note where it was typed. The reading version sets it off by spaces, after any word, meaning or punctuation that it would part, and leaves it out if it's inside a crossing-out.
