@@ -53,6 +53,15 @@ test "both versions have the notes, and nothing in one is unread or guessed" {
   expect tab.texts(css(".tally")).join("") == "" and tab.is_disabled("Next uncertain word")
 }
 
+test "a dot that ends a sentence after a note is a full stop, until the note is taken out" {
+  tab = first_visit()
+  tab.type(editor(), "come |torn|. Pray")
+  expect faithful_lines(tab) == ["come ⟨torn⟩. Pray"] and paragraphs(tab) == ["come. ⟨torn⟩ Pray"]
+  expect tab.texts(css(".tally")).join("") == "" and tab.is_disabled("Next uncertain word")
+  tab.type(editor(), "come . Pray")
+  expect tab.texts(css(".tally")) == ["1 unread"]
+}
+
 test "a word with a note in it can be guessed, and the guess taken back" {
   copied: List<Text> = ["my ho·⟨blot⟩·e, yr⟨r raised⟩ old ⟨inked over⟩ cart son"]
   reading: List<Text> = ["my ho··e, ⟨blot⟩ y[ou]r ⟨r raised⟩ son"]

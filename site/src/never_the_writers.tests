@@ -55,8 +55,21 @@ fn is_empty(line: Str) -> Bool {
   line.chars.all(char => char.is_space() or marks.is_mark(char))
 }
 
+// A dot is read past every mark but these.
+fn bare(text: Str) -> List<Char> {
+  text.chars.list().filter(char => not marks.is_mark(char) or char is '[' | '<' | '>')
+}
+
+// Whether a dot between the two texts has a space or an end on each side of it, on the page.
+fn stands_alone(before: Str, after: Str) -> Bool {
+  parts = after.split('<').list()
+  on_page = "{parts[0]}{parts[1..].map(part => Text(part.cut('>').1 else "")).join("")}"
+  (bare(before).last()?.is_space() else true)
+    and (bare(on_page.replace(">", "")).first()?.is_space() else true)
+}
+
 fn pair_from(picks: [(u8, u8, u8)]) -> Pair {
-  var pair = Pair {}
+  var pair = Pair {}, follows_note = false
   for i, (pick, aside, remark) in picks {
     piece = typed_from(pieces, [pick])
     note = typed_from(remarks, [remark])
@@ -68,6 +81,7 @@ fn pair_from(picks: [(u8, u8, u8)]) -> Pair {
     is_in_meaning = (pair.plain.find_last('<') else -1) > (pair.plain.find_last('>') else -1)
     if aside % 4 == 0 and not is_empty(if is_in_meaning { Text(line) } else { "{line}{rest}" }) {
       pair.annotated.add("|{note}|")
+      follows_note = true
       pair.notes.push(note)
     } else if aside % 4 == 1 and line.is_empty() {
       pair.annotated.add(typed_from(["#\n", " # \n#\n"], [remark]))
@@ -76,8 +90,12 @@ fn pair_from(picks: [(u8, u8, u8)]) -> Pair {
       pair.notes.push(note)
     }
 
-    pair.plain.add(piece)
+    // The one thing that a note does change is a lone dot after it, which is a full stop.
+    after = typed_from(pieces, picks[i + 1..].map(it => it.0))
+    is_full_stop = piece == "." and follows_note and stands_alone(pair.plain, after)
+    pair.plain.add(if is_full_stop { `\.` } else { piece })
     pair.annotated.add(piece)
+    follows_note = follows_note and bare(piece).is_empty()
   }
 
   pair
@@ -87,8 +105,10 @@ fn shown(kind: Kind, source: Str) -> List<Glyph> {
   kind.of_letter(parse_with_asides(source)).glyphs()
 }
 
+// A full stop is the same with or without its backslash.
 fn unplaced(glyph: Glyph) -> Glyph {
-  Glyph { ..glyph, token: notation.Token { ..glyph.token, at: 0 } }
+  is_escaped = glyph.token.is_escaped and glyph.char() != '.'
+  Glyph { ..glyph, token: notation.Token { ..glyph.token, at: 0, is_escaped } }
 }
 
 fn words_read(glyphs: [Glyph]) -> List<List<Glyph>> {

@@ -38,7 +38,7 @@ test "a line with only notes on it isn't the writer's" {
   expect parts("|b| |\n") == "(n)w!w"
 }
 
-test "no sign means anything in a note, and no note changes what a dot means" {
+test "no sign means anything in a note, and no note changes a dot inside a word" {
   glyphs = notation.parse("a|~[..<|b write.|faint| ho.|x|.e l.|X|tter")
   expect notation.text_of(glyphs.map(glyph => glyph.char())) == "ab write. ho··e l·tter"
   expect glyphs.all(glyph => glyph.is_unread or glyph.role() is :certain)

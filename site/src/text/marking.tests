@@ -193,9 +193,29 @@ test "neither Page nor Note changes what the writer wrote, wherever the caret is
   is_note = each(false, true)
   if is_note and written_in(source[start..end]).is_empty() { return }
 
-  change = if is_note { noting(source, before.size) } else { with_page_turn(source, before.size) }
-  expect written_in(change.text) == written_in(source)
-  expect stray_signs(change.text) == stray_signs(source)
+  typed = if is_note { with_lone_dot_escaped(source, before.size) } else { source }
+  change = if is_note { noting(typed, before.size) } else { with_page_turn(typed, before.size) }
+  expect written_in(change.text) == written_in(typed)
+  expect stray_signs(change.text) == stray_signs(typed)
+}
+
+// A note decides how a dot is read if that's straight after it, with no letter on either side.
+fn with_lone_dot_escaped(source: Str, caret: Int) -> Text {
+  glyphs = parse(source)
+  at = glyphs.partition_point(glyph => glyph.token.at < caret)
+  dot = glyphs.get(at) else return source
+  if dot.token.char != '.' or dot.token.is_escaped { return source }
+
+  next = glyphs[at + 1..].first_where(glyph => not glyph.pen.is_meaning)
+  is_alone =
+    (glyphs.get(at - 1)?.char().is_space() else true) and (next?.char().is_space() else true)
+  if is_alone { "{source[..dot.token.at]}\\{source[dot.token.at..]}" } else { source }
+}
+
+test "such a dot is a full stop once the note is begun, and unread if it's dropped" {
+  begun = noting("a . b", 2)
+  expect begun.text == "a ||. b" and not parse(begun.text)[2].is_unread
+  expect parse(noting(begun.text, begun.caret).text)[2].is_unread
 }
 
 fn written_in(source: Str) -> List<(Char, Bool, Pen)> {

@@ -173,7 +173,8 @@ spec fn is_pen_at(pen: Pen, tokens: [Token], at: Int) -> Bool {
     and pen.is_seen == is_inside(tokens, at, '⟪', '⟫')
 }
 
-pub fn glyphs_of(tokens: [Token]) -> List<Glyph> {
+// `after_notes` has the bytes of the dots that had a note before them.
+pub fn glyphs_of(tokens: [Token], after_notes: Set<Int>) -> List<Glyph> {
   proved require tokens.all(token => token.is_writers())
   claim result.map(glyph => glyph.token) == tokens.filter(token => not token.is_mark())
   claim every glyph in result {
@@ -193,7 +194,7 @@ pub fn glyphs_of(tokens: [Token]) -> List<Glyph> {
     if token.is_mark() {
       pen = pen.after(token.char)
     } else {
-      is_unread = not pen.is_meaning and dots.is_unread(tokens, i)
+      is_unread = not pen.is_meaning and dots.is_unread(tokens, i, after_notes.has(token.at))
       glyphs.push(Glyph { token, pen, is_unread })
     }
   }
@@ -227,12 +228,14 @@ pub fn parse(source: Str) -> List<Glyph> {
 
   // Each letter has just the marks that were typed round it.
   claim result.map(glyph => (glyph.token, glyph.pen, glyph.is_unread))
-    == glyphs_of(own).map(glyph => (glyph.token, glyph.pen, glyph.is_unread))
+    == glyphs_of(own, dots.after_notes(typed_in(source)))
+      .map(glyph => (glyph.token, glyph.pen, glyph.is_unread))
   claim replacements.is_well_paired(result)
 
-  typed = typed_in(source).filter(token => token.is_writers())
+  whole = typed_in(source)
+  typed = whole.filter(token => token.is_writers())
   proof marks_are_not_ordinary(typed)
-  replacements.paired(glyphs_of(typed))
+  replacements.paired(glyphs_of(typed, dots.after_notes(whole)))
 }
 
 // The same, with the notes and page turns where they were typed. They can be inside a crossing-out

@@ -38,6 +38,18 @@ test "any other dot is a full stop" {
   expect shown(text) == text
 }
 
+test "so is one between a note and a space or the line's end, whatever marks are round them" {
+  expect shown(each("a |b|. c", "a |b||b|.|b| c", "a ~|b|~. c", `a |b|{.} c`)) == "a . c"
+  expect shown("|b|.\n|b|.") == ".\n." and shown("a. |b|. c") == "a. . c"
+  expect shown("a |b|.<> c") == "a . c"
+}
+
+test "any other dot after a note is read as it would be without the note" {
+  expect shown("a |b|.ouse |b|.. |b|., |b|· |b| . |b|.[c]") == "a ·ouse ·· ·, ·  · ·c"
+  expect shown(each("ho.|b|. c", "ho.|b||b|. c", "ho.^|b|^. c")) == "ho·· c"
+  expect shown(each("a\n|b|\n. c", "a\n^|b|^\n. c", "a\n#\n. c")) == "a\n· c"
+}
+
 test "either reading of a dot can be insisted on" {
   expect shown(`hous·. o\.clock ho..\.`) == "hous·. o.clock ho··."
   expect roles(`\·`) == "c"

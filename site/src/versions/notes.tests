@@ -60,8 +60,13 @@ test "it stays in the paragraph that it was typed in" {
   expect read_out("hus-\n  |a|band|b|\n\n|c|two") == "husband ⟨a⟩ ⟨b⟩\n\n⟨c⟩ two"
 }
 
+test "a full stop after a note moves up to its word, and an unread letter doesn't" {
+  expect read_out(each("come |torn|. Pray", "come|torn|. Pray", `come |torn|\. Pray`))
+    == "come. ⟨torn⟩ Pray"
+  expect read_out("a |blot|.ouse") == "a ⟨blot⟩ ·ouse"
+  expect read_out("ho.|blot|. and") == "ho·· ⟨blot⟩ and"
+}
+
 test "the limits are as the README gives them" {
-  expect read_out("come |torn|. Pray") == "come ⟨torn⟩ · Pray"
-  expect read_out(each("come|torn|. Pray", `come |torn|\. Pray`)) == "come. ⟨torn⟩ Pray"
   expect read_out("hus-\n# |verso|\nband") == "hus- # ⟨verso⟩ band"
 }
