@@ -33,6 +33,18 @@ test "a line with only a note on it has no number" {
   expect paragraphs(tab) == ["husbandry ⟨in pencil⟩"]
 }
 
+test "a # with a note beside it turns the page, and the note follows the heading" {
+  tab = first_visit()
+  tab.type(editor(), "hus-\n{each("# |verso|", "|verso| #")}\nbandry")
+  expect faithful_lines(tab) == ["⟨page 1⟩", "hus-", "⟨page 2⟩ ⟨verso⟩", "bandry"]
+  expect line_numbers(tab, ".faithful li") == "- 1 - 1"
+  expect line_numbers(tab, ".colored .line") == "1 - 1"
+  expect paragraphs(tab) == ["husbandry ⟨verso⟩"]
+
+  tab.type(editor(), "# 5 |verso|")
+  expect faithful_lines(tab) == ["# 5 ⟨verso⟩"] and line_numbers(tab, ".faithful li") == "1"
+}
+
 test "a note has a look of its own, whatever it's in the middle of" {
   tab = first_visit()
   tab.type(editor(), "~a|x|b~ ^c|y|d^ e.|z|.f")

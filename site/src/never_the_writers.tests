@@ -88,6 +88,9 @@ fn pair_from(picks: [(u8, u8, u8)]) -> Pair {
     } else if aside % 4 == 2 and line.is_empty() {
       pair.annotated.add(" |{note}| \n")
       pair.notes.push(note)
+    } else if aside % 4 == 3 and line.is_empty() {
+      pair.annotated.add(if aside % 8 == 3 { "# |{note}|\n" } else { "|{note}|#\n" })
+      pair.notes.push(note)
     }
 
     // The one thing that a note does change is a lone dot after it, which is a full stop.

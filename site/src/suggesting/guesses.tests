@@ -87,6 +87,7 @@ test "a note or a page turn stays between the letters that it was typed between"
   expect guessed("ho.|blot|.e", "home") == "ho[m]⟪·|blot|·⟫e"
   expect guessed("ho|a|..|b|e|c|", "home") == "ho|a|[m]⟪··⟫|b|e|c|"
   expect guessed("ho·-\n # \n |a ..|\n.e", "horse") == "ho[r]-\n # \n |a ..|\n[s]e"
+  expect guessed("ho·-\n|a| # |b|\n.e", "horse") == "ho[r]-\n|a| # |b|\n[s]e"
   expect taken_back("ho[r|blot|s]e") == "ho·|blot|·e"
   expect taken_back("ho[m|a|m]|b|⟪·|c|·⟫e") == "ho|a||b|·|c|·e"
 }
@@ -148,6 +149,7 @@ const scraps: List<Text> = [
   "|n.|",
   `~|\|[|~`,
   "-\n#\n",
+  "-\n|a| # |b|\n",
   "\n|n|\n",
   "\n#",
 ]

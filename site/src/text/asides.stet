@@ -10,7 +10,7 @@ import ./notation { Token }
 // What a character of a transcription is a part of.
 pub type Part =
   | writers
-  | turn(page: Int)  // Anything on the line that turns to that page.
+  | turn(page: Int)  // Anything but a note on the line that turns to that page.
   | note_opener
   | note
   | note_closer
@@ -50,17 +50,16 @@ pub fn sorted_out(tokens: [Token]) -> List<Token> {
     invariant sorted.map(unsorted) + rest == tokens and has_reasons(sorted)
 
     line = rest[..=rest.find_where(token => token.char == '\n') else (rest.size - 1)]
-    if turns_page(line) {
+    var noted = if line.any(is_bar) { with_notes_set_aside(line) } else { line.list() }
+    if turns_page(noted) {
       page += 1
-      sorted.extend(line.map(token => Token { ..token, part: :turn(page) }))
-    } else if line.any(is_bar) {
-      noted = with_spacing_set_aside(with_notes_set_aside(line))
-      proof keeping_reasons(sorted, noted)
-      sorted.extend(noted)
+      noted = with_turn_set_aside(noted, page)
     } else {
-      sorted.extend(line)
+      noted = with_spacing_set_aside(noted)
     }
 
+    proof keeping_reasons(sorted, noted)
+    sorted.extend(noted)
     rest = rest[line.size..]
   }
 
@@ -88,7 +87,15 @@ fn is_bar(token: Token) -> Bool { token.char == '|' and not token.is_escaped }
 fn is_hash(token: Token) -> Bool { token.char == '#' and not token.is_escaped }
 
 fn turns_page(line: [Token]) -> Bool {
-  line.all(token => token.char.is_space() or is_hash(token)) and line.count(is_hash) == 1
+  line.all(token => token.is_note() or token.char.is_space() or is_hash(token))
+    and line.count(token => is_hash(token) and not token.is_note()) == 1
+}
+
+fn with_turn_set_aside(line: [Token], page: Int) -> List<Token> {
+  proved require has_reasons(line) and turns_page(line)
+  claim has_reasons(result)
+
+  line.map(token => if token.is_note() { token } else { Token { ..token, part: :turn(page) } })
 }
 
 // A line's bars pair up from the left, and one that's left over is stray.

@@ -21,9 +21,12 @@ test "a line with only # on it turns the page" {
   expect parts("#") == "2" and parts("") == ""
 }
 
+test "so does one with notes beside its #" { expect parts("a\n# |b|\n|#|#||") == "ww22(n)2(n)3()" }
+
 test "any other # is the writer's" {
   expect parts(each("# 5", "##", `\#`, "a #", "~#~", "# #")).chars.all(char => char == 'w')
-  expect parts("# |a|") == "ww(n)" and parts("|#|") == "(n)"
+  expect parts("# 5 |a|") == "wwww(n)" and parts("#|a|#") == "w(n)w" and parts("|#|") == "(n)"
+  expect parts("#~|a|~") == "ww(n)w" and parts("# |a| |") == "ww(n)w!"
 }
 
 test "a note opens and closes on one line" {
@@ -64,8 +67,8 @@ fn writers_text(source: Str) -> Text {
       if j % 2 == 0 or j == pieces.size - 1 { own.add(piece) }
     }
 
-    has_only_notes = pieces.size > 1 and pieces.size % 2 == 1 and own.is_blank()
-    if line.trim() == "#" or has_only_notes { continue }
+    has_only_notes = pieces.size > 1 and own.is_blank()
+    if pieces.size % 2 == 1 and (own.trim() == "#" or has_only_notes) { continue }
     text.add(if i + 1 < lines.size { "{own}\n" } else { own })
   }
 

@@ -8,10 +8,10 @@ pub data Line { page: Int?, number: Int? }
 
 pub fn lines_in(source: Str) -> List<Line> {
   typed = notation.typed_in(source)
-  var page: Int? = if typed.any(token => token.part is :turn(_)) { 1 } else { none }
+  var page: Int? = if typed.any(token => token.is_turn()) { 1 } else { none }
   var lines = List<Line>(), number = 0
   for line in typed.split_where(token => token.char == '\n') {
-    if line.first()?.part is some(:turn(next)) {
+    if line.first_where(token => token.is_turn())?.part is some(:turn(next)) {
       (page, number) = (next, 0)
       lines.push(Line { page, number: none })
     } else if asides.has_only_notes(line) {
@@ -49,5 +49,6 @@ test numbers {
   "a\n\n|b|\n|c| d"       => "0:1 0:2 0:0 0:3"
   "a\n#\nb\n  c"          => "1:1 2:0 2:1 2:2"
   "#\n # \n|a|\nb\n#\n"   => "2:0 3:0 3:0 3:1 4:0 4:1"
+  "a\n# |b|\n|c|#\nd"     => "1:1 2:0 3:0 3:1"
   "a\n\\#\n# 5\n|a| |\n#" => "1:1 1:2 1:3 1:4 2:0"
 }

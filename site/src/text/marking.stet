@@ -138,8 +138,9 @@ pub fn noting(source: Str, caret: Int) -> Edit {
   (start, end) = line_at(source, caret)
   line = typed.filter(token => start <= token.at < end)
 
-  // Beside a note, a # would be the writer's.
-  if line.any(token => token.part is :turn(_)) { return inserted(source, end, "\n|", "|") }
+  // A page turn's notes are read as though they were on the next line, so that's where one is
+  // begun.
+  if line.any(token => token.is_turn()) { return inserted(source, end, "\n|", "|") }
 
   // A backslash keeps the sign that it escapes, and mustn't escape the bar.
   last = line.last_where(token => token.at < caret)

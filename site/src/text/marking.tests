@@ -60,8 +60,14 @@ test "a mark runs over the notes and page turns in a selection, and leaves them 
   expect toggle("~a\n#\n|b|~", :crossed) == "~a\n#\n~b|"
 }
 
+test "no mark is put beside a page turn's note, where it would undo the turn" {
+  expect toggle("|a\n!b! #\nc|", :crossed) == "~a\n!b! #\nc~|"
+  expect toggle("~a\n# !b!\n|c|~", :crossed) == "~a\n# !b!\n~c|"
+}
+
 test "the writer's # doesn't turn the page when a mark comes off it" {
   expect toggle("a\n~|#|~\nb", :crossed) == "a\n\\#|\nb"
+  expect toggle("a\n~|#|~ !b!", :crossed) == "a\n\\#| !b!"
 }
 
 test "a mark after a backslash isn't swallowed by it" {
@@ -148,6 +154,7 @@ const pieces: List<Text> = [
   "|a~|",
   "#",
   "\n#\n",
+  "\n|a| # |b|\n",
 ]
 
 // Each aside's characters, with the writer's between them as blanks.

@@ -24,6 +24,8 @@ pub fn Token.is_writers(self) -> Bool { @part is :writers }
 
 pub fn Token.is_note(self) -> Bool { @part is :note_opener | :note | :note_closer }
 
+pub fn Token.is_turn(self) -> Bool { @part is :turn(_) }
+
 pub fn Token.is_mark(self) -> Bool { not @is_escaped and is_mark(@char) and @is_writers() }
 
 // How far a glyph can be trusted.
@@ -58,10 +60,26 @@ pub fn Glyph.is_writers(self) -> Bool { @token.is_writers() }
 pub type Voice = writer | note | page
 
 pub fn Glyph.voice(self) -> Voice {
-  if @token.is_note() { :note } else if @token.part is :turn(_) { :page } else { :writer }
+  if @token.is_note() { :note } else if @token.is_turn() { :page } else { :writer }
 }
 
 pub fn Glyph.is_line_break(self) -> Bool { @token.char == '\n' and not @is_unread }
+
+// Each line, with its line break if it has one.
+pub fn lines_of(glyphs: [Glyph]) -> List<[Glyph]> {
+  claim result.flat_map(line => line) == glyphs
+
+  var lines = List<[Glyph]>(), rest = glyphs
+  while not rest.is_empty() {
+    invariant lines.flat_map(line => line) + rest == glyphs
+
+    size = (rest.find_where(glyph => glyph.is_line_break()) else (rest.size - 1)) + 1
+    lines.push(rest[..size])
+    rest = rest[size..]
+  }
+
+  lines
+}
 
 pub fn can_be_in_word(char: Char) -> Bool { unicode.is_word_char(char) or is_numeral(char) }
 

@@ -87,16 +87,20 @@ fn spliced(
   between = asides_in(source).filter(aside => start <= aside.token.at < end)
 
   var text = Text(source[..start]), pen = first_pen
-  for glyph in with_asides(middle, between, first_pen, last_pen, marking) {
+  stretch = with_asides(middle, between, first_pen, last_pen, marking)
+  for line in notation.lines_of(stretch) {
     // A mark on its line would make a # the writer's.
-    if glyph.token.part is not :turn(_) {
-      text.add(marks_between(pen, glyph.pen))
-      pen = glyph.pen
-    }
+    turns_page = line.any(glyph => glyph.token.is_turn())
+    for glyph in line {
+      if not turns_page {
+        text.add(marks_between(pen, glyph.pen))
+        pen = glyph.pen
+      }
 
-    text.add(
-      if is_explicit and glyph.is_writers() { written_explicitly(glyph) } else { written(glyph) }
-    )
+      text.add(
+        if is_explicit and glyph.is_writers() { written_explicitly(glyph) } else { written(glyph) }
+      )
+    }
   }
 
   text.add(marks_between(pen, last_pen))

@@ -22,8 +22,28 @@ pub fn shown_for(aside: Glyph) -> List<Glyph> {
 
 // The heading that a letter begins with, on a line of its own, if it has several pages.
 pub fn first_heading(glyphs: [Glyph]) -> List<Glyph> {
-  if not glyphs.any(glyph => glyph.token.part is :turn(_)) { return [] }
+  if not glyphs.any(glyph => glyph.token.is_turn()) { return [] }
   heading(1, 0) + [Glyph { token: Token { char: '\n', at: 0, part: :turn(1) } }]
+}
+
+// Puts the notes that are on a page turn's line after its heading, with a space before each.
+pub fn with_headings_first(glyphs: [Glyph]) -> List<Glyph> {
+  notation.lines_of(glyphs).flat_map(with_heading_first)
+}
+
+fn with_heading_first(line: [Glyph]) -> List<Glyph> {
+  if not line.any(glyph => glyph.token.is_turn()) { return line.list() }
+
+  var ordered = line.filter(glyph => glyph.token.is_turn() and not glyph.is_line_break())
+  for glyph in line.filter(glyph => not glyph.token.is_turn() or glyph.is_line_break()) {
+    if glyph.token.part is :note_opener {
+      ordered.push(Glyph { token: Token { char: ' ', at: glyph.token.at, part: :spacing } })
+    }
+
+    ordered.push(glyph)
+  }
+
+  ordered
 }
 
 fn heading(page: Int, at: Int) -> List<Glyph> {

@@ -2,7 +2,7 @@
 import ../text/lines { Line }
 import ../text/notation { Glyph }
 import ../text/replacements { is_guess_for }
-import ./aside_text { first_heading, shown_for }
+import ./aside_text { first_heading, shown_for, with_headings_first }
 import ./version { Version }
 
 // What an abbreviation stands for has no place on the page, and a guess takes the place of the
@@ -22,20 +22,21 @@ pub fn faithful_copy(glyphs: [Glyph]) -> Version {
       and (not (glyph.pen.is_meaning or glyph.is_replaced()) or glyph.is_line_break())
   })
 
-  // Each aside is just where it was typed.
-  claim result.glyphs() == first_heading(glyphs) + glyphs.flat_map(as_copied)
+  // Each aside is just where it was typed, but that a heading comes first on its line.
+  claim result.glyphs() == first_heading(glyphs) + with_headings_first(glyphs).flat_map(as_copied)
 
   // No mark, closed or not, can cost the copy a line.
   claim result.glyphs().count(glyph => glyph.is_line_break())
     == (first_heading(glyphs) + glyphs).count(glyph => glyph.is_line_break())
 
   var shown = first_heading(glyphs)
-  for i, glyph in glyphs {
-    invariant shown == first_heading(glyphs) + glyphs[..i].flat_map(as_copied)
+  ordered = with_headings_first(glyphs)
+  for i, glyph in ordered {
+    invariant shown == first_heading(glyphs) + ordered[..i].flat_map(as_copied)
     invariant shown.filter(it => it.is_writers())
-      == glyphs[..i].filter(it => it.is_writers() and is_shown(it))
+      == ordered[..i].filter(it => it.is_writers() and is_shown(it))
     invariant shown.count(it => it.is_line_break())
-      == (first_heading(glyphs) + glyphs[..i]).count(it => it.is_line_break())
+      == (first_heading(glyphs) + ordered[..i]).count(it => it.is_line_break())
 
     if not glyph.is_writers() {
       shown.extend(shown_for(glyph))

@@ -48,7 +48,13 @@ test "each page is headed, if there are several" {
   expect copy_of("~[a\n#\nb]~") == "⟨page 1⟩\n⟦[a]⟧\n⟨page 2⟩\n⟦[b]⟧"
 }
 
-test "every note is just where it was typed" {
+test "a page turn's notes come after its heading, whichever side of the # they're on" {
+  expect copy_of("a\n{each("# |b| |c|", "|b|#|c|", " |b||c|  # ")}\nd")
+    == "⟨page 1⟩\na\n⟨page 2⟩ ⟨b⟩ ⟨c⟩\nd"
+  expect copy_of("|a| #") == "⟨page 1⟩\n⟨page 2⟩ ⟨a⟩" and copy_of("# 5 |a|") == "# 5 ⟨a⟩"
+}
+
+test "every other note is just where it was typed" {
   expect copy_of("he had |seal torn... 2 words?| and\n|blot| will write.|faint| Adieu")
     == "he had ⟨seal torn... 2 words?⟩ and\n⟨blot⟩ will write.⟨faint⟩ Adieu"
   expect copy_of("my ho.|blot|.e, yr|r raised|<your> ~old |inked over| cart~ son")

@@ -1,3 +1,4 @@
+import ../helpers { typed_from }
 import ./plain_text { plain_text }
 
 fn read_out(source: Str) -> Text {
@@ -67,6 +68,17 @@ test "a full stop after a note moves up to its word, and an unread letter doesn'
   expect read_out("ho.|blot|. and") == "ho·· ⟨blot⟩ and"
 }
 
-test "the limits are as the README gives them" {
-  expect read_out("hus-\n# |verso|\nband") == "hus- # ⟨verso⟩ band"
+test "a page turn's notes read as though they were on the next line" (
+  before: List<u8>,
+  after: List<u8>,
+) {
+  pieces: List<Text> = ["a", " ", "\n", "-", ".", ",", "~", "<", ">", "|c|"]
+  (first, second) = (typed_from(pieces, before), typed_from(pieces, after))
+  expect read_out("{first}\n{each("# |a| |b|", "|a|#|b| ", " |a||b| #")}\n{second}")
+    == read_out("{first}\n#\n|a| |b|\n{second}")
+}
+
+test "so a word runs on over them, unless the # is the writer's" {
+  expect read_out("hus-\n# |verso|\nbandry") == "husbandry ⟨verso⟩"
+  expect read_out("hus-\n# 5 |verso|\nbandry") == "hus- # 5 ⟨verso⟩ bandry"
 }
