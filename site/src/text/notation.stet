@@ -20,6 +20,8 @@ pub fn Token.end(self) -> Int {
   @at + @char.utf8_size() + if @is_escaped { 1 } else { 0 }
 }
 
+pub fn Token.typed(self) -> Text { "{if @is_escaped { "\\" } else { "" }}{@char}" }
+
 pub fn Token.is_writers(self) -> Bool { @part is :writers }
 
 pub fn Token.is_note(self) -> Bool { @part is :note_opener | :note | :note_closer }
@@ -64,6 +66,11 @@ pub fn Glyph.voice(self) -> Voice {
 }
 
 pub fn Glyph.is_line_break(self) -> Bool { @token.char == '\n' and not @is_unread }
+
+// How many of the glyphs were typed before that byte.
+pub fn count_before(glyphs: [Glyph], byte: Int) -> Int {
+  glyphs.partition_point(glyph => glyph.token.at < byte)
+}
 
 // Each line, with its line break if it has one.
 pub fn lines_of(glyphs: [Glyph]) -> List<[Glyph]> {

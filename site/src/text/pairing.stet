@@ -27,7 +27,7 @@ pub fn stray_signs(source: Str, except: Mark? = none) -> List<Char> {
   strays(source).filter(stray => except is none or except != stray.mark).map(stray => stray.sign)
 }
 
-fn unpaired(signs: [Token], mark: Mark) -> List<Token> {
+pub fn unpaired(signs: [Token], mark: Mark) -> List<Token> {
   var found = List<Token>()
   var open: Token? = none
   for sign in signs {

@@ -98,7 +98,7 @@ fn spliced(
       }
 
       text.add(
-        if is_explicit and glyph.is_writers() { written_explicitly(glyph) } else { written(glyph) }
+        if is_explicit and glyph.is_writers() { written_explicitly(glyph) } else { glyph.token.typed() }
       )
     }
   }
@@ -148,11 +148,7 @@ fn marks_between(from: Pen, to: Pen) -> Text {
   notation.text_of(closed.map(mark => mark.closer) + opened.map(mark => mark.opener))
 }
 
-fn written(glyph: Glyph) -> Text {
-  "{if glyph.token.is_escaped { "\\" } else { "" }}{glyph.token.char}"
-}
-
 fn written_explicitly(glyph: Glyph) -> Text {
   if glyph.is_unread { return "{dots.unread}" }
-  if glyph.char() is '.' | '\\' | '#' { "\\{glyph.char()}" } else { written(glyph) }
+  if glyph.char() is '.' | '\\' | '#' { "\\{glyph.char()}" } else { glyph.token.typed() }
 }

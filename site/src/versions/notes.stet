@@ -4,7 +4,7 @@
 // words that's at or after where it was typed.
 import unicode
 import ../text/joins { comes_before_word }
-import ../text/notation { Glyph, made_up }
+import ../text/notation { Glyph, count_before, made_up }
 import ./aside_text { shown_for }
 import ./reading { begins_abbreviation, begins_paragraph, reading_version, running_text }
 import ./version { Version }
@@ -117,10 +117,6 @@ fn placed(notes: [List<Glyph>], text: [Glyph]) -> List<Placed> {
   }
 
   found
-}
-
-fn count_before(glyphs: [Glyph], byte: Int) -> Int {
-  glyphs.partition_point(glyph => glyph.token.at < byte)
 }
 
 // Whether spaces before the glyph at `at` would part no word from its letters, its meaning or its
