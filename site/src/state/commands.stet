@@ -35,7 +35,7 @@ pub fn run(command: Command) {
     :add_above => desk.toggle(:added)
     :doubt => desk.toggle(:doubtful)
     :unread => desk.add_unread_letter()
-    :spell_out => desk.spell_out()
+    :spell_out => desk.spell_out(puzzling.other_letters)
     :turn_page => desk.turn_page()
     :note => desk.add_note()
     :next_word => puzzling.go_to_next()

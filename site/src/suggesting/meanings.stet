@@ -33,6 +33,20 @@ pub fn uses_in(source: Str) -> List<Use> {
   uses
 }
 
+// The abbreviation that a meaning at that byte would be for. After a hyphen that ends a line,
+// that's the whole word if it's one of the `known` ones, and otherwise the part that's on its own
+// line.
+pub fn abbreviation_at(source: Str, byte: Int, known: [Use]) -> Text {
+  sheet = Sheet(source)
+  whole = sheet.word_before(byte)
+  is_known = known.any(use => unsplit(use.written) == unsplit(whole))
+  if is_known { whole } else { characters(word_ending_at(sheet.seen, byte)) }
+}
+
+fn unsplit(written: Str) -> List<Char> {
+  written.chars.list().filter(char => char != '-' and not char.is_space())
+}
+
 // The writer's text as it's `seen` on the page, and as it's `running` in the reading version.
 type Sheet { seen: List<Glyph>, running: List<Glyph> }
 

@@ -88,20 +88,30 @@ fn stepped_out(source: Str, caret: Int, mark: Mark) -> Edit {
 
 // Makes room after the word at the caret for what it stands for, or steps out once that's typed.
 pub fn spelling_out(source: Str, at: Int) -> Edit {
+  if room_for_meaning(source, at) is some(end) { return opened(source, end, :meaning) }
+
   caret = past_any_note(source, at)
-  signs = typed_in(source).filter(token => token.is_mark() and token.at >= caret)
-  if pen_at(source, caret).is_meaning {
-    closer = signs.first_where(sign => sign.char == '>')
-      else return Edit { text: "{source[..caret]}>{source[caret..]}", caret: caret + 1 }
-    return stepped_out(source, closer.at, :meaning)
+  if not pen_at(source, caret).is_meaning {
+    opener = next_sign(source, caret, '<') else panic("a word with no room has a meaning")
+    return Edit { text: source, caret: opener.end() }
   }
 
+  closer = next_sign(source, caret, '>')
+    else return Edit { text: "{source[..caret]}>{source[caret..]}", caret: caret + 1 }
+  stepped_out(source, closer.at, :meaning)
+}
+
+// The byte where a new meaning would go. It's none if the caret is in one, or its word has one.
+pub fn room_for_meaning(source: Str, at: Int) -> Int? {
+  caret = past_any_note(source, at)
+  if pen_at(source, caret).is_meaning { return none }
+
   end = word_end(with_numbers_joined(parse(source)), caret) else source.size
-  if signs.first_where(sign => sign.char == '<' and sign.at < end) is some(opener) {
-    Edit { text: source, caret: opener.end() }
-  } else {
-    opened(source, end, :meaning)
-  }
+  if next_sign(source, caret, '<') is some(opener) and opener.at < end { none } else { end }
+}
+
+fn next_sign(source: Str, from: Int, sign: Char) -> Token? {
+  typed_in(source).first_where(token => token.is_mark() and token.at >= from and token.char == sign)
 }
 
 // The byte of the space or the punctuation that ends the word at the caret.

@@ -98,7 +98,11 @@ fn spliced(
       }
 
       text.add(
-        if is_explicit and glyph.is_writers() { written_explicitly(glyph) } else { glyph.token.typed() }
+        if is_explicit and glyph.is_writers() {
+          written_explicitly(glyph)
+        } else {
+          glyph.token.typed()
+        }
       )
     }
   }

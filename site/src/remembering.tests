@@ -1,0 +1,65 @@
+// The Abbreviation button fills in a meaning that has been given before.
+import test_tabs { BrowserTab, wait }
+import ./helpers {
+  editor, faithful_lines, first_visit, keep_typing, paragraphs, restore_from, turn_to, write_letter,
+}
+
+with test_tabs
+
+const abels_letter = "I recd<received> yr<your> note"
+
+fn after_pressing(tab: BrowserTab, text: Str) -> Text {
+  tab.type(editor(), text)
+  tab.click("Abbreviation")
+  tab.value(editor())
+}
+
+test "the button or its key fills in the writer's meaning, and a second press steps out" {
+  is_by_key = each(false, true)
+  tab = first_visit()
+  write_letter(tab, "Abel", "To Tom", abels_letter)
+  write_letter(tab, "Abel", "To Jane", "and yr")
+  for _ in 0..2 {
+    if is_by_key { tab.press("ctrl+e") } else { tab.click("Abbreviation") }
+    expect tab.value(editor()) == "and yr<your>"
+  }
+
+  keep_typing(tab, " son")
+  expect tab.value(editor()) == "and yr<your> son"
+  expect faithful_lines(tab) == ["and yr son"] and paragraphs(tab) == ["and y[ou]r son"]
+  turn_to(tab, "To Tom")
+  expect tab.value(editor()) == abels_letter
+}
+
+test "one Undo takes it back, and a < that's typed by hand fills in nothing" {
+  tab = first_visit()
+  write_letter(tab, "Abel", "To Tom", abels_letter)
+  write_letter(tab, "Abel", "To Jane", "")
+  expect after_pressing(tab, "and yr") == "and yr<your>"
+  tab.click("Undo")
+  expect tab.value(editor()) == "and yr"
+  keep_typing(tab, "<")
+  expect tab.value(editor()) == "and yr<"
+}
+
+test "another writer's letter, or one that names none, has only its own meanings" {
+  tab = first_visit()
+  write_letter(tab, "Abel", "To Tom", abels_letter)
+  write_letter(tab, "", "To Ann", abels_letter)
+  write_letter(tab, each("Mary", ""), "To Jane", "")
+  expect after_pressing(tab, "and yr") == "and yr<>"
+  expect after_pressing(tab, "wch<which> and wch") == "wch<which> and wch<which>"
+}
+
+test "a restored copy doesn't break a tie" {
+  tab = first_visit()
+  write_letter(tab, "Abel", "To Tom", "ye<the> dog")
+  tab.click("Back up")
+  wait(1s)
+  tab.type(editor(), "ye<the> old dog")
+  restore_from(tab, tab.downloads().last()?.body else panic("nothing was downloaded"))
+  turn_to(tab, "To Tom (from a backup)")
+  write_letter(tab, "Abel", "To Jane", "")
+  expect after_pressing(tab, "ye") == "ye<the>"
+  expect after_pressing(tab, "ye<you> ye") == "ye<you> ye<>"
+}

@@ -1,0 +1,137 @@
+import ../helpers { typed_from }
+import ../versions/plain_text { plain_text }
+
+// A "*" is the caret, which is at the end if there's none.
+fn pressed(shown: Str, other_texts: [Text]) -> Text {
+  others = other_texts.map(text => Letter { id: "other", text })
+  change = spelling_out(shown.replace("*", ""), shown.find('*') else shown.size, others)
+  "{change.text[..change.caret]}*{change.text[change.caret..]}"
+}
+
+test "a meaning from another letter is filled in, and a second press steps out" {
+  other: Text = "I recd<received> yr<your> note"
+  expect pressed("and yr", [other]) == "and yr<your*>"
+  expect pressed("and yr<your*>", [other]) == "and yr<your>*"
+  expect pressed("é y*r, é", [other]) == "é yr<your*>, é"
+  expect pressed("and Yr", [other]) == "and Yr<*>" and pressed("theyr", [other]) == "theyr<*>"
+  expect pressed("yr ", [other]) == "yr <*>" and pressed("", [other]) == "<*>"
+}
+
+test "so is one from anywhere in this letter" {
+  expect pressed("wch<which> and wch", []) == "wch<which> and wch<which*>"
+  expect pressed("wch* and\n#\nwch<which>", []) == "wch<which*> and\n#\nwch<which>"
+  expect pressed("and yr", []) == "and yr<*>"
+}
+
+test "it's the commonest in all of them, unless that's a tie" {
+  other: Text = "ye<the> ye<you> ye<> ~ye<you>~"
+  expect pressed("ye", [other]) == "ye<*>"
+  expect pressed("ye<the> dog and ye", [other]) == "ye<the> dog and ye<the*>"
+  expect pressed("ye<yea> ye", [other, "ye<y|a|ou>"]) == "ye<yea> ye<you*>"
+  expect pressed("ye", ["ye<a> ye<b> ye<b>", "ye<c> ye<c>"]) == "ye<*>"
+  expect pressed("yr", ["yr<your> yr<Your>"]) == "yr<*>"
+}
+
+test "capitals, figures and stops matter, and marks and notes don't" {
+  other: Text = "M^r^<Mister> paid 5s<shillings>, w:ch|faint|<which>"
+  expect ["Mr", "5s", "w:ch"].map(text => pressed(text, [other]))
+    == ["Mr<Mister*>", "5s<shillings*>", "w:ch<which*>"]
+  expect ["7s", "wch", "Mr.", "mr"].map(text => pressed(text, [other]))
+    == ["7s<*>", "wch<*>", "Mr.<*>", "mr<*>"]
+
+  marked = each(`{M}|a|^r^`, "M[r]⟪·⟫", "dear ~Mr~", "dear ~w~:ch")
+  expect pressed(marked, [other]) == "{marked}<{if marked.has(':') { "which" } else { "Mister" }}*>"
+}
+
+test "a meaning that's there is never replaced, even an empty one" {
+  other: Text = "I recd<received> yr<your> note"
+  expect pressed("y*r<year> end", [other]) == "yr<*year> end"
+  expect pressed("y*r<> end", [other]) == "yr<*> end"
+  expect pressed("yr<year>", [other]) == "yr<year><*>" and pressed("yr<", [other]) == "yr<>*"
+}
+
+test "nor is it left with only a part of its abbreviation" {
+  expect pressed("w*:ch<which>", ["w<with>"]) == "w<*>:ch<which>"
+}
+
+test "a word after a hyphen that ends a line goes by the rule for those" {
+  expect pressed("well-\nyr", ["yr<your>"]) == "well-\nyr<your*>"
+  expect pressed("yr", ["well-\nyr<your>"]) == "yr<your*>"
+  expect pressed("re-\ncd", ["cd<could> re-\ncd<received>"]) == "re-\ncd<received*>"
+  expect pressed("re-\ncd", ["cd<could> recd<received>"]) == "re-\ncd<*>"
+  expect pressed("cd", ["re-\ncd<received>"]) == "cd<*>"
+  expect pressed("you-\nyr", ["yr<your>"]) == "you-\nyr<*>"
+}
+
+test "nothing is filled in that would change the copy, or a mark" {
+  expect pressed("a*.m.", ["a<ante>"]) == "a<*>.m."
+  expect pressed(`{yr* son}`, [`yr<y{ou}r>`]) == `{yr<*> son}`
+}
+
+test "a full stop after a note stays one when there's room made after it" {
+  expect as_copied(pressed("come |torn|.", []).replace("*", "")) == as_copied("come |torn|.")
+}
+
+const short_forms: List<Text> = ["yr", "Yr", "yr.", "5s", "15s", "s"]
+const long_forms: List<Text> = ["your", "Your", "of the", ""]
+
+// Each way of typing a use, with % for the abbreviation and @ for its meaning. The first four
+// count.
+const guises: List<Text> = [
+  "%<@>",
+  "^%^|a|<@>",
+  `{%}<|a|@>`,
+  "(%<@\n>)",
+  "~%<@>~",
+  "~%~<@>",
+  "% <@>",
+]
+
+test "the meaning is the one that a plain count of the uses gives" (
+  picks: List<(u8, u8, u8, u8)>,
+  wanted: u8,
+) {
+  short = typed_from(short_forms, [wanted])
+  var texts: List<Text> = ["", "", ""]
+  var given = List<Text>()
+  for (letter, form, meant, guise) in picks {
+    (written, meaning) = (typed_from(short_forms, [form]), typed_from(long_forms, [meant]))
+    texts[letter % 3].add(
+      "{typed_from(guises, [guise]).replace("%", written).replace("@", meaning)} "
+    )
+    if written == short and meaning != "" and guise % guises.size < 4 { given.push(meaning) }
+  }
+
+  winner = given.first_where(one => {
+    given.all(
+      other => other == one or given.count(it => it == other) < given.count(it => it == one)
+    )
+  })
+
+  expect pressed("{texts[0]}{short}", texts[1..]) == "{texts[0]}{short}<{winner else ""}*>"
+}
+
+const pieces: List<Text> = [
+  "a", "a", "a", " ", " ", "\n", "-\n", ".", ":", "·", "5", "\\", "~", "^", "\{", "}", "[a]", "⟪·⟫",
+  "<", ">", "<old>", "|b|", "|", "#",
+]
+
+fn copy_of(source: Str) -> Text { plain_text(faithful_copy(parse_with_asides(source))) }
+
+test "wherever the caret is, a meaning is only ever added, and the copy stays as it was" (
+  picks: List<u8>,
+  stop: u8,
+  other_picks: List<u8>,
+) {
+  (source, caret) =
+    (typed_from(pieces, picks), typed_from(pieces, picks.first_items(stop % 8)).size)
+  texts = [Text("a<new> aa<n^e^w> a.<new> 5<new>"), "a<{typed_from(pieces, other_picks)}>"]
+  change = spelling_out(source, caret, [Letter { id: "other", text: texts[each(0, 1)] }])
+  plain = marking.spelling_out(source, caret)
+  if change == plain { return }
+
+  expect "{change.text[..plain.caret]}{change.text[change.caret..]}" == plain.text
+  expect plain.text.size == source.size + 2 and copy_of(change.text) == copy_of(source)
+  expect not change.text[plain.caret..change.caret].has('\n')
+  expect spelling_out(change.text, change.caret, []) == Edit { ..change, caret: change.caret + 1 }
+}
