@@ -1,5 +1,5 @@
 // The Abbreviation button fills in a meaning that has been given before.
-import test_tabs { BrowserTab, wait }
+import test_tabs { BrowserTab, css, wait }
 import ./helpers {
   editor, faithful_lines, first_visit, keep_typing, paragraphs, restore_from, turn_to, write_letter,
 }
@@ -62,4 +62,10 @@ test "a restored copy doesn't break a tie" {
   write_letter(tab, "Abel", "To Jane", "")
   expect after_pressing(tab, "ye") == "ye<the>"
   expect after_pressing(tab, "ye<you> ye") == "ye<you> ye<>"
+}
+
+test "the help explains it" {
+  tab = first_visit()
+  tab.click("Help")
+  expect tab.has_text(css(".help"), "The Abbreviation button fills in the meaning that the same")
 }

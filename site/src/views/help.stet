@@ -71,6 +71,13 @@ view Notes() {
   <p>
     "They come from words that were read with certainty in this letter, on any of its pages, and in the same writer's other letters. Only your dots and doubtful letters are ever changed, so put braces round any strokes that might be something else. A word with a guess in it is never suggested in its turn."
   </p>
+  <h3>"Abbreviations"</h3>
+  <p>
+    "The Abbreviation button fills in the meaning that the same abbreviation has most often been given, in this letter and the writer's others. Capitals, figures and stops have to match. If there's no such meaning, or a tie, it leaves "
+    <code>"<>"</code>
+    " empty for you. Press it again to step out, or Undo to take it back. Typing "
+    <code>"<"</code>" yourself fills in nothing."
+  </p>
   <h3>"What was seen"</h3>
   <p>
     "A guess from the tray is followed by the letters that it replaces, as in "
@@ -79,7 +86,7 @@ view Notes() {
   </p>
   <h3>"Dots and full stops"</h3>
   <p>
-    "A single dot at the end of a word is a full stop. If it's the last letter that you can't read, use the Unread button, which types "
+    "A single dot at the end of a word is a full stop, and so is one between a note and a space or the line's end. If it's the last letter that you can't read, use the Unread button, which types "
     <code>"·"</code>
     ". To have any sign taken as the writer's own, put a backslash before it, as in "
     <code>`\.`</code>" or "<code>`\[`</code>"."
@@ -92,7 +99,7 @@ view Notes() {
   <h3>"Pages and notes"</h3>
   <p>
     "A line with only "<code>"#"</code>
-    " on it turns the page. Put what you have to say about the paper between two bars on one line, as in "
+    " on it turns the page, with or without notes beside it. Put what you have to say about the paper between two bars on one line, as in "
     <code>"|seal torn away|"</code>
     ". Neither is taken for the writer's text, so a word can run on over them. For the writer's own, type "
     <code>`\#`</code>" or "<code>`\|`</code>"."
