@@ -100,6 +100,12 @@ textarea::selection {
   background: linear-gradient(var(--aside) 0 0) right center / calc(100% - 2ch) 1px no-repeat;
 }
 
+/* Above any notes on that line, which it would seem to cross out. */
+.line:has(.is-page):has(.is-note) {
+  background-position: top;
+  background-size: 100% 1px;
+}
+
 .is-sign {
   color: var(--faint-ink);
 }
