@@ -10,6 +10,10 @@ import ./meanings { Use, abbreviation_at, uses_in }
 
 // What the Abbreviation button does. `others` are the writer's other letters.
 pub fn spelling_out(source: Str, caret: Int, others: [Letter]) -> Edit {
+  // It does what it would with nothing remembered, or else fills in a meaning where there's room.
+  claim result == marking.spelling_out(source, caret)
+    or (room_for_meaning(source, caret) is some(at) and is_filled_in(result, source, at))
+
   if room_for_meaning(source, caret) is some(at) and filled_in(source, at, others) is some(change) {
     return change
   }
@@ -17,8 +21,19 @@ pub fn spelling_out(source: Str, caret: Int, others: [Letter]) -> Edit {
   marking.spelling_out(source, caret)
 }
 
+// A meaning is added at that byte, with the caret at its end, and nothing is taken out or changed.
+spec fn is_filled_in(change: Edit, source: Str, at: Int) -> Bool {
+  meaning = change.text.bytes.slice(at + 1, change.caret) else return false
+  change.text.bytes == source.bytes[..at] + ['<'] + meaning + ['>'] + source.bytes[at..]
+    and as_copied(change.text) == as_copied(source)
+    and stray_signs(change.text) == stray_signs(source)
+    and unplaced(uses_in(change.text).filter(use => use.at != at)) == unplaced(uses_in(source))
+}
+
 // The answer is read back before it's given, and is none if anything else would have changed.
 fn filled_in(source: Str, at: Int, others: [Letter]) -> Edit? {
+  claim if result is some(change) { is_filled_in(change, source, at) }
+
   own = uses_in(source)
   known = own + others.flat_map(other => uses_in(other.text))
   written = abbreviation_at(source, at, known)
@@ -34,14 +49,40 @@ fn filled_in(source: Str, at: Int, others: [Letter]) -> Edit? {
   if is_harmless { Edit { text, caret: at + 1 + meaning.size } } else { none }
 }
 
-fn commonest_meaning(written: Str, uses: [Use]) -> Text? {
-  given = uses.filter(use => use.written == written).map(use => use.meaning)
-  var counts = Map<Text, Int>()
-  for meaning in given { counts.get_or_insert(meaning, 0) += 1 }
+spec fn times_given(meaning: Str, written: Str, uses: [Use]) -> Int {
+  uses.count(use => use.written == written and use.meaning == meaning)
+}
 
-  most = try counts.values().max()
-  [only] = counts.keys().filter(meaning => counts[meaning] == most) else return none
-  only
+// It has been given to that abbreviation, and more often than any other has.
+spec fn is_commonest(meaning: Str, written: Str, uses: [Use]) -> Bool {
+  times = times_given(meaning, written, uses)
+  times > 0 and every use in uses {
+    use.meaning == meaning or times_given(use.meaning, written, uses) < times
+  }
+}
+
+fn commonest_meaning(written: Str, uses: [Use]) -> Text? {
+  claim if result is some(meaning) { is_commonest(meaning, written, uses) }
+  claim if result is none {
+    every use in uses { not is_commonest(use.meaning, written, uses) }
+  }
+
+  var counts = Map<Text, Int>()
+  for i, use in uses {
+    invariant every meaning, count in counts {
+      count > 0 and count == times_given(meaning, written, uses[..i])
+    }
+
+    invariant every meaning: Text {
+      counts.has(meaning) or times_given(meaning, written, uses[..i]) == 0
+    }
+
+    if use.written == written { counts.get_or_insert(use.meaning, 0) += 1 }
+  }
+
+  leader = try counts.keys().max_by(meaning => counts[meaning])
+  is_tied = counts.any((meaning, count) => meaning != leader and count == counts[leader])
+  if is_tied { none } else { leader }
 }
 
 fn unplaced(uses: [Use]) -> List<(Text, Text)> { uses.map(use => (use.written, use.meaning)) }

@@ -26,25 +26,62 @@ pub fn first_heading(glyphs: [Glyph]) -> List<Glyph> {
   heading(1, 0) + [Glyph { token: Token { char: '\n', at: 0, part: :turn(1) } }]
 }
 
-// Puts the notes that are on a page turn's line after its heading, with a space before each.
-pub fn with_headings_first(glyphs: [Glyph]) -> List<Glyph> {
-  notation.lines_of(glyphs).flat_map(with_heading_first)
+spec fn is_text_or_note(glyph: Glyph) -> Bool {
+  glyph.is_line_break() or glyph.token.part is not :turn(_) | :spacing
 }
 
-fn with_heading_first(line: [Glyph]) -> List<Glyph> {
-  if not line.any(glyph => glyph.token.is_turn()) { return line.list() }
+spec fn is_text_or_heading(glyph: Glyph) -> Bool { glyph.is_writers() or is_heading(glyph) }
 
-  var ordered = line.filter(glyph => glyph.token.is_turn() and not glyph.is_line_break())
-  for glyph in line.filter(glyph => not glyph.token.is_turn() or glyph.is_line_break()) {
-    if glyph.token.part is :note_opener {
-      ordered.push(Glyph { token: Token { char: ' ', at: glyph.token.at, part: :spacing } })
-    }
+// A heading and a note may change places, but neither moves among the writer's characters.
+spec fn keeps_places(moved: [Glyph], typed: [Glyph]) -> Bool {
+  moved.filter(is_text_or_note) == typed.filter(is_text_or_note)
+    and moved.filter(is_text_or_heading) == typed.filter(is_text_or_heading)
+    and moved.filter(glyph => glyph.is_writers()) == typed.filter(glyph => glyph.is_writers())
+    and moved.count(glyph => glyph.is_line_break()) == typed.count(glyph => glyph.is_line_break())
+}
 
-    ordered.push(glyph)
+// Puts the notes that are on a page turn's line after its heading, with a space before each.
+pub fn with_headings_first(glyphs: [Glyph]) -> List<Glyph> {
+  claim keeps_places(result, glyphs)
+
+  var ordered = List<Glyph>()
+  lines = notation.lines_of(glyphs)
+  for i, line in lines {
+    invariant keeps_places(ordered, lines[..i].flat_map(it => it))
+
+    is_turn = line.any(is_heading) and line.all(glyph => not glyph.is_writers())
+    if is_turn { ordered.extend(with_heading_first(line)) } else { ordered.extend(line) }
   }
 
   ordered
 }
+
+fn with_heading_first(line: [Glyph]) -> List<Glyph> {
+  proved require line.all(glyph => not glyph.is_writers())
+  claim keeps_places(result, line)
+
+  var heads = List<Glyph>(), rest = List<Glyph>()
+  for i, glyph in line {
+    invariant heads == line[..i].filter(is_text_or_heading) and heads.all(is_heading)
+    invariant rest.filter(is_text_or_note) == line[..i].filter(is_text_or_note)
+    invariant rest.all(it => not is_text_or_heading(it))
+    invariant rest.count(it => it.is_line_break()) == line[..i].count(it => it.is_line_break())
+
+    if glyph.token.part is :note_opener {
+      rest.push(Glyph { token: Token { char: ' ', at: glyph.token.at, part: :spacing } })
+    }
+
+    if is_heading(glyph) { heads.push(glyph) } else { rest.push(glyph) }
+  }
+
+  prove rest.filter(is_text_or_heading).is_empty() and heads.filter(is_text_or_heading) == heads
+  prove heads.filter(is_text_or_note).is_empty()
+  prove (heads + rest).filter(glyph => glyph.is_writers()).is_empty()
+  prove line.filter(glyph => glyph.is_writers()).is_empty()
+  heads + rest
+}
+
+fn is_heading(glyph: Glyph) -> Bool { glyph.token.is_turn() and not glyph.is_line_break() }
 
 fn heading(page: Int, at: Int) -> List<Glyph> {
   spelled("⟨page {page}⟩", Glyph { token: Token { char: '#', at, part: :turn(page) } })

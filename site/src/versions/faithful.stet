@@ -34,7 +34,7 @@ pub fn faithful_copy(glyphs: [Glyph]) -> Version {
   for i, glyph in ordered {
     invariant shown == first_heading(glyphs) + ordered[..i].flat_map(as_copied)
     invariant shown.filter(it => it.is_writers())
-      == ordered[..i].filter(it => it.is_writers() and is_shown(it))
+      == ordered[..i].filter(it => it.is_writers()).filter(is_shown)
     invariant shown.count(it => it.is_line_break())
       == (first_heading(glyphs) + ordered[..i]).count(it => it.is_line_break())
 
@@ -45,7 +45,15 @@ pub fn faithful_copy(glyphs: [Glyph]) -> Version {
     }
   }
 
+  proof showing_in_two_steps(glyphs)
   Version(shown)
+}
+
+proof fn showing_in_two_steps(glyphs: [Glyph]) {
+  claim glyphs.filter(it => it.is_writers()).filter(is_shown)
+    == glyphs.filter(it => it.is_writers() and is_shown(it))
+
+  if glyphs.size > 0 { showing_in_two_steps(glyphs[..glyphs.size - 1]) }
 }
 
 // The number of each of the copy's lines. Only the first heading has no line of the transcription.
