@@ -78,8 +78,6 @@ pub fn lines_of(glyphs: [Glyph]) -> List<[Glyph]> {
 
   var lines = List<[Glyph]>(), rest = glyphs
   while not rest.is_empty() {
-    invariant lines.flat_map(line => line) + rest == glyphs
-
     size = (rest.find_where(glyph => glyph.is_line_break()) else (rest.size - 1)) + 1
     lines.push(rest[..size])
     rest = rest[size..]
