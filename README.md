@@ -9,6 +9,10 @@ It has no server. Letters are saved in the browser, and **Back up** and **Restor
     stet prove
     stet release        # writes the site to site/dist
 
+## Question for the owner
+
+**Is an abbreviation that's split over two lines the same as the whole one?** The copy shows a hyphen in `re-` and then `cd`, so for now it isn't `recd`, and **Abbreviation** leaves its meaning empty.
+
 ## Using it
 
 A first visit opens some invented letters to practice on. Press **New letter**, name the writer, and type line for line. The toolbar and its keys put these signs in, or you can type them.
@@ -35,22 +39,24 @@ The tray writes the unread and doubtful letters that a guess replaces between `�
 ### Remembered meanings
 
 When **Abbreviation** or its key makes room for a meaning, it fills in the one that the abbreviation has most often been given. If there's none, or the commonest are tied, it leaves `<>` empty. The caret ends after the meaning, so a second press steps out, and one Undo takes back the first. Typing `<` by hand fills in nothing.
-- Every use that has a meaning and isn't crossed out counts, in this letter and the writer's others. With no writer named, only this letter does.
-- Two abbreviations are the same if the line-for-line copy shows the same characters for both. Capitals, figures and stops matter. Your marks and notes don't, so `M^r^` is `Mr`.
-- The meaning is filled in as it was typed, but without any note or line break.
-- Filling one in changes nothing else in any letter, and leaves the line-for-line copy as it was. A meaning that's already there is never replaced.
+- Every use that has a meaning and isn't crossed out counts, in this letter and the writer's others. With no writer named, only this letter does. A letter and its restored copies count as one. A stray mark doesn't stop a letter's meanings from counting, apart from one that's never closed.
+- Two abbreviations are the same if the line-for-line copy shows the same characters for both. Capitals, figures and stops matter. Your marks and notes don't, so `M^r^` and `M[r]` are `Mr`. The copy shows letters that are crossed out, so `y~e~r` is `yer`.
+- After a hyphen that ends a line, the abbreviation is the whole word if that has had a meaning before, split or not. Otherwise it's the part on its own line, so `well-` and then `yr` get "your".
+- The meaning is filled in as it was typed, but without any note or line break, so `<Your>` and `<your>` are two meanings. A line break becomes a space, unless it's in a word that a hyphen splits, which is mended. A mark whose other half is outside the meaning is left out.
+- Filling one in changes nothing else in any letter, and leaves the line-for-line copy as it was. Where it couldn't, as between the `w` and the `:` of `w:ch<which>`, `<>` is left empty. A meaning that's already there is never replaced.
 
 ### Pages and notes
 
 Neither is the writer's text, which is read just as it would be without them, but for one dot.
-- A dot straight after a note is a full stop if a space or the line's end follows it, and no other dot comes straight before the note. So `come |torn|. Pray` reads "come. ⟨torn⟩ Pray", and taking that note out leaves an unread dot.
+- A dot straight after a note is a full stop if a space or the line's end follows it, and no other dot comes straight before the note. So `come |torn|. Pray` reads "come. ⟨torn⟩ Pray", and taking that note out leaves an unread dot. Marks, further notes and a meaning are passed over, and `·` is always unread.
 - A line with one `#` on it, and otherwise only notes and spaces, turns the page, and two in a row leave a blank one. Its notes read as though they were on the next line, and the copy shows them after the heading. Any other `#` is the writer's, and so is `\#`.
+- Those two rules hold for letters that were saved before them too.
 - If a letter has several pages, the line-for-line copy heads each one. Lines are numbered from 1 on each page, and named with it, as in "page 2, line 1". The reading version runs on over a page turn.
 - A note opens and closes on one line, or else its `|` is a stray mark. `\|` is a plain bar, in a note or out of one. No other sign means anything in a note, and its words are never evidence, unread or guessed. Its square brackets show as ［ ］, since they supply nothing.
-- The line-for-line copy has each note where it was typed. The reading version sets it off by spaces, after any word, meaning or punctuation that it would part, and leaves it out if it's inside a crossing-out.
+- The line-for-line copy has each note where it was typed, or after the heading on a page turn's line. The reading version sets it off by spaces, after any word, meaning or punctuation that it would part, and leaves it out if it's inside a crossing-out.
 - A space after a note doesn't indent its line. In the reading version, a space before one doesn't keep punctuation from its word, so `he had |blot|, and` reads "he had, ⟨blot⟩ and".
 - A line with only notes on it has no number, and the text runs over it. Spaces, and signs such as `~`, don't make it the writer's. So a note that's typed on an empty line takes the place of that line, and one that's typed in front of an indent undoes it.
-- The **Page** button never cuts a line in two: it turns the page after the caret's line, or before it if the caret is at its start. The **Note** button begins a note at the caret or after the selection, and steps out of one.
+- The **Page** button never cuts a line in two: it turns the page after the caret's line, or before it if the caret is at its start. The **Note** button begins a note at the caret or after the selection, or on the next line if the caret's on a page turn, and steps out of one.
 - Any `#` or `|` in a letter or a backup from before they were signs is the writer's own, and is given a backslash when that's opened.
 - A download's key and a printout's explain ⟨ ⟩ only if the letter has a note or a page turn. The lines that the tray quotes have neither.
 
@@ -128,9 +134,15 @@ The rule has limits:
 **A page turn or a note is never taken for the writer's text.**
 - Proved: a character that's set aside is never in the text that words and evidence are found from. Apart from spaces, `#` and `|`, nothing is set aside unless it's between two bars on its line.
 - Proved: the copy shows each aside in its place among the writer's characters. The reading version has the notes that were found, in order, and putting them in changes nothing else in it but spacing.
-- Only tested: that putting a note or a page turn in, changing it or taking it out changes none of the writer's words in either version, nor the evidence that suggestions and their order come from. The exceptions are a note that takes the place of an empty line, one beside a `#`, and one that undoes an indent inside a meaning.
+- Only tested: that putting a note or a page turn in, changing it or taking it out changes none of the writer's words in either version, nor the evidence that suggestions and their order come from. The exceptions are a note that takes the place of an empty line, one that makes a full stop of the dot after it, and one that undoes an indent inside a meaning.
 - Checked on every call: making, changing or taking back a guess leaves every note and page turn saying what it did, crossed out or not as it was, and between the same letters of what was seen.
-- Only tested: which lines turn the page, which bars pair up, how notes and headings are spelled, where a note goes in the reading version, which ones it leaves out, and the numbers of the lines.
+- Only tested: which lines turn the page, which bars pair up, how notes and headings are spelled, that a heading comes before the notes on its line, where a note goes in the reading version, which ones it leaves out, and the numbers of the lines.
+
+**Filling in a meaning changes nothing else, and replaces none that's there.**
+- Proved: **Abbreviation** either does what it would with nothing remembered, or adds one `<…>` to the text, with the caret at the end of the meaning, and takes out or changes nothing that was typed.
+- Checked on every call: the line-for-line copy, the stray marks, and the letter's other abbreviations and their meanings are then as they were.
+- Proved: of the uses that were found for an abbreviation, the meaning that's chosen has more than any other, and one is chosen whenever there is such a meaning.
+- Only tested: finding those uses, which abbreviations are the same, that the chosen meaning is then filled in, where the room for it goes, that a word which has a meaning gets no second one, and Undo.
 
 **A letter and its copies count as one.**
 - Proved: the other letters that are searched for a word never include the open letter's original or any of its copies, nor two letters with the same original. A copy is searched only if its original and every earlier copy have gone. No other letter by the writer is left out.
@@ -143,7 +155,7 @@ The rule has limits:
 
 **Work isn't thrown away.**
 - Proved: restoring a backup adds every letter that's missing, going by its writer, title and text, each under an id that no other letter has. A letter is only deleted after a yes to a question.
-- Only tested: saving, undo, work in two tabs, that a saved letter which can't be read is left alone, and that older letters and backups read as they did.
+- Only tested: saving, undo, work in two tabs, that a saved letter which can't be read is left alone, and that older letters and backups read as they did, apart from a dot after a note and a `#` beside one.
 
 The proofs stop where the page begins. None covers how the lines are drawn or printed, a download's heading, or that the page hands the rules the right letter, word and version. Page tests read those back.
 
@@ -165,7 +177,7 @@ The proofs stop where the page begins. None covers how the lines are drawn or pr
 
 ## The code
 
-In site/src, `text/` reads and rewrites the notation, sets notes and page turns aside, and says which letters join up, `versions/` makes the two versions, `suggesting/` finds evidence and fits words, and `letters/` has the saved type, backups, copies and samples. None of those has a var or a view, and the longer proofs are in a `proofs/` beside their code. `state/` and `views/` are the page.
+In site/src, `text/` reads and rewrites the notation, sets notes and page turns aside, and says which letters join up, `versions/` makes the two versions, `suggesting/` finds evidence, fits words and recalls meanings, and `letters/` has the saved type, backups, copies and samples. None of those has a var or a view, and the longer proofs are in a `proofs/` beside their code. `state/` and `views/` are the page.
 
 It uses Stet's look, panes, tree view, data table, tabs, combobox, dialogs, toasts, tooltips, file button, undo and icons. Three parts that might have fitted are left out:
 - code_view's `CodeField` colors only programming languages, and doesn't wrap lines. The editor is a textarea over a colored copy of its text instead.
