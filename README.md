@@ -103,7 +103,7 @@ The rule has limits:
 
 **The line-for-line copy keeps every spelling and line break.**
 - Proved: reading the notation loses, changes and moves no character, apart from the notation's own signs, and each of the writer's has just the marks that were typed round it. The copy has all of the writer's characters but the ones between `<` and `>`, and the unread or doubtful ones between `⟪` and `⟫` that a guess replaces. It has every line break, and one more after its first heading.
-- Proved: a letter between `⟪` and `⟫` is only left out if a guess shows before it, with none of the word's other letters or punctuation showing between them, and no space unless there's also a hyphen and a line break. So `ho⟪rn⟫e` is never copied as "hoe".
+- Proved: a letter between `⟪` and `⟫` is only left out if a guess shows in its place, in the same word. So `ho⟪rn⟫e` is never copied as "hoe".
 - Proved, for both versions: the lines that the page is given to draw have every character, bracket and line break in order, each with its own look. The text that's copied or downloaded has them all in order too, and adds nothing to the letter but the editor's signs: `\`, `/`, `⟦`, `⟧` and the dot below. If the writer used those signs too, it's only proved that there are no fewer of them.
 - Only tested: where those signs go in the text, which backslashes are escapes, telling an unread letter from a full stop, and that a guess goes on replacing letters past the first.
 
@@ -113,7 +113,8 @@ The rule has limits:
 
 **The reading version loses nothing that the writer let stand.**
 - Proved: apart from spacing and notes, it has only what the writer let stand and what was supplied, with no letter surer than it was typed. It has all of that in order, apart from hyphens, the letters that a guess replaces, and the words that are spelled out.
-- Proved: each of those words has the whole of its meaning in its place, after any amount, apart from case, spacing and hyphens. A meaning is left out just when it's crossed out, or its word is, with or without the word's stops and colons. The word never reaches back past a space, or past a dash, bracket, comma, "…" or quotation mark that stands, apart from `'`, `’`, a comma in a number and a hyphen that ends a line. Where punctuation follows the space, that's only tested.
+- Proved: each word that's spelled out has the whole of its meaning in its place, after any amount, apart from case, spacing and hyphens. A meaning is left out just when it's crossed out, or its word is, with or without the word's stops and colons.
+- Proved: a meaning replaces nothing from before a space, or before a dash, bracket, comma, "…" or quotation mark that stands. It may reach back past a full stop, `'`, `’`, a comma in a number or a hyphen that ends a line, so `end.Yr<Your>` loses its "end.". That it stops at a space with punctuation straight after it is only tested.
 - Proved: every figure that the writer let stand is there, in order, unless a guess replaces it or it's in an ending such as `2nd<second>`. The same figure in a meaning counts. Setting an amount apart only adds spaces, none of them bracketed, and adds none to a letter that has no figure and no unread dot after a currency sign. The amount that's found in a word takes in every such dot.
 - Only tested: which characters are figures, which commas are in numbers, that no figure is read twice when a meaning repeats its number, that an amount keeps its other signs, doubts, dots and brackets, where its spaces go, and that the two exceptions under "Amounts" get no amount.
 - Only tested: that a meaning never swallows letters from the line before, unless it begins with them.
@@ -126,7 +127,9 @@ The rule has limits:
 
 **Earlier guesses never count as evidence, in the open letter or any other, and no use of a word is counted twice.**
 - Proved: every suggested word is in the open letter or another by the same writer, with none of its letters supplied, doubtful or unread, and the same is true of each use that's counted. The open letter has just the uses that it would as another letter. Swapping a letter's guessed characters for any others changes neither the words found in it nor which of them count.
-- Proved: only whole words count, so "ho" from `ho[us]e` doesn't. A word has all of its letters, and takes in any that run on from it: directly, over an apostrophe, past a crossing-out with no space in it, or after a hyphen that ends a line, unless the next is a capital or a figure. No letter is left out of the words, and a transcription's evidence is all of its words that stand and are certain, or none if it has a stray mark.
+- Proved: only whole words count, unless a meaning is inside one. So "ho" from `ho[us]e` doesn't. A word takes in the letters that run on from it: directly, over an apostrophe, past a crossing-out with no space in it, or after a hyphen that ends a line, unless the next is a capital or a figure.
+- Not kept today: a meaning inside a word cuts it in two, so `p<per>haps` gives "haps" as a word. See [REVIEWS.md](REVIEWS.md).
+- Proved: no letter is left out of the words. A transcription's evidence is all of its words that stand and are certain, or none if it has a stray mark.
 - Proved: a word's count has each use that was found for it just once, and joining the open letter's words to the rest repeats none. The open letter is never among the others.
 - Checked on every call: marking a stretch or changing a word in the tray leaves every other stray mark stray, so `hous]e` doesn't turn into a certain "house".
 - Only tested: that two words aren't taken for one, against the reading version, finding stray marks, that no word is found twice in one place, that a guess at the word before breaks no tie, and which spellings of a name are the same writer.
@@ -139,10 +142,11 @@ The rule has limits:
 - Only tested: which lines turn the page, which bars pair up, how notes and headings are spelled, that a heading comes before the notes on its line, where a note goes in the reading version, which ones it leaves out, and the numbers of the lines.
 
 **Filling in a meaning changes nothing else, and replaces none that's there.**
-- Proved: **Abbreviation** either does what it would with nothing remembered, or adds one `<…>` to the text, with the caret at the end of the meaning, and takes out or changes nothing that was typed.
-- Checked on every call: the line-for-line copy, the stray marks, and the letter's other abbreviations and their meanings are then as they were.
+- Proved: when **Abbreviation** fills in a meaning, it adds one `<…>`, with the caret at the end of the meaning, and takes out or changes nothing that was typed.
+- Checked whenever one is filled in: the line-for-line copy and the stray marks are as they were, and so are the letter's other abbreviations and meanings that aren't crossed out.
 - Proved: of the uses that were found for an abbreviation, the meaning that's chosen has more than any other, and one is chosen whenever there is such a meaning.
-- Only tested: finding those uses, which abbreviations are the same, that the chosen meaning is then filled in, where the room for it goes, that a word which has a meaning gets no second one, and Undo.
+- Only tested: finding those uses, which abbreviations are the same, that the chosen meaning is then filled in, and Undo.
+- Only tested, and not always kept today: where the `<…>` goes, and that a word which has a meaning gets no second one. Nothing is proved or checked of a press that fills nothing in. With the caret before its stop, `Mr.<Mister>` gets an empty `<>` as well, and one that's put inside `a.m.` changes the copy to "a·m.". See [REVIEWS.md](REVIEWS.md).
 
 **A letter and its copies count as one.**
 - Proved: the other letters that are searched for a word never include the open letter's original or any of its copies, nor two letters with the same original. A copy is searched only if its original and every earlier copy have gone. No other letter by the writer is left out.
@@ -154,8 +158,8 @@ The rule has limits:
 - Only tested: that the tray's list, order and notes then stay the same, that changing a guess gives what choosing the second would have, that taking one back leaves both versions as they were, and that all this outlasts a reload and a backup.
 
 **Work isn't thrown away.**
-- Proved: restoring a backup adds every letter that's missing, going by its writer, title and text, each under an id that no other letter has. A letter is only deleted after a yes to a question.
-- Only tested: saving, undo, work in two tabs, that a saved letter which can't be read is left alone, and that older letters and backups read as they did, apart from a dot after a note and a `#` beside one.
+- Proved: of the letters that are read from a backup, every one that's missing is picked to be added, going by its writer, title and text, under an id that no other letter has. A letter is only deleted after a yes to a question.
+- Only tested: writing and reading a backup's file, saving, undo, work in two tabs, that a saved letter which can't be read is left alone, and that older letters and backups read as they did, apart from a dot after a note and a `#` beside one.
 
 The proofs stop where the page begins. None covers how the lines are drawn or printed, a download's heading, or that the page hands the rules the right letter, word and version. Page tests read those back.
 
