@@ -150,6 +150,17 @@ try {
   const reading = await printed(page, () => click(page, "Print"));
   has(reading, "I rec[eive]d y[ou]r kind letter on Tuesday");
   has(reading, "Reading version. Letters in square brackets are supplied");
+
+  // However a print is begun, the sheet has every word that's on the screen.
+  const byBrowser = () => run(page, () => void setTimeout(print));
+  for (const version of ["Line for line", "Reading version"]) {
+    await choose(page, version);
+    const shown = await run(page, () => document.querySelector(".sheet").innerText);
+    for (const start of [byBrowser, () => click(page, "Print")]) {
+      const text = await printed(page, start);
+      for (const word of shown.split(/\s+/)) has(text, word);
+    }
+  }
 } finally {
   const ended = once(chromium, "exit");
   chromium.kill();

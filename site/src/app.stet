@@ -15,6 +15,10 @@ import ./views/versions_pane { Printout, VersionsPane }
 // A transcription may be hours of someone's work.
 claim before collection.remove(_) { dialog.confirm returned true }
 
+// The browser takes the page as it stands, and nothing is drawn until the code that asks has
+// paused.
+claim before Window.print() { Window.next_frame returned _ }
+
 const layout = [
   Pane { label: "Letters", size: 240, least: 160, collapses: true },
   Pane { label: "Desk", least: 440 },
