@@ -5,7 +5,7 @@ A page for typing up handwritten letters. You type a letter once, marking what's
 It has no server. Letters are saved in the browser, and **Back up** and **Restore** move them to another. It's written in Stet, whose pages are experimental, and has only been tried in Chromium.
 
     stet run --watch    # serves it at http://127.0.0.1:8080
-    stet test           # most page tests need Chromium
+    stet test           # most page tests need Chromium, and --scripts reads its print preview
     stet prove
     stet release        # writes the site to site/dist
 
@@ -161,7 +161,7 @@ The rule has limits:
 - Proved: of the letters that are read from a backup, every one that's missing is picked to be added, going by its writer, title and text, under an id that no other letter has. A letter is only deleted after a yes to a question.
 - Only tested: writing and reading a backup's file, saving, undo, work in two tabs, that a saved letter which can't be read is left alone, and that older letters and backups read as they did, apart from a dot after a note and a `#` beside one.
 
-The proofs stop where the page begins. None covers how the lines are drawn or printed, a download's heading, or that the page hands the rules the right letter, word and version. Page tests read those back.
+The proofs stop where the page begins. None covers how the lines are drawn or printed, a download's heading, or that the page hands the rules the right letter, word and version. Page tests read those back, and test/print.mjs reads Chromium's real print preview. It's proved that the page waits for a frame to be drawn before it asks to print.
 
 ## Where the brief was silent
 

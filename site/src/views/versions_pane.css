@@ -95,6 +95,12 @@ header {
   font: 12pt/1.8 var(--font-letter);
 }
 
+@media screen {
+  .printout {
+    display: none;
+  }
+}
+
 .printout h1 {
   margin: 0 0 1.5rem 2rem;
   font-size: 15pt;

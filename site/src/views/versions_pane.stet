@@ -12,6 +12,7 @@ import ../versions/version { Version }
 import ./runs { Runs }
 
 var kind = Kind.faithful
+var is_printing = false
 
 live shown = @kind.of_letter(desk.glyphs_and_asides)
 
@@ -33,6 +34,15 @@ fn download_version() {
   Files.download(File([exports.file_text(open, @kind)], exports.file_name(open, @kind)))
 }
 
+// The page can't draw in answer to beforeprint while its own call is under way, so it draws first.
+action print_version() {
+  skip if running
+
+  @is_printing = true
+  _ = await Window.next_frame()
+  Window.print()
+}
+
 pub view VersionsPane() {
   <section class="versions" aria-label="Versions">
     <header>
@@ -50,7 +60,7 @@ pub view VersionsPane() {
         <Output label="Download" on.click={download_version()}>
           <Icon name={icons.download}/>
         </Output>
-        <Output label="Print" on.click={Window.print()}><Icon name={icons.printer}/></Output>
+        <Output label="Print" on.click={print_version()}><Icon name={icons.printer}/></Output>
       </div>
     </header>
     <tabs.Panel id="versions" class="blotter">
@@ -79,8 +89,6 @@ view Output(label: Str, on.click, children: view()) {
 
 // What's printed in place of the whole page. It's only drawn for the printer.
 pub view Printout() {
-  var is_printing = false
-
   task watch_printer {
     window.on_beforeprint(_ => @is_printing = true)
     window.on_afterprint(_ => @is_printing = false)
