@@ -63,6 +63,41 @@ test "a word after a hyphen that ends a line goes by the rule for those" {
   expect pressed("you-\nyr", ["yr<your>"]) == "you-\nyr<*>"
 }
 
+test "an abbreviation that isn't certain neither gives a meaning nor gets one" {
+  other: Text = `yr<year> y[r]<your> y[r]⟪e⟫<your> y{r}<your>`
+  expect pressed("yr", [other]) == "yr<year*>"
+  for text in ["y[r]", `y{r}`, "y·"] { expect pressed(text, [other]) == "{text}<*>" }
+  expect pressed("yr", ["[yr]<your>"]) == "yr<*>" and pressed("w..", ["w..<with>"]) == "w..<*>"
+}
+
+test "a meaning that isn't certain doesn't count, nor any in a letter with a stray mark" {
+  expect pressed("yr", [each("yr<y..r>", `yr<y{ou}r>`, "yr<y[ou]r>", "yr<your> hous]e")]) == "yr<*>"
+  expect pressed("yr<your> hous]e yr", []) == "yr<your> hous]e yr<*>"
+  expect pressed("hous]e yr", ["yr<your>"]) == "hous]e yr<your*>"
+}
+
+test "nor does an abbreviation with a letter or a figure crossed out" {
+  other: Text = "Mr<Mister> and Mrs<Mistress> paid 15s<15 shillings>"
+  expect ["Mr~s~", "~1~5s", "M^r^"].map(text => pressed(text, [other]))
+    == ["Mr~s~<*>", "~1~5s<*>", "M^r^<Mister*>"]
+  expect pressed("Mrs", ["Mr~s~<Mister>"]) == "Mrs<*>"
+}
+
+test "a split abbreviation is the same as the whole one" {
+  other: Text = "recd<received> cd<could> yr<your>"
+  expect ["re-\ncd", "well-\nyr", "well-\nre-\ncd"].map(text => pressed(text, [other]))
+    == ["re-\ncd<received*>", "well-\nyr<your*>", "well-\nre-\ncd<received*>"]
+  expect pressed("recd", ["re-\ncd<received>"]) == "recd<received*>"
+}
+
+test "what's before a line-end hyphen, or a comma in a number, has to be certain too" {
+  start = each("r·-\n", "r[e]-\n", "w\{e}ll-\n", "~re~-\n", "~re-~\n", "r~x~e-\n")
+  expect pressed("{start}cd", ["recd<received> cd<could>"]) == "{start}cd<*>"
+  expect pressed("cd", ["{start}cd<could>"]) == "cd<*>"
+  expect pressed("[2],000lbs", ["[1],000lbs<1,000 pounds>"]) == "[2],000lbs<*>"
+  expect pressed("w·ll-\nYr", ["Yr<Your>"]) == "w·ll-\nYr<Your*>"
+}
+
 test "nothing is filled in that would change the copy, or a mark" {
   expect pressed("a*.m.", ["a<ante>"]) == "a<*>.m."
   expect pressed(`{yr* son}`, [`yr<y{ou}r>`]) == `{yr<*> son}`
