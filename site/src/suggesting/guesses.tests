@@ -6,7 +6,9 @@ import ../text/rewrite { rewritten }
 import ../versions/exports { Kind }
 import ../versions/plain_text { plain_text }
 import ./evidence { Sighting }
+import ./meanings
 import ./queries
+import ./recall
 
 fn first_open_word(source: Str) -> Word? {
   words.words_of(traces_of(parse(source))).first_where(word => not word.is_certain())
@@ -271,4 +273,49 @@ test "a guess is refused if it would mend a stray mark, but not for one that it 
   guess = own_guess(first_open_word("ho..") else panic("no word"), "home")
   expect tried_in_tray("~a ho..", 0, guess) is none
   expect tried_in_tray("~a ho.. b", 0, guess) == "~a ho[me] b"
+}
+
+const short_scraps: List<Text> = [
+  "a", "a", "1", "·", "·", `{a}`, `{B}`, `{'}`, "[a]", "[1]⟪a⟫", "~·~", ".", ":", ",", ",000", " ",
+  "-\n", "<am>", "<am>", "<one.>", "<a..>", "<a~n~>",
+]
+
+const guessed_letters: List<Text> = ["a", "1", "A", "aa", "a a", "a-"]
+
+// A letter that has given most of the short abbreviations a meaning of their own.
+fn teacher() -> Letter {
+  forms = "a aa aaa 1 a1 1a a. a.a a:a 000 000a 1,000 1,000a a,000 · a· ·a B aB a' a.B".split(' ')
+  Letter { id: "other", text: forms.list().map(form => "{form}<a{form.size}{form[0]}>").join(" ") }
+}
+
+// The meanings that the text gives, and then those that a press fills in before each thing that was
+// seen, and at the end.
+fn remembered(source: Str) -> List<Text> {
+  carets = parse(source).filter(glyph => not glyph.is_replacement()).map(glyph => glyph.token.at)
+  given = meanings.uses_in(source).map(use => "{use.written}={use.meaning}")
+  given + (carets + [source.size]).map(caret => {
+    change = recall.spelling_out(source, caret, [teacher()])
+    typed = change.text[..change.caret]
+    if change.text.size > source.size + 2 { Text(typed.cut_last('<').1 else "") } else { "" }
+  })
+}
+
+test "making, changing or taking back a guess changes no meaning that's given or filled in" (
+  picks: List<u8>,
+  first: u8,
+  second: u8,
+) {
+  source = typed_from(short_scraps, picks.first_items(6))
+  before = remembered(source)
+  for number, word in words_in(source).filter(word => not word.is_certain()) {
+    var text = copy source
+    for pick in [first, second] {
+      letters = typed_from(guessed_letters, [pick])
+      spelling = word.seen().map(it => if it is :certain(char) { "{char}" } else { letters })
+      text = in_tray(text, number, own_guess(word, spelling.join(""))) else panic("refused")
+      expect remembered(text) == before
+    }
+
+    expect remembered(in_tray(text, number, none) else panic("refused")) == before
+  }
 }

@@ -115,8 +115,16 @@ const long_forms: List<Text> = ["your", "Your", "of the", ""]
 const guises: List<Text> = [
   "%<@>",
   "^%^|a|<@>",
-  `{%}<|a|@>`,
+  "%<|a|@>",
   "(%<@\n>)",
+  `{%}<@>`,
+  "[%]<@>",
+  "[%]⟪·⟫<@>",
+  "~a~%<@>",
+  "%<@·>",
+  `%<{@}>`,
+  "%<[@]>",
+  "%<@..>",
   "~%<@>~",
   "~%~<@>",
   "% <@>",
