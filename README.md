@@ -9,10 +9,6 @@ It has no server. Letters are saved in the browser, and **Back up** and **Restor
     stet prove
     stet release        # writes the site to site/dist
 
-## Question for the owner
-
-**Is an abbreviation that's split over two lines the same as the whole one?** The copy shows a hyphen in `re-` and then `cd`, so for now it isn't `recd`, and **Abbreviation** leaves its meaning empty.
-
 ## Using it
 
 A first visit opens some invented letters to practice on. Press **New letter**, name the writer, and type line for line. The toolbar and its keys put these signs in, or you can type them.
@@ -39,9 +35,11 @@ The tray writes the unread and doubtful letters that a guess replaces between `â
 ### Remembered meanings
 
 When **Abbreviation** or its key makes room for a meaning, it fills in the one that the abbreviation has most often been given. If there's none, or the commonest are tied, it leaves `<>` empty. The caret ends after the meaning, so a second press steps out, and one Undo takes back the first. Typing `<` by hand fills in nothing.
-- Every use that has a meaning and isn't crossed out counts, in this letter and the writer's others. With no writer named, only this letter does. A letter and its restored copies count as one. A stray mark doesn't stop a letter's meanings from counting, apart from one that's never closed.
-- Two abbreviations are the same if the line-for-line copy shows the same characters for both. Capitals, figures and stops matter. Your marks and notes don't, so `M^r^` and `M[r]` are `Mr`. The copy shows letters that are crossed out, so `y~e~r` is `yer`.
-- After a hyphen that ends a line, the abbreviation is the whole word if that has had a meaning before, split or not. Otherwise it's the part on its own line, so `well-` and then `yr` get "your".
+- An abbreviation gives or gets a meaning only if all its letters and figures are certain and none is crossed out. Otherwise `<>` is left empty. That takes in any before a line-end hyphen, unless a capital or a figure begins the next line, and any before a comma that a guess could make part of a number.
+- A meaning with unread, doubtful or guessed letters isn't counted. Its dots are read as they would be outside it, so `<y..r>` isn't, and `<a.m.>` is. A letter with a stray mark gives no meanings, though it still gets them.
+- The other uses all count, in this letter and the writer's others. With no writer named, only this letter does. A letter and its restored copies count as one.
+- Two abbreviations are the same if the line-for-line copy shows the same characters for both. Capitals, figures and stops matter. Additions, notes and a split over two lines don't, so `M^r^` is `Mr`, and `re-` and then `cd` are `recd`.
+- After a hyphen that ends a line, the abbreviation is the whole word if that has a meaning which counts. Otherwise it's the part on its own line, so `well-` and then `yr` get "your". A meaning that the reading version would give to more or less of the word isn't filled in, so `X-` and then `mas` don't get "Christmas".
 - The meaning is filled in as it was typed, but without any note or line break, so `<Your>` and `<your>` are two meanings. A line break becomes a space, unless it's in a word that a hyphen splits, which is mended. A mark whose other half is outside the meaning is left out.
 - Filling one in changes nothing else in any letter, and leaves the line-for-line copy as it was. Where it couldn't, as between the `w` and the `:` of `w:ch<which>`, `<>` is left empty. A meaning that's already there is never replaced.
 
@@ -132,6 +130,8 @@ The rule has limits:
 - Proved: no letter is left out of the words. A transcription's evidence is all of its words that stand and are certain, or none if it has a stray mark.
 - Proved: a word's count has each use that was found for it just once, and joining the open letter's words to the rest repeats none. The open letter is never among the others.
 - Checked on every call: marking a stretch or changing a word in the tray leaves every other stray mark stray, so `hous]e` doesn't turn into a certain "house".
+- Proved: abbreviations are found in a text that has every guess rubbed out, and a letter with a stray mark gives no meanings. Checked on every call: making, changing or taking back a guess leaves the meanings that its letter gives as they were.
+- Only tested: which abbreviations and meanings are certain, and that no guess changes the meaning that a press in its own letter fills in.
 - Only tested: that two words aren't taken for one, against the reading version, finding stray marks, that no word is found twice in one place, that a guess at the word before breaks no tie, and which spellings of a name are the same writer.
 
 **A page turn or a note is never taken for the writer's text.**

@@ -1,10 +1,9 @@
 // Writes a guess into a transcription, and takes one back.
 import unicode
-import ../text/dots
 import ../text/marks { Pen }
 import ../text/notation { Glyph, Token, folded }
 import ./fit { Step }
-import ../text/traces { Trace, trace_of, traces_of }
+import ../text/traces { Trace, as_seen, is_bare, trace_of, traces_of }
 import ./words { Place, Word, is_read_from }
 
 part proofs/guesses
@@ -304,24 +303,4 @@ pub fn without_guess(glyphs: [Glyph], word: Word) -> List<Glyph> {
   }
 
   changed
-}
-
-spec fn is_bare(glyph: Glyph) -> Bool { glyph.role() is not :supplied and not glyph.is_replaced() }
-
-fn as_seen(glyph: Glyph) -> Glyph {
-  claim is_bare(result)
-  claim trace_of(result) == trace_of(glyph) and not result.is_replacement()
-  claim if is_certain(glyph) { result == glyph } else { result.role() is :unread | :doubtful }
-
-  pen = Pen { ..glyph.pen, is_supplied: false, is_seen: false }
-  match glyph.role() {
-    :certain => glyph
-    :doubtful => Glyph { token: glyph.token, pen: Pen { ..pen, is_doubtful: true } }
-    :unread => Glyph { token: glyph.token, pen, is_unread: true }
-    :supplied => Glyph {
-      token: Token { char: dots.unread, at: glyph.token.at },
-      pen,
-      is_unread: true,
-    }
-  }
 }

@@ -50,6 +50,11 @@ test "a full stop before a guess stays a full stop" {
   expect guessed(`Mr.{B}ale`, "Hale") == `Mr\.[H]⟪B⟫ale`
 }
 
+test "and a meaning beside it stays as it was typed" {
+  expect guessed(`yr<y..r>,Mr.{B}ale`, "Hale") == `yr<y..r>,Mr\.[H]⟪B⟫ale`
+  expect guessed(`yr<your~s~>{B}ale`, "Hale") == "yr<your~s~>[H]⟪B⟫ale"
+}
+
 test "one guess takes the place of another" { expect guessed("ho[rs]e", "house") == "ho[us]e" }
 
 test "the transcriber's own word may be any length, but has to keep the certain letters" {
@@ -292,7 +297,7 @@ fn teacher() -> Letter {
 // seen, and at the end.
 fn remembered(source: Str) -> List<Text> {
   carets = parse(source).filter(glyph => not glyph.is_replacement()).map(glyph => glyph.token.at)
-  given = meanings.uses_in(source).map(use => "{use.written}={use.meaning}")
+  given = meanings.counted_in(source).map(use => "{use.written}={use.meaning}")
   given + (carets + [source.size]).map(caret => {
     change = recall.spelling_out(source, caret, [teacher()])
     typed = change.text[..change.caret]

@@ -2,6 +2,7 @@
 import ../text/notation { Glyph }
 import ../text/rewrite { Edit, asides_sense, rewritten, sense }
 import ./evidence
+import ./meanings { counted_in, unplaced }
 import ../text/traces
 import ./words { Word }
 
@@ -68,10 +69,14 @@ pub fn with_word_changed(source: Str, query: Query, wanted: [Glyph], caret: Int)
   }
 }
 
-// The same, for a guess that's made or taken back. It's none if that could change a suggestion, or
-// move an aside.
+// The same, for a guess that's made or taken back. It's none if that could change a suggestion or a
+// remembered meaning, or move an aside.
 pub fn with_guess_changed(source: Str, query: Query, wanted: [Glyph], caret: Int) -> Edit? {
   claim if result is some(change) { evidence.are_seen_alike(change.text, source) }
+  claim if result is some(change) {
+    unplaced(counted_in(change.text)) == unplaced(counted_in(source))
+  }
+
   claim if result is some(change) { notation.parse(change.text).map(sense) == wanted.map(sense) }
 
   // Every note and page turn says what it did, between the same letters of what was seen.
@@ -80,8 +85,9 @@ pub fn with_guess_changed(source: Str, query: Query, wanted: [Glyph], caret: Int
   }
 
   change = try with_word_changed(source, query, wanted, caret)
-  is_harmless =
-    evidence.are_seen_alike(change.text, source) and voices(change.text) == voices(source)
+  is_harmless = evidence.are_seen_alike(change.text, source)
+    and unplaced(counted_in(change.text)) == unplaced(counted_in(source))
+    and voices(change.text) == voices(source)
   if is_harmless { change } else { none }
 }
 

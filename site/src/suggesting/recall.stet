@@ -6,7 +6,7 @@ import ../text/notation { Voice, parse_with_asides }
 import ../text/pairing { stray_signs }
 import ../text/rewrite { Edit, sense }
 import ../versions/faithful { faithful_copy }
-import ./meanings { Use, abbreviation_at, uses_in }
+import ./meanings { Use, abbreviation_at, counted_in, unplaced, uses_in }
 
 // What the Abbreviation button does. `others` are the writer's other letters.
 pub fn spelling_out(source: Str, caret: Int, others: [Letter]) -> Edit {
@@ -34,16 +34,15 @@ spec fn is_filled_in(change: Edit, source: Str, at: Int) -> Bool {
 fn filled_in(source: Str, at: Int, others: [Letter]) -> Edit? {
   claim if result is some(change) { is_filled_in(change, source, at) }
 
-  own = uses_in(source)
-  known = own + others.flat_map(other => uses_in(other.text))
-  written = abbreviation_at(source, at, known)
+  known = counted_in(source) + others.flat_map(other => counted_in(other.text))
+  written = try abbreviation_at(source, at, known)
   meaning = try commonest_meaning(written, known)
   text = "{source[..at]}<{meaning}>{source[at..]}"
 
   // It mustn't stand for a longer word than it did elsewhere, or for a part of another's.
   uses = uses_in(text)
   is_harmless = uses.all(use => use.at != at or use.written == written)
-    and unplaced(uses.filter(use => use.at != at)) == unplaced(own)
+    and unplaced(uses.filter(use => use.at != at)) == unplaced(uses_in(source))
     and as_copied(text) == as_copied(source)
     and stray_signs(text) == stray_signs(source)
   if is_harmless { Edit { text, caret: at + 1 + meaning.size } } else { none }
@@ -84,8 +83,6 @@ fn commonest_meaning(written: Str, uses: [Use]) -> Text? {
   is_tied = counts.any((meaning, count) => meaning != leader and count == counts[leader])
   if is_tied { none } else { leader }
 }
-
-fn unplaced(uses: [Use]) -> List<(Text, Text)> { uses.map(use => (use.written, use.meaning)) }
 
 // All that the line-for-line copy says, without where it was typed.
 fn as_copied(source: Str) -> List<((Char, Bool, Pen), Voice)> {

@@ -32,15 +32,16 @@ test "it's the commonest in all of them, unless that's a tie" {
   expect pressed("yr", ["yr<your> yr<Your>"]) == "yr<*>"
 }
 
-test "capitals, figures and stops matter, and marks and notes don't" {
+test "capitals, figures and stops matter, and additions and notes don't" {
   other: Text = "M^r^<Mister> paid 5s<shillings>, w:ch|faint|<which>"
   expect ["Mr", "5s", "w:ch"].map(text => pressed(text, [other]))
     == ["Mr<Mister*>", "5s<shillings*>", "w:ch<which*>"]
   expect ["7s", "wch", "Mr.", "mr"].map(text => pressed(text, [other]))
     == ["7s<*>", "wch<*>", "Mr.<*>", "mr<*>"]
 
+  expect pressed("M|a|^r^", [other]) == "M|a|^r^<Mister*>"
   marked = each(`{M}|a|^r^`, "M[r]⟪·⟫", "dear ~Mr~", "dear ~w~:ch")
-  expect pressed(marked, [other]) == "{marked}<{if marked.has(':') { "which" } else { "Mister" }}*>"
+  expect pressed(marked, [other]) == "{marked}<*>"
 }
 
 test "a meaning that's there is never replaced, even an empty one" {
@@ -58,9 +59,10 @@ test "a word after a hyphen that ends a line goes by the rule for those" {
   expect pressed("well-\nyr", ["yr<your>"]) == "well-\nyr<your*>"
   expect pressed("yr", ["well-\nyr<your>"]) == "yr<your*>"
   expect pressed("re-\ncd", ["cd<could> re-\ncd<received>"]) == "re-\ncd<received*>"
-  expect pressed("re-\ncd", ["cd<could> recd<received>"]) == "re-\ncd<*>"
+  expect pressed("re-\ncd", ["cd<could> recd<received>"]) == "re-\ncd<received*>"
   expect pressed("cd", ["re-\ncd<received>"]) == "cd<*>"
   expect pressed("you-\nyr", ["yr<your>"]) == "you-\nyr<*>"
+  expect pressed("X-\nmas", ["Xmas<Christmas>"]) == "X-\nmas<*>"
 }
 
 test "an abbreviation that isn't certain neither gives a meaning nor gets one" {
@@ -101,6 +103,7 @@ test "what's before a line-end hyphen, or a comma in a number, has to be certain
 test "nothing is filled in that would change the copy, or a mark" {
   expect pressed("a*.m.", ["a<ante>"]) == "a<*>.m."
   expect pressed(`{yr* son}`, [`yr<y{ou}r>`]) == `{yr<*> son}`
+  expect pressed(`{,}yr{*,}`, [`yr<your{,}>`]) == `{,}yr{<*>,}`
 }
 
 test "a full stop after a note stays one when there's room made after it" {

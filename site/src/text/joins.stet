@@ -4,7 +4,7 @@
 // lie between those of the other.
 import unicode
 import ./notation { Glyph, is_numeral }
-import ./traces { Trace }
+import ./traces { Trace, trace_of }
 
 // Whether the letter `next` carries on the word of the letter that's just before `between`.
 pub fn is_same_word(between: [Trace], next: Trace) -> Bool {
@@ -77,7 +77,7 @@ fn is_link(gap: [Trace], next: Trace) -> Bool {
   }
 }
 
-fn starts_afresh(trace: Trace) -> Bool {
+pub fn starts_afresh(trace: Trace) -> Bool {
   trace.ink is :letter(seen)
     and seen.char() is some(char)
     and (unicode.is_upper(char) or is_numeral(char))
@@ -118,6 +118,25 @@ fn parts_thousands(glyphs: [Glyph], at: Int) -> Bool {
   end = after.find_where(glyph => is_read(glyph) and not is_own_figure(glyph)) else after.size
   is_own_figure(before) and after[..end].count(is_read) == 3
 }
+
+// Does that for each comma that any guess could make so, in a text that has no guesses.
+pub fn with_possible_numbers_joined(glyphs: [Glyph]) -> List<Glyph> {
+  List.filled_by(glyphs.size, at => Glyph {
+    ..glyphs[at],
+    is_in_number: could_part_thousands(glyphs, at),
+  })
+}
+
+fn could_part_thousands(glyphs: [Glyph], at: Int) -> Bool {
+  if glyphs[at].char() != ',' or not is_read(glyphs[at]) { return false }
+  before = glyphs[..at].last_where(is_read) else return false
+  after = glyphs[at + 1..]
+  end = after.find_where(glyph => is_read(glyph) and not could_be_figure(glyph)) else after.size
+  group = after[..end].filter(is_read)
+  could_be_figure(before) and (group.size == 3 or group.any(it => trace_of(it).is_uncertain()))
+}
+
+fn could_be_figure(glyph: Glyph) -> Bool { is_own_figure(glyph) or trace_of(glyph).is_uncertain() }
 
 fn is_read(glyph: Glyph) -> Bool {
   not glyph.is_replaced() and (not glyph.pen.is_crossed or glyph.char().is_space())

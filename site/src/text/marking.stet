@@ -1,10 +1,10 @@
 // What the toolbar's buttons do to the text at the caret.
 import ./dots
-import ./joins { comes_before_word, is_same_word, with_numbers_joined }
+import ./joins { comes_before_word, is_same_word, with_possible_numbers_joined }
 import ./marks { Mark, Pen }
 import ./notation { Glyph, Token, parse, typed_in }
 import ./rewrite { Edit, rewritten }
-import ./traces { Trace, trace_of }
+import ./traces { Trace, trace_of, without_guesses }
 
 // In bytes. It's a plain caret if the two are equal.
 pub data Selection { start: Int = 0, end: Int = 0 }
@@ -106,7 +106,8 @@ pub fn room_for_meaning(source: Str, at: Int) -> Int? {
   caret = past_any_note(source, at)
   if pen_at(source, caret).is_meaning { return none }
 
-  end = word_end(with_numbers_joined(parse(source)), caret) else source.size
+  end = word_end(with_possible_numbers_joined(without_guesses(parse(source))), caret)
+    else source.size
   if next_sign(source, caret, '<') is some(opener) and opener.at < end { none } else { end }
 }
 

@@ -90,6 +90,7 @@ test "that room is at the end of the word, even one with gaps, and not past a da
 test "nor is it in the middle of a number" {
   expect [spell_out("|1,000lbs, so"), spell_out("May |1,2nd")]
     == ["1,000lbs<|>, so", "May 1<|>,2nd"]
+  expect [spell_out("|1,11· a"), spell_out("|1,11[1] a")] == ["1,11·<|> a", "1,11[1]<|> a"]
 }
 
 test "no sign is put in a note, or looked for in one" {

@@ -47,18 +47,13 @@ pub fn rewritten(source: Str, wanted: [Glyph], caret_before: Int, marking: Mark?
   tail = glyphs[head..].common_suffix(wanted[head..]).size
 
   // What a dot means depends on its neighbours, so the second try spells out every dot nearby.
-  wide_head = (glyphs[..head].find_last_where(is_space) else -1) + 1
-  wide_tail = tail - (glyphs[glyphs.size - tail..].find_where(is_space) else tail)
+  wide_head = (glyphs[..head].find_last_where(it => is_out_of_reach(it, marking)) else -1) + 1
+  wide_tail =
+    tail - (glyphs.last_items(tail).find_where(it => is_out_of_reach(it, marking)) else tail)
   for (kept_head, kept_tail, is_explicit) in [(head, tail, false), (wide_head, wide_tail, true)] {
     middle = wanted[kept_head..wanted.size - kept_tail]
-    text = spliced(
-      source,
-      glyphs[..kept_head].last(),
-      middle,
-      glyphs.last_items(kept_tail).first(),
-      marking,
-      is_explicit,
-    )
+    (start, end) = seams(source, glyphs, kept_head, glyphs.size - kept_tail, marking)
+    text = spliced(source, start, middle, end, marking, is_explicit)
     read_back = parse(text)
     keeps_strays = stray_signs(text, except: marking) == stray_signs(source, except: marking)
     keeps_asides = asides_sense(text, except: marking) == asides_sense(source, except: marking)
@@ -71,23 +66,57 @@ pub fn rewritten(source: Str, wanted: [Glyph], caret_before: Int, marking: Mark?
   none
 }
 
-fn is_space(glyph: Glyph) -> Bool { glyph.char().is_space() }
+// A meaning is remembered as it's typed, so the tray never writes one afresh.
+fn is_out_of_reach(glyph: Glyph, marking: Mark?) -> Bool {
+  glyph.char().is_space() or (marking is none and glyph.pen.is_meaning)
+}
 
-// Writes `middle` in place of the writer's text between two of the source's glyphs.
+// A byte of a transcription, and the marks that are open there.
+data Spot { at: Int, pen: Pen }
+
+// The spots on either side of the glyphs in `from..to`. For the tray, that's past the end of any
+// meaning that comes before them.
+fn seams(source: Str, glyphs: [Glyph], from: Int, to: Int, marking: Mark?) -> (Spot, Spot) {
+  (start, end) = (spot_after(glyphs[..from]), spot_before(glyphs[to..], source))
+  if marking is not none { return (start, end) }
+
+  leading = spots_from(start, spot_before(glyphs[from..], source).at, source)
+  (leading.first_where(spot => not spot.pen.is_meaning) else start, end)
+}
+
+fn spot_after(glyphs: [Glyph]) -> Spot {
+  Spot { at: glyphs.last()?.token.end() else 0, pen: glyphs.last()?.pen else Pen {} }
+}
+
+fn spot_before(glyphs: [Glyph], source: Str) -> Spot {
+  Spot { at: glyphs.first()?.token.at else source.size, pen: glyphs.first()?.pen else Pen {} }
+}
+
+// `start`, and then the spot after each sign up to the byte `end`.
+fn spots_from(start: Spot, end: Int, source: Str) -> List<Spot> {
+  var spots = [start].list(), pen = start.pen
+  for token in notation.typed_in(source) {
+    if not token.is_mark() or not (start.at <= token.at < end) { continue }
+    pen = pen.after(token.char)
+    spots.push(Spot { at: token.end(), pen })
+  }
+
+  spots
+}
+
+// Writes `middle` in place of the writer's text between two spots.
 fn spliced(
   source: Str,
-  before: read Glyph?,
+  start: Spot,
   middle: [Glyph],
-  after: read Glyph?,
+  end: Spot,
   marking: Mark?,
   is_explicit: Bool,
 ) -> Text {
-  (start, end) = (before?.token.end() else 0, after?.token.at else source.size)
-  (first_pen, last_pen) = (before?.pen else Pen {}, after?.pen else Pen {})
-  between = asides_in(source).filter(aside => start <= aside.token.at < end)
+  between = asides_in(source).filter(aside => start.at <= aside.token.at < end.at)
 
-  var text = Text(source[..start]), pen = first_pen
-  stretch = with_asides(middle, between, first_pen, last_pen, marking)
+  var text = Text(source[..start.at]), pen = start.pen
+  stretch = with_asides(middle, between, start.pen, end.pen, marking)
   for line in notation.lines_of(stretch) {
     // A mark on its line would make a # the writer's.
     turns_page = line.any(glyph => glyph.token.is_turn())
@@ -107,8 +136,8 @@ fn spliced(
     }
   }
 
-  text.add(marks_between(pen, last_pen))
-  text.add(source[end..])
+  text.add(marks_between(pen, end.pen))
+  text.add(source[end.at..])
   text
 }
 

@@ -2,7 +2,9 @@
 //
 // Words are found, counted and matched from traces alone. A trace has nowhere to keep a supplied
 // letter, which is why no guess can ever count as evidence.
-import ./notation { Glyph }
+import ./dots
+import ./marks { Pen }
+import ./notation { Glyph, Token }
 
 // One letter of a word, as far as it could be made out.
 pub type Seen = certain(Char) | doubtful(Char) | unread
@@ -72,6 +74,44 @@ fn ink_of(glyph: Glyph) -> Ink {
   if char == '-' and not glyph.token.is_escaped { return :hyphen }
   if char.is_space() { :space } else { :punctuation }
 }
+
+pub spec fn is_bare(glyph: Glyph) -> Bool {
+  glyph.role() is not :supplied and not glyph.is_replaced()
+}
+
+// The glyph as it would be if its guess were taken back.
+pub fn as_seen(glyph: Glyph) -> Glyph {
+  claim is_bare(result)
+  claim trace_of(result) == trace_of(glyph) and not result.is_replacement()
+  claim if glyph.role() is :certain {
+    result == glyph
+  } else {
+    result.role() is :unread | :doubtful
+  }
+
+  pen = Pen { ..glyph.pen, is_supplied: false, is_seen: false }
+  match glyph.role() {
+    :certain => glyph
+    :doubtful => Glyph { token: glyph.token, pen: Pen { ..pen, is_doubtful: true } }
+    :unread => Glyph { token: glyph.token, pen, is_unread: true }
+    :supplied => Glyph {
+      token: Token { char: dots.unread, at: glyph.token.at },
+      pen,
+      is_unread: true,
+    }
+  }
+}
+
+// The text as it was before any guess. Its meanings stay.
+pub fn without_guesses(glyphs: [Glyph]) -> List<Glyph> {
+  claim every glyph in result { glyph.pen.is_meaning or is_bare(glyph) }
+
+  glyphs
+    .filter(glyph => not glyph.is_replacement())
+    .map(glyph => if glyph.pen.is_meaning { glyph } else { as_seen(glyph) })
+}
+
+pub fn Trace.is_uncertain(self) -> Bool { @seen() is some(:doubtful(_) | :unread) }
 
 pub fn Trace.is_letter(self, is_crossed: Bool) -> Bool {
   @ink is :letter(_) and @is_crossed == is_crossed

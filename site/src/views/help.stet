@@ -73,7 +73,7 @@ view Notes() {
   </p>
   <h3>"Abbreviations"</h3>
   <p>
-    "The Abbreviation button fills in the meaning that the same abbreviation has most often been given, in this letter and the writer's others. Capitals, figures and stops have to match. If there's no such meaning, or a tie, it leaves "
+    "The Abbreviation button fills in the meaning that the same abbreviation has most often been given, in this letter and the writer's others. Capitals, figures and stops have to match. Nothing that's unread, doubtful, guessed or crossed out gives a meaning or gets one. If there's no such meaning, or a tie, it leaves "
     <code>"<>"</code>
     " empty for you. Press it again to step out, or Undo to take it back. Typing "
     <code>"<"</code>" yourself fills in nothing."
