@@ -224,6 +224,43 @@ test "no guess changes what was seen, and each can be changed or taken back with
   }
 }
 
+fn unmarked(text: Str) -> Text {
+  text.replace("[", "").replace("]", "").replace("\u{323}", "")
+}
+
+test "a guess at a split word reads whole, and has letters on both lines" {
+  (source, typed, copied, reading) = each(
+    ("my \{bro}-\n\{ther} is well", "mother", "my mo-\nther is well", "my mother is well"),
+    ("my gr..-\n.. is well", "grandmother", "my grandmo-\nther is well", "my grandmother is well"),
+    ("a wa\{rr}-\n\{n} day", "warm", "a war-\nm day", "a warm day"),
+    ("this \{mor}-\n\{ning}. Then", "evening", "this eve-\nning. Then", "this evening. Then"),
+    ("this \{mor}-\n\{ning}\nand", "evening", "this eve-\nning\nand", "this evening and"),
+    ("in 18-\n·· or", "1847", "in 18-\n47 or", "in 1847 or"),
+    ("o-\n·er it", "o'er", "o-\n'er it", "o'er it"),
+  )
+
+  after = guessed(source, typed) else panic("refused")
+  expect versions(after).map(unmarked) == [copied, reading]
+  expect versions(taken_back(after) else panic("refused")) == versions(source)
+}
+
+test "one that can't leave a letter on each line is refused" {
+  expect guessed("\{r}-\n\{n}", "m") is none and guessed("·-\n·-\n·", "ab") is none
+  expect guessed("·-\n·", "a-") is none and guessed("far\{r}-\n\{n}", "farm") is none
+}
+
+test "a guess doesn't join its word to the one before or after it" {
+  (source, typed, reading) = each(
+    ("Sir-\n\{I} write", "J", "Sir- [J] write"),
+    ("5-\n\{6} days", "b", "5-[b] days"),
+    ("so ····\nsoon", "well-", "so [well-] soon"),
+    ("so wel·\nsoon", "wel-", "so wel[-] soon"),
+    ("wal~··~k", "a b", "walk"),
+  )
+
+  expect versions(guessed(source, typed) else panic("refused"))[1] == reading
+}
+
 // Each word as the line-for-line copy shows it, in small letters and without brackets.
 fn shown_words(source: Str) -> List<Text> {
   glyphs = parse(source)

@@ -19,6 +19,19 @@ test "a guess reads as if what it replaces weren't there" {
   expect read_out("ho[m]⟪rn⟫e, ho[m]-\n⟪·⟫e") == "ho[m]e, ho[m]e"
 }
 
+test "so does one that was saved with all of its letters on the first of its lines" {
+  expect read_out("my [mother]⟪bro⟫-\n⟪ther⟫ is well") == "my [mother] is well"
+  expect read_out("[evening]⟪mor⟫-\n⟪ning⟫. Then") == "[evening]. Then"
+  expect read_out("[evening]⟪mor⟫-\n  ⟪ning⟫\nand then") == "[evening] and then"
+  expect read_out("[a]⟪·⟫-\n⟪·⟫-\n⟪·⟫\n\nb [c]⟪·⟫-\n⟪·⟫") == "[a]\n\nb [c]"
+  expect read_out("my ~[mother]⟪bro⟫-\n⟪ther⟫~ son") == "my son"
+  expect read_out("we[l]⟪·⟫-\n⟪·⟫r<your>") == "we[l]- [you]r"
+}
+
+test "a hyphen that was supplied by hand still splits its word" {
+  expect read_out("[hus-\nband] hus[-]\nband [5-\n6]") == "[husband] husband [5-6]"
+}
+
 test "a word that's split over two lines is mended" {
   expect read_out("to-\nmorrow, hus-\n  band, ho..-\n.e") == "tomorrow, husband, ho···e"
   expect read_out("well\\-\nknown") == "well-known"
