@@ -291,6 +291,79 @@ test "the text that's written back shows the chosen word, and every other as it 
   }
 }
 
+const split_scraps: List<Text> = [
+  "o", "M", "5", "·", "··", `{rn}`, `{M}`, `{5}`, "[e]", "'", "^·^", "~·~", "~·-\n·~", "-\n", "-\n",
+  "-\n", "- \n  ", "\\-\n", "-\n#\n", " ", "\n", "\n\n", ". ", ", ", "-", "|n|",
+]
+
+const odd_letters: List<Text> = ["m", "", "", "andsom", "M", "7", "a b", "-", "'"]
+
+// A character of a version, in folded form, and whether it's a part of the word that's guessed at.
+data Shown { char: Char, is_own: Bool }
+
+fn shown_in(kind: Kind, source: Str, number: Int) -> List<Shown> {
+  glyphs = parse(source)
+  own = queries.queries_in(glyphs, words_in(source))[number].word.glyphs(glyphs)
+  kind.of_letter(notation.parse_with_asides(source)).glyphs().map(glyph => Shown {
+    char: folded(glyph.char()),
+    is_own: own.any(it => it.token == glyph.token),
+  })
+}
+
+fn said(shown: [Shown]) -> Text { notation.text_of(shown.map(it => it.char)) }
+
+// The reading version before the word, from its first letter to its last, and after it.
+fn read_round(source: Str, number: Int) -> (Text, Text, Text) {
+  shown = shown_in(:reading, source, number)
+  first = shown.find_where(it => it.is_own) else return (said(shown), "", "")
+  end = (shown.find_last_where(it => it.is_own) else first) + 1
+  (said(shown[..first]), said(shown[first..end]), said(shown[end..]))
+}
+
+// Each line of the copy without the word, and whether it had a letter of it, if that's split.
+fn copied_round(source: Str, number: Int) -> List<(Text, Bool)> {
+  lines =
+    shown_in(:faithful, source, number).split_where(it => it.char == '\n').map(it => it.list())
+  is_split = lines.count(line => line.any(it => it.is_own)) > 1
+  lines.map(line => {
+    has_letter = line.any(it => it.is_own and (it.char == '·' or notation.can_be_in_word(it.char)))
+    (said(line.filter(it => not it.is_own)), is_split and has_letter)
+  })
+}
+
+test "a guess reads whole, keeps to its lines, and changes nothing round it in either version" (
+  picks: List<u8>,
+  letters: [u8; 4],
+) {
+  source = typed_from(split_scraps, picks.first_items(8))
+  for number, word in words_in(source).filter(word => not word.is_certain()) {
+    typed = List.filled_by(word.places.size, i => match word.places[i].seen {
+      :certain(char) => "{char}"
+      else => typed_from(odd_letters, [letters[i % 4]])
+    })
+
+    // A guess that was saved earlier may have any of its lines empty.
+    spelling = typed.join("").trim().chars.list()
+    key = spelling.map(folded)
+    saved = Guess { spelling, steps: fit.any_fit(word.seen(), key) else continue }
+    new = own_guess(word, typed.join(""))
+
+    (before, seen, rest) = read_round(source, number)
+    for guess in [some(saved), new].filter_map(it => it) {
+      after = in_tray(source, number, guess) else panic("refused")
+
+      // The reading version leaves out a word that's crossed out, and doesn't mend every other.
+      if word.is_crossed or not seen.has('-') {
+        whole = if word.is_crossed { "" } else { notation.text_of(key) }
+        expect read_round(after, number) == (before, whole, rest)
+      }
+    }
+
+    after = in_tray(source, number, new else continue) else panic("refused")
+    expect copied_round(after, number) == copied_round(source, number)
+  }
+}
+
 const loose_signs: List<Text> = ["~", "^", "\{", "}", "[", "]", "<", ">", "⟪", "⟫", "|"]
 
 fn evidence_in(text: Str) -> List<Sighting> { evidence.sightings_in(Letter { id: "a", text }) }
