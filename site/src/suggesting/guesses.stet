@@ -157,7 +157,8 @@ spec fn shown_chars(glyphs: [Glyph]) -> [Char] {
   glyphs.filter(glyph => not glyph.is_replaced()).map(glyph => glyph.char())
 }
 
-// The guess, and then what it replaces. That goes without saying if it's one dot for each letter.
+// The guess, and then what it replaces. That goes without saying if it's one dot for each letter,
+// unless it ends with a hyphen, which would then be read as one that splits a word.
 fn written_over(stretch: [Swap]) -> List<Glyph> {
   claim every glyph in result { glyph.role() is :supplied or glyph.is_replaced() }
   claim result.filter(is_certain).is_empty()
@@ -169,7 +170,8 @@ fn written_over(stretch: [Swap]) -> List<Glyph> {
   prove every letter in letters { letter.role() is :supplied and not letter.is_paired }
   prove letters.map(letter => letter.char()) == stretch.flat_map(chars_over)
   prove shown_chars(letters) == letters.map(letter => letter.char())
-  if stretch.all(swap => swap.seen.is_unread and swap.letters.size == 1) { return letters }
+  is_plain = stretch.all(swap => swap.seen.is_unread and swap.letters.size == 1)
+  if is_plain and letters.last()?.char() != '-' { return letters }
 
   guess = letters.map(letter => Glyph { ..letter, is_paired: true })
   under = stretch.map(swap => replaced(swap.seen))

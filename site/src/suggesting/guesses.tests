@@ -352,11 +352,12 @@ test "a guess reads whole, keeps to its lines, and changes nothing round it in e
     for guess in [some(saved), new].filter_map(it => it) {
       after = in_tray(source, number, guess) else panic("refused")
 
-      // The reading version leaves out a word that's crossed out, and doesn't mend every other.
-      if word.is_crossed or not seen.has('-') {
-        whole = if word.is_crossed { "" } else { notation.text_of(key) }
-        expect read_round(after, number) == (before, whole, rest)
-      }
+      now = read_round(after, number)
+      expect (now.0, now.2) == (before, rest)
+
+      // A word that a crossing-out parted on the page reads in parts, guessed or not.
+      is_whole = not word.is_crossed and not seen.chars.any(char => char == '-' or char.is_space())
+      if is_whole { expect now.1 == notation.text_of(key) }
     }
 
     after = in_tray(source, number, new else continue) else panic("refused")

@@ -6,13 +6,14 @@ import ../text/notation { Glyph, made_up }
 import ./abbreviations { abbreviated, last_word, outside, spelling, with_meanings, without_orphans }
 import ./amounts { figures, has_in_order, ordinals }
 import ./dashes { starts_after_dashes }
+import ./guessed { with_guesses_in_place }
 import ./version { Version }
 
 part proofs/reading
 
 pub fn reading_version(glyphs: [Glyph]) -> Version {
   // A guess takes the place of the letters that it replaces.
-  spec meant = with_numbers_joined(glyphs).filter(glyph => not glyph.is_replaced()).map(in_line)
+  spec meant = with_guesses_in_place(with_numbers_joined(glyphs)).map(in_line)
 
   // Apart from spacing, it only has what the writer let stand, and no letter is surer than it was.
   claim every glyph in result.glyphs() {
@@ -34,7 +35,7 @@ pub fn reading_version(glyphs: [Glyph]) -> Version {
   spec standing = outside(ordinals(flowed(without_orphans(meant))), meant).filter(stands)
   claim has_in_order(spelling(result.glyphs()), figures(standing))
 
-  shown = with_numbers_joined(glyphs).filter(glyph => not glyph.is_replaced())
+  shown = with_guesses_in_place(with_numbers_joined(glyphs))
   lowered = abbreviations.without_orphaned_meanings(shown.map(in_line))
   running = flowed(lowered)
   spaced = amounts.set_apart(running)
@@ -61,15 +62,14 @@ pub proof fn makes_up_no_aside(glyphs: [Glyph]) {
     version.glyphs().all(glyph => glyph.is_writers() or glyph.char().is_space())
   }
 
-  prove with_numbers_joined(glyphs)
-    .filter(glyph => not glyph.is_replaced())
+  prove with_guesses_in_place(with_numbers_joined(glyphs))
     .map(in_line)
     .all(glyph => glyph.is_writers())
 }
 
 // The reading version as far as it's still in the order that it was typed.
 pub fn running_text(glyphs: [Glyph]) -> List<Glyph> {
-  shown = with_numbers_joined(glyphs).filter(glyph => not glyph.is_replaced())
+  shown = with_guesses_in_place(with_numbers_joined(glyphs))
   flowed(abbreviations.without_orphaned_meanings(shown))
 }
 
@@ -117,12 +117,12 @@ fn in_line(glyph: Glyph) -> Glyph {
   Glyph { ..glyph, pen: Pen { ..glyph.pen, is_added: false } }
 }
 
-fn is_space(glyph: Glyph) -> Bool { glyph.char().is_space() }
+pub fn is_space(glyph: Glyph) -> Bool { glyph.char().is_space() }
 
 fn is_blank(glyph: Glyph) -> Bool { is_space(glyph) or glyph.pen.is_crossed }
 
 // Whether the glyph has to survive when the lines are run together.
-fn stands(glyph: Glyph) -> Bool { not is_blank(glyph) and glyph.char() != '-' }
+pub fn stands(glyph: Glyph) -> Bool { not is_blank(glyph) and glyph.char() != '-' }
 
 // Leaves out what's crossed out, and runs the lines together.
 fn flowed(glyphs: [Glyph]) -> List<Glyph> {
@@ -161,8 +161,7 @@ fn run_together(glyphs: [Glyph], after_dashes: Set<Int>) -> List<Glyph> {
     blank_from = i + 1
 
     if is_split_word(text, blank, glyph) and not after_dashes.has(glyph.token.at) {
-      // Without its hyphen, "5-6" would be a number that the writer never wrote.
-      if not (text[text.size - 1].token.is_escaped or glyph.is_figure()) { _ = text.pop() }
+      if not keeps_hyphen(text[text.size - 1], glyph) { _ = text.pop() }
       proof mending_word(before, done, blank, glyph)
     } else if is_space_in_meaning(text, blank, glyph) {
       text.push(Glyph { ..made_up(' ', glyph), pen: Pen { is_meaning: true } })
@@ -180,7 +179,7 @@ fn run_together(glyphs: [Glyph], after_dashes: Set<Int>) -> List<Glyph> {
 }
 
 // Whether a hyphen at the end of `before` carries its word on to the next line.
-fn is_split_word(before: [Glyph], blank: [Glyph], next: Glyph) -> Bool {
+pub fn is_split_word(before: [Glyph], blank: [Glyph], next: Glyph) -> Bool {
   claim if result { before.size > 0 and before[before.size - 1].char() == '-' }
   claim if result { blank.count(glyph => glyph.is_line_break()) == 1 }
 
@@ -190,6 +189,11 @@ fn is_split_word(before: [Glyph], blank: [Glyph], next: Glyph) -> Bool {
     and letter.is_in_word()
     and next.is_in_word()
     and not (next.role() is not :supplied and unicode.is_upper(next.char()))
+}
+
+// Without its hyphen, "5-6" would be a number that the writer never wrote.
+pub fn keeps_hyphen(hyphen: Glyph, next: Glyph) -> Bool {
+  hyphen.token.is_escaped or next.is_figure()
 }
 
 // A plain space would cut the meaning in two, and leave the abbreviation only its first part.

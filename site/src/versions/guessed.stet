@@ -1,0 +1,97 @@
+// Puts each guess in the place of what was seen, for the reading version.
+//
+// Whether a word runs on over a line's end goes by what was seen there, and never by what was
+// guessed. Wherever the two would differ, that's settled here, before the lines are run together.
+import ../text/notation { Glyph, made_up }
+import ../text/traces { as_seen }
+import ./reading { begins_paragraph, is_space, is_split_word, keeps_hyphen, stands }
+
+// What becomes of two lines when they're run together.
+type Join = apart | hyphenated | mended
+
+pub fn with_guesses_in_place(glyphs: [Glyph]) -> List<Glyph> {
+  spec shown = glyphs.filter(glyph => not glyph.is_replaced())
+
+  // Only spacing, hyphens and what's crossed out are changed, and only if there's a guess.
+  claim result.filter(stands) == shown.filter(stands)
+  claim every glyph in result { is_space(glyph) or glyph.pen.is_crossed or shown.has(glyph) }
+  claim if glyphs.all(is_untouched) { result == glyphs }
+  claim if glyphs.all(is_written) { result.all(is_written) }
+  claim if glyphs.all(glyph => glyph.is_writers()) { result.all(glyph => glyph.is_writers()) }
+
+  if glyphs.all(is_untouched) { return glyphs.list() }
+
+  var text = List<Glyph>(), blank = List<Glyph>()
+  for i, glyph in glyphs {
+    if is_gap(glyph) {
+      // A space in a guess that's crossed out mustn't part the letters on either side.
+      if not glyph.is_replacement() { blank.push(unguessed(glyph)) }
+      continue
+    }
+
+    if not blank.is_empty() {
+      join = settled_join(text, blank, glyphs[i..])
+      if join is some(:mended) { _ = text.pop() }
+      text.extend(if join is some(wanted) { spaced_for(wanted, blank, glyph) } else { blank })
+      blank.clear()
+    }
+
+    if not glyph.is_replaced() { text.push(glyph) }
+  }
+
+  text + blank
+}
+
+fn is_untouched(glyph: Glyph) -> Bool { not (glyph.pen.is_supplied or glyph.pen.is_seen) }
+
+pub spec fn is_written(glyph: Glyph) -> Bool { not glyph.pen.is_meaning }
+
+fn is_guessed(glyph: Glyph) -> Bool { glyph.role() is :supplied and not glyph.pen.is_meaning }
+
+fn unguessed(glyph: Glyph) -> Glyph {
+  if glyph.pen.is_meaning { glyph } else { as_seen(glyph) }
+}
+
+// A space that's guessed is a part of its word.
+fn is_gap(glyph: Glyph) -> Bool {
+  glyph.pen.is_crossed or (is_space(glyph) and not is_guessed(glyph))
+}
+
+// How `before` and `rest` were joined as they were seen, unless they still read that way.
+fn settled_join(before: [Glyph], blank: [Glyph], rest: [Glyph]) -> Join? {
+  claim if result is some(:mended) { before.last()?.char() == '-' }
+
+  // Spaces only go from inside a word: after a hyphen that splits it, or before a replaced letter.
+  claim if result is some(:mended | :hyphenated) {
+    rest[0].is_replaced()
+      or (before.last()?.char() == '-' and blank.count(glyph => glyph.is_line_break()) == 1)
+  }
+
+  if not blank.any(glyph => glyph.is_line_break()) { return none }
+  hyphen = try before.last()
+  letter =
+    before[..before.size - 1].last_where(glyph => not glyph.pen.is_crossed or is_space(glyph))
+
+  // A hyphen that was supplied by hand says for itself that the word was split.
+  if is_guessed(hyphen) and not hyphen.is_paired and not rest[0].is_replaced() { return none }
+
+  next_shown = rest.first_where(glyph => not glyph.is_replaced())
+  next_seen = rest.first_where(glyph => not glyph.is_replacement())
+  shown = join_of(letter, hyphen, blank, next_shown)
+  seen = join_of(letter.map(unguessed), unguessed(hyphen), blank, next_seen.map(unguessed))
+  if seen is :apart and rest[0].is_replaced() { return Join.hyphenated }
+  if seen == shown { none } else { seen }
+}
+
+fn join_of(letter: Glyph?, hyphen: Glyph, blank: [Glyph], next: Glyph?) -> Join {
+  (some(last), some(first)) = (letter, next) else return :apart
+  if is_gap(first) or not is_split_word([last, hyphen], blank, first) { return :apart }
+  if keeps_hyphen(hyphen, first) { :hyphenated } else { :mended }
+}
+
+// Only one line break can split a word, so two that stay apart get either none or more.
+fn spaced_for(join: Join, blank: [Glyph], next: Glyph) -> List<Glyph> {
+  if join is not :apart { return blank.filter(glyph => not is_space(glyph)) }
+  if begins_paragraph(blank) { return blank.list() + [made_up('\n', next)] }
+  blank.map(glyph => if glyph.is_line_break() { made_up(' ', next) } else { glyph })
+}
