@@ -28,9 +28,17 @@ A first visit opens some invented letters to practice on. Press **New letter**, 
 
 With the caret at an uncertain word, the tray under the editor offers up to six that fit. The closest comes first, then one that the writer has used after the same word, then the commonest. Take one, supply your own, or take a guess back. Either version can be copied, downloaded or printed.
 
-The tray writes the unread and doubtful letters that a guess replaces between `⟪` and `⟫`, unless they were one dot for each letter of the guess. Suggestions go by those letters, and taking the guess back restores them. There are two limits:
+The tray writes the unread and doubtful letters that a guess replaces between `⟪` and `⟫`, unless they were one dot for each letter of a guess that doesn't end with a hyphen. Suggestions go by those letters, and taking the guess back restores them. There are two limits:
 - Brackets with no `⟪ ⟫` after them, such as those typed by hand or in a letter that was saved earlier, don't say what was seen. Each supplied letter stands for one unread letter, so taking back `b[ett]er` gives `b···er`.
 - A guess that's edited by hand is read as it then stands. If `⟪ ⟫` still follow its brackets, it stands for what's in them, and deleting the guess shows those letters again. If not, it's as if it had been typed by hand.
+
+### A guess at a split word
+
+The reading version joins two lines by what was seen there, and never by what was guessed. So a guess reads whole, with the spaces, punctuation and paragraphs round it as they were, even a saved one that has nothing on its second line.
+- A new guess leaves a letter on each line that had part of the word. If the closest fit wouldn't, the word is divided as nearly as it can be by how much was seen on each line, so `{mor}-` and then `{ning}` take "eve-" and "ning".
+- One that's too short for that is neither offered nor accepted. A line's last unread or doubtful letters can't give up their place to a guess on the next, so `far{r}-` and then `{n}` don't take "farm".
+- A supplied figure stands for an unread letter, as any other does. So `18-` and then `[47]` read "18[47]". Type `1846\-` to keep the hyphen of a range.
+- An abbreviation that's spelled out is read by the rules below once it has been guessed. So a guessed figure can make an amount, and a guess can decide whether a meaning takes in the line before.
 
 ### Remembered meanings
 
@@ -120,7 +128,9 @@ The rule has limits:
 
 **A suggestion always fits the letters marked as certain.**
 - Proved: each certain letter is matched by the same letter in its place, and each uncertain stretch by at least one letter. So "rn" may be taken for "m" only where it's doubtful or unread. The same goes for a guess of your own that's entered in the tray. Case, the long s and the curl of an apostrophe are ignored.
-- Proved: taking a guess changes no certain letter, and all that it adds to a version counts as supplied, apart from letters that an earlier guess had replaced. The word then reads as the one that was chosen, apart from case, and nothing outside it changes. That the text which is written back has just those letters and marks is checked on every call.
+- Proved: taking a guess changes no certain letter, and all that it adds to a version counts as supplied, apart from letters that an earlier guess had replaced. The word then has the letters of the one that was chosen, apart from case, and no character of the transcription outside it changes. That the text which is written back has just those letters and marks is checked on every call.
+- Proved: every suggestion, and every guess of your own that's accepted, is divided so as to give each of the word's lines a letter.
+- Only tested: finding the word's lines, that the copy then shows a letter on each, and that a guess reads whole and changes nothing round it in either version.
 - Only tested: that no word which fits is missed or refused, against slow models, the order of the list, a guess's capitals, and that the text which is written back hides just the letters that the guess replaces.
 
 **Earlier guesses never count as evidence, in the open letter or any other, and no use of a word is counted twice.**

@@ -44,10 +44,11 @@ pub live current: Query? = queries.at_caret(@all_queries, desk.text, desk.select
 pub live current_glyphs: List<Glyph> = @current?.word.glyphs(desk.glyphs) else []
 live follows = evidence.word_before(try @current?.word, @all_words)
 live seen = @current?.word.seen() else []
+live breaks: List<Int> = @current?.word.breaks else []
 
 // Most typing changes none of these, and then there's no need to search again.
 live own_candidates = candidates(@seen, @own_words)
-live suggested = suggest(@seen, @follows, evidence.joined(@other_words, @own_candidates))
+live suggested = suggest(@seen, @breaks, @follows, evidence.joined(@other_words, @own_candidates))
 
 pub live offered: List<Offer> = if @current is some(query) and collection.open is some(open) {
   at_desk = offers.OpenLetter { id: open.id, glyphs: desk.glyphs, lines: desk.lines }
@@ -78,7 +79,7 @@ pub fn accept(number: Int) {
   write(guess)
 }
 
-// Returns false if the word doesn't keep the certain letters.
+// Returns false if the word doesn't keep the certain letters, or is too short for its lines.
 pub fn accept_own(typed: Str) -> Bool {
   word = copy (@current?.word else return false)
   write(guesses.own_guess(word, typed) else return false)

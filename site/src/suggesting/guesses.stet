@@ -2,6 +2,7 @@
 import unicode
 import ../text/marks { Pen }
 import ../text/notation { Glyph, Token, folded }
+import ./dividing { divided, fills_each_line }
 import ./fit { Step }
 import ../text/traces { Trace, as_seen, is_bare, trace_of, traces_of }
 import ./words { Place, Word, is_read_from }
@@ -15,18 +16,23 @@ pub spec fn Guess.is_for(self, word: Word) -> Bool {
   fit.is_aligned(word.seen(), @spelling.map(folded), @steps)
 }
 
-// The transcriber's own reading of a word. It's none unless that keeps the certain letters.
+// The transcriber's own reading of a word. It's none unless that keeps the certain letters, and
+// leaves a letter on each of the word's lines.
 pub fn own_guess(word: Word, typed: Str) -> Guess? {
   claim if result is some(guess) { fit.fits(word.seen(), guess.spelling.map(folded)) }
   claim if result is some(guess) {
     guess.is_for(word) and guess.spelling == unicode.trim(typed).chars.list()
   }
 
+  claim if result is some(guess) {
+    fills_each_line(word.breaks, guess.spelling.map(folded), guess.steps)
+  }
+
   spelling = unicode.trim(typed).chars.list()
   if spelling.size > fit.longest_word or not spelling.all(can_be_guessed) { return none }
   (seen, key) = (word.seen(), spelling.map(folded))
-  if fit.best_fit(seen, key) is some(steps) { return Guess { spelling, steps } }
-  Guess { spelling, steps: try fit.any_fit(seen, key) }
+  steps = fit.best_fit(seen, key) else try fit.any_fit(seen, key)
+  Guess { spelling, steps: try divided(seen, word.breaks, key, steps) }
 }
 
 fn can_be_guessed(char: Char) -> Bool {

@@ -249,6 +249,16 @@ test "one that can't leave a letter on each line is refused" {
   expect guessed("·-\n·", "a-") is none and guessed("far\{r}-\n\{n}", "farm") is none
 }
 
+test "an uncertain word on several lines takes any guess that has a letter for each" (
+  widths: List<u8>,
+  length: u8,
+) {
+  lines = widths.first_items(4).map(width => ["·", "···", `{rn}`, `{n}`][width % 4])
+  typed = "manoeuvring"[..length % 11 + 1]
+  if lines.is_empty() { return }
+  expect (guessed(lines.join("-\n"), typed) is not none) == (typed.size >= lines.size)
+}
+
 test "a guess doesn't join its word to the one before or after it" {
   (source, typed, reading) = each(
     ("Sir-\n\{I} write", "J", "Sir- [J] write"),
@@ -303,8 +313,15 @@ data Shown { char: Char, is_own: Bool }
 
 fn shown_in(kind: Kind, source: Str, number: Int) -> List<Shown> {
   glyphs = parse(source)
-  own = queries.queries_in(glyphs, words_in(source))[number].word.glyphs(glyphs)
-  kind.of_letter(notation.parse_with_asides(source)).glyphs().map(glyph => Shown {
+  query = queries.queries_in(glyphs, words_in(source))[number]
+  own = query.word.glyphs(glyphs)
+
+  // The reading version puts a note that's inside the word at the first gap, wherever that is.
+  typed = notation.parse_with_asides(source).filter(glyph => {
+    kind is :faithful or glyph.is_writers() or not (query.start < glyph.token.at < query.end)
+  })
+
+  kind.of_letter(typed).glyphs().map(glyph => Shown {
     char: folded(glyph.char()),
     is_own: own.any(it => it.token == glyph.token),
   })
@@ -353,9 +370,9 @@ test "a guess reads whole, keeps to its lines, and changes nothing round it in e
       after = in_tray(source, number, guess) else panic("refused")
 
       now = read_round(after, number)
-      expect (now.0, now.2) == (before, rest)
 
-      // A word that a crossing-out parted on the page reads in parts, guessed or not.
+      // A word that a crossing-out parted on the page may read in parts, with a note between them.
+      if not seen.contains("⟨") { expect (now.0, now.2) == (before, rest) }
       is_whole = not word.is_crossed and not seen.chars.any(char => char == '-' or char.is_space())
       if is_whole { expect now.1 == notation.text_of(key) }
     }

@@ -36,13 +36,13 @@ pub fn offer_of(
 ) -> Offer {
   // What's taken is the word that was suggested.
   claim result.guess.spelling.map(notation.folded) == suggestion.entry.key
-  claim if fit.is_aligned(word.seen(), suggestion.entry.key, suggestion.steps) {
+  claim if fit.is_aligned(word.seen(), suggestion.entry.key, suggestion.divided) {
     result.guess.is_for(word)
   }
 
   guess = Guess {
     spelling: guesses.cased_like(word, suggestion.entry.spelling()),
-    steps: suggestion.steps,
+    steps: suggestion.divided,
   }
 
   alone = word.glyphs(open.glyphs)

@@ -8,7 +8,7 @@ fn offers_for(typed: Str, other_text: Str) -> List<Offer> {
   open = OpenLetter { id: "open", glyphs, lines: typed_lines }
   own = evidence.own_vocabulary("open", all_words, [])
   known = evidence.joined(evidence.vocabulary(others), suggestions.candidates(word.seen(), own))
-  found = suggestions.suggest(word.seen(), follows, known)
+  found = suggestions.suggest(word.seen(), word.breaks, follows, known)
   found.map(suggestion => offer_of(suggestion, word, open, follows, others))
 }
 

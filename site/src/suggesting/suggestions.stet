@@ -3,6 +3,7 @@ import ../letters/letter { Letter, other_letters_by_writer }
 import ../text/dots
 import ../text/notation
 import ../text/pairing
+import ./dividing { divided, fills_each_line }
 import ./evidence { Entry, is_attested, vocabulary }
 import ./fit { Reason, Step, best_fit, cost_of, fits, is_aligned }
 import ../text/traces { Seen, traces_of }
@@ -10,14 +11,17 @@ import ./words { words_of }
 
 pub const most_shown = 6
 
+// It's ranked by its `steps`, and written by those that are `divided` among the word's lines.
 // `follows_alike` says that the writer has used it after the same word before.
-pub data Suggestion { entry: Entry, steps: List<Step>, follows_alike: Bool }
+pub data Suggestion { entry: Entry, steps: List<Step>, divided: List<Step>, follows_alike: Bool }
 
-// The best words for `seen`, which comes after the word whose key is `follows`.
-pub fn suggest(seen: [Seen], follows: Text?, known: [Entry]) -> List<Suggestion> {
+// The best words for `seen`, which is split at `breaks`, and comes after the word whose key is `follows`.
+pub fn suggest(seen: [Seen], breaks: [Int], follows: Text?, known: [Entry]) -> List<Suggestion> {
   claim every suggestion in result {
     fits(seen, suggestion.entry.key)
       and is_aligned(seen, suggestion.entry.key, suggestion.steps)
+      and is_aligned(seen, suggestion.entry.key, suggestion.divided)
+      and fills_each_line(breaks, suggestion.entry.key, suggestion.divided)
       and known.has(suggestion.entry)
   }
 
@@ -26,7 +30,7 @@ pub fn suggest(seen: [Seen], follows: Text?, known: [Entry]) -> List<Suggestion>
   // A loose search is slow, and can't improve on a list that closer fits have already filled.
   var found = List<Suggestion>()
   for budget in 0..=fit.greatest_cost {
-    found = within(budget, seen, follows, known)
+    found = within(budget, seen, breaks, follows, known)
     if found.size >= most_shown { break }
   }
 
@@ -40,10 +44,12 @@ pub fn candidates(seen: [Seen], known: [Entry]) -> List<Entry> {
   known.filter(entry => fit.any_fit(seen, entry.key) is not none)
 }
 
-fn within(budget: Int, seen: [Seen], follows: Text?, known: [Entry]) -> List<Suggestion> {
+fn within(budget: Int, seen: [Seen], breaks: [Int], follows: Text?, known: [Entry]) -> List<Suggestion> {
   claim every suggestion in result {
     fits(seen, suggestion.entry.key)
       and is_aligned(seen, suggestion.entry.key, suggestion.steps)
+      and is_aligned(seen, suggestion.entry.key, suggestion.divided)
+      and fills_each_line(breaks, suggestion.entry.key, suggestion.divided)
       and known.has(suggestion.entry)
   }
 
@@ -52,9 +58,10 @@ fn within(budget: Int, seen: [Seen], follows: Text?, known: [Entry]) -> List<Sug
     // Most words lack the certain letters, which is far quicker to find out than what they'd cost.
     if fit.any_fit(seen, entry.key) is none { continue }
     steps = best_fit(seen, entry.key, budget) else continue
+    by_line = divided(seen, breaks, entry.key, steps) else continue
     follows_alike =
       follows is not none and entry.sightings.any(sighting => sighting.follows == follows)
-    found.push(Suggestion { entry, steps, follows_alike })
+    found.push(Suggestion { entry, steps, divided: by_line, follows_alike })
   }
 
   found
@@ -68,6 +75,7 @@ fn rank(suggestion: Suggestion) -> (Int, Bool, Int) {
 // The whole path from the collection to the list on the screen.
 pub proof fn suggestions_rest_on_evidence(
   seen: [Seen],
+  breaks: [Int],
   follows: Text?,
   open: Letter,
   collection: [Letter],
@@ -76,7 +84,7 @@ pub proof fn suggestions_rest_on_evidence(
   spec all_words = words_of(traces_of(notation.parse(open.text)))
   spec own =
     candidates(seen, evidence.own_vocabulary(open.id, all_words, pairing.strays(open.text)))
-  claim every suggestion in suggest(seen, follows, evidence.joined(vocabulary(others), own)) {
+  claim every suggestion in suggest(seen, breaks, follows, evidence.joined(vocabulary(others), own)) {
     suggestion.entry.sightings.size > 0 and every sighting in suggestion.entry.sightings {
       (if sighting.letter_id == open.id {
         is_attested(sighting, [open])

@@ -5,7 +5,7 @@ fn suggested(typed: Str, other_letter: Str) -> (List<Seen>, List<Suggestion>) {
   all_words = words.words_of(traces.traces_of(notation.parse(typed)))
   word = all_words[all_words.size - 1]
   known = vocabulary([Letter { id: "other", text: other_letter }])
-  (word.seen(), suggest(word.seen(), evidence.word_before(word, all_words), known))
+  (word.seen(), suggest(word.seen(), word.breaks, evidence.word_before(word, all_words), known))
 }
 
 fn offered(typed: Str, other_letter: Str) -> List<Text> {

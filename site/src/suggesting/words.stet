@@ -6,8 +6,9 @@ import ../text/traces { Seen, Trace, origins_in }
 // One letter of a word, and the index of its trace.
 pub data Place { index: Int, seen: Seen }
 
-// `line` counts the writer's lines from 1, through all of the pages.
-pub data Word { places: List<Place>, line: Int, is_crossed: Bool }
+// `line` counts the writer's lines from 1, through all of the pages. If the word is split, `breaks`
+// has how many of its places come before each of its later lines.
+pub data Word { places: List<Place>, line: Int, is_crossed: Bool, breaks: List<Int> }
 
 pub fn Word.seen(self) -> List<Seen> { @places.map(place => place.seen) }
 
@@ -122,7 +123,17 @@ fn word_at(span: Span, traces: [Trace]) -> Word {
   places = places_in(traces, span.first, span.last + 1, span.is_crossed)
   prove range_list(span.first, span.last + 1)
     == [span.first] + range_list(span.first + 1, span.last + 1)
-  Word { places, line: span.line, is_crossed: span.is_crossed }
+  Word { places, line: span.line, is_crossed: span.is_crossed, breaks: breaks_in(places, traces) }
+}
+
+fn breaks_in(places: [Place], traces: [Trace]) -> List<Int> {
+  var breaks = List<Int>()
+  for i in 1..places.size {
+    between = traces[places[i - 1].index..places[i].index]
+    if between.any(trace => trace.ink is :line_break) { breaks.push(i) }
+  }
+
+  breaks
 }
 
 // Where a word's first and last letters are.

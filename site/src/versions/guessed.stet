@@ -29,9 +29,14 @@ pub fn with_guesses_in_place(glyphs: [Glyph]) -> List<Glyph> {
       continue
     }
 
+    // What's crossed out inside a word mustn't seem to come after it, or between two words.
+    is_inside_word =
+      glyph.is_replaced() or is_space(glyph) or (text.last().map(is_space) else false)
+    if is_inside_word { blank.retain(is_space) }
+
     if not blank.is_empty() {
       join = settled_join(text, blank, glyphs[i..])
-      if join is some(:mended) { _ = text.pop() }
+      if join is some(:mended) { drop_hyphens(edit text) }
       text.extend(if join is some(wanted) { spaced_for(wanted, blank, glyph) } else { blank })
       blank.clear()
     }
@@ -59,8 +64,6 @@ fn is_gap(glyph: Glyph) -> Bool {
 
 // How `before` and `rest` were joined as they were seen, unless they still read that way.
 fn settled_join(before: [Glyph], blank: [Glyph], rest: [Glyph]) -> Join? {
-  claim if result is some(:mended) { before.last()?.char() == '-' }
-
   // Spaces only go from inside a word: after a hyphen that splits it, or before a replaced letter.
   claim if result is some(:mended | :hyphenated) {
     rest[0].is_replaced()
@@ -79,7 +82,7 @@ fn settled_join(before: [Glyph], blank: [Glyph], rest: [Glyph]) -> Join? {
   next_seen = rest.first_where(glyph => not glyph.is_replacement())
   shown = join_of(letter, hyphen, blank, next_shown)
   seen = join_of(letter.map(unguessed), unguessed(hyphen), blank, next_seen.map(unguessed))
-  if seen is :apart and rest[0].is_replaced() { return Join.hyphenated }
+  if seen is :apart and rest[0].is_replaced() { return Join.mended }
   if seen == shown { none } else { seen }
 }
 
@@ -87,6 +90,16 @@ fn join_of(letter: Glyph?, hyphen: Glyph, blank: [Glyph], next: Glyph?) -> Join 
   (some(last), some(first)) = (letter, next) else return :apart
   if is_gap(first) or not is_split_word([last, hyphen], blank, first) { return :apart }
   if keeps_hyphen(hyphen, first) { :hyphenated } else { :mended }
+}
+
+// Goes back to the word's last letter.
+fn drop_hyphens(edit text: List<Glyph>) {
+  claim text.filter(stands) == (old text).filter(stands)
+  claim every glyph in text { (old text).has(glyph) }
+
+  while text.last() is some(last) and not stands(last) and (is_gap(last) or not is_guessed(last)) {
+    _ = text.pop()
+  }
 }
 
 // Only one line break can split a word, so two that stay apart get either none or more.

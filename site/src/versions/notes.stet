@@ -6,6 +6,7 @@ import unicode
 import ../text/joins { comes_before_word }
 import ../text/notation { Glyph, count_before, made_up }
 import ./aside_text { shown_for }
+import ./guessed { with_guesses_in_place }
 import ./reading { begins_abbreviation, begins_paragraph, reading_version, running_text }
 import ./version { Version }
 
@@ -46,7 +47,7 @@ fn writers_text(glyphs: [Glyph]) -> List<Glyph> {
       continue
     }
 
-    if follows_note and is_space_in_line(glyph) and is_line_start(text) { continue }
+    if follows_note and could_indent(glyph) and is_line_start(text) { continue }
     if follows_note and is_loose_punctuation(glyphs[i..]) {
       end = (text.find_last_where(it => it.is_line_break() or not is_plain_space(it)) else -1) + 1
       if not is_line_start(text[..end]) { text.truncate(end) }
@@ -66,7 +67,9 @@ fn is_plain_space(glyph: Glyph) -> Bool {
   glyph.char().is_space() and glyph.role() is not :supplied
 }
 
-fn is_space_in_line(glyph: Glyph) -> Bool { glyph.char().is_space() and not glyph.is_line_break() }
+fn could_indent(glyph: Glyph) -> Bool {
+  glyph.char().is_space() and not glyph.is_line_break() and not glyph.pen.is_supplied
+}
 
 // Whether there's only closing punctuation before the next space, as after the note in "a |b|, c".
 fn is_loose_punctuation(rest: [Glyph]) -> Bool {
@@ -100,7 +103,7 @@ data Placed { note: List<Glyph>, before: Int?, is_in_next_paragraph: Bool }
 fn placed(notes: [List<Glyph>], text: [Glyph]) -> List<Placed> {
   claim result.map(it => it.note) == notes
 
-  running = running_text(text)
+  (running, lines) = (running_text(text), with_guesses_in_place(text))
   var found = List<Placed>(), gap = 0
   for note in notes {
     at = note[0].token.at
@@ -108,7 +111,7 @@ fn placed(notes: [List<Glyph>], text: [Glyph]) -> List<Placed> {
     while not is_gap(running, gap) { gap += 1 }
 
     last = running.get(gap - 1)?.token.at else at
-    blank = text[count_before(text, min(last, at))..count_before(text, at)]
+    blank = lines[count_before(lines, min(last, at))..count_before(lines, at)]
     found.push(Placed {
       note,
       before: running.get(gap)?.token.at,

@@ -11,6 +11,11 @@ test "words, marks and paragraphs run on over a page turn" {
   expect read_out("Re-\n#\ncd<rece-\n#\nived> [my\n#\ndear]") == "Rec[eive]d [my] [dear]"
 }
 
+test "a space in a guess neither indents a note's line nor makes a gap for it" {
+  expect read_out("o~[a]-\n[ b]⟪·⟫~|n|\n\no") == "o ⟨n⟩\n\no"
+  expect read_out(each("[a]-\n|n|[ b]⟪·⟫", "[a]|n|~x~[ b]⟪·⟫")) == "[a b] ⟨n⟩"
+}
+
 test "a note is set off by spaces" {
   expect read_out("he had |seal torn... 2 words?| and\n|blot| will write.|faint| Adieu")
     == "he had ⟨seal torn... 2 words?⟩ and ⟨blot⟩ will write. ⟨faint⟩ Adieu"

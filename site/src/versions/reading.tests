@@ -25,6 +25,7 @@ test "so does one that was saved with all of its letters on the first of its lin
   expect read_out("[evening]⟪mor⟫-\n  ⟪ning⟫\nand then") == "[evening] and then"
   expect read_out("[a]⟪·⟫-\n⟪·⟫-\n⟪·⟫\n\nb [c]⟪·⟫-\n⟪·⟫") == "[a]\n\nb [c]"
   expect read_out("my ~[mother]⟪bro⟫-\n⟪ther⟫~ son") == "my son"
+  expect read_out("[ab]⟪·⟫-\n~x~-\n⟪·⟫ c") == "[ab] c" and read_out("[a]⟪·⟫~x~⟪·⟫ ;") == "[a] ;"
   expect read_out("we[l]⟪·⟫-\n⟪·⟫r<your>") == "we[l]- [you]r"
 }
 

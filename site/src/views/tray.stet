@@ -138,6 +138,9 @@ view OwnReading() {
     if @is_refused {
       <p class="danger" role="alert">
         "Type the whole word, with its certain letters as they are and something for each gap."
+        if puzzling.current is some(query) and not query.word.breaks.is_empty() {
+          " It needs a letter for each of its lines."
+        }
       </p>
     }
   </form>
