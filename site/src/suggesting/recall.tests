@@ -44,6 +44,46 @@ test "capitals, figures and stops matter, and additions and notes don't" {
   expect pressed(marked, [other]) == "{marked}<*>"
 }
 
+const stopped: Text = "w:ch<which> w<with> P.S.<postscript> P<Peter> Mr.<Mister> yr<your>"
+
+test "a meaning goes after the stops and colons inside its word" {
+  expect ["*w:ch is", "P*.S. come", "at 9 a.*m. today", "£*2.10s"].map(it => pressed(it, [stopped]))
+    == ["w:ch<which*> is", "P.S.<postscript*> come", "at 9 a.m.<*> today", "£2.10s<*>"]
+}
+
+test "a last stop is taken in if the caret follows it, or only that form has a meaning" {
+  expect ["M*r. Hale", "y*r. Then", "yr.* Then", "D*r. Hale"].map(it => pressed(it, [stopped]))
+    == ["Mr.<Mister*> Hale", "yr<your*>. Then", "yr.<*> Then", "Dr<*>. Hale"]
+  expect pressed("M*r. Hale", ["Mr.<Mister> Mr<Master>"]) == "Mr<Master*>. Hale"
+  expect pressed("*w:ch. Then", [stopped]) == "w:ch<which*>. Then"
+  expect pressed("N*o: 5", ["No:<Number>"]) == "No<*>: 5"
+}
+
+test "a word that has a meaning gets no second one, and the caret goes into that" {
+  (before, after) = each(
+    ("M*r.<Mister> Hale", "Mr.<*Mister> Hale"),
+    ("a.*m.<ante meridiem>", "a.m.<*ante meridiem>"),
+    ("N*o:<Number>", "No:<*Number>"),
+    ("yr<your>* son", "yr<*your> son"),
+    ("yr<your>.* Then", "yr<*your>. Then"),
+    ("p<per>ha*ps", "p<*per>haps"),
+    ("y*r~,~<your>", "yr~,~<*your>"),
+    ("r*e-\n<received>", "re-\n<*received>"),
+  )
+
+  expect pressed(before, [stopped]) == after
+}
+
+test "an amount or a correction straight after a meaning is another word" {
+  expect pressed("5s<shillings>6d", ["6d<pence>"]) == "5s<shillings>6d<pence*>"
+  expect pressed("~ye~<the>^yr^", [stopped]) == "~ye~<the>^yr^<your*>"
+}
+
+test "a press does nothing where it would change the copy" {
+  shown = each("a\n# |verso|*", "yr\\* son", "yr<your* son", "a.m<*>.")
+  expect pressed(shown, [stopped]) == shown
+}
+
 test "a meaning that's there is never replaced, even an empty one" {
   other: Text = "I recd<received> yr<your> note"
   expect pressed("y*r<year> end", [other]) == "yr<*year> end"
