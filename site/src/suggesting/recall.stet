@@ -10,6 +10,9 @@ import ./meanings { Use, abbreviation_at, counted_in, unplaced, uses_in }
 
 // What the Abbreviation button does. `others` are the writer's other letters.
 pub fn spelling_out(source: Str, caret: Int, others: [Letter]) -> Edit {
+  // No press changes the line-for-line copy.
+  claim as_copied(result.text) == as_copied(source)
+
   // It does what it would with nothing remembered, or else fills in a meaning where there's room.
   claim result == marking.spelling_out(source, caret)
     or (room_for_meaning(source, caret) is some(at) and is_filled_in(result, source, at))

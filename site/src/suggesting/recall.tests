@@ -213,6 +213,8 @@ test "wherever the caret is, a meaning is only ever added, and the copy stays as
     (typed_from(pieces, picks), typed_from(pieces, picks.first_items(stop % 8)).size)
   texts = [Text("a<new> aa<n^e^w> a.<new> 5<new>"), "a<{typed_from(pieces, other_picks)}>"]
   change = spelling_out(source, caret, [Letter { id: "other", text: texts[each(0, 1)] }])
+  expect copy_of(change.text) == copy_of(source)
+
   plain = marking.spelling_out(source, caret)
   if change == plain { return }
 
@@ -220,4 +222,27 @@ test "wherever the caret is, a meaning is only ever added, and the copy stays as
   expect plain.text.size == source.size + 2 and copy_of(change.text) == copy_of(source)
   expect not change.text[plain.caret..change.caret].has('\n')
   expect spelling_out(change.text, change.caret, []) == Edit { ..change, caret: change.caret + 1 }
+}
+
+const word_parts: List<Text> = ["a", "^f^", ".S", ":ch", ".5", `\.b`, "'g", "/c", "|n|", "a-\nh"]
+
+test "from anywhere in an abbreviation, it gets one meaning, after the whole of it" (
+  picks: List<u8>,
+  ending: u8,
+) {
+  parts = [Text("P")].list() + picks.first_items(4).map(pick => typed_from(word_parts, [pick]))
+  word = parts.join("")
+  after = typed_from(["", " a", ". A", ".", ", a", ": a", "—a", ".’ A"], [ending])
+
+  // A last stop is the word's own if it has another.
+  size = if word.has('.') and after.starts_with(".") { 1 } else { 0 }
+  for count in 0..=parts.size {
+    shown = "so {parts[..count].join("")}*{parts[count..].join("")}"
+    expect pressed("{shown}{after}", []) == "so {word}{after[..size]}<*>{after[size..]}"
+    for stop in ["", ".", ":"] {
+      expect pressed("{shown}{stop}<old>{after}", []) == "so {word}{stop}<*old>{after}"
+      expect pressed("so {word}{stop}<old>{after[..size]}*", [])
+        == "so {word}{stop}<*old>{after[..size]}"
+    }
+  }
 }
