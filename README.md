@@ -49,7 +49,15 @@ When **Abbreviation** or its key makes room for a meaning, it fills in the one t
 - Two abbreviations are the same if the line-for-line copy shows the same characters for both. Capitals, figures and stops matter. Additions, notes and a split over two lines don't, so `M^r^` is `Mr`, and `re-` and then `cd` are `recd`.
 - After a hyphen that ends a line, the abbreviation is the whole word if that has a meaning which counts. Otherwise it's the part on its own line, so `well-` and then `yr` get "your". A meaning that the reading version would give to more or less of the word isn't filled in, so `X-` and then `mas` don't get "Christmas".
 - The meaning is filled in as it was typed, but without any note or line break, so `<Your>` and `<your>` are two meanings. A line break becomes a space, unless it's in a word that a hyphen splits, which is mended. A mark whose other half is outside the meaning is left out.
-- Filling one in changes nothing else in any letter, and leaves the line-for-line copy as it was. Where it couldn't, as between the `w` and the `:` of `w:ch<which>`, `<>` is left empty. A meaning that's already there is never replaced.
+- Filling one in changes nothing else in any letter. Where it would, `<>` is left empty.
+
+### Where a meaning goes
+
+Wherever the caret is in an abbreviation, or a selection ends, the meaning goes after its inner stops and colons, as in `w:ch<which>` and `a.m.<>`.
+- A last stop might end the sentence, so there's one rule. It's taken in if the caret or a meaning follows it, if the word has another stop, or if only the form with the stop has a meaning to fill in.
+- That has its limit. A press inside `Dr.` gives `Dr<>.` until `Dr.` has had a meaning, and one inside `P.S.` or `5.30.` takes in the stop even if it does end the sentence, which then has none in the reading version. A last colon is only taken in if the caret or a meaning follows it.
+- A word that has a meaning gets no second one, and the caret goes into the one that's there. That includes `p<per>haps`, so type `<` by hand if a word needs two. A figure, an unread letter or a correction straight after a meaning begins another word, as in `5s<shillings>6d`.
+- A press that would change the line-for-line copy does nothing, and says so. That's one on a last line that turns the page, one after a backslash, and one that would close a stray `<` in front of more text, or take away a `<>` that decides how a dot is read.
 
 ### Pages and notes
 
@@ -151,12 +159,13 @@ The rule has limits:
 - Checked on every call: making, changing or taking back a guess leaves every note and page turn saying what it did, crossed out or not as it was, and between the same letters of what was seen.
 - Only tested: which lines turn the page, which bars pair up, how notes and headings are spelled, that a heading comes before the notes on its line, where a note goes in the reading version, which ones it leaves out, and the numbers of the lines.
 
-**Filling in a meaning changes nothing else, and replaces none that's there.**
+**Abbreviation never changes the line-for-line copy, and gives no word a second meaning.**
+- Checked on every press: the line-for-line copy is as it was. It's proved that a press is only refused if it wouldn't be.
 - Proved: when **Abbreviation** fills in a meaning, it adds one `<…>`, with the caret at the end of the meaning, and takes out or changes nothing that was typed.
-- Checked whenever one is filled in: the line-for-line copy and the stray marks are as they were, and so are the letter's other abbreviations and meanings that aren't crossed out.
+- Checked whenever one is filled in: the stray marks are as they were, and so are the letter's other abbreviations and meanings that aren't crossed out.
 - Proved: of the uses that were found for an abbreviation, the meaning that's chosen has more than any other, and one is chosen whenever there is such a meaning.
 - Only tested: finding those uses, which abbreviations are the same, that the chosen meaning is then filled in, and Undo.
-- Only tested, and not always kept today: where the `<…>` goes, and that a word which has a meaning gets no second one. Nothing is proved or checked of a press that fills nothing in. With the caret before its stop, `Mr.<Mister>` gets an empty `<>` as well, and one that's put inside `a.m.` changes the copy to "a·m.". See [REVIEWS.md](REVIEWS.md).
+- Only tested: where the `<…>` goes, and that a word which has a meaning gets no second one.
 
 **A letter and its copies count as one.**
 - Proved: the other letters that are searched for a word never include the open letter's original or any of its copies, nor two letters with the same original. A copy is searched only if its original and every earlier copy have gone. No other letter by the writer is left out.

@@ -427,7 +427,7 @@ fn remembered(source: Str) -> List<Text> {
   carets = parse(source).filter(glyph => not glyph.is_replacement()).map(glyph => glyph.token.at)
   given = meanings.counted_in(source).map(use => "{use.written}={use.meaning}")
   given + (carets + [source.size]).map(caret => {
-    change = recall.spelling_out(source, caret, [teacher()])
+    change = recall.spelling_out(source, caret, [teacher()]) else return ""
     typed = change.text[..change.caret]
     if change.text.size > source.size + 2 { Text(typed.cut_last('<').1 else "") } else { "" }
   })

@@ -1,27 +1,37 @@
 // Fills in the meaning that an abbreviation has been given before.
 import ../letters/letter { Letter }
-import ../text/marking { room_for_meaning }
+import ../text/marking { places_for_meaning }
 import ../text/marks { Pen }
-import ../text/notation { Voice, parse_with_asides }
+import ../text/notation { Glyph, Voice, parse_with_asides }
 import ../text/pairing { stray_signs }
 import ../text/rewrite { Edit, sense }
 import ../versions/faithful { faithful_copy }
 import ./meanings { Use, abbreviation_at, counted_in, unplaced, uses_in }
 
 // What the Abbreviation button does. `others` are the writer's other letters.
-pub fn spelling_out(source: Str, caret: Int, others: [Letter]) -> Edit {
-  // No press changes the line-for-line copy.
-  claim as_copied(result.text) == as_copied(source)
-
-  // It does what it would with nothing remembered, or else fills in a meaning where there's room.
-  claim result == marking.spelling_out(source, caret)
-    or (room_for_meaning(source, caret) is some(at) and is_filled_in(result, source, at))
-
-  if room_for_meaning(source, caret) is some(at) and filled_in(source, at, others) is some(change) {
-    return change
+pub fn spelling_out(source: Str, caret: Int, others: [Letter]) -> Edit? {
+  // No press changes the line-for-line copy, and one is only refused if it would.
+  claim if result is some(change) { as_copied(change.text) == as_copied(source) }
+  claim if result is none {
+    as_copied(marking.spelling_out(source, caret).text) != as_copied(source)
   }
 
-  marking.spelling_out(source, caret)
+  // It does what it would with nothing remembered, or else fills in a meaning where there's room.
+  claim if result is some(change) {
+    change == marking.spelling_out(source, caret)
+      or any at in places_for_meaning(source, caret) { is_filled_in(change, source, at) }
+  }
+
+  places = places_for_meaning(source, caret)
+  if not places.is_empty() {
+    known = counted_in(source) + others.flat_map(other => counted_in(other.text))
+    for at in places {
+      if filled_in(source, at, known) is some(change) { return change }
+    }
+  }
+
+  plain = marking.spelling_out(source, caret)
+  if as_copied(plain.text) == as_copied(source) { plain } else { none }
 }
 
 // A meaning is added at that byte, with the caret at its end, and nothing is taken out or changed.
@@ -34,10 +44,9 @@ spec fn is_filled_in(change: Edit, source: Str, at: Int) -> Bool {
 }
 
 // The answer is read back before it's given, and is none if anything else would have changed.
-fn filled_in(source: Str, at: Int, others: [Letter]) -> Edit? {
+fn filled_in(source: Str, at: Int, known: [Use]) -> Edit? {
   claim if result is some(change) { is_filled_in(change, source, at) }
 
-  known = counted_in(source) + others.flat_map(other => counted_in(other.text))
   written = try abbreviation_at(source, at, known)
   meaning = try commonest_meaning(written, known)
   text = "{source[..at]}<{meaning}>{source[at..]}"
@@ -87,7 +96,10 @@ fn commonest_meaning(written: Str, uses: [Use]) -> Text? {
   if is_tied { none } else { leader }
 }
 
-// All that the line-for-line copy says, without where it was typed.
+// All that the line-for-line copy says, without where it was typed. A line break is the same inside
+// a meaning as outside it.
 fn as_copied(source: Str) -> List<((Char, Bool, Pen), Voice)> {
-  faithful_copy(parse_with_asides(source)).glyphs().map(glyph => (sense(glyph), glyph.voice()))
+  faithful_copy(parse_with_asides(source)).glyphs().map(glyph => {
+    (sense(Glyph { ..glyph, pen: glyph.pen.having(:meaning, false) }), glyph.voice())
+  })
 }

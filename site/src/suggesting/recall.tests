@@ -4,7 +4,8 @@ import ../versions/plain_text { plain_text }
 // A "*" is the caret, which is at the end if there's none.
 fn pressed(shown: Str, other_texts: [Text]) -> Text {
   others = other_texts.map(text => Letter { id: "other", text })
-  change = spelling_out(shown.replace("*", ""), shown.find('*') else shown.size, others)
+  change =
+    spelling_out(shown.replace("*", ""), shown.find('*') else shown.size, others) else return shown
   "{change.text[..change.caret]}*{change.text[change.caret..]}"
 }
 
@@ -88,11 +89,12 @@ test "a meaning that's there is never replaced, even an empty one" {
   other: Text = "I recd<received> yr<your> note"
   expect pressed("y*r<year> end", [other]) == "yr<*year> end"
   expect pressed("y*r<> end", [other]) == "yr<*> end"
-  expect pressed("yr<year>", [other]) == "yr<year><*>" and pressed("yr<", [other]) == "yr<>*"
+  expect pressed("yr<year>", [other]) == "yr<*year>" and pressed("yr<", [other]) == "yr<>*"
+  expect pressed("yr<year*\n", [other]) == "yr<year>*\n"
 }
 
 test "nor is it left with only a part of its abbreviation" {
-  expect pressed("w*:ch<which>", ["w<with>"]) == "w<*>:ch<which>"
+  expect pressed("w*:ch<which>", ["w<with>"]) == "w:ch<*which>"
 }
 
 test "a word after a hyphen that ends a line goes by the rule for those" {
@@ -141,7 +143,7 @@ test "what's before a line-end hyphen, or a comma in a number, has to be certain
 }
 
 test "nothing is filled in that would change the copy, or a mark" {
-  expect pressed("a*.m.", ["a<ante>"]) == "a<*>.m."
+  expect pressed("a*.m.", ["a<ante>"]) == "a.m.<*>"
   expect pressed(`{yr* son}`, [`yr<y{ou}r>`]) == `{yr<*> son}`
   expect pressed(`{,}yr{*,}`, [`yr<your{,}>`]) == `{,}yr{<*>,}`
 }
@@ -212,15 +214,23 @@ test "wherever the caret is, a meaning is only ever added, and the copy stays as
   (source, caret) =
     (typed_from(pieces, picks), typed_from(pieces, picks.first_items(stop % 8)).size)
   texts = [Text("a<new> aa<n^e^w> a.<new> 5<new>"), "a<{typed_from(pieces, other_picks)}>"]
-  change = spelling_out(source, caret, [Letter { id: "other", text: texts[each(0, 1)] }])
-  expect copy_of(change.text) == copy_of(source)
+  change = spelling_out(source, caret, [Letter { id: "other", text: texts[each(0, 1)] }]) else {
+    // Only a backslash or a page turn keeps a new meaning out.
+    expect places_for_meaning(source, caret).is_empty() or source.has('\\') or source.has('#')
+    return
+  }
 
+  expect copy_of(change.text) == copy_of(source)
   plain = marking.spelling_out(source, caret)
   if change == plain { return }
 
-  expect "{change.text[..plain.caret]}{change.text[change.caret..]}" == plain.text
-  expect plain.text.size == source.size + 2 and copy_of(change.text) == copy_of(source)
-  expect not change.text[plain.caret..change.caret].has('\n')
+  // The meaning goes where the room was made, or else past the stop that comes next.
+  start = (change.text[..change.caret].find_last('<') else panic("no meaning")) + 1
+  expect "{change.text[..start - 1]}{change.text[change.caret + 1..]}" == source
+  expect plain.text.size == source.size + 2
+  expect start == plain.caret
+    or notation.parse(source[plain.caret - 1..start - 1]).map(it => it.token.char) == ['.']
+  expect not change.text[start..change.caret].has('\n')
   expect spelling_out(change.text, change.caret, []) == Edit { ..change, caret: change.caret + 1 }
 }
 

@@ -1,10 +1,9 @@
 // What the toolbar's buttons do to the text at the caret.
 import ./dots
-import ./joins { comes_before_word, is_same_word, with_possible_numbers_joined }
 import ./marks { Mark, Pen }
 import ./notation { Glyph, Token, parse, typed_in }
 import ./rewrite { Edit, rewritten }
-import ./traces { Trace, trace_of, without_guesses }
+import ./room { room_at }
 
 // In bytes. It's a plain caret if the two are equal.
 pub data Selection { start: Int = 0, end: Int = 0 }
@@ -88,12 +87,12 @@ fn stepped_out(source: Str, caret: Int, mark: Mark) -> Edit {
 
 // Makes room after the word at the caret for what it stands for, or steps out once that's typed.
 pub fn spelling_out(source: Str, at: Int) -> Edit {
-  if room_for_meaning(source, at) is some(end) { return opened(source, end, :meaning) }
-
   caret = past_any_note(source, at)
   if not pen_at(source, caret).is_meaning {
-    opener = next_sign(source, caret, '<') else panic("a word with no room has a meaning")
-    return Edit { text: source, caret: opener.end() }
+    return match room_at(source, caret) {
+      :taken(start) => Edit { text: source, caret: start }
+      :free(end, _) => opened(source, end, :meaning)
+    }
   }
 
   closer = next_sign(source, caret, '>')
@@ -101,40 +100,21 @@ pub fn spelling_out(source: Str, at: Int) -> Edit {
   stepped_out(source, closer.at, :meaning)
 }
 
-// The byte where a new meaning would go. It's none if the caret is in one, or its word has one.
-pub fn room_for_meaning(source: Str, at: Int) -> Int? {
+// The bytes where a new meaning could go, best first. There are none if the caret is in one, or its
+// word has one.
+pub fn places_for_meaning(source: Str, at: Int) -> List<Int> {
   caret = past_any_note(source, at)
-  if pen_at(source, caret).is_meaning { return none }
+  if pen_at(source, caret).is_meaning { return [] }
 
-  end = word_end(with_possible_numbers_joined(without_guesses(parse(source))), caret)
-    else source.size
-  if next_sign(source, caret, '<') is some(opener) and opener.at < end { none } else { end }
+  match room_at(source, caret) {
+    :taken(_) => []
+    :free(end, none) => [end]
+    :free(end, some(past_stop)) => [end, past_stop]
+  }
 }
 
 fn next_sign(source: Str, from: Int, sign: Char) -> Token? {
   typed_in(source).first_where(token => token.is_mark() and token.at >= from and token.char == sign)
-}
-
-// The byte of the space or the punctuation that ends the word at the caret.
-fn word_end(glyphs: [Glyph], caret: Int) -> Int? {
-  traces = glyphs.map(trace_of)
-  for at, glyph in glyphs {
-    if glyph.token.at < caret or traces[at].ink is :letter(_) { continue }
-    could_end = comes_before_word(glyph) or glyph.char() is '.' | ':'
-    if could_end and not (runs_past(traces, at, false) or runs_past(traces, at, true)) {
-      return glyph.token.at
-    }
-  }
-
-  none
-}
-
-// Whether a word that's crossed out, or else one that stands, has letters on both sides of `at`.
-fn runs_past(traces: [Trace], at: Int, is_crossed: Bool) -> Bool {
-  last = traces[..at].find_last_where(trace => trace.is_letter(is_crossed)) else return false
-  rest = traces[last + 1..]
-  next = rest.find_where(trace => trace.is_letter(is_crossed)) else return false
-  is_same_word(rest[..next], rest[next])
 }
 
 // Begins a note at the caret, or else ends the one that's being typed. An empty one is taken away.
