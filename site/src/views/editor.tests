@@ -1,5 +1,5 @@
 import test_tabs { BrowserTab, css, open_tab, wait }
-import ../helpers { editor, first_visit, keep_typing }
+import ../helpers { editor, faithful_lines, first_visit, keep_typing, paragraphs }
 
 with test_tabs
 
@@ -43,6 +43,19 @@ test "a button marks the selection, and leaves the focus in the editor" {
   expect tab.value(editor()) == "café ~olé~" and tab.is_focused(editor())
   keep_typing(tab, "!")
   expect tab.value(editor()) == "café ~olé~!"
+}
+
+test "what's typed after an abbreviation has been crossed out isn't lost in its meaning" {
+  tab = first_visit()
+  tab.type(editor(), "yr<your> son")
+  tab.press("ctrl+home")
+  for _ in 0..2 { tab.press("shift+right") }
+  tab.click("Crossed out")
+  tab.click("Added above")
+  keep_typing(tab, "my")
+  expect tab.value(editor()) == "~yr~<your>^my^ son" and paragraphs(tab) == ["my son"]
+  expect faithful_lines(tab) == ["yrmy son"]
+  expect tab.texts(css(".sheet del")) == ["yr"] and tab.texts(css(".sheet ins")) == ["my"]
 }
 
 test "a button that's pressed twice leaves nothing behind" {

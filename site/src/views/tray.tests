@@ -79,6 +79,20 @@ test "a suggestion can be taken a few words later, without losing one's place" {
   expect tab.value(editor()) == "the g[ar]den is ~wet~"
 }
 
+test "a suggestion can be taken inside a mark, without being thrown out of it" {
+  (button, sign, reading) =
+    each(("Crossed out", "~", "a end"), ("Added above", "^", "a the ho[us]e is end"))
+  tab = first_visit()
+  tab.type(editor(), "a ")
+  tab.click(button)
+  keep_typing(tab, "the ho..e")
+  tab.press("ctrl+1")
+  keep_typing(tab, " is")
+  tab.click(button)
+  keep_typing(tab, " end")
+  expect tab.value(editor()) == "a {sign}the ho[us]e is{sign} end" and paragraphs(tab) == [reading]
+}
+
 test "a guess in this letter or another, and another writer's word, are never offered" {
   tab = first_visit()
   for typed in ["fl..r", "a.ch.r", "z[e]bra z.bra"] {
