@@ -1,5 +1,7 @@
 import ../helpers { typed_from }
 import ../letters/letter { Letter }
+import ../text/marking { pen_at }
+import ../text/marks { Mark }
 import ../text/notation { parse }
 import ../text/pairing { stray_signs }
 import ../text/rewrite { rewritten }
@@ -450,5 +452,55 @@ test "making, changing or taking back a guess changes no meaning that's given or
     }
 
     expect remembered(in_tray(text, number, none) else panic("refused")) == before
+  }
+}
+
+const nestings: List<(Text, Text)> = [
+  ("", ""),
+  ("~", "~"),
+  ("^", "^"),
+  ("\{", "}"),
+  ("~a ", " b~"),
+  ("", "|n|"),
+  ("", "^^"),
+  ("", "~b~"),
+]
+
+test "after a guess, the caret is in the marks that it was in, and ready to step out of them" (
+  layers: List<u8>,
+  kind: u8,
+  ending: u8,
+) {
+  var source = typed_from(["ho..e", "ho..", "·ome", "ho[p]e", "ho[p]⟪··⟫", "a.\{Bc}"], [kind])
+    + typed_from(["", "", "<>", "<home>"], [ending])
+  for pick in Set.of(layers.first_items(3).map(it => it % nestings.size)) {
+    source = nestings[pick].0 + source + nestings[pick].1
+  }
+
+  source += typed_from(["", " a", "<home> a", ",~a.~"], [ending / 4])
+  glyphs = parse(source)
+  query = queries.queries_in(glyphs, words_in(source)).last_where(it => it.word.places.size > 1)
+    else return
+  guess = own_guess(query.word, each("home", "me", "homeb")) else return
+  wanted = with_guess(glyphs, query.word, guess)
+  last = query.word.glyphs(wanted).last() else panic("an empty word")
+  if not pairing.strays(source).is_empty() { return }
+
+  for caret in notation.typed_in(source).map(token => token.end()).filter(it => it > query.start) {
+    change = queries.with_guess_changed(source, query, wanted, caret) else panic("refused")
+    (was, now) = (pen_at(source, caret), pen_at(change.text, change.caret))
+    expect now.is_meaning == was.is_meaning and not (now.is_supplied or now.is_seen)
+    for mark in [Mark.crossed, Mark.added, Mark.doubtful] {
+      if was.has(mark) and last.pen.has(mark) { expect now.has(mark) }
+      if caret >= query.end and mark is not :doubtful { expect now.has(mark) == was.has(mark) }
+    }
+
+    // The buttons step out of a mark only if its sign comes next.
+    for sign in ["~", "^", ">"] {
+      is_at_end = caret >= query.end and not (was.is_supplied or was.is_seen or was.is_doubtful)
+      if is_at_end and source[caret..].starts_with(sign) {
+        expect change.text[change.caret..].starts_with(sign)
+      }
+    }
   }
 }

@@ -15,7 +15,8 @@ pub const most_shown = 6
 // `follows_alike` says that the writer has used it after the same word before.
 pub data Suggestion { entry: Entry, steps: List<Step>, divided: List<Step>, follows_alike: Bool }
 
-// The best words for `seen`, which is split at `breaks`, and comes after the word whose key is `follows`.
+// The best words for `seen`, which is split at `breaks`, and comes after the word whose key is
+// `follows`.
 pub fn suggest(seen: [Seen], breaks: [Int], follows: Text?, known: [Entry]) -> List<Suggestion> {
   claim every suggestion in result {
     fits(seen, suggestion.entry.key)
@@ -44,7 +45,13 @@ pub fn candidates(seen: [Seen], known: [Entry]) -> List<Entry> {
   known.filter(entry => fit.any_fit(seen, entry.key) is not none)
 }
 
-fn within(budget: Int, seen: [Seen], breaks: [Int], follows: Text?, known: [Entry]) -> List<Suggestion> {
+fn within(
+  budget: Int,
+  seen: [Seen],
+  breaks: [Int],
+  follows: Text?,
+  known: [Entry],
+) -> List<Suggestion> {
   claim every suggestion in result {
     fits(seen, suggestion.entry.key)
       and is_aligned(seen, suggestion.entry.key, suggestion.steps)
@@ -84,7 +91,12 @@ pub proof fn suggestions_rest_on_evidence(
   spec all_words = words_of(traces_of(notation.parse(open.text)))
   spec own =
     candidates(seen, evidence.own_vocabulary(open.id, all_words, pairing.strays(open.text)))
-  claim every suggestion in suggest(seen, breaks, follows, evidence.joined(vocabulary(others), own)) {
+  claim every suggestion in suggest(
+    seen,
+    breaks,
+    follows,
+    evidence.joined(vocabulary(others), own),
+  ) {
     suggestion.entry.sightings.size > 0 and every sighting in suggestion.entry.sightings {
       (if sighting.letter_id == open.id {
         is_attested(sighting, [open])

@@ -11,6 +11,13 @@ pub data Selection { start: Int = 0, end: Int = 0 }
 // Works as Bold does in a word processor. It marks or unmarks a selection, and with none it begins
 // a mark to type into, or steps out of the one that's being typed.
 pub fn toggled(source: Str, selection: Selection, mark: Mark) -> Edit? {
+  // What's typed in a meaning isn't the writer's, so the caret is never taken into one.
+  claim if mark is not :meaning
+      and result is some(change)
+      and pen_at(change.text, change.caret).is_meaning {
+    is_in_meaning(source, selection)
+  }
+
   glyphs = parse(source)
   selected = glyph_range(glyphs, selection)
   if selected is some((from, to)) {
@@ -39,6 +46,11 @@ fn glyph_range(glyphs: [Glyph], selection: Selection) -> (Int, Int)? {
   (first, last + 1 + (rest.find_where(glyph => not glyph.is_replaced()) else rest.size))
 }
 
+fn is_in_meaning(source: Str, selection: Selection) -> Bool {
+  pen_at(source, selection.end).is_meaning
+    and parse(source).all(glyph => glyph.pen.is_meaning or not is_picked(glyph, selection))
+}
+
 fn is_picked(glyph: Glyph, selection: Selection) -> Bool {
   selection.start <= glyph.token.at < selection.end and not glyph.char().is_space()
 }
@@ -49,7 +61,7 @@ fn marked(glyphs: [Glyph], from: Int, to: Int, mark: Mark, is_marked: Bool) -> L
   changed
 }
 
-fn pen_at(source: Str, caret: Int) -> Pen {
+pub fn pen_at(source: Str, caret: Int) -> Pen {
   var pen = Pen {}
   for token in typed_in(source) {
     if token.is_mark() and token.at < caret { pen = pen.after(token.char) }

@@ -149,6 +149,7 @@ const pieces: List<Text> = [
   "]",
   "<",
   ">",
+  "a<b>",
   "⟪",
   "⟫",
   "|",
@@ -182,6 +183,7 @@ test "marking any stretch of any text changes that mark and nothing else" (
     return
   }
 
+  expect pen_at(source, start).is_meaning or not pen_at(change.text, change.caret).is_meaning
   expect stray_signs(change.text, except: mark) == strays
   expect asides_of(change.text) == asides_of(source)
   expect parse(change.text).map(glyph => (glyph.char(), glyph.pen.having(mark, false)))

@@ -29,8 +29,7 @@ pub fn room_at(source: Str, caret: Int) -> Room {
 
   // A stop or a colon is inside the word if there's a letter after it.
   tail = next + (page[next..end].find_last_where(is_letter) else -1) + 1
-  stop = tail
-    + (page[tail..end].find_where(glyph => glyph.char() is '.' | ':') else (end - tail))
+  stop = tail + (page[tail..end].find_where(glyph => glyph.char() is '.' | ':') else (end - tail))
   at = page.get(stop)?.token.at else source.size
   if stop == end or page[stop].char() == ':' { return :free(at, none) }
 
