@@ -32,6 +32,11 @@ The tray writes the unread and doubtful letters that a guess replaces between `�
 - Brackets with no `⟪ ⟫` after them, such as those typed by hand or in a letter that was saved earlier, don't say what was seen. Each supplied letter stands for one unread letter, so taking back `b[ett]er` gives `b···er`.
 - A guess that's edited by hand is read as it then stands. If `⟪ ⟫` still follow its brackets, it stands for what's in them, and deleting the guess shows those letters again. If not, it's as if it had been typed by hand.
 
+### The caret
+
+- Marking a selection leaves the caret after it, and after any meaning that follows, unless the selection was in that meaning.
+- After a guess, the caret is at the word's end, or where it was if the typing had gone on. It stays in any crossing-out, addition or doubt that it was in and that still reaches the word's end. It's never left inside the guess's own brackets, and it passes a meaning that it wasn't in.
+
 ### A guess at a split word
 
 The reading version joins two lines by what was seen there, and never by what was guessed. So a guess reads whole, with the spaces, punctuation and paragraphs round it as they were, even a saved one that has nothing on its second line.
@@ -166,6 +171,10 @@ The rule has limits:
 - Proved: of the uses that were found for an abbreviation, the meaning that's chosen has more than any other, and one is chosen whenever there is such a meaning.
 - Only tested: finding those uses, which abbreviations are the same, that the chosen meaning is then filled in, and Undo.
 - Only tested: where the `<…>` goes, and that a word which has a meaning gets no second one.
+
+**The caret isn't left in the wrong mark.**
+- Checked on every call: marking leaves the caret outside every meaning, unless the selection was in one.
+- Only tested: where the caret is after a guess.
 
 **A letter and its copies count as one.**
 - Proved: the other letters that are searched for a word never include the open letter's original or any of its copies, nor two letters with the same original. A copy is searched only if its original and every earlier copy have gone. No other letter by the writer is left out.

@@ -97,6 +97,8 @@ test "a note or a page turn stays between the letters that it was typed between"
   expect guessed("ho|a|..|b|e|c|", "home") == "ho|a|[m]⟪··⟫|b|e|c|"
   expect guessed("ho·-\n # \n |a ..|\n.e", "horse") == "ho[r]-\n # \n |a ..|\n[s]e"
   expect guessed("ho·-\n|a| # |b|\n.e", "horse") == "ho[r]-\n|a| # |b|\n[s]e"
+  expect guessed("[m]o|a|⟪·⟫ b", "mom") == "[m]o|a|[m] b"
+  expect guessed("[a]⟪·⟫o|a|[b]⟪··⟫", "aomm") == "[a]o|a|[mm]"
   expect taken_back("ho[r|blot|s]e") == "ho·|blot|·e"
   expect taken_back("ho[m|a|m]|b|⟪·|c|·⟫e") == "ho|a||b|·|c|·e"
 }
@@ -455,6 +457,33 @@ test "making, changing or taking back a guess changes no meaning that's given or
   }
 }
 
+// A "*" is the caret.
+fn caret_after_guess(shown: Str, typed: Str) -> Text {
+  (source, caret) = (shown.replace("*", ""), shown.find('*') else panic("no caret"))
+  query = queries.queries_in(parse(source), words_in(source))
+      .first_where(it => it.word.places.size > 1)
+    else panic("no word")
+  guess = own_guess(query.word, typed) else panic("it doesn't fit")
+  wanted = with_guess(parse(source), query.word, guess)
+  change = queries.with_guess_changed(source, query, wanted, caret) else panic("refused")
+  "{change.text[..change.caret]}*{change.text[change.caret..]}"
+}
+
+test "the caret leaves a mark that no longer reaches the word's end, and passes a meaning" {
+  (before, after) = each(
+    (`{a ho..e*} b`, `{a ho}[m]⟪··⟫{e*} b`),
+    (`{a ho..*} b`, `{a ho}[me]* b`),
+    ("^h*^o.. b", "^h^o[me]* b"),
+    ("^~ho..~*^ b", "^~ho[me]~*^ b"),
+    ("ho[p*e] b", "ho[me]* b"),
+    ("*ho..<house> b", "ho[me]<house>* b"),
+    ("ho..*<house> b", "ho[me]<house>* b"),
+    ("ho..<*> b", "ho[me]<*> b"),
+  )
+
+  expect caret_after_guess(before, "home") == after
+}
+
 const nestings: List<(Text, Text)> = [
   ("", ""),
   ("~", "~"),
@@ -489,7 +518,8 @@ test "after a guess, the caret is in the marks that it was in, and ready to step
   for caret in notation.typed_in(source).map(token => token.end()).filter(it => it > query.start) {
     change = queries.with_guess_changed(source, query, wanted, caret) else panic("refused")
     (was, now) = (pen_at(source, caret), pen_at(change.text, change.caret))
-    expect now.is_meaning == was.is_meaning and not (now.is_supplied or now.is_seen)
+    expect now.is_meaning == (was.is_meaning and caret >= query.end)
+    expect not (now.is_supplied or now.is_seen)
     for mark in [Mark.crossed, Mark.added, Mark.doubtful] {
       if was.has(mark) and last.pen.has(mark) { expect now.has(mark) }
       if caret >= query.end and mark is not :doubtful { expect now.has(mark) == was.has(mark) }

@@ -1,4 +1,6 @@
 // The words of a letter that aren't certain, and which of them the caret is at.
+import ../text/marking { pen_at }
+import ../text/marks { Mark, Pen }
 import ../text/notation { Glyph }
 import ../text/rewrite { Edit, asides_sense, rewritten, sense }
 import ./evidence
@@ -53,20 +55,57 @@ pub fn previous_before(queries: [Query], at: Int) -> Query? {
   open.last_where(query => query.start < at) else open.last()
 }
 
-// Rewrites the query's word, and leaves the caret after it. If the typing has already gone on past
-// the word, the caret keeps its place there.
+// Rewrites the query's word, and leaves the caret after it, in the marks that it was in. If the
+// typing has already gone on past the word, the caret keeps its place there.
 pub fn with_word_changed(source: Str, query: Query, wanted: [Glyph], caret: Int) -> Edit? {
   claim if result is some(change) { notation.parse(change.text).map(sense) == wanted.map(sense) }
   claim if result is some(change) { asides_sense(change.text) == asides_sense(source) }
 
+  change = try rewritten(source, wanted, 0)
+  Edit { ..change, caret: caret_after(source, query, caret, change.text) }
+}
+
+// How much it matters to be in the right one.
+const marks_by_weight = [
+  Mark.meaning,
+  Mark.crossed,
+  Mark.added,
+  Mark.seen,
+  Mark.supplied,
+  Mark.doubtful,
+]
+
+// Where the caret goes once the query's word has been changed to give `text`. Of the places among
+// the signs there, it's the one that's most nearly in the marks that it was in.
+fn caret_after(source: Str, query: Query, caret: Int, text: Str) -> Int {
+  pen = pen_at(source, caret)
   following = notation.parse_with_asides(source).filter(glyph => glyph.token.at >= query.end)
-  change = try rewritten(source, wanted, wanted.size - following.count(glyph => glyph.is_writers()))
-  has_moved_on = following.first() is some(next) and caret > next.token.at
-  if has_moved_on {
-    Edit { ..change, caret: change.text.size - (source.size - caret) }
+  passed = notation.count_before(following, caret)
+  has_moved_on = passed > 0 or (caret > query.end and pen.is_meaning)
+
+  glyphs = notation.parse_with_asides(text)
+  next = glyphs.size - following.size + passed
+  start = glyphs[..next].last()?.token.end() else 0
+  end = glyphs[next..].first_where(
+    glyph => has_moved_on or (glyph.is_writers() and not glyph.pen.is_meaning)
+  )?.token.at else text.size
+  signs = notation.typed_in(text).filter(token => {
+    start <= token.at < end and (token.is_mark() or token.part is :note_closer)
+  })
+
+  // Typing doesn't go on inside the guess itself, or between a word and its meaning.
+  wanted = if has_moved_on {
+    pen
   } else {
-    change
+    Pen { ..pen, is_supplied: false, is_seen: false, is_meaning: false }
   }
+
+  places = signs.reversed().map(token => token.end()) + [start]
+  places.min_by(at => {
+    found = pen_at(text, at)
+    is_same_place = text[at..] == source[caret..] and not text[at..].starts_with("<")
+    (marks_by_weight.map(mark => found.has(mark) != wanted.has(mark)), not is_same_place)
+  }) else start
 }
 
 // The same, for a guess that's made or taken back. It's none if that could change a suggestion or a

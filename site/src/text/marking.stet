@@ -12,12 +12,30 @@ pub data Selection { start: Int = 0, end: Int = 0 }
 // a mark to type into, or steps out of the one that's being typed.
 pub fn toggled(source: Str, selection: Selection, mark: Mark) -> Edit? {
   // What's typed in a meaning isn't the writer's, so the caret is never taken into one.
-  claim if mark is not :meaning
-      and result is some(change)
-      and pen_at(change.text, change.caret).is_meaning {
+  claim if result is some(change) and pen_at(change.text, change.caret).is_meaning {
     is_in_meaning(source, selection)
   }
 
+  change = try with_mark_toggled(source, selection, mark)
+  if is_in_meaning(source, selection) { change } else { out_of_meaning(change) }
+}
+
+// Takes the caret past any meaning that it's in, or back before one that's never closed.
+fn out_of_meaning(take change: Edit) -> Edit {
+  claim not pen_at(result.text, result.caret).is_meaning
+
+  Edit { text, caret } = take change
+  if not pen_at(text, caret).is_meaning { return Edit { text, caret } }
+
+  next = parse(text).first_where(glyph => glyph.token.at >= caret and not glyph.pen.is_meaning)
+  openers = typed_in(text).filter(token => token.char == '<' and token.at < caret)
+  places = [next?.token.at else text.size].list() + openers.reversed().map(token => token.at)
+  outside = places.first_where(at => not pen_at(text, at).is_meaning)
+    else panic("no meaning is open before the first <")
+  Edit { text, caret: outside }
+}
+
+fn with_mark_toggled(source: Str, selection: Selection, mark: Mark) -> Edit? {
   glyphs = parse(source)
   selected = glyph_range(glyphs, selection)
   if selected is some((from, to)) {

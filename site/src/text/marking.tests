@@ -43,6 +43,14 @@ test "with the caret in the middle of a mark, that mark comes off" {
   expect toggle("~a~ ~sh|all not~ ~b~", :crossed) == "~a~ shall not| ~b~"
 }
 
+test "the caret goes past a meaning, unless it was in that" {
+  expect toggle("|yr|<your> son", :crossed) == "~yr~<your>| son"
+  expect toggle("~y|r~<your> son", :crossed) == "yr<your>| son"
+  expect toggle("|yr<yo|ur> son", :added) == "^yr<yo^ur>| son"
+  expect toggle("|yr|<your son", :crossed) == "~yr~|<your son"
+  expect toggle("yr<y|ou|r> son", :doubtful) == `yr<y{ou}|r> son`
+}
+
 test "a guess that's marked takes what was seen along with it" {
   expect toggle("ho[|m|]⟪··⟫e", :crossed) == "ho~[m]⟪··⟫~|e"
   expect toggle("|a ho[m]⟪··⟫e too|", :crossed) == "~a ho[m]⟪··⟫e too~|"
@@ -183,7 +191,9 @@ test "marking any stretch of any text changes that mark and nothing else" (
     return
   }
 
-  expect pen_at(source, start).is_meaning or not pen_at(change.text, change.caret).is_meaning
+  selected = glyphs.filter(glyph => start <= glyph.token.at < end and not glyph.char().is_space())
+  expect selected.all(glyph => glyph.pen.is_meaning)
+    or not pen_at(change.text, change.caret).is_meaning
   expect stray_signs(change.text, except: mark) == strays
   expect asides_of(change.text) == asides_of(source)
   expect parse(change.text).map(glyph => (glyph.char(), glyph.pen.having(mark, false)))

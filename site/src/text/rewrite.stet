@@ -46,13 +46,14 @@ pub fn rewritten(source: Str, wanted: [Glyph], caret_before: Int, marking: Mark?
   head = glyphs.common_prefix(wanted).size
   tail = glyphs[head..].common_suffix(wanted[head..]).size
 
-  // What a dot means depends on its neighbours, so the second try spells out every dot nearby.
+  // What a dot means depends on its neighbours, so the later tries spell out every dot nearby.
   wide_head = (glyphs[..head].find_last_where(it => is_out_of_reach(it, marking)) else -1) + 1
   wide_tail =
     tail - (glyphs.last_items(tail).find_where(it => is_out_of_reach(it, marking)) else tail)
-  for (kept_head, kept_tail, is_explicit) in [(head, tail, false), (wide_head, wide_tail, true)] {
+  tries = [(head, tail, false), (wide_head, tail, true), (wide_head, wide_tail, true)]
+  for (kept_head, kept_tail, is_explicit) in tries {
     middle = wanted[kept_head..wanted.size - kept_tail]
-    (start, end) = seams(source, glyphs, kept_head, glyphs.size - kept_tail, marking)
+    (start, end) = seams(source, glyphs, kept_head, glyphs.size - kept_tail, middle, marking)
     text = spliced(source, start, middle, end, marking, is_explicit)
     read_back = parse(text)
     keeps_strays = stray_signs(text, except: marking) == stray_signs(source, except: marking)
@@ -74,14 +75,40 @@ fn is_out_of_reach(glyph: Glyph, marking: Mark?) -> Bool {
 // A byte of a transcription, and the marks that are open there.
 data Spot { at: Int, pen: Pen }
 
-// The spots on either side of the glyphs in `from..to`. For the tray, that's past the end of any
-// meaning that comes before them.
-fn seams(source: Str, glyphs: [Glyph], from: Int, to: Int, marking: Mark?) -> (Spot, Spot) {
-  (start, end) = (spot_after(glyphs[..from]), spot_before(glyphs[to..], source))
-  if marking is not none { return (start, end) }
+// The spots on either side of the glyphs in `from..to`, which `middle` replaces. The tray only
+// changes what's doubtful, supplied or seen. So it leaves the end of a meaning before them as it
+// was typed, and the signs after them too, since the caret may be among those.
+fn seams(
+  source: Str,
+  glyphs: [Glyph],
+  from: Int,
+  to: Int,
+  middle: [Glyph],
+  marking: Mark?,
+) -> (Spot, Spot) {
+  (first, last) = (spot_after(glyphs[..from]), spot_before(glyphs[to..], source))
+  if marking is not none or not stray_signs(source).is_empty() { return (first, last) }
 
-  leading = spots_from(start, spot_before(glyphs[from..], source).at, source)
-  (leading.first_where(spot => not spot.pen.is_meaning) else start, end)
+  leading = spots_from(first, spot_before(glyphs[from..], source).at, source)
+  start = leading.first_where(spot => not spot.pen.is_meaning) else first
+
+  // A guess may be for a letter that's further on, past a note.
+  trailing = spots_from(spot_after(glyphs[..to]), last.at, source)
+    .filter(spot => spot.at >= start.at and spot.at > (middle.last()?.token.at else -1))
+  for i, spot in trailing {
+    is_before_mark = trailing.get(i + 1) is some(next) and opens_own_mark(spot.pen, next.pen)
+    if is_as_sure(spot.pen, last.pen) or is_before_mark { return (start, spot) }
+  }
+
+  (start, last)
+}
+
+fn opens_own_mark(before: Pen, after: Pen) -> Bool {
+  [Mark.crossed, Mark.added, Mark.meaning].any(mark => after.has(mark) and not before.has(mark))
+}
+
+fn is_as_sure(one: Pen, other: Pen) -> Bool {
+  [Mark.doubtful, Mark.supplied, Mark.seen].all(mark => one.has(mark) == other.has(mark))
 }
 
 fn spot_after(glyphs: [Glyph]) -> Spot {
@@ -136,7 +163,11 @@ fn spliced(
     }
   }
 
-  text.add(marks_between(pen, end.pen))
+  // The caret may be between the ends of a crossing-out and an addition, so those keep their order.
+  ends = marks_between(pen, end.pen)
+  is_addition_last =
+    (source[..end.at].find_last('^') else -1) > (source[..end.at].find_last('~') else -1)
+  text.add(if marking is none and is_addition_last { ends.replace("^~", "~^") } else { ends })
   text.add(source[end.at..])
   text
 }
