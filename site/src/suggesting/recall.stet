@@ -37,6 +37,7 @@ pub fn spelling_out(source: Str, caret: Int, others: [Letter]) -> Edit? {
 // A meaning is added at that byte, with the caret at its end, and nothing is taken out or changed.
 spec fn is_filled_in(change: Edit, source: Str, at: Int) -> Bool {
   meaning = change.text.bytes.slice(at + 1, change.caret) else return false
+  if not (0 <= at <= source.size) { return false }
   change.text.bytes == source.bytes[..at] + ['<'] + meaning + ['>'] + source.bytes[at..]
     and as_copied(change.text) == as_copied(source)
     and stray_signs(change.text) == stray_signs(source)

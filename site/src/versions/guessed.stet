@@ -4,7 +4,7 @@
 // guessed. Wherever the two would differ, that's settled here, before the lines are run together.
 import ../text/notation { Glyph, made_up }
 import ../text/traces { as_seen }
-import ./reading { begins_paragraph, is_space, is_split_word, keeps_hyphen, stands }
+import ./reading { begins_paragraph, is_blank, is_space, is_split_word, keeps_hyphen, stands }
 
 // What becomes of two lines when they're run together.
 type Join = apart | hyphenated | mended
@@ -14,7 +14,7 @@ pub fn with_guesses_in_place(glyphs: [Glyph]) -> List<Glyph> {
 
   // Only spacing, hyphens and what's crossed out are changed, and only if there's a guess.
   claim result.filter(stands) == shown.filter(stands)
-  claim every glyph in result { is_space(glyph) or glyph.pen.is_crossed or shown.has(glyph) }
+  claim every glyph in result { is_blank(glyph) or shown.has(glyph) }
   claim if glyphs.all(is_untouched) { result == glyphs }
   claim if glyphs.all(is_written) { result.all(is_written) }
   claim if glyphs.all(glyph => glyph.is_writers()) { result.all(glyph => glyph.is_writers()) }
@@ -23,33 +23,53 @@ pub fn with_guesses_in_place(glyphs: [Glyph]) -> List<Glyph> {
 
   var text = List<Glyph>(), blank = List<Glyph>()
   for i, glyph in glyphs {
+    invariant text.filter(stands) == glyphs[..i].filter(it => not it.is_replaced()).filter(stands)
+    invariant blank.all(is_blank) and every it in text { is_blank(it) or shown.has(it) }
+    invariant if glyphs.all(is_written) { text.all(is_written) and blank.all(is_written) }
+    invariant if glyphs.all(it => it.is_writers()) {
+      text.all(it => it.is_writers()) and blank.all(it => it.is_writers())
+    }
+
     if is_gap(glyph) {
       // A space in a guess that's crossed out mustn't part the letters on either side.
       if not glyph.is_replacement() { blank.push(unguessed(glyph)) }
       continue
     }
 
-    // What's crossed out inside a word mustn't seem to come after it, or between two words.
-    is_inside_word =
-      glyph.is_replaced() or is_space(glyph) or (text.last().map(is_space) else false)
-    if is_inside_word { blank.retain(is_space) }
-
-    if not blank.is_empty() {
-      join = settled_join(text, blank, glyphs[i..])
-      if join is some(:mended) { drop_hyphens(edit text) }
-      text.extend(if join is some(wanted) { spaced_for(wanted, blank, glyph) } else { blank })
-      blank.clear()
-    }
-
+    if not blank.is_empty() { add_gap(edit text, replace(edit blank, []), glyphs[i..]) }
     if not glyph.is_replaced() { text.push(glyph) }
   }
 
   text + blank
 }
 
+// Adds what's to be read of the `blank` that comes before `rest`.
+fn add_gap(edit text: List<Glyph>, take blank: List<Glyph>, rest: [Glyph]) {
+  proved require blank.all(is_blank)
+  claim text.filter(stands) == (old text).filter(stands)
+  claim every glyph in text {
+    (old text).has(glyph) or (old blank).has(glyph) or is_spacing(glyph)
+  }
+
+  // What's crossed out inside a word mustn't seem to come after it, or between two words.
+  next = rest[0]
+  is_inside_word = next.is_replaced() or is_space(next) or (text.last().map(is_space) else false)
+  if is_inside_word { blank.retain(is_space) }
+
+  join = settled_join(text, blank, rest)
+  if join is some(:mended) { drop_hyphens(edit text) }
+  gap = if join is some(wanted) { spaced_for(wanted, blank, next) } else { blank }
+  prove gap.filter(stands).is_empty()
+  text.extend(gap)
+}
+
+spec fn is_spacing(glyph: Glyph) -> Bool {
+  is_space(glyph) and is_written(glyph) and glyph.is_writers()
+}
+
 fn is_untouched(glyph: Glyph) -> Bool { not (glyph.pen.is_supplied or glyph.pen.is_seen) }
 
-pub spec fn is_written(glyph: Glyph) -> Bool { not glyph.pen.is_meaning }
+spec fn is_written(glyph: Glyph) -> Bool { not glyph.pen.is_meaning }
 
 fn is_guessed(glyph: Glyph) -> Bool { glyph.role() is :supplied and not glyph.pen.is_meaning }
 
@@ -104,6 +124,8 @@ fn drop_hyphens(edit text: List<Glyph>) {
 
 // Only one line break can split a word, so two that stay apart get either none or more.
 fn spaced_for(join: Join, blank: [Glyph], next: Glyph) -> List<Glyph> {
+  claim every glyph in result { blank.has(glyph) or is_spacing(glyph) }
+
   if join is not :apart { return blank.filter(glyph => not is_space(glyph)) }
   if begins_paragraph(blank) { return blank.list() + [made_up('\n', next)] }
   blank.map(glyph => if glyph.is_line_break() { made_up(' ', next) } else { glyph })

@@ -119,7 +119,7 @@ fn in_line(glyph: Glyph) -> Glyph {
 
 pub fn is_space(glyph: Glyph) -> Bool { glyph.char().is_space() }
 
-fn is_blank(glyph: Glyph) -> Bool { is_space(glyph) or glyph.pen.is_crossed }
+pub fn is_blank(glyph: Glyph) -> Bool { is_space(glyph) or glyph.pen.is_crossed }
 
 // Whether the glyph has to survive when the lines are run together.
 pub fn stands(glyph: Glyph) -> Bool { not is_blank(glyph) and glyph.char() != '-' }
