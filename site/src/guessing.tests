@@ -58,6 +58,23 @@ test "so does a longer guess of one's own, which can be changed for another" {
   expect line(tab, 6) == "Father has sold the old ho··e to Mr."
 }
 
+test "a guess at a split word is read whole, and one that's too short for its lines is refused" {
+  tab = first_visit()
+  tab.type(editor(), "my \{bro}-\n\{ther} is well")
+  supply(tab, "m")
+  expect tab.has_text(css(".tray [role=alert]"), "It needs a letter for each of its lines.")
+  supply(tab, "mother")
+  expect paragraphs(tab) == ["my [mo]ther is well"]
+  expect faithful_lines(tab) == ["my [mo]-", "ther is well"]
+  tab.click("Take back the guess")
+  expect tab.value(editor()) == "my \{bro}-\n\{ther} is well"
+
+  tab.type(editor(), "a warm, wa\{rr}-\n\{n} day")
+  take_offer(tab, "wa[rm]")
+  expect faithful_lines(tab) == ["a warm, wa[r]-", "[m] day"]
+  expect paragraphs(tab) == ["a warm, wa[rm] day"]
+}
+
 test "a guess is printed without the letters that it replaces" {
   tab = first_visit()
   tab.type(editor(), `at ho{rn}e`)

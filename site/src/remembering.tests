@@ -64,6 +64,20 @@ test "a restored copy doesn't break a tie" {
   expect after_pressing(tab, "ye<you> ye") == "ye<you> ye<>"
 }
 
+test "a selection before a stop gets the whole abbreviation's meaning, and a page stays turned" {
+  tab = first_visit()
+  write_letter(tab, "Abel", "To Tom", "Mr.<Mister> M[r].<Master> M[r].<Master>")
+  write_letter(tab, "Abel", "To Jane", "Mr. Hale")
+  tab.press("ctrl+home")
+  for _ in 0..2 { tab.press("shift+right") }
+  tab.click("Abbreviation")
+  expect tab.value(editor()) == "Mr.<Mister> Hale"
+
+  expect after_pressing(tab, "a\n# |verso|") == "a\n# |verso|"
+  expect tab.has_text(css("body"), "so it wasn't done.")
+  expect faithful_lines(tab) == ["⟨page 1⟩", "a", "⟨page 2⟩ ⟨verso⟩"]
+}
+
 test "the help explains it" {
   tab = first_visit()
   tab.click("Help")
