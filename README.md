@@ -61,7 +61,7 @@ When **Abbreviation** or its key makes room for a meaning, it fills in the one t
 Wherever the caret is in an abbreviation, or a selection ends, the meaning goes after its inner stops and colons, as in `w:ch<which>` and `a.m.<>`.
 - A last stop might end the sentence, so there's one rule. It's taken in if the caret or a meaning follows it, if the word has another stop, or if only the form with the stop has a meaning to fill in.
 - That has its limit. A press inside `Dr.` gives `Dr<>.` until `Dr.` has had a meaning, and one inside `P.S.` or `5.30.` takes in the stop even if it does end the sentence, which then has none in the reading version. A last colon is only taken in if the caret or a meaning follows it.
-- A word that has a meaning gets no second one, and the caret goes into the one that's there. That includes `p<per>haps`, so type `<` by hand if a word needs two. A figure, an unread letter or a correction straight after a meaning begins another word, as in `5s<shillings>6d`.
+- A word that has a meaning gets no second one, and the caret goes into the one that's there. That includes `p<per>haps`, and a word that runs on after a line-end hyphen, so type `<` by hand if a word needs two. A figure, an unread letter or a correction straight after a meaning begins another word, as in `5s<shillings>6d`.
 - A press that would change the line-for-line copy does nothing, and says so. That's one on a last line that turns the page, one after a backslash, and one that would close a stray `<` in front of more text, or take away a `<>` that decides how a dot is read.
 
 ### Pages and notes
@@ -118,6 +118,21 @@ The rule has limits:
 - A meaning doesn't reach back past a hyphen, or any other comma. In either exception, what's before that stays in front, so `10-12lbs<10-12 pounds>` has its "10-" twice. Type `10-12lbs<pounds>` instead. A fraction is a figure and an unread dot isn't, so the same goes for `1,000½lbs` and `1,0·0lbs`.
 - If a new paragraph begins inside a meaning, the exceptions go by the part before that.
 
+### Other limits
+
+These are the bugs and questions from [REVIEWS.md](REVIEWS.md) that remain, apart from the limits that are given with their rules. The first three are bugs.
+- A meaning inside a word cuts it in two for suggestions. So `p<per>haps` gives "haps" as a word and not "phaps", and `[a]p<per>son` gives a certain "son".
+- If a crossing-out follows an abbreviation directly, **Abbreviation** puts the meaning inside it, where it isn't read. So `yr~,~` becomes `yr~<your>,~`. Move the `~` by hand.
+- A suggestion loses the capitals inside a name, as in "Mc[d]onald". Supply your own guess instead. A doubtful small letter also makes its replacement small, so `{f}arah` is offered "[s]arah".
+- `re-` and then `cd` get "could" if `cd` has had that meaning and `recd` has had none. After `10-12lbs<10-12 pounds>`, `12lbs` gets "10-12 pounds".
+- A stop before raised letters is taken for an unread letter, as in `Mr.^s^`, and so is the one in `come |torn|." Pray`. Type `\.` instead.
+- Only `-` at a line's end splits a word. One that's split with `=`, or with a hyphen on both lines, isn't mended, and gives two words. `well-` and then `yr<your>` give the word "wellyr".
+- Crossing out only the second half of a split word joins the first half to the next word, so `hus-` and then `~band~ and` read "husand".
+- `yt<that>` reads "t[hat]", though the "t" on the page is the last one. `a, ~b~, c` reads "a,, c".
+- Letters whose writer is typed as "Unknown" or "?" are taken for one person's.
+- A mark's button takes the mark off, rather than stepping out, if another sign comes between the caret and its end. At the end of a `#` line, it stops the page from turning.
+- The tray refuses a guess of your own that has a sign in it, such as "Mrs." or "&c". One Ctrl+Z too many in **Your own guess** undoes typing in the transcription.
+
 ## The rules that it keeps
 
 **The line-for-line copy keeps every spelling and line break.**
@@ -133,11 +148,11 @@ The rule has limits:
 **The reading version loses nothing that the writer let stand.**
 - Proved: apart from spacing and notes, it has only what the writer let stand and what was supplied, with no letter surer than it was typed. It has all of that in order, apart from hyphens, the letters that a guess replaces, and the words that are spelled out.
 - Proved: each word that's spelled out has the whole of its meaning in its place, after any amount, apart from case, spacing and hyphens. A meaning is left out just when it's crossed out, or its word is, with or without the word's stops and colons.
-- Proved: a meaning replaces nothing from before a space, or before a dash, bracket, comma, "…" or quotation mark that stands. It may reach back past a full stop, `'`, `’`, a comma in a number or a hyphen that ends a line, so `end.Yr<Your>` loses its "end.". That it stops at a space with punctuation straight after it is only tested.
+- Proved: a meaning replaces nothing from before a space, or before a dash, bracket, comma, "…" or quotation mark that stands. It may reach back past a full stop, `'`, `’`, a comma in a number or a hyphen that ends a line, so `end.Yr<Your>` loses its "end.". That it stops at a space with punctuation straight after it is only tested. So is where it stops at a line's end beside a guess, though it's proved that two lines are only closed up there after a hyphen, or before a letter that the guess replaces.
 - Proved: every figure that the writer let stand is there, in order, unless a guess replaces it or it's in an ending such as `2nd<second>`. The same figure in a meaning counts. Setting an amount apart only adds spaces, none of them bracketed, and adds none to a letter that has no figure and no unread dot after a currency sign. The amount that's found in a word takes in every such dot.
 - Only tested: which characters are figures, which commas are in numbers, that no figure is read twice when a meaning repeats its number, that an amount keeps its other signs, doubts, dots and brackets, where its spaces go, and that the two exceptions under "Amounts" get no amount.
 - Only tested: that a meaning never swallows letters from the line before, unless it begins with them.
-- Only tested: which spaces and hyphens are kept, that two numbers aren't run into one, mending split words, and where paragraphs begin.
+- Only tested: which spaces and hyphens are kept, that two numbers aren't run into one unless the second is supplied, mending split words, and where paragraphs begin.
 
 **A suggestion always fits the letters marked as certain.**
 - Proved: each certain letter is matched by the same letter in its place, and each uncertain stretch by at least one letter. So "rn" may be taken for "m" only where it's doubtful or unread. The same goes for a guess of your own that's entered in the tray. Case, the long s and the curl of an apostrophe are ignored.
@@ -149,7 +164,7 @@ The rule has limits:
 **Earlier guesses never count as evidence, in the open letter or any other, and no use of a word is counted twice.**
 - Proved: every suggested word is in the open letter or another by the same writer, with none of its letters supplied, doubtful or unread, and the same is true of each use that's counted. The open letter has just the uses that it would as another letter. Swapping a letter's guessed characters for any others changes neither the words found in it nor which of them count.
 - Proved: only whole words count, unless a meaning is inside one. So "ho" from `ho[us]e` doesn't. A word takes in the letters that run on from it: directly, over an apostrophe, past a crossing-out with no space in it, or after a hyphen that ends a line, unless the next is a capital or a figure.
-- Not kept today: a meaning inside a word cuts it in two, so `p<per>haps` gives "haps" as a word. See [REVIEWS.md](REVIEWS.md).
+- Not kept today: a meaning inside a word cuts it in two, so `p<per>haps` gives "haps" as a word.
 - Proved: no letter is left out of the words. A transcription's evidence is all of its words that stand and are certain, or none if it has a stray mark.
 - Proved: a word's count has each use that was found for it just once, and joining the open letter's words to the rest repeats none. The open letter is never among the others.
 - Checked on every call: marking a stretch or changing a word in the tray leaves every other stray mark stray, so `hous]e` doesn't turn into a certain "house".
@@ -202,14 +217,14 @@ The proofs stop where the page begins. None covers how the lines are drawn or pr
 - Doubtful letters that a suggestion agrees with stay doubtful. Those that it replaces become supplied.
 - Any `⟪` or `⟫` in a letter or a backup from before they were signs is the writer's own, and is given a backslash when that's opened.
 - A letter with a mark that's never closed, or never opened, gives no evidence, and its Copy, Download and Print are off until that's mended. The browser's own Print gives only a line that says which mark it is. Marking a stretch or changing a word in the tray is refused if it would write over such a mark or close it, unless that's the mark that is being put on or taken off.
-- The reading version starts a paragraph at an empty or indented line. It drops a hyphen that splits a word over two lines, unless that's typed as `\-` or the next line starts with a figure, as in "5-6". Before a capital, it's a dash, and keeps its spacing too. A word isn't mended over a line that has only crossed-out letters and a hyphen.
+- The reading version starts a paragraph at an empty or indented line. It drops a hyphen that splits a word over two lines, unless that's typed as `\-` or the next line starts with a figure that was seen, as in "5-6". Before a capital, it's a dash, and keeps its spacing too. A word isn't mended over a line that has only crossed-out letters and a hyphen.
 - A saved letter that can't be read, because it's damaged or comes from a newer version of the page, isn't shown or backed up. The page says so, and never writes over it.
 - Undo goes back only as far as when the letter was opened, or last changed in another tab.
 - If two tabs change one letter at the same moment, the later save wins.
 
 ## The code
 
-In site/src, `text/` reads and rewrites the notation, sets notes and page turns aside, and says which letters join up, `versions/` makes the two versions, `suggesting/` finds evidence, fits words and recalls meanings, and `letters/` has the saved type, backups, copies and samples. None of those has a var or a view, and the longer proofs are in a `proofs/` beside their code. `state/` and `views/` are the page.
+In site/src, `text/` reads and rewrites the notation, sets notes and page turns aside, says which letters join up and finds where a meaning goes, `versions/` makes the two versions, `suggesting/` finds evidence, fits words and recalls meanings, and `letters/` has the saved type, backups, copies and samples. None of those has a var or a view, and the longer proofs are in a `proofs/` beside their code. `state/` and `views/` are the page.
 
 It uses Stet's look, panes, tree view, data table, tabs, combobox, dialogs, toasts, tooltips, file button, undo and icons. Three parts that might have fitted are left out:
 - code_view's `CodeField` colors only programming languages, and doesn't wrap lines. The editor is a textarea over a colored copy of its text instead.
