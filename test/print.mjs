@@ -166,5 +166,9 @@ try {
   chromium.kill();
   await ended;
   server.close();
-  fs.rmSync(profile, { recursive: true, force: true, maxRetries: 10 });
+
+  // Chromium's other processes may go on writing there for a moment.
+  await until("the profile to go", () => {
+    return fs.promises.rm(profile, { recursive: true, force: true }).then(() => true, () => false);
+  });
 }
