@@ -69,10 +69,12 @@ async function attach(prefix) {
   return (await send("Target.attachToTarget", { targetId: target.targetId, flatten: true }))?.sessionId;
 }
 
+// The answer is undefined if the code throws, as it does while what it looks for isn't there yet.
 async function run(session, code, ...args) {
   const expression = `(${code})(...${JSON.stringify(args)})`;
   const options = { expression, awaitPromise: true, returnByValue: true };
-  return (await send("Runtime.evaluate", options, session))?.result.value;
+  const answer = await send("Runtime.evaluate", options, session);
+  return answer?.exceptionDetails ? undefined : answer?.result.value;
 }
 
 async function click(page, label) {
