@@ -24,7 +24,17 @@ test "a name on one page is offered on another, whether or not the writer is nam
   expect listed_words(tab) == ["from 1 1", "of 1 1", "Trevanion 1 1"]
 }
 
-test "it isn't if it was guessed, doubted, crossed out or only noted" {
+test "with no writer named, Writer's words has the letter's own, and says how to get more" {
+  tab = first_visit()
+  write_letter(tab, "", "", "house house ho..e")
+  expect listed_words(tab) == ["house 2 1"]
+  tab.click("Writer's words")
+  expect tab.is_visible(
+    "Name this letter's writer, and the words from their other letters will be listed here too."
+  )
+}
+
+test "a name isn't offered if it was guessed, doubted, crossed out or only noted" {
   tab = first_visit()
   write_letter(tab, "Mary", "To Tom", "")
   for name in ["Tre[van]ion", `Tre{v}anion`, "~Trevanion~", "|Trevanion|"] {

@@ -74,8 +74,20 @@ test "a selection before a stop gets the whole abbreviation's meaning, and a pag
   expect tab.value(editor()) == "Mr.<Mister> Hale"
 
   expect after_pressing(tab, "a\n# |verso|") == "a\n# |verso|"
-  expect tab.has_text(css("body"), "so it wasn't done.")
+  expect tab.has_text(
+    css("body"),
+    "That would have changed the letters round it, so it wasn't done.",
+  )
   expect faithful_lines(tab) == ["⟨page 1⟩", "a", "⟨page 2⟩ ⟨verso⟩"]
+}
+
+test "a press that would close a stray < in front of more text is refused, and says why" {
+  tab = first_visit()
+  tab.type(editor(), "yr<your son")
+  for _ in 0..4 { tab.press("left") }
+  tab.click("Abbreviation")
+  expect tab.value(editor()) == "yr<your son"
+  expect tab.has_text(css("body"), "The < on line 1 is never closed. Mend that first.")
 }
 
 test "the help explains it" {

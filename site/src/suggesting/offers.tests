@@ -40,6 +40,11 @@ test "a word that's split over a page turn is quoted whole, from where it starts
   expect offers_for(each("b.ndry", "bl.t", "co.er"), other).is_empty()
 }
 
+test "a word that's split with = is two words" {
+  expect offers_for("b.nd", "hus=\nband").map(offer => said(offer.word)) == ["b[a]nd"]
+  expect offers_for("hu..and", "hus=\nband").is_empty()
+}
+
 test "a word that's too short to leave a letter on each line isn't offered" {
   expect offers_for("\{r}-\n\{n}", "m rn").map(offer => said(offer.word)) == ["rn"]
   expect offers_for("a wa\{rr}-\n\{n}", "warm").map(offer => said(offer.word)) == ["wa[rm]"]

@@ -1,4 +1,5 @@
 import ../helpers { typed_from }
+import ../versions/exports { Kind }
 import ../versions/plain_text { plain_text }
 
 // A "*" is the caret, which is at the end if there's none.
@@ -58,6 +59,15 @@ test "a last stop is taken in if the caret follows it, or only that form has a m
   expect pressed("M*r. Hale", ["Mr.<Mister> Mr<Master>"]) == "Mr<Master*>. Hale"
   expect pressed("*w:ch. Then", [stopped]) == "w:ch<which*>. Then"
   expect pressed("N*o: 5", ["No:<Number>"]) == "No<*>: 5"
+}
+
+test "the limits of the rules are as the README gives them" {
+  expect pressed("at 5*.30. Then", []) == "at 5.30.<*> Then"
+  for kind in Kind.all {
+    expect plain_text(kind.of_letter(parse_with_asides("at 5.30.<> Then"))) == "at 5.30. Then"
+  }
+
+  expect pressed("12lbs", ["10-12lbs<10-12 pounds>"]) == "12lbs<10-12 pounds*>"
 }
 
 test "a word that has a meaning gets no second one, and the caret goes into that" {

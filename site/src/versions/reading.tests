@@ -43,6 +43,14 @@ test "two numbers aren't run into one" {
     == "in 5-6 days, 1846-47, 10-12 [pound]s"
 }
 
+test "a supplied figure is mended as a letter is, unless the hyphen is escaped" {
+  expect read_out("in 18-\n[47] or") == "in 18[47] or" and read_out("1846\\-\n[47]") == "1846-[47]"
+}
+
+test "only one hyphen, at the line's end, splits a word" {
+  expect read_out("hus=\nband wea-\n-ther") == "hus= band wea- -ther"
+}
+
 test "a dash at the end of a line isn't taken for a split word" {
   expect read_out("Sir-\nI write -\nin haste-\n\nand so") == "Sir- I write - in haste-\n\nand so"
 }
@@ -162,6 +170,8 @@ test "the limits of the rules are as the README gives them" {
     == "1,[1,]000½[ pound]s 1,000½ [pound]s"
   expect read_out("'yr<your> 'yr<'your>") == "y[ou]r 'y[ou]r"
   expect read_out("end.Yr<Your> end. Yr<Your>") == "Y[ou]r end. Y[ou]r"
+  expect read_out("Mr.^s^ Hale") == "Mr·s Hale" and read_out(`Mr\.^s^ Hale`) == "Mr.s Hale"
+  expect read_out("a, ~b~, c") == "a,, c" and read_out("yt<that>") == "t[hat]"
 }
 
 test "a crossed-out abbreviation takes its meaning with it" {

@@ -1,6 +1,6 @@
 import test_tabs { BrowserTab, css }
 import ../helpers {
-  editor, faithful_lines, first_visit, keep_typing, offered, paragraphs, take_offer,
+  editor, faithful_lines, first_visit, keep_typing, offered, paragraphs, take_offer, write_letter,
 }
 
 with test_tabs
@@ -41,6 +41,28 @@ test "a suggestion that's taken is bracketed in both versions, and can be change
   tab.click("Undo")
   tab.click("Undo")
   expect tab.value(editor()).contains("old ho[rs]e to")
+}
+
+test "an offer is marked As typed only if taking it would change nothing" {
+  tab = first_visit()
+  write_letter(tab, "Abel", "To Tom", "home")
+  write_letter(tab, "Abel", "To Jane", `ho{m}e`)
+  expect offered(tab) == ["home"] and tab.texts(css(".in-place")) == ["As typed"]
+  tab.type(editor(), `ho{rn}e`)
+  expect offered(tab) == ["ho[m]e"] and tab.count(css(".in-place")) == 0
+  take_offer(tab, "ho[m]e")
+  expect tab.value(editor()) == "ho[m]⟪rn⟫e" and tab.texts(css(".in-place")) == ["As typed"]
+}
+
+test "with no writer named, the tray says why nothing is offered" {
+  advice = "Name the writer above, and their other letters will be searched."
+  tab = first_visit()
+  write_letter(tab, "", "", "ho..e")
+  expect tab.is_visible("No word that's certain in this letter fits this one. {advice}")
+  tab.type(editor(), "house ho..e ~x")
+  for _ in 0..3 { tab.press("left") }
+  expect offered(tab) == []
+  expect tab.is_visible("This letter isn't searched while it has a stray mark. {advice}")
 }
 
 test "a whole letter can be worked through from the keyboard" {
