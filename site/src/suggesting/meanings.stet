@@ -1,7 +1,8 @@
 // The meanings that a letter's abbreviations have been given.
-import ../text/joins { comes_before_word, starts_afresh, with_possible_numbers_joined }
+import ../text/joins { comes_before_word, starts_afresh }
 import ../text/marks { Mark }
 import ../text/notation { Glyph, Token, count_before, text_of }
+import ../text/numbers { with_possible_numbers_joined }
 import ../text/pairing
 import ../text/traces { trace_of, without_guesses }
 import ../versions/reading { running_text }

@@ -4,7 +4,7 @@
 // lie between those of the other.
 import unicode
 import ./notation { Glyph, is_numeral }
-import ./traces { Trace, trace_of }
+import ./traces { Trace }
 
 // Whether the letter `next` carries on the word of the letter that's just before `between`.
 pub fn is_same_word(between: [Trace], next: Trace) -> Bool {
@@ -12,7 +12,8 @@ pub fn is_same_word(between: [Trace], next: Trace) -> Bool {
   claim if result { could_be_inside_word(between, next.is_crossed) }
 
   if between.any(trace => trace.ink is :line_break) and starts_afresh(next) { return false }
-  is_unbroken(between, next) or (not next.is_crossed and is_link(between.filter(stands), next))
+  is_unbroken(between, next)
+    or (not next.is_crossed and is_link(between.filter(is_left_to_read), next))
 }
 
 // Whether a reader, who passes over what's crossed out, would go straight on to the letter `next`.
@@ -42,9 +43,9 @@ pub spec fn could_be_inside_word(between: [Trace], is_crossed: Bool) -> Bool {
 }
 
 // The reading version closes up whatever is crossed out, unless there's a space in it.
-fn stands(trace: Trace) -> Bool { not trace.is_crossed or is_blank(trace) }
+fn is_left_to_read(trace: Trace) -> Bool { not trace.is_crossed or is_whitespace(trace) }
 
-fn is_blank(trace: Trace) -> Bool { trace.ink is :space | :line_break }
+fn is_whitespace(trace: Trace) -> Bool { trace.ink is :space | :line_break }
 
 // Whether it was all written as one word, before anything was crossed out.
 fn is_unbroken(between: [Trace], next: Trace) -> Bool {
@@ -70,7 +71,7 @@ fn is_link(gap: [Trace], next: Trace) -> Bool {
   first = gap.first() else return true
   match first.ink {
     :apostrophe(_) => gap.size == 1
-    :hyphen => gap[1..].all(is_blank)
+    :hyphen => gap[1..].all(is_whitespace)
       and gap.count(trace => trace.ink is :line_break) == 1
       and not starts_afresh(next)
     else => false
@@ -94,52 +95,3 @@ pub fn comes_before_word(glyph: Glyph) -> Bool {
       or (char == ',' and not glyph.is_in_number)
   }
 }
-
-// Makes each comma such as the one in "1,000" a part of its number.
-pub fn with_numbers_joined(glyphs: [Glyph]) -> List<Glyph> {
-  claim result.size == glyphs.size
-  claim every at, glyph in glyphs {
-    result[at] == Glyph { ..glyph, is_in_number: result[at].is_in_number }
-  }
-
-  claim every at, glyph in result { glyph.is_in_number == parts_thousands(glyphs, at) }
-
-  List.filled_by(glyphs.size, at => Glyph {
-    ..glyphs[at],
-    is_in_number: parts_thousands(glyphs, at),
-  })
-}
-
-// Whether a reader finds a comma at `at`, with a figure before it and exactly three after it.
-fn parts_thousands(glyphs: [Glyph], at: Int) -> Bool {
-  if glyphs[at].char() != ',' or not is_read(glyphs[at]) { return false }
-  before = glyphs[..at].last_where(is_read) else return false
-  after = glyphs[at + 1..]
-  end = after.find_where(glyph => is_read(glyph) and not is_own_figure(glyph)) else after.size
-  is_own_figure(before) and after[..end].count(is_read) == 3
-}
-
-// Does that for each comma that any guess could make so, in a text that has no guesses.
-pub fn with_possible_numbers_joined(glyphs: [Glyph]) -> List<Glyph> {
-  List.filled_by(glyphs.size, at => Glyph {
-    ..glyphs[at],
-    is_in_number: could_part_thousands(glyphs, at),
-  })
-}
-
-fn could_part_thousands(glyphs: [Glyph], at: Int) -> Bool {
-  if glyphs[at].char() != ',' or not is_read(glyphs[at]) { return false }
-  before = glyphs[..at].last_where(is_read) else return false
-  after = glyphs[at + 1..]
-  end = after.find_where(glyph => is_read(glyph) and not could_be_figure(glyph)) else after.size
-  group = after[..end].filter(is_read)
-  could_be_figure(before) and (group.size == 3 or group.any(it => trace_of(it).is_uncertain()))
-}
-
-fn could_be_figure(glyph: Glyph) -> Bool { is_own_figure(glyph) or trace_of(glyph).is_uncertain() }
-
-fn is_read(glyph: Glyph) -> Bool {
-  not glyph.is_replaced() and (not glyph.pen.is_crossed or glyph.char().is_space())
-}
-
-fn is_own_figure(glyph: Glyph) -> Bool { glyph.is_figure() and not glyph.pen.is_meaning }

@@ -38,7 +38,7 @@ pub type Role =
   | supplied  // A guess, or a part of what an abbreviation stands for.
 
 // One character of the letter, with the marks that it stands inside. A guess and the letters that
-// it replaces are `paired`. A comma is `in_number` once joins.with_numbers_joined finds it to be.
+// it replaces are `paired`. A comma is `in_number` once numbers.stet finds it to be.
 pub data Glyph {
   token: Token,
   pen: Pen = Pen {},
@@ -117,6 +117,9 @@ pub fn Glyph.role(self) -> Role {
   if @pen.is_supplied or @pen.is_meaning { return :supplied }
   if @pen.is_doubtful or @pen.is_seen { :doubtful } else { :certain }
 }
+
+// A character of a guess. Those of a meaning are supplied too, but they aren't guesses.
+pub fn Glyph.is_guessed(self) -> Bool { @role() is :supplied and not @pen.is_meaning }
 
 // A letter that was seen, and that the versions show a guess in place of.
 pub fn Glyph.is_replaced(self) -> Bool {

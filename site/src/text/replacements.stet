@@ -51,7 +51,7 @@ spec fn leads_to(glyphs: [Glyph], guess: Int, seen: Int) -> Bool {
 }
 
 spec fn follows_guess(glyphs: [Glyph], at: Int) -> Bool {
-  1 <= at < glyphs.size and is_guessed(glyphs[at - 1]) and are_alike(glyphs[at - 1], glyphs[at])
+  1 <= at < glyphs.size and glyphs[at - 1].is_guessed() and are_alike(glyphs[at - 1], glyphs[at])
 }
 
 pub fn paired(take glyphs: List<Glyph>) -> List<Glyph> {
@@ -102,7 +102,7 @@ fn with_seen_paired(take glyphs: List<Glyph>) -> List<Glyph> {
 
     if not could_be_replaced(glyphs[i]) { continue }
     last = letter_before(glyphs[..i], glyphs[i]) else continue
-    if glyphs[last].is_paired or is_guessed(glyphs[last]) {
+    if glyphs[last].is_paired or glyphs[last].is_guessed() {
       proof has_guess_too(typed, last, i)
       glyphs[i].is_paired = true
     }
@@ -134,7 +134,7 @@ fn with_guesses_paired(take glyphs: List<Glyph>) -> List<Glyph> {
           or (at >= i - 1 and follows_guess(typed, at + 1) and glyphs[at + 1].is_paired))
     }
 
-    if glyphs[i].is_paired and is_guessed(glyphs[i - 1]) and are_alike(glyphs[i - 1], glyphs[i]) {
+    if glyphs[i].is_paired and glyphs[i - 1].is_guessed() and are_alike(glyphs[i - 1], glyphs[i]) {
       glyphs[i - 1].is_paired = true
     }
   }
@@ -145,8 +145,6 @@ fn with_guesses_paired(take glyphs: List<Glyph>) -> List<Glyph> {
 fn could_be_replaced(glyph: Glyph) -> Bool {
   glyph.pen.is_seen and glyph.role() is :unread | :doubtful and not glyph.char().is_space()
 }
-
-fn is_guessed(glyph: Glyph) -> Bool { glyph.role() is :supplied and not glyph.pen.is_meaning }
 
 // What's crossed out makes one word, and what stands makes another.
 fn are_alike(a: Glyph, b: Glyph) -> Bool { a.pen.is_crossed == b.pen.is_crossed }
@@ -162,7 +160,7 @@ fn letter_before(before: [Glyph], glyph: Glyph) -> Int? {
       }
   }
 
-  claim if before.last() is some(last) and is_guessed(last) and are_alike(last, glyph) {
+  claim if before.last() is some(last) and last.is_guessed() and are_alike(last, glyph) {
     result == before.size - 1
   }
 

@@ -1,7 +1,8 @@
 // Finds where the meaning of the word at the caret goes.
-import ./joins { comes_before_word, is_same_word, with_possible_numbers_joined }
+import ./joins { comes_before_word, is_same_word }
 import ./marks { Pen }
 import ./notation { Glyph, count_before, parse, typed_in }
+import ./numbers { with_possible_numbers_joined }
 import ./traces { Trace, trace_of, without_guesses }
 
 // A word's meaning either begins at that byte already, or would go `at` one. It could also go

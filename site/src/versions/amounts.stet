@@ -178,14 +178,14 @@ fn folded_without_stop(glyphs: [Glyph]) -> List<Char> {
   chars
 }
 
-// A comma between two figures, as in "£1,000", doesn't end the word.
+// No comma between two figures ends an amount, even one that parts no thousands, as in "£1,2".
 fn is_one_word(glyphs: [Glyph]) -> Bool {
   for at, glyph in glyphs {
-    is_in_number = glyph.char() == ','
+    is_between_figures = glyph.char() == ','
       and glyphs.slice(at - 1, at + 2) is some([before, _, after])
       and before.is_figure()
       and after.is_figure()
-    if comes_before_word(glyph) and not is_in_number { return false }
+    if comes_before_word(glyph) and not is_between_figures { return false }
   }
 
   true

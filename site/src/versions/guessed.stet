@@ -4,7 +4,8 @@
 // guessed. Wherever the two would differ, that's settled here, before the lines are run together.
 import ../text/notation { Glyph, made_up }
 import ../text/traces { as_seen }
-import ./reading { begins_paragraph, is_blank, is_space, is_split_word, keeps_hyphen, stands }
+import ./blanks { begins_paragraph, is_blank, is_space, stands }
+import ./reading { is_split_word, keeps_hyphen }
 
 // What becomes of two lines when they're run together.
 type Join = apart | hyphenated | mended
@@ -30,7 +31,7 @@ pub fn with_guesses_in_place(glyphs: [Glyph]) -> List<Glyph> {
       text.all(it => it.is_writers()) and blank.all(it => it.is_writers())
     }
 
-    if is_gap(glyph) {
+    if is_in_gap(glyph) {
       // A space in a guess that's crossed out mustn't part the letters on either side.
       if not glyph.is_replacement() { blank.push(unguessed(glyph)) }
       continue
@@ -71,15 +72,13 @@ fn is_untouched(glyph: Glyph) -> Bool { not (glyph.pen.is_supplied or glyph.pen.
 
 spec fn is_written(glyph: Glyph) -> Bool { not glyph.pen.is_meaning }
 
-fn is_guessed(glyph: Glyph) -> Bool { glyph.role() is :supplied and not glyph.pen.is_meaning }
-
 fn unguessed(glyph: Glyph) -> Glyph {
   if glyph.pen.is_meaning { glyph } else { as_seen(glyph) }
 }
 
 // A space that's guessed is a part of its word.
-fn is_gap(glyph: Glyph) -> Bool {
-  glyph.pen.is_crossed or (is_space(glyph) and not is_guessed(glyph))
+fn is_in_gap(glyph: Glyph) -> Bool {
+  glyph.pen.is_crossed or (is_space(glyph) and not glyph.is_guessed())
 }
 
 // How `before` and `rest` were joined as they were seen, unless they still read that way.
@@ -96,7 +95,7 @@ fn settled_join(before: [Glyph], blank: [Glyph], rest: [Glyph]) -> Join? {
     before[..before.size - 1].last_where(glyph => not glyph.pen.is_crossed or is_space(glyph))
 
   // A hyphen that was supplied by hand says for itself that the word was split.
-  if is_guessed(hyphen) and not hyphen.is_paired and not rest[0].is_replaced() { return none }
+  if hyphen.is_guessed() and not hyphen.is_paired and not rest[0].is_replaced() { return none }
 
   next_shown = rest.first_where(glyph => not glyph.is_replaced())
   next_seen = rest.first_where(glyph => not glyph.is_replacement())
@@ -108,7 +107,7 @@ fn settled_join(before: [Glyph], blank: [Glyph], rest: [Glyph]) -> Join? {
 
 fn join_of(letter: Glyph?, hyphen: Glyph, blank: [Glyph], next: Glyph?) -> Join {
   (some(last), some(first)) = (letter, next) else return :apart
-  if is_gap(first) or not is_split_word([last, hyphen], blank, first) { return :apart }
+  if is_in_gap(first) or not is_split_word([last, hyphen], blank, first) { return :apart }
   if keeps_hyphen(hyphen, first) { :hyphenated } else { :mended }
 }
 
@@ -117,7 +116,9 @@ fn drop_hyphens(edit text: List<Glyph>) {
   claim text.filter(stands) == (old text).filter(stands)
   claim every glyph in text { (old text).has(glyph) }
 
-  while text.last() is some(last) and not stands(last) and (is_gap(last) or not is_guessed(last)) {
+  while text.last() is some(last)
+      and not stands(last)
+      and (is_in_gap(last) or not last.is_guessed()) {
     _ = text.pop()
   }
 }

@@ -6,8 +6,9 @@ import unicode
 import ../text/joins { comes_before_word }
 import ../text/notation { Glyph, count_before, made_up }
 import ./aside_text { shown_for }
+import ./blanks { begins_paragraph, closes_up }
 import ./guessed { with_guesses_in_place }
-import ./reading { begins_abbreviation, begins_paragraph, reading_version, running_text }
+import ./reading { begins_abbreviation, reading_version, running_text }
 import ./version { Version }
 
 // The glyphs may have asides among them.
@@ -77,9 +78,11 @@ fn is_loose_punctuation(rest: [Glyph]) -> Bool {
   is_plain_space(rest.first_where(it => it.is_writers() and not is_closing(it)) else return true)
 }
 
+// The punctuation that a note never parts from its word. There's more of it than closes up after a
+// crossing-out, where the space that goes is the writer's own. One beside a note never was.
 fn is_closing(glyph: Glyph) -> Bool {
   glyph.role() is not :supplied
-    and glyph.char() is ',' | '.' | ';' | ':' | '!' | '?' | '…' | ')' | ']' | '”' | '»'
+    and (closes_up(glyph.char()) or glyph.char() is '…' | ']' | '”' | '»')
 }
 
 // Each note that isn't crossed out, as it's shown.
@@ -108,7 +111,7 @@ fn placed(notes: [List<Glyph>], text: [Glyph]) -> List<Placed> {
   for note in notes {
     at = note[0].token.at
     gap = max(gap, count_before(running, at))
-    while not is_gap(running, gap) { gap += 1 }
+    while not has_room_for_note(running, gap) { gap += 1 }
 
     last = running.get(gap - 1)?.token.at else at
     blank = lines[count_before(lines, min(last, at))..count_before(lines, at)]
@@ -124,7 +127,7 @@ fn placed(notes: [List<Glyph>], text: [Glyph]) -> List<Placed> {
 
 // Whether spaces before the glyph at `at` would part no word from its letters, its meaning or its
 // punctuation.
-fn is_gap(running: [Glyph], at: Int) -> Bool {
+fn has_room_for_note(running: [Glyph], at: Int) -> Bool {
   around = running.slice(at - 1, at + 1) else return true
   around.any(is_plain_space) or is_between_words(running[..at], running[at..])
 }
@@ -139,11 +142,11 @@ fn is_between_words(before: [Glyph], after: [Glyph]) -> Bool {
       or unicode.category(next.char()) is :open_punctuation | :initial_punctuation)
   if not (ends_word and begins_word) { return false }
 
-  // As in "1,000", "P.S." and "w:ch<which>".
-  is_in_number = letter.is_figure() and (next.is_figure() or next.is_unread)
-  is_in_initials = sign.char() == '.' and after.get(1)?.char() == '.'
-  is_in_abbreviation = not comes_before_word(sign) and begins_abbreviation(next, after[1..])
-  not (is_in_number or is_in_initials or is_in_abbreviation)
+  // As in "1,000" or "5.30", "P.S." and "w:ch<which>".
+  cuts_number = letter.is_figure() and (next.is_figure() or next.is_unread)
+  cuts_initials = sign.char() == '.' and after.get(1)?.char() == '.'
+  cuts_abbreviation = not comes_before_word(sign) and begins_abbreviation(next, after[1..])
+  not (cuts_number or cuts_initials or cuts_abbreviation)
 }
 
 // A hyphen may as well join two parts of one word.

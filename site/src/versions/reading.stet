@@ -1,10 +1,12 @@
 // The reading version, which says what the writer meant to say, in running paragraphs.
 import unicode
-import ../text/joins { comes_before_word, with_numbers_joined }
+import ../text/joins { comes_before_word }
 import ../text/marks { Pen }
 import ../text/notation { Glyph, made_up }
+import ../text/numbers { with_numbers_joined }
 import ./abbreviations { abbreviated, last_word, outside, spelling, with_meanings, without_orphans }
 import ./amounts { figures, has_in_order, ordinals }
+import ./blanks { begins_paragraph, closes_up, is_blank, is_space, stands }
 import ./dashes { starts_after_dashes }
 import ./guessed { with_guesses_in_place }
 import ./version { Version }
@@ -117,13 +119,6 @@ fn in_line(glyph: Glyph) -> Glyph {
   Glyph { ..glyph, pen: Pen { ..glyph.pen, is_added: false } }
 }
 
-pub fn is_space(glyph: Glyph) -> Bool { glyph.char().is_space() }
-
-pub fn is_blank(glyph: Glyph) -> Bool { is_space(glyph) or glyph.pen.is_crossed }
-
-// Whether the glyph has to survive when the lines are run together.
-pub fn stands(glyph: Glyph) -> Bool { not is_blank(glyph) and glyph.char() != '-' }
-
 // Leaves out what's crossed out, and runs the lines together.
 fn flowed(glyphs: [Glyph]) -> List<Glyph> {
   // A meaning is only known whole once its own lines have been run together.
@@ -221,10 +216,10 @@ fn spacing(blank: [Glyph], next: Glyph, rest: [Glyph]) -> List<Glyph> {
   if not blank.any(is_space) { return [] }
 
   // A comma that followed a crossed-out word moves up to the word before.
-  closes_up = blank.any(glyph => glyph.pen.is_crossed)
-    and next.char() is ',' | '.' | ';' | ':' | '!' | '?' | ')'
+  moves_up = blank.any(glyph => glyph.pen.is_crossed)
+    and closes_up(next.char())
     and not begins_abbreviation(next, rest)
-  if closes_up { [] } else { [made_up(' ', next)] }
+  if moves_up { [] } else { [made_up(' ', next)] }
 }
 
 // As the colon does in "~w~:ch<which>". Any word that it joined would be lost to the meaning.
@@ -236,13 +231,4 @@ pub fn begins_abbreviation(first: Glyph, rest: [Glyph]) -> Bool {
 fn ends_word(glyph: Glyph) -> Bool {
   if glyph.pen.is_crossed { return is_space(glyph) }
   glyph.pen.is_meaning or comes_before_word(glyph)
-}
-
-// A paragraph begins after an empty line, or with an indented one.
-pub fn begins_paragraph(blank: [Glyph]) -> Bool {
-  for i in 1..blank.size {
-    if blank[i - 1].is_line_break() and is_space(blank[i]) { return true }
-  }
-
-  false
 }

@@ -11,7 +11,7 @@ spec fn differ_only_in_pairing(one: [Glyph], other: [Glyph]) -> Bool {
 
 proof fn has_guess_too(glyphs: [Glyph], last: Int, at: Int) {
   require 0 <= last < at < glyphs.size and are_alike(glyphs[last], glyphs[at])
-  require is_guessed(glyphs[last])
+  require glyphs[last].is_guessed()
     or (could_be_replaced(glyphs[last])
       and any guess in 0..last { is_guess_for(glyphs, guess, last) })
   require every between in last + 1..at {
