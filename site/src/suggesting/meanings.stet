@@ -1,5 +1,6 @@
 // The meanings that a letter's abbreviations have been given.
-import ../text/joins { comes_before_word, starts_afresh }
+import ../text/joins { comes_before_word }
+import ../text/line_ends { carries_word_on, join_in_meaning }
 import ../text/marks { Mark }
 import ../text/notation { Glyph, Token, count_before, text_of }
 import ../text/numbers { with_possible_numbers_joined }
@@ -96,7 +97,8 @@ fn Sheet.is_sure_before(self, byte: Int) -> Bool {
 }
 
 // The byte of a hyphen on the line before, if the word that starts at this byte could go on from
-// it.
+// it. Unlike the search for words, it takes a hyphen that's crossed out too, since a crossed-out
+// first part makes the abbreviation unsure.
 fn Sheet.hyphen_before(self, byte: Int) -> Int? {
   at = count_before(@seen, byte)
   last = try @seen[..at].find_last_where(glyph => {
@@ -104,9 +106,8 @@ fn Sheet.hyphen_before(self, byte: Int) -> Int? {
   })
 
   goes_on = trace_of(@seen[last]).ink is :hyphen
-    and @seen[last..at].count(glyph => glyph.is_line_break()) == 1
     and @seen[at].is_in_word()
-    and not starts_afresh(trace_of(@seen[at]))
+    and carries_word_on(@seen[last..at].count(glyph => glyph.is_line_break()), trace_of(@seen[at]))
   if goes_on { @seen[last].token.at } else { none }
 }
 
@@ -150,17 +151,19 @@ fn on_one_line(meaning: Str) -> Text {
   (first, rest) = meaning.cut('\n')
   var text = Text(first)
   for line in (rest else return text).split('\n') {
-    text = run_together(text.trim_end(), line.trim_start())
+    text = with_next_line(text.trim_end(), line.trim_start())
   }
 
   text
 }
 
-fn run_together(before: Str, after: Str) -> Text {
-  next = after.chars.list().first() else return before
-  if before.is_empty() { return after }
-  if not before.ends_with("-") or before.ends_with(" -") { return "{before} {after}" }
+fn with_next_line(text: Str, line: Str) -> Text {
+  next = line.chars.list().first() else return text
+  if text.is_empty() { return line }
 
-  keeps_hyphen = before.ends_with(`\-`) or notation.is_numeral(next)
-  "{if keeps_hyphen { before } else { before.trim_suffix("-") }}{after}"
+  match join_in_meaning(text, next) {
+    :apart => "{text} {line}"
+    :hyphenated => "{text}{line}"
+    :mended => "{text.trim_suffix("-")}{line}"
+  }
 }

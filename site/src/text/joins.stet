@@ -3,6 +3,7 @@
 // What's crossed out makes one word, and what stands makes another, so the letters of either may
 // lie between those of the other.
 import unicode
+import ./line_ends { carries_word_on, starts_afresh }
 import ./notation { Glyph, is_numeral }
 import ./traces { Trace }
 
@@ -63,8 +64,7 @@ fn is_unbroken(between: [Trace], next: Trace) -> Bool {
   is_link(between[from..], next)
 }
 
-// A word goes on over an apostrophe. It goes on after a hyphen if that ends the line, and the next
-// one starts with neither a capital nor a figure.
+// A word goes on over an apostrophe, and may do so after a hyphen that ends its line.
 fn is_link(gap: [Trace], next: Trace) -> Bool {
   claim if result { could_be_inside_word(gap, next.is_crossed) }
 
@@ -72,16 +72,9 @@ fn is_link(gap: [Trace], next: Trace) -> Bool {
   match first.ink {
     :apostrophe(_) => gap.size == 1
     :hyphen => gap[1..].all(is_whitespace)
-      and gap.count(trace => trace.ink is :line_break) == 1
-      and not starts_afresh(next)
+      and carries_word_on(gap.count(trace => trace.ink is :line_break), next)
     else => false
   }
-}
-
-pub fn starts_afresh(trace: Trace) -> Bool {
-  trace.ink is :letter(seen)
-    and seen.char() is some(char)
-    and (unicode.is_upper(char) or is_numeral(char))
 }
 
 // An abbreviation may have signs in it, as "&c." does, so only these mark its start.

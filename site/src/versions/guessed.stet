@@ -1,14 +1,12 @@
 // Puts each guess in the place of what was seen, for the reading version.
 //
 // Whether a word runs on over a line's end goes by what was seen there, and never by what was
-// guessed. Wherever the two would differ, that's settled here, before the lines are run together.
+// guessed. Wherever the two would differ, the lines are run together here, while what was seen is
+// still at hand. Every other line's end is left to reading.stet.
+import ../text/line_ends { Join, join_as_read }
 import ../text/notation { Glyph, made_up }
 import ../text/traces { as_seen }
 import ./blanks { begins_paragraph, is_blank, is_space, stands }
-import ./reading { is_split_word, keeps_hyphen }
-
-// What becomes of two lines when they're run together.
-type Join = apart | hyphenated | mended
 
 pub fn with_guesses_in_place(glyphs: [Glyph]) -> List<Glyph> {
   spec shown = glyphs.filter(glyph => not glyph.is_replaced())
@@ -59,7 +57,7 @@ fn add_gap(edit text: List<Glyph>, take blank: List<Glyph>, rest: [Glyph]) {
 
   join = settled_join(text, blank, rest)
   if join is some(:mended) { drop_hyphens(edit text) }
-  gap = if join is some(wanted) { spaced_for(wanted, blank, next) } else { blank }
+  gap = if join is some(wanted) { spacing_as_read(wanted, blank, next) } else { blank }
   prove gap.filter(stands).is_empty()
   text.extend(gap)
 }
@@ -81,7 +79,8 @@ fn is_in_gap(glyph: Glyph) -> Bool {
   glyph.pen.is_crossed or (is_space(glyph) and not glyph.is_guessed())
 }
 
-// How `before` and `rest` were joined as they were seen, unless they still read that way.
+// Asks the reading version's rule twice, of what was seen and of what's shown, and gives the first
+// answer unless they agree. A line that begins with a replaced letter is inside its guess's word.
 fn settled_join(before: [Glyph], blank: [Glyph], rest: [Glyph]) -> Join? {
   // Spaces only go from inside a word: after a hyphen that splits it, or before a replaced letter.
   claim if result is some(:mended | :hyphenated) {
@@ -107,8 +106,7 @@ fn settled_join(before: [Glyph], blank: [Glyph], rest: [Glyph]) -> Join? {
 
 fn join_of(letter: Glyph?, hyphen: Glyph, blank: [Glyph], next: Glyph?) -> Join {
   (some(last), some(first)) = (letter, next) else return :apart
-  if is_in_gap(first) or not is_split_word([last, hyphen], blank, first) { return :apart }
-  if keeps_hyphen(hyphen, first) { :hyphenated } else { :mended }
+  if is_in_gap(first) { :apart } else { join_as_read([last, hyphen], blank, first) }
 }
 
 // Goes back to the word's last letter.
@@ -123,8 +121,13 @@ fn drop_hyphens(edit text: List<Glyph>) {
   }
 }
 
-// Only one line break can split a word, so two that stay apart get either none or more.
-fn spaced_for(join: Join, blank: [Glyph], next: Glyph) -> List<Glyph> {
+// Gives a blank that has one line break the spacing that the reading version shows for it: none, a
+// space, or the two line breaks that end a paragraph. That leaves reading.stet nothing to decide.
+//
+// The join is written into the text, and not handed on beside it as a dash is in dashes.stet. The
+// step between drops the meanings of crossed-out words, and could take the line break or `next`
+// with one. That step also needs what's crossed out, so that stays.
+fn spacing_as_read(join: Join, blank: [Glyph], next: Glyph) -> List<Glyph> {
   claim every glyph in result { blank.has(glyph) or is_spacing(glyph) }
 
   if join is not :apart { return blank.filter(glyph => not is_space(glyph)) }

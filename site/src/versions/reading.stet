@@ -1,6 +1,7 @@
 // The reading version, which says what the writer meant to say, in running paragraphs.
 import unicode
 import ../text/joins { comes_before_word }
+import ../text/line_ends { join_as_read }
 import ../text/marks { Pen }
 import ../text/notation { Glyph, made_up }
 import ../text/numbers { with_numbers_joined }
@@ -155,8 +156,9 @@ fn run_together(glyphs: [Glyph], after_dashes: Set<Int>) -> List<Glyph> {
     blank = glyphs[blank_from..i]
     blank_from = i + 1
 
-    if is_split_word(text, blank, glyph) and not after_dashes.has(glyph.token.at) {
-      if not keeps_hyphen(text[text.size - 1], glyph) { _ = text.pop() }
+    join = join_as_read(text, blank, glyph)
+    if join is not :apart and not after_dashes.has(glyph.token.at) {
+      if join is :mended { _ = text.pop() }
       proof mending_word(before, done, blank, glyph)
     } else if is_space_in_meaning(text, blank, glyph) {
       text.push(Glyph { ..made_up(' ', glyph), pen: Pen { is_meaning: true } })
@@ -171,24 +173,6 @@ fn run_together(glyphs: [Glyph], after_dashes: Set<Int>) -> List<Glyph> {
   }
 
   text
-}
-
-// Whether a hyphen at the end of `before` carries its word on to the next line.
-pub fn is_split_word(before: [Glyph], blank: [Glyph], next: Glyph) -> Bool {
-  claim if result { before.size > 0 and before[before.size - 1].char() == '-' }
-  claim if result { blank.count(glyph => glyph.is_line_break()) == 1 }
-
-  [.., letter, hyphen] = before else return false
-  hyphen.char() == '-'
-    and blank.count(glyph => glyph.is_line_break()) == 1
-    and letter.is_in_word()
-    and next.is_in_word()
-    and not (next.role() is not :supplied and unicode.is_upper(next.char()))
-}
-
-// Without its hyphen, "5-6" would be a number that the writer never wrote.
-pub fn keeps_hyphen(hyphen: Glyph, next: Glyph) -> Bool {
-  hyphen.token.is_escaped or next.is_figure()
 }
 
 // A plain space would cut the meaning in two, and leave the abbreviation only its first part.

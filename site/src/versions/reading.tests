@@ -29,6 +29,15 @@ test "so does one that was saved with all of its letters on the first of its lin
   expect read_out("we[l]⟪·⟫-\n⟪·⟫r<your>") == "we[l]- [you]r"
 }
 
+test "two lines that were seen apart stay so, even if a meaning between them is left out" {
+  expect read_out("so [well-]⟪····⟫\n~yr~<your> son") == "so [well-] son"
+  expect read_out("so,~a~<b-\n>[x]⟪B⟫") == "so, [x]"
+
+  // These two are bugs that the README gives.
+  expect read_out("[well-]⟪····⟫\n  ~yr~<your>") == "[well-]\n\n[your]"
+  expect read_out("[well-]⟪····⟫\n~yr~<your>\nson") == "[well]son"
+}
+
 test "a hyphen that was supplied by hand still splits its word" {
   expect read_out("[hus-\nband] hus[-]\nband [5-\n6]") == "[husband] husband [5-6]"
 }
@@ -398,7 +407,7 @@ test "a meaning reads the same, however its words are spaced" (
 }
 
 // What may end a line before a hyphen, and the letters that it stands for.
-const line_ends: List<(Text, Text)> = [
+const first_parts: List<(Text, Text)> = [
   ("re", "re"),
   ("c", "c"),
   (`{r}[e]`, "re"),
@@ -417,7 +426,7 @@ test "a meaning takes in just the earlier lines that it begins with" (
   gap: u8,
   pick: u8,
 ) {
-  lines = ([first].list() + more).map(it => line_ends[it % line_ends.size])
+  lines = ([first].list() + more).map(it => first_parts[it % first_parts.size])
   hyphen = typed_from(["-\n", "- \n", "-\n  ", "-\n~x~ ", "~x~-\n"], [gap])
   meaning = typed_from(["Received", "rerecord", "welled", "r·d", "the record"], [pick])
   short = "d<{meaning}>"
