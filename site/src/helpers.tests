@@ -1,4 +1,25 @@
 import test_tabs { BrowserTab, css, open_tab, role, wait }
+import ./text/marking { Selection }
+import ./text/rewrite { Edit }
+
+// A transcription that's made of the picked pieces, since random text seldom has any notation.
+pub fn typed_from(pieces: [Text], picks: [u8]) -> Text {
+  picks.map(pick => picked(pieces, pick)).join("")
+}
+
+pub fn picked<T: Copy>(choices: [T], pick: Int) -> T { choices[pick % choices.size] }
+
+// In a test's text, one "*" is the caret, and two are the ends of a selection. With none, the caret
+// is at the end.
+pub fn without_caret(shown: Str) -> (Text, Selection) {
+  source = shown.replace("*", "")
+  start = shown.find('*') else source.size
+  (source, Selection { start, end: max(start, (shown.find_last('*') else 0) - 1) })
+}
+
+pub fn with_caret(change: Edit) -> Text {
+  "{change.text[..change.caret]}*{change.text[change.caret..]}"
+}
 
 // A first visit, once the sample letters have been put in.
 pub fn first_visit() -> BrowserTab {
@@ -38,11 +59,6 @@ pub fn restore_from(tab: BrowserTab, contents: [u8]) {
   tab.add_file("backup.json", "application/json", contents)
   tab.type(css("input[type=file]"), "backup.json")
   wait(1s)
-}
-
-// A transcription that's made of the picked pieces, since random text seldom has any notation.
-pub fn typed_from(pieces: [Text], picks: [u8]) -> Text {
-  picks.map(pick => pieces[pick % pieces.size]).join("")
 }
 
 // The number beside each of the lines that `selector` finds, or "-" if it has none.

@@ -1,5 +1,5 @@
 // Notes and page turns are put in anywhere, and nothing of the writer's may change.
-import ./helpers { typed_from }
+import ./helpers { picked, typed_from }
 import ./letters/letter { Letter }
 import ./suggesting/evidence { sightings_in }
 import ./suggesting/words { words_of }
@@ -71,8 +71,8 @@ fn stands_alone(before: Str, after: Str) -> Bool {
 fn pair_from(picks: [(u8, u8, u8)]) -> Pair {
   var pair = Pair {}, follows_note = false
   for i, (pick, aside, remark) in picks {
-    piece = typed_from(pieces, [pick])
-    note = typed_from(remarks, [remark])
+    piece = picked(pieces, pick)
+    note = picked(remarks, remark)
     line = pair.plain.split('\n').list().last() else ""
     rest = typed_from(pieces, picks[i..].map(it => it.0)).cut('\n').0
 
@@ -84,7 +84,7 @@ fn pair_from(picks: [(u8, u8, u8)]) -> Pair {
       follows_note = true
       pair.notes.push(note)
     } else if aside % 4 == 1 and line.is_empty() {
-      pair.annotated.add(typed_from(["#\n", " # \n#\n"], [remark]))
+      pair.annotated.add(picked(["#\n", " # \n#\n"], remark))
     } else if aside % 4 == 2 and line.is_empty() {
       pair.annotated.add(" |{note}| \n")
       pair.notes.push(note)

@@ -1,4 +1,4 @@
-import ../helpers { typed_from }
+import ../helpers { picked, typed_from, with_caret, without_caret }
 import ../letters/letter { Letter }
 import ../text/marking { pen_at }
 import ../text/marks { Mark }
@@ -125,8 +125,8 @@ test "whatever is guessed, the letter offers no more evidence than before" (
   picks: List<u8>,
   letters: List<u8>,
 ) {
-  source = picks.first_items(12).map(pick => pieces[pick % pieces.size]).join("")
-  typed = letters.first_items(6).map(pick => pieces[pick % 4]).join("")
+  source = typed_from(pieces, picks.first_items(12))
+  typed = typed_from(pieces[..4], letters.first_items(6))
   after = guessed(source, typed) else return
   expect evidence.sure_words(parse(after)).map(evidence.spelling_of)
     == evidence.sure_words(parse(source)).map(evidence.spelling_of)
@@ -179,7 +179,7 @@ fn spelled(word: Word, picks: [u8; 4]) -> Text {
   for i, seen in word.seen() {
     match seen {
       :certain(char) => spelling.push_char(char)
-      else => spelling.add(fillings[picks[i % 4] % fillings.size])
+      else => spelling.add(picked(fillings, picks[i % 4]))
     }
   }
 
@@ -211,7 +211,7 @@ test "no guess changes what was seen, and each can be changed or taken back with
   first: [u8; 4],
   second: [u8; 4],
 ) {
-  source = picks.first_items(10).map(pick => scraps[pick % scraps.size]).join("")
+  source = typed_from(scraps, picks.first_items(10))
   for number, word in words_in(source).filter(word => not word.is_certain()) {
     once =
       in_tray(source, number, own_guess(word, spelled(word, first)) else continue) else continue
@@ -360,7 +360,7 @@ test "a guess reads whole, keeps to its lines, and changes nothing round it in e
   for number, word in words_in(source).filter(word => not word.is_certain()) {
     typed = List.filled_by(word.places.size, i => match word.places[i].seen {
       :certain(char) => "{char}"
-      else => typed_from(odd_letters, [letters[i % 4]])
+      else => picked(odd_letters, letters[i % 4])
     })
 
     // A guess that was saved earlier may have any of its lines empty.
@@ -395,7 +395,7 @@ test "however badly a letter is typed, the tray changes none of its words, evide
   letters: [u8; 4],
 ) {
   kinds = scraps + loose_signs
-  source = "a " + picks.first_items(8).map(pick => kinds[pick % kinds.size]).join("")
+  source = "a " + typed_from(kinds, picks.first_items(8))
   for number, word in words_in(source).filter(word => not word.is_certain()) {
     for guess in [none, own_guess(word, spelled(word, letters))] {
       after = tried_in_tray(source, number, guess) else continue
@@ -447,7 +447,7 @@ test "making, changing or taking back a guess changes no meaning that's given or
   for number, word in words_in(source).filter(word => not word.is_certain()) {
     var text = copy source
     for pick in [first, second] {
-      letters = typed_from(guessed_letters, [pick])
+      letters = picked(guessed_letters, pick)
       spelling = word.seen().map(it => if it is :certain(char) { "{char}" } else { letters })
       text = in_tray(text, number, own_guess(word, spelling.join(""))) else panic("refused")
       expect remembered(text) == before
@@ -457,16 +457,14 @@ test "making, changing or taking back a guess changes no meaning that's given or
   }
 }
 
-// A "*" is the caret.
 fn caret_after_guess(shown: Str, typed: Str) -> Text {
-  (source, caret) = (shown.replace("*", ""), shown.find('*') else panic("no caret"))
+  (source, selection) = without_caret(shown)
   query = queries.queries_in(parse(source), words_in(source))
       .first_where(it => it.word.places.size > 1)
     else panic("no word")
   guess = own_guess(query.word, typed) else panic("it doesn't fit")
   wanted = with_guess(parse(source), query.word, guess)
-  change = queries.with_guess_changed(source, query, wanted, caret) else panic("refused")
-  "{change.text[..change.caret]}*{change.text[change.caret..]}"
+  with_caret(queries.with_guess_changed(source, query, wanted, selection.end) else panic("refused"))
 }
 
 test "the caret leaves a mark that no longer reaches the word's end, and passes a meaning" {
@@ -500,13 +498,13 @@ test "after a guess, the caret is in the marks that it was in, and ready to step
   kind: u8,
   ending: u8,
 ) {
-  var source = typed_from(["ho..e", "ho..", "·ome", "ho[p]e", "ho[p]⟪··⟫", "a.\{Bc}"], [kind])
-    + typed_from(["", "", "<>", "<home>"], [ending])
+  var source = picked(["ho..e", "ho..", "·ome", "ho[p]e", "ho[p]⟪··⟫", "a.\{Bc}"], kind)
+    + picked(["", "", "<>", "<home>"], ending)
   for pick in Set.of(layers.first_items(3).map(it => it % nestings.size)) {
     source = nestings[pick].0 + source + nestings[pick].1
   }
 
-  source += typed_from(["", " a", "<home> a", ",~a.~"], [ending / 4])
+  source += picked(["", " a", "<home> a", ",~a.~"], ending / 4)
   glyphs = parse(source)
   query = queries.queries_in(glyphs, words_in(source)).last_where(it => it.word.places.size > 1)
     else return

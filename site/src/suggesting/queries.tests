@@ -1,12 +1,14 @@
+import ../helpers { without_caret }
+
 fn found_in(source: Str) -> List<Query> {
   glyphs = notation.parse(source)
   queries_in(glyphs, words.words_of(traces.traces_of(glyphs)))
 }
 
-// The word that's current when the caret is at the "|".
+// The word that's current at the caret.
 fn current(shown: Str) -> Text? {
-  source = shown.replace("|", "")
-  query = try at_caret(found_in(source), source, try shown.find('|'))
+  (source, selection) = without_caret(shown)
+  query = try at_caret(found_in(source), source, selection.end)
   Text(source[query.start..query.end])
 }
 
@@ -18,13 +20,13 @@ test "a word counts once, by the most pressing thing about it" {
 }
 
 test "the current word is the one at the caret, or else the last before it on its line" {
-  expect current("a..b c.|.d") == "c..d" and current("a..b |c..d") == "c..d"
-  expect current("a..b and| c..d") == "a..b" and current("a..b\nand| c..d") == "c..d"
-  expect current("a..b\nand|\nc..d") is none
+  expect current("a..b c.*.d") == "c..d" and current("a..b *c..d") == "c..d"
+  expect current("a..b and* c..d") == "a..b" and current("a..b\nand* c..d") == "c..d"
+  expect current("a..b\nand*\nc..d") is none
 }
 
 test "a crossing-out inside a word can be reached" {
-  expect current("w..l~.|.~k") == ".." and current("w|..l~..~k") == "w..l~..~k"
+  expect current("w..l~.*.~k") == ".." and current("w*..l~..~k") == "w..l~..~k"
 }
 
 test "stepping goes round, and passes over guesses" {

@@ -1,13 +1,12 @@
-import ../helpers { typed_from }
+import ../helpers { picked, typed_from, with_caret, without_caret }
 import ../versions/exports { Kind }
 import ../versions/plain_text { plain_text }
 
-// A "*" is the caret, which is at the end if there's none.
+// A press that's refused leaves the text as it was shown.
 fn pressed(shown: Str, other_texts: [Text]) -> Text {
+  (source, selection) = without_caret(shown)
   others = other_texts.map(text => Letter { id: "other", text })
-  change =
-    spelling_out(shown.replace("*", ""), shown.find('*') else shown.size, others) else return shown
-  "{change.text[..change.caret]}*{change.text[change.caret..]}"
+  with_caret(spelling_out(source, selection.end, others) else return shown)
 }
 
 test "a meaning from another letter is filled in, and a second press steps out" {
@@ -159,7 +158,7 @@ test "nothing is filled in that would change the copy, or a mark" {
 }
 
 test "a full stop after a note stays one when there's room made after it" {
-  expect as_copied(pressed("come |torn|.", []).replace("*", "")) == as_copied("come |torn|.")
+  expect as_copied(without_caret(pressed("come |torn|.", [])).0) == as_copied("come |torn|.")
 }
 
 const short_forms: List<Text> = ["yr", "Yr", "yr.", "5s", "15s", "s"]
@@ -189,14 +188,12 @@ test "the meaning is the one that a plain count of the uses gives" (
   picks: List<(u8, u8, u8, u8)>,
   wanted: u8,
 ) {
-  short = typed_from(short_forms, [wanted])
+  short = picked(short_forms, wanted)
   var texts: List<Text> = ["", "", ""]
   var given = List<Text>()
   for (letter, form, meant, guise) in picks {
-    (written, meaning) = (typed_from(short_forms, [form]), typed_from(long_forms, [meant]))
-    texts[letter % 3].add(
-      "{typed_from(guises, [guise]).replace("%", written).replace("@", meaning)} "
-    )
+    (written, meaning) = (picked(short_forms, form), picked(long_forms, meant))
+    texts[letter % 3].add("{picked(guises, guise).replace("%", written).replace("@", meaning)} ")
     if written == short and meaning != "" and guise % guises.size < 4 { given.push(meaning) }
   }
 
@@ -250,9 +247,9 @@ test "from anywhere in an abbreviation, it gets one meaning, after the whole of 
   picks: List<u8>,
   ending: u8,
 ) {
-  parts = [Text("P")].list() + picks.first_items(4).map(pick => typed_from(word_parts, [pick]))
+  parts = [Text("P")].list() + picks.first_items(4).map(pick => picked(word_parts, pick))
   word = parts.join("")
-  after = typed_from(["", " a", ". A", ".", ", a", ": a", "—a", ".’ A"], [ending])
+  after = picked(["", " a", ". A", ".", ", a", ": a", "—a", ".’ A"], ending)
 
   // A last stop is the word's own if it has another.
   size = if word.has('.') and after.starts_with(".") { 1 } else { 0 }

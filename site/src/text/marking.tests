@@ -1,143 +1,132 @@
-import ../helpers { typed_from }
+import ../helpers { picked, typed_from, with_caret, without_caret }
 import ./pairing { stray_signs }
 
-// In these texts, one "|" is the caret and two are the ends of a selection. A note's bars are "!".
-fn split(shown: Str) -> (Text, Selection) {
-  (start, end) = (shown.find('|') else 0, shown.find_last('|') else 0)
-  (shown.replace("|", "").replace("!", "|"), Selection { start, end: max(start, end - 1) })
-}
-
-fn with_caret(change: Edit) -> Text {
-  shown = change.text.replace("|", "!")
-  "{shown[..change.caret]}|{shown[change.caret..]}"
-}
-
 fn toggle(shown: Str, mark: Mark) -> Text {
-  (source, selection) = split(shown)
+  (source, selection) = without_caret(shown)
   with_caret(toggled(source, selection, mark) else panic("refused"))
 }
 
 fn spell_out(shown: Str) -> Text {
-  (source, selection) = split(shown)
+  (source, selection) = without_caret(shown)
   with_caret(spelling_out(source, selection.end))
 }
 
 test "a selection is marked, without the spaces at its ends" {
-  expect toggle("I| shall |go", :crossed) == "I ~shall~| go"
-  expect toggle("café |olé\nso|", :added) == "café ^olé\nso^|"
+  expect toggle("I* shall *go", :crossed) == "I ~shall~* go"
+  expect toggle("café *olé\nso*", :added) == "café ^olé\nso^*"
 }
 
 test "a marked selection is unmarked, and a partly marked one is joined up" {
-  expect toggle("I |~shall~| go", :crossed) == "I shall| go"
-  expect toggle("~a |b| c~", :crossed) == "~a ~b~| c~"
-  expect toggle(`|a {b|c} d`, :doubtful) == `{a b|c} d`
+  expect toggle("I *~shall~* go", :crossed) == "I shall* go"
+  expect toggle("~a *b* c~", :crossed) == "~a ~b~* c~"
+  expect toggle(`*a {b*c} d`, :doubtful) == `{a b*c} d`
 }
 
 test "with no selection, a mark is begun, stepped out of, or dropped if it's empty" {
-  expect toggle("I |", :doubtful) == `I {|}`
-  expect toggle("I ~shall|~ go", :crossed) == "I ~shall~| go"
-  expect toggle("I ~|~ go", :crossed) == "I | go"
+  expect toggle("I *", :doubtful) == `I {*}`
+  expect toggle("I ~shall*~ go", :crossed) == "I ~shall~* go"
+  expect toggle("I ~*~ go", :crossed) == "I * go"
 }
 
 test "with the caret in the middle of a mark, that mark comes off" {
-  expect toggle("~a~ ~sh|all not~ ~b~", :crossed) == "~a~ shall not| ~b~"
+  expect toggle("~a~ ~sh*all not~ ~b~", :crossed) == "~a~ shall not* ~b~"
 }
 
 test "the caret goes past a meaning, unless it was in that" {
-  expect toggle("|yr|<your> son", :crossed) == "~yr~<your>| son"
-  expect toggle("~y|r~<your> son", :crossed) == "yr<your>| son"
-  expect toggle("|yr<yo|ur> son", :added) == "^yr<yo^ur>| son"
-  expect toggle("|yr|<your son", :crossed) == "~yr~|<your son"
-  expect toggle("yr<y|ou|r> son", :doubtful) == `yr<y{ou}|r> son`
+  expect toggle("*yr*<your> son", :crossed) == "~yr~<your>* son"
+  expect toggle("~y*r~<your> son", :crossed) == "yr<your>* son"
+  expect toggle("*yr<yo*ur> son", :added) == "^yr<yo^ur>* son"
+  expect toggle("*yr*<your son", :crossed) == "~yr~*<your son"
+  expect toggle("yr<y*ou*r> son", :doubtful) == `yr<y{ou}*r> son`
 }
 
 test "a guess that's marked takes what was seen along with it" {
-  expect toggle("ho[|m|]⟪··⟫e", :crossed) == "ho~[m]⟪··⟫~|e"
-  expect toggle("|a ho[m]⟪··⟫e too|", :crossed) == "~a ho[m]⟪··⟫e too~|"
+  expect toggle("ho[*m*]⟪··⟫e", :crossed) == "ho~[m]⟪··⟫~*e"
+  expect toggle("*a ho[m]⟪··⟫e too*", :crossed) == "~a ho[m]⟪··⟫e too~*"
 }
 
 test "a stray mark stops no marking that leaves it alone, and can itself be taken off" {
-  expect toggle("a] |b| <c", :crossed) == "a] ~b~| <c"
-  expect toggle("~a |b| c", :doubtful) == `~a {b}| c`
-  expect toggle("a ~b| c", :crossed) == "a b c|"
+  expect toggle("a] *b* <c", :crossed) == "a] ~b~* <c"
+  expect toggle("~a *b* c", :doubtful) == `~a {b}* c`
+  expect toggle("a ~b* c", :crossed) == "a b c*"
 }
 
 test "a mark runs over the notes and page turns in a selection, and leaves them as they are" {
-  expect toggle("|a !b~.!\n#\n!c!\nd|!e!", :crossed) == "~a !b~.!\n#\n!c!\nd~!e!|"
-  expect toggle("|~a !b!\n#\nd~|", :crossed) == "a !b!\n#\nd|"
-  expect toggle("~a\n#\n|b|~", :crossed) == "~a\n#\n~b|"
+  expect toggle("*a |b~.|\n#\n|c|\nd*|e|", :crossed) == "~a |b~.|\n#\n|c|\nd~|e|*"
+  expect toggle("*~a |b|\n#\nd~*", :crossed) == "a |b|\n#\nd*"
+  expect toggle("~a\n#\n*b*~", :crossed) == "~a\n#\n~b*"
 }
 
 test "no mark is put beside a page turn's note, where it would undo the turn" {
-  expect toggle("|a\n!b! #\nc|", :crossed) == "~a\n!b! #\nc~|"
-  expect toggle("~a\n# !b!\n|c|~", :crossed) == "~a\n# !b!\n~c|"
+  expect toggle("*a\n|b| #\nc*", :crossed) == "~a\n|b| #\nc~*"
+  expect toggle("~a\n# |b|\n*c*~", :crossed) == "~a\n# |b|\n~c*"
 }
 
 test "the writer's # doesn't turn the page when a mark comes off it" {
-  expect toggle("a\n~|#|~\nb", :crossed) == "a\n\\#|\nb"
-  expect toggle("a\n~|#|~ !b!", :crossed) == "a\n\\#| !b!"
+  expect toggle("a\n~*#*~\nb", :crossed) == "a\n\\#*\nb"
+  expect toggle("a\n~*#*~ |b|", :crossed) == "a\n\\#* |b|"
 }
 
 test "a mark after a backslash isn't swallowed by it" {
-  expect toggle(`a\|b|`, :crossed) == `a\\~b~|`
+  expect toggle(`a\*b*`, :crossed) == `a\\~b~*`
 }
 
 test "an abbreviation gets room for its meaning after its last letter" {
-  expect spell_out("re|cd, and") == "recd<|>, and"
-  expect spell_out("Mr.| Hale") == "Mr.<|> Hale" and spell_out("|w^ch^") == "w^ch^<|>"
-  expect spell_out("re|cd<received>") == "recd<|received>"
-  expect spell_out("recd<rec|eived> it") == "recd<received>| it"
-  expect spell_out("recd<|>") == "recd|" and spell_out("yr<your|") == "yr<your>|"
+  expect spell_out("re*cd, and") == "recd<*>, and"
+  expect spell_out("Mr.* Hale") == "Mr.<*> Hale" and spell_out("*w^ch^") == "w^ch^<*>"
+  expect spell_out("re*cd<received>") == "recd<*received>"
+  expect spell_out("recd<rec*eived> it") == "recd<received>* it"
+  expect spell_out("recd<*>") == "recd*" and spell_out("yr<your*") == "yr<your>*"
 }
 
 test "that room is at the end of the word, even one with gaps, and not past a dash" {
-  expect [spell_out("re|c..d it"), spell_out("r|e-\ncd it"), spell_out("y|r—and")]
-    == ["rec..d<|> it", "re-\ncd<|> it", "yr<|>—and"]
+  expect [spell_out("re*c..d it"), spell_out("r*e-\ncd it"), spell_out("y*r—and")]
+    == ["rec..d<*> it", "re-\ncd<*> it", "yr<*>—and"]
 }
 
 test "nor is it in the middle of a number" {
-  expect [spell_out("|1,000lbs, so"), spell_out("May |1,2nd")]
-    == ["1,000lbs<|>, so", "May 1<|>,2nd"]
-  expect [spell_out("|1,11· a"), spell_out("|1,11[1] a")] == ["1,11·<|> a", "1,11[1]<|> a"]
+  expect [spell_out("*1,000lbs, so"), spell_out("May *1,2nd")]
+    == ["1,000lbs<*>, so", "May 1<*>,2nd"]
+  expect [spell_out("*1,11· a"), spell_out("*1,11[1] a")] == ["1,11·<*> a", "1,11[1]<*> a"]
 }
 
 test "no sign is put in a note, or looked for in one" {
-  expect toggle("a !b|~! c", :crossed) == "a !b~!~|~ c" and toggle("!~! |", :crossed) == "!~! ~|~"
-  expect spell_out("yr!r| <raised>! son") == "yr!r <raised>!<|> son"
-  expect spell_out("y|r!<! son") == "yr!<!<|> son" and spell_out("yr<y|o!>!ur>") == "yr<yo!>!ur>|"
-  expect spell_out("r|e-\n#\ncd it") == "re-\n#\ncd<|> it"
+  expect toggle("a |b*~| c", :crossed) == "a |b~|~*~ c" and toggle("|~| *", :crossed) == "|~| ~*~"
+  expect spell_out("yr|r* <raised>| son") == "yr|r <raised>|<*> son"
+  expect spell_out("y*r|<| son") == "yr|<|<*> son" and spell_out("yr<y*o|>|ur>") == "yr<yo|>|ur>*"
+  expect spell_out("r*e-\n#\ncd it") == "re-\n#\ncd<*> it"
 }
 
 fn note(shown: Str) -> Text {
-  (source, selection) = split(shown)
+  (source, selection) = without_caret(shown)
   with_caret(noting(source, selection.end))
 }
 
 test "a note is begun, stepped out of, closed, or dropped if it's empty" {
-  expect note("ho|me") == "ho!|!me" and note("|") == "!|!" and note("!a!|!b!") == "!a!!|!!b!"
-  expect note("a !b|c! d") == "a !bc!| d" and note("a !bc|") == "a !bc!|"
-  expect note("a !|! d") == "a | d" and note(`!\!|!`) == `!\!!|`
+  expect note("ho*me") == "ho|*|me" and note("*") == "|*|" and note("|a|*|b|") == "|a||*||b|"
+  expect note("a |b*c| d") == "a |bc|* d" and note("a |bc*") == "a |bc|*"
+  expect note("a |*| d") == "a * d" and note(`|\|*|`) == `|\||*`
 }
 
 test "it's begun clear of a page turn or a backslash" {
-  expect note(each("a\n|#\nb", "a\n#|\nb")) == "a\n#\n!|!\nb" and note("#\n|b") == "#\n!|!b"
-  expect note(`a\|.b`) == `a\.!|!b` and note(`a\|b`) == `a\\!|!b`
+  expect note(each("a\n*#\nb", "a\n#*\nb")) == "a\n#\n|*|\nb" and note("#\n*b") == "#\n|*|b"
+  expect note(`a\*.b`) == `a\.|*|b` and note(`a\*b`) == `a\\|*|b`
 }
 
 fn turn_page(shown: Str) -> Text {
-  (source, selection) = split(shown)
+  (source, selection) = without_caret(shown)
   with_caret(with_page_turn(source, selection.end))
 }
 
 test "the page is turned between two lines" {
-  expect turn_page("one|") == "one\n#\n|" and turn_page("one\n|") == "one\n#\n|"
-  expect turn_page(each("o|ne\ntwo", "one|\ntwo", "one\n|two")) == "one\n#\n|two"
-  expect turn_page("|") == "#\n|" and turn_page("a\n#|") == "a\n#\n#\n|"
+  expect turn_page("one*") == "one\n#\n*" and turn_page("one\n*") == "one\n#\n*"
+  expect turn_page(each("o*ne\ntwo", "one*\ntwo", "one\n*two")) == "one\n#\n*two"
+  expect turn_page("*") == "#\n*" and turn_page("a\n#*") == "a\n#\n#\n*"
 }
 
 test "an unread letter replaces the selection" {
-  (source, selection) = split("hous|x|.")
-  expect with_caret(with_unread_letter(source, selection)) == "hous·|."
+  (source, selection) = without_caret("hous*x*.")
+  expect with_caret(with_unread_letter(source, selection)) == "hous·*."
 }
 
 const pieces: List<Text> = [
@@ -178,7 +167,7 @@ test "marking any stretch of any text changes that mark and nothing else" (
   a: u8,
   b: u8,
 ) {
-  source = picks.map(pick => pieces[pick % pieces.size]).join("")
+  source = typed_from(pieces, picks)
   glyphs = parse(source)
   if glyphs.is_empty() { return }
   (start, end) = (glyphs[a % glyphs.size].token.at, glyphs[b % glyphs.size].token.end())
@@ -264,6 +253,6 @@ test "wherever the caret is in a word, its meaning goes straight after it" (
 ) {
   start = "so a" + typed_from(word_parts, picks.first_items(stop % 4))
   rest = typed_from(word_parts, picks[min(stop % 4, picks.size)..])
-  after = typed_from(word_ends, [ending])
-  expect spell_out("{start}|{rest}{after}") == "{start}{rest}<|>{after}"
+  after = picked(word_ends, ending)
+  expect spell_out("{start}*{rest}{after}") == "{start}{rest}<*>{after}"
 }

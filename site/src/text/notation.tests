@@ -1,3 +1,5 @@
+import ../helpers { typed_from }
+
 // Each glyph's role as one letter: certain, doubtful, unread or supplied.
 fn roles(source: Str) -> Text {
   parse(source).map(glyph => Text(glyph.role().name.first_bytes(1))).join("")
@@ -64,8 +66,8 @@ test "each glyph knows where it was typed" (source: Text) {
 }
 
 test "a transcription from before ⟪ and ⟫ were signs reads as it did" (picks: List<u8>) {
-  pieces = ["a", ".", " ", "\\", "[", "]", "⟪", "⟫"]
-  source = picks.map(pick => pieces[pick % pieces.size]).join("")
+  pieces: List<Text> = ["a", ".", " ", "\\", "[", "]", "⟪", "⟫"]
+  source = typed_from(pieces, picks)
   upgraded = with_seen_signs_escaped(source)
 
   // They were read as « and » still are.
@@ -76,8 +78,8 @@ test "a transcription from before ⟪ and ⟫ were signs reads as it did" (picks
 }
 
 test "a transcription from before # and | were signs reads as it did" (picks: List<u8>) {
-  pieces = ["a", ".", " ", "\n", "\\", "[", "]", "⟪", "#", "|"]
-  source = picks.map(pick => pieces[pick % pieces.size]).join("")
+  pieces: List<Text> = ["a", ".", " ", "\n", "\\", "[", "]", "⟪", "#", "|"]
+  source = typed_from(pieces, picks)
   upgraded = with_aside_signs_escaped(source)
 
   // They were read as % and * still are.

@@ -1,3 +1,5 @@
+import ../helpers { picked }
+
 fn messages(source: Str) -> List<Text> { strays(source).map(stray => stray.message()) }
 
 test "marks that pair up are fine, even where they overlap or are escaped" {
@@ -51,7 +53,7 @@ const pieces: List<Text> = [
 ]
 
 test "no mark is stray only if each is opened and closed by turns" (picks: List<u8>) {
-  typed = picks.first_items(8).map(pick => pieces[pick % pieces.size])
+  typed = picks.first_items(8).map(pick => picked(pieces, pick))
   are_paired = ["~~", "^^", `{}`, "[]", "<>", "⟪⟫"].all(pair => {
     typed.filter(piece => pair.contains(piece)).join("").replace(pair, "").is_empty()
   })

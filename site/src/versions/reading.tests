@@ -1,4 +1,4 @@
-import ../helpers { typed_from }
+import ../helpers { picked, typed_from }
 import ./plain_text { plain_text }
 
 fn read_out(source: Str) -> Text { plain_text(reading_version(notation.parse(source))) }
@@ -240,8 +240,8 @@ const gaps: List<Text> = [" ", "  ", "\n", " ~x~ ", "~ x ~"]
 test "each word reads as it would alone, whatever is abbreviated round it" (picks: List<(u8, u8)>) {
   var source = "", expected = List<Text>()
   for (pick, gap) in picks {
-    (typed, reading) = phrases[pick % phrases.size]
-    source.add(typed + gaps[gap % gaps.size])
+    (typed, reading) = picked(phrases, pick)
+    source.add(typed + picked(gaps, gap))
     expected.push(reading)
   }
 
@@ -311,8 +311,8 @@ const amount_pieces: List<Text> = [
 const units: List<Text> = ["s<shillings>", "^d^<pence>", "oz.<ounces>", `{lb}s<pounds>`, "<yards>"]
 
 test "an amount and its unit read as each would alone" (first: u8, more: List<u8>, pick: u8) {
-  amount = typed_from(amount_pieces, [first]) + typed_from(amount_pieces, more)
-  unit = typed_from(units, [pick])
+  amount = picked(amount_pieces, first) + typed_from(amount_pieces, more)
+  unit = picked(units, pick)
   reading = "{read_out(amount)} {read_out(unit)}"
   expect read_out(amount + unit) == reading
   expect read_out("abt<about>" + amount + unit) == "ab[ou]t " + reading
@@ -324,10 +324,10 @@ test "an unread sum and its unit read as each would alone, whatever the meaning"
   more: List<u8>,
   pick: u8,
 ) {
-  amount = typed_from(["£", "$", "€", "¥", "₹", `{£}`, "[£]", "abt£", "5s£"], [sign])
-    + typed_from(["·", "···", "..", "^·^", "~5~·", "·-\n·"], [dots])
+  amount = picked(["£", "$", "€", "¥", "₹", `{£}`, "[£]", "abt£", "5s£"], sign)
+    + picked(["·", "···", "..", "^·^", "~5~·", "·-\n·"], dots)
     + typed_from(amount_pieces, more.first_items(2))
-  unit = typed_from(units.list() + ["<£1 5s>", "s<¾ 1 shillings>", "th<tenth>"], [pick])
+  unit = picked(units.list() + ["<£1 5s>", "s<¾ 1 shillings>", "th<tenth>"], pick)
   reading = "{read_out(amount)} {read_out(unit)}"
   expect read_out(amount + unit) == reading
   expect read_out("abt<about>" + amount + unit) == "ab[ou]t " + reading
@@ -356,7 +356,7 @@ test "sums that run together read as if the crossed-out ones weren't there" (
 ) {
   var source = "", standing = ""
   for (amount, unit, is_crossed) in picks {
-    sum = typed_from(amount_pieces, [amount]) + typed_from(units, [unit])
+    sum = picked(amount_pieces, amount) + picked(units, unit)
     source.add(if is_crossed { "~" + sum.replace("<", "~<") } else { sum })
     if not is_crossed { standing.add(sum) }
   }
@@ -379,8 +379,8 @@ test "a meaning changes nothing once its abbreviation is crossed out, wherever t
 ) {
   var source = "", unexplained = ""
   for (pick, gap, is_crossed) in picks {
-    (word, rest) = short_words[pick % short_words.size]
-    before = typed_from(["", " ", "\n", ", ", " so "], [gap])
+    (word, rest) = picked(short_words, pick)
+    before = picked(["", " ", "\n", ", ", " so "], gap)
     source.add(if is_crossed { "{before}~{word}~{rest}" } else { before + word + rest })
     unexplained.add(
       if is_crossed { "{before}~{word}~{rest.cut('<').0}" } else { before + word + rest }
@@ -396,13 +396,13 @@ test "a meaning reads the same, however its words are spaced" (
   more: List<(u8, u8)>,
 ) {
   words: List<Text> = ["twenty", "first", "21", "of", "the", "shillings,"]
-  var spaced = typed_from(words, [first]), plain = copy spaced
+  var spaced = picked(words, first), plain = copy spaced
   for (gap, word) in more {
-    spaced.add(typed_from(gaps, [gap]) + typed_from(words, [word]))
-    plain.add(" " + typed_from(words, [word]))
+    spaced.add(picked(gaps, gap) + picked(words, word))
+    plain.add(" " + picked(words, word))
   }
 
-  short = typed_from(["21st", "21s", "oth", "&"], [pick])
+  short = picked(["21st", "21s", "oth", "&"], pick)
   expect read_out("a {short}<{spaced}> b") == read_out("a {short}<{plain}> b")
 }
 
@@ -426,9 +426,9 @@ test "a meaning takes in just the earlier lines that it begins with" (
   gap: u8,
   pick: u8,
 ) {
-  lines = ([first].list() + more).map(it => first_parts[it % first_parts.size])
-  hyphen = typed_from(["-\n", "- \n", "-\n  ", "-\n~x~ ", "~x~-\n"], [gap])
-  meaning = typed_from(["Received", "rerecord", "welled", "r·d", "the record"], [pick])
+  lines = ([first].list() + more).map(it => picked(first_parts, it))
+  hyphen = picked(["-\n", "- \n", "-\n  ", "-\n~x~ ", "~x~-\n"], gap)
+  meaning = picked(["Received", "rerecord", "welled", "r·d", "the record"], pick)
   short = "d<{meaning}>"
 
   var kept = 0
