@@ -1,8 +1,8 @@
 // The open letter, as it's being worked on.
 import extra/undo
 import widgets/toasts
+import ../abbreviating/button
 import ../letters/letter { Letter }
-import ../suggesting/recall
 import ../text/lines { lines_in }
 import ../text/marking { Selection }
 import ../text/marks { Mark }
@@ -81,7 +81,7 @@ pub fn type(typed: Str, range: (Int, Int)?) {
 pub fn toggle(mark: Mark) { apply(marking.toggled(@text, @selection, mark)) }
 
 pub fn spell_out(other_letters: [Letter]) {
-  apply(recall.spelling_out(@text, @selection.end, other_letters))
+  apply(button.press(@text, @selection.end, other_letters))
 }
 
 pub fn add_unread_letter() { apply(marking.with_unread_letter(@text, @selection)) }

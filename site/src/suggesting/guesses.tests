@@ -1,3 +1,5 @@
+import ../abbreviating/button
+import ../abbreviating/meanings
 import ../helpers { picked, typed_from, with_caret, without_caret }
 import ../letters/letter { Letter }
 import ../text/marking { pen_at }
@@ -8,9 +10,7 @@ import ../text/rewrite { rewritten }
 import ../versions/exports { Kind }
 import ../versions/plain_text { plain_text }
 import ./evidence { Sighting }
-import ./meanings
 import ./queries
-import ./recall
 
 fn first_open_word(source: Str) -> Word? {
   words.words_of(traces_of(parse(source))).first_where(word => not word.is_certain())
@@ -431,7 +431,7 @@ fn remembered(source: Str) -> List<Text> {
   carets = parse(source).filter(glyph => not glyph.is_replacement()).map(glyph => glyph.token.at)
   given = meanings.counted_in(source).map(use => "{use.written}={use.meaning}")
   given + (carets + [source.size]).map(caret => {
-    change = recall.spelling_out(source, caret, [teacher()]) else return ""
+    change = button.press(source, caret, [teacher()]) else return ""
     typed = change.text[..change.caret]
     if change.text.size > source.size + 2 { Text(typed.cut_last('<').1 else "") } else { "" }
   })

@@ -1,10 +1,10 @@
 // The words of a letter that aren't certain, and which of them the caret is at.
+import ../abbreviating/meanings { counted_in, unplaced }
 import ../text/marking { pen_at }
 import ../text/marks { Mark, Pen }
 import ../text/notation { Glyph }
 import ../text/rewrite { Edit, asides_sense, rewritten, sense }
 import ./evidence
-import ./meanings { counted_in, unplaced }
 import ../text/traces
 import ./words { Word }
 

@@ -1,9 +1,8 @@
-// What the toolbar's buttons do to the text at the caret.
+// What the toolbar's buttons do to the text at the caret. Abbreviation is in abbreviating/.
 import ./dots
 import ./marks { Mark, Pen }
 import ./notation { Glyph, Token, parse, typed_in }
 import ./rewrite { Edit, rewritten }
-import ./room { room_at }
 
 // In bytes. It's a plain caret if the two are equal.
 pub data Selection { start: Int = 0, end: Int = 0 }
@@ -89,7 +88,7 @@ pub fn pen_at(source: Str, caret: Int) -> Pen {
 }
 
 // A sign would mean nothing inside a note.
-fn past_any_note(source: Str, caret: Int) -> Int {
+pub fn past_any_note(source: Str, caret: Int) -> Int {
   closer_of_note_at(source, caret)?.end() else caret
 }
 
@@ -101,50 +100,18 @@ fn closer_of_note_at(source: Str, caret: Int) -> Token? {
   if next_bar is some(bar) and bar.part is :note_closer { bar } else { none }
 }
 
-fn opened(source: Str, caret: Int, mark: Mark) -> Edit {
+pub fn opened(source: Str, caret: Int, mark: Mark) -> Edit {
   Edit { text: "{source[..caret]}{mark.opener}{mark.closer}{source[caret..]}", caret: caret + 1 }
 }
 
 // A mark that nothing was typed into is taken away again.
-fn stepped_out(source: Str, caret: Int, mark: Mark) -> Edit {
+pub fn stepped_out(source: Str, caret: Int, mark: Mark) -> Edit {
   last = notation.tokens(source[..caret].chars.list()).last()
   if last is some(token) and token.is_mark() and token.char == mark.opener {
     return Edit { text: "{source[..token.at]}{source[caret + 1..]}", caret: token.at }
   }
 
   Edit { text: source, caret: caret + 1 }
-}
-
-// Makes room after the word at the caret for what it stands for, or steps out once that's typed.
-pub fn spelling_out(source: Str, at: Int) -> Edit {
-  caret = past_any_note(source, at)
-  if not pen_at(source, caret).is_meaning {
-    return match room_at(source, caret) {
-      :taken(start) => Edit { text: source, caret: start }
-      :free(end, _) => opened(source, end, :meaning)
-    }
-  }
-
-  closer = next_sign(source, caret, '>')
-    else return Edit { text: "{source[..caret]}>{source[caret..]}", caret: caret + 1 }
-  stepped_out(source, closer.at, :meaning)
-}
-
-// The bytes where a new meaning could go, best first. There are none if the caret is in one, or its
-// word has one.
-pub fn places_for_meaning(source: Str, at: Int) -> List<Int> {
-  caret = past_any_note(source, at)
-  if pen_at(source, caret).is_meaning { return [] }
-
-  match room_at(source, caret) {
-    :taken(_) => []
-    :free(end, none) => [end]
-    :free(end, some(past_stop)) => [end, past_stop]
-  }
-}
-
-fn next_sign(source: Str, from: Int, sign: Char) -> Token? {
-  typed_in(source).first_where(token => token.is_mark() and token.at >= from and token.char == sign)
 }
 
 // Begins a note at the caret, or else ends the one that's being typed. An empty one is taken away.

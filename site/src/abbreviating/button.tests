@@ -1,12 +1,14 @@
 import ../helpers { picked, typed_from, with_caret, without_caret }
+import ../text/notation { parse_with_asides }
 import ../versions/exports { Kind }
+import ../versions/faithful { faithful_copy }
 import ../versions/plain_text { plain_text }
 
 // A press that's refused leaves the text as it was shown.
 fn pressed(shown: Str, other_texts: [Text]) -> Text {
   (source, selection) = without_caret(shown)
   others = other_texts.map(text => Letter { id: "other", text })
-  with_caret(spelling_out(source, selection.end, others) else return shown)
+  with_caret(press(source, selection.end, others) else return shown)
 }
 
 test "a meaning from another letter is filled in, and a second press steps out" {
@@ -221,14 +223,14 @@ test "wherever the caret is, a meaning is only ever added, and the copy stays as
   (source, caret) =
     (typed_from(pieces, picks), typed_from(pieces, picks.first_items(stop % 8)).size)
   texts = [Text("a<new> aa<n^e^w> a.<new> 5<new>"), "a<{typed_from(pieces, other_picks)}>"]
-  change = spelling_out(source, caret, [Letter { id: "other", text: texts[each(0, 1)] }]) else {
+  change = press(source, caret, [Letter { id: "other", text: texts[each(0, 1)] }]) else {
     // Only a backslash or a page turn keeps a new meaning out.
-    expect places_for_meaning(source, caret).is_empty() or source.has('\\') or source.has('#')
+    expect room_at(source, caret).places().is_empty() or source.has('\\') or source.has('#')
     return
   }
 
   expect copy_of(change.text) == copy_of(source)
-  plain = marking.spelling_out(source, caret)
+  plain = with_nothing_recalled(source, room_at(source, caret))
   if change == plain { return }
 
   // The meaning goes where the room was made, or else past the stop that comes next.
@@ -238,7 +240,7 @@ test "wherever the caret is, a meaning is only ever added, and the copy stays as
   expect start == plain.caret
     or notation.parse(source[plain.caret - 1..start - 1]).map(it => it.token.char) == ['.']
   expect not change.text[start..change.caret].has('\n')
-  expect spelling_out(change.text, change.caret, []) == Edit { ..change, caret: change.caret + 1 }
+  expect press(change.text, change.caret, []) == Edit { ..change, caret: change.caret + 1 }
 }
 
 const word_parts: List<Text> = ["a", "^f^", ".S", ":ch", ".5", `\.b`, "'g", "/c", "|n|", "a-\nh"]

@@ -1,6 +1,5 @@
 // Fills in the meaning that an abbreviation has been given before.
 import ../letters/letter { Letter }
-import ../text/marking { places_for_meaning }
 import ../text/marks { Pen }
 import ../text/notation { Glyph, Voice, parse_with_asides }
 import ../text/pairing { stray_signs }
@@ -8,34 +7,24 @@ import ../text/rewrite { Edit, sense }
 import ../versions/faithful { faithful_copy }
 import ./meanings { Use, abbreviation_at, counted_in, unplaced, uses_in }
 
-// What the Abbreviation button does. `others` are the writer's other letters.
-pub fn spelling_out(source: Str, caret: Int, others: [Letter]) -> Edit? {
-  // No press changes the line-for-line copy, and one is only refused if it would.
-  claim if result is some(change) { as_copied(change.text) == as_copied(source) }
-  claim if result is none {
-    as_copied(marking.spelling_out(source, caret).text) != as_copied(source)
-  }
-
-  // It does what it would with nothing remembered, or else fills in a meaning where there's room.
+// Fills in a meaning at the first of the `places` that has one to get. `others` are the writer's
+// other letters.
+pub fn with_meaning_recalled(source: Str, places: [Int], others: [Letter]) -> Edit? {
   claim if result is some(change) {
-    change == marking.spelling_out(source, caret)
-      or any at in places_for_meaning(source, caret) { is_filled_in(change, source, at) }
+    any at in places { is_filled_in(change, source, at) }
   }
 
-  places = places_for_meaning(source, caret)
-  if not places.is_empty() {
-    known = counted_in(source) + others.flat_map(other => counted_in(other.text))
-    for at in places {
-      if filled_in(source, at, known) is some(change) { return change }
-    }
+  if places.is_empty() { return none }
+  known = counted_in(source) + others.flat_map(other => counted_in(other.text))
+  for at in places {
+    if filled_in(source, at, known) is some(change) { return change }
   }
 
-  plain = marking.spelling_out(source, caret)
-  if as_copied(plain.text) == as_copied(source) { plain } else { none }
+  none
 }
 
 // A meaning is added at that byte, with the caret at its end, and nothing is taken out or changed.
-spec fn is_filled_in(change: Edit, source: Str, at: Int) -> Bool {
+pub spec fn is_filled_in(change: Edit, source: Str, at: Int) -> Bool {
   meaning = change.text.bytes.slice(at + 1, change.caret) else return false
   if not (0 <= at <= source.size) { return false }
   change.text.bytes == source.bytes[..at] + ['<'] + meaning + ['>'] + source.bytes[at..]
@@ -99,7 +88,7 @@ fn commonest_meaning(written: Str, uses: [Use]) -> Text? {
 
 // All that the line-for-line copy says, without where it was typed. A line break is the same inside
 // a meaning as outside it.
-fn as_copied(source: Str) -> List<((Char, Bool, Pen), Voice)> {
+pub fn as_copied(source: Str) -> List<((Char, Bool, Pen), Voice)> {
   faithful_copy(parse_with_asides(source)).glyphs().map(glyph => {
     (sense(Glyph { ..glyph, pen: glyph.pen.having(:meaning, false) }), glyph.voice())
   })
