@@ -6,7 +6,7 @@ import ../text/marking { pen_at }
 import ../text/marks { Mark }
 import ../text/notation { parse }
 import ../text/pairing { stray_signs }
-import ../text/rewrite { rewritten }
+import ../text/rewording { reworded }
 import ../versions/exports { Kind }
 import ../versions/plain_text { plain_text }
 import ./evidence { Sighting }
@@ -19,13 +19,13 @@ fn first_open_word(source: Str) -> Word? {
 fn guessed(source: Str, typed: Str) -> Text? {
   word = try first_open_word(source)
   wanted = with_guess(parse(source), word, try own_guess(word, typed))
-  after = rewritten(source, wanted, 0)?.text
+  after = reworded(source, wanted)
   if after is none and pairing.strays(source).is_empty() { panic("refused") }
   after
 }
 
 fn taken_back(source: Str) -> Text? {
-  (try rewritten(source, without_guess(parse(source), try first_open_word(source)), 0)).text
+  reworded(source, without_guess(parse(source), try first_open_word(source)))
 }
 
 fn cased(source: Str, spelling: Str) -> Text {

@@ -3,7 +3,8 @@ import ../abbreviating/meanings { counted_in, unplaced }
 import ../text/marking { pen_at }
 import ../text/marks { Mark, Pen }
 import ../text/notation { Glyph }
-import ../text/rewrite { Edit, asides_sense, rewritten, sense }
+import ../text/rewording { reworded }
+import ../text/rewrite { Edit, asides_sense, sense }
 import ./evidence
 import ../text/traces
 import ./words { Word }
@@ -61,8 +62,8 @@ pub fn with_word_changed(source: Str, query: Query, wanted: [Glyph], caret: Int)
   claim if result is some(change) { notation.parse(change.text).map(sense) == wanted.map(sense) }
   claim if result is some(change) { asides_sense(change.text) == asides_sense(source) }
 
-  change = try rewritten(source, wanted, 0)
-  Edit { ..change, caret: caret_after(source, query, caret, change.text) }
+  text = try reworded(source, wanted)
+  Edit { caret: caret_after(source, query, caret, text), text }
 }
 
 // How much it matters to be in the right one.

@@ -2,7 +2,11 @@
 import ./dots
 import ./marks { Mark, Pen }
 import ./notation { Glyph, Token, parse, typed_in }
-import ./rewrite { Edit, rewritten }
+import ./pairing { stray_signs }
+import ./rewrite {
+  Edit, asides_sense, attempts, keeps_strays_and_asides, marks_between, marks_of_letters, sense,
+  spot_after, spot_before, written_up_to,
+}
 
 // In bytes. It's a plain caret if the two are equal.
 pub data Selection { start: Int = 0, end: Int = 0 }
@@ -39,7 +43,7 @@ fn with_mark_toggled(source: Str, selection: Selection, mark: Mark) -> Edit? {
   selected = glyph_range(glyphs, selection)
   if selected is some((from, to)) {
     is_marked = glyphs[from..to].all(glyph => glyph.pen.has(mark) or glyph.char().is_space())
-    return rewritten(source, marked(glyphs, from, to, mark, not is_marked), to, marking: mark)
+    return remarked(source, marked(glyphs, from, to, mark, not is_marked), mark, to)
   }
 
   caret = past_any_note(source, selection.end)
@@ -51,7 +55,36 @@ fn with_mark_toggled(source: Str, selection: Selection, mark: Mark) -> Edit? {
   from = (glyphs[..next].find_last_where(glyph => not glyph.pen.has(mark)) else -1) + 1
   to = next
     + (glyphs[next..].find_where(glyph => not glyph.pen.has(mark)) else (glyphs.size - next))
-  rewritten(source, marked(glyphs, from, to, mark, false), to, marking: mark)
+  remarked(source, marked(glyphs, from, to, mark, false), mark, to)
+}
+
+// Writes back glyphs that have had `mark` put on or taken off, with the caret before the one whose
+// index is `caret_before`. The answer is read back, and is none if it would say anything else.
+fn remarked(source: Str, wanted: [Glyph], mark: Mark, caret_before: Int) -> Edit? {
+  claim if result is some(change) { parse(change.text).map(sense) == wanted.map(sense) }
+
+  // But for that mark, no stray is mended or made, and no note or page turn is lost or altered.
+  claim if result is some(change) {
+    stray_signs(change.text, except: mark) == stray_signs(source, except: mark)
+  }
+
+  claim if result is some(change) {
+    asides_sense(change.text, except: mark) == asides_sense(source, except: mark)
+  }
+
+  glyphs = parse(source)
+  for attempt in attempts(glyphs, wanted, glyph => glyph.char().is_space()) {
+    (start, end) = (spot_after(glyphs[..attempt.from]), spot_before(glyphs[attempt.to..], source))
+    (written, pen) = written_up_to(source, start, end, attempt, marks_of_letters.list() + [mark])
+    text = "{written}{marks_between(pen, end.pen)}{source[end.at..]}"
+    read_back = parse(text)
+    if keeps_strays_and_asides(text, source, except: mark)
+        and read_back.map(sense) == wanted.map(sense) {
+      return Edit { text, caret: read_back.get(caret_before)?.token.at else text.size }
+    }
+  }
+
+  none
 }
 
 // The selected glyphs, less any spaces at either end, which a double click often takes in. What
