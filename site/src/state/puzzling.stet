@@ -1,5 +1,6 @@
 // The uncertain word at the caret, and what can be done about it.
 import ../letters/letter
+import ../suggesting/changes
 import ../suggesting/evidence
 import ../suggesting/guesses { Guess }
 import ../suggesting/offers { Offer, offer_of }
@@ -7,7 +8,6 @@ import ../suggesting/queries { Query }
 import ../suggesting/suggestions { candidates, suggest }
 import ../text/traces { traces_of }
 import ../suggesting/words { words_of }
-import ../text/marking
 import ../text/notation { Glyph }
 import ./collection
 import ./desk
@@ -98,11 +98,11 @@ pub fn take_back() {
 
 fn change_guess(wanted: [Glyph]) {
   query = copy (@current else return)
-  desk.apply(queries.with_guess_changed(desk.text, query, wanted, desk.selection.end))
+  desk.apply(changes.with_guess_changed(desk.text, query, wanted, desk.selection.end))
 }
 
 pub fn treat_dots_as_stops() {
   query = copy (@current else return)
-  wanted = marking.with_full_stops(desk.glyphs, query.indexes)
-  desk.apply(queries.with_word_changed(desk.text, query, wanted, desk.selection.end))
+  wanted = changes.with_full_stops(desk.glyphs, query.indexes)
+  desk.apply(changes.with_word_changed(desk.text, query, wanted, desk.selection.end))
 }

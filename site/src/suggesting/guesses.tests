@@ -9,6 +9,7 @@ import ../text/pairing { stray_signs }
 import ../text/rewording { reworded }
 import ../versions/exports { Kind }
 import ../versions/plain_text { plain_text }
+import ./changes
 import ./evidence { Sighting }
 import ./queries
 
@@ -196,7 +197,7 @@ fn tried_in_tray(source: Str, number: Int, guess: Guess?) -> Text? {
     without_guess(glyphs, query.word)
   }
 
-  queries.with_guess_changed(source, query, wanted, 0)?.text
+  changes.with_guess_changed(source, query, wanted, 0)?.text
 }
 
 // The same, where nothing but a stray mark is a reason to refuse.
@@ -464,7 +465,7 @@ fn caret_after_guess(shown: Str, typed: Str) -> Text {
     else panic("no word")
   guess = own_guess(query.word, typed) else panic("it doesn't fit")
   wanted = with_guess(parse(source), query.word, guess)
-  with_caret(queries.with_guess_changed(source, query, wanted, selection.end) else panic("refused"))
+  with_caret(changes.with_guess_changed(source, query, wanted, selection.end) else panic("refused"))
 }
 
 test "the caret leaves a mark that no longer reaches the word's end, and passes a meaning" {
@@ -514,7 +515,7 @@ test "after a guess, the caret is in the marks that it was in, and ready to step
   if not pairing.strays(source).is_empty() { return }
 
   for caret in notation.typed_in(source).map(token => token.end()).filter(it => it > query.start) {
-    change = queries.with_guess_changed(source, query, wanted, caret) else panic("refused")
+    change = changes.with_guess_changed(source, query, wanted, caret) else panic("refused")
     (was, now) = (pen_at(source, caret), pen_at(change.text, change.caret))
     expect now.is_meaning == (was.is_meaning and caret >= query.end)
     expect not (now.is_supplied or now.is_seen)

@@ -1,11 +1,5 @@
 // The words of a letter that aren't certain, and which of them the caret is at.
-import ../abbreviating/meanings { counted_in, unplaced }
-import ../text/marking { pen_at }
-import ../text/marks { Mark, Pen }
 import ../text/notation { Glyph }
-import ../text/rewording { reworded }
-import ../text/rewrite { Edit, asides_sense, sense }
-import ./evidence
 import ../text/traces
 import ./words { Word }
 
@@ -54,88 +48,6 @@ pub fn next_after(queries: [Query], at: Int) -> Query? {
 pub fn previous_before(queries: [Query], at: Int) -> Query? {
   open = queries.filter(query => query.state is not :guessed)
   open.last_where(query => query.start < at) else open.last()
-}
-
-// Rewrites the query's word, and leaves the caret after it, in the marks that it was in. If the
-// typing has already gone on past the word, the caret keeps its place there.
-pub fn with_word_changed(source: Str, query: Query, wanted: [Glyph], caret: Int) -> Edit? {
-  claim if result is some(change) { notation.parse(change.text).map(sense) == wanted.map(sense) }
-  claim if result is some(change) { asides_sense(change.text) == asides_sense(source) }
-
-  text = try reworded(source, wanted)
-  Edit { caret: caret_after(source, query, caret, text), text }
-}
-
-// How much it matters to be in the right one.
-const marks_by_weight = [
-  Mark.meaning,
-  Mark.crossed,
-  Mark.added,
-  Mark.seen,
-  Mark.supplied,
-  Mark.doubtful,
-]
-
-// Where the caret goes once the query's word has been changed to give `text`. Of the places among
-// the signs there, it's the one that's most nearly in the marks that it was in.
-fn caret_after(source: Str, query: Query, caret: Int, text: Str) -> Int {
-  pen = pen_at(source, caret)
-  following = notation.parse_with_asides(source).filter(glyph => glyph.token.at >= query.end)
-  passed = notation.count_before(following, caret)
-  has_moved_on = passed > 0 or (caret > query.end and pen.is_meaning)
-
-  glyphs = notation.parse_with_asides(text)
-  next = glyphs.size - following.size + passed
-  start = glyphs[..next].last()?.token.end() else 0
-  end = glyphs[next..].first_where(
-    glyph => has_moved_on or (glyph.is_writers() and not glyph.pen.is_meaning)
-  )?.token.at else text.size
-  signs = notation.typed_in(text).filter(token => {
-    start <= token.at < end and (token.is_mark() or token.part is :note_closer)
-  })
-
-  // Typing doesn't go on inside the guess itself, or between a word and its meaning.
-  wanted = if has_moved_on {
-    pen
-  } else {
-    Pen { ..pen, is_supplied: false, is_seen: false, is_meaning: false }
-  }
-
-  places = signs.reversed().map(token => token.end()) + [start]
-  places.min_by(at => {
-    found = pen_at(text, at)
-    is_same_place = text[at..] == source[caret..] and not text[at..].starts_with("<")
-    (marks_by_weight.map(mark => found.has(mark) != wanted.has(mark)), not is_same_place)
-  }) else start
-}
-
-// The same, for a guess that's made or taken back. It's none if that could change a suggestion or a
-// remembered meaning, or move an aside.
-pub fn with_guess_changed(source: Str, query: Query, wanted: [Glyph], caret: Int) -> Edit? {
-  claim if result is some(change) { evidence.are_seen_alike(change.text, source) }
-  claim if result is some(change) {
-    unplaced(counted_in(change.text)) == unplaced(counted_in(source))
-  }
-
-  claim if result is some(change) { notation.parse(change.text).map(sense) == wanted.map(sense) }
-
-  // Every note and page turn says what it did, between the same letters of what was seen.
-  claim if result is some(change) {
-    asides_sense(change.text) == asides_sense(source) and voices(change.text) == voices(source)
-  }
-
-  change = try with_word_changed(source, query, wanted, caret)
-  is_harmless = evidence.are_seen_alike(change.text, source)
-    and unplaced(counted_in(change.text)) == unplaced(counted_in(source))
-    and voices(change.text) == voices(source)
-  if is_harmless { change } else { none }
-}
-
-// Whether each character is the writer's, passing over any guess that's followed by what was seen.
-fn voices(source: Str) -> List<Bool> {
-  notation.parse_with_asides(source)
-    .filter(glyph => not glyph.is_replacement())
-    .map(glyph => glyph.is_writers())
 }
 
 // As in "2 unread · 1 guessed", counting words.

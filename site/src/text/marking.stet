@@ -201,19 +201,3 @@ pub fn with_unread_letter(source: Str, selection: Selection) -> Edit {
   before = "{source[..selection.start]}{dots.unread}"
   Edit { text: "{before}{source[selection.end..]}", caret: before.size }
 }
-
-// For an ellipsis or the like, which was taken for unread letters.
-pub fn with_full_stops(glyphs: [Glyph], indexes: [Int]) -> List<Glyph> {
-  var changed = glyphs.list()
-  for index in indexes {
-    edit glyph = changed[index]
-    if could_be_full_stop(glyph) {
-      glyph.is_unread = false
-      glyph.token.is_escaped = true
-    }
-  }
-
-  changed
-}
-
-pub fn could_be_full_stop(glyph: Glyph) -> Bool { glyph.is_unread and glyph.token.char == '.' }

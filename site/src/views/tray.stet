@@ -5,10 +5,10 @@ import ../state/collection
 import ../state/commands
 import ../state/desk
 import ../state/puzzling
+import ../suggesting/changes
 import ../suggesting/offers { Offer, Quote }
 import ../suggesting/queries
 import ../text/lines { writers_line }
-import ../text/marking
 import ./editor { Tool }
 import ./runs { Runs }
 
@@ -130,7 +130,7 @@ view OwnReading() {
       <button type="button" class="small end" on.click={puzzling.take_back()}>
         "Take back the guess"
       </button>
-    } else if puzzling.current_glyphs.any(marking.could_be_full_stop) {
+    } else if puzzling.current_glyphs.any(changes.could_be_full_stop) {
       <button type="button" class="small end" on.click={puzzling.treat_dots_as_stops()}>
         "Treat as full stops"
       </button>
