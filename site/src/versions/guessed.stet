@@ -4,9 +4,11 @@
 // guessed. Wherever the two would differ, the lines are run together here, while what was seen is
 // still at hand. Every other line's end is left to reading.stet.
 import ../text/line_ends { Join, join_as_read }
-import ../text/notation { Glyph, made_up }
+import ../text/notation { Glyph, Token, made_up }
 import ../text/traces { as_seen }
 import ./blanks { begins_paragraph, is_blank, is_space, stands }
+
+part proofs/guessed
 
 pub fn with_guesses_in_place(glyphs: [Glyph]) -> List<Glyph> {
   spec shown = glyphs.filter(glyph => not glyph.is_replaced())
@@ -18,10 +20,16 @@ pub fn with_guesses_in_place(glyphs: [Glyph]) -> List<Glyph> {
   claim if glyphs.all(is_written) { result.all(is_written) }
   claim if glyphs.all(glyph => glyph.is_writers()) { result.all(glyph => glyph.is_writers()) }
 
+  // Every space and hyphen stays just where it was, unless it's at a line's end beside a guess. So
+  // no two words are run together, for a meaning to replace them both.
+  claim fixed(result, glyphs) == fixed(glyphs, glyphs)
+
   if glyphs.all(is_untouched) { return glyphs.list() }
 
   var text = List<Glyph>(), blank = List<Glyph>()
+  spec var from = 0
   for i, glyph in glyphs {
+    invariant has_reached(text, blank, glyphs, from, i)
     invariant text.filter(stands) == glyphs[..i].filter(it => not it.is_replaced()).filter(stands)
     invariant blank.all(is_blank) and every it in text { is_blank(it) or shown.has(it) }
     invariant if glyphs.all(is_written) { text.all(is_written) and blank.all(is_written) }
@@ -30,17 +38,64 @@ pub fn with_guesses_in_place(glyphs: [Glyph]) -> List<Glyph> {
     }
 
     if is_in_gap(glyph) {
+      proof passing_gap(text, blank, glyphs, from, i)
+
       // A space in a guess that's crossed out mustn't part the letters on either side.
-      if not glyph.is_replacement() { blank.push(unguessed(glyph)) }
+      if not (glyph.pen.is_crossed and glyph.is_replacement()) { blank.push(unguessed(glyph)) }
       continue
     }
 
+    spec before = text
+    spec passed = blank
     if not blank.is_empty() { add_gap(edit text, replace(edit blank, []), glyphs[i..]) }
+    proof passing_glyph(before, passed, text, glyphs, from, i)
     if not glyph.is_replaced() { text.push(glyph) }
+    spec from = if is_ink(glyph) { i } else { from }
   }
 
   text + blank
 }
+
+// What the reading version has to keep, in order, out of `glyphs`, which were made from `typed`.
+spec fn fixed(glyphs: [Glyph], typed: [Glyph]) -> [Token] {
+  glyphs.filter(glyph => is_fixed(glyph, typed)).map(glyph => glyph.token)
+}
+
+spec fn is_fixed(glyph: Glyph, typed: [Glyph]) -> Bool {
+  is_shown(glyph) and (stands(glyph) or not is_beside_guess(glyph.token.at, typed))
+}
+
+// Even a space that's crossed out parts two words, unless it was supplied.
+spec fn is_shown(glyph: Glyph) -> Bool {
+  if is_space(glyph) {
+    return not (glyph.pen.is_crossed and glyph.role() is :supplied)
+  }
+
+  not glyph.pen.is_crossed and not glyph.is_replaced()
+}
+
+// Whether that byte is at a line's end beside a guess.
+spec fn is_beside_guess(byte: Int, typed: [Glyph]) -> Bool {
+  any from in 0..typed.size {
+    any to in from..typed.size {
+      is_guessed_line_end(typed, from, to) and has_byte(typed[from..to + 1], byte)
+    }
+  }
+}
+
+// From one glyph to another there's a line break and a part of a guess, and nothing stands between.
+spec fn is_guessed_line_end(typed: [Glyph], from: Int, to: Int) -> Bool {
+  0 <= from <= to < typed.size
+    and typed[from..to + 1].any(glyph => glyph.is_line_break())
+    and typed[from..to + 1].any(is_of_guess)
+    and every at in from + 1..to { not is_ink(typed[at]) }
+}
+
+spec fn has_byte(glyphs: [Glyph], byte: Int) -> Bool { glyphs.any(glyph => glyph.token.at == byte) }
+
+spec fn is_of_guess(glyph: Glyph) -> Bool { glyph.is_guessed() or glyph.is_paired }
+
+spec fn is_ink(glyph: Glyph) -> Bool { stands(glyph) and not glyph.is_replaced() }
 
 // Adds what's to be read of the `blank` that comes before `rest`.
 fn add_gap(edit text: List<Glyph>, take blank: List<Glyph>, rest: [Glyph]) {
@@ -50,9 +105,12 @@ fn add_gap(edit text: List<Glyph>, take blank: List<Glyph>, rest: [Glyph]) {
     (old text).has(glyph) or (old blank).has(glyph) or is_spacing(glyph)
   }
 
+  claim has_added_gap(old text, old blank, rest[0], text)
+
   // What's crossed out inside a word mustn't seem to come after it, or between two words.
   next = rest[0]
   is_inside_word = next.is_replaced() or is_space(next) or (text.last().map(is_space) else false)
+  proof showing_only_spaces(blank)
   if is_inside_word { blank.retain(is_space) }
 
   join = settled_join(text, blank, rest)
@@ -88,6 +146,11 @@ fn settled_join(before: [Glyph], blank: [Glyph], rest: [Glyph]) -> Join? {
       or (before.last()?.char() == '-' and blank.count(glyph => glyph.is_line_break()) == 1)
   }
 
+  // Only a line's end beside a guess is settled.
+  claim if result is not none {
+    blank.any(glyph => glyph.is_line_break()) and is_near_guess(before, rest[0])
+  }
+
   if not blank.any(glyph => glyph.is_line_break()) { return none }
   hyphen = try before.last()
   letter =
@@ -113,6 +176,7 @@ fn join_of(letter: Glyph?, hyphen: Glyph, blank: [Glyph], next: Glyph?) -> Join 
 fn drop_hyphens(edit text: List<Glyph>) {
   claim text.filter(stands) == (old text).filter(stands)
   claim every glyph in text { (old text).has(glyph) }
+  claim words_end(old text) <= text.size <= (old text).size and text == (old text)[..text.size]
 
   while text.last() is some(last)
       and not stands(last)
@@ -128,7 +192,9 @@ fn drop_hyphens(edit text: List<Glyph>) {
 // step between drops the meanings of crossed-out words, and could take the line break or `next`
 // with one. That step also needs what's crossed out, so that stays.
 fn spacing_as_read(join: Join, blank: [Glyph], next: Glyph) -> List<Glyph> {
-  claim every glyph in result { blank.has(glyph) or is_spacing(glyph) }
+  claim every glyph in result {
+    blank.has(glyph) or (is_spacing(glyph) and glyph == made_up(glyph.token.char, next))
+  }
 
   if join is not :apart { return blank.filter(glyph => not is_space(glyph)) }
   if begins_paragraph(blank) { return blank.list() + [made_up('\n', next)] }
