@@ -1,22 +1,18 @@
 import ../helpers { without_caret }
-
-fn found_in(source: Str) -> List<Query> {
-  glyphs = notation.parse(source)
-  queries_in(glyphs, words.words_of(traces.traces_of(glyphs)))
-}
+import ./tray_steps { open_queries }
 
 // The word that's current at the caret.
 fn current(shown: Str) -> Text? {
   (source, selection) = without_caret(shown)
-  query = try at_caret(found_in(source), source, selection.end)
+  query = try at_caret(open_queries(source), source, selection.end)
   Text(source[query.start..query.end])
 }
 
 test "a word counts once, by the most pressing thing about it" {
-  expect tally(found_in(`sure yr<your> {a}..b c..d {e}f [g]{h} [i].j`))
+  expect tally(open_queries(`sure yr<your> {a}..b c..d {e}f [g]{h} [i].j`))
     == "3 unread · 1 doubtful · 1 guessed"
-  expect tally(found_in("ho[m]⟪··⟫e ho⟪··⟫e")) == "1 unread · 1 guessed"
-  expect tally(found_in("all sure")) == ""
+  expect tally(open_queries("ho[m]⟪··⟫e ho⟪··⟫e")) == "1 unread · 1 guessed"
+  expect tally(open_queries("all sure")) == ""
 }
 
 test "the current word is the one at the caret, or else the last before it on its line" {
@@ -30,8 +26,8 @@ test "a crossing-out inside a word can be reached" {
 }
 
 test "stepping goes round, and passes over guesses" {
-  found = found_in("a..b [c] d..e")
+  found = open_queries("a..b [c] d..e")
   expect next_after(found, 0)?.start == 9 and next_after(found, 9)?.start == 0
   expect previous_before(found, 9)?.start == 0 and previous_before(found, 0)?.start == 9
-  expect next_after(found_in("[c]"), 0) is none
+  expect next_after(open_queries("[c]"), 0) is none
 }
