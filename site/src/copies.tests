@@ -1,6 +1,8 @@
 // A letter and the copies that were restored beside it count as one.
 import test_tabs { BrowserTab, css, open_tab, wait }
-import ./helpers { editor, first_visit, offered, restore_from, turn_to, write_letter }
+import ./helpers {
+  backed_up, delete_open_letter, editor, first_visit, offered, restore_from, turn_to, write_letter,
+}
 
 with test_tabs
 
@@ -8,16 +10,9 @@ const copy_title = "To Tom (from a backup)"
 
 fn write_as_abel(tab: BrowserTab, title: Str, text: Str) { write_letter(tab, "Abel", title, text) }
 
-fn back_up(tab: BrowserTab) -> List<u8> {
-  tab.click("Back up")
-  wait(1s)
-  tab.downloads().last()?.body else panic("nothing was downloaded")
-}
-
 fn delete(tab: BrowserTab, title: Str) {
   turn_to(tab, title)
-  tab.click("Delete this letter")
-  tab.click("Delete")
+  delete_open_letter(tab)
 }
 
 fn retitle(tab: BrowserTab, title: Str, new_title: Str) {
@@ -29,7 +24,7 @@ fn retitle(tab: BrowserTab, title: Str, new_title: Str) {
 fn restored_beside(later: Str) -> BrowserTab {
   tab = first_visit()
   write_as_abel(tab, "To Tom", "the horse is sold")
-  file = back_up(tab)
+  file = backed_up(tab)
   tab.type(editor(), later)
   restore_from(tab, file)
   tab
@@ -74,7 +69,7 @@ test "a letter and its copy get no suggestions from one another, in any browser"
 
   other = open_tab("/", browser: "museum")
   wait(1s)
-  restore_from(other, back_up(tab))
+  restore_from(other, backed_up(tab))
   expect_kept_apart(other)
 }
 

@@ -1,18 +1,13 @@
 // What was seen has to outlast any guess that's made in the tray.
 import test_tabs { BrowserTab, css, open_tab, wait }
 import ./helpers {
-  editor, faithful_lines, first_visit, keep_typing, offered, paragraphs, restore_from, take_offer,
-  turn_to,
+  backed_up, editor, faithful_lines, first_visit, keep_typing, offered, paragraphs, restore_from,
+  supply, take_offer, turn_to,
 }
 
 with test_tabs
 
 const for_two_dots: List<Text> = ["ho[rs]e", "ho[us]e", "ho[m]e", "ho[p]e", "ho[s]e"]
-
-fn supply(tab: BrowserTab, word: Str) {
-  tab.type("Your own guess", word)
-  tab.click("Supply")
-}
 
 fn line(tab: BrowserTab, number: Int) -> Text {
   tab.texts(css(".faithful li:nth-child({number})")).join("")
@@ -118,12 +113,11 @@ test "what was seen outlasts typing elsewhere, and a reload" {
 test "what was seen goes to another browser in a backup" {
   tab = first_visit()
   take_offer(tab, "ho[m]e")
-  tab.click("Back up")
-  wait(1s)
+  file = backed_up(tab)
 
   other = open_tab("/", browser: "museum")
   wait(1s)
-  restore_from(other, tab.downloads()[0].body)
+  restore_from(other, file)
   turn_to(other, "To her sister, March 1847 (from a backup)")
   go_to_line(other, 6)
   other.click("Take back the guess")

@@ -55,6 +55,23 @@ pub fn turn_to(tab: BrowserTab, title: Str) { tab.click(role(:treeitem, title)) 
 
 pub fn take_offer(tab: BrowserTab, word: Str) { tab.click(css(".offer .word", text: word)) }
 
+pub fn supply(tab: BrowserTab, word: Str) {
+  tab.type("Your own guess", word)
+  tab.click("Supply")
+}
+
+pub fn delete_open_letter(tab: BrowserTab) {
+  tab.click("Delete this letter")
+  tab.click("Delete")
+}
+
+// Presses Back up, and gives what's in the file.
+pub fn backed_up(tab: BrowserTab) -> List<u8> {
+  tab.click("Back up")
+  wait(1s)
+  tab.downloads().last()?.body else panic("nothing was downloaded")
+}
+
 pub fn restore_from(tab: BrowserTab, contents: [u8]) {
   tab.add_file("backup.json", "application/json", contents)
   tab.type(css("input[type=file]"), "backup.json")

@@ -9,7 +9,7 @@ import ./text/pairing { stray_signs }
 import ./text/traces { traces_of }
 import ./versions/exports { Kind }
 
-const pieces: List<Text> = [
+const writers_characters: List<Text> = [
   "a",
   "yr",
   "M",
@@ -71,10 +71,10 @@ fn stands_alone(before: Str, after: Str) -> Bool {
 fn pair_from(picks: [(u8, u8, u8)]) -> Pair {
   var pair = Pair {}, follows_note = false
   for i, (pick, aside, remark) in picks {
-    piece = picked(pieces, pick)
+    piece = picked(writers_characters, pick)
     note = picked(remarks, remark)
     line = pair.plain.split('\n').list().last() else ""
-    rest = typed_from(pieces, picks[i..].map(it => it.0)).cut('\n').0
+    rest = typed_from(writers_characters, picks[i..].map(it => it.0)).cut('\n').0
 
     // A note that's alone on a line takes the place of that line, so none goes on an empty one.
     // Nor does one undo an indent inside a meaning, where a new paragraph cuts that meaning short.
@@ -94,7 +94,7 @@ fn pair_from(picks: [(u8, u8, u8)]) -> Pair {
     }
 
     // The one thing that a note does change is a lone dot after it, which is a full stop.
-    after = typed_from(pieces, picks[i + 1..].map(it => it.0))
+    after = typed_from(writers_characters, picks[i + 1..].map(it => it.0))
     is_full_stop = piece == "." and follows_note and stands_alone(pair.plain, after)
     pair.plain.add(if is_full_stop { `\.` } else { piece })
     pair.annotated.add(piece)

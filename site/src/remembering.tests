@@ -1,7 +1,8 @@
 // The Abbreviation button fills in a meaning that has been given before.
-import test_tabs { BrowserTab, css, wait }
+import test_tabs { BrowserTab, css }
 import ./helpers {
-  editor, faithful_lines, first_visit, keep_typing, paragraphs, restore_from, turn_to, write_letter,
+  backed_up, editor, faithful_lines, first_visit, keep_typing, paragraphs, restore_from, turn_to,
+  write_letter,
 }
 
 with test_tabs
@@ -54,10 +55,9 @@ test "another writer's letter, or one that names none, has only its own meanings
 test "a restored copy doesn't break a tie" {
   tab = first_visit()
   write_letter(tab, "Abel", "To Tom", "ye<the> dog")
-  tab.click("Back up")
-  wait(1s)
+  file = backed_up(tab)
   tab.type(editor(), "ye<the> old dog")
-  restore_from(tab, tab.downloads().last()?.body else panic("nothing was downloaded"))
+  restore_from(tab, file)
   turn_to(tab, "To Tom (from a backup)")
   write_letter(tab, "Abel", "To Jane", "")
   expect after_pressing(tab, "ye") == "ye<the>"

@@ -208,7 +208,7 @@ test "the meaning is the one that a plain count of the uses gives" (
   expect pressed("{texts[0]}{short}", texts[1..]) == "{texts[0]}{short}<{winner else ""}*>"
 }
 
-const pieces: List<Text> = [
+const letters_and_signs: List<Text> = [
   "a", "a", "a", " ", " ", "\n", "-\n", ".", ":", "·", "5", "\\", "~", "^", "\{", "}", "[a]", "⟪·⟫",
   "<", ">", "<old>", "|b|", "|", "#",
 ]
@@ -220,9 +220,14 @@ test "wherever the caret is, a meaning is only ever added, and the copy stays as
   stop: u8,
   other_picks: List<u8>,
 ) {
-  (source, caret) =
-    (typed_from(pieces, picks), typed_from(pieces, picks.first_items(stop % 8)).size)
-  texts = [Text("a<new> aa<n^e^w> a.<new> 5<new>"), "a<{typed_from(pieces, other_picks)}>"]
+  (source, caret) = (
+    typed_from(letters_and_signs, picks),
+    typed_from(letters_and_signs, picks.first_items(stop % 8)).size,
+  )
+  texts = [
+    Text("a<new> aa<n^e^w> a.<new> 5<new>"),
+    "a<{typed_from(letters_and_signs, other_picks)}>",
+  ]
   change = press(source, caret, [Letter { id: "other", text: texts[each(0, 1)] }]) else {
     // Only a backslash or a page turn keeps a new meaning out.
     expect room_at(source, caret).places().is_empty() or source.has('\\') or source.has('#')

@@ -63,13 +63,13 @@ test "joining the open letter's words to the others' is the same as counting the
   others: List<List<u8>>,
   own: List<u8>,
 ) {
-  scraps: List<Text> = ["a ", "A ", "b ", "ab ", "[a] ", "a· ", "|b| ", "\n#\n"]
-  letters = others.map(picks => Letter { id: "other", text: typed_from(scraps, picks) })
-  open = Letter { id: "open", text: typed_from(scraps, own) }
+  repeated_words: List<Text> = ["a ", "A ", "b ", "ab ", "[a] ", "a· ", "|b| ", "\n#\n"]
+  letters = others.map(picks => Letter { id: "other", text: typed_from(repeated_words, picks) })
+  open = Letter { id: "open", text: typed_from(repeated_words, own) }
   expect joined(vocabulary(letters), vocabulary([open])) == vocabulary(letters + [open])
 }
 
-const pieces: List<Text> = [
+const words_and_what_parts_them: List<Text> = [
   "a",
   "b",
   "M",
@@ -99,7 +99,7 @@ fn certain_as_read(source: Str) -> List<Text> {
 }
 
 test "the evidence is just the whole, certain words that a reader would see" (picks: List<u8>) {
-  source = typed_from(pieces, picks)
+  source = typed_from(words_and_what_parts_them, picks)
 
   // A word goes on through a line that has only crossed-out letters and a hyphen, but the reading
   // version doesn't mend it.

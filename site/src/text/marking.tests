@@ -102,7 +102,7 @@ test "an unread letter replaces the selection" {
   expect with_caret(with_unread_letter(source, selection)) == "hous·*."
 }
 
-const pieces: List<Text> = [
+const any_notation: List<Text> = [
   "a",
   "B",
   ".",
@@ -140,7 +140,7 @@ test "marking any stretch of any text changes that mark and nothing else" (
   a: u8,
   b: u8,
 ) {
-  source = typed_from(pieces, picks)
+  source = typed_from(any_notation, picks)
   glyphs = parse(source)
   if glyphs.is_empty() { return }
   (start, end) = (glyphs[a % glyphs.size].token.at, glyphs[b % glyphs.size].token.end())
@@ -166,8 +166,8 @@ test "neither Page nor Note changes what the writer wrote, wherever the caret is
   picks: List<u8>,
   stop: u8,
 ) {
-  before = typed_from(pieces, picks.first_items(stop % 8))
-  source = typed_from(pieces, picks)
+  before = typed_from(any_notation, picks.first_items(stop % 8))
+  source = typed_from(any_notation, picks)
   if stray_signs(source).has('|') { return }
 
   // A note on an empty line takes the place of that line.

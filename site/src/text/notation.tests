@@ -66,8 +66,8 @@ test "each glyph knows where it was typed" (source: Text) {
 }
 
 test "a transcription from before ⟪ and ⟫ were signs reads as it did" (picks: List<u8>) {
-  pieces: List<Text> = ["a", ".", " ", "\\", "[", "]", "⟪", "⟫"]
-  source = typed_from(pieces, picks)
+  old_notation: List<Text> = ["a", ".", " ", "\\", "[", "]", "⟪", "⟫"]
+  source = typed_from(old_notation, picks)
   upgraded = with_seen_signs_escaped(source)
 
   // They were read as « and » still are.
@@ -78,8 +78,8 @@ test "a transcription from before ⟪ and ⟫ were signs reads as it did" (picks
 }
 
 test "a transcription from before # and | were signs reads as it did" (picks: List<u8>) {
-  pieces: List<Text> = ["a", ".", " ", "\n", "\\", "[", "]", "⟪", "#", "|"]
-  source = typed_from(pieces, picks)
+  old_notation: List<Text> = ["a", ".", " ", "\n", "\\", "[", "]", "⟪", "#", "|"]
+  source = typed_from(old_notation, picks)
   upgraded = with_aside_signs_escaped(source)
 
   // They were read as % and * still are.

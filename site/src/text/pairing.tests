@@ -35,7 +35,7 @@ test "a stray mark's line is named with its page" {
   ]
 }
 
-const pieces: List<Text> = [
+const signs_and_escapes: List<Text> = [
   "a",
   "\n",
   "~",
@@ -53,7 +53,7 @@ const pieces: List<Text> = [
 ]
 
 test "no mark is stray only if each is opened and closed by turns" (picks: List<u8>) {
-  typed = picks.first_items(8).map(pick => picked(pieces, pick))
+  typed = picks.first_items(8).map(pick => picked(signs_and_escapes, pick))
   are_paired = ["~~", "^^", `{}`, "[]", "<>", "⟪⟫"].all(pair => {
     typed.filter(piece => pair.contains(piece)).join("").replace(pair, "").is_empty()
   })

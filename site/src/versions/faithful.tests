@@ -74,10 +74,12 @@ test "any text without notation comes back as it was" (text: Text) {
   expect copy_of(plain) == plain
 }
 
-const pieces: List<Text> = ["a", "[m]", "⟪r⟫", "⟪·⟫", " ", "-", "\n", "-\n", ",", "'", "~"]
+const guesses_and_what_was_seen: List<Text> = [
+  "a", "[m]", "⟪r⟫", "⟪·⟫", " ", "-", "\n", "-\n", ",", "'", "~",
+]
 
 test "a word that has letters hidden always shows a guess" (picks: List<u8>) {
-  glyphs = notation.parse(typed_from(pieces, picks))
+  glyphs = notation.parse(typed_from(guesses_and_what_was_seen, picks))
   for word in words.words_of(traces.traces_of(glyphs)) {
     own = word.glyphs(glyphs)
     if own.any(glyph => glyph.is_replaced()) { expect own.any(glyph => glyph.role() is :supplied) }

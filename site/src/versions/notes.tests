@@ -77,8 +77,8 @@ test "a page turn's notes read as though they were on the next line" (
   before: List<u8>,
   after: List<u8>,
 ) {
-  pieces: List<Text> = ["a", " ", "\n", "-", ".", ",", "~", "<", ">", "|c|"]
-  (first, second) = (typed_from(pieces, before), typed_from(pieces, after))
+  text_round_turn: List<Text> = ["a", " ", "\n", "-", ".", ",", "~", "<", ">", "|c|"]
+  (first, second) = (typed_from(text_round_turn, before), typed_from(text_round_turn, after))
   expect read_out("{first}\n{each("# |a| |b|", "|a|#|b| ", " |a||b| #")}\n{second}")
     == read_out("{first}\n#\n|a| |b|\n{second}")
 }

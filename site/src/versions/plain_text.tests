@@ -24,12 +24,12 @@ fn read_back(line: Str) -> List<(Char, Bool, Bool, Bool)> {
   found
 }
 
-const pieces: List<Text> = ["a", "b ", "\n", "~", "^", "\{", "}", "[", "]", "·"]
+const marked_letters: List<Text> = ["a", "b ", "\n", "~", "^", "\{", "}", "[", "]", "·"]
 
 test "plain text says which letters are doubtful, crossed out or added, as the page does" (
   picks: List<u8>,
 ) {
-  shown = copy_of(typed_from(pieces, picks))
+  shown = copy_of(typed_from(marked_letters, picks))
   drawn = shown.lines().map(line => line.flat_map(run => run.text.chars.list().map(char => {
     (char, run.role is :doubtful and char != ' ', run.is_crossed, run.is_added)
   })))

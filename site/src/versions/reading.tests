@@ -289,8 +289,21 @@ fn numbers_in(text: Str) -> List<Text> {
 }
 
 test "each number is read as it was written, however the lines fall" (picks: List<u8>) {
-  pieces: List<Text> = ["1", "2", "½", "a", " ", "\n", "-", "-\n", "- \n ", `\-`, ",", "/"]
-  source = typed_from(pieces, picks)
+  figures_and_breaks: List<Text> = [
+    "1",
+    "2",
+    "½",
+    "a",
+    " ",
+    "\n",
+    "-",
+    "-\n",
+    "- \n ",
+    `\-`,
+    ",",
+    "/",
+  ]
+  source = typed_from(figures_and_breaks, picks)
   expect numbers_in(read_out(source)) == numbers_in(source)
 }
 

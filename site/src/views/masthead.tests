@@ -1,44 +1,39 @@
 import test_tabs { css, open_tab, wait }
-import ../helpers { editor, first_visit, restore_from, shelf_rows, turn_to }
+import ../helpers {
+  backed_up, editor, first_visit, restore_from, shelf_rows, turn_to, write_letter,
+}
 
 with test_tabs
 
 test "a backup carries work to another browser, beside what's there" {
   tab = first_visit()
   tab.type(editor(), "My ho[us]e")
-  tab.click("Back up")
-  wait(1s)
-  file = tab.downloads()[0]
-  expect file.name == "letters-2027-03-01.json"
+  file = backed_up(tab)
+  expect tab.downloads()[0].name == "letters-2027-03-01.json"
 
   other = open_tab("/", browser: "museum")
   wait(1s)
-  restore_from(other, file.body)
+  restore_from(other, file)
   expect other.is_visible("Added 1 letter from the backup.")
     and shelf_rows(other)[0] == "Ann Pethick 4"
   expect other.value(editor()).starts_with("Polwenna")
   turn_to(other, "To her sister, March 1847 (from a backup)")
   expect other.value(editor()) == "My ho[us]e"
 
-  restore_from(other, file.body)
+  restore_from(other, file)
   expect other.is_visible("Every letter in that backup is already here.")
 }
 
 test "two letters that differ only in their titles are both restored" {
   tab = first_visit()
   for title in ["To Tom, 1848", "To Jane, 1849"] {
-    tab.click("New letter")
-    tab.type("Writer", "Abel")
-    tab.type("Title", title)
-    tab.type(editor(), "A merry Christmas")
-    wait(1s)
+    write_letter(tab, "Abel", title, "A merry Christmas")
   }
 
-  tab.click("Back up")
-  wait(1s)
+  file = backed_up(tab)
   other = open_tab("/", browser: "museum")
   wait(1s)
-  restore_from(other, tab.downloads()[0].body)
+  restore_from(other, file)
   expect shelf_rows(other)[..3] == ["Abel 2", "To Tom, 1848", "To Jane, 1849"]
 }
 

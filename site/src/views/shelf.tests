@@ -1,12 +1,9 @@
-import test_tabs { BrowserTab, css, role, wait }
-import ../helpers { editor, first_visit, offered, shelf_rows, turn_to }
+import test_tabs { css, role, wait }
+import ../helpers {
+  delete_open_letter, editor, first_visit, offered, shelf_rows, take_offer, turn_to,
+}
 
 with test_tabs
-
-fn delete_open_letter(tab: BrowserTab) {
-  tab.click("Delete this letter")
-  tab.click("Delete")
-}
 
 test "letters are listed under their writers" {
   expect shelf_rows(first_visit()) == [
@@ -49,7 +46,7 @@ test "a new letter gets suggestions once its writer is named" {
 
 test "a suggestion that's taken in one letter adds no weight in the next" {
   tab = first_visit()
-  tab.click(css(".offer .word", text: "ho[rs]e"))
+  take_offer(tab, "ho[rs]e")
   tab.click("New letter")
   tab.type("Writer", "ann pethick")
   tab.type(editor(), "hor.e")

@@ -1,6 +1,7 @@
 import test_tabs { BrowserTab, css }
 import ../helpers {
-  editor, faithful_lines, first_visit, keep_typing, offered, paragraphs, take_offer, write_letter,
+  editor, faithful_lines, first_visit, keep_typing, offered, paragraphs, supply, take_offer,
+  write_letter,
 }
 
 with test_tabs
@@ -125,8 +126,7 @@ test "a guess in this letter or another, and another writer's word, are never of
 
 test "one's own guess has to keep the certain letters" {
   tab = first_visit()
-  tab.type("Your own guess", "mouse")
-  tab.click("Supply")
+  supply(tab, "mouse")
   expect tab.has_text(css(".tray [role=alert]"), "Type the whole word")
     and tab.value(editor()).contains("ho..e")
   tab.type("Your own guess", "hovelle")
