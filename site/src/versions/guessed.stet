@@ -185,8 +185,8 @@ fn drop_hyphens(edit text: List<Glyph>) {
   }
 }
 
-// Gives a blank that has one line break the spacing that the reading version shows for it: none, a
-// space, or the two line breaks that end a paragraph. That leaves reading.stet nothing to decide.
+// Gives the blank at a line's end the spacing that the reading version shows for it: none, a space,
+// or the two line breaks that end a paragraph.
 //
 // The join is written into the text, and not handed on beside it as a dash is in dashes.stet. The
 // step between drops the meanings of crossed-out words, and could take the line break or `next`
@@ -195,6 +195,9 @@ fn spacing_as_read(join: Join, blank: [Glyph], next: Glyph) -> List<Glyph> {
   claim every glyph in result {
     blank.has(glyph) or (is_spacing(glyph) and glyph == made_up(glyph.token.char, next))
   }
+
+  // That leaves reading.stet nothing to decide, since only a single line break can split a word.
+  claim result.count(glyph => glyph.is_line_break()) != 1
 
   if join is not :apart { return blank.filter(glyph => not is_space(glyph)) }
   if begins_paragraph(blank) { return blank.list() + [made_up('\n', next)] }
