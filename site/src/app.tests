@@ -1,5 +1,8 @@
 import test_tabs { css, role, wait }
-import ./helpers { editor, faithful_lines, first_visit, offered, paragraphs, restore_from, turn_to }
+import ./helpers {
+  editor, faithful_lines, first_visit, offered, paragraphs, restore_from, take_offer, turn_to,
+  write_letter,
+}
 
 with test_tabs
 
@@ -8,6 +11,22 @@ test "a first visit opens a sample letter" {
   expect faithful_lines(tab)[2] == "I recd yr kind letter on Tuesday"
   expect paragraphs(tab)[2]
     .starts_with("I rec[eive]d y[ou]r kind letter on Tuesday & was thankfull to")
+}
+
+test "the README's example works as it's shown" {
+  typed = "I recd<received> your ~kind~ ^sad^ letter.\nThe house is sold, and to-\nmorrow we leave the ho..e"
+  tab = first_visit()
+  write_letter(tab, "Mary Hale", "", typed)
+  expect offered(tab) == ["ho[us]e"] and tab.texts(css(".source")) == ["This letter, line 2"]
+  take_offer(tab, "ho[us]e")
+  tab.click("Line for line")
+  tab.click("Copy")
+  expect tab.copied()
+    == "I recd your ⟦kind⟧ \\sad/ letter.\nThe house is sold, and to-\nmorrow we leave the ho[us]e"
+  tab.click("Reading version")
+  tab.click("Copy")
+  expect tab.copied()
+    == "I rec[eive]d your sad letter. The house is sold, and tomorrow we leave the ho[us]e"
 }
 
 test "one transcription gives both versions" {
