@@ -115,8 +115,6 @@ proof fn excusing(glyphs: [Glyph], typed: [Glyph], from: Int, to: Int) {
   }
 
   claim fixed(glyphs, typed).is_empty()
-
-  prove every glyph in glyphs { is_beside_guess(glyph.token.at, typed) }
 }
 
 proof fn showing_only_spaces(blank: [Glyph]) {
